@@ -1,0 +1,86 @@
+// Arithmetic on polynomials over GF(2), modulo one that may or may not factor. Bit i of a number is
+// the coefficient of x^i.
+
+// The number of bits in an element, which is the degree of the modulus.
+pub type Width = Int where 1 <= it <= 64
+
+// The leading term is left out of `tail`, so that a modulus of degree 64 fits in a word.
+internal data Modulus { width: Width, tail: u64 }
+
+// Returns none unless the polynomial's degree is from 1 to 64.
+internal fn Modulus.of(polynomial: i128) -> Modulus? {
+  if polynomial < 0 { return none }
+  width = try Width.of(degree(polynomial))
+  Modulus { width, tail: u64(polynomial ^ (i128(1) << width)) }
+}
+
+internal fn Modulus.polynomial(self) -> i128 { (i128(1) << @width) | i128(@tail) }
+
+// The largest element, which has every bit set.
+internal fn Modulus.largest(self) -> u64 { u64.max_value() >> (64 - @width) }
+
+internal fn Modulus.times_x(self, a: u64) -> u64 {
+  carry = (a >> (@width - 1)) & 1
+  ((a <<% 1) ^ (@tail & (0 -% carry))) & @largest()
+}
+
+// Masks take the place of branches, which the bits of random data would mispredict.
+internal fn Modulus.multiply(self, a: u64, b: u64) -> u64 {
+  var product: u64 = 0, shifted = a
+  for bit in 0..@width {
+    product ^= shifted & (0 -% ((b >> bit) & 1))
+    shifted = @times_x(shifted)
+  }
+
+  product
+}
+
+internal fn Modulus.power(self, base: u64, exponent: u64) -> u64 {
+  var product: u64 = 1
+  for bit in reverse 0..exponent.bit_width() {
+    product = @multiply(product, product)
+    if (exponent >> bit) & 1 == 1 { product = @multiply(product, base) }
+  }
+
+  product
+}
+
+// Euclid's algorithm. Returns none if `a` shares a factor with the modulus, as 0 does.
+internal fn Modulus.inverse(self, a: u64) -> u64? {
+  // Each remainder is `a` times its cofactor.
+  var remainder = i128(a), cofactor = i128(1)
+  var other = @polynomial(), other_cofactor = i128(0)
+  while remainder > 1 {
+    if degree(remainder) < degree(other) {
+      swap(edit remainder, edit other)
+      swap(edit cofactor, edit other_cofactor)
+    }
+
+    shift = degree(remainder) - degree(other)
+    remainder ^= other << shift
+    cofactor ^= other_cofactor << shift
+  }
+
+  if remainder == 1 { u64(cofactor) } else { none }
+}
+
+// Ben-Or's test. x^(2^d) + x is a multiple of every irreducible polynomial of degree d, and a
+// polynomial that factors has a factor of at most half its degree.
+internal fn Modulus.is_irreducible(self) -> Bool {
+  x = @times_x(1)
+  var squared = x
+  for _ in 0..@width / 2 {
+    squared = @multiply(squared, squared)
+    if @inverse(squared ^ x) is none { return false }
+  }
+
+  true
+}
+
+// The degree of 0 is -1.
+fn degree(polynomial: i128) -> Int {
+  require polynomial >= 0
+
+  high = u64(polynomial >> 64)
+  if high == 0 { u64(polynomial).bit_width() - 1 } else { high.bit_width() + 63 }
+}
