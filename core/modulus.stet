@@ -14,6 +14,12 @@ internal fn Modulus.of(polynomial: i128) -> Modulus? {
   Modulus { width, tail: u64(polynomial ^ (i128(1) << width)) }
 }
 
+internal fn Modulus.smallest_irreducible(width: Width) -> Modulus {
+  var modulus = Modulus { width, tail: 0 }
+  while not modulus.is_irreducible() { modulus.tail += 1 }
+  modulus
+}
+
 internal fn Modulus.polynomial(self) -> i128 { (i128(1) << @width) | i128(@tail) }
 
 // The largest element, which has every bit set.

@@ -1,0 +1,93 @@
+// A binary field, and arithmetic on single elements of it.
+
+import ./group_order
+import ./modulus { Modulus, Width }
+
+// The field GF(2^width). An element is a number below 2^width, whose bit i is the coefficient of
+// x^i. A Field holds no tables, so it costs nothing to copy.
+pub type Field {
+  internal readonly modulus: Modulus,
+
+  // The smallest element whose powers reach every element but 0.
+  pub readonly generator: u64,
+}
+
+Field is Equal
+
+pub type PolynomialError = degree_out_of_range | reducible
+
+PolynomialError is Shown {
+  fn text(self) -> Text {
+    match self {
+      :degree_out_of_range => "the polynomial's degree must be from 1 to 64"
+      :reducible => "the polynomial factors, so it doesn't define a field"
+    }
+  }
+}
+
+// The polynomial includes its leading term, so x^8 + x^4 + x^3 + x^2 + 1 is 0x11d. It has to be
+// irreducible, but needn't be primitive.
+pub fn Field.new(polynomial: i128) -> Field fails PolynomialError {
+  modulus = Modulus.of(polynomial) else fail :degree_out_of_range
+  if not modulus.is_irreducible() { fail :reducible }
+  Field { modulus, generator: smallest_generator(modulus) }
+}
+
+// The field of this width that has the smallest polynomial, for when any will do.
+pub fn Field.of_width(width: Width) -> Field {
+  modulus = Modulus.smallest_irreducible(width)
+  Field { modulus, generator: smallest_generator(modulus) }
+}
+
+// An element's order divides the group's. If it's smaller, it divides the group's over some prime.
+fn smallest_generator(modulus: Modulus) -> u64 {
+  order = modulus.largest()
+  primes = group_order.prime_factors(modulus.width)
+  for candidate in 1..=order {
+    if primes.all(prime => modulus.power(candidate, order / prime) != 1) { return candidate }
+  }
+
+  panic("every finite field has a generator")
+}
+
+pub fn Field.polynomial(self) -> i128 { @modulus.polynomial() }
+
+// The number of bits in an element.
+pub fn Field.width(self) -> Width { @modulus.width }
+
+// Whether a number is an element. The arithmetic below requires that, so ask it of outside input.
+pub fn Field.has(self, number: u64) -> Bool { number <= @modulus.largest() }
+
+// Subtraction is the same as addition.
+pub fn Field.add(self, a: u64, b: u64) -> u64 {
+  require @has(a), @has(b)
+
+  a ^ b
+}
+
+pub fn Field.multiply(self, a: u64, b: u64) -> u64 {
+  require @has(a), @has(b)
+
+  @modulus.multiply(a, b)
+}
+
+// Returns none for 0.
+pub fn Field.inverse(self, a: u64) -> u64? {
+  require @has(a)
+
+  @modulus.inverse(a)
+}
+
+// Returns none if the divisor is 0.
+pub fn Field.divide(self, dividend: u64, divisor: u64) -> u64? {
+  require @has(dividend), @has(divisor)
+
+  @modulus.multiply(dividend, try @modulus.inverse(divisor))
+}
+
+// Every element to the power of 0 is 1, even 0.
+pub fn Field.power(self, base: u64, exponent: u64) -> u64 {
+  require @has(base)
+
+  @modulus.power(base, exponent)
+}
