@@ -4,7 +4,13 @@ pub module
 
 import ./core/field
 import ./core/modulus
+import ./core/multiplier
+import ./core/symbols
 
 pub type Field = field.Field
 pub type PolynomialError = field.PolynomialError
 pub type Width = modulus.Width
+pub type SymbolSize = symbols.SymbolSize
+
+pub type Multiplier = multiplier.Multiplier
+pub type BufferError = symbols.BufferError

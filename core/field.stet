@@ -2,6 +2,7 @@
 
 import ./group_order
 import ./modulus { Modulus, Width }
+import ./symbols { SymbolSize }
 
 // The field GF(2^width). An element is a number below 2^width, whose bit i is the coefficient of
 // x^i. A Field holds no tables, so it costs nothing to copy.
@@ -54,6 +55,9 @@ pub fn Field.polynomial(self) -> i128 { @modulus.polynomial() }
 
 // The number of bits in an element.
 pub fn Field.width(self) -> Width { @modulus.width }
+
+// The number of bytes that an element takes in a buffer, where its low byte comes first.
+pub fn Field.symbol_size(self) -> SymbolSize { symbols.size_for(@modulus.width) }
 
 // Whether a number is an element. The arithmetic below requires that, so ask it of outside input.
 pub fn Field.has(self, number: u64) -> Bool { number <= @modulus.largest() }

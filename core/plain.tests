@@ -42,5 +42,28 @@ pub fn has_factor(polynomial: i128) -> Bool {
   false
 }
 
+pub fn symbol_size(polynomial: i128) -> Int {
+  var size = 1
+  while 8 * size < degree(polynomial) { size *= 2 }
+  size
+}
+
+// Applies a function to each symbol of a buffer.
+pub fn map_buffer(polynomial: i128, buffer: [u8], image: fn(u64) -> u64) -> List<u8> {
+  size = symbol_size(polynomial)
+  var images = List<u8>()
+  for bytes in buffer.chunks(size) {
+    images.extend(image(bytes.load_le64_padded()).le_bytes()[..size])
+  }
+
+  images
+}
+
+pub fn multiply_buffer(polynomial: i128, constant: u64, buffer: [u8]) -> List<u8> {
+  map_buffer(polynomial, buffer, symbol => multiply(polynomial, constant, symbol))
+}
+
+pub fn add_buffers(a: [u8], b: [u8]) -> List<u8> { List.filled_by(a.size, i => a[i] ^ b[i]) }
+
 // The worked example in the AES standard, FIPS 197.
 expect multiply(0x11b, 0x57, 0x83) == 0xc1

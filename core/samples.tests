@@ -12,3 +12,22 @@ pub fn random_field(width: Width, edit rng: Rng) -> Field {
 }
 
 pub fn random_element(field: Field, edit rng: Rng) -> u64 { rng.next() >> (64 - field.width()) }
+
+// Favors 0, 1 and the largest element, which tables treat specially or keep at their ends.
+pub fn awkward_element(field: Field, edit rng: Rng) -> u64 {
+  match rng.below(12) {
+    0 => 0
+    1 => 1
+    2 => u64.max_value() >> (64 - field.width())
+    else => random_element(field, edit rng)
+  }
+}
+
+pub fn random_buffer(field: Field, symbol_count: Size, edit rng: Rng) -> List<u8> {
+  var buffer = List<u8>()
+  for _ in 0..symbol_count {
+    buffer.extend(awkward_element(field, edit rng).le_bytes()[..field.symbol_size()])
+  }
+
+  buffer
+}

@@ -1,0 +1,111 @@
+// How a field's elements lie in a buffer: one to a symbol of 1, 2, 4 or 8 bytes, low byte first.
+
+import ./modulus { Width }
+
+pub type SymbolSize = Int where it == 1 or it == 2 or it == 4 or it == 8
+
+// Whether an answer replaces what's in the target, or is added to it.
+internal type Mode = overwrite | accumulate
+
+// Why a call on buffers was refused. `symbol_outside_field` counts symbols, not bytes.
+pub type BufferError =
+  | constant_outside_field
+  | sizes_differ
+  | partial_symbol
+  | symbol_outside_field(Size)
+
+BufferError is Shown {
+  fn text(self) -> Text {
+    match self {
+      :constant_outside_field => "the constant isn't an element of the field"
+      :sizes_differ => "the source and the target differ in size"
+      :partial_symbol => "the buffer ends partway through a symbol"
+      :symbol_outside_field(index) => "symbol {index} isn't an element of the field"
+    }
+  }
+}
+
+internal table size_for(width: Width) -> SymbolSize {
+  1..=8   => 1
+  9..=16  => 2
+  17..=32 => 4
+  else    => 8
+}
+
+// Fails unless the buffer holds whole symbols that are all elements of a field of this width.
+internal fn check(width: Width, buffer: [u8]) fails BufferError {
+  size = size_for(width)
+  if buffer.size & (size - 1) != 0 { fail :partial_symbol }
+  if width == 8 * size or not has_spare_bit_set(width, buffer) { return }
+
+  for index in 0..buffer.size / size {
+    symbol = buffer[index * size..(index + 1) * size].load_le64_padded()
+    if symbol >> width != 0 { fail :symbol_outside_field(index) }
+  }
+}
+
+// Merges the whole buffer into one symbol, which is much faster than testing each of them.
+simd fn has_spare_bit_set(width: Width, buffer: [u8]) -> Bool {
+  words = buffer.size / 8
+  var merged = buffer[8 * words..].load_le64_padded()
+  for word in 0..words { merged |= buffer.load_le64(8 * word) }
+
+  size = size_for(width)
+  if size <= 4 { merged = (merged | (merged >> 32)) & 0xffff_ffff }
+  if size <= 2 { merged = (merged | (merged >> 16)) & 0xffff }
+  if size <= 1 { merged = (merged | (merged >> 8)) & 0xff }
+  merged.bit_width() > width
+}
+
+internal inline fn load<size>(buffer: [u8], index: Size) -> u64 {
+  require size * (index + 1) <= buffer.size
+
+  match size {
+    1 => u64(buffer[index])
+    2 => u64(buffer.load_le16(2 * index))
+    4 => u64(buffer.load_le32(4 * index))
+    else => buffer.load_le64(8 * index)
+  }
+}
+
+internal inline fn store<size>(edit buffer: [u8], index: Size, symbol: u64) {
+  require size * (index + 1) <= buffer.size
+
+  match size {
+    1 => buffer[index] = u8(symbol)
+    2 => buffer.store_le16(2 * index, u16(symbol))
+    4 => buffer.store_le32(4 * index, u32(symbol))
+    else => buffer.store_le64(8 * index, symbol)
+  }
+}
+
+// Puts the image of each of the source's symbols in the same place in the target.
+internal inline fn map(
+  size: SymbolSize,
+  mode: Mode,
+  source: [u8],
+  edit target: [u8],
+  image: fn(u64) -> u64,
+) {
+  match size {
+    1 => map_sized<1>(mode, source, edit target, image)
+    2 => map_sized<2>(mode, source, edit target, image)
+    4 => map_sized<4>(mode, source, edit target, image)
+    else => map_sized<8>(mode, source, edit target, image)
+  }
+}
+
+internal inline fn map_sized<size>(
+  mode: Mode,
+  source: [u8],
+  edit target: [u8],
+  image: fn(u64) -> u64,
+) {
+  require source.size == target.size
+
+  kept = if mode is :accumulate { u64.max_value() } else { 0 }
+  for index in 0..source.size / size {
+    before = load<size>(target, index) & kept
+    store<size>(edit target, index, before ^ image(load<size>(source, index)))
+  }
+}
