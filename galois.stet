@@ -3,6 +3,7 @@
 pub module
 
 import ./core/field
+import ./core/method
 import ./core/modulus
 import ./core/multiplier
 import ./core/symbols
@@ -13,4 +14,6 @@ pub type Width = modulus.Width
 pub type SymbolSize = symbols.SymbolSize
 
 pub type Multiplier = multiplier.Multiplier
+pub type Method = method.Method
+pub type MethodError = multiplier.MethodError
 pub type BufferError = symbols.BufferError

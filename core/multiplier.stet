@@ -1,11 +1,68 @@
 // Multiplies whole buffers by constants.
 
 import ./field { Field }
+import ./logs { Logs }
+import ./method { Method }
 import ./symbols { BufferError, Mode }
 
-pub type Multiplier { pub readonly field: Field }
+// A Multiplier never changes once it's made.
+pub type Multiplier { pub readonly field: Field, pub readonly allowance: Size, kept: Kept }
+  claim @table_bytes() <= @allowance
 
-pub fn Multiplier.new(field: Field) -> Multiplier { Multiplier { field } }
+// The tables that are built once, and serve every constant.
+type Kept = nothing | logs(Logs)
+
+pub type MethodError = unsuited_to_field | needs_bytes(Size)
+
+MethodError is Shown {
+  fn text(self) -> Text {
+    match self {
+      :unsuited_to_field => "the method doesn't work in a field of this width"
+      :needs_bytes(bytes) => "the method needs an allowance of {bytes} bytes"
+    }
+  }
+}
+
+// Uses the fastest methods whose tables fit in `allowance` bytes. Any allowance will do, even 0.
+pub fn Multiplier.new(field: Field, allowance: Size) -> Multiplier {
+  claim result.allowance == allowance
+
+  method: Method = if Method.logarithms.fits(field, allowance) {
+    :logarithms
+  } else {
+    :shift_and_xor
+  }
+
+  Multiplier { field, allowance, kept: Kept.build(method, field) }
+}
+
+// Uses one method for buffers of every length.
+pub fn Multiplier.using(method: Method, field: Field, allowance: Size) -> Multiplier
+    fails MethodError {
+  claim succeeds == method.fits(field, allowance)
+  claim if succeeds { result.allowance == allowance }
+
+  bytes = method.table_bytes(field) else fail :unsuited_to_field
+  if bytes > allowance { fail :needs_bytes(bytes) }
+  Multiplier { field, allowance, kept: Kept.build(method, field) }
+}
+
+fn Kept.build(method: Method, field: Field) -> Kept {
+  match method {
+    :shift_and_xor => :nothing
+    :logarithms => :logs(Logs.new(field))
+  }
+}
+
+fn Kept.bytes(self) -> Int {
+  match self {
+    :nothing => 0
+    :logs(tables) => tables.bytes()
+  }
+}
+
+// The most memory that this multiplier's tables take at any time.
+pub fn Multiplier.table_bytes(self) -> Int { @kept.bytes() }
 
 // Sets each of the target's symbols to the constant times the source's.
 pub fn Multiplier.multiply(self, constant: u64, source: [u8], edit target: [u8]) fails BufferError {
@@ -52,6 +109,17 @@ fn Multiplier.check(self, constant: u64, source: [u8], target_size: Size) fails 
 fn Multiplier.run(self, mode: Mode, constant: u64, source: [u8], edit target: [u8]) {
   require source.size == target.size
 
-  modulus = @field.modulus
-  symbols.map(@field.symbol_size(), mode, source, edit target, a => modulus.multiply(constant, a))
+  match @kept {
+    :logs(tables) => tables.multiply(@field, mode, constant, source, edit target)
+    :nothing => {
+      modulus = @field.modulus
+      symbols.map(
+        @field.symbol_size(),
+        mode,
+        source,
+        edit target,
+        a => modulus.multiply(constant, a),
+      )
+    }
+  }
 }

@@ -3,6 +3,8 @@ import ./modulus { Width }
 import ./plain
 import ./samples { awkward_element, random_buffer, random_element, random_field }
 
+const plenty = 1 << 20
+
 // Compares all three calls with plain multiplication, on a random buffer of this many symbols.
 fn expect_plain_bytes(multiplier: Multiplier, constant: u64, symbol_count: Size, edit rng: Rng) {
   source = random_buffer(multiplier.field, symbol_count, edit rng)
@@ -20,7 +22,7 @@ fn expect_plain_bytes(multiplier: Multiplier, constant: u64, symbol_count: Size,
 
 test "a symbol's low byte comes first" {
   var buffer: List<u8> = [0x01, 0x00, 0x00, 0x80]
-  Multiplier.new(Field.new(0x1_100b)).scale(2, edit buffer)
+  Multiplier.new(Field.new(0x1_100b), 0).scale(2, edit buffer)
   expect buffer == [0x02, 0x00, 0x0b, 0x10]
 }
 
@@ -28,7 +30,7 @@ test "any buffer gets the plain bytes" (width: Width, symbol_count: u8, seed: u6
   var rng = random.new(seed)
   field = random_field(width, edit rng)
   expect_plain_bytes(
-    Multiplier.new(field),
+    Multiplier.new(field, plenty),
     awkward_element(field, edit rng),
     symbol_count,
     edit rng,
@@ -39,11 +41,16 @@ test "scaling carries on past the end of a piece" {
   var rng = random.new(1)
   field = Field.of_width(each(8, 64))
   symbol_count = scale_piece_size / field.symbol_size() + each(0, 1, 300)
-  expect_plain_bytes(Multiplier.new(field), random_element(field, edit rng), symbol_count, edit rng)
+  expect_plain_bytes(
+    Multiplier.new(field, plenty),
+    random_element(field, edit rng),
+    symbol_count,
+    edit rng,
+  )
 }
 
 test "a call that's refused says why, and changes nothing" {
-  multiplier = Multiplier.new(Field.of_width(12))
+  multiplier = Multiplier.new(Field.of_width(12), plenty)
   var target: List<u8> = [1, 2, 3, 0x14]
   expect multiplier.multiply(0x1000, [1, 0, 1, 0], edit target) fails :constant_outside_field
   expect multiplier.multiply_add(2, [1, 0], edit target) fails :sizes_differ
@@ -51,4 +58,51 @@ test "a call that's refused says why, and changes nothing" {
   expect multiplier.multiply_add(0, [1, 0, 0, 0x10], edit target) fails :symbol_outside_field(1)
   expect multiplier.scale(2, edit target) fails :symbol_outside_field(1)
   expect target == [1, 2, 3, 0x14]
+}
+
+test "every method gives the plain bytes at every width" {
+  (method, width) = (each(Method.all), each(1..=64))
+  var rng = random.new(width)
+  field = random_field(width, edit rng)
+  if method.table_bytes(field) is none {
+    expect Multiplier.using(method, field, plenty) fails :unsuited_to_field
+    return
+  }
+
+  multiplier = Multiplier.using(method, field, plenty)
+  for constant in [0, 1, plain.largest(field.polynomial()), random_element(field, edit rng)] {
+    expect_plain_bytes(multiplier, constant, 70, edit rng)
+  }
+}
+
+test "every method gets every product of two bytes right" {
+  field = Field.new(0x11b)
+  multipliers = Method.all.map(method => Multiplier.using(method, field, plenty))
+  source = List.filled_by(256, i => u8(i))
+  var target = copy source
+  for constant in 0..256 {
+    expected = plain.multiply_buffer(0x11b, u64(constant), source)
+    for multiplier in multipliers {
+      multiplier.multiply(u64(constant), source, edit target)
+      expect target == expected
+    }
+  }
+}
+
+test "a method takes just the memory that it says, and is refused a byte less" {
+  (method, field) = (each(Method.all), Field.of_width(each(1, 4, 8, 12, 16, 20, 32, 33, 64)))
+  bytes = method.table_bytes(field) else return
+  expect Multiplier.using(method, field, bytes).table_bytes() == bytes
+  if bytes > 0 {
+    expect Multiplier.using(method, field, bytes - 1) fails :needs_bytes(needed) and needed == bytes
+  }
+}
+
+test "any allowance is kept to, and gives the plain bytes" (width: Width, bits: u8, seed: u64) {
+  var rng = random.new(seed)
+  field = random_field(width, edit rng)
+  allowance = rng.below(1 << (bits % 21))
+  multiplier = Multiplier.new(field, allowance)
+  expect multiplier.table_bytes() <= allowance
+  expect_plain_bytes(multiplier, random_element(field, edit rng), rng.below(200), edit rng)
 }

@@ -1,0 +1,24 @@
+// The ways to multiply a buffer by a constant, and what each of them costs.
+
+import ./field { Field }
+import ./logs
+
+pub type Method =
+  // Needs no tables.
+  | shift_and_xor
+
+  // For fields of up to 16 bits.
+  | logarithms
+
+// The memory that the method's tables take, or none if it doesn't suit a field of this width.
+pub fn Method.table_bytes(self, field: Field) -> Size? {
+  width = field.width()
+  match self {
+    :shift_and_xor => 0
+    :logarithms => if width <= logs.max_width { logs.bytes_for(width) } else { none }
+  }
+}
+
+internal fn Method.fits(self, field: Field, allowance: Size) -> Bool {
+  @table_bytes(field) is some(bytes) and bytes <= allowance
+}
