@@ -2,6 +2,7 @@
 
 import ./field { Field }
 import ./logs
+import ./split
 
 pub type Method =
   // Needs no tables.
@@ -10,12 +11,16 @@ pub type Method =
   // For fields of up to 16 bits.
   | logarithms
 
+  // Builds small tables for each constant, and then works on 64 symbols at a time.
+  | split_tables
+
 // The memory that the method's tables take, or none if it doesn't suit a field of this width.
 pub fn Method.table_bytes(self, field: Field) -> Size? {
   width = field.width()
   match self {
     :shift_and_xor => 0
     :logarithms => if width <= logs.max_width { logs.bytes_for(width) } else { none }
+    :split_tables => split.bytes_for(field.symbol_size())
   }
 }
 

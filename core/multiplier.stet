@@ -3,10 +3,18 @@
 import ./field { Field }
 import ./logs { Logs }
 import ./method { Method }
+import ./split
 import ./symbols { BufferError, Mode }
 
 // A Multiplier never changes once it's made.
-pub type Multiplier { pub readonly field: Field, pub readonly allowance: Size, kept: Kept }
+pub type Multiplier {
+  pub readonly field: Field,
+  pub readonly allowance: Size,
+  kept: Kept,
+
+  // Buffers of at least this many bytes get split tables. It's none if no buffer does.
+  split_from: Size?,
+}
   claim @table_bytes() <= @allowance
 
 // The tables that are built once, and serve every constant.
@@ -27,13 +35,14 @@ MethodError is Shown {
 pub fn Multiplier.new(field: Field, allowance: Size) -> Multiplier {
   claim result.allowance == allowance
 
-  method: Method = if Method.logarithms.fits(field, allowance) {
-    :logarithms
-  } else {
-    :shift_and_xor
-  }
+  // Split tables have the first call on the allowance, since they're small and gain the most.
+  split_bytes = split.bytes_for(field.symbol_size())
+  can_split = split_bytes <= allowance
+  left = if can_split { allowance - split_bytes } else { allowance }
 
-  Multiplier { field, allowance, kept: Kept.build(method, field) }
+  method: Method = if Method.logarithms.fits(field, left) { :logarithms } else { :shift_and_xor }
+  split_from = if can_split { some(32 * field.symbol_size()) } else { none }
+  Multiplier { field, allowance, kept: Kept.build(method, field), split_from }
 }
 
 // Uses one method for buffers of every length.
@@ -44,12 +53,13 @@ pub fn Multiplier.using(method: Method, field: Field, allowance: Size) -> Multip
 
   bytes = method.table_bytes(field) else fail :unsuited_to_field
   if bytes > allowance { fail :needs_bytes(bytes) }
-  Multiplier { field, allowance, kept: Kept.build(method, field) }
+  split_from = if method is :split_tables { some(0) } else { none }
+  Multiplier { field, allowance, kept: Kept.build(method, field), split_from }
 }
 
 fn Kept.build(method: Method, field: Field) -> Kept {
   match method {
-    :shift_and_xor => :nothing
+    :shift_and_xor | :split_tables => :nothing
     :logarithms => :logs(Logs.new(field))
   }
 }
@@ -62,7 +72,23 @@ fn Kept.bytes(self) -> Int {
 }
 
 // The most memory that this multiplier's tables take at any time.
-pub fn Multiplier.table_bytes(self) -> Int { @kept.bytes() }
+pub fn Multiplier.table_bytes(self) -> Int {
+  @kept.bytes() + if @split_from is none { 0 } else { split.bytes_for(@field.symbol_size()) }
+}
+
+// The method that a buffer of this many bytes gets.
+pub fn Multiplier.method_for(self, buffer_size: Size) -> Method {
+  if @splits(buffer_size) { return :split_tables }
+
+  match @kept {
+    :nothing => :shift_and_xor
+    :logs(_) => :logarithms
+  }
+}
+
+fn Multiplier.splits(self, buffer_size: Size) -> Bool {
+  @split_from is some(shortest) and buffer_size >= shortest
+}
 
 // Sets each of the target's symbols to the constant times the source's.
 pub fn Multiplier.multiply(self, constant: u64, source: [u8], edit target: [u8]) fails BufferError {
@@ -109,17 +135,16 @@ fn Multiplier.check(self, constant: u64, source: [u8], target_size: Size) fails 
 fn Multiplier.run(self, mode: Mode, constant: u64, source: [u8], edit target: [u8]) {
   require source.size == target.size
 
+  modulus = @field.modulus
+  size = @field.symbol_size()
+  if @splits(source.size) {
+    var column = constant
+    split.apply(size, mode, source, edit target, _ => replace(edit column, modulus.times_x(column)))
+    return
+  }
+
   match @kept {
+    :nothing => symbols.map(size, mode, source, edit target, a => modulus.multiply(constant, a))
     :logs(tables) => tables.multiply(@field, mode, constant, source, edit target)
-    :nothing => {
-      modulus = @field.modulus
-      symbols.map(
-        @field.symbol_size(),
-        mode,
-        source,
-        edit target,
-        a => modulus.multiply(constant, a),
-      )
-    }
   }
 }

@@ -70,6 +70,7 @@ test "every method gives the plain bytes at every width" {
   }
 
   multiplier = Multiplier.using(method, field, plenty)
+  expect multiplier.method_for(0) == method and multiplier.method_for(1 << 30) == method
   for constant in [0, 1, plain.largest(field.polynomial()), random_element(field, edit rng)] {
     expect_plain_bytes(multiplier, constant, 70, edit rng)
   }
@@ -105,4 +106,14 @@ test "any allowance is kept to, and gives the plain bytes" (width: Width, bits: 
   multiplier = Multiplier.new(field, allowance)
   expect multiplier.table_bytes() <= allowance
   expect_plain_bytes(multiplier, random_element(field, edit rng), rng.below(200), edit rng)
+}
+
+test "the method follows the buffer's length and the allowance" {
+  field = Field.new(0x1_100b)
+  roomy = Multiplier.new(field, plenty)
+  expect roomy.method_for(8) == :logarithms and roomy.method_for(4096) == :split_tables
+
+  tight = Multiplier.new(field, 128)
+  expect tight.method_for(2) == :shift_and_xor and tight.method_for(4096) == :split_tables
+  expect Multiplier.new(field, 127).method_for(4096) == :shift_and_xor
 }
