@@ -2,6 +2,8 @@
 
 pub module
 
+import ./core/bit_matrix
+import ./core/conversion
 import ./core/field
 import ./core/method
 import ./core/modulus
@@ -17,3 +19,7 @@ pub type Multiplier = multiplier.Multiplier
 pub type Method = method.Method
 pub type MethodError = multiplier.MethodError
 pub type BufferError = symbols.BufferError
+
+pub type Conversion = conversion.Conversion
+pub type BitMatrix = bit_matrix.BitMatrix
+pub type WidthsDiffer = conversion.WidthsDiffer
