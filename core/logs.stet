@@ -38,7 +38,9 @@ internal fn Logs.new(field: Field) -> Logs {
 internal fn Logs.bytes(self) -> Int { 2 * (@logarithms.size + @powers.size) }
 
 // An element that's ready to be multiplied. 0 has no logarithm, so its mask clears the product.
-internal type Factor { logarithm: u16 = 0, mask: u16 = 0 }
+internal type Factor { logarithm: u16, mask: u16 }
+
+internal fn Factor.zero() -> Factor { Factor { logarithm: 0, mask: 0 } }
 
 internal inline fn Logs.factor(self, element: u16) -> Factor {
   Factor { logarithm: @logarithms[element], mask: 0 -% u16(element != 0) }

@@ -3,6 +3,7 @@
 import ./field { Field }
 import ./logs
 import ./split
+import ./tower
 
 pub type Method =
   // Needs no tables.
@@ -14,6 +15,12 @@ pub type Method =
   // Builds small tables for each constant, and then works on 64 symbols at a time.
   | split_tables
 
+  // Uses logarithms in a subfield of half the width. For even widths of up to 32 bits.
+  | half_tower
+
+  // Uses logarithms in a subfield of a quarter of the width. For widths that are multiples of 4.
+  | quarter_tower
+
 // The memory that the method's tables take, or none if it doesn't suit a field of this width.
 pub fn Method.table_bytes(self, field: Field) -> Size? {
   width = field.width()
@@ -21,6 +28,8 @@ pub fn Method.table_bytes(self, field: Field) -> Size? {
     :shift_and_xor => 0
     :logarithms => if width <= logs.max_width { logs.bytes_for(width) } else { none }
     :split_tables => split.bytes_for(field.symbol_size())
+    :half_tower => tower.bytes_for(width, 2)
+    :quarter_tower => tower.bytes_for(width, 4)
   }
 }
 

@@ -5,6 +5,7 @@ import ./logs { Logs }
 import ./method { Method }
 import ./split
 import ./symbols { BufferError, Mode }
+import ./tower { Tower }
 
 // A Multiplier never changes once it's made.
 pub type Multiplier {
@@ -18,7 +19,7 @@ pub type Multiplier {
   claim @table_bytes() <= @allowance
 
 // The tables that are built once, and serve every constant.
-type Kept = nothing | logs(Logs)
+type Kept = nothing | logs(Logs) | half_tower(Tower<2>) | quarter_tower(Tower<4>)
 
 pub type MethodError = unsuited_to_field | needs_bytes(Size)
 
@@ -61,6 +62,8 @@ fn Kept.build(method: Method, field: Field) -> Kept {
   match method {
     :shift_and_xor | :split_tables => :nothing
     :logarithms => :logs(Logs.new(field))
+    :half_tower => :half_tower(Tower<2>.new(field))
+    :quarter_tower => :quarter_tower(Tower<4>.new(field))
   }
 }
 
@@ -68,6 +71,8 @@ fn Kept.bytes(self) -> Int {
   match self {
     :nothing => 0
     :logs(tables) => tables.bytes()
+    :half_tower(tables) => tables.bytes()
+    :quarter_tower(tables) => tables.bytes()
   }
 }
 
@@ -83,6 +88,8 @@ pub fn Multiplier.method_for(self, buffer_size: Size) -> Method {
   match @kept {
     :nothing => :shift_and_xor
     :logs(_) => :logarithms
+    :half_tower(_) => :half_tower
+    :quarter_tower(_) => :quarter_tower
   }
 }
 
@@ -146,5 +153,7 @@ fn Multiplier.run(self, mode: Mode, constant: u64, source: [u8], edit target: [u
   match @kept {
     :nothing => symbols.map(size, mode, source, edit target, a => modulus.multiply(constant, a))
     :logs(tables) => tables.multiply(@field, mode, constant, source, edit target)
+    :half_tower(tables) => tables.multiply(@field, mode, constant, source, edit target)
+    :quarter_tower(tables) => tables.multiply(@field, mode, constant, source, edit target)
   }
 }

@@ -117,3 +117,18 @@ test "the method follows the buffer's length and the allowance" {
   expect tight.method_for(2) == :shift_and_xor and tight.method_for(4096) == :split_tables
   expect Multiplier.new(field, 127).method_for(4096) == :shift_and_xor
 }
+
+// Random symbols of a wide field almost never have a coordinate of 0, which has no logarithm.
+test "a tower handles constants and symbols that lie in its subfield" {
+  (method, width, parts) = each((Method.half_tower, 32, 2), (Method.quarter_tower, 64, 4))
+  field = Field.of_width(width)
+  in_subfield = field.power(field.generator, plain.largest(field.polynomial()) / 0xffff)
+  elements = List.filled_by(parts, part => field.multiply(in_subfield, u64(1) << part))
+  source = elements.flat_map(element => copy element.le_bytes()[..field.symbol_size()])
+  multiplier = Multiplier.using(method, field, plenty)
+  for constant in elements {
+    var product = copy source
+    multiplier.scale(constant, edit product)
+    expect product == plain.multiply_buffer(field.polynomial(), constant, source)
+  }
+}
