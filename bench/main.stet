@@ -1,9 +1,9 @@
 // Times each method, and the automatic choice, on buffers of several lengths. Each figure is the
 // best time for one `multiply_add`, in nanoseconds.
 
-import extra/timing
 import galois { Field, Method, Multiplier }
 import random
+import extra/timing
 
 const allowance = 1 << 20
 const symbol_counts = [1, 4, 16, 32, 64, 128, 1024, 16_384]

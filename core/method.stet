@@ -1,8 +1,9 @@
-// The ways to multiply a buffer by a constant, and what each of them costs.
+// The ways to multiply a buffer by a constant, what each of them costs, and which to choose.
 
 import ./field { Field }
 import ./logs
 import ./split
+import ./symbols { SymbolSize }
 import ./tower
 
 pub type Method =
@@ -35,4 +36,42 @@ pub fn Method.table_bytes(self, field: Field) -> Size? {
 
 internal fn Method.fits(self, field: Field, allowance: Size) -> Bool {
   @table_bytes(field) is some(bytes) and bytes <= allowance
+}
+
+// Buffers of `split_from` bytes or more get split tables, and the rest get `for_short`.
+internal data Plan { for_short: Method, split_from: Size? }
+
+internal fn Plan.fastest(field: Field, allowance: Size) -> Plan {
+  // Split tables have the first call on the allowance, since they're small and gain the most.
+  size = field.symbol_size()
+  can_split = split.bytes_for(size) <= allowance
+  left = if can_split { allowance - split.bytes_for(size) } else { allowance }
+
+  var fastest = Method.shift_and_xor
+  for method in [Method.logarithms, :half_tower, :quarter_tower] {
+    is_faster = ns_per_symbol(method, field) < ns_per_symbol(fastest, field)
+    if is_faster and method.fits(field, left) { fastest = method }
+  }
+
+  break_even = ns_to_start_split(size).ceil_div(ns_per_symbol(fastest, field))
+  Plan { for_short: fastest, split_from: if can_split { break_even * size } else { none } }
+}
+
+// These are rough times from bench/main.stet. Only their ratios matter, and only to speed.
+fn ns_per_symbol(method: Method, field: Field) -> Int {
+  match method {
+    :shift_and_xor => 2 * field.width()
+    :logarithms => 2
+    :split_tables => 1
+    :half_tower => 10
+    :quarter_tower => 32
+  }
+}
+
+// The time to build split tables and run one block.
+table ns_to_start_split(size: SymbolSize) -> Int {
+  1    => 30
+  2    => 60
+  4    => 150
+  else => 500
 }

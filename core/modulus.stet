@@ -27,13 +27,16 @@ internal fn Modulus.largest(self) -> u64 { u64.max_value() >> (64 - @width) }
 
 internal fn Modulus.times_x(self, a: u64) -> u64 {
   carry = (a >> (@width - 1)) & 1
-  ((a <<% 1) ^ (@tail & (0 -% carry))) & @largest()
+
+  // At a width of 64, the shift drops the leading term, and so does the wrap.
+  (a <<% 1) ^ (u64.wrap(@polynomial()) & (0 -% carry))
 }
 
-// Masks take the place of branches, which the bits of random data would mispredict.
+// Takes a step for each bit of `b`. Masks take the place of branches, which random data would
+// mispredict.
 internal fn Modulus.multiply(self, a: u64, b: u64) -> u64 {
   var product: u64 = 0, shifted = a
-  for bit in 0..@width {
+  for bit in 0..b.bit_width() {
     product ^= shifted & (0 -% ((b >> bit) & 1))
     shifted = @times_x(shifted)
   }

@@ -2,7 +2,7 @@
 
 import ./field { Field }
 import ./logs { Logs }
-import ./method { Method }
+import ./method { Method, Plan }
 import ./split
 import ./symbols { BufferError, Mode }
 import ./tower { Tower }
@@ -36,14 +36,13 @@ MethodError is Shown {
 pub fn Multiplier.new(field: Field, allowance: Size) -> Multiplier {
   claim result.allowance == allowance
 
-  // Split tables have the first call on the allowance, since they're small and gain the most.
-  split_bytes = split.bytes_for(field.symbol_size())
-  can_split = split_bytes <= allowance
-  left = if can_split { allowance - split_bytes } else { allowance }
-
-  method: Method = if Method.logarithms.fits(field, left) { :logarithms } else { :shift_and_xor }
-  split_from = if can_split { some(32 * field.symbol_size()) } else { none }
-  Multiplier { field, allowance, kept: Kept.build(method, field), split_from }
+  plan = Plan.fastest(field, allowance)
+  Multiplier {
+    field,
+    allowance,
+    kept: Kept.build(plan.for_short, field),
+    split_from: plan.split_from,
+  }
 }
 
 // Uses one method for buffers of every length.
@@ -151,7 +150,7 @@ fn Multiplier.run(self, mode: Mode, constant: u64, source: [u8], edit target: [u
   }
 
   match @kept {
-    :nothing => symbols.map(size, mode, source, edit target, a => modulus.multiply(constant, a))
+    :nothing => symbols.map(size, mode, source, edit target, a => modulus.multiply(a, constant))
     :logs(tables) => tables.multiply(@field, mode, constant, source, edit target)
     :half_tower(tables) => tables.multiply(@field, mode, constant, source, edit target)
     :quarter_tower(tables) => tables.multiply(@field, mode, constant, source, edit target)

@@ -132,3 +132,20 @@ test "a tower handles constants and symbols that lie in its subfield" {
     expect product == plain.multiply_buffer(field.polynomial(), constant, source)
   }
 }
+
+test "a tower serves short buffers where logarithms don't fit" {
+  expect Multiplier.new(Field.of_width(16), 8192).method_for(4) == :half_tower
+  expect Multiplier.new(Field.of_width(32), plenty).method_for(8) == :half_tower
+  expect Multiplier.new(Field.of_width(32), 16_384).method_for(8) == :quarter_tower
+  expect Multiplier.new(Field.of_width(64), plenty).method_for(16) == :quarter_tower
+  expect Multiplier.new(Field.of_width(61), plenty).method_for(8) == :shift_and_xor
+}
+
+test "kept tables and split tables have to fit together" {
+  field = Field.of_width(8)
+  both = 1536 + 32
+  expect Multiplier.new(field, both).table_bytes() == both
+
+  // With a byte less, the logarithms give way to a smaller tower.
+  expect Multiplier.new(field, both - 1).table_bytes() == 608 + 32
+}
