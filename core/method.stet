@@ -73,5 +73,5 @@ table ns_to_start_split(size: SymbolSize) -> Int {
   1    => 30
   2    => 60
   4    => 150
-  else => 500
+  else => 360
 }

@@ -64,14 +64,15 @@ const has_bit: [[u8; 16]; 4] = [
 ]
 
 simd fn Tables.fill<size>(edit self, column: fn(Size) -> u64) {
+  // A byte is cheaper to spread across a vector from memory than from a register.
+  var columns = [u8(0); 32]
   for nibble in 0..2 * size {
-    var columns = [u64(0); 4]
-    for bit in 0..4 { columns[bit] = column(4 * nibble + bit) }
+    for bit in 0..4 { columns.store_le64(8 * bit, column(4 * nibble + bit)) }
 
     for byte in 0..size {
       var row = [u8(0); 16]
       for bit in 0..4 {
-        part = u8.wrap(columns[bit] >> (8 * byte))
+        part = columns[8 * bit + byte]
         for value in 0..16 { row[value] ^= part & has_bit[bit][value] }
       }
 
