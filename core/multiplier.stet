@@ -80,7 +80,7 @@ pub fn Multiplier.table_bytes(self) -> Int {
   @kept.bytes() + if @split_from is none { 0 } else { split.bytes_for(@field.symbol_size()) }
 }
 
-// The method that a buffer of this many bytes gets.
+// The method that a buffer of this many bytes gets. The constants 0 and 1 need none.
 pub fn Multiplier.method_for(self, buffer_size: Size) -> Method {
   if @splits(buffer_size) { return :split_tables }
 
@@ -141,6 +141,11 @@ fn Multiplier.check(self, constant: u64, source: [u8], target_size: Size) fails 
 fn Multiplier.run(self, mode: Mode, constant: u64, source: [u8], edit target: [u8]) {
   require source.size == target.size
 
+  if constant <= 1 {
+    run_trivial(mode, constant == 1, source, edit target)
+    return
+  }
+
   modulus = @field.modulus
   size = @field.symbol_size()
   if @splits(source.size) {
@@ -154,5 +159,17 @@ fn Multiplier.run(self, mode: Mode, constant: u64, source: [u8], edit target: [u
     :logs(tables) => tables.multiply(@field, mode, constant, source, edit target)
     :half_tower(tables) => tables.multiply(@field, mode, constant, source, edit target)
     :quarter_tower(tables) => tables.multiply(@field, mode, constant, source, edit target)
+  }
+}
+
+// Repair codes are full of 0s and 1s, and those need no multiplication at all.
+simd fn run_trivial(mode: Mode, is_one: Bool, source: [u8], edit target: [u8]) {
+  require source.size == target.size
+
+  match mode {
+    :overwrite => if is_one { target.copy_from(source) } else { target.fill(0) }
+    :accumulate => if is_one {
+      for at in 0..source.size { target[at] ^= source[at] }
+    }
   }
 }
