@@ -1,0 +1,95 @@
+// Compares the package, as a user would call it, with plain shift-and-XOR. It panics at a
+// difference.
+
+import galois { Conversion, Field, Method, Multiplier, Width }
+import random { Rng }
+
+const allowance = 1 << 20
+const large_size = 16 << 20
+
+fn main() {
+  var rng = random.new(2027)
+  for width in 1..=64 {
+    field = random_field(width, edit rng)
+    for method in Method.all {
+      if method.table_bytes(field) is none { continue }
+
+      multiplier = Multiplier.using(method, field, allowance)
+      for count in 0..=200 { check_products(multiplier, count, edit rng) }
+    }
+
+    check_conversion(Conversion.new(field, random_field(width, edit rng)), 1000, edit rng)
+  }
+
+  for width in [8, 12, 16, 32, 64] {
+    field = random_field(width, edit rng)
+    count = large_size / field.symbol_size() + 3
+    check_products(Multiplier.new(field, allowance), count, edit rng)
+    check_conversion(Conversion.new(field, random_field(width, edit rng)), count, edit rng)
+  }
+
+  Console.print("every buffer matched")
+}
+
+fn check_products(multiplier: Multiplier, count: Size, edit rng: Rng) {
+  field = multiplier.field
+  constant = random_element(field, edit rng)
+  source = buffer_of(field, count, _ => random_element(field, edit rng))
+  product =
+    buffer_of(field, count, at => plain_product(field, constant, symbol_at(field, source, at)))
+  before = rng.bytes(source.size)
+
+  // The target starts at an odd address.
+  var target = concat([[u8(0)], before])
+  multiplier.multiply_add(constant, source, edit target[1..])
+  is_added = target[1..] == List.filled_by(before.size, at => before[at] ^ product[at])
+  multiplier.multiply(constant, source, edit target[1..])
+  var scaled = copy source
+  multiplier.scale(constant, edit scaled)
+
+  if not (is_added and target[1..] == product and scaled == product) {
+    method = multiplier.method_for(source.size)
+    panic(
+      "{method.name} is wrong for {count} symbols times {constant}, modulo {field.polynomial()}"
+    )
+  }
+}
+
+fn check_conversion(conversion: Conversion, count: Size, edit rng: Rng) {
+  field = conversion.from
+  source = buffer_of(field, count, _ => random_element(field, edit rng))
+  var target = List.filled(source.size, u8(0))
+  conversion.convert_buffer(source, edit target, allowance)
+  if target != buffer_of(field, count, at => conversion.convert(symbol_at(field, source, at))) {
+    panic("converting from {field.polynomial()} to {conversion.to.polynomial()} is wrong")
+  }
+}
+
+fn plain_product(field: Field, a: u64, b: u64) -> u64 {
+  var product = i128(0)
+  for bit in reverse 0..field.width() {
+    product <<= 1
+    if product >> field.width() == 1 { product ^= field.polynomial() }
+    if (a >> bit) & 1 == 1 { product ^= i128(b) }
+  }
+
+  u64(product)
+}
+
+fn buffer_of(field: Field, count: Size, symbol: fn(Size) -> u64) -> List<u8> {
+  var buffer = List<u8>()
+  for at in 0..count { buffer.extend(symbol(at).le_bytes()[..field.symbol_size()]) }
+  buffer
+}
+
+fn symbol_at(field: Field, buffer: [u8], at: Size) -> u64 {
+  buffer[at * field.symbol_size()..(at + 1) * field.symbol_size()].load_le64_padded()
+}
+
+fn random_element(field: Field, edit rng: Rng) -> u64 { rng.next() >> (64 - field.width()) }
+
+fn random_field(width: Width, edit rng: Rng) -> Field {
+  loop {
+    return Field.new((i128(1) << width) | i128(rng.next() >> (64 - width))) catch _ { continue }
+  }
+}
