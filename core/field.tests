@@ -1,4 +1,5 @@
 import random
+import ./known
 import ./plain
 import ./samples { random_element, random_field }
 
@@ -42,6 +43,21 @@ test "each small polynomial is refused, or gets its smallest generator" {
     expect order_of(polynomial, generator) == plain.largest(polynomial)
     for smaller in 1..generator {
       expect order_of(polynomial, smaller) < plain.largest(polynomial)
+    }
+  }
+}
+
+// Only a field has an element of order 2^width - 1, so this also shows that the polynomial is
+// sound.
+test "the generator has the full order at every width" {
+  width = each(1..=64)
+  var rng = random.new(width)
+  for _ in 0..4 {
+    field = random_field(width, edit rng)
+    order = plain.largest(field.polynomial())
+    expect plain.power(field.polynomial(), field.generator, order) == 1
+    for prime in known.factors[width - 1] {
+      expect plain.power(field.polynomial(), field.generator, order / prime) != 1
     }
   }
 }

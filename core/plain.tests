@@ -33,6 +33,16 @@ pub fn multiply(polynomial: i128, a: u64, b: u64) -> u64 {
   u64(remainder(whole_product(a, b), polynomial))
 }
 
+pub fn power(polynomial: i128, base: u64, exponent: u64) -> u64 {
+  var product: u64 = 1, square = base
+  for bit in 0..exponent.bit_width() {
+    if (exponent >> bit) & 1 == 1 { product = multiply(polynomial, product, square) }
+    square = multiply(polynomial, square, square)
+  }
+
+  product
+}
+
 // Tries every divisor of up to half the degree.
 pub fn has_factor(polynomial: i128) -> Bool {
   for divisor in 2..2 << (degree(polynomial) / 2) {
