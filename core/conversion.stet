@@ -48,11 +48,20 @@ pub fn Conversion.convert(self, element: u64) -> u64 {
   @matrix.apply(element)
 }
 
+pub proof fn sums_are_preserved(conversion: Conversion, a: u64, b: u64) {
+  require conversion.from.has(a), conversion.from.has(b), conversion.from.has(a ^ b)
+  claim conversion.convert(a ^ b) == conversion.convert(a) ^ conversion.convert(b)
+
+  bit_matrix.column_sum_is_linear(conversion.matrix.columns, conversion.matrix.width(), a, b)
+}
+
 // Converts each of the source's symbols into the target. It builds split tables if they fit in
 // `allowance` bytes and the buffer is long enough to repay them, and otherwise uses none.
 pub fn Conversion.convert_buffer(self, source: [u8], edit target: [u8], allowance: Size)
     fails BufferError {
   claim if fails { target == old target }
+  claim never allocates
+  claim before split.apply(symbol_size, _, _, _, _) { split.bytes_for(symbol_size) <= allowance }
 
   if source.size != target.size { fail :sizes_differ }
   symbols.check(@from.width(), source)

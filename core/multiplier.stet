@@ -99,6 +99,7 @@ fn Multiplier.splits(self, buffer_size: Size) -> Bool {
 // Sets each of the target's symbols to the constant times the source's.
 pub fn Multiplier.multiply(self, constant: u64, source: [u8], edit target: [u8]) fails BufferError {
   claim if fails { target == old target }
+  claim never allocates
 
   @check(constant, source, target.size)
   @run(:overwrite, constant, source, edit target)
@@ -109,6 +110,7 @@ pub fn Multiplier.multiply(self, constant: u64, source: [u8], edit target: [u8])
 pub fn Multiplier.multiply_add(self, constant: u64, source: [u8], edit target: [u8])
     fails BufferError {
   claim if fails { target == old target }
+  claim never allocates
 
   @check(constant, source, target.size)
   @run(:accumulate, constant, source, edit target)
@@ -117,6 +119,7 @@ pub fn Multiplier.multiply_add(self, constant: u64, source: [u8], edit target: [
 // Multiplies each of the buffer's symbols by the constant, in place.
 pub fn Multiplier.scale(self, constant: u64, edit buffer: [u8]) fails BufferError {
   claim if fails { buffer == old buffer }
+  claim never allocates
 
   @check(constant, buffer, buffer.size)
 
@@ -140,6 +143,9 @@ fn Multiplier.check(self, constant: u64, source: [u8], target_size: Size) fails 
 
 fn Multiplier.run(self, mode: Mode, constant: u64, source: [u8], edit target: [u8]) {
   require source.size == target.size
+  claim before split.apply(symbol_size, _, _, _, _) {
+    @kept.bytes() + split.bytes_for(symbol_size) <= @allowance
+  }
 
   if constant <= 1 {
     run_trivial(mode, constant == 1, source, edit target)
