@@ -25,6 +25,8 @@ internal fn apply(
   edit target: [u8],
   column: fn(Size) -> u64,
 ) {
+  require source.size == target.size
+
   match size {
     1 => apply_sized<1>(mode, source, edit target, column)
     2 => apply_sized<2>(mode, source, edit target, column)
