@@ -59,6 +59,9 @@ pub fn Field.width(self) -> Width { @modulus.width }
 // The number of bytes that an element takes in a buffer, where its low byte comes first.
 pub fn Field.symbol_size(self) -> SymbolSize { symbols.size_for(@modulus.width) }
 
+// Whether a symbol has no spare bits, so that any data can be read as elements.
+pub spec fn Field.takes_any_bytes(self) -> Bool { @width() is 8 | 16 | 32 | 64 }
+
 // Whether a number is an element. The arithmetic below requires that, so ask it of outside input.
 pub fn Field.has(self, number: u64) -> Bool { number <= @modulus.largest() }
 

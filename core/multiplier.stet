@@ -99,6 +99,7 @@ fn Multiplier.splits(self, buffer_size: Size) -> Bool {
 // Sets each of the target's symbols to the constant times the source's.
 pub fn Multiplier.multiply(self, constant: u64, source: [u8], edit target: [u8]) fails BufferError {
   claim if fails { target == old target }
+  claim if @field.takes_any_bytes() { succeeds == @is_well_formed(constant, source, target.size) }
   claim never allocates
 
   @check(constant, source, target.size)
@@ -110,6 +111,7 @@ pub fn Multiplier.multiply(self, constant: u64, source: [u8], edit target: [u8])
 pub fn Multiplier.multiply_add(self, constant: u64, source: [u8], edit target: [u8])
     fails BufferError {
   claim if fails { target == old target }
+  claim if @field.takes_any_bytes() { succeeds == @is_well_formed(constant, source, target.size) }
   claim never allocates
 
   @check(constant, source, target.size)
@@ -119,6 +121,10 @@ pub fn Multiplier.multiply_add(self, constant: u64, source: [u8], edit target: [
 // Multiplies each of the buffer's symbols by the constant, in place.
 pub fn Multiplier.scale(self, constant: u64, edit buffer: [u8]) fails BufferError {
   claim if fails { buffer == old buffer }
+  claim if @field.takes_any_bytes() {
+    succeeds == @is_well_formed(constant, old buffer, buffer.size)
+  }
+
   claim never allocates
 
   @check(constant, buffer, buffer.size)
@@ -134,6 +140,10 @@ pub fn Multiplier.scale(self, constant: u64, edit buffer: [u8]) fails BufferErro
 
 // A whole number of symbols of any size, and small enough to stay in the fastest cache.
 const scale_piece_size = 4096
+
+pub spec fn Multiplier.is_well_formed(self, constant: u64, source: [u8], target_size: Int) -> Bool {
+  @field.has(constant) and source.size == target_size and source.size % @field.symbol_size() == 0
+}
 
 fn Multiplier.check(self, constant: u64, source: [u8], target_size: Size) fails BufferError {
   if not @field.has(constant) { fail :constant_outside_field }
