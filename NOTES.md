@@ -12,3 +12,13 @@
 4. Tables never take more memory than I allowed.
 5. Converting between two fields preserves sums and products, and converting back returns my data.
 6. A call that's refused leaves my buffer as it was.
+
+## Other rules
+- Conversions agree with each other. A to A changes nothing, B to A undoes A to B, and A to B to C is the same as A to C.
+- Which map a conversion uses never changes, since callers save converted data. It's the one that matches up the two fields' smallest roots of the polynomial of `Field.of_width`.
+- The allowance covers lookup tables, both those that a multiplier keeps and those that one call builds. Calls that run at the same time each build their own split tables.
+- The allowance doesn't cover a few KiB of working space on the stack, or a bit matrix, which takes at most 512 bytes. Building a tower or a conversion briefly uses a few of those.
+- `multiply_add` doesn't check its target, and leaves any spare bits there as they were.
+- If a call has several faults, it reports the first of these: the constant, the sizes, a partial symbol, and the first symbol that's outside the field.
+- Every element to the power of 0 is 1, even 0.
+- Both x and x + 1 define GF(2), whose generator is 1.

@@ -1,4 +1,5 @@
-// Binary field arithmetic for repair codes.
+// Binary field arithmetic for repair codes. Build a Field from a polynomial, multiply buffers in it
+// with a Multiplier, and move data to another field of the same size with a Conversion.
 
 pub module
 

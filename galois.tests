@@ -1,0 +1,33 @@
+test "the README's example recovers its lost word" {
+  field = Field.new(0x11d)
+  multiplier = Multiplier.new(field, allowance: 4096)
+  var parity = List.filled(4, u8(0))
+  multiplier.multiply_add(7, "left", edit parity)
+  multiplier.multiply_add(9, "over", edit parity)
+  multiplier.multiply_add(9, "over", edit parity)
+  multiplier.scale(field.inverse(7) else panic("7 isn't 0"), edit parity)
+  expect parity.utf8_lossy() == "left"
+  expect Conversion.new(field, Field.new(0x11b)).convert(2) == 3
+}
+
+// A 0 stands for a method that doesn't suit the width.
+test "tables take the memory that the README says" {
+  (method, expected) = each(
+    (Method.split_tables, [32, 128, 512, 2048]),
+    (Method.logarithms, [1536, 393_216, 0, 0]),
+    (Method.half_tower, [608, 3584, 401_408, 0]),
+    (Method.quarter_tower, [536, 2144, 9728, 425_984]),
+  )
+
+  for column, width in [8, 16, 32, 64] {
+    bytes = expected[column]
+    expect method.table_bytes(Field.of_width(width)) == if bytes == 0 { none } else { some(bytes) }
+  }
+}
+
+test "multiply_add leaves a target's spare bits alone" {
+  multiplier = Multiplier.using(each(Method.all), Field.new(0x13), allowance: 4096)
+  var target: List<u8> = [0xa0, 0x5f]
+  multiplier.multiply_add(2, [1, 8], edit target)
+  expect target == [0xa2, 0x5c]
+}
