@@ -1,0 +1,195 @@
+// Times a Reed-Solomon coder's work in four fields. It prints a digest of each part's output, and
+// logs the time that the part took. `coder 16` does a sixteenth of the work.
+
+import galois { Conversion, Field, Multiplier }
+import random { Rng }
+
+const allowance = 1 << 20
+const pool_size = 256 << 20
+const conversion_buffer_size = 64 << 10
+const data_count = 10
+const parity_count = 4
+
+// Each field's polynomial, and another of the same width.
+const polynomials: List<(i128, i128)> = [
+  (0x11d, 0x11b),
+  (0x1_100b, 0x1_002d),
+  (0x1_0040_0007, 0x1_0000_008d),
+  (0x1_0000_0000_0000_001b, 0x1_0000_0000_0000_001d),
+]
+
+// The size of a shard, and how much data is cut into shards of that size.
+const parts: List<(Int, Int)> = [
+  (1400, (4 << 30) / 3),
+  (64 << 10, (4 << 30) / 3),
+  (1 << 20, (4 << 30) / 3),
+  (64, 256 << 20),
+]
+
+type Row = List<u64>
+type Shard = List<u8>
+
+// `rows` says how each of a stripe's shards is made from its data shards.
+type Coder { multiplier: Multiplier, rows: List<Row> }
+
+fn Coder.new(polynomial: i128) -> Coder {
+  field = Field.new(polynomial)
+  var rows = identity(data_count)
+  for row in data_count..data_count + parity_count {
+    rows.push(List.filled_by(data_count, column => {
+      field.inverse(field.add(u64(row), u64(column))) else panic("no row is also a column")
+    }))
+  }
+
+  Coder { multiplier: Multiplier.new(field, allowance), rows }
+}
+
+fn Coder.encode(self, shards: [[u8]], edit parity: [Shard]) {
+  @combine(@rows[data_count..], shards, edit parity)
+}
+
+// Rebuilds the data shards that are listed in `lost`, from the others and the parity.
+fn Coder.repair(self, shards: [[u8]], parity: [Shard], lost: [Int], edit rebuilt: [Shard]) {
+  // Each lost shard's place is taken by a parity shard.
+  var rows = copy @rows[..data_count], survivors = copy shards
+  for index, place in lost {
+    rows[place] = @rows[data_count + index]
+    survivors[place] = parity[index]
+  }
+
+  inverse = invert(@multiplier.field, rows)
+  @combine(lost.map(place => inverse[place]), survivors, edit rebuilt)
+}
+
+fn Coder.combine(self, rows: [Row], sources: [[u8]], edit targets: [Shard]) {
+  for column, source in sources {
+    for index, row in rows {
+      if column == 0 {
+        @multiplier.multiply(row[column], source, edit targets[index])
+      } else {
+        @multiplier.multiply_add(row[column], source, edit targets[index])
+      }
+    }
+  }
+}
+
+fn identity(size: Size) -> List<Row> {
+  List.filled_by(size, row => List.filled_by(size, column => u64(row == column)))
+}
+
+// Gauss-Jordan elimination.
+fn invert(field: Field, take matrix: List<Row>) -> List<Row> {
+  var left = matrix, right = identity(left.size)
+  for column in 0..left.size {
+    below =
+      left[column..].find_where(row => row[column] != 0) else panic("the rows are independent")
+    left.swap(column, column + below)
+    right.swap(column, column + below)
+
+    scale = field.inverse(left[column][column]) else panic("a pivot isn't 0")
+    for edit item in left[column] { item = field.multiply(scale, item) }
+    for edit item in right[column] { item = field.multiply(scale, item) }
+
+    for row in 0..left.size {
+      factor = left[row][column]
+      if row == column or factor == 0 { continue }
+
+      left.edit_two(row, column, (target, pivot) => add_multiple(field, factor, pivot, edit target))
+      right.edit_two(
+        row,
+        column,
+        (target, pivot) => add_multiple(field, factor, pivot, edit target),
+      )
+    }
+  }
+
+  right
+}
+
+fn add_multiple(field: Field, factor: u64, source: [u64], edit target: [u64]) {
+  for at, item in source {
+    target[at] = field.add(target[at], field.multiply(factor, item))
+  }
+}
+
+// Encodes the pool's stripes in turn, and repairs every fourth. Returns a digest of the parity.
+fn code_stripes(coder: Coder, pool: [u8], shard_size: Size, stripe_count: Size) -> u64 {
+  var parity = List.filled(parity_count, List.filled(shard_size, u8(0))), rebuilt = copy parity
+  var shards = List<[u8]>(), rng = random.new(shard_size), digest: u64 = 0
+  places = List.filled_by(data_count, place => place)
+  stripe_size = data_count * shard_size
+  for stripe in 0..stripe_count {
+    start = stripe % (pool.size / stripe_size) * stripe_size
+    shards.clear()
+    for shard in pool[start..start + stripe_size].chunks(shard_size) { shards.push(shard) }
+
+    coder.encode(shards, edit parity)
+    for shard in parity { digest = folded(digest, shard) }
+    if stripe % 4 != 0 { continue }
+
+    lost = rng.sample(places, parity_count)
+    coder.repair(shards, parity, lost, edit rebuilt)
+    for index, place in lost {
+      if rebuilt[index] != shards[place] { panic("stripe {stripe} was repaired wrongly") }
+    }
+  }
+
+  digest
+}
+
+// Converts the data there and back. Returns a digest of what it was in between.
+fn convert_twice(from: Field, to: Field, data: [u8]) -> u64 {
+  there = Conversion.new(from, to)
+  back = there.inverse()
+  var converted = List.filled(conversion_buffer_size, u8(0)), returned = copy converted
+  var digest: u64 = 0
+  for buffer in data.chunks(conversion_buffer_size) {
+    there.convert_buffer(buffer, edit converted[..buffer.size], allowance)
+    back.convert_buffer(converted[..buffer.size], edit returned[..buffer.size], allowance)
+    if returned[..buffer.size] != buffer { panic("converting back changed the data") }
+    digest = folded(digest, converted[..buffer.size])
+  }
+
+  digest
+}
+
+// Takes only a buffer's ends, so as not to add to the time.
+fn folded(digest: u64, buffer: [u8]) -> u64 {
+  (digest.rotate_left(7) ^ buffer.load_le64(0)) +% buffer.load_le64(buffer.size - 8)
+}
+
+fn random_pool(edit rng: Rng) -> List<u8> {
+  var pool = List.filled(pool_size, u8(0))
+  for at in 0..pool_size by 8 { pool.store_le64(at, rng.next()) }
+  pool
+}
+
+fn timed<E>(name: Str, work: fn() -> u64 fails E) fails E {
+  start = Clock.monotonic()
+  Console.print("{name}: {work().hex(16)}")
+  Log.line("{name} took {(Clock.monotonic() - start).ms()} ms")
+}
+
+fn main() {
+  divisor = match Env.args() {
+    [] => 1
+    [word] if word.to_int() is some(number) and number.is_power_of_two() and number <= 128 => number
+    else => panic("the only argument is a power of two, up to 128")
+  }
+
+  var rng = random.new(2027)
+  pool = random_pool(edit rng)
+  for (polynomial, other) in polynomials {
+    coder = Coder.new(polynomial)
+    field = coder.multiplier.field
+    for (shard_size, data_size) in parts {
+      timed("GF(2^{field.width()}), shards of {shard_size}", () => {
+        code_stripes(coder, pool, shard_size, data_size / divisor / (data_count * shard_size))
+      })
+    }
+
+    timed("GF(2^{field.width()}), conversion", () => {
+      convert_twice(field, Field.new(other), pool[..pool_size / divisor])
+    })
+  }
+}
