@@ -1,5 +1,6 @@
 // A binary field, and arithmetic on single elements of it.
 
+import ./barrett { Barrett }
 import ./group_order
 import ./modulus { Modulus, Width }
 import ./symbols { SymbolSize }
@@ -8,6 +9,7 @@ import ./symbols { SymbolSize }
 // x^i. A Field holds no tables, so it costs nothing to copy.
 pub type Field {
   internal readonly modulus: Modulus,
+  barrett: Barrett,
 
   // The smallest element whose powers reach every element but 0.
   pub readonly generator: u64,
@@ -31,13 +33,16 @@ PolynomialError is Shown {
 pub fn Field.new(polynomial: i128) -> Field fails PolynomialError {
   modulus = Modulus.of(polynomial) else fail :degree_out_of_range
   if not modulus.is_irreducible() { fail :reducible }
-  Field { modulus, generator: smallest_generator(modulus) }
+  Field.of_irreducible(modulus)
 }
 
 // The field of this width that has the smallest polynomial, for when any will do.
 pub fn Field.of_width(width: Width) -> Field {
-  modulus = Modulus.smallest_irreducible(width)
-  Field { modulus, generator: smallest_generator(modulus) }
+  Field.of_irreducible(Modulus.smallest_irreducible(width))
+}
+
+fn Field.of_irreducible(modulus: Modulus) -> Field {
+  Field { modulus, barrett: Barrett.new(modulus), generator: smallest_generator(modulus) }
 }
 
 // An element's order divides the group's. If it's smaller, it divides the group's over some prime.
@@ -72,10 +77,10 @@ pub fn Field.add(self, a: u64, b: u64) -> u64 {
   a ^ b
 }
 
-pub fn Field.multiply(self, a: u64, b: u64) -> u64 {
+pub inline fn Field.multiply(self, a: u64, b: u64) -> u64 {
   require @has(a), @has(b)
 
-  @modulus.multiply(a, b)
+  @barrett.multiply(a, b)
 }
 
 // Returns none for 0.
@@ -89,7 +94,7 @@ pub fn Field.inverse(self, a: u64) -> u64? {
 pub fn Field.divide(self, dividend: u64, divisor: u64) -> u64? {
   require @has(dividend), @has(divisor)
 
-  @modulus.multiply(dividend, try @modulus.inverse(divisor))
+  @barrett.multiply(dividend, try @modulus.inverse(divisor))
 }
 
 // Every element to the power of 0 is 1, even 0.

@@ -32,6 +32,18 @@ internal fn Modulus.times_x(self, a: u64) -> u64 {
   (a <<% 1) ^ (u64.wrap(@polynomial()) & (0 -% carry))
 }
 
+// The first 64 digits of `a` over the modulus, as a binary fraction whose first digit is the top
+// bit.
+internal fn Modulus.fraction(self, a: u64) -> u64 {
+  var digits: u64 = 0, rest = a
+  for _ in 0..64 {
+    digits = (digits <<% 1) | (rest >> (@width - 1))
+    rest = @times_x(rest)
+  }
+
+  digits
+}
+
 // Takes a step for each bit of `b`. Masks take the place of branches, which random data would
 // mispredict.
 internal fn Modulus.multiply(self, a: u64, b: u64) -> u64 {
@@ -56,21 +68,26 @@ internal fn Modulus.power(self, base: u64, exponent: u64) -> u64 {
 
 // Euclid's algorithm. Returns none if `a` shares a factor with the modulus, as 0 does.
 internal fn Modulus.inverse(self, a: u64) -> u64? {
-  // Each remainder is `a` times its cofactor.
-  var remainder = i128(a), cofactor = i128(1)
-  var other = @polynomial(), other_cofactor = i128(0)
-  while remainder > 1 {
-    if degree(remainder) < degree(other) {
-      swap(edit remainder, edit other)
-      swap(edit cofactor, edit other_cofactor)
-    }
-
-    shift = degree(remainder) - degree(other)
-    remainder ^= other << shift
-    cofactor ^= other_cofactor << shift
+  if a <= 1 {
+    return if a == 1 { 1 } else { none }
   }
 
-  if remainder == 1 { u64(cofactor) } else { none }
+  // Each remainder is `a` times its cofactor. The first step cancels the modulus's leading term,
+  // and after that everything fits in a word.
+  first_shift = @width + 1 - a.bit_width()
+  var remainder = u64.wrap(@polynomial()) ^ (a <<% first_shift), cofactor = u64(1) << first_shift
+  var other = a, other_cofactor: u64 = 1
+  while remainder > 1 {
+    // Masks take the place of a branch here too.
+    gap = (remainder.bit_width() - other.bit_width()).abs()
+    swapped = (cofactor ^ other_cofactor) & (0 -% u64(remainder < other))
+    (remainder, other) = (max(remainder, other), min(remainder, other))
+    other_cofactor ^= swapped
+    remainder ^= other << gap
+    cofactor ^= swapped ^ (other_cofactor << gap)
+  }
+
+  if remainder == 1 { cofactor } else { none }
 }
 
 // Ben-Or's test. x^(2^d) + x is a multiple of every irreducible polynomial of degree d, and a

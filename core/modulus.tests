@@ -43,6 +43,19 @@ test "an inverse is found exactly when there is one" {
   }
 }
 
+test "an inverse undoes its element, at any width" (width: Width, tail: u64, a: u64) {
+  modulus = modulus_with(width, tail)
+  for element in [a & modulus.largest(), ~a & modulus.largest()] {
+    if modulus.inverse(element) is some(inverse) {
+      expect inverse <= modulus.largest()
+      expect plain.multiply(modulus.polynomial(), element, inverse) == 1
+    }
+  }
+}
+
+// x^3 + x + 1 goes into 1 as 0.0010111 0010111 and so on.
+expect Modulus { width: 3, tail: 0b011 }.fraction(1) >> 50 == 0b0010111_0010111
+
 test "irreducibility agrees with trial division up to degree 13" {
   for polynomial in 2..1 << 14 {
     expect is_irreducible(polynomial) == not plain.has_factor(polynomial)

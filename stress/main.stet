@@ -11,6 +11,7 @@ fn main() {
   var rng = random.new(2027)
   for width in 1..=64 {
     field = random_field(width, edit rng)
+    for _ in 0..10_000 { check_elements(field, edit rng) }
     for method in Method.all {
       if method.table_bytes(field) is none { continue }
 
@@ -29,6 +30,14 @@ fn main() {
   }
 
   Console.print("every buffer matched")
+}
+
+fn check_elements(field: Field, edit rng: Rng) {
+  (a, b) = (random_element(field, edit rng), random_element(field, edit rng))
+  product = field.multiply(a, b)
+  if product != plain_product(field, a, b) or (b != 0 and field.divide(product, b) != a) {
+    panic("{a} times {b} is wrong, modulo {field.polynomial()}")
+  }
 }
 
 fn check_products(multiplier: Multiplier, count: Size, edit rng: Rng) {

@@ -1,0 +1,158 @@
+// Multiplies single elements with the processor's integer multiplier, and no tables.
+//
+// An integer product differs from a product of polynomials only by its carries. So the coefficients
+// are set apart by gaps that soak the carries up, and the lowest bit of each sum is kept. The
+// remainder then comes from Barrett's method, which finds the quotient by multiplying too.
+
+import hint
+import ./modulus { Modulus, Width }
+
+internal type Barrett {
+  width: Width,
+
+  // The modulus without its leading term, and the first digits of x^width over the modulus. For
+  // widths of up to 16, both are spread out as the operands will be.
+  tail: u64,
+  reciprocal: u64,
+}
+
+Barrett is Equal
+
+internal fn Barrett.new(modulus: Modulus) -> Barrett {
+  width = modulus.width
+  digits = modulus.fraction(modulus.tail)
+  if width <= 8 {
+    reciprocal = spread_over_bytes(0x80 | (digits >> 57)) >> 7
+    Barrett { width, tail: spread_over_bytes(modulus.tail << (8 - width)), reciprocal }
+  } else if width <= 16 {
+    reciprocal = spread_over_nibbles(0x8000 | (digits >> 49)) >> 3
+    Barrett { width, tail: spread_over_nibbles(modulus.tail << (16 - width)), reciprocal }
+  } else {
+    // Later digits would shift all of a product's high part away.
+    Barrett { width, tail: modulus.tail, reciprocal: digits & ~(u64.max_value() >> (width - 2)) }
+  }
+}
+
+// The matrices of repair codes are full of 0s and 1s, so those don't even cost a call.
+internal inline fn Barrett.multiply(self, a: u64, b: u64) -> u64 {
+  if a <= 1 or b <= 1 { a * b } else { @multiply_large(a, b) }
+}
+
+fn Barrett.multiply_large(self, a: u64, b: u64) -> u64 {
+  hint.no_inline()
+
+  if @width <= 8 { return @multiply_bytes(a, b) }
+  if @width <= 16 { return @multiply_pairs(a, b) }
+  if @width <= 32 { @multiply_halves(a, b) } else { @multiply_words(a, b) }
+}
+
+// The top bit of byte i is bit 7 - i of the number.
+inline fn spread_over_bytes(number: u64) -> u64 {
+  (number *% 0x8040_2010_0804_0201) & 0x8080_8080_8080_8080
+}
+
+// The coefficients are in reverse, so the product's low word has those that need reducing. No sum
+// comes near to filling its byte, so nothing is masked until the end.
+inline fn Barrett.multiply_bytes(self, a: u64, b: u64) -> u64 {
+  spare = 8 - @width
+  (left, right) = (spread_over_bytes(a << spare), spread_over_bytes(b))
+  quotient = left *% @reciprocal *% right
+  sums = (left.mul_high(right) >> 6) ^ (quotient.mul_high(@tail) >> 5)
+  ((sums & 0x0101_0101_0101_0101) *% 0x8040_2010_0804_0201) >> (56 + spare)
+}
+
+// The top bit of nibble i is bit 15 - i of the number.
+inline fn spread_over_nibbles(number: u64) -> u64 {
+  quarters = ((number *% 0x1000_0100_0010_0001) >> 12) & 0x000f_000f_000f_000f
+  ((quarters *% 0x8420) | quarters) & 0x8888_8888_8888_8888
+}
+
+inline fn Barrett.multiply_pairs(self, a: u64, b: u64) -> u64 {
+  spare = 16 - @width
+  (left, right) = (spread_over_nibbles(a << spare), spread_over_nibbles(b))
+  excess = (left *% right) & 0x4444_4444_4444_4444
+  quotient = (excess *% @reciprocal) & 0x4444_4444_4444_4444
+
+  // A nibble can't hold a sum of 16 ones. Only one product has that, and its carry flips two bits.
+  overflow = if a & b == 0xffff { u64(0x110) } else { 0 }
+  sums = (left.mul_high(right) >> 2) ^ (quotient.mul_high(@tail) >> 1) ^ overflow
+  quarters = (((sums & every_fourth) *% 0x8421) >> 12) & 0x000f_000f_000f_000f
+  (quarters *% 0x1000_0100_0010_0001) >> (48 + spare)
+}
+
+const every_fourth: u64 = 0x1111_1111_1111_1111
+
+simd fn Barrett.multiply_halves(self, a: u64, b: u64) -> u64 {
+  terms = product_terms(a, b)
+  var product: u64 = 0
+  for lane in 0..8 { product ^= terms[lane] & place_masks[lane] }
+  @reduce(product >> @width, product)
+}
+
+// Karatsuba's method, which needs three products of halves instead of four.
+simd fn Barrett.multiply_words(self, a: u64, b: u64) -> u64 {
+  spare = 64 - @width
+  aligned = a << spare
+  lows = product_terms(aligned, b)
+  highs = product_terms(aligned >> 32, b >> 32)
+  var middles = product_terms(aligned ^ (aligned >> 32), b ^ (b >> 32))
+  for lane in 0..8 { middles[lane] ^= lows[lane] ^ highs[lane] }
+
+  var low: u64 = 0, high: u64 = 0
+  for lane in 0..8 {
+    low ^= (lows[lane] ^ (middles[lane] <<% 32)) & place_masks[lane]
+  }
+
+  for lane in 0..8 {
+    high ^= (highs[lane] ^ (middles[lane] >> 32)) & place_masks[lane]
+  }
+
+  @reduce(high, low >> spare)
+}
+
+// Deals the low half of each operand into four parts, which take every fourth bit, and multiplies
+// all 16 pairs. A lane's terms of the product are at its `place_masks`, and the rest is carries.
+inline fn product_terms(a: u64, b: u64) -> [u64; 8] {
+  var terms = [u64(0); 8]
+  for row in 0..2 {
+    for lane in 0..8 {
+      (left, right) = (u32.wrap(a & left_masks[row][lane]), u32.wrap(b & right_masks[row][lane]))
+      terms[lane] ^= u64(left) * u64(right)
+    }
+  }
+
+  terms
+}
+
+const place_masks = part_masks(0, 1, 0)
+const left_masks = [part_masks(0, 0, 1), part_masks(2, 0, 1)]
+const right_masks = [part_masks(0, 1, 3), part_masks(2, 1, 3)]
+
+// Lane 0 takes part `first`. The part goes up by `step` at each lane, and by `leap` more at lane 4.
+fn part_masks(first: Int, step: Int, leap: Int) -> [u64; 8] {
+  var masks = [u64(0); 8]
+  for lane in 0..8 {
+    masks[lane] = every_fourth << ((first + step * lane + leap * (lane / 4)) % 4)
+  }
+
+  masks
+}
+
+// Takes a product's terms from x^width up, and its low word. The usual polynomials have only a few
+// terms, and so do their reciprocals, so it's quickest to multiply by those one at a time.
+inline fn Barrett.reduce(self, excess: u64, low: u64) -> u64 {
+  var quotient = excess, terms = @reciprocal
+  while terms != 0 {
+    quotient ^= excess.mul_high(terms & (0 -% terms))
+    terms &= terms - 1
+  }
+
+  var remainder = low
+  terms = @tail
+  while terms != 0 {
+    remainder ^= quotient *% (terms & (0 -% terms))
+    terms &= terms - 1
+  }
+
+  remainder & (u64.max_value() >> (64 - @width))
+}
