@@ -25,6 +25,15 @@ internal fn Modulus.polynomial(self) -> i128 { (i128(1) << @width) | i128(@tail)
 // The largest element, which has every bit set.
 internal fn Modulus.largest(self) -> u64 { u64.max_value() >> (64 - @width) }
 
+// The number of bits in a word that an element leaves unused.
+internal fn Modulus.spare(self) -> Int { 64 - @width }
+
+// The modulus times x^spare. Elements that are shifted up as far have the same arithmetic, and its
+// steps are quicker, since the width is a constant.
+internal inline fn Modulus.aligned(self) -> Modulus {
+  Modulus { width: 64, tail: @tail << @spare() }
+}
+
 internal fn Modulus.times_x(self, a: u64) -> u64 {
   carry = (a >> (@width - 1)) & 1
 

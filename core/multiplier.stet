@@ -165,8 +165,7 @@ fn Multiplier.run(self, mode: Mode, constant: u64, source: [u8], edit target: [u
   modulus = @field.modulus
   size = @field.symbol_size()
   if @splits(source.size) {
-    var column = constant
-    split.apply(size, mode, source, edit target, _ => replace(edit column, modulus.times_x(column)))
+    split.multiply(modulus, mode, constant, source, edit target)
     return
   }
 

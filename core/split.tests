@@ -1,6 +1,5 @@
 fn bytes_in_tables<size>() -> Size {
-  tables = Tables<size> { entries: [[[u8(0); 16]; size]; 2 * size] }
-  tables.entries.sum(nibble => nibble.sum(row => row.size))
+  Tables<size> { entries: [u8(0); 32 * size * size] }.entries.size
 }
 
 test "the tables are the size that counts against an allowance" {
