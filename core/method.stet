@@ -13,7 +13,7 @@ pub type Method =
   // For fields of up to 16 bits.
   | logarithms
 
-  // Builds small tables for each constant, and then works on 64 symbols at a time.
+  // Builds small tables for each constant, and then works on many symbols at a time.
   | split_tables
 
   // Uses logarithms in a subfield of half the width. For even widths of up to 32 bits.
@@ -68,10 +68,10 @@ fn ns_per_symbol(method: Method, field: Field) -> Int {
   }
 }
 
-// The time to build split tables and run one block.
+// The time to build the smallest split tables and run one row. It's less with AVX-512.
 table ns_to_start_split(size: SymbolSize) -> Int {
-  1    => 30
-  2    => 60
-  4    => 150
-  else => 360
+  1    => 20
+  2    => 33
+  4    => 38
+  else => 96
 }

@@ -1,6 +1,8 @@
 // Multiplies whole buffers by constants.
 
+import hint
 import ./field { Field }
+import ./horner
 import ./logs { Logs }
 import ./method { Method, Plan }
 import ./split
@@ -98,8 +100,11 @@ fn Multiplier.splits(self, buffer_size: Size) -> Bool {
 
 // Sets each of the target's symbols to the constant times the source's.
 pub fn Multiplier.multiply(self, constant: u64, source: [u8], edit target: [u8]) fails BufferError {
-  claim if fails { target == old target }
-  claim if @field.takes_any_bytes() { succeeds == @is_well_formed(constant, source, target.size) }
+  tested claim if fails { target == old target }
+  tested claim if @field.takes_any_bytes() {
+    succeeds == @is_well_formed(constant, source, target.size)
+  }
+
   claim never allocates
 
   @check(constant, source, target.size)
@@ -110,8 +115,11 @@ pub fn Multiplier.multiply(self, constant: u64, source: [u8], edit target: [u8])
 // so any spare bits in its symbols stay as they were.
 pub fn Multiplier.multiply_add(self, constant: u64, source: [u8], edit target: [u8])
     fails BufferError {
-  claim if fails { target == old target }
-  claim if @field.takes_any_bytes() { succeeds == @is_well_formed(constant, source, target.size) }
+  tested claim if fails { target == old target }
+  tested claim if @field.takes_any_bytes() {
+    succeeds == @is_well_formed(constant, source, target.size)
+  }
+
   claim never allocates
 
   @check(constant, source, target.size)
@@ -120,8 +128,8 @@ pub fn Multiplier.multiply_add(self, constant: u64, source: [u8], edit target: [
 
 // Multiplies each of the buffer's symbols by the constant, in place.
 pub fn Multiplier.scale(self, constant: u64, edit buffer: [u8]) fails BufferError {
-  claim if fails { buffer == old buffer }
-  claim if @field.takes_any_bytes() {
+  tested claim if fails { buffer == old buffer }
+  tested claim if @field.takes_any_bytes() {
     succeeds == @is_well_formed(constant, old buffer, buffer.size)
   }
 
@@ -145,14 +153,18 @@ pub spec fn Multiplier.is_well_formed(self, constant: u64, source: [u8], target_
   @field.has(constant) and source.size == target_size and source.size % @field.symbol_size() == 0
 }
 
-fn Multiplier.check(self, constant: u64, source: [u8], target_size: Size) fails BufferError {
+inline fn Multiplier.check(self, constant: u64, source: [u8], target_size: Size) fails BufferError {
   if not @field.has(constant) { fail :constant_outside_field }
   if source.size != target_size { fail :sizes_differ }
   symbols.check(@field.width(), source)
 }
 
-fn Multiplier.run(self, mode: Mode, constant: u64, source: [u8], edit target: [u8]) {
+inline fn Multiplier.run(self, mode: Mode, constant: u64, source: [u8], edit target: [u8]) {
   require source.size == target.size
+  claim before horner.multiply(_, _, _, _, _) {
+    @kept.bytes() + horner.bytes_for(@field.symbol_size()) <= @allowance
+  }
+
   claim before split.apply(symbol_size, _, _, _, _) {
     @kept.bytes() + split.bytes_for(symbol_size) <= @allowance
   }
@@ -165,10 +177,25 @@ fn Multiplier.run(self, mode: Mode, constant: u64, source: [u8], edit target: [u
   modulus = @field.modulus
   size = @field.symbol_size()
   if @splits(source.size) {
-    split.multiply(modulus, mode, constant, source, edit target)
+    if horner.suits(size, source.size) {
+      horner.multiply(modulus, mode, constant, source, edit target)
+    } else {
+      split.multiply(modulus, mode, constant, source, edit target)
+    }
+
     return
   }
 
+  @run_unsplit(mode, constant, source, edit target)
+}
+
+// This is kept apart so that the usual path doesn't pay for saving its registers.
+fn Multiplier.run_unsplit(self, mode: Mode, constant: u64, source: [u8], edit target: [u8]) {
+  require source.size == target.size
+
+  hint.no_inline()
+
+  (modulus, size) = (@field.modulus, @field.symbol_size())
   match @kept {
     :nothing => symbols.map(size, mode, source, edit target, a => modulus.multiply(a, constant))
     :logs(tables) => tables.multiply(@field, mode, constant, source, edit target)

@@ -136,9 +136,9 @@ test "a tower handles constants and symbols that lie in its subfield" {
 test "a tower serves short buffers where logarithms don't fit" {
   expect Multiplier.new(Field.of_width(16), 8192).method_for(4) == :half_tower
   expect Multiplier.new(Field.of_width(32), plenty).method_for(8) == :half_tower
-  expect Multiplier.new(Field.of_width(32), 16_384).method_for(8) == :quarter_tower
+  expect Multiplier.new(Field.of_width(32), 16_384).method_for(4) == :quarter_tower
   expect Multiplier.new(Field.of_width(64), plenty).method_for(16) == :quarter_tower
-  expect Multiplier.new(Field.of_width(61), plenty).method_for(8) == :shift_and_xor
+  expect Multiplier.new(Field.of_width(61), plenty).method_for(0) == :shift_and_xor
 }
 
 test "kept tables and split tables have to fit together" {

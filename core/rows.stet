@@ -1,5 +1,7 @@
 // Vectors of bytes, and the ways that split tables load, rearrange and look them up.
 
+import ./symbols { Mode }
+
 // The length of a row. It's one AVX-512 vector, and runs as well as two or four narrower ones.
 internal const lanes = 64
 
@@ -24,26 +26,39 @@ internal inline fn store<size>(edit buffer: [u8], at: Size, rows: [Row; size]) {
   }
 }
 
-// The same as `load`, with zeros where the buffer is too short.
-internal inline fn load_padded<size>(buffer: [u8]) -> [Row; size] {
-  var rows = [[u8(0); lanes]; size]
-  for row in 0..size {
-    part = buffer[min(lanes * row, buffer.size)..min(lanes * (row + 1), buffer.size)]
-    var padded = [u8(0); lanes]
-    padded[..part.size].copy_from(part)
-    rows[row] = padded
-  }
+internal inline fn put<size>(mode: Mode, edit buffer: [u8], at: Size, rows: [Row; size]) {
+  require at + lanes * size <= buffer.size
 
+  store<size>(edit buffer, at, match mode {
+    :overwrite => rows
+    :accumulate => sums<size>(rows, load<size>(buffer, at))
+  })
+}
+
+// The same as `load`, with zeros past the buffer's end.
+internal inline fn load_padded<size>(buffer: [u8], at: Size) -> [Row; size] {
+  var rows = [[u8(0); lanes]; size]
+  for row in 0..size { rows[row] = padded_row(buffer, at + lanes * row) }
   rows
 }
 
-// Stores as much of the rows as the buffer holds.
-internal inline fn store_start<size>(edit buffer: [u8], rows: [Row; size]) {
+// The same as `put`, but leaves out what's past the buffer's end.
+internal inline fn put_clipped<size>(mode: Mode, edit buffer: [u8], at: Size, rows: [Row; size]) {
   for row in 0..size {
-    (start, end) = (min(lanes * row, buffer.size), min(lanes * (row + 1), buffer.size))
-    whole = rows[row]
+    (start, end) = (min(at + lanes * row, buffer.size), min(at + lanes * (row + 1), buffer.size))
+    var whole = rows[row]
+    if mode is :accumulate { whole = sum(whole, padded_row(buffer, start)) }
     buffer[start..end].copy_from(whole[..end - start])
   }
+}
+
+inline fn padded_row(buffer: [u8], at: Int) -> Row {
+  require at >= 0
+
+  part = buffer[min(at, buffer.size)..min(at + lanes, buffer.size)]
+  var row = [u8(0); lanes]
+  row[..part.size].copy_from(part)
+  row
 }
 
 internal inline fn sum(a: Row, b: Row) -> Row {
@@ -52,7 +67,7 @@ internal inline fn sum(a: Row, b: Row) -> Row {
   row
 }
 
-internal inline fn sums<size>(a: [Row; size], b: [Row; size]) -> [Row; size] {
+inline fn sums<size>(a: [Row; size], b: [Row; size]) -> [Row; size] {
   var rows = a
   for row in 0..size { rows[row] = sum(a[row], b[row]) }
   rows

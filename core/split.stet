@@ -62,26 +62,18 @@ simd fn apply_sized<size>(mode: Mode, source: [u8], edit target: [u8], column: f
       target.prefetch(at + lanes * row + prefetch_distance)
     }
 
-    images = tables.map_block(rows.load<size>(source, at))
-    rows.store<size>(edit target, at, match mode {
-      :overwrite => images
-      :accumulate => rows.sums<size>(images, rows.load<size>(target, at))
-    })
-
+    rows.put<size>(mode, edit target, at, tables.map_block(rows.load<size>(source, at)))
     at += lanes * size
   }
 
-  if at == source.size { return }
-
-  // What's left is padded to a whole block.
-  images = tables.map_block(rows.load_padded<size>(source[at..]))
-  before = if mode is :accumulate {
-    rows.load_padded<size>(target[at..])
-  } else {
-    [[u8(0); lanes]; size]
+  if at < source.size {
+    rows.put_clipped<size>(
+      mode,
+      edit target,
+      at,
+      tables.map_block(rows.load_padded<size>(source, at)),
+    )
   }
-
-  rows.store_start<size>(edit target[at..], rows.sums<size>(images, before))
 }
 
 // Far enough ahead to hide the wait for main memory.

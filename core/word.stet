@@ -1,0 +1,57 @@
+// The integer types that hold symbols, so that vector code can be written once for all four sizes.
+
+internal type Nibble = Int where 0 <= it < 16
+
+internal trait Word: Plain {
+  // Keeps the low bits.
+  narrowed(number: u64) -> Self
+
+  load(buffer: [u8], at: Size) -> Self
+  store(self, edit buffer: [u8], at: Size)
+  plus(self, other: Self) -> Self
+  shifted_down(self, bits: Int) -> Self
+
+  // Moves each nibble up a place, and drops the top one.
+  times_x4(self) -> Self
+  low_nibble(self) -> Nibble
+}
+
+u8 is Word {
+  inline fn narrowed(number: u64) -> u8 { u8.wrap(number) }
+  inline fn load(buffer: [u8], at: Size) -> u8 { buffer[at] }
+  inline fn store(self, edit buffer: [u8], at: Size) { buffer[at] = self }
+  inline fn plus(self, other: u8) -> u8 { self ^ other }
+  inline fn shifted_down(self, bits: Int) -> u8 { self >> bits }
+  inline fn times_x4(self) -> u8 { self <<% 4 }
+  inline fn low_nibble(self) -> Nibble { Int(self & 15) }
+}
+
+u16 is Word {
+  inline fn narrowed(number: u64) -> u16 { u16.wrap(number) }
+  inline fn load(buffer: [u8], at: Size) -> u16 { buffer.load_le16(at) }
+  inline fn store(self, edit buffer: [u8], at: Size) { buffer.store_le16(at, self) }
+  inline fn plus(self, other: u16) -> u16 { self ^ other }
+  inline fn shifted_down(self, bits: Int) -> u16 { self >> bits }
+  inline fn times_x4(self) -> u16 { self <<% 4 }
+  inline fn low_nibble(self) -> Nibble { Int(self & 15) }
+}
+
+u32 is Word {
+  inline fn narrowed(number: u64) -> u32 { u32.wrap(number) }
+  inline fn load(buffer: [u8], at: Size) -> u32 { buffer.load_le32(at) }
+  inline fn store(self, edit buffer: [u8], at: Size) { buffer.store_le32(at, self) }
+  inline fn plus(self, other: u32) -> u32 { self ^ other }
+  inline fn shifted_down(self, bits: Int) -> u32 { self >> bits }
+  inline fn times_x4(self) -> u32 { self <<% 4 }
+  inline fn low_nibble(self) -> Nibble { Int(self & 15) }
+}
+
+u64 is Word {
+  inline fn narrowed(number: u64) -> u64 { number }
+  inline fn load(buffer: [u8], at: Size) -> u64 { buffer.load_le64(at) }
+  inline fn store(self, edit buffer: [u8], at: Size) { buffer.store_le64(at, self) }
+  inline fn plus(self, other: u64) -> u64 { self ^ other }
+  inline fn shifted_down(self, bits: Int) -> u64 { self >> bits }
+  inline fn times_x4(self) -> u64 { self <<% 4 }
+  inline fn low_nibble(self) -> Nibble { Int(self & 15) }
+}
