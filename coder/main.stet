@@ -1,5 +1,6 @@
 // Times a Reed-Solomon coder's work in four fields. It prints a digest of each part's output, and
-// logs the time that the part took. `coder 16` does a sixteenth of the work.
+// logs the time that the part took. `coder 16` does a sixteenth of the work, and `coder singly`
+// makes a call for each pair of shards instead of one for each stripe.
 
 import galois { Conversion, Field, Multiplier }
 import random { Rng }
@@ -30,9 +31,9 @@ type Row = List<u64>
 type Shard = List<u8>
 
 // `rows` says how each of a stripe's shards is made from its data shards.
-type Coder { multiplier: Multiplier, rows: List<Row> }
+type Coder { multiplier: Multiplier, rows: List<Row>, is_singly: Bool }
 
-fn Coder.new(polynomial: i128) -> Coder {
+fn Coder.new(polynomial: i128, is_singly: Bool) -> Coder {
   field = Field.new(polynomial)
   var rows = identity(data_count)
   for row in data_count..data_count + parity_count {
@@ -41,7 +42,7 @@ fn Coder.new(polynomial: i128) -> Coder {
     }))
   }
 
-  Coder { multiplier: Multiplier.new(field, allowance), rows }
+  Coder { multiplier: Multiplier.new(field, allowance), rows, is_singly }
 }
 
 fn Coder.encode(self, shards: [[u8]], edit parity: [Shard]) {
@@ -62,6 +63,11 @@ fn Coder.repair(self, shards: [[u8]], parity: [Shard], lost: [Int], edit rebuilt
 }
 
 fn Coder.combine(self, rows: [Row], sources: [[u8]], edit targets: [Shard]) {
+  if not @is_singly {
+    @multiplier.combine(rows, sources, edit targets)
+    return
+  }
+
   for column, source in sources {
     for index, row in rows {
       if column == 0 {
@@ -171,16 +177,21 @@ fn timed<E>(name: Str, work: fn() -> u64 fails E) fails E {
 }
 
 fn main() {
-  divisor = match Env.args() {
-    [] => 1
-    [word] if word.to_int() is some(number) and number.is_power_of_two() and number <= 128 => number
-    else => panic("the only argument is a power of two, up to 128")
+  var divisor = 1, is_singly = false
+  for word in Env.args() {
+    if word == "singly" {
+      is_singly = true
+    } else if word.to_int() is some(number) and 1 <= number <= 128 and number.is_power_of_two() {
+      divisor = number
+    } else {
+      panic("an argument is either `singly`, or a power of two up to 128")
+    }
   }
 
   var rng = random.new(2027)
   pool = random_pool(edit rng)
   for (polynomial, other) in polynomials {
-    coder = Coder.new(polynomial)
+    coder = Coder.new(polynomial, is_singly)
     field = coder.multiplier.field
     for (shard_size, data_size) in parts {
       timed("GF(2^{field.width()}), shards of {shard_size}", () => {

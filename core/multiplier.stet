@@ -149,6 +149,43 @@ pub fn Multiplier.scale(self, constant: u64, edit buffer: [u8]) fails BufferErro
 // A whole number of symbols of any size, and small enough to stay in the fastest cache.
 const scale_piece_size = 4096
 
+// Sets each target to a sum of multiples of the sources, with the constants in its row of the
+// matrix. That's all of a repair code's work on a stripe.
+pub fn Multiplier.combine(self, matrix: [List<u64>], sources: [[u8]], edit targets: [List<u8>])
+    fails BufferError {
+  require matrix.size == targets.size, matrix.all(row => row.size == sources.size)
+  tested claim if fails { targets == old targets }
+  claim never allocates
+
+  @check_stripe(matrix, sources, targets)
+  for index, row in matrix { @combine_singly(row, sources, edit targets[index]) }
+}
+
+fn Multiplier.check_stripe(self, matrix: [List<u64>], sources: [[u8]], targets: [List<u8>])
+    fails BufferError {
+  var merged: u64 = 0
+  for row in matrix {
+    for constant in row { merged |= constant }
+  }
+
+  if not @field.has(merged) { fail :constant_outside_field }
+
+  length = sources.first()?.size else targets.first()?.size else 0
+  if sources.any(source => source.size != length) { fail :sizes_differ }
+  if targets.any(target => target.size != length) { fail :sizes_differ }
+  if length & (@field.symbol_size() - 1) != 0 { fail :partial_symbol }
+  if @field.width() == 8 * @field.symbol_size() { return }
+
+  for source in sources { symbols.check(@field.width(), source) }
+}
+
+fn Multiplier.combine_singly(self, constants: [u64], sources: [[u8]], edit target: [u8]) {
+  if sources.is_empty() { target.fill(0) }
+  for index, source in sources {
+    @run(if index == 0 { :overwrite } else { :accumulate }, constants[index], source, edit target)
+  }
+}
+
 pub spec fn Multiplier.is_well_formed(self, constant: u64, source: [u8], target_size: Int) -> Bool {
   @field.has(constant) and source.size == target_size and source.size % @field.symbol_size() == 0
 }

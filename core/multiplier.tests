@@ -149,3 +149,59 @@ test "kept tables and split tables have to fit together" {
   // With a byte less, the logarithms give way to a smaller tower.
   expect Multiplier.new(field, both - 1).table_bytes() == 608 + 32
 }
+
+// Compares `combine` with plain multiplication, on a random stripe of this shape.
+fn expect_plain_stripe(
+  multiplier: Multiplier,
+  source_count: Size,
+  target_count: Size,
+  symbol_count: Size,
+  edit rng: Rng,
+) {
+  field = multiplier.field
+  length = symbol_count * field.symbol_size()
+  matrix = List.filled_by(target_count, _ => {
+    List.filled_by(source_count, _ => awkward_element(field, edit rng))
+  })
+
+  sources = List.filled_by(source_count, _ => random_buffer(field, symbol_count, edit rng))
+  var targets = List.filled_by(target_count, _ => rng.bytes(length))
+  multiplier.combine(matrix, sources.map(source => source[..]), edit targets)
+  expect targets == matrix.map(row => plain.combine(field.polynomial(), row, sources, length))
+}
+
+test "any stripe gets the plain bytes" (width: Width, symbol_count: u8, seed: u64) {
+  var rng = random.new(seed)
+  multiplier = Multiplier.new(random_field(width, edit rng), rng.below(1 << rng.between(0, 17)))
+  expect_plain_stripe(multiplier, rng.below(5), rng.below(6), symbol_count % 80, edit rng)
+}
+
+test "every method combines stripes, even empty ones" {
+  var rng = random.new(3)
+  multiplier = Multiplier.using(each(Method.all), Field.of_width(12), plenty)
+  expect_plain_stripe(multiplier, each(0, 1, 3), each(0, 1, 2), each(0, 5), edit rng)
+}
+
+test "a stripe that's refused says why, and changes nothing" {
+  multiplier = Multiplier.new(Field.of_width(12), plenty)
+  matrix: List<List<u64>> = [[2, 3], [4, 5]]
+  (good, bad) = ("\t\t\t\t".bytes, "\t\tzz".bytes)
+  var targets: List<List<u8>> = [[1, 2, 3, 4], [5, 6, 7, 8]]
+  expect multiplier.combine(
+    [[2, 3], [4, 0x1000]],
+    [good, bad[..3]],
+    edit targets,
+  ) fails :constant_outside_field
+  expect multiplier.combine(matrix, [bad, good[..2]], edit targets) fails :sizes_differ
+  expect multiplier.combine(matrix, [good[..2], good[..2]], edit targets) fails :sizes_differ
+  expect multiplier.combine(matrix, [good, bad], edit targets) fails :symbol_outside_field(1)
+  expect targets == [[1, 2, 3, 4], [5, 6, 7, 8]]
+
+  var uneven: List<List<u8>> = [[1, 2, 3], [5, 6, 7, 8]]
+  expect multiplier.combine(matrix, [good[..3], good[..3]], edit uneven) fails :sizes_differ
+  expect multiplier.combine(
+    matrix[..1],
+    [bad[..3], good[..3]],
+    edit uneven[..1],
+  ) fails :partial_symbol
+}

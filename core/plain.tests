@@ -75,5 +75,15 @@ pub fn multiply_buffer(polynomial: i128, constant: u64, buffer: [u8]) -> List<u8
 
 pub fn add_buffers(a: [u8], b: [u8]) -> List<u8> { List.filled_by(a.size, i => a[i] ^ b[i]) }
 
+// The sum of each source times its constant.
+pub fn combine(polynomial: i128, constants: [u64], sources: [List<u8>], length: Size) -> List<u8> {
+  var sum = List.filled(length, u8(0))
+  for index, source in sources {
+    sum = add_buffers(sum, multiply_buffer(polynomial, constants[index], source))
+  }
+
+  sum
+}
+
 // The worked example in the AES standard, FIPS 197.
 expect multiply(0x11b, 0x57, 0x83) == 0xc1

@@ -19,6 +19,11 @@ fn main() {
       for count in 0..=200 { check_products(multiplier, count, edit rng) }
     }
 
+    automatic = Multiplier.new(field, allowance)
+    for count in 0..=140 {
+      check_stripe(automatic, rng.below(27), rng.below(10), count, edit rng)
+    }
+
     check_conversion(Conversion.new(field, random_field(width, edit rng)), 1000, edit rng)
   }
 
@@ -26,6 +31,7 @@ fn main() {
     field = random_field(width, edit rng)
     count = large_size / field.symbol_size() + 3
     check_products(Multiplier.new(field, allowance), count, edit rng)
+    check_stripe(Multiplier.new(field, allowance), 10, 4, count / 16 + 3, edit rng)
     check_conversion(Conversion.new(field, random_field(width, edit rng)), count, edit rng)
   }
 
@@ -61,6 +67,40 @@ fn check_products(multiplier: Multiplier, count: Size, edit rng: Rng) {
     panic(
       "{method.name} is wrong for {count} symbols times {constant}, modulo {field.polynomial()}"
     )
+  }
+}
+
+fn check_stripe(
+  multiplier: Multiplier,
+  source_count: Size,
+  target_count: Size,
+  count: Size,
+  edit rng: Rng,
+) {
+  field = multiplier.field
+  matrix = List.filled_by(target_count, _ => {
+    List.filled_by(source_count, _ => random_element(field, edit rng))
+  })
+
+  sources = List.filled_by(source_count, _ => {
+    buffer_of(field, count, _ => random_element(field, edit rng))
+  })
+
+  var targets = List.filled_by(target_count, _ => rng.bytes(count * field.symbol_size()))
+  multiplier.combine(matrix, sources.map(source => source[..]), edit targets)
+  for index, row in matrix {
+    expected = buffer_of(field, count, at => {
+      var sum: u64 = 0
+      for column, source in sources {
+        sum ^= plain_product(field, row[column], symbol_at(field, source, at))
+      }
+
+      sum
+    })
+
+    if targets[index] != expected {
+      panic("{source_count} shards of {count} symbols combine wrongly, modulo {field.polynomial()}")
+    }
   }
 }
 
