@@ -96,7 +96,10 @@ inline fn add_terms<T: Word, size>(
 }
 
 // Adds up term n times x^(4 n).
-inline fn total<T: Word, size>(modulus: Modulus, terms: [[T; lanes / size]; 2 * size]) -> Row {
+internal inline fn total<T: Word, size>(
+  modulus: Modulus,
+  terms: [[T; lanes / size]; 2 * size],
+) -> Row {
   overflows = multiples<T, size>(modulus, modulus.tail)
   var sums = terms[2 * size - 1]
   for nibble in reverse 0..2 * size - 1 {

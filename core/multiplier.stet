@@ -1,10 +1,12 @@
 // Multiplies whole buffers by constants.
 
 import hint
+import ./comb
 import ./field { Field }
 import ./horner
 import ./logs { Logs }
 import ./method { Method, Plan }
+import ./rows { lanes }
 import ./split
 import ./symbols { BufferError, Mode }
 import ./tower { Tower }
@@ -17,6 +19,9 @@ pub type Multiplier {
 
   // Buffers of at least this many bytes get split tables. It's none if no buffer does.
   split_from: Size?,
+
+  // Whether there's room for the tables that serve several targets at once.
+  shares_tables: Bool,
 }
   claim @table_bytes() <= @allowance
 
@@ -39,12 +44,9 @@ pub fn Multiplier.new(field: Field, allowance: Size) -> Multiplier {
   claim result.allowance == allowance
 
   plan = Plan.fastest(field, allowance)
-  Multiplier {
-    field,
-    allowance,
-    kept: Kept.build(plan.for_short, field),
-    split_from: plan.split_from,
-  }
+  kept = Kept.build(plan.for_short, field)
+  shares_tables = kept.bytes() + comb.table_bytes <= allowance
+  Multiplier { field, allowance, kept, split_from: plan.split_from, shares_tables }
 }
 
 // Uses one method for buffers of every length.
@@ -56,7 +58,7 @@ pub fn Multiplier.using(method: Method, field: Field, allowance: Size) -> Multip
   bytes = method.table_bytes(field) else fail :unsuited_to_field
   if bytes > allowance { fail :needs_bytes(bytes) }
   split_from = if method is :split_tables { some(0) } else { none }
-  Multiplier { field, allowance, kept: Kept.build(method, field), split_from }
+  Multiplier { field, allowance, kept: Kept.build(method, field), split_from, shares_tables: false }
 }
 
 fn Kept.build(method: Method, field: Field) -> Kept {
@@ -79,7 +81,9 @@ fn Kept.bytes(self) -> Int {
 
 // The most memory that this multiplier's tables take at any time.
 pub fn Multiplier.table_bytes(self) -> Int {
-  @kept.bytes() + if @split_from is none { 0 } else { split.bytes_for(@field.symbol_size()) }
+  for_buffers = if @split_from is none { 0 } else { split.bytes_for(@field.symbol_size()) }
+  for_stripes = if @shares_tables { comb.table_bytes } else { 0 }
+  @kept.bytes() + max(for_buffers, for_stripes)
 }
 
 // The method that a buffer of this many bytes gets. The constants 0 and 1 need none.
@@ -156,9 +160,17 @@ pub fn Multiplier.combine(self, matrix: [List<u64>], sources: [[u8]], edit targe
   require matrix.size == targets.size, matrix.all(row => row.size == sources.size)
   tested claim if fails { targets == old targets }
   claim never allocates
+  claim before comb.combine(_, _, _, _) { @kept.bytes() + comb.table_bytes <= @allowance }
 
   @check_stripe(matrix, sources, targets)
-  for index, row in matrix { @combine_singly(row, sources, edit targets[index]) }
+  for start in 0..targets.size by comb.max_targets {
+    end = min(start + comb.max_targets, targets.size)
+    if @shares_tables and targets[start].size <= lanes * @field.symbol_size() {
+      comb.combine(@field.modulus, matrix[start..end], sources, edit targets[start..end])
+    } else {
+      for index in start..end { @combine_singly(matrix[index], sources, edit targets[index]) }
+    }
+  }
 }
 
 fn Multiplier.check_stripe(self, matrix: [List<u64>], sources: [[u8]], targets: [List<u8>])

@@ -205,3 +205,12 @@ test "a stripe that's refused says why, and changes nothing" {
     edit uneven[..1],
   ) fails :partial_symbol
 }
+
+test "short shards get the plain bytes at every width" {
+  width = each(1..=64)
+  var rng = random.new(width)
+  multiplier = Multiplier.new(random_field(width, edit rng), 1 << 16)
+  for target_count in 1..=5 {
+    expect_plain_stripe(multiplier, rng.below(4), target_count, rng.below(20), edit rng)
+  }
+}

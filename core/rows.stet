@@ -52,7 +52,7 @@ internal inline fn put_clipped<size>(mode: Mode, edit buffer: [u8], at: Size, ro
   }
 }
 
-inline fn padded_row(buffer: [u8], at: Int) -> Row {
+internal inline fn padded_row(buffer: [u8], at: Int) -> Row {
   require at >= 0
 
   part = buffer[min(at, buffer.size)..min(at + lanes, buffer.size)]

@@ -11,6 +11,9 @@ internal trait Word: Plain {
   plus(self, other: Self) -> Self
   shifted_down(self, bits: Int) -> Self
 
+  // In a field as wide as the word, whose modulus has this tail.
+  times_x(self, tail: Self) -> Self
+
   // Moves each nibble up a place, and drops the top one.
   times_x4(self) -> Self
   low_nibble(self) -> Nibble
@@ -22,6 +25,7 @@ u8 is Word {
   inline fn store(self, edit buffer: [u8], at: Size) { buffer[at] = self }
   inline fn plus(self, other: u8) -> u8 { self ^ other }
   inline fn shifted_down(self, bits: Int) -> u8 { self >> bits }
+  inline fn times_x(self, tail: u8) -> u8 { (self <<% 1) ^ (tail & (0 -% (self >> 7))) }
   inline fn times_x4(self) -> u8 { self <<% 4 }
   inline fn low_nibble(self) -> Nibble { Int(self & 15) }
 }
@@ -32,6 +36,7 @@ u16 is Word {
   inline fn store(self, edit buffer: [u8], at: Size) { buffer.store_le16(at, self) }
   inline fn plus(self, other: u16) -> u16 { self ^ other }
   inline fn shifted_down(self, bits: Int) -> u16 { self >> bits }
+  inline fn times_x(self, tail: u16) -> u16 { (self <<% 1) ^ (tail & (0 -% (self >> 15))) }
   inline fn times_x4(self) -> u16 { self <<% 4 }
   inline fn low_nibble(self) -> Nibble { Int(self & 15) }
 }
@@ -42,6 +47,7 @@ u32 is Word {
   inline fn store(self, edit buffer: [u8], at: Size) { buffer.store_le32(at, self) }
   inline fn plus(self, other: u32) -> u32 { self ^ other }
   inline fn shifted_down(self, bits: Int) -> u32 { self >> bits }
+  inline fn times_x(self, tail: u32) -> u32 { (self <<% 1) ^ (tail & (0 -% (self >> 31))) }
   inline fn times_x4(self) -> u32 { self <<% 4 }
   inline fn low_nibble(self) -> Nibble { Int(self & 15) }
 }
@@ -52,6 +58,7 @@ u64 is Word {
   inline fn store(self, edit buffer: [u8], at: Size) { buffer.store_le64(at, self) }
   inline fn plus(self, other: u64) -> u64 { self ^ other }
   inline fn shifted_down(self, bits: Int) -> u64 { self >> bits }
+  inline fn times_x(self, tail: u64) -> u64 { (self <<% 1) ^ (tail & (0 -% (self >> 63))) }
   inline fn times_x4(self) -> u64 { self <<% 4 }
   inline fn low_nibble(self) -> Nibble { Int(self & 15) }
 }
