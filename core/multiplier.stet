@@ -3,10 +3,11 @@
 import hint
 import ./comb
 import ./field { Field }
+import ./fractions { Reciprocal }
+import ./hankel
 import ./horner
 import ./logs { Logs }
 import ./method { Method, Plan }
-import ./rows { lanes }
 import ./split
 import ./symbols { BufferError, Mode }
 import ./tower { Tower }
@@ -20,8 +21,8 @@ pub type Multiplier {
   // Buffers of at least this many bytes get split tables. It's none if no buffer does.
   split_from: Size?,
 
-  // Whether there's room for the tables that serve several targets at once.
-  shares_tables: Bool,
+  // It's none unless there's room for the tables that serve several targets at once.
+  for_stripes: Reciprocal?,
 }
   claim @table_bytes() <= @allowance
 
@@ -45,8 +46,9 @@ pub fn Multiplier.new(field: Field, allowance: Size) -> Multiplier {
 
   plan = Plan.fastest(field, allowance)
   kept = Kept.build(plan.for_short, field)
-  shares_tables = kept.bytes() + comb.table_bytes <= allowance
-  Multiplier { field, allowance, kept, split_from: plan.split_from, shares_tables }
+  has_room = kept.bytes() + hankel.bytes_for(field.symbol_size()) <= allowance
+  for_stripes = if has_room { some(Reciprocal.of(field.modulus)) } else { none }
+  Multiplier { field, allowance, kept, split_from: plan.split_from, for_stripes }
 }
 
 // Uses one method for buffers of every length.
@@ -58,7 +60,7 @@ pub fn Multiplier.using(method: Method, field: Field, allowance: Size) -> Multip
   bytes = method.table_bytes(field) else fail :unsuited_to_field
   if bytes > allowance { fail :needs_bytes(bytes) }
   split_from = if method is :split_tables { some(0) } else { none }
-  Multiplier { field, allowance, kept: Kept.build(method, field), split_from, shares_tables: false }
+  Multiplier { field, allowance, kept: Kept.build(method, field), split_from, for_stripes: none }
 }
 
 fn Kept.build(method: Method, field: Field) -> Kept {
@@ -82,7 +84,7 @@ fn Kept.bytes(self) -> Int {
 // The most memory that this multiplier's tables take at any time.
 pub fn Multiplier.table_bytes(self) -> Int {
   for_buffers = if @split_from is none { 0 } else { split.bytes_for(@field.symbol_size()) }
-  for_stripes = if @shares_tables { comb.table_bytes } else { 0 }
+  for_stripes = if @for_stripes is none { 0 } else { hankel.bytes_for(@field.symbol_size()) }
   @kept.bytes() + max(for_buffers, for_stripes)
 }
 
@@ -160,16 +162,32 @@ pub fn Multiplier.combine(self, matrix: [List<u64>], sources: [[u8]], edit targe
   require matrix.size == targets.size, matrix.all(row => row.size == sources.size)
   tested claim if fails { targets == old targets }
   claim never allocates
-  claim before comb.combine(_, _, _, _) { @kept.bytes() + comb.table_bytes <= @allowance }
 
   @check_stripe(matrix, sources, targets)
-  for start in 0..targets.size by comb.max_targets {
-    end = min(start + comb.max_targets, targets.size)
-    if @shares_tables and targets[start].size <= lanes * @field.symbol_size() {
-      comb.combine(@field.modulus, matrix[start..end], sources, edit targets[start..end])
+  for start in 0..targets.size by group_size {
+    end = min(start + group_size, targets.size)
+    @combine_group(matrix[start..end], sources, edit targets[start..end])
+  }
+}
+
+const group_size = min(comb.max_targets, hankel.max_targets)
+
+fn Multiplier.combine_group(self, matrix: [List<u64>], sources: [[u8]], edit targets: [List<u8>]) {
+  require 1 <= targets.size <= group_size, matrix.size == targets.size
+  claim before comb.combine(_, _, _, _) { @kept.bytes() + comb.table_bytes <= @allowance }
+  claim before hankel.combine(_, _, _, _, _) {
+    @kept.bytes() + hankel.bytes_for(@field.symbol_size()) <= @allowance
+  }
+
+  // A lone target has nobody to share with.
+  if @for_stripes is some(reciprocal) and targets.size > 1 and not sources.is_empty() {
+    if targets[0].size <= hankel.block_size(@field.symbol_size()) {
+      comb.combine(@field.modulus, matrix, sources, edit targets)
     } else {
-      for index in start..end { @combine_singly(matrix[index], sources, edit targets[index]) }
+      hankel.combine(@field.modulus, reciprocal, matrix, sources, edit targets)
     }
+  } else {
+    for index, row in matrix { @combine_singly(row, sources, edit targets[index]) }
   }
 }
 

@@ -214,3 +214,24 @@ test "short shards get the plain bytes at every width" {
     expect_plain_stripe(multiplier, rng.below(4), target_count, rng.below(20), edit rng)
   }
 }
+
+test "long shards get the plain bytes at every width" {
+  width = each(1..=64)
+  var rng = random.new(width)
+  multiplier = Multiplier.new(random_field(width, edit rng), 1 << 16)
+  expect_plain_stripe(multiplier, 2, rng.between(2, 4), rng.between(65, 130), edit rng)
+}
+
+// The second pass adds to the first, so it mustn't do the overlap of its last two blocks twice.
+test "a stripe may have more sources and targets than one pass takes" {
+  var rng = random.new(5)
+  multiplier = Multiplier.new(Field.of_width(each(8, 16, 32, 64)), plenty)
+  expect_plain_stripe(multiplier, hankel.max_sources + 1, 6, each(65, 128), edit rng)
+}
+
+test "stripes get their own tables only if those fit beside the kept ones" {
+  (field, bytes) = (Field.of_width(64), 41_472)
+  expect Multiplier.new(field, bytes).table_bytes() == bytes
+  expect Multiplier.new(field, bytes - 1).table_bytes() == 2048
+  expect Multiplier.new(field, plenty).table_bytes() == 425_984 + bytes
+}

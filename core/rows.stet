@@ -67,10 +67,23 @@ internal inline fn sum(a: Row, b: Row) -> Row {
   row
 }
 
-inline fn sums<size>(a: [Row; size], b: [Row; size]) -> [Row; size] {
+internal inline fn sums<size>(a: [Row; size], b: [Row; size]) -> [Row; size] {
   var rows = a
   for row in 0..size { rows[row] = sum(a[row], b[row]) }
   rows
+}
+
+// Clears the first `count` bytes.
+internal inline fn zeroed_before<size>(count: Int, rows: [Row; size]) -> [Row; size] {
+  var kept = rows
+  for row in 0..size {
+    first = u8((count - lanes * row).clamp(0, lanes))
+    for lane in 0..lanes {
+      kept[row][lane] = if u8(lane) < first { 0 } else { rows[row][lane] }
+    }
+  }
+
+  kept
 }
 
 internal inline fn low_nibbles(row: Row) -> Row {
