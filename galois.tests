@@ -25,6 +25,11 @@ test "tables take the memory that the README says" {
   }
 }
 
+test "a multiplier with plenty of room takes only what the README says" {
+  (width, bytes) = each((8, 3072), (16, 8192), (32, 23_552), (64, 41_472))
+  expect Multiplier.new(Field.of_width(width), 1 << 20).table_bytes() == bytes
+}
+
 test "multiply_add leaves a target's spare bits alone" {
   multiplier = Multiplier.using(each(Method.all), Field.new(0x13), allowance: 4096)
   var target: List<u8> = [0xa0, 0x5f]

@@ -45,7 +45,7 @@ internal fn Plan.fastest(field: Field, allowance: Size) -> Plan {
   // Split tables have the first call on the allowance, since they're small and gain the most.
   size = field.symbol_size()
   can_split = split.bytes_for(size) <= allowance
-  left = if can_split { allowance - split.bytes_for(size) } else { allowance }
+  left = if can_split { min(allowance - split.bytes_for(size), worth_keeping) } else { allowance }
 
   var fastest = Method.shift_and_xor
   for method in [Method.logarithms, :half_tower, :quarter_tower] {
@@ -56,6 +56,10 @@ internal fn Plan.fastest(field: Field, allowance: Size) -> Plan {
   break_even = ns_to_start_split(size).ceil_div(ns_per_symbol(fastest, field))
   Plan { for_short: fastest, split_from: if can_split { break_even * size } else { none } }
 }
+
+// Beside split tables, kept ones only serve a few symbols at a time. They save a few nanoseconds on
+// those, and only while they fit in the fastest cache.
+const worth_keeping = 32 << 10
 
 // These are rough times from bench/main.stet. Only their ratios matter, and only to speed.
 fn ns_per_symbol(method: Method, field: Field) -> Int {

@@ -109,10 +109,10 @@ test "any allowance is kept to, and gives the plain bytes" (width: Width, bits: 
 }
 
 test "the method follows the buffer's length and the allowance" {
-  field = Field.new(0x1_100b)
-  roomy = Multiplier.new(field, plenty)
+  roomy = Multiplier.new(Field.of_width(12), plenty)
   expect roomy.method_for(8) == :logarithms and roomy.method_for(4096) == :split_tables
 
+  field = Field.new(0x1_100b)
   tight = Multiplier.new(field, 128)
   expect tight.method_for(2) == :shift_and_xor and tight.method_for(4096) == :split_tables
   expect Multiplier.new(field, 127).method_for(4096) == :shift_and_xor
@@ -135,9 +135,9 @@ test "a tower handles constants and symbols that lie in its subfield" {
 
 test "a tower serves short buffers where logarithms don't fit" {
   expect Multiplier.new(Field.of_width(16), 8192).method_for(4) == :half_tower
-  expect Multiplier.new(Field.of_width(32), plenty).method_for(8) == :half_tower
+  expect Multiplier.new(Field.of_width(24), plenty).method_for(8) == :half_tower
   expect Multiplier.new(Field.of_width(32), 16_384).method_for(4) == :quarter_tower
-  expect Multiplier.new(Field.of_width(64), plenty).method_for(16) == :quarter_tower
+  expect Multiplier.new(Field.of_width(32), plenty).method_for(4) == :quarter_tower
   expect Multiplier.new(Field.of_width(61), plenty).method_for(0) == :shift_and_xor
 }
 
@@ -230,8 +230,7 @@ test "a stripe may have more sources and targets than one pass takes" {
 }
 
 test "stripes get their own tables only if those fit beside the kept ones" {
-  (field, bytes) = (Field.of_width(64), 41_472)
-  expect Multiplier.new(field, bytes).table_bytes() == bytes
-  expect Multiplier.new(field, bytes - 1).table_bytes() == 2048
-  expect Multiplier.new(field, plenty).table_bytes() == 425_984 + bytes
+  (field, both) = (Field.of_width(32), 9728 + 13_824)
+  expect Multiplier.new(field, both).table_bytes() == both
+  expect Multiplier.new(field, both - 1).table_bytes() == 9728 + 512
 }
