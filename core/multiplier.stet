@@ -106,8 +106,8 @@ fn Multiplier.splits(self, buffer_size: Size) -> Bool {
 
 // Sets each of the target's symbols to the constant times the source's.
 pub fn Multiplier.multiply(self, constant: u64, source: [u8], edit target: [u8]) fails BufferError {
-  tested claim if fails { target == old target }
-  tested claim if @field.takes_any_bytes() {
+  claim if fails { target == old target }
+  claim if @field.takes_any_bytes() {
     succeeds == @is_well_formed(constant, source, target.size)
   }
 
@@ -121,8 +121,8 @@ pub fn Multiplier.multiply(self, constant: u64, source: [u8], edit target: [u8])
 // so any spare bits in its symbols stay as they were.
 pub fn Multiplier.multiply_add(self, constant: u64, source: [u8], edit target: [u8])
     fails BufferError {
-  tested claim if fails { target == old target }
-  tested claim if @field.takes_any_bytes() {
+  claim if fails { target == old target }
+  claim if @field.takes_any_bytes() {
     succeeds == @is_well_formed(constant, source, target.size)
   }
 
@@ -134,8 +134,8 @@ pub fn Multiplier.multiply_add(self, constant: u64, source: [u8], edit target: [
 
 // Multiplies each of the buffer's symbols by the constant, in place.
 pub fn Multiplier.scale(self, constant: u64, edit buffer: [u8]) fails BufferError {
-  tested claim if fails { buffer == old buffer }
-  tested claim if @field.takes_any_bytes() {
+  claim if fails { buffer == old buffer }
+  claim if @field.takes_any_bytes() {
     succeeds == @is_well_formed(constant, old buffer, buffer.size)
   }
 
@@ -160,7 +160,7 @@ const scale_piece_size = 4096
 pub fn Multiplier.combine(self, matrix: [List<u64>], sources: [[u8]], edit targets: [List<u8>])
     fails BufferError {
   require matrix.size == targets.size, matrix.all(row => row.size == sources.size)
-  tested claim if fails { targets == old targets }
+  claim if fails { targets == old targets }
   claim never allocates
 
   @check_stripe(matrix, sources, targets)
