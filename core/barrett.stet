@@ -43,6 +43,9 @@ fn Barrett.multiply_large(self, a: u64, b: u64) -> u64 {
 
   if @width <= 8 { return @multiply_bytes(a, b) }
   if @width <= 16 { return @multiply_pairs(a, b) }
+
+  // Stepping through a generator's powers takes only a shift or two each time.
+  if b < 8 { return Modulus { width: @width, tail: @tail }.multiply(a, b) }
   if @width <= 32 { @multiply_halves(a, b) } else { @multiply_words(a, b) }
 }
 

@@ -13,7 +13,17 @@ test "a product is the plain one, whatever the modulus" (width: Width, tail: u64
 test "no sum spills out of its gap" {
   width = each(1..=64)
   ones = u64.max_value() >> (64 - width)
-  operands = [0, 1, ones, ones >> 1, ones - 1, ones & every_fourth, ones & ~every_fourth]
+  operands = [
+    0,
+    1,
+    ones & 7,
+    ones & 8,
+    ones,
+    ones >> 1,
+    ones - 1,
+    ones & every_fourth,
+    ones & ~every_fourth,
+  ]
 
   // A tail of only the top bit has a reciprocal that's all ones.
   for tail in [0, 1, ones, ones ^ (ones >> 1), ones & 0x1b] {

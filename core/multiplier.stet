@@ -107,9 +107,7 @@ fn Multiplier.splits(self, buffer_size: Size) -> Bool {
 // Sets each of the target's symbols to the constant times the source's.
 pub fn Multiplier.multiply(self, constant: u64, source: [u8], edit target: [u8]) fails BufferError {
   claim if fails { target == old target }
-  claim if @field.takes_any_bytes() {
-    succeeds == @is_well_formed(constant, source, target.size)
-  }
+  claim if @field.takes_any_bytes() { succeeds == @is_well_formed(constant, source, target.size) }
 
   claim never allocates
 
@@ -122,9 +120,7 @@ pub fn Multiplier.multiply(self, constant: u64, source: [u8], edit target: [u8])
 pub fn Multiplier.multiply_add(self, constant: u64, source: [u8], edit target: [u8])
     fails BufferError {
   claim if fails { target == old target }
-  claim if @field.takes_any_bytes() {
-    succeeds == @is_well_formed(constant, source, target.size)
-  }
+  claim if @field.takes_any_bytes() { succeeds == @is_well_formed(constant, source, target.size) }
 
   claim never allocates
 
@@ -179,8 +175,9 @@ fn Multiplier.combine_group(self, matrix: [List<u64>], sources: [[u8]], edit tar
     @kept.bytes() + hankel.bytes_for(@field.symbol_size()) <= @allowance
   }
 
-  // A lone target has nobody to share with.
-  if @for_stripes is some(reciprocal) and targets.size > 1 and not sources.is_empty() {
+  // Shared tables do the work of a whole group of targets, which a very small stripe doesn't repay.
+  is_worth_sharing = targets.size >= 2 and targets.size * sources.size >= 8
+  if @for_stripes is some(reciprocal) and is_worth_sharing {
     if targets[0].size <= hankel.block_size(@field.symbol_size()) {
       comb.combine(@field.modulus, matrix, sources, edit targets)
     } else {

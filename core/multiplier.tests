@@ -173,7 +173,7 @@ fn expect_plain_stripe(
 test "any stripe gets the plain bytes" (width: Width, symbol_count: u8, seed: u64) {
   var rng = random.new(seed)
   multiplier = Multiplier.new(random_field(width, edit rng), rng.below(1 << rng.between(0, 17)))
-  expect_plain_stripe(multiplier, rng.below(5), rng.below(6), symbol_count % 80, edit rng)
+  expect_plain_stripe(multiplier, rng.below(7), rng.below(6), symbol_count % 80, edit rng)
 }
 
 test "every method combines stripes, even empty ones" {
@@ -211,7 +211,7 @@ test "short shards get the plain bytes at every width" {
   var rng = random.new(width)
   multiplier = Multiplier.new(random_field(width, edit rng), 1 << 16)
   for target_count in 1..=5 {
-    expect_plain_stripe(multiplier, rng.below(4), target_count, rng.below(20), edit rng)
+    expect_plain_stripe(multiplier, rng.between(4, 6), target_count, rng.below(20), edit rng)
   }
 }
 
@@ -219,7 +219,7 @@ test "long shards get the plain bytes at every width" {
   width = each(1..=64)
   var rng = random.new(width)
   multiplier = Multiplier.new(random_field(width, edit rng), 1 << 16)
-  expect_plain_stripe(multiplier, 2, rng.between(2, 4), rng.between(65, 130), edit rng)
+  expect_plain_stripe(multiplier, 4, rng.between(2, 4), rng.between(65, 130), edit rng)
 }
 
 // The second pass adds to the first, so it mustn't do the overlap of its last two blocks twice.
