@@ -155,7 +155,6 @@ const scale_piece_size = 4096
 // matrix. That's all of a repair code's work on a stripe.
 pub fn Multiplier.combine(self, matrix: [List<u64>], sources: [[u8]], edit targets: [List<u8>])
     fails BufferError {
-  require matrix.size == targets.size, matrix.all(row => row.size == sources.size)
   claim if fails { targets == old targets }
   claim never allocates
 
@@ -196,6 +195,9 @@ fn Multiplier.check_stripe(self, matrix: [List<u64>], sources: [[u8]], targets: 
   }
 
   if not @field.has(merged) { fail :constant_outside_field }
+  if matrix.size != targets.size or matrix.any(row => row.size != sources.size) {
+    fail :sizes_differ
+  }
 
   length = sources.first()?.size else targets.first()?.size else 0
   if sources.any(source => source.size != length) { fail :sizes_differ }

@@ -192,6 +192,8 @@ test "a stripe that's refused says why, and changes nothing" {
     [good, bad[..3]],
     edit targets,
   ) fails :constant_outside_field
+  expect multiplier.combine(matrix[..1], [good, good], edit targets) fails :sizes_differ
+  expect multiplier.combine([[2, 3], [4]], [good, good], edit targets) fails :sizes_differ
   expect multiplier.combine(matrix, [bad, good[..2]], edit targets) fails :sizes_differ
   expect multiplier.combine(matrix, [good[..2], good[..2]], edit targets) fails :sizes_differ
   expect multiplier.combine(matrix, [good, bad], edit targets) fails :symbol_outside_field(1)
