@@ -4,7 +4,6 @@
 // are set apart by gaps that soak the carries up, and the lowest bit of each sum is kept. The
 // remainder then comes from Barrett's method, which finds the quotient by multiplying too.
 
-import hint
 import ./modulus { Modulus, Width }
 
 internal type Barrett {
@@ -38,9 +37,8 @@ internal inline fn Barrett.multiply(self, a: u64, b: u64) -> u64 {
   if a <= 1 or b <= 1 { a * b } else { @multiply_large(a, b) }
 }
 
-fn Barrett.multiply_large(self, a: u64, b: u64) -> u64 {
-  hint.no_inline()
-
+// The wide products need vectors, and a `simd` function also stays out of its callers' loops.
+simd fn Barrett.multiply_large(self, a: u64, b: u64) -> u64 {
   if @width <= 8 { return @multiply_bytes(a, b) }
   if @width <= 16 { return @multiply_pairs(a, b) }
 
@@ -85,7 +83,7 @@ inline fn Barrett.multiply_pairs(self, a: u64, b: u64) -> u64 {
 
 const every_fourth: u64 = 0x1111_1111_1111_1111
 
-simd fn Barrett.multiply_halves(self, a: u64, b: u64) -> u64 {
+inline fn Barrett.multiply_halves(self, a: u64, b: u64) -> u64 {
   terms = product_terms(a, b)
   var product: u64 = 0
   for lane in 0..8 { product ^= terms[lane] & place_masks[lane] }
@@ -93,7 +91,7 @@ simd fn Barrett.multiply_halves(self, a: u64, b: u64) -> u64 {
 }
 
 // Karatsuba's method, which needs three products of halves instead of four.
-simd fn Barrett.multiply_words(self, a: u64, b: u64) -> u64 {
+inline fn Barrett.multiply_words(self, a: u64, b: u64) -> u64 {
   spare = 64 - @width
   aligned = a << spare
   lows = product_terms(aligned, b)

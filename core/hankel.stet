@@ -5,7 +5,6 @@
 // The extra sums, and the change from fractions, are done once for each shard and not for each
 // pair.
 
-import hint
 import ./fractions { Reciprocal }
 import ./karatsuba
 import ./modulus { Modulus }
@@ -58,8 +57,7 @@ fn combine_sized<T: Word, size, points>(
   edit targets: [List<u8>],
 ) {
   require 1 <= targets.size <= max_targets, matrix.size == targets.size
-
-  hint.no_inline()
+  require points == points_for(size)
 
   // The first lines of each source can be on their way while the tables are built.
   for source in sources {
@@ -82,6 +80,7 @@ fn combine_sized<T: Word, size, points>(
   }
 }
 
+// Far enough ahead to hide the wait for main memory, with a dozen sources on the way at once.
 const prefetch_distance = 512
 
 // A row holds one table for each target, so all four are built at once.

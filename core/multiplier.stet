@@ -1,6 +1,5 @@
 // Multiplies whole buffers by constants.
 
-import hint
 import ./comb
 import ./field { Field }
 import ./fractions { Reciprocal }
@@ -255,11 +254,9 @@ inline fn Multiplier.run(self, mode: Mode, constant: u64, source: [u8], edit tar
   @run_unsplit(mode, constant, source, edit target)
 }
 
-// This is kept apart so that the usual path doesn't pay for saving its registers.
+// This is kept apart so that `run` is small enough to inline.
 fn Multiplier.run_unsplit(self, mode: Mode, constant: u64, source: [u8], edit target: [u8]) {
   require source.size == target.size
-
-  hint.no_inline()
 
   (modulus, size) = (@field.modulus, @field.symbol_size())
   match @kept {
