@@ -21,7 +21,9 @@ fn main() {
 
     automatic = Multiplier.new(field, allowance)
     for count in 0..=140 {
-      check_stripe(automatic, rng.below(27), rng.below(10), count, edit rng)
+      // Most stripes are small, and some need several passes.
+      (sources, targets) = if rng.below(10) == 0 { (27, 10) } else { (7, 6) }
+      check_stripe(automatic, rng.below(sources), rng.below(targets), count, edit rng)
     }
 
     check_conversion(Conversion.new(field, random_field(width, edit rng)), 1000, edit rng)

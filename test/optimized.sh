@@ -4,6 +4,11 @@
 set -e
 
 stet build stress/main.stet -o tmp/optimized
-tmp/optimized
 stet build stress/main.stet --no-avx512 -o tmp/optimized-narrow
-tmp/optimized-narrow
+
+tmp/optimized &
+wide=$!
+status=0
+tmp/optimized-narrow || status=1
+wait "$wide" || status=1
+exit "$status"
