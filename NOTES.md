@@ -3,6 +3,7 @@
 ## Open questions
 - **How wide may a field be?** SPEC.md says "fixed-width words". We take that as a machine word, so a polynomial's degree is from 1 to 64, and GF(2^128) is refused.
 - **How do symbols lie in a buffer?** SPEC.md doesn't say. Each takes the smallest of 1, 2, 4 or 8 bytes that holds it, low byte first. Symbols of 4 bits aren't packed two to a byte.
+- **Must the automatic choice ever pick large logarithms or towers?** SPEC.md offers them "as buffer length and memory allow". Split tables now win from a few symbols up, so `Multiplier.new` keeps logarithms or a tower only if they take at most 32 KiB. That leaves GF(2^64) with neither, and `Multiplier.using` still gives them.
 - **What is a representation?** We take it as a field's polynomial. Normal bases aren't offered, and the tower's own coordinates never leave the package.
 
 ## Rules that must always hold
@@ -17,8 +18,10 @@
 - Conversions agree with each other. A to A changes nothing, B to A undoes A to B, and A to B to C is the same as A to C.
 - Which map a conversion uses never changes, since callers save converted data. It's the one that matches up the two fields' smallest roots of the polynomial of `Field.of_width`.
 - The allowance covers lookup tables, both those that a multiplier keeps and those that one call builds. Calls that run at the same time each build their own split tables.
-- The allowance doesn't cover a few KiB of working space on the stack, or a bit matrix, which takes at most 512 bytes. Building a tower or a conversion briefly uses a few of those.
+- The allowance doesn't cover working space on the stack, which is up to about 16 KiB, or a bit matrix, which takes at most 512 bytes. Building a tower or a conversion briefly uses a few of those.
 - `multiply_add` doesn't check its target, and leaves any spare bits there as they were.
 - If a call has several faults, it reports the first of these: the constant, the sizes, a partial symbol, and the first symbol that's outside the field.
+- `combine` reports a matrix of the wrong shape as sizes that differ, and counts a bad symbol's place within the first source that has one. With no sources, it fills its targets with zeros.
+- A multiplier from `Multiplier.using` never builds `combine`'s larger tables.
 - Every element to the power of 0 is 1, even 0.
 - Both x and x + 1 define GF(2), whose generator is 1.

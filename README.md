@@ -25,7 +25,16 @@ fn main() {
 }
 ```
 
-demo/main.stet is a whole repair code, which rebuilds two lost shards in another field. Build and run it with `stet build demo/main.stet -o tmp/demo && tmp/demo`.
+A coder should hand over a whole stripe, since `combine` is about twice as fast as a call for each pair of shards:
+
+```stet
+// parity[0] = "left" + "over", and parity[1] = 7 * "left" + 9 * "over"
+shards: List<List<u8>> = [copy "left".bytes, copy "over".bytes]
+var parity = List.filled(2, List.filled(4, u8(0)))
+multiplier.combine([[1, 1], [7, 9]], shards.map(shard => shard[..]), edit parity)
+```
+
+coder/main.stet is a Reed-Solomon coder that's written that way. demo/main.stet is a whole repair code, which rebuilds two lost shards in another field. Build and run it with `stet build demo/main.stet -o tmp/demo && tmp/demo`.
 
 ## The calls
 | Call | What it does |
@@ -39,7 +48,8 @@ demo/main.stet is a whole repair code, which rebuilds two lost shards in another
 | `multiplier.multiply(c, source, edit target)` | target = c × source |
 | `multiplier.multiply_add(c, source, edit target)` | target += c × source |
 | `multiplier.scale(c, edit buffer)` | buffer = c × buffer |
-| `multiplier.method_for(bytes)`, `table_bytes()` | Say what was picked, and how much memory it takes. |
+| `multiplier.combine(matrix, sources, edit targets)` | targets[i] = the sum of matrix[i][j] × sources[j]. The matrix needs a row for each target, and a column for each source. |
+| `multiplier.method_for(bytes)`, `table_bytes()` | Say what was picked for a single buffer, and the most memory that any call's tables take. |
 | `Conversion.new(from, to)` | Derives `matrix`, the bit matrix between two fields of the same width. |
 | `conversion.convert(a)`, `convert_buffer(source, edit target, allowance)`, `inverse()` | Convert an element or a buffer, or give the way back. |
 
@@ -48,7 +58,9 @@ In a buffer, each element takes `field.symbol_size()` bytes (1, 2, 4 or 8), low 
 Nothing here runs in constant time, so don't use it on secrets.
 
 ## The methods
-Buffers of more than a few dozen symbols get split tables. Shorter ones get logarithms or a tower, which need no tables for each constant. Plain shift-and-XOR is for when nothing faster fits, and is 100 to 500 times slower on a long buffer.
+Buffers of more than a few symbols get split tables. Shorter ones get logarithms or a tower, which need no tables for each constant, if those take at most 32 KiB. `Multiplier.using` gives the larger ones. Plain shift-and-XOR is for when nothing faster fits, and is 100 to 500 times slower on a long buffer.
+
+`combine` builds larger split tables that serve four targets at once, if they fit beside the logarithms or the tower. Otherwise, and for a very small stripe, it works a pair of shards at a time.
 
 | Bytes of tables | GF(2^8) | GF(2^16) | GF(2^32) | GF(2^64) | Widths |
 |-|-:|-:|-:|-:|-|
@@ -57,24 +69,31 @@ Buffers of more than a few dozen symbols get split tables. Shorter ones get loga
 | `:half_tower` | 608 | 3,584 | 401,408 | | even, up to 32 |
 | `:quarter_tower` | 536 | 2,144 | 9,728 | 425,984 | multiples of 4 |
 | `:shift_and_xor` | 0 | 0 | 0 | 0 | all |
+| `combine`'s split tables | 1,536 | 4,608 | 13,824 | 41,472 | all |
+| `Multiplier.new`, with room to spare | 3,072 | 8,192 | 23,552 | 41,472 | all |
 
-These are the speeds of `multiply_add` on one core of a 2.1 GHz Xeon with AVX-512. With only AVX2, expect roughly two thirds of the first row. bench/main.stet times each method on your machine.
+These are rough speeds on one core of a 2.1 GHz Xeon with AVX-512. A stripe is 10 sources and 4 targets, and counts the bytes of its sources. With only AVX2, expect a little over half on long buffers, and less on short ones. bench/main.stet times each method on your machine, and coder/main.stet times a coder's work.
 
-| GB/s | GF(2^8) | GF(2^16) | GF(2^32) | GF(2^64) |
+| | GF(2^8) | GF(2^16) | GF(2^32) | GF(2^64) |
 |-|-:|-:|-:|-:|
-| 16 KiB buffers | 28 | 17 | 9 | 5 |
-| 4 GiB buffers | 6 | 5 | 5 | 4 |
+| `multiply_add` of 16 KiB, in GB/s | 44 | 25 | 14 | 8 |
+| `multiply_add` of 64 bytes, in ns | 12 | 14 | 16 | 26 |
+| `combine` of 16 KiB shards, in GB/s | 18 | 10 | 7 | 4 |
+| `combine` of 64-byte shards, in ns | 110 | 150 | 240 | 490 |
+
+A polynomial with few terms, as the usual ones are, is faster than a dense one in `combine` and in `field.multiply`.
 
 ## What's proved
-- A multiplier's tables never exceed its allowance, and nor do those of `convert_buffer`. The proof counts the real lengths of the tables that are kept, and takes the size of split tables from a formula that's only tested.
-- A call on buffers that fails leaves its target as it was.
-- At widths of 8, 16, 32 and 64, such a call fails exactly when the sizes or the constant are wrong. Finding a symbol that's outside a field of another width is only tested.
+- A multiplier's tables never exceed its allowance, and nor do those of `convert_buffer`. The proof counts the real lengths of the tables that are kept, and takes the sizes of the split tables that a call builds from formulas that aren't proved.
+- A call on buffers that fails leaves its targets as they were.
+- At widths of 8, 16, 32 and 64, a call with one target fails exactly when the sizes or the constant are wrong. Finding a symbol that's outside a field of another width is only tested, and so is what `combine` refuses.
 - `convert` preserves sums.
 
 The compiler also checks that no call on buffers allocates.
 
 ## What's only tested
 - Every method gives the bytes of plain shift-and-XOR. That's tried at every width, on every product in one field of 8 bits, and in optimized builds on buffers of 16 MiB.
+- `combine` and `field.multiply` give the answers of plain shift-and-XOR too, at every width, and in optimized builds with and without AVX-512.
 - A polynomial is refused exactly when it factors. Every one up to degree 13 is compared with trial division, and wider ones are sampled.
 - The generator reaches every element but 0, at every width.
 - Conversion preserves products, converting back returns the data, and `convert_buffer` agrees with `convert`.

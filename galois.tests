@@ -10,6 +10,18 @@ test "the README's example recovers its lost word" {
   expect Conversion.new(field, Field.new(0x11b)).convert(2) == 3
 }
 
+test "the README's stripe gets the parity that it says" {
+  multiplier = Multiplier.new(Field.new(0x11d), allowance: 4096)
+  shards: List<List<u8>> = [copy "left".bytes, copy "over".bytes]
+  var parity = List.filled(2, List.filled(4, u8(0)))
+  multiplier.combine([[1, 1], [7, 9]], shards.map(shard => shard[..]), edit parity)
+  expect parity[0] == [0x03, 0x13, 0x03, 0x06]
+
+  multiplier.multiply_add(7, "left", edit parity[1])
+  multiplier.multiply_add(9, "over", edit parity[1])
+  expect parity[1] == [0, 0, 0, 0]
+}
+
 // A 0 stands for a method that doesn't suit the width.
 test "tables take the memory that the README says" {
   (method, expected) = each(
