@@ -13,7 +13,7 @@ internal type Barrett {
   // widths of up to 16, both are spread out as the operands will be.
   tail: u64,
   reciprocal: u64,
-}
+} where width <= 16 or tail <= u64.max_value() >> (64 - width)
 
 Barrett is Equal
 

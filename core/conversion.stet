@@ -24,6 +24,9 @@ WidthsDiffer is Shown {
 // other: converting from A to B and then to C is the same as from A to C, and from A to A does
 // nothing.
 pub fn Conversion.new(from: Field, to: Field) -> Conversion fails WidthsDiffer {
+  claim succeeds == (from.width() == to.width())
+  claim if succeeds { result.from == from and result.to == to }
+
   if from.width() != to.width() { fail WidthsDiffer {} }
 
   // They agree because each goes by way of the same third field.
@@ -35,6 +38,8 @@ pub fn Conversion.new(from: Field, to: Field) -> Conversion fails WidthsDiffer {
 
 // The same as `Conversion.new(to, from)`, and quicker.
 pub fn Conversion.inverse(self) -> Conversion {
+  claim result.from == @to and result.to == @from
+
   Conversion { from: @to, to: @from, matrix: inverse_of(@matrix) }
 }
 

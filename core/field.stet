@@ -31,6 +31,9 @@ PolynomialError is Shown {
 // The polynomial includes its leading term, so x^8 + x^4 + x^3 + x^2 + 1 is 0x11d. It has to be
 // irreducible, but needn't be primitive.
 pub fn Field.new(polynomial: i128) -> Field fails PolynomialError {
+  claim (fails :degree_out_of_range) == not (2 <= polynomial < 1 << 65)
+  claim if succeeds { result.polynomial() == polynomial }
+
   modulus = Modulus.of(polynomial) else fail :degree_out_of_range
   if not modulus.is_irreducible() { fail :reducible }
   Field.of_irreducible(modulus)
@@ -38,6 +41,8 @@ pub fn Field.new(polynomial: i128) -> Field fails PolynomialError {
 
 // The field of this width that has the smallest polynomial, for when any will do.
 pub fn Field.of_width(width: Width) -> Field {
+  claim result.width() == width
+
   Field.of_irreducible(Modulus.smallest_irreducible(width))
 }
 

@@ -5,16 +5,21 @@
 pub type Width = Int where 1 <= it <= 64
 
 // The leading term is left out of `tail`, so that a modulus of degree 64 fits in a word.
-internal data Modulus { width: Width, tail: u64 }
+internal data Modulus { width: Width, tail: u64 } where tail <= u64.max_value() >> (64 - width)
 
 // Returns none unless the polynomial's degree is from 1 to 64.
 internal fn Modulus.of(polynomial: i128) -> Modulus? {
+  claim (result is not none) == (2 <= polynomial < 1 << 65)
+  claim if result is some(modulus) { modulus.polynomial() == polynomial }
+
   if polynomial < 0 { return none }
   width = try Width.of(degree(polynomial))
   Modulus { width, tail: u64(polynomial ^ (i128(1) << width)) }
 }
 
 internal fn Modulus.smallest_irreducible(width: Width) -> Modulus {
+  claim result.width == width
+
   var modulus = Modulus { width, tail: 0 }
   while not modulus.is_irreducible() { modulus.tail += 1 }
   modulus
@@ -115,6 +120,8 @@ internal fn Modulus.is_irreducible(self) -> Bool {
 // The degree of 0 is -1.
 fn degree(polynomial: i128) -> Int {
   require polynomial >= 0
+  claim -1 <= result < 127
+  claim if polynomial == 0 { result == -1 } else { result >= 0 and polynomial >> result == 1 }
 
   high = u64(polynomial >> 64)
   if high == 0 { u64(polynomial).bit_width() - 1 } else { high.bit_width() + 63 }

@@ -41,7 +41,7 @@ MethodError is Shown {
 
 // Uses the fastest methods whose tables fit in `allowance` bytes. Any allowance will do, even 0.
 pub fn Multiplier.new(field: Field, allowance: Size) -> Multiplier {
-  claim result.allowance == allowance
+  claim result.field == field and result.allowance == allowance
 
   plan = Plan.fastest(field, allowance)
   kept = Kept.build(plan.for_short, field)
@@ -54,7 +54,7 @@ pub fn Multiplier.new(field: Field, allowance: Size) -> Multiplier {
 pub fn Multiplier.using(method: Method, field: Field, allowance: Size) -> Multiplier
     fails MethodError {
   claim succeeds == method.fits(field, allowance)
-  claim if succeeds { result.allowance == allowance }
+  claim if succeeds { result.field == field and result.allowance == allowance }
 
   bytes = method.table_bytes(field) else fail :unsuited_to_field
   if bytes > allowance { fail :needs_bytes(bytes) }
