@@ -65,9 +65,7 @@ pub proof fn sums_are_preserved(conversion: Conversion, a: u64, b: u64) {
 pub fn Conversion.convert_buffer(self, source: [u8], edit target: [u8], allowance: Size)
     fails BufferError {
   claim if fails { target == old target }
-  claim if @from.takes_any_bytes() {
-    succeeds == (source.size == target.size and source.size % @from.symbol_size() == 0)
-  }
+  claim succeeds == (source.size == target.size and @from.accepts(source))
 
   claim never allocates
   claim before split.apply(symbol_size, _, _, _, _) { split.bytes_for(symbol_size) <= allowance }

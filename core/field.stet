@@ -2,6 +2,7 @@
 
 import ./barrett { Barrett }
 import ./group_order
+import ./model
 import ./modulus { Modulus, Width }
 import ./symbols { SymbolSize }
 
@@ -67,13 +68,23 @@ pub fn Field.polynomial(self) -> i128 { @modulus.polynomial() }
 pub fn Field.width(self) -> Width { @modulus.width }
 
 // The number of bytes that an element takes in a buffer, where its low byte comes first.
-pub fn Field.symbol_size(self) -> SymbolSize { symbols.size_for(@modulus.width) }
+pub fn Field.symbol_size(self) -> SymbolSize {
+  claim result == model.symbol_bytes(@modulus.width)
 
-// Whether a symbol has no spare bits, so that any data can be read as elements.
-pub spec fn Field.takes_any_bytes(self) -> Bool { @width() is 8 | 16 | 32 | 64 }
+  symbols.size_for(@modulus.width)
+}
+
+// Whether a buffer is a whole number of symbols, which are all elements.
+pub spec fn Field.accepts(self, buffer: [u8]) -> Bool {
+  model.holds_elements(@modulus.width, buffer)
+}
 
 // Whether a number is an element. The arithmetic below requires that, so ask it of outside input.
-pub fn Field.has(self, number: u64) -> Bool { number <= @modulus.largest() }
+pub fn Field.has(self, number: u64) -> Bool {
+  claim result == model.is_element(@modulus.width, number)
+
+  number <= @modulus.largest()
+}
 
 // Subtraction is the same as addition.
 pub fn Field.add(self, a: u64, b: u64) -> u64 {

@@ -106,7 +106,7 @@ fn Multiplier.splits(self, buffer_size: Size) -> Bool {
 // Sets each of the target's symbols to the constant times the source's.
 pub fn Multiplier.multiply(self, constant: u64, source: [u8], edit target: [u8]) fails BufferError {
   claim if fails { target == old target }
-  claim if @field.takes_any_bytes() { succeeds == @is_well_formed(constant, source, target.size) }
+  claim succeeds == @is_well_formed(constant, source, target.size)
 
   claim never allocates
 
@@ -119,7 +119,7 @@ pub fn Multiplier.multiply(self, constant: u64, source: [u8], edit target: [u8])
 pub fn Multiplier.multiply_add(self, constant: u64, source: [u8], edit target: [u8])
     fails BufferError {
   claim if fails { target == old target }
-  claim if @field.takes_any_bytes() { succeeds == @is_well_formed(constant, source, target.size) }
+  claim succeeds == @is_well_formed(constant, source, target.size)
 
   claim never allocates
 
@@ -130,9 +130,7 @@ pub fn Multiplier.multiply_add(self, constant: u64, source: [u8], edit target: [
 // Multiplies each of the buffer's symbols by the constant, in place.
 pub fn Multiplier.scale(self, constant: u64, edit buffer: [u8]) fails BufferError {
   claim if fails { buffer == old buffer }
-  claim if @field.takes_any_bytes() {
-    succeeds == @is_well_formed(constant, old buffer, buffer.size)
-  }
+  claim succeeds == @is_well_formed(constant, old buffer, buffer.size)
 
   claim never allocates
 
@@ -155,6 +153,7 @@ const scale_piece_size = 4096
 pub fn Multiplier.combine(self, matrix: [List<u64>], sources: [[u8]], edit targets: [List<u8>])
     fails BufferError {
   claim if fails { targets == old targets }
+  claim succeeds == @is_stripe(matrix, sources, old targets)
   claim never allocates
 
   @check_stripe(matrix, sources, targets)
@@ -186,11 +185,50 @@ fn Multiplier.combine_group(self, matrix: [List<u64>], sources: [[u8]], edit tar
   }
 }
 
+// Whether the matrix has an element for each target and source, the shards are all the same whole
+// number of symbols, and each source holds only elements.
+pub spec fn Multiplier.is_stripe(
+  self,
+  matrix: [List<u64>],
+  sources: [[u8]],
+  targets: [List<u8>],
+) -> Bool {
+  length = if sources.size > 0 {
+    sources[0].size
+  } else if targets.size > 0 {
+    targets[0].size
+  } else {
+    0
+  }
+
+  matrix.size == targets.size
+    and (every row in matrix { row.size == sources.size and @has_all(row) })
+    and length % @field.symbol_size() == 0
+    and (every target in targets { target.size == length })
+    and every source in sources { source.size == length and @field.accepts(source) }
+}
+
+spec fn Multiplier.has_all(self, constants: [u64]) -> Bool {
+  every constant in constants { @field.has(constant) }
+}
+
 fn Multiplier.check_stripe(self, matrix: [List<u64>], sources: [[u8]], targets: [List<u8>])
     fails BufferError {
+  claim succeeds == @is_stripe(matrix, sources, targets)
+  claim (fails :constant_outside_field) == not every row in matrix { @has_all(row) }
+
   var merged: u64 = 0
-  for row in matrix {
-    for constant in row { merged |= constant }
+  for done, row in matrix {
+    invariant @field.has(merged) == every index in 0..done { @has_all(matrix[index]) }
+
+    spec before = merged
+    for column, constant in row {
+      invariant @field.has(merged)
+        == (@field.has(before) and every index in 0..column { @field.has(row[index]) })
+
+      prove @field.has(merged | constant) == (@field.has(merged) and @field.has(constant)) by bits
+      merged |= constant
+    }
   }
 
   if not @field.has(merged) { fail :constant_outside_field }
@@ -202,9 +240,19 @@ fn Multiplier.check_stripe(self, matrix: [List<u64>], sources: [[u8]], targets: 
   if sources.any(source => source.size != length) { fail :sizes_differ }
   if targets.any(target => target.size != length) { fail :sizes_differ }
   if length & (@field.symbol_size() - 1) != 0 { fail :partial_symbol }
-  if @field.width() == 8 * @field.symbol_size() { return }
+  if @field.width() == 8 * @field.symbol_size() {
+    prove every source in sources { @field.accepts(source) } by {
+      symbols.any_bytes_are_elements(@field.width(), source)
+    }
 
-  for source in sources { symbols.check(@field.width(), source) }
+    return
+  }
+
+  for done, source in sources {
+    invariant every index in 0..done { @field.accepts(sources[index]) }
+
+    symbols.check(@field.width(), source)
+  }
 }
 
 fn Multiplier.combine_singly(self, constants: [u64], sources: [[u8]], edit target: [u8]) {
@@ -215,7 +263,7 @@ fn Multiplier.combine_singly(self, constants: [u64], sources: [[u8]], edit targe
 }
 
 pub spec fn Multiplier.is_well_formed(self, constant: u64, source: [u8], target_size: Int) -> Bool {
-  @field.has(constant) and source.size == target_size and source.size % @field.symbol_size() == 0
+  @field.has(constant) and source.size == target_size and @field.accepts(source)
 }
 
 inline fn Multiplier.check(self, constant: u64, source: [u8], target_size: Size) fails BufferError {

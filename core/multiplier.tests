@@ -208,6 +208,61 @@ test "a stripe that's refused says why, and changes nothing" {
   ) fails :partial_symbol
 }
 
+test "a stripe is refused wherever its one fault is" {
+  multiplier = Multiplier.new(Field.of_width(12), plenty)
+  (row, column) = (each(0..5), each(0..3))
+  var matrix = List.filled(5, List.filled(3, u64(7)))
+  var sources = List.filled(3, List.filled(6, u8(1)))
+  var targets = List.filled(5, List.filled(6, u8(9)))
+  expected: BufferError = match each(0..5) {
+    0 => {
+      matrix[row][column] = 0x1000
+      :constant_outside_field
+    }
+    1 => {
+      matrix[row].truncate(column)
+      :sizes_differ
+    }
+    2 => {
+      sources[column].truncate(4)
+      :sizes_differ
+    }
+    3 => {
+      targets[row].truncate(4)
+      :sizes_differ
+    }
+    else => {
+      sources[column][2 * (row % 3) + 1] = 0x10
+      :symbol_outside_field(row % 3)
+    }
+  }
+
+  before = copy targets
+  expect multiplier.combine(matrix, sources.map(source => source[..]), edit targets) fails error
+    and error == expected
+  expect targets == before
+}
+
+test "a bad symbol's place is counted within the first source that has one" {
+  multiplier = Multiplier.new(Field.of_width(4), plenty)
+  sources: List<List<u8>> = [[1, 1, 1], [1, 16, 16], [16, 1, 1]]
+  var targets: List<List<u8>> = [[0, 0, 0]]
+  expect multiplier.combine(
+    [[1, 2, 3]],
+    sources.map(source => source[..]),
+    edit targets,
+  ) fails :symbol_outside_field(1)
+}
+
+test "a call with several faults reports the first in the notes' order" {
+  multiplier = Multiplier.new(Field.of_width(12), plenty)
+  source: List<u8> = [0, 0x10, 0]
+  var target: List<u8> = [1, 2, 3, 4]
+  expect multiplier.multiply(0x1000, source, edit target) fails :constant_outside_field
+  expect multiplier.multiply(2, source, edit target) fails :sizes_differ
+  expect multiplier.multiply(2, source, edit target[..3]) fails :partial_symbol
+}
+
 test "short shards get the plain bytes at every width" {
   width = each(1..=64)
   var rng = random.new(width)

@@ -1,5 +1,11 @@
 // How a field's elements lie in a buffer: one to a symbol of 1, 2, 4 or 8 bytes, low byte first.
 
+part proofs/symbols
+
+import ./laws/words
+import ./model {
+  holds_elements, is_element, is_first_outsider, starts_with_elements, symbol_at, symbol_bytes,
+}
 import ./modulus { Width }
 
 pub type SymbolSize = Int where it == 1 or it == 2 or it == 4 or it == 8
@@ -34,26 +40,59 @@ internal table size_for(width: Width) -> SymbolSize {
 
 // Fails unless the buffer holds whole symbols that are all elements of a field of this width.
 internal fn check(width: Width, buffer: [u8]) fails BufferError {
+  claim succeeds == holds_elements(width, buffer)
+  claim (fails :partial_symbol) == (buffer.size % symbol_bytes(width) != 0)
+  claim if fails :symbol_outside_field(index) { is_first_outsider(width, buffer, index) }
+  claim never fails :constant_outside_field, not fails :sizes_differ
+
   size = size_for(width)
   if buffer.size & (size - 1) != 0 { fail :partial_symbol }
+  proof if width == 8 * size { any_bytes_are_elements(width, buffer) }
   if width == 8 * size or not has_spare_bit_set(width, buffer) { return }
 
   for index in 0..buffer.size / size {
+    invariant starts_with_elements(width, buffer, index)
+
+    proof words.padded_load(buffer, size * index, size)
     symbol = buffer[index * size..(index + 1) * size].load_le64_padded()
+    prove symbol == symbol_at(buffer, symbol_bytes(width), index)
+    prove (symbol >> width == 0) == is_element(width, symbol) by bits
     if symbol >> width != 0 { fail :symbol_outside_field(index) }
   }
 }
 
 // Merges the whole buffer into one symbol, which is much faster than testing each of them.
 simd fn has_spare_bit_set(width: Width, buffer: [u8]) -> Bool {
-  words = buffer.size / 8
-  var merged = buffer[8 * words..].load_le64_padded()
-  for word in 0..words { merged |= buffer.load_le64(8 * word) }
+  claim if not result {
+    starts_with_elements(width, buffer, buffer.size / symbol_bytes(width))
+  }
 
+  count = buffer.size / 8
+  var merged = buffer[8 * count..].load_le64_padded()
+  prove every at in 8 * count..buffer.size { is_within(buffer[at], byte_of(merged, at % 8)) } by {
+    prove byte_of(merged, at % 8) == buffer[at]
+    prove is_within(buffer[at], buffer[at]) by bits
+  }
+
+  for word in 0..count {
+    invariant every at in 0..buffer.size {
+      if at < 8 * word or at >= 8 * count { is_within(buffer[at], byte_of(merged, at % 8)) }
+    }
+
+    proof merging_keeps_bits(buffer, merged, word)
+    merged |= buffer.load_le64(8 * word)
+  }
+
+  spec whole = merged
   size = size_for(width)
   if size <= 4 { merged = (merged | (merged >> 32)) & 0xffff_ffff }
   if size <= 2 { merged = (merged | (merged >> 16)) & 0xffff }
   if size <= 1 { merged = (merged | (merged >> 8)) & 0xff }
+  proof folding_keeps_bits(size, whole, merged)
+  proof if merged.bit_width() <= width {
+    covered_symbols_are_elements(width, buffer, whole, merged)
+  }
+
   merged.bit_width() > width
 }
 
