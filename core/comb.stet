@@ -7,13 +7,15 @@ import ./horner
 import ./modulus { Modulus }
 import ./rows { Row, lanes }
 import ./word { Word }
-import ./symbols
+import ./symbols { SymbolSize }
 
 // The targets that share each table.
 internal const max_targets = 4
 
-// The size of the table, which lives on the stack for one call.
-internal const table_bytes = 16 * lanes
+const table_bytes = 16 * lanes
+
+// That table, and the one for adding up the terms. Both live on the stack for one call.
+internal fn bytes_for(size: SymbolSize) -> Size { table_bytes + horner.table_bytes(size) }
 
 internal fn combine(
   modulus: Modulus,
@@ -38,6 +40,7 @@ simd fn combine_sized<T: Word, size>(
   edit targets: [List<u8>],
 ) {
   require 1 <= targets.size <= max_targets, matrix.size == targets.size
+  proved require size == symbols.size_for(modulus.width)
 
   // If there are fewer than four targets, the last is worked out again in the spare places.
   (count, last) = (sources.size, matrix.size - 1)
@@ -73,6 +76,8 @@ simd fn combine_sized<T: Word, size>(
 
 // Entry v is the row times v.
 inline fn fill<T: Word, size>(edit entries: [u8; table_bytes], row: Row, tail: T) {
+  proved require entries.size + horner.table_bytes(size) == bytes_for(size)
+
   var multiples = [[T.narrowed(0); lanes / size]; 16]
   for lane in 0..lanes / size { multiples[1][lane] = T.load(row, size * lane) }
   for value in 2..16 {

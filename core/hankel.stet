@@ -58,6 +58,7 @@ fn combine_sized<T: Word, size, points>(
 ) {
   require 1 <= targets.size <= max_targets, matrix.size == targets.size
   require points == points_for(size)
+  proved require size == symbols.size_for(modulus.width)
 
   // The first lines of each source can be on their way while the tables are built.
   for source in sources {
@@ -92,6 +93,7 @@ simd fn fill<T: Word, size, points>(
   count: Size,
 ) {
   require count <= max_sources
+  proved require tables.size == bytes_for(symbols.size_for(modulus.width))
 
   digits = fractions.of_elements<size, max_sources * max_targets>(reciprocal, aligned)
   for source in 0..count {

@@ -15,7 +15,9 @@ internal fn suits(size: SymbolSize, buffer_size: Size) -> Bool {
 }
 
 // The two tables, which live in registers or on the stack for one call.
-internal fn bytes_for(size: SymbolSize) -> Size { 2 * 16 * size }
+internal fn bytes_for(size: SymbolSize) -> Size { 2 * table_bytes(size) }
+
+internal fn table_bytes(size: SymbolSize) -> Size { 16 * size }
 
 internal inline fn multiply(
   modulus: Modulus,
@@ -42,6 +44,7 @@ simd fn multiply_sized<T: Word, size>(
   edit target: [u8],
 ) {
   require source.size == target.size
+  proved require size == symbols.size_for(modulus.width)
 
   products = multiples<T, size>(modulus, constant)
   var at: Size = 0
@@ -58,6 +61,8 @@ simd fn multiply_sized<T: Word, size>(
 }
 
 inline fn times<T: Word, size>(modulus: Modulus, products: [T; 16], row: Row) -> Row {
+  proved require size == symbols.size_for(modulus.width)
+
   var terms = [[T.narrowed(0); lanes / size]; 2 * size]
   add_terms<T, size>(edit terms, products, row)
   total<T, size>(modulus, terms)
@@ -65,6 +70,9 @@ inline fn times<T: Word, size>(modulus: Modulus, products: [T; 16], row: Row) ->
 
 // The element times each nibble, with its bits at the top of a word.
 inline fn multiples<T: Word, size>(modulus: Modulus, element: u64) -> [T; 16] {
+  proved require size == symbols.size_for(modulus.width)
+  claim result.size * T.bytes == table_bytes(size)
+
   var entries = [T.narrowed(0); 16], shifted = element << modulus.spare()
   for bit in 0..4 {
     part = T.narrowed(shifted >> (64 - 8 * size))
@@ -100,6 +108,8 @@ internal inline fn total<T: Word, size>(
   modulus: Modulus,
   terms: [[T; lanes / size]; 2 * size],
 ) -> Row {
+  proved require size == symbols.size_for(modulus.width)
+
   overflows = multiples<T, size>(modulus, modulus.tail)
   var sums = terms[2 * size - 1]
   for nibble in reverse 0..2 * size - 1 {

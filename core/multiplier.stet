@@ -167,7 +167,10 @@ const group_size = min(comb.max_targets, hankel.max_targets)
 
 fn Multiplier.combine_group(self, matrix: [List<u64>], sources: [[u8]], edit targets: [List<u8>]) {
   require 1 <= targets.size <= group_size, matrix.size == targets.size
-  claim before comb.combine(_, _, _, _) { @kept.bytes() + comb.table_bytes <= @allowance }
+  claim before comb.combine(_, _, _, _) {
+    @kept.bytes() + comb.bytes_for(@field.symbol_size()) <= @allowance
+  }
+
   claim before hankel.combine(_, _, _, _, _) {
     @kept.bytes() + hankel.bytes_for(@field.symbol_size()) <= @allowance
   }

@@ -81,6 +81,8 @@ const prefetch_distance = 2048
 
 // Fills up to four of a nibble's tables at once, as one vector.
 inline fn Tables.fill<size>(edit self, column: fn(Size) -> u64) {
+  proved require @entries.size == bytes_for(size)
+
   for nibble in 0..2 * size {
     // Each column is repeated, so that every table has a copy within its own 16 bytes.
     var columns = [[u8(0); 16 * min(size, 4)]; 4]

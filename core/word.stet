@@ -3,6 +3,8 @@
 internal type Nibble = Int where 0 <= it < 16
 
 internal trait Word: Plain {
+  const bytes: Int
+
   // Keeps the low bits.
   narrowed(number: u64) -> Self
 
@@ -20,6 +22,8 @@ internal trait Word: Plain {
 }
 
 u8 is Word {
+  bytes = 1
+
   inline fn narrowed(number: u64) -> u8 { u8.wrap(number) }
   inline fn load(buffer: [u8], at: Size) -> u8 { buffer[at] }
   inline fn store(self, edit buffer: [u8], at: Size) { buffer[at] = self }
@@ -31,6 +35,8 @@ u8 is Word {
 }
 
 u16 is Word {
+  bytes = 2
+
   inline fn narrowed(number: u64) -> u16 { u16.wrap(number) }
   inline fn load(buffer: [u8], at: Size) -> u16 { buffer.load_le16(at) }
   inline fn store(self, edit buffer: [u8], at: Size) { buffer.store_le16(at, self) }
@@ -42,6 +48,8 @@ u16 is Word {
 }
 
 u32 is Word {
+  bytes = 4
+
   inline fn narrowed(number: u64) -> u32 { u32.wrap(number) }
   inline fn load(buffer: [u8], at: Size) -> u32 { buffer.load_le32(at) }
   inline fn store(self, edit buffer: [u8], at: Size) { buffer.store_le32(at, self) }
@@ -53,6 +61,8 @@ u32 is Word {
 }
 
 u64 is Word {
+  bytes = 8
+
   inline fn narrowed(number: u64) -> u64 { number }
   inline fn load(buffer: [u8], at: Size) -> u64 { buffer.load_le64(at) }
   inline fn store(self, edit buffer: [u8], at: Size) { buffer.store_le64(at, self) }
