@@ -1,9 +1,55 @@
-// What the claims mean by an element and by a symbol of a buffer. These definitions call none of
-// the package's code, so that a slip there can't change them too.
+// What the claims mean by an element, a product and a symbol of a buffer. These definitions call
+// none of the package's code, so that a slip there can't change them too.
 
-import ./modulus { Width }
+import ./modulus { Modulus, Width }
 
 internal spec fn is_element(width: Width, number: u64) -> Bool { number < 1 << width }
+
+internal spec fn low_bits(number: u64, count: Int) -> u64 {
+  if count >= 64 { number } else if count <= 0 { 0 } else { number & ~(u64.max_value() <<% count) }
+}
+
+// The term if that bit of the number is set, and otherwise 0.
+internal spec fn picked(term: u64, number: u64, bit: Int) -> u64 {
+  opaque
+
+  claim result == 0 or result == term
+
+  if has_bit(number, bit) { term } else { 0 }
+}
+
+// An element times x. The bit that's shifted out stands for x^width, which equals the tail.
+internal spec fn shifted(modulus: Modulus, a: u64) -> u64 {
+  opaque
+
+  claim is_element(modulus.width, result)
+  claim if a == 0 { result == 0 }
+
+  low_bits(a <<% 1, modulus.width) ^ if has_bit(a, modulus.width - 1) { modulus.tail } else { 0 }
+}
+
+// Plain shift-and-XOR multiplication, which every method is proved to agree with.
+internal spec fn product(modulus: Modulus, a: u64, b: u64) -> u64 {
+  opaque
+
+  decreases b
+  claim if is_element(modulus.width, a) { is_element(modulus.width, result) }
+  claim if a == 0 or b == 0 { result == 0 }
+
+  if b == 0 { return 0 }
+  shifted(modulus, product(modulus, a, b >> 1)) ^ picked(a, b, 0)
+}
+
+// An element times x^count.
+internal spec fn raised(modulus: Modulus, a: u64, count: Int) -> u64 {
+  opaque
+
+  decreases count
+  claim if is_element(modulus.width, a) { is_element(modulus.width, result) }
+  claim if a == 0 or count <= 0 { result == a }
+
+  if count <= 0 { a } else { shifted(modulus, raised(modulus, a, count - 1)) }
+}
 
 // The smallest of 1, 2, 4 and 8 bytes that holds an element.
 internal spec fn symbol_bytes(width: Width) -> Int {

@@ -1,6 +1,9 @@
 // Arithmetic on polynomials over GF(2), modulo one that may or may not factor. Bit i of a number is
 // the coefficient of x^i.
 
+import ./laws/ring
+import ./model { is_element, low_bits, raised }
+
 // The number of bits in an element, which is the degree of the modulus.
 pub type Width = Int where 1 <= it <= 64
 
@@ -40,6 +43,8 @@ internal inline fn Modulus.aligned(self) -> Modulus {
 }
 
 internal fn Modulus.times_x(self, a: u64) -> u64 {
+  claim if is_element(@width, a) { result == model.shifted(self, a) } by bits
+
   carry = (a >> (@width - 1)) & 1
 
   // At a width of 64, the shift drops the leading term, and so does the wrap.
@@ -61,12 +66,25 @@ internal fn Modulus.fraction(self, a: u64) -> u64 {
 // Takes a step for each bit of `b`. Masks take the place of branches, which random data would
 // mispredict.
 internal fn Modulus.multiply(self, a: u64, b: u64) -> u64 {
+  claim if is_element(@width, a) { result == model.product(self, a, b) }
+
   var product: u64 = 0, shifted = a
   for bit in 0..b.bit_width() {
+    invariant if is_element(@width, a) {
+      shifted == raised(self, a, bit) and product == model.product(self, a, low_bits(b, bit))
+    }
+
+    proof {
+      ring.product_grows(self, a, b, bit)
+      ring.picked_is_masked(shifted, b, bit)
+      ring.raised_step(self, a, bit)
+    }
+
     product ^= shifted & (0 -% ((b >> bit) & 1))
     shifted = @times_x(shifted)
   }
 
+  prove low_bits(b, b.bit_width()) == b by bits
   product
 }
 
