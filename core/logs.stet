@@ -58,6 +58,10 @@ internal fn Logs.multiply(
   source: [u8],
   edit target: [u8],
 ) {
+  require source.size == target.size
+  proved require field.has(constant), field.accepts(source)
+
+  proof symbols.elements_are_whole(field.width(), source)
   factor = @factor(u16(constant))
   symbols.map(field.symbol_size(), mode, source, edit target, symbol => {
     u64(@product(factor, @factor(u16(symbol))))

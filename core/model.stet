@@ -91,3 +91,16 @@ internal spec fn is_first_outsider(width: Width, buffer: [u8], index: Int) -> Bo
   starts_with_elements(width, buffer, index)
     and not is_element(width, symbol_at(buffer, symbol_bytes(width), index))
 }
+
+// Byte `at` of the constant times the source.
+internal spec fn product_byte(modulus: Modulus, constant: u64, source: [u8], at: Int) -> u8 {
+  opaque
+
+  size = symbol_bytes(modulus.width)
+  byte_in(product(modulus, constant, symbol_at(source, size, at / size)), size, at)
+}
+
+// The byte of a symbol that would lie at this place in a buffer.
+internal spec fn byte_in(symbol: u64, size: Int, at: Int) -> u8 {
+  if 1 <= size <= 8 and at >= 0 { byte_of(symbol, at % size) } else { 0 }
+}

@@ -1,6 +1,7 @@
 // Multiplies whole buffers by constants.
 
 import ./comb
+import ./direct
 import ./field { Field }
 import ./fractions { Reciprocal }
 import ./hankel
@@ -139,8 +140,11 @@ pub fn Multiplier.scale(self, constant: u64, edit buffer: [u8]) fails BufferErro
   // A source can't be its own target, so each piece is first copied aside.
   var aside = [u8(0); scale_piece_size]
   for start in 0..buffer.size by scale_piece_size {
+    invariant every at in start..buffer.size { buffer[at] == (old buffer)[at] }
+
     size = min(scale_piece_size, buffer.size - start)
     aside[..size].copy_from(buffer[start..start + size])
+    proof symbols.piece_holds_elements(@field.width(), old buffer, start, aside[..size])
     @run(:overwrite, constant, aside[..size], edit buffer[start..start + size])
   }
 }
@@ -158,6 +162,8 @@ pub fn Multiplier.combine(self, matrix: [List<u64>], sources: [[u8]], edit targe
 
   @check_stripe(matrix, sources, targets)
   for start in 0..targets.size by group_size {
+    invariant every index, target in targets { target.size == (old targets)[index].size }
+
     end = min(start + group_size, targets.size)
     @combine_group(matrix[start..end], sources, edit targets[start..end])
   }
@@ -167,6 +173,7 @@ const group_size = min(comb.max_targets, hankel.max_targets)
 
 fn Multiplier.combine_group(self, matrix: [List<u64>], sources: [[u8]], edit targets: [List<u8>]) {
   require 1 <= targets.size <= group_size, matrix.size == targets.size
+  proved require @is_stripe(matrix, sources, targets)
   claim before comb.combine(_, _, _, _) {
     @kept.bytes() + comb.bytes_for(@field.symbol_size()) <= @allowance
   }
@@ -174,6 +181,8 @@ fn Multiplier.combine_group(self, matrix: [List<u64>], sources: [[u8]], edit tar
   claim before hankel.combine(_, _, _, _, _) {
     @kept.bytes() + hankel.bytes_for(@field.symbol_size()) <= @allowance
   }
+
+  claim every index, target in targets { target.size == (old targets)[index].size }
 
   // Shared tables do the work of a whole group of targets, which a very small stripe doesn't repay.
   is_worth_sharing = targets.size >= 2 and targets.size * sources.size >= 8
@@ -259,6 +268,10 @@ fn Multiplier.check_stripe(self, matrix: [List<u64>], sources: [[u8]], targets: 
 }
 
 fn Multiplier.combine_singly(self, constants: [u64], sources: [[u8]], edit target: [u8]) {
+  require constants.size == sources.size
+  proved require @has_all(constants)
+  proved require every source in sources { source.size == target.size and @field.accepts(source) }
+
   if sources.is_empty() { target.fill(0) }
   for index, source in sources {
     @run(if index == 0 { :overwrite } else { :accumulate }, constants[index], source, edit target)
@@ -277,6 +290,7 @@ inline fn Multiplier.check(self, constant: u64, source: [u8], target_size: Size)
 
 inline fn Multiplier.run(self, mode: Mode, constant: u64, source: [u8], edit target: [u8]) {
   require source.size == target.size
+  proved require @field.has(constant), @field.accepts(source)
   claim before horner.multiply(_, _, _, _, _) {
     @kept.bytes() + horner.bytes_for(@field.symbol_size()) <= @allowance
   }
@@ -286,7 +300,7 @@ inline fn Multiplier.run(self, mode: Mode, constant: u64, source: [u8], edit tar
   }
 
   if constant <= 1 {
-    run_trivial(mode, constant == 1, source, edit target)
+    direct.multiply_by_bit(mode, constant == 1, source, edit target)
     return
   }
 
@@ -308,24 +322,12 @@ inline fn Multiplier.run(self, mode: Mode, constant: u64, source: [u8], edit tar
 // This is kept apart so that `run` is small enough to inline.
 fn Multiplier.run_unsplit(self, mode: Mode, constant: u64, source: [u8], edit target: [u8]) {
   require source.size == target.size
+  proved require @field.has(constant), @field.accepts(source)
 
-  (modulus, size) = (@field.modulus, @field.symbol_size())
   match @kept {
-    :nothing => symbols.map(size, mode, source, edit target, a => modulus.multiply(a, constant))
+    :nothing => direct.multiply(@field.modulus, mode, constant, source, edit target)
     :logs(tables) => tables.multiply(@field, mode, constant, source, edit target)
     :half_tower(tables) => tables.multiply(@field, mode, constant, source, edit target)
     :quarter_tower(tables) => tables.multiply(@field, mode, constant, source, edit target)
-  }
-}
-
-// Repair codes are full of 0s and 1s, and those need no multiplication at all.
-simd fn run_trivial(mode: Mode, is_one: Bool, source: [u8], edit target: [u8]) {
-  require source.size == target.size
-
-  match mode {
-    :overwrite => if is_one { target.copy_from(source) } else { target.fill(0) }
-    :accumulate => if is_one {
-      for at in 0..source.size { target[at] ^= source[at] }
-    }
   }
 }

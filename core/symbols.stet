@@ -4,14 +4,34 @@ part proofs/symbols
 
 import ./laws/words
 import ./model {
-  holds_elements, is_element, is_first_outsider, starts_with_elements, symbol_at, symbol_bytes,
+  byte_in, product_byte, holds_elements, is_element, is_first_outsider, starts_with_elements,
+  symbol_at, symbol_bytes,
 }
-import ./modulus { Width }
+import ./modulus { Modulus, Width }
 
 pub type SymbolSize = Int where it == 1 or it == 2 or it == 4 or it == 8
 
 // Whether an answer replaces what's in the target, or is added to it.
 internal type Mode = overwrite | accumulate
+
+// A byte of the target, once the answer's byte has been put there.
+internal spec fn Mode.merged(self, before: u8, answer: u8) -> u8 {
+  if self is :accumulate { before ^ answer } else { answer }
+}
+
+// Whether the constant times the source has been put in the target.
+internal spec fn has_products(
+  modulus: Modulus,
+  mode: Mode,
+  constant: u64,
+  source: [u8],
+  before: [u8],
+  after: [u8],
+) -> Bool {
+  before.size == after.size and every at in 0..after.size {
+    after[at] == mode.merged(before[at], product_byte(modulus, constant, source, at))
+  }
+}
 
 // Why a call on buffers was refused. `symbol_outside_field` counts symbols, not bytes.
 pub type BufferError =
@@ -98,7 +118,9 @@ simd fn has_spare_bit_set(width: Width, buffer: [u8]) -> Bool {
 
 internal inline fn load<size>(buffer: [u8], index: Size) -> u64 {
   require size * (index + 1) <= buffer.size
+  claim result == symbol_at(buffer, size, index)
 
+  proof words.loads(buffer, size * index)
   match size {
     1 => u64(buffer[index])
     2 => u64(buffer.load_le16(2 * index))
@@ -109,6 +131,9 @@ internal inline fn load<size>(buffer: [u8], index: Size) -> u64 {
 
 internal inline fn store<size>(edit buffer: [u8], index: Size, symbol: u64) {
   require size * (index + 1) <= buffer.size
+  claim every at in 0..buffer.size {
+    buffer[at] == if at / size == index { byte_in(symbol, size, at) } else { (old buffer)[at] }
+  }
 
   match size {
     1 => buffer[index] = u8(symbol)
@@ -126,6 +151,13 @@ internal inline fn map(
   edit target: [u8],
   image: fn(u64) -> u64,
 ) {
+  require source.size == target.size
+  proved require source.size % size == 0
+  claim every at in 0..target.size {
+    target[at]
+      == mode.merged((old target)[at], byte_in(image(symbol_at(source, size, at / size)), size, at))
+  }
+
   match size {
     1 => map_sized<1>(mode, source, edit target, image)
     2 => map_sized<2>(mode, source, edit target, image)
@@ -141,10 +173,26 @@ internal inline fn map_sized<size>(
   image: fn(u64) -> u64,
 ) {
   require source.size == target.size
+  proved require source.size % size == 0
+  claim every at in 0..target.size {
+    target[at]
+      == mode.merged((old target)[at], byte_in(image(symbol_at(source, size, at / size)), size, at))
+  }
 
   kept = if mode is :accumulate { u64.max_value() } else { 0 }
   for index in 0..source.size / size {
+    invariant every at in 0..size * index {
+      target[at] == mode.merged(
+        (old target)[at],
+        byte_in(image(symbol_at(source, size, at / size)), size, at),
+      )
+    }
+
+    invariant every at in size * index..target.size { target[at] == (old target)[at] }
+
     before = load<size>(target, index) & kept
-    store<size>(edit target, index, before ^ image(load<size>(source, index)))
+    answer = image(load<size>(source, index))
+    proof merging_symbols<size>(mode, target, index, before, answer)
+    store<size>(edit target, index, before ^ answer)
   }
 }

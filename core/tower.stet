@@ -55,6 +55,9 @@ internal fn Tower.multiply(
   source: [u8],
   edit target: [u8],
 ) {
+  require source.size == target.size
+  proved require field.has(constant), field.accepts(source)
+
   match field.symbol_size() {
     1 => @multiply_sized<1>(field, mode, constant, source, edit target)
     2 => @multiply_sized<2>(field, mode, constant, source, edit target)
@@ -71,6 +74,10 @@ fn Tower.multiply_sized<parts, size>(
   source: [u8],
   edit target: [u8],
 ) {
+  require source.size == target.size
+  proved require size == field.symbol_size(), field.has(constant), field.accepts(source)
+
+  proof symbols.elements_are_whole(field.width(), source)
   part_width = field.width() / parts
 
   // Column j has the coordinates of the constant times x^j.

@@ -1,6 +1,6 @@
 // Lemmas about the bytes of a word.
 
-import ../model { word_at }
+import ../model { is_element, word_at }
 
 pub proof fn bytes_of_word(buffer: [u8], start: Int, size: Int) {
   claim every k in 0..8 {
@@ -44,4 +44,53 @@ pub proof fn padded_load(buffer: [u8], start: Int, size: Int) {
   claim buffer[start..start + size].load_le64_padded() == word_at(buffer, start, size)
 
   is_word_at(buffer[start..start + size].load_le64_padded(), buffer, start, size)
+}
+
+pub proof fn byte_of_sum(a: u64, b: u64, k: Int) {
+  require 0 <= k < 8
+  claim byte_of(a ^ b, k) == byte_of(a, k) ^ byte_of(b, k) by bits
+}
+
+pub proof fn byte_sums_associate(a: u8, b: u8, c: u8) { claim (a ^ b) ^ c == a ^ (b ^ c) by bits }
+
+pub proof fn word_fits(buffer: [u8], start: Int, size: Int) {
+  require 1 <= size <= 8
+  claim is_element(8 * size, word_at(buffer, start, size))
+
+  bytes_of_word(buffer, start, size)
+  short_word_fits(size, word_at(buffer, start, size))
+}
+
+pub proof fn short_word_fits(size: Int, word: u64) {
+  require 1 <= size <= 8, every k in 0..8 { k < size or byte_of(word, k) == 0 }
+  claim is_element(8 * size, word) by bits
+}
+
+pub proof fn loads(buffer: [u8], at: Int) {
+  require at >= 0
+  claim if at + 1 <= buffer.size { word_at(buffer, at, 1) == buffer[at] } by {
+    is_word_at(buffer[at], buffer, at, 1)
+  }
+
+  claim if at + 2 <= buffer.size { word_at(buffer, at, 2) == buffer.load_le16(at) } by {
+    is_word_at(buffer.load_le16(at), buffer, at, 2)
+  }
+
+  claim if at + 4 <= buffer.size { word_at(buffer, at, 4) == buffer.load_le32(at) } by {
+    is_word_at(buffer.load_le32(at), buffer, at, 4)
+  }
+
+  claim if at + 8 <= buffer.size { word_at(buffer, at, 8) == buffer.load_le64(at) } by {
+    loaded_word_has_bytes(buffer, at)
+    is_word_at(buffer.load_le64(at), buffer, at, 8)
+  }
+}
+
+// Two places that hold the same bytes hold the same word.
+pub proof fn same_word(a: [u8], in_a: Int, b: [u8], in_b: Int, size: Int) {
+  require every k in 0..size { (a.get(in_a + k) else 0) == (b.get(in_b + k) else 0) }
+  claim word_at(a, in_a, size) == word_at(b, in_b, size)
+
+  bytes_of_word(a, in_a, size)
+  is_word_at(word_at(a, in_a, size), b, in_b, size)
 }

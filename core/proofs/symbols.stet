@@ -8,14 +8,8 @@ internal proof fn any_bytes_are_elements(width: Width, buffer: [u8]) {
   prove every index in 0..buffer.size / size {
     is_element(width, symbol_at(buffer, size, index))
   } by {
-    words.bytes_of_word(buffer, size * index, size)
-    short_word_is_element(width, symbol_at(buffer, size, index))
+    words.word_fits(buffer, size * index, size)
   }
-}
-
-proof fn short_word_is_element(width: Width, word: u64) {
-  require every k in 0..8 { 8 * k + 8 <= width or byte_of(word, k) == 0 }
-  claim is_element(width, word) by bits
 }
 
 // Whether each bit of `part` is set in `whole`.
@@ -96,4 +90,73 @@ proof fn folding_keeps_bits(size: SymbolSize, whole: u64, merged: u64) {
       and is_within(byte_of(whole, k), byte_of(fold(4, whole), k % 4))
       and is_within(byte_of(whole, k), byte_of(whole, k))
   } by bits
+}
+
+proof fn merging_symbols<size>(mode: Mode, target: [u8], index: Int, before: u64, answer: u64) {
+  require 0 <= index, size * (index + 1) <= target.size
+  require before == if mode is :accumulate { symbol_at(target, size, index) } else { 0 }
+  claim every at in size * index..size * (index + 1) {
+    byte_in(before ^ answer, size, at) == mode.merged(target[at], byte_in(answer, size, at))
+  } by {
+    words.bytes_of_word(target, size * index, size)
+    words.byte_of_sum(before, answer, at % size)
+  }
+}
+
+internal proof fn elements_are_whole(width: Width, buffer: [u8]) {
+  require holds_elements(width, buffer)
+  claim buffer.size % symbol_bytes(width) == 0
+}
+
+internal proof fn byte_is_in_element(width: Width, buffer: [u8], at: Int) {
+  spec size = symbol_bytes(width)
+
+  require holds_elements(width, buffer), 0 <= at < buffer.size
+
+  claim is_element(width, symbol_at(buffer, size, at / size))
+
+  prove at / size < buffer.size / size by { cases size }
+}
+
+// Whether `piece` is a copy of the buffer from `start`, with zeros past the buffer's end.
+internal spec fn is_piece(piece: [u8], buffer: [u8], start: Int) -> Bool {
+  start >= 0 and every at in 0..piece.size { piece[at] == (buffer.get(start + at) else 0) }
+}
+
+internal proof fn piece_has_symbol(
+  size: SymbolSize,
+  buffer: [u8],
+  start: Int,
+  piece: [u8],
+  at: Int,
+) {
+  require is_piece(piece, buffer, start),
+    start % size == 0,
+    piece.size % size == 0,
+    0 <= at < piece.size
+  claim symbol_at(piece, size, at / size) == symbol_at(buffer, size, (start + at) / size)
+  claim (start + at) % size == at % size by { cases size }
+
+  prove size * ((start + at) / size) == start + size * (at / size) by { cases size }
+  prove 0 <= size * (at / size) <= piece.size - size by { cases size }
+
+  words.same_word(piece, size * (at / size), buffer, size * ((start + at) / size), size)
+}
+
+internal proof fn piece_holds_elements(width: Width, buffer: [u8], start: Int, piece: [u8]) {
+  require holds_elements(width, buffer), is_piece(piece, buffer, start), start % 8 == 0
+  require start + piece.size == buffer.size
+    or piece.size % 8 == 0 and start + piece.size < buffer.size
+  claim holds_elements(width, piece)
+
+  size = symbol_bytes(width)
+  elements_are_whole(width, buffer)
+  prove start % size == 0 and piece.size % size == 0 by { cases size }
+  prove every index in 0..piece.size / size {
+    is_element(width, symbol_at(piece, size, index))
+  } by {
+    prove 0 <= size * index < piece.size and size * index / size == index by { cases size }
+    piece_has_symbol(size, buffer, start, piece, size * index)
+    byte_is_in_element(width, buffer, start + size * index)
+  }
 }
