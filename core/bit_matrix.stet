@@ -1,5 +1,7 @@
 // Square matrices over GF(2), which are the maps between elements that preserve sums.
 
+import ./laws/linear { column_sum }
+import ./laws/ring
 import ./modulus { Width }
 
 // Column i is the image of the element that has only bit i set. Bit r of a column is in row r.
@@ -24,45 +26,12 @@ internal fn BitMatrix.apply(self, vector: u64) -> u64 {
   for bit, column in @columns {
     invariant image == column_sum(@columns, bit, vector)
 
+    proof linear.column_sum_grows(@columns, bit, vector)
+    proof ring.picked_is_masked(column, vector, bit)
     image ^= column & (0 -% ((vector >> bit) & 1))
   }
 
   image
-}
-
-// The sum of those of the first `count` columns whose bits are set in the vector.
-internal spec fn column_sum(columns: [u64], count: Int, vector: u64) -> u64 {
-  if not (1 <= count <= min(columns.size, 64)) { return 0 }
-
-  column_sum(columns, count - 1, vector) ^ picked(columns[count - 1], vector, count - 1)
-}
-
-spec fn picked(column: u64, vector: u64, bit: Int) -> u64 {
-  if 0 <= bit < 64 and (vector >> bit) & 1 == 1 { column } else { 0 }
-}
-
-internal proof fn column_sum_is_linear(columns: [u64], count: Int, a: u64, b: u64) {
-  claim column_sum(columns, count, a ^ b)
-    == column_sum(columns, count, a) ^ column_sum(columns, count, b)
-
-  if 1 <= count <= min(columns.size, 64) {
-    bit = count - 1
-    column_sum_is_linear(columns, bit, a, b)
-    picking_is_linear(
-      column_sum(columns, bit, a),
-      column_sum(columns, bit, b),
-      columns[bit],
-      bit,
-      a,
-      b,
-    )
-  }
-}
-
-proof fn picking_is_linear(sum_a: u64, sum_b: u64, column: u64, bit: Int, a: u64, b: u64) {
-  require 0 <= bit < 64
-  claim (sum_a ^ sum_b) ^ picked(column, a ^ b, bit)
-    == (sum_a ^ picked(column, a, bit)) ^ (sum_b ^ picked(column, b, bit)) by bits
 }
 
 // The matrix that applies `first`, and then this one.

@@ -3,8 +3,9 @@
 import ./bit_matrix { BitMatrix }
 import ./embedding
 import ./field { Field }
+import ./laws/linear { column_sum }
 import ./modulus { Modulus }
-import ./split
+import ./split { Columns }
 import ./symbols { BufferError }
 
 // A map from one field onto another that preserves sums and products.
@@ -57,7 +58,7 @@ pub proof fn sums_are_preserved(conversion: Conversion, a: u64, b: u64) {
   require conversion.from.has(a), conversion.from.has(b), conversion.from.has(a ^ b)
   claim conversion.convert(a ^ b) == conversion.convert(a) ^ conversion.convert(b)
 
-  bit_matrix.column_sum_is_linear(conversion.matrix.columns, conversion.matrix.width(), a, b)
+  linear.column_sum_is_linear(conversion.matrix.columns, conversion.matrix.width(), a, b)
 }
 
 // Converts each of the source's symbols into the target. It builds split tables if they fit in
@@ -75,10 +76,7 @@ pub fn Conversion.convert_buffer(self, source: [u8], edit target: [u8], allowanc
 
   size = @from.symbol_size()
   if split.bytes_for(size) <= allowance and source.size >= min_symbols_to_split * size {
-    // A symbol's spare bits were just checked to be 0, so their columns are never used.
-    split.apply(size, :overwrite, source, edit target, bit => {
-      if bit < @matrix.width() { @matrix.columns[bit] } else { 0 }
-    })
+    split.apply(size, :overwrite, source, edit target, Padded { rest: @matrix.columns })
   } else {
     symbols.map(size, :overwrite, source, edit target, symbol => @matrix.apply(symbol))
   }
@@ -86,3 +84,16 @@ pub fn Conversion.convert_buffer(self, source: [u8], edit target: [u8], allowanc
 
 // Building the tables takes about as long as applying the matrix to this many symbols.
 const min_symbols_to_split = 8
+
+// A matrix's columns, and then zeros for a symbol's spare bits.
+type Padded { rest: [u64] }
+
+Padded is Columns {
+  spec fn ahead(self, count: Int) -> u64 { @rest.get(count) else 0 }
+
+  inline fn next(edit self) -> u64 {
+    column = @rest.first() else return 0
+    @rest = @rest[1..]
+    column
+  }
+}

@@ -1,6 +1,7 @@
 // Arithmetic on polynomials over GF(2), modulo one that may or may not factor. Bit i of a number is
 // the coefficient of x^i.
 
+import ./laws/aligned { widened }
 import ./laws/ring
 import ./model { is_element, low_bits, raised }
 
@@ -39,6 +40,8 @@ internal fn Modulus.spare(self) -> Int { 64 - @width }
 // The modulus times x^spare. Elements that are shifted up as far have the same arithmetic, and its
 // steps are quicker, since the width is a constant.
 internal inline fn Modulus.aligned(self) -> Modulus {
+  claim result == widened(self, 64)
+
   Modulus { width: 64, tail: @tail << @spare() }
 }
 

@@ -3,9 +3,49 @@
 // A symbol's image is the XOR of the images of its nibbles. Each nibble has a table of 16 entries
 // for each byte of the image, and one shuffle instruction reads such a table for a whole vector.
 
+part proofs/split
+
+import ./laws/aligned
+import ./laws/linear { column_sum, mapped_byte }
+import ./laws/ring
+import ./laws/words
+import ./model { holds_elements, is_element, picked, product_byte, raised, symbol_at, symbol_bytes }
 import ./modulus { Modulus }
 import ./rows { Row, lanes }
-import ./symbols { Mode, SymbolSize }
+import ./symbols { Mode, SymbolSize, has_products }
+
+// Hands out a map's columns, which are the images of the symbols that have one bit set, from the
+// lowest bit up.
+internal trait Columns: Copy {
+  // The column that's this many after the next one.
+  spec ahead(self, count: Int) -> u64
+
+  next(edit self) -> u64
+    claim result == (old self).ahead(0)
+    claim every count in 0..64 { @ahead(count) == (old self).ahead(count + 1) }
+}
+
+internal spec fn listed<C: Columns>(columns: C) -> [u64] {
+  opaque
+
+  claim result.size == 64, every bit in 0..64 { result[bit] == columns.ahead(bit) }
+
+  range_list(0, 64).map(bit => columns.ahead(bit))
+}
+
+// Whether the image of the source has been put in the target.
+internal spec fn has_images(
+  columns: [u64],
+  size: SymbolSize,
+  mode: Mode,
+  source: [u8],
+  before: [u8],
+  after: [u8],
+) -> Bool {
+  before.size == after.size and every at in 0..after.size {
+    after[at] == mode.merged(before[at], mapped_byte(columns, size, source, at))
+  }
+}
 
 // For each nibble n and byte b in turn, 16 entries. Entry v is byte b of the image of a symbol that
 // has only v, in its nibble n.
@@ -23,55 +63,98 @@ internal inline fn multiply(
   edit target: [u8],
 ) {
   require source.size == target.size
+  proved require is_element(modulus.width, constant), holds_elements(modulus.width, source)
+  claim has_products(modulus, mode, constant, source, old target, target)
 
-  var column = constant << modulus.spare()
-  apply(symbols.size_for(modulus.width), mode, source, edit target, _ => {
-    replace(edit column, modulus.aligned().times_x(column)) >> modulus.spare()
-  })
+  multiples = Multiples { modulus, at_top: constant << modulus.spare() }
+  apply(symbols.size_for(modulus.width), mode, source, edit target, multiples)
+  proof images_are_products(multiples, constant, source)
 }
 
-// `column` gives the image of a symbol that has one bit set. It's called once for each bit of a
-// symbol, from the lowest up.
-internal fn apply(
+// `at_top` is the next column, with its bits at the top of the word.
+type Multiples { modulus: Modulus, at_top: u64 }
+
+Multiples is Columns {
+  spec fn ahead(self, count: Int) -> u64 {
+    raised(aligned.widened(@modulus, 64), @at_top, count) >> (64 - @modulus.width)
+  }
+
+  inline fn next(edit self) -> u64 {
+    proof raising_goes_on(aligned.widened(@modulus, 64), @at_top)
+    replace(edit @at_top, @modulus.aligned().times_x(@at_top)) >> @modulus.spare()
+  }
+}
+
+internal fn apply<C: Columns>(
   size: SymbolSize,
   mode: Mode,
   source: [u8],
   edit target: [u8],
-  column: fn(Size) -> u64,
+  columns: C,
 ) {
   require source.size == target.size
+  claim has_images(listed(columns), size, mode, source, old target, target)
 
   match size {
-    1 => apply_sized<1>(mode, source, edit target, column)
-    2 => apply_sized<2>(mode, source, edit target, column)
-    4 => apply_sized<4>(mode, source, edit target, column)
-    else => apply_sized<8>(mode, source, edit target, column)
+    1 => apply_sized<C, 1>(mode, source, edit target, columns)
+    2 => apply_sized<C, 2>(mode, source, edit target, columns)
+    4 => apply_sized<C, 4>(mode, source, edit target, columns)
+    else => apply_sized<C, 8>(mode, source, edit target, columns)
   }
 }
 
-simd fn apply_sized<size>(mode: Mode, source: [u8], edit target: [u8], column: fn(Size) -> u64) {
+simd fn apply_sized<C: Columns, size>(mode: Mode, source: [u8], edit target: [u8], columns: C) {
   require source.size == target.size
+  claim has_images(listed(columns), size, mode, source, old target, target)
 
   var tables = Tables<size> { entries: [u8(0); 32 * size * size] }
-  tables.fill(column)
+  tables.fill(columns)
 
   var at: Size = 0
   while at + lanes * size <= source.size {
+    invariant at % lanes == 0
+      and is_done_to<size>(listed(columns), mode, source, old target, target, at)
+
     for row in 0..size {
       source.prefetch(at + lanes * row + prefetch_distance)
       target.prefetch(at + lanes * row + prefetch_distance)
     }
 
-    rows.put<size>(mode, edit target, at, tables.map_block(rows.load<size>(source, at)))
+    spec before = target
+    block = rows.load<size>(source, at)
+    images = tables.map_block(block)
+    rows.put<size>(mode, edit target, at, images)
+    proof block_is_done<size>(
+      listed(columns),
+      tables,
+      mode,
+      source,
+      old target,
+      before,
+      target,
+      at,
+      block,
+      images,
+    )
     at += lanes * size
   }
 
   if at < source.size {
-    rows.put_clipped<size>(
+    spec before = target
+    block = rows.load_padded<size>(source, at)
+    images = tables.map_block(block)
+    rows.put_clipped<size>(mode, edit target, at, images)
+    proof block_is_done<size>(
+      listed(columns),
+      tables,
       mode,
-      edit target,
+      source,
+      old target,
+      before,
+      target,
       at,
-      tables.map_block(rows.load_padded<size>(source, at)),
+      block,
+      images,
     )
   }
 }
@@ -80,44 +163,100 @@ simd fn apply_sized<size>(mode: Mode, source: [u8], edit target: [u8], column: f
 const prefetch_distance = 2048
 
 // Fills up to four of a nibble's tables at once, as one vector.
-inline fn Tables.fill<size>(edit self, column: fn(Size) -> u64) {
+inline fn Tables.fill<size, C: Columns>(edit self, columns: C) {
   proved require @entries.size == bytes_for(size)
+  spec all = listed(columns)
+  claim every at in 0..@entries.size { @entries[at] == entry<size>(all, at) }
 
+  var rest = copy columns
   for nibble in 0..2 * size {
+    invariant every count in 0..64 - 4 * nibble { rest.ahead(count) == all[4 * nibble + count] }
+    invariant every at in 0..16 * size * nibble { @entries[at] == entry<size>(all, at) }
+
     // Each column is repeated, so that every table has a copy within its own 16 bytes.
-    var columns = [[u8(0); 16 * min(size, 4)]; 4]
+    var repeated = [[u8(0); 16 * min(size, 4)]; 4]
     for bit in 0..4 {
-      image = column(4 * nibble + bit)
-      for word in 0..2 * min(size, 4) { columns[bit].store_le64(8 * word, image) }
+      invariant every count in 0..64 - 4 * nibble - bit {
+        rest.ahead(count) == all[4 * nibble + bit + count]
+      }
+
+      invariant every done in 0..bit { repeats(repeated[done], all[4 * nibble + done]) }
+
+      image = rest.next()
+      for word in 0..2 * min(size, 4) {
+        invariant every done in 0..bit { repeats(repeated[done], all[4 * nibble + done]) }
+        invariant repeats(repeated[bit][..8 * word], image)
+
+        repeated[bit].store_le64(8 * word, image)
+      }
     }
 
     for half in 0..(size + 3) / 4 {
+      invariant every at in 0..16 * size * nibble + 16 * min(size, 4) * half {
+        @entries[at] == entry<size>(all, at)
+      }
+
       var row = [u8(0); 16 * min(size, 4)]
       for bit in 0..4 {
+        invariant every lane in 0..row.size {
+          row[lane] == partial_entry(all[4 * nibble..], bit, half, lane)
+        }
+
         for lane in 0..16 * min(size, 4) {
-          part = columns[bit][(lane & 48) + 4 * half + lane / 16]
+          invariant every done in 0..lane {
+            row[done] == partial_entry(all[4 * nibble..], bit + 1, half, done)
+          }
+
+          invariant every left in lane..row.size {
+            row[left] == partial_entry(all[4 * nibble..], bit, half, left)
+          }
+
+          part = repeated[bit][(lane & 48) + 4 * half + lane / 16]
+          proof entry_grows(all[4 * nibble..], bit, half, lane, repeated[bit])
           row[lane] ^= if (lane >> bit) & 1 == 1 { part } else { 0 }
         }
       }
 
       start = 16 * size * nibble + lanes * half
-      for lane in 0..16 * min(size, 4) { @entries[start + lane] = row[lane] }
+      prove every lane in 0..row.size { row[lane] == entry<size>(all, start + lane) }
+      for lane in 0..16 * min(size, 4) {
+        invariant every at in 0..start + lane { @entries[at] == entry<size>(all, at) }
+
+        @entries[start + lane] = row[lane]
+      }
     }
   }
 }
 
 // A block has one symbol for each lane.
 inline fn Tables.map_block<size>(self, block: [Row; size]) -> [Row; size] {
+  claim @maps(block, result)
+
   planes = rows.to_planes<size>(block)
   var images = [[u8(0); lanes]; size]
   for plane in 0..size {
+    invariant every byte in 0..size { @has_sums(images[byte], planes, byte, plane) }
+
     (low, high) = (rows.low_nibbles(planes[plane]), rows.high_nibbles(planes[plane]))
     for byte in 0..size {
+      invariant every done in 0..byte { @has_sums(images[done], planes, done, plane + 1) }
+      invariant every left in byte..size { @has_sums(images[left], planes, left, plane) }
+
       of_low = rows.look_up(@entries, 16 * (2 * plane * size + byte), low)
       of_high = rows.look_up(@entries, 16 * ((2 * plane + 1) * size + byte), high)
       images[byte] = rows.sum(images[byte], rows.sum(of_low, of_high))
+      prove @has_sums(images[byte], planes, byte, plane + 1)
     }
   }
 
-  rows.from_planes<size>(images)
+  mapped = rows.from_planes<size>(images)
+  prove every row in 0..size {
+    every lane in 0..lanes {
+      mapped[row][lane] == @looked_up(symbol_at(block[row], size, lane / size), lane % size, size)
+    }
+  } by {
+    rows.planes_have_symbol<size>(planes, block, row, lane)
+  }
+
+  mapped
 }

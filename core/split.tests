@@ -7,6 +7,14 @@ test "the tables are the size that counts against an allowance" {
   expect bytes_in_tables<4>() == bytes_for(4) and bytes_in_tables<8>() == bytes_for(8)
 }
 
+type Reversal { size: Size, bit: Size }
+
+Reversal is Columns {
+  spec fn ahead(self, count: Int) -> u64 { u64(1) <<% (((@bit + count) ^ (8 * @size - 8)) & 63) }
+
+  fn next(edit self) -> u64 { u64(1) << (replace(edit @bit, @bit + 1) ^ (8 * @size - 8)) }
+}
+
 test "a buffer may end anywhere in a block" {
   size = each(1, 2, 4, 8)
   for count in 0..=2 * lanes + 1 {
@@ -14,7 +22,7 @@ test "a buffer may end anywhere in a block" {
     var target = List.filled(source.size, u8(0xff))
 
     // This map reverses a symbol's bytes, and adding it to all ones flips their bits.
-    apply(size, :accumulate, source, edit target, bit => u64(1) << (bit ^ (8 * size - 8)))
+    apply(size, :accumulate, source, edit target, Reversal { size, bit: 0 })
     expect target == List.filled_by(source.size, i => ~source[i ^ (size - 1)])
   }
 }

@@ -16,6 +16,10 @@ pub proof fn sum_is_element(width: Width, a: u64, b: u64) {
   claim is_element(width, a ^ b) by bits
 }
 
+pub proof fn element_has_no_more_bits(width: Width, a: u64) {
+  claim (low_bits(a, width) == a) == is_element(width, a) by bits
+}
+
 pub proof fn picked_is_masked(term: u64, number: u64, bit: Int) {
   require 0 <= bit < 64
   claim picked(term, number, bit) == term & (0 -% ((number >> bit) & 1)) by bits

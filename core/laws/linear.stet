@@ -1,0 +1,96 @@
+// Maps that preserve sums. Such a map is given by its columns, which are the images of single bits.
+
+import ./ring
+import ../model { byte_in, is_element, low_bits, picked, product, raised, symbol_at }
+import ../modulus { Modulus, Width }
+
+// The sum of those of the first `count` columns whose bits are set in the vector.
+pub spec fn column_sum(columns: [u64], count: Int, vector: u64) -> u64 {
+  opaque
+
+  decreases count
+  claim if count <= 0 or vector == 0 { result == 0 }
+
+  if count <= 0 { return 0 }
+  column_sum(columns, count - 1, vector) ^ picked(columns.get(count - 1) else 0, vector, count - 1)
+}
+
+// Byte `at` of a buffer's image.
+pub spec fn mapped_byte(columns: [u64], size: Int, source: [u8], at: Int) -> u8 {
+  opaque
+
+  require size >= 1
+
+  byte_in(column_sum(columns, 8 * size, symbol_at(source, size, at / size)), size, at)
+}
+
+pub proof fn column_sum_grows(columns: [u64], bit: Int, vector: u64) {
+  require bit >= 0
+  claim column_sum(columns, bit + 1, vector)
+    == column_sum(columns, bit, vector) ^ picked(columns.get(bit) else 0, vector, bit)
+}
+
+pub proof fn column_sum_is_linear(columns: [u64], count: Int, a: u64, b: u64) {
+  claim column_sum(columns, count, a ^ b)
+    == column_sum(columns, count, a) ^ column_sum(columns, count, b)
+  decreases count
+
+  if count > 0 {
+    (bit, column) = (count - 1, columns.get(count - 1) else 0)
+    column_sum_is_linear(columns, bit, a, b)
+    column_sum_grows(columns, bit, a)
+    column_sum_grows(columns, bit, b)
+    column_sum_grows(columns, bit, a ^ b)
+    ring.picked_from_sum(column, a, b, bit)
+    ring.sums_regroup(
+      column_sum(columns, bit, a),
+      column_sum(columns, bit, b),
+      picked(column, a, bit),
+      picked(column, b, bit),
+    )
+  }
+}
+
+// The next `count` columns can be summed apart from the first ones, by any number that has the
+// vector's bits for them.
+pub proof fn column_sum_splits(columns: [u64], first: Int, count: Int, vector: u64, bits: u64) {
+  require 0 <= first <= columns.size, count >= 0
+  require every bit in 0..count { has_bit(bits, bit) == has_bit(vector, first + bit) }
+  claim column_sum(columns, first + count, vector)
+    == column_sum(columns, first, vector) ^ column_sum(columns[first..], count, bits)
+  decreases count
+
+  if count > 0 {
+    (bit, column) = (count - 1, columns.get(first + count - 1) else 0)
+    column_sum_splits(columns, first, bit, vector, bits)
+    column_sum_grows(columns, first + bit, vector)
+    column_sum_grows(columns[first..], bit, bits)
+    prove picked(column, bits, bit) == picked(column, vector, first + bit)
+    prove (columns[first..].get(bit) else 0) == column
+    ring.sums_associate(
+      column_sum(columns, first, vector),
+      column_sum(columns[first..], bit, bits),
+      picked(column, bits, bit),
+    )
+  }
+}
+
+// Multiplying by a constant is such a map.
+pub proof fn multiples_are_columns(
+  m: Modulus,
+  constant: u64,
+  columns: [u64],
+  count: Int,
+  vector: u64,
+) {
+  require 0 <= count <= 64, count <= columns.size
+  require every bit in 0..count { columns[bit] == raised(m, constant, bit) }
+  claim column_sum(columns, count, vector) == product(m, constant, low_bits(vector, count))
+  decreases count
+
+  if count > 0 {
+    multiples_are_columns(m, constant, columns, count - 1, vector)
+    column_sum_grows(columns, count - 1, vector)
+    ring.product_grows(m, constant, vector, count - 1)
+  }
+}
