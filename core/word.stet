@@ -1,9 +1,15 @@
 // The integer types that hold symbols, so that vector code can be written once for all four sizes.
 
+import ./laws/words
+import ./model { byte_in, symbol_at }
+import ./rows { Row, lanes }
+
 internal type Nibble = Int where 0 <= it < 16
 
 internal trait Word: Plain {
   const bytes: Int
+
+  spec value(self) -> u64
 
   // Keeps the low bits.
   narrowed(number: u64) -> Self
@@ -21,9 +27,37 @@ internal trait Word: Plain {
   low_nibble(self) -> Nibble
 }
 
+internal inline fn load_all<T: Word, size>(row: Row) -> [T; lanes / size] {
+  claim every lane in 0..lanes / size { result[lane].value() == symbol_at(row, size, lane) }
+
+  var loaded = [T.narrowed(0); lanes / size]
+  for lane in 0..lanes / size {
+    invariant every done in 0..lane { loaded[done].value() == symbol_at(row, size, done) }
+
+    proof words.loads(row, size * lane)
+    loaded[lane] = T.load(row, size * lane)
+  }
+
+  loaded
+}
+
+internal inline fn store_all<T: Word, size>(given: [T; lanes / size]) -> Row {
+  claim every at in 0..lanes { result[at] == byte_in(given[at / size].value(), size, at) }
+
+  var row = [u8(0); lanes]
+  for lane in 0..lanes / size {
+    invariant every at in 0..size * lane { row[at] == byte_in(given[at / size].value(), size, at) }
+
+    given[lane].store(edit row, size * lane)
+  }
+
+  row
+}
+
 u8 is Word {
   bytes = 1
 
+  spec fn value(self) -> u64 { self }
   inline fn narrowed(number: u64) -> u8 { u8.wrap(number) }
   inline fn load(buffer: [u8], at: Size) -> u8 { buffer[at] }
   inline fn store(self, edit buffer: [u8], at: Size) { buffer[at] = self }
@@ -37,6 +71,7 @@ u8 is Word {
 u16 is Word {
   bytes = 2
 
+  spec fn value(self) -> u64 { self }
   inline fn narrowed(number: u64) -> u16 { u16.wrap(number) }
   inline fn load(buffer: [u8], at: Size) -> u16 { buffer.load_le16(at) }
   inline fn store(self, edit buffer: [u8], at: Size) { buffer.store_le16(at, self) }
@@ -50,6 +85,7 @@ u16 is Word {
 u32 is Word {
   bytes = 4
 
+  spec fn value(self) -> u64 { self }
   inline fn narrowed(number: u64) -> u32 { u32.wrap(number) }
   inline fn load(buffer: [u8], at: Size) -> u32 { buffer.load_le32(at) }
   inline fn store(self, edit buffer: [u8], at: Size) { buffer.store_le32(at, self) }
@@ -63,6 +99,7 @@ u32 is Word {
 u64 is Word {
   bytes = 8
 
+  spec fn value(self) -> u64 { self }
   inline fn narrowed(number: u64) -> u64 { number }
   inline fn load(buffer: [u8], at: Size) -> u64 { buffer.load_le64(at) }
   inline fn store(self, edit buffer: [u8], at: Size) { buffer.store_le64(at, self) }

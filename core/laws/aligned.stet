@@ -35,9 +35,10 @@ pub proof fn shifted_when_widened(m: Modulus, width: Width, a: u64) {
   gap = width - m.width
   prove has_bit(a <<% gap, width - 1) == has_bit(a, m.width - 1) by bits
   prove model.low_bits((a <<% gap) <<% 1, width) == model.low_bits(a <<% 1, m.width) <<% gap by bits
-  moved_sum(model.low_bits(a <<% 1, m.width), m.tail, gap)
-  unfold shifted(m, a)
-  unfold shifted(widened(m, width), a <<% gap)
+  prove picked(m.tail <<% gap, a <<% gap, width - 1) == picked(m.tail, a, m.width - 1) <<% gap
+  moved_sum(model.low_bits(a <<% 1, m.width), picked(m.tail, a, m.width - 1), gap)
+  ring.shifted_is(m, a)
+  ring.shifted_is(widened(m, width), a <<% gap)
 }
 
 pub proof fn raised_when_widened(m: Modulus, width: Width, a: u64, count: Int) {

@@ -33,6 +33,10 @@ pub proof fn picked_sum(a: u64, b: u64, number: u64, bit: Int) {
   claim picked(a ^ b, number, bit) == picked(a, number, bit) ^ picked(b, number, bit) by bits
 }
 
+pub proof fn shifted_is(m: Modulus, a: u64) {
+  claim shifted(m, a) == low_bits(a <<% 1, m.width) ^ picked(m.tail, a, m.width - 1)
+}
+
 pub proof fn shifted_sum(m: Modulus, a: u64, b: u64) {
   claim shifted(m, a ^ b) == shifted(m, a) ^ shifted(m, b) by bits
 }
@@ -244,4 +248,42 @@ pub proof fn product_associates(m: Modulus, a: u64, b: u64, c: u64) {
   product_commutes(m, a, b)
   factors_exchange(m, b, a, c)
   product_commutes(m, a, product(m, b, c))
+}
+
+// The bits that are shifted out of an element each stand for a multiple of the tail.
+pub proof fn overflow_is_reduced(m: Modulus, a: u64, count: Int) {
+  require is_element(m.width, a), 1 <= count <= m.width, count < 64
+  claim raised(m, a, count)
+    == low_bits(a <<% count, m.width) ^ product(m, m.tail, a >> (m.width - count))
+  decreases count
+
+  overflow = a >> (m.width - count)
+  kept = low_bits(a <<% (count - 1), m.width)
+  raised_step(m, a, count - 1)
+  product_step(m, m.tail, overflow)
+  kept_bits_shift(m, a, count)
+  if count == 1 {
+    prove overflow >> 1 == 0 and kept == a by bits
+  } else {
+    prove overflow >> 1 == a >> (m.width - (count - 1)) by bits
+    overflow_is_reduced(m, a, count - 1)
+    shifted_sum(m, kept, product(m, m.tail, overflow >> 1))
+    sums_associate(
+      low_bits(a <<% count, m.width),
+      picked(m.tail, overflow, 0),
+      shifted(m, product(m, m.tail, overflow >> 1)),
+    )
+  }
+}
+
+proof fn kept_bits_shift(m: Modulus, a: u64, count: Int) {
+  require 1 <= count <= m.width, count < 64
+  claim shifted(m, low_bits(a <<% (count - 1), m.width))
+    == low_bits(a <<% count, m.width) ^ picked(m.tail, a >> (m.width - count), 0)
+
+  kept = low_bits(a <<% (count - 1), m.width)
+  prove has_bit(kept, m.width - 1) == has_bit(a >> (m.width - count), 0) by bits
+  prove low_bits(kept <<% 1, m.width) == low_bits(a <<% count, m.width) by bits
+  shifted_is(m, kept)
+  unfold picked(m.tail, a >> (m.width - count), 0)
 }

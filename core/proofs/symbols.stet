@@ -160,3 +160,25 @@ internal proof fn piece_holds_elements(width: Width, buffer: [u8], start: Int, p
     byte_is_in_element(width, buffer, start + size * index)
   }
 }
+
+internal proof fn piece_has_products(
+  modulus: Modulus,
+  constant: u64,
+  source: [u8],
+  start: Int,
+  piece: [u8],
+) {
+  require is_piece(piece, source, start),
+    start % 8 == 0,
+    piece.size % symbol_bytes(modulus.width) == 0
+  claim every at in 0..piece.size {
+    product_byte(modulus, constant, piece, at)
+      == product_byte(modulus, constant, source, start + at)
+  } by {
+    size = symbol_bytes(modulus.width)
+    prove start % size == 0 by { cases size }
+    piece_has_symbol(size, source, start, piece, at)
+    unfold product_byte(modulus, constant, piece, at)
+    unfold product_byte(modulus, constant, source, start + at)
+  }
+}
