@@ -100,6 +100,36 @@ internal spec fn product_byte(modulus: Modulus, constant: u64, source: [u8], at:
   byte_in(product(modulus, constant, symbol_at(source, size, at / size)), size, at)
 }
 
+// The sum of the first `count` constants, each times this symbol of its source.
+internal spec fn combination(
+  modulus: Modulus,
+  constants: [u64],
+  sources: [[u8]],
+  index: Int,
+  count: Int,
+) -> u64 {
+  opaque
+
+  require 0 <= count <= min(constants.size, sources.size)
+  decreases count
+  claim if count == 0 { result == 0 }
+
+  if count == 0 { return 0 }
+  symbol = symbol_at(sources[count - 1], symbol_bytes(modulus.width), index)
+  combination(modulus, constants, sources, index, count - 1)
+    ^ product(modulus, constants[count - 1], symbol)
+}
+
+// Byte `at` of the sum of each constant times its source.
+internal spec fn combined_byte(modulus: Modulus, constants: [u64], sources: [[u8]], at: Int) -> u8 {
+  opaque
+
+  require sources.size <= constants.size
+
+  size = symbol_bytes(modulus.width)
+  byte_in(combination(modulus, constants, sources, at / size, sources.size), size, at)
+}
+
 // The byte of a symbol that would lie at this place in a buffer.
 internal spec fn byte_in(symbol: u64, size: Int, at: Int) -> u8 {
   if 1 <= size <= 8 and at >= 0 { byte_of(symbol, at % size) } else { 0 }

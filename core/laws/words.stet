@@ -94,3 +94,13 @@ pub proof fn same_word(a: [u8], in_a: Int, b: [u8], in_b: Int, size: Int) {
   bytes_of_word(a, in_a, size)
   is_word_at(word_at(a, in_a, size), b, in_b, size)
 }
+
+pub proof fn stored_word_is_loaded(word: u64, buffer: [u8], start: Int, size: Int) {
+  require 1 <= size <= 8, 0 <= start <= buffer.size - size, is_element(8 * size, word)
+  require every k in 0..size { buffer[start + k] == byte_of(word, k) }
+  claim word_at(buffer, start, size) == word
+
+  prove every k in 0..8 { k < size or byte_of(word, k) == 0 } by bits
+
+  is_word_at(word, buffer, start, size)
+}
