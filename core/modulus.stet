@@ -2,6 +2,7 @@
 // the coefficient of x^i.
 
 import ./laws/aligned { widened }
+import ./laws/digits { quotient, quotient_grows }
 import ./laws/ring
 import ./model { is_element, low_bits, raised }
 
@@ -57,8 +58,16 @@ internal fn Modulus.times_x(self, a: u64) -> u64 {
 // The first 64 digits of `a` over the modulus, as a binary fraction whose first digit is the top
 // bit.
 internal fn Modulus.fraction(self, a: u64) -> u64 {
+  proved require is_element(@width, a)
+  claim result == quotient(self, a, 64)
+
   var digits: u64 = 0, rest = a
-  for _ in 0..64 {
+  for place in 0..64 {
+    invariant rest == raised(self, a, place) and digits == quotient(self, a, place)
+
+    proof ring.raised_step(self, a, place)
+    proof quotient_grows(self, a, place)
+    prove rest >> (@width - 1) == if has_bit(rest, @width - 1) { 1 } else { 0 } by bits
     digits = (digits <<% 1) | (rest >> (@width - 1))
     rest = @times_x(rest)
   }

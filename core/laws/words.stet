@@ -104,3 +104,17 @@ pub proof fn stored_word_is_loaded(word: u64, buffer: [u8], start: Int, size: In
 
   is_word_at(word, buffer, start, size)
 }
+
+pub proof fn same_bits_are_equal(a: u64, b: u64) {
+  require every k in 0..64 { has_bit(a, k) == has_bit(b, k) }
+  claim a == b by bits
+}
+
+pub proof fn bit_of_sum(a: u64, b: u64, k: Int) {
+  claim has_bit(a ^ b, k) == (has_bit(a, k) != has_bit(b, k)) by bits
+}
+
+pub proof fn bit_of_byte(word: u64, byte: Int, k: Int) {
+  require 0 <= byte < 8
+  claim has_bit(byte_of(word, byte), k) == (0 <= k < 8 and has_bit(word, 8 * byte + k)) by bits
+}
