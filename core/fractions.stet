@@ -4,6 +4,13 @@
 // digit i of the fraction of c times a is the sum of digit i + j of c's fraction for each bit j of
 // a. That's a Hankel matrix, and Karatsuba's method makes those cheap.
 
+part proofs/fractions
+
+import ./laws/carryless { has_term, moved, product_from }
+import ./laws/digits { digit, eight_digits, is_reciprocal, upper_terms }
+import ./laws/ring
+import ./laws/words
+import ./model { byte_in, is_element, raised, symbol_at, symbol_bytes }
 import ./modulus { Modulus }
 import ./rows { Row, lanes }
 import ./word { Word }
@@ -13,15 +20,31 @@ import ./symbols
 // first digit in the top bit.
 internal data Reciprocal { high: u64, low: u64 }
 
+internal spec fn Reciprocal.is_of(self, modulus: Modulus) -> Bool {
+  opaque
+
+  is_reciprocal(modulus, @high, @low, 16 * symbol_bytes(modulus.width))
+}
+
 internal fn Reciprocal.of(modulus: Modulus) -> Reciprocal {
+  claim result.is_of(modulus)
+
   needed = 16 * symbols.size_for(modulus.width)
   high = modulus.fraction(modulus.tail)
   if needed <= 64 {
+    proof short_reciprocal(modulus, high, needed)
     return Reciprocal { high: high >> (64 - needed) << (64 - needed), low: 0 }
   }
 
   var rest = modulus.tail
-  for _ in 0..64 { rest = modulus.times_x(rest) }
+  for count in 0..64 {
+    invariant rest == raised(modulus, modulus.tail, count)
+
+    proof ring.raised_step(modulus, modulus.tail, count)
+    rest = modulus.times_x(rest)
+  }
+
+  proof long_reciprocal(modulus)
   Reciprocal { high, low: modulus.fraction(rest) }
 }
 
@@ -31,12 +54,44 @@ internal inline fn of_elements<size, count>(
   reciprocal: Reciprocal,
   aligned: [u64; count],
 ) -> [u8; 16 * count] {
+  claim every at in 0..16 * count {
+    if at % 16 >= 16 - 2 * size {
+      result[at] == fraction_byte(reciprocal, aligned[at / 16], at % 16)
+    }
+  }
+
   var high = copy aligned, low = [u64(0); count], terms = reciprocal.high
   while terms != 0 {
+    decreases terms
+    invariant every index in 0..count {
+      high[index] ^ product_from(aligned[index], terms, 64) == high_word(reciprocal, aligned[index])
+    }
+
+    invariant size != 8 or every index in 0..count {
+      low[index] ^ product_from(aligned[index], terms, 0)
+        == product_from(aligned[index], reciprocal.high, 0)
+    }
+
+    spec (high_before, low_before) = (high, low)
     place = terms.trailing_zeros() % 64
     for index in 0..count { high[index] ^= aligned[index] >> 1 >> (63 - place) }
     if size == 8 {
       for index in 0..count { low[index] ^= aligned[index] <<% place }
+    }
+
+    prove every index in 0..count {
+      high[index] ^ product_from(aligned[index], terms & (terms - 1), 64)
+        == high_word(reciprocal, aligned[index])
+    } by {
+      term_is_added(high_before[index], aligned[index], terms)
+    }
+
+    prove every index in 0..count {
+      size != 8
+        or low[index] ^ product_from(aligned[index], terms & (terms - 1), 0)
+          == product_from(aligned[index], reciprocal.high, 0)
+    } by {
+      term_is_added(low_before[index], aligned[index], terms)
     }
 
     terms &= terms - 1
@@ -44,38 +99,93 @@ internal inline fn of_elements<size, count>(
 
   terms = reciprocal.low
   while size == 8 and terms != 0 {
+    decreases terms
+    invariant size != 8 or every index in 0..count {
+      low[index] ^ product_from(aligned[index], terms, 64) == low_word(reciprocal, aligned[index])
+    }
+
+    spec before = low
     place = terms.trailing_zeros() % 64
     for index in 0..count { low[index] ^= aligned[index] >> 1 >> (63 - place) }
+    prove every index in 0..count {
+      low[index] ^ product_from(aligned[index], terms & (terms - 1), 64)
+        == low_word(reciprocal, aligned[index])
+    } by {
+      term_is_added(before[index], aligned[index], terms)
+    }
+
     terms &= terms - 1
   }
 
-  var digits = [u8(0); 16 * count]
+  var bytes = [u8(0); 16 * count]
   for index in 0..count {
-    digits.store_le64(16 * index, low[index])
-    digits.store_le64(16 * index + 8, high[index])
+    invariant every at in 0..16 * index {
+      bytes[at] == byte_of(if at % 16 < 8 { low[at / 16] } else { high[at / 16] }, at % 8)
+    }
+
+    bytes.store_le64(16 * index, low[index])
+    bytes.store_le64(16 * index + 8, high[index])
   }
 
-  digits
+  bytes
 }
 
 // Takes symbols that hold the first digits of fractions. An element is the whole part of its
 // fraction times the modulus, which takes a shift for each of the modulus's terms but the constant.
 internal inline fn to_elements<T: Word, size>(
   modulus: Modulus,
-  digits: [Row; size],
+  fractions: [Row; size],
 ) -> [Row; size] {
-  var words = [[T.narrowed(0); lanes / size]; size], sums = copy words
+  proved require modulus.width <= 8 * size
+  claim every row in 0..size {
+    every at in 0..lanes {
+      result[row][at]
+        == byte_in(whole_part<size>(modulus, symbol_at(fractions[row], size, at / size)), size, at)
+    }
+  }
+
+  var given = [[T.narrowed(0); lanes / size]; size], sums = copy given
   for row in 0..size {
-    for lane in 0..lanes / size { words[row][lane] = T.load(digits[row], size * lane) }
+    invariant every done in 0..row {
+      every lane in 0..lanes / size {
+        given[done][lane].value() == symbol_at(fractions[done], size, lane)
+      }
+    }
+
+    given[row] = word.load_all<T, size>(fractions[row])
   }
 
   var terms = u64(modulus.polynomial() >> 1)
+  prove terms == upper_terms(modulus) and is_element(modulus.width, terms) by bits
   while terms != 0 {
-    shift = 8 * size - 1 - terms.trailing_zeros()
-    for row in 0..size {
-      for lane in 0..lanes / size {
-        sums[row][lane] = sums[row][lane].plus(words[row][lane].shifted_down(shift))
+    decreases terms
+    invariant is_element(8 * size, terms)
+    invariant every row in 0..size {
+      every lane in 0..lanes / size {
+        sums[row][lane].value() ^ product_from(given[row][lane].value(), terms, 8 * size - 1)
+          == whole_part<size>(modulus, given[row][lane].value())
       }
+    }
+
+    spec before = sums
+    shift = 8 * size - 1 - terms.trailing_zeros()
+    prove 0 <= shift < 8 * size by bits
+    add_shifted<T, size>(edit sums, given, shift)
+
+    prove every row in 0..size {
+      every lane in 0..lanes / size {
+        sums[row][lane].value()
+            ^ product_from(given[row][lane].value(), terms & (terms - 1), 8 * size - 1)
+          == whole_part<size>(modulus, given[row][lane].value())
+      }
+    } by {
+      carryless.lowest_term_is_taken(
+        before[row][lane].value(),
+        given[row][lane].value(),
+        terms,
+        8 * size - 1,
+      )
+      prove moved(given[row][lane].value(), -shift) == given[row][lane].value() >> shift
     }
 
     terms &= terms - 1
@@ -83,8 +193,33 @@ internal inline fn to_elements<T: Word, size>(
 
   var elements = [[u8(0); lanes]; size]
   for row in 0..size {
-    for lane in 0..lanes / size { sums[row][lane].store(edit elements[row], size * lane) }
+    invariant every done in 0..row {
+      every at in 0..lanes {
+        elements[done][at] == byte_in(sums[done][at / size].value(), size, at)
+      }
+    }
+
+    elements[row] = word.store_all<T, size>(sums[row])
   }
 
   elements
+}
+
+inline fn add_shifted<T: Word, size>(
+  edit sums: [[T; lanes / size]; size],
+  given: [[T; lanes / size]; size],
+  shift: Int,
+) {
+  require 0 <= shift < 8 * size
+  claim every row in 0..size {
+    every lane in 0..lanes / size {
+      sums[row][lane].value() == (old sums)[row][lane].value() ^ (given[row][lane].value() >> shift)
+    }
+  }
+
+  for row in 0..size {
+    for lane in 0..lanes / size {
+      sums[row][lane] = sums[row][lane].plus(given[row][lane].shifted_down(shift))
+    }
+  }
 }

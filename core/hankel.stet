@@ -93,6 +93,7 @@ simd fn fill<T: Word, size, points>(
   count: Size,
 ) {
   require count <= max_sources
+  proved require size == symbols.size_for(modulus.width)
   proved require tables.size == bytes_for(symbols.size_for(modulus.width))
 
   digits = fractions.of_elements<size, max_sources * max_targets>(reciprocal, aligned)
@@ -156,6 +157,7 @@ simd fn run<T: Word, size, points>(
   edit targets: [List<u8>],
 ) {
   require sources.size <= max_sources, targets.size >= 1, targets[0].size >= lanes * size
+  proved require size == symbols.size_for(modulus.width)
 
   length = targets[0].size
   for start in 0..length by lanes * size {
