@@ -9,6 +9,15 @@
 // Each product is called a point. A point's digits in base 3 say which of the three it is at each
 // level. These functions are only asked about constants, and so cost nothing at run time.
 
+part proofs/karatsuba
+
+import ./laws/digits { eight_digits }
+import ./laws/ring
+import ./laws/words
+import ./model { is_element, low_bits, picked, product, raised }
+import ./modulus { Modulus }
+import ./symbols { SymbolSize }
+
 // A point with a digit of 2 is the sum of the points that are one and two strides before it, and
 // its product is added to both of theirs. Any other point has a stride of 0.
 internal inline fn stride(point: Int) -> Int {
@@ -20,6 +29,8 @@ internal inline fn place(point: Int) -> Int { point % 3 + 2 * (point / 3 % 3) + 
 
 // Whether an entry of a matrix of `size` by `size` is in the sum that multiplies this point.
 internal inline fn has_entry(size: Int, point: Int, entry: Int) -> Bool {
+  require 0 <= point < 27, 0 <= entry < 15
+
   var entries = 1
   if size >= 2 { entries = at_next_level(entries, 1, point % 3) }
   if size >= 4 { entries = at_next_level(entries, 2, point / 3 % 3) }

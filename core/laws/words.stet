@@ -53,6 +53,10 @@ pub proof fn byte_of_sum(a: u64, b: u64, k: Int) {
 
 pub proof fn byte_sums_associate(a: u8, b: u8, c: u8) { claim (a ^ b) ^ c == a ^ (b ^ c) by bits }
 
+pub proof fn byte_sums_regroup(a: u8, b: u8, c: u8, d: u8) {
+  claim (a ^ b) ^ (c ^ d) == (a ^ c) ^ (b ^ d) by bits
+}
+
 pub proof fn word_fits(buffer: [u8], start: Int, size: Int) {
   require 1 <= size <= 8
   claim is_element(8 * size, word_at(buffer, start, size))
