@@ -25,6 +25,7 @@ pub type Multiplier {
   for_stripes: Reciprocal?,
 }
   claim @table_bytes() <= @allowance
+  claim if @for_stripes is some(reciprocal) { reciprocal.is_of(@field.modulus) }
 
 // The tables that are built once, and serve every constant.
 type Kept = nothing | logs(Logs) | half_tower(Tower<2>) | quarter_tower(Tower<4>)

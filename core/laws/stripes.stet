@@ -86,3 +86,80 @@ pub proof fn combination_is_element(
     )
   }
 }
+
+// Byte `at` of the combination of the first `count` sources.
+pub spec fn partial_byte(m: Modulus, constants: [u64], sources: [[u8]], at: Int, count: Int) -> u8 {
+  opaque
+
+  require 0 <= count <= min(constants.size, sources.size)
+
+  size = symbol_bytes(m.width)
+  byte_in(combination(m, constants, sources, at / size, count), size, at)
+}
+
+pub proof fn whole_byte(m: Modulus, constants: [u64], sources: [[u8]], at: Int) {
+  require sources.size <= constants.size
+  claim partial_byte(m, constants, sources, at, sources.size)
+    == combined_byte(m, constants, sources, at)
+  claim partial_byte(m, constants, sources, at, 0) == 0
+}
+
+pub proof fn partial_byte_grows(
+  m: Modulus,
+  constants: [u64],
+  sources: [[u8]],
+  at: Int,
+  count: Int,
+) {
+  require 0 <= count < min(constants.size, sources.size), at >= 0
+  claim partial_byte(m, constants, sources, at, count + 1)
+    == partial_byte(m, constants, sources, at, count)
+      ^ product_byte(m, constants[count], sources[count], at)
+
+  size = symbol_bytes(m.width)
+  combination_grows(m, constants, sources, at / size, count)
+  prove 0 <= at % size < 8 by { cases size }
+  words.byte_of_sum(
+    combination(m, constants, sources, at / size, count),
+    product(m, constants[count], symbol_at(sources[count], size, at / size)),
+    at % size,
+  )
+}
+
+// Some later sources can be combined apart, by another list that starts with their constants.
+pub proof fn partial_byte_splits(
+  m: Modulus,
+  constants: [u64],
+  sources: [[u8]],
+  first: Int,
+  later: [u64],
+  part: [[u8]],
+  at: Int,
+  count: Int,
+) {
+  require first >= 0,
+    0 <= count <= min(later.size, part.size),
+    first + count <= min(constants.size, sources.size),
+    at >= 0
+  require every index in 0..count {
+    later[index] == constants[first + index] and part[index] == sources[first + index]
+  }
+
+  claim partial_byte(m, constants, sources, at, first + count)
+    == partial_byte(m, constants, sources, at, first) ^ partial_byte(m, later, part, at, count)
+  decreases count
+
+  if count == 0 {
+    unfold partial_byte(m, later, part, at, 0)
+  } else {
+    last = count - 1
+    partial_byte_splits(m, constants, sources, first, later, part, at, last)
+    partial_byte_grows(m, constants, sources, at, first + last)
+    partial_byte_grows(m, later, part, at, last)
+    words.byte_sums_associate(
+      partial_byte(m, constants, sources, at, first),
+      partial_byte(m, later, part, at, last),
+      product_byte(m, later[last], part[last], at),
+    )
+  }
+}

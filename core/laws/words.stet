@@ -99,12 +99,17 @@ pub proof fn same_word(a: [u8], in_a: Int, b: [u8], in_b: Int, size: Int) {
   is_word_at(word_at(a, in_a, size), b, in_b, size)
 }
 
+pub proof fn high_bytes_are_zero(size: Int, word: u64) {
+  require 1 <= size <= 8, is_element(8 * size, word)
+  claim every k in 0..8 { k < size or byte_of(word, k) == 0 } by bits
+}
+
 pub proof fn stored_word_is_loaded(word: u64, buffer: [u8], start: Int, size: Int) {
   require 1 <= size <= 8, 0 <= start <= buffer.size - size, is_element(8 * size, word)
   require every k in 0..size { buffer[start + k] == byte_of(word, k) }
   claim word_at(buffer, start, size) == word
 
-  prove every k in 0..8 { k < size or byte_of(word, k) == 0 } by bits
+  high_bytes_are_zero(size, word)
 
   is_word_at(word, buffer, start, size)
 }

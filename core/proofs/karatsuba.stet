@@ -386,11 +386,61 @@ internal proof fn entry_is_in_mask<size>(point: Int, entry: Int) {
   }
 }
 
+internal proof fn input_is_byte(symbol: u64, size: SymbolSize, point: Int) {
+  require is_element(8 * size, symbol)
+  claim input(symbol, size, point) < 256
+  decreases size
+
+  if size > 1 {
+    (half, third) = (size / 2, point_count(size / 2))
+    digit = point / third
+    prove is_element(8 * half, half_of(symbol, half, digit)) by bits
+    input_is_byte(half_of(symbol, half, digit), half, point % third)
+    unfold input(symbol, size, point)
+  }
+}
+
 // `input`, with its levels written out.
 spec fn flat_input<size>(symbol: u64, point: Int) -> u64 {
-  half = if size >= 8 { half_of(symbol, 4, point / 9) } else { symbol }
-  quarter = if size >= 4 { half_of(half, 2, point / 3 % 3) } else { half }
-  if size >= 2 { half_of(quarter, 1, point % 3) } else { quarter }
+  input_of_digits<size>(symbol, point / 9, point / 3 % 3, point % 3)
+}
+
+spec fn input_of_digits<size>(symbol: u64, high: Int, middle: Int, low: Int) -> u64 {
+  opaque
+
+  half = if size >= 8 { half_of(symbol, 4, high) } else { symbol }
+  quarter = if size >= 4 { half_of(half, 2, middle) } else { half }
+  if size >= 2 { half_of(quarter, 1, low) } else { quarter }
+}
+
+proof fn digits_add_up<size>(a: u64, high: Int, middle: Int, low: Int) {
+  require 0 <= high < 3, 0 <= middle < 3, 0 <= low < 3
+  claim size < 2
+    or input_of_digits<size>(a, high, middle, 2)
+      == input_of_digits<size>(a, high, middle, 1)
+        ^ input_of_digits<size>(a, high, middle, 0) by bits
+  claim size < 4
+    or input_of_digits<size>(a, high, 2, low)
+      == input_of_digits<size>(a, high, 1, low) ^ input_of_digits<size>(a, high, 0, low) by bits
+  claim size < 8
+    or input_of_digits<size>(a, 2, middle, low)
+      == input_of_digits<size>(a, 1, middle, low) ^ input_of_digits<size>(a, 0, middle, low) by bits
+}
+
+// A stride takes one from a point's lowest digit that's 2.
+proof fn digits_follow_stride(point: Int) {
+  spec step = stride(point)
+
+  require 0 <= point < 27, step > 0
+
+  claim every back in 0..3 {
+    other = point - back * step
+    other % 3 == (if step == 1 { 2 - back } else { point % 3 })
+      and other / 3 % 3 == (if step == 3 { 2 - back } else { point / 3 % 3 })
+      and other / 9 == if step == 9 { 2 - back } else { point / 9 }
+  } by {
+    cases point, back
+  }
 }
 
 proof fn input_is_flat<size>(symbol: u64, point: Int) {
@@ -420,7 +470,106 @@ internal proof fn input_follows_stride<size>(symbol: u64, point: Int) {
   if step == 0 {
     prove flat_input<size>(symbol, point) == byte_of(symbol, place(point)) by bits
   } else {
-    prove flat_input<size>(symbol, point)
-      == flat_input<size>(symbol, point - step) ^ flat_input<size>(symbol, point - 2 * step) by bits
+    (high, middle, low) = (point / 9, point / 3 % 3, point % 3)
+    digits_add_up<size>(symbol, high, middle, low)
+    digits_follow_stride(point)
   }
+}
+
+// The outputs can also be gathered by going through the points from the last, and adding each to
+// the two that its stride leads to. This is what a point then holds, once those from `from` on have
+// been added.
+internal spec fn flow(products: [u8], point: Int, from: Int) -> u8 {
+  opaque
+
+  decreases 27 - point
+
+  if not (0 <= point < min(products.size, 27)) { return 0 }
+  (near, middle, far) = (feeder(point, 1), feeder(point, 3), feeder(point, 9))
+  products[point]
+    ^ (if far > point and far >= from { flow(products, far, 0) } else { 0 })
+    ^ (if middle > point and middle >= from { flow(products, middle, 0) } else { 0 })
+    ^ if near > point and near >= from { flow(products, near, 0) } else { 0 }
+}
+
+// The point with this stride that's added to this one, or -1.
+spec fn feeder(point: Int, step: Int) -> Int {
+  if step == 1 {
+    if point % 3 == 2 { -1 } else { point + 2 - point % 3 }
+  } else if step == 3 {
+    if point % 3 == 2 or point / 3 % 3 == 2 { -1 } else { point + 6 - 3 * (point / 3 % 3) }
+  } else {
+    if point % 3 == 2 or point / 3 % 3 == 2 or point / 9 == 2 {
+      -1
+    } else {
+      point + 18 - 9 * (point / 9)
+    }
+  }
+}
+
+internal proof fn flow_starts(products: [u8], point: Int) {
+  require 0 <= point < products.size <= 27
+  claim flow(products, point, products.size) == products[point]
+
+  unfold flow(products, point, products.size) 2
+}
+
+internal proof fn flow_ends(products: [u8], point: Int) {
+  claim flow(products, point, point + 1) == flow(products, point, 0)
+
+  unfold flow(products, point, point + 1)
+  unfold flow(products, point, 0)
+}
+
+internal proof fn flow_grows(products: [u8], point: Int, added: Int) {
+  spec step = stride(added)
+
+  require 0 <= point < added < products.size <= 27
+
+  claim flow(products, point, added)
+    == if point == added - step or point == added - 2 * step {
+      flow(products, point, added + 1) ^ flow(products, added, 0)
+    } else {
+      flow(products, point, added + 1)
+    }
+
+  (near, middle, far) = (feeder(point, 1), feeder(point, 3), feeder(point, 9))
+  prove (point == added - step or point == added - 2 * step)
+      == (added == near or added == middle or added == far) by {
+    cases added
+  }
+
+  prove (middle < 0 or point < near < middle) and (far < 0 or point < middle < far) by {
+    cases point
+  }
+
+  unfold flow(products, point, added)
+  unfold flow(products, point, added + 1)
+}
+
+internal proof fn places_differ<size>(point: Int) {
+  require size is 1 | 2 | 4 | 8, 0 <= point < point_count(size)
+  claim every other in point + 1..point_count(size) {
+    stride(other) > 0
+      or 0 <= place(other) < size and (stride(point) > 0 or place(other) != place(point))
+  } by {
+    cases point, other
+  }
+}
+
+internal spec fn point_of(output: Int) -> Int {
+  output % 2 + 3 * (output / 2 % 2) + 9 * (output / 4)
+}
+
+internal proof fn flow_is_gathered<size>(products: [u8], output: Int) {
+  spec point = point_of(output)
+
+  require size is 1 | 2 | 4 | 8, products.size == point_count(size), 0 <= output < size
+
+  claim 0 <= point < products.size, stride(point) == 0, place(point) == output by { cases output }
+  claim flow(products, point, 0) == gathered(products, 0, size, output)
+
+  unfold flow(products, point, 0) 5
+  unfold gathered(products, 0, size, output) 4
+  prove flow(products, point, 0) == gathered(products, 0, size, output) by { cases output }
 }
