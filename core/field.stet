@@ -86,6 +86,9 @@ pub fn Field.has(self, number: u64) -> Bool {
   number <= @modulus.largest()
 }
 
+// The answer of plain shift-and-XOR multiplication.
+pub spec fn Field.product(self, a: u64, b: u64) -> u64 { model.product(@modulus, a, b) }
+
 // Subtraction is the same as addition.
 pub fn Field.add(self, a: u64, b: u64) -> u64 {
   require @has(a), @has(b)
@@ -102,6 +105,7 @@ pub inline fn Field.multiply(self, a: u64, b: u64) -> u64 {
 // Returns none for 0.
 pub fn Field.inverse(self, a: u64) -> u64? {
   require @has(a)
+  claim if result is some(inverse) { @has(inverse) and @product(a, inverse) == 1 }
 
   @modulus.inverse(a)
 }
@@ -116,6 +120,7 @@ pub fn Field.divide(self, dividend: u64, divisor: u64) -> u64? {
 // Every element to the power of 0 is 1, even 0.
 pub fn Field.power(self, base: u64, exponent: u64) -> u64 {
   require @has(base)
+  claim result == model.power(@modulus, base, exponent)
 
   @modulus.power(base, exponent)
 }

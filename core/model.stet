@@ -51,6 +51,38 @@ internal spec fn raised(modulus: Modulus, a: u64, count: Int) -> u64 {
   if count <= 0 { a } else { shifted(modulus, raised(modulus, a, count - 1)) }
 }
 
+internal spec fn power(modulus: Modulus, base: u64, exponent: Int) -> u64 {
+  opaque
+
+  decreases exponent
+  claim is_element(modulus.width, result)
+  claim if exponent <= 0 { result == 1 }
+
+  if exponent <= 0 { 1 } else { product(modulus, power(modulus, base, exponent - 1), base) }
+}
+
+// Long division, which brings down one term at a time.
+internal spec fn remainder(dividend: i128, divisor: Modulus) -> u64 {
+  opaque
+
+  decreases dividend
+
+  if dividend <= 0 {
+    0
+  } else {
+    shifted(divisor, remainder(dividend >> 1, divisor)) ^ u64(dividend & 1)
+  }
+}
+
+// Whether a polynomial is a multiple of one whose degree is lower, but at least 1.
+internal spec fn factors(polynomial: i128) -> Bool {
+  opaque
+
+  any divisor: Modulus {
+    polynomial >> divisor.width > 1 and remainder(polynomial, divisor) == 0
+  }
+}
+
 // The smallest of 1, 2, 4 and 8 bytes that holds an element.
 internal spec fn symbol_bytes(width: Width) -> Int {
   if width <= 8 { 1 } else if width <= 16 { 2 } else if width <= 32 { 4 } else { 8 }

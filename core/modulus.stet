@@ -1,9 +1,13 @@
 // Arithmetic on polynomials over GF(2), modulo one that may or may not factor. Bit i of a number is
 // the coefficient of x^i.
 
+part proofs/modulus
+
 import ./laws/aligned { widened }
 import ./laws/digits { quotient, quotient_grows }
+import ./laws/powers
 import ./laws/ring
+import ./laws/roots { divides, polynomial_of, x_in }
 import ./model { is_element, low_bits, raised }
 
 // The number of bits in an element, which is the degree of the modulus.
@@ -101,8 +105,14 @@ internal fn Modulus.multiply(self, a: u64, b: u64) -> u64 {
 }
 
 internal fn Modulus.power(self, base: u64, exponent: u64) -> u64 {
+  claim result == model.power(self, base, exponent)
+
   var product: u64 = 1
+  prove top_bits(exponent, exponent.bit_width()) == 0 by bits
   for bit in reverse 0..exponent.bit_width() {
+    invariant product == model.power(self, base, top_bits(exponent, bit))
+
+    proof exponent_doubles(self, base, exponent, bit)
     product = @multiply(product, product)
     if (exponent >> bit) & 1 == 1 { product = @multiply(product, base) }
   }
@@ -112,25 +122,51 @@ internal fn Modulus.power(self, base: u64, exponent: u64) -> u64 {
 
 // Euclid's algorithm. Returns none if `a` shares a factor with the modulus, as 0 does.
 internal fn Modulus.inverse(self, a: u64) -> u64? {
+  require a <= @largest()
+  claim if result is some(inverse) {
+    is_element(@width, inverse) and model.product(self, a, inverse) == 1
+  }
+
+  claim if result is none { a == 0 or model.factors(polynomial_of(self)) }
+  claim never panics
+  claim terminates
+
   if a <= 1 {
+    proof ring.times_one(self, 1)
     return if a == 1 { 1 } else { none }
   }
 
   // Each remainder is `a` times its cofactor. The first step cancels the modulus's leading term,
   // and after that everything fits in a word.
   first_shift = @width + 1 - a.bit_width()
+  proof euclid_starts(self, a)
   var remainder = u64.wrap(@polynomial()) ^ (a <<% first_shift), cofactor = u64(1) << first_shift
   var other = a, other_cofactor: u64 = 1
   while remainder > 1 {
+    decreases remainder.bit_width() + other.bit_width()
+    invariant other > 1 and is_on_track(self, a, remainder, cofactor, other, other_cofactor)
+
     // Masks take the place of a branch here too.
     gap = (remainder.bit_width() - other.bit_width()).abs()
     swapped = (cofactor ^ other_cofactor) & (0 -% u64(remainder < other))
+    spec (smaller_cofactor, larger_cofactor) = if remainder < other {
+      (cofactor, other_cofactor)
+    } else {
+      (other_cofactor, cofactor)
+    }
+
+    proof masks_swap(remainder, cofactor, other, other_cofactor)
     (remainder, other) = (max(remainder, other), min(remainder, other))
     other_cofactor ^= swapped
+    prove other_cofactor == smaller_cofactor
+      and is_on_track(self, a, remainder, larger_cofactor, other, other_cofactor)
+    proof euclid_steps(self, a, remainder, larger_cofactor, other, other_cofactor, gap)
     remainder ^= other << gap
+    proof ring.sums_associate(cofactor, swapped, other_cofactor <<% gap)
     cofactor ^= swapped ^ (other_cofactor << gap)
   }
 
+  proof euclid_ends(self, a, remainder, cofactor, other, other_cofactor)
   if remainder == 1 { cofactor } else { none }
 }
 

@@ -11,6 +11,8 @@ pub proof fn sums_associate(a: u64, b: u64, c: u64) {
   claim (a ^ b) ^ c == a ^ (b ^ c), (a ^ b) ^ c == (a ^ c) ^ b by bits
 }
 
+pub proof fn middle_cancels(a: u64, b: u64, c: u64) { claim (a ^ b) ^ (b ^ c) == a ^ c by bits }
+
 pub proof fn sum_is_element(width: Width, a: u64, b: u64) {
   require is_element(width, a), is_element(width, b)
   claim is_element(width, a ^ b) by bits
@@ -197,6 +199,27 @@ pub proof fn product_grows(m: Modulus, a: u64, b: u64, bit: Int) {
 pub proof fn element_is_rebuilt(m: Modulus, a: u64) {
   require is_element(m.width, a)
   claim shifted(m, a >> 1) ^ picked(1, a, 0) == a by bits
+}
+
+// Nothing is reduced until a bit is shifted out.
+pub proof fn raised_within_width(m: Modulus, a: u64, count: Int) {
+  require 0 <= count < 64, a.bit_width() + count <= m.width
+  claim raised(m, a, count) == a <<% count
+  decreases count
+
+  if count > 0 {
+    raised_within_width(m, a, count - 1)
+    raised_step(m, a, count - 1)
+    moving_has_room(m.width, a, count)
+    shifted_is(m, a <<% (count - 1))
+    prove picked(m.tail, a <<% (count - 1), m.width - 1) == 0
+  }
+}
+
+proof fn moving_has_room(width: Width, a: u64, count: Int) {
+  require 1 <= count < 64, a.bit_width() + count <= width
+  claim not has_bit(a <<% (count - 1), width - 1) by bits
+  claim low_bits((a <<% (count - 1)) <<% 1, width) == a <<% count by bits
 }
 
 pub proof fn one_times(m: Modulus, a: u64) {
