@@ -13,6 +13,8 @@ pub proof fn sums_associate(a: u64, b: u64, c: u64) {
 
 pub proof fn middle_cancels(a: u64, b: u64, c: u64) { claim (a ^ b) ^ (b ^ c) == a ^ c by bits }
 
+pub proof fn sum_is_zero(a: u64, b: u64) { claim (a ^ b == 0) == (a == b) by bits }
+
 pub proof fn sum_is_element(width: Width, a: u64, b: u64) {
   require is_element(width, a), is_element(width, b)
   claim is_element(width, a ^ b) by bits
