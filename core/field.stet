@@ -2,6 +2,7 @@
 
 import ./barrett { Barrett }
 import ./group_order
+import ./laws/fields { is_field }
 import ./model
 import ./modulus { Modulus, Width }
 import ./symbols { SymbolSize }
@@ -15,6 +16,7 @@ pub type Field {
   // The smallest element whose powers reach every element but 0.
   pub readonly generator: u64,
 }
+  claim is_field(@modulus)
 
 Field is Equal
 
@@ -33,6 +35,7 @@ PolynomialError is Shown {
 // irreducible, but needn't be primitive.
 pub fn Field.new(polynomial: i128) -> Field fails PolynomialError {
   claim (fails :degree_out_of_range) == not (2 <= polynomial < 1 << 65)
+  claim succeeds == (2 <= polynomial < 1 << 65 and not model.factors(polynomial))
   claim if succeeds { result.polynomial() == polynomial }
 
   modulus = Modulus.of(polynomial) else fail :degree_out_of_range
@@ -48,6 +51,8 @@ pub fn Field.of_width(width: Width) -> Field {
 }
 
 fn Field.of_irreducible(modulus: Modulus) -> Field {
+  proved require is_field(modulus)
+
   Field { modulus, barrett: Barrett.new(modulus), generator: smallest_generator(modulus) }
 }
 
@@ -105,7 +110,7 @@ pub inline fn Field.multiply(self, a: u64, b: u64) -> u64 {
 // Returns none for 0.
 pub fn Field.inverse(self, a: u64) -> u64? {
   require @has(a)
-  claim if result is some(inverse) { @has(inverse) and @product(a, inverse) == 1 }
+  claim if result is some(inverse) { @has(inverse) and @product(a, inverse) == 1 } else { a == 0 }
 
   @modulus.inverse(a)
 }

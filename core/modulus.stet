@@ -1,13 +1,14 @@
 // Arithmetic on polynomials over GF(2), modulo one that may or may not factor. Bit i of a number is
 // the coefficient of x^i.
 
-part proofs/modulus
+part proofs/modulus, proofs/irreducible
 
 import ./laws/aligned { widened }
 import ./laws/digits { quotient, quotient_grows }
+import ./laws/fields { is_field }
 import ./laws/powers
 import ./laws/ring
-import ./laws/roots { divides, polynomial_of, x_in }
+import ./laws/roots { divides, polynomial_of, value_at, x_in }
 import ./model { is_element, low_bits, raised }
 
 // The number of bits in an element, which is the degree of the modulus.
@@ -27,7 +28,7 @@ internal fn Modulus.of(polynomial: i128) -> Modulus? {
 }
 
 internal fn Modulus.smallest_irreducible(width: Width) -> Modulus {
-  claim result.width == width
+  claim result.width == width and is_field(result)
 
   var modulus = Modulus { width, tail: 0 }
   while not modulus.is_irreducible() { modulus.tail += 1 }
@@ -173,13 +174,22 @@ internal fn Modulus.inverse(self, a: u64) -> u64? {
 // Ben-Or's test. x^(2^d) + x is a multiple of every irreducible polynomial of degree d, and a
 // polynomial that factors has a factor of at most half its degree.
 internal fn Modulus.is_irreducible(self) -> Bool {
+  claim result == is_field(self)
+
   x = @times_x(1)
   var squared = x
-  for _ in 0..@width / 2 {
+  for done in 0..@width / 2 {
+    invariant squared == powers.squared(self, x_in(self), done) and has_passed(self, done)
+
+    proof powers.squared_step(self, x, done)
     squared = @multiply(squared, squared)
-    if @inverse(squared ^ x) is none { return false }
+    proof ring.sum_is_element(@width, squared, x)
+    inverse = @inverse(squared ^ x)
+    proof round_decides(self, done + 1, inverse)
+    if inverse is none { return false }
   }
 
+  proof passing_rules_out_factors(self)
   true
 }
 

@@ -41,7 +41,7 @@ pub proof fn value_step(m: Modulus, point: u64, polynomial: i128) {
     == product(m, value_at(m, point, polynomial >> 1), point) ^ u64(polynomial & 1)
 }
 
-proof fn word_step(m: Modulus, point: u64, a: u64) {
+pub proof fn word_step(m: Modulus, point: u64, a: u64) {
   claim value_at(m, point, a) == product(m, value_at(m, point, i128(a >> 1)), point) ^ (a & 1)
 
   prove i128(a) >> 1 == a >> 1 and u64(i128(a) & 1) == a & 1 by bits
