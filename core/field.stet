@@ -3,6 +3,7 @@
 import ./barrett { Barrett }
 import ./group_order
 import ./laws/fields { is_field }
+import ./laws/generators
 import ./model
 import ./modulus { Modulus, Width }
 import ./symbols { SymbolSize }
@@ -17,6 +18,8 @@ pub type Field {
   pub readonly generator: u64,
 }
   claim is_field(@modulus)
+  claim @generator != 0 and model.is_element(@modulus.width, @generator)
+  claim if group_order.is_confirmed(@modulus.width) { model.generates(@modulus, @generator) }
 
 Field is Equal
 
@@ -58,10 +61,23 @@ fn Field.of_irreducible(modulus: Modulus) -> Field {
 
 // An element's order divides the group's. If it's smaller, it divides the group's over some prime.
 fn smallest_generator(modulus: Modulus) -> u64 {
+  proved require is_field(modulus)
+  claim result != 0 and model.is_element(modulus.width, result)
+  claim if group_order.is_confirmed(modulus.width) { model.generates(modulus, result) }
+
   order = modulus.largest()
+  prove order == (1 << modulus.width) - 1 by bits
   primes = group_order.prime_factors(modulus.width)
   for candidate in 1..=order {
-    if primes.all(prime => modulus.power(candidate, order / prime) != 1) { return candidate }
+    if primes.all(prime => modulus.power(candidate, order / prime) != 1) {
+      prove generators.passes_test(modulus, primes, candidate)
+      proof if group_order.is_confirmed(modulus.width) {
+        group_order.primes_are_complete(modulus.width)
+        generators.passing_generates(modulus, primes, candidate)
+      }
+
+      return candidate
+    }
   }
 
   panic("every finite field has a generator")

@@ -1,5 +1,7 @@
 // Factors 2^width - 1, which is the order of a field's multiplicative group.
 
+part proofs/group_order
+
 import ./modulus { Width }
 
 // Returns each prime factor once.

@@ -61,6 +61,16 @@ internal spec fn power(modulus: Modulus, base: u64, exponent: Int) -> u64 {
   if exponent <= 0 { 1 } else { product(modulus, power(modulus, base, exponent - 1), base) }
 }
 
+// Whether each element but 0 is one of the base's powers.
+internal spec fn generates(modulus: Modulus, base: u64) -> Bool {
+  opaque
+
+  count = 1 << modulus.width
+  every element in 1..count {
+    any exponent in 0..count - 1 { power(modulus, base, exponent) == element }
+  }
+}
+
 // Long division, which brings down one term at a time.
 internal spec fn remainder(dividend: i128, divisor: Modulus) -> u64 {
   opaque
