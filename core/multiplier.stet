@@ -8,6 +8,7 @@ import ./hankel
 import ./horner
 import ./logs { Logs }
 import ./method { Method, Plan }
+import ./modulus { Modulus }
 import ./split
 import ./symbols { BufferError, Mode }
 import ./tower { Tower }
@@ -25,6 +26,7 @@ pub type Multiplier {
   for_stripes: Reciprocal?,
 }
   claim @table_bytes() <= @allowance
+  claim @kept.is_for(@field.modulus)
   claim if @for_stripes is some(reciprocal) { reciprocal.is_of(@field.modulus) }
 
 // The tables that are built once, and serve every constant.
@@ -64,7 +66,17 @@ pub fn Multiplier.using(method: Method, field: Field, allowance: Size) -> Multip
   Multiplier { field, allowance, kept: Kept.build(method, field), split_from, for_stripes: none }
 }
 
+spec fn Kept.is_for(self, modulus: Modulus) -> Bool {
+  match self {
+    :nothing | :half_tower(_) | :quarter_tower(_) => true
+    :logs(tables) => tables.is_for(modulus)
+  }
+}
+
 fn Kept.build(method: Method, field: Field) -> Kept {
+  require method.table_bytes(field) is not none
+  claim result.is_for(field.modulus)
+
   match method {
     :shift_and_xor | :split_tables => :nothing
     :logarithms => :logs(Logs.new(field))
