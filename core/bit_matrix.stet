@@ -1,16 +1,23 @@
 // Square matrices over GF(2), which are the maps between elements that preserve sums.
 
-import ./laws/linear { column_sum }
+part proofs/bit_matrix
+
+import ./laws/digits
+import ./laws/linear { all_fit, column_sum, image, undoes }
+import ./laws/words
+import ./model { is_element }
 import ./laws/ring
 import ./modulus { Width }
 
 // Column i is the image of the element that has only bit i set. Bit r of a column is in row r.
 pub type BitMatrix { pub readonly columns: List<u64> } where 1 <= columns.size <= 64
+  claim all_fit(@columns.size, @columns)
 
 BitMatrix is Equal
 
 internal fn BitMatrix.of(take columns: List<u64>) -> BitMatrix {
   require 1 <= columns.size <= 64
+  proved require all_fit(columns.size, columns)
 
   BitMatrix { columns }
 }
@@ -20,43 +27,67 @@ pub fn BitMatrix.width(self) -> Width { @columns.size }
 
 // The matrix times a vector of bits.
 internal fn BitMatrix.apply(self, vector: u64) -> u64 {
-  claim result == column_sum(@columns, @columns.size, vector)
+  claim result == image(@columns, vector) and is_element(@width(), result)
 
-  var image: u64 = 0
+  var sum: u64 = 0
   for bit, column in @columns {
-    invariant image == column_sum(@columns, bit, vector)
+    invariant sum == column_sum(@columns, bit, vector)
 
     proof linear.column_sum_grows(@columns, bit, vector)
     proof ring.picked_is_masked(column, vector, bit)
-    image ^= column & (0 -% ((vector >> bit) & 1))
+    sum ^= column & (0 -% ((vector >> bit) & 1))
   }
 
-  image
+  proof linear.column_sum_fits(@width(), @columns, @width(), vector)
+  sum
 }
 
 // The matrix that applies `first`, and then this one.
 internal fn BitMatrix.after(self, first: BitMatrix) -> BitMatrix {
   require first.width() == @width()
+  claim result.width() == @width()
+  claim every bit in 0..@width() { result.columns[bit] == image(@columns, first.columns[bit]) }
 
   BitMatrix.of(first.columns.map(column => @apply(column)))
 }
 
 // Gauss-Jordan elimination on the columns. Returns none if the matrix is singular.
 internal fn BitMatrix.inverse(self) -> BitMatrix? {
-  // Throughout, this matrix maps each of `sources` to the item of `images` in the same place.
+  claim if result is some(inverse) {
+    inverse.width() == @width() and undoes(@width(), @columns, inverse.columns)
+  }
+
   var images = copy @columns, sources = List.filled_by(@width(), bit => u64(1) << bit)
+  prove every bit in 0..@width() { @maps(sources[bit], images[bit]) } by {
+    linear.unit_picks_column(@columns, @width(), bit)
+    prove u64(1) <<% bit == 1 << bit and is_element(@width(), u64(1) <<% bit) by bits
+  }
+
   for bit in 0..@width() {
-    pivot = bit + try images[bit..].find_where(image => (image >> bit) & 1 == 1)
+    invariant @maps_each(sources, images) and is_cleared(images, bit)
+
+    pivot = bit + try images[bit..].find_where(column => (column >> bit) & 1 == 1)
     images.swap(bit, pivot)
     sources.swap(bit, pivot)
     for other in 0..@width() {
+      invariant @maps_each(sources, images)
+        and is_cleared(images, bit)
+        and has_bit(images[bit], bit)
+      invariant every done in 0..other { done == bit or not has_bit(images[done], bit) }
+
       if other != bit and (images[other] >> bit) & 1 == 1 {
+        proof sum_is_mapped(self, sources[other], images[other], sources[bit], images[bit])
         images[other] ^= images[bit]
         sources[other] ^= sources[bit]
       }
     }
   }
 
+  prove every bit in 0..@width() { images[bit] == u64(1) <<% bit } by {
+    is_unit(@width(), images[bit], bit)
+  }
+
+  proof linear.columns_are_undone(@width(), @columns, sources)
   BitMatrix.of(sources)
 }
 

@@ -3,7 +3,9 @@
 import ./bit_matrix { BitMatrix }
 import ./embedding
 import ./field { Field }
-import ./laws/linear { column_sum }
+import ./laws/embeddings { is_embedding }
+import ./laws/linear { image, mapped_byte, undoes }
+import ./model { byte_in, symbol_at }
 import ./modulus { Modulus }
 import ./split { Columns }
 import ./symbols { BufferError }
@@ -14,6 +16,7 @@ pub type Conversion {
   pub readonly to: Field,
   pub readonly matrix: BitMatrix,
 }
+  claim @from.width() == @to.width() and is_embedding(@from.modulus, @to.modulus, @matrix.columns)
 
 pub data WidthsDiffer {}
 
@@ -34,22 +37,41 @@ pub fn Conversion.new(from: Field, to: Field) -> Conversion fails WidthsDiffer {
   hub = Modulus.smallest_irreducible(from.width())
   hub_to_source = BitMatrix.of(embedding.basis_images(hub, from.modulus))
   hub_to_target = BitMatrix.of(embedding.basis_images(hub, to.modulus))
-  Conversion { from, to, matrix: hub_to_target.after(inverse_of(hub_to_source)) }
+  source_to_hub = inverse_of(hub_to_source)
+  matrix = hub_to_target.after(source_to_hub)
+  proof {
+    embeddings.inverse_embeds(hub, from.modulus, hub_to_source.columns, source_to_hub.columns)
+    embeddings.embeddings_compose(
+      from.modulus, hub, to.modulus, source_to_hub.columns, hub_to_target.columns, matrix.columns,
+    )
+  }
+
+  Conversion { from, to, matrix }
 }
 
 // The same as `Conversion.new(to, from)`, and quicker.
 pub fn Conversion.inverse(self) -> Conversion {
   claim result.from == @to and result.to == @from
+  claim every a: u64 {
+    if @from.has(a) { result.converted(@converted(a)) == a }
+  }
 
-  Conversion { from: @to, to: @from, matrix: inverse_of(@matrix) }
+  matrix = inverse_of(@matrix)
+  proof embeddings.inverse_embeds(@from.modulus, @to.modulus, @matrix.columns, matrix.columns)
+  Conversion { from: @to, to: @from, matrix }
 }
 
 fn inverse_of(matrix: BitMatrix) -> BitMatrix {
+  claim result.width() == matrix.width() and undoes(matrix.width(), matrix.columns, result.columns)
+
   matrix.inverse() else panic("a map between fields loses no element")
 }
 
+pub spec fn Conversion.converted(self, element: u64) -> u64 { image(@matrix.columns, element) }
+
 pub fn Conversion.convert(self, element: u64) -> u64 {
   require @from.has(element)
+  claim @to.has(result) and result == @converted(element)
 
   @matrix.apply(element)
 }
@@ -61,12 +83,32 @@ pub proof fn sums_are_preserved(conversion: Conversion, a: u64, b: u64) {
   linear.column_sum_is_linear(conversion.matrix.columns, conversion.matrix.width(), a, b)
 }
 
+pub proof fn products_are_preserved(conversion: Conversion, a: u64, b: u64) {
+  require conversion.from.has(a), conversion.from.has(b)
+  claim conversion.convert(conversion.from.product(a, b))
+    == conversion.to.product(conversion.convert(a), conversion.convert(b))
+  claim conversion.convert(1) == 1
+
+  embeddings.product_is_preserved(
+    conversion.from.modulus, conversion.to.modulus, conversion.matrix.columns, a, b,
+  )
+}
+
+// Byte `at` of the source, once each of its symbols has been converted.
+pub spec fn Conversion.converted_byte(self, source: [u8], at: Int) -> u8 {
+  size = model.symbol_bytes(@from.modulus.width)
+  byte_in(@converted(symbol_at(source, size, at / size)), size, at)
+}
+
 // Converts each of the source's symbols into the target. It builds split tables if they fit in
 // `allowance` bytes and the buffer is long enough to repay them, and otherwise uses none.
 pub fn Conversion.convert_buffer(self, source: [u8], edit target: [u8], allowance: Size)
     fails BufferError {
   claim if fails { target == old target }
   claim succeeds == (source.size == target.size and @from.accepts(source))
+  claim if succeeds {
+    every at in 0..target.size { target[at] == @converted_byte(source, at) }
+  }
 
   claim never allocates
   claim before split.apply(symbol_size, _, _, _, _) { split.bytes_for(symbol_size) <= allowance }
@@ -76,7 +118,17 @@ pub fn Conversion.convert_buffer(self, source: [u8], edit target: [u8], allowanc
 
   size = @from.symbol_size()
   if split.bytes_for(size) <= allowance and source.size >= min_symbols_to_split * size {
-    split.apply(size, :overwrite, source, edit target, Padded { rest: @matrix.columns })
+    columns = Padded { rest: @matrix.columns }
+    split.apply(size, :overwrite, source, edit target, columns)
+    prove every at in 0..target.size { target[at] == @converted_byte(source, at) } by {
+      linear.padding_is_ignored(
+        @matrix.columns,
+        split.listed(columns),
+        8 * size,
+        symbol_at(source, size, at / size),
+      )
+      unfold mapped_byte(split.listed(columns), size, source, at)
+    }
   } else {
     symbols.map(size, :overwrite, source, edit target, symbol => @matrix.apply(symbol))
   }

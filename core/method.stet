@@ -42,6 +42,11 @@ internal fn Method.fits(self, field: Field, allowance: Size) -> Bool {
 internal data Plan { for_short: Method, split_from: Size? }
 
 internal fn Plan.fastest(field: Field, allowance: Size) -> Plan {
+  claim result.for_short is not :split_tables
+  claim result.for_short.table_bytes(field) is some(bytes)
+    and bytes + (if result.split_from is none { 0 } else { split.bytes_for(field.symbol_size()) })
+      <= allowance
+
   // Split tables have the first call on the allowance, since they're small and gain the most.
   size = field.symbol_size()
   can_split = split.bytes_for(size) <= allowance

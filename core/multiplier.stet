@@ -76,6 +76,7 @@ spec fn Kept.is_for(self, modulus: Modulus) -> Bool {
 fn Kept.build(method: Method, field: Field) -> Kept {
   require method.table_bytes(field) is not none
   claim result.is_for(field.modulus)
+  claim result.bytes() == if method is :split_tables { 0 } else { method.table_bytes(field) else 0 }
 
   match method {
     :shift_and_xor | :split_tables => :nothing

@@ -6,6 +6,7 @@
 import ./bit_matrix { BitMatrix }
 import ./embedding
 import ./field { Field }
+import ./laws/linear { all_fit }
 import ./logs { Factor, Logs }
 import ./modulus { Width }
 import ./symbols { Mode }
@@ -29,10 +30,15 @@ internal fn bytes_for(width: Width, parts: Int) -> Size? {
 
 internal fn Tower.new(field: Field) -> Tower<parts> {
   require subfield_width(field.width(), parts) is not none
+  claim bytes_for(field.width(), parts) is some(bytes) and result.bytes() == bytes
 
   subfield = Field.of_width(field.width() / parts)
   var basis = embedding.basis_images(subfield.modulus, field.modulus)
-  for at in 0..field.width() - subfield.width() { basis.push(field.modulus.times_x(basis[at])) }
+  for at in 0..field.width() - subfield.width() {
+    invariant basis.size == subfield.width() + at and all_fit(field.width(), basis)
+
+    basis.push(field.modulus.times_x(basis[at]))
+  }
 
   matrix = BitMatrix.of(basis)
   inverse = matrix.inverse() else panic("the first powers of x are independent over a subfield")

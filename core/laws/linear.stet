@@ -94,3 +94,112 @@ pub proof fn multiples_are_columns(
     ring.product_grows(m, constant, vector, count - 1)
   }
 }
+
+pub spec fn image(columns: [u64], vector: u64) -> u64 { column_sum(columns, columns.size, vector) }
+
+pub spec fn all_fit(width: Width, columns: [u64]) -> Bool {
+  every column in columns { is_element(width, column) }
+}
+
+pub proof fn column_sum_fits(width: Width, columns: [u64], count: Int, vector: u64) {
+  require all_fit(width, columns)
+  claim is_element(width, column_sum(columns, count, vector))
+  decreases count
+
+  if count > 0 {
+    column_sum_fits(width, columns, count - 1, vector)
+    column_sum_grows(columns, count - 1, vector)
+    ring.sum_is_element(
+      width,
+      column_sum(columns, count - 1, vector),
+      picked(columns.get(count - 1) else 0, vector, count - 1),
+    )
+  }
+}
+
+pub proof fn unit_picks_column(columns: [u64], count: Int, bit: Int) {
+  require 0 <= bit < 64
+  claim column_sum(columns, count, u64(1) <<% bit)
+    == if bit < count { columns.get(bit) else 0 } else { 0 }
+  decreases count
+
+  if count > 0 {
+    unit_picks_column(columns, count - 1, bit)
+    column_sum_grows(columns, count - 1, u64(1) <<% bit)
+    prove has_bit(u64(1) <<% bit, count - 1) == (bit == count - 1) by bits
+    unfold picked(columns.get(count - 1) else 0, u64(1) <<% bit, count - 1)
+  }
+}
+
+pub proof fn units_change_nothing(columns: [u64], count: Int, vector: u64) {
+  require 0 <= count <= min(columns.size, 64),
+    every bit in 0..count { columns[bit] == u64(1) <<% bit }
+  claim column_sum(columns, count, vector) == low_bits(vector, count)
+  decreases count
+
+  if count > 0 {
+    units_change_nothing(columns, count - 1, vector)
+    column_sum_grows(columns, count - 1, vector)
+    ring.low_bits_grow(vector, count - 1)
+  }
+}
+
+// The map whose columns are the images of another's does that one first.
+pub proof fn maps_compose(first: [u64], second: [u64], both: [u64], count: Int, vector: u64) {
+  require count <= min(first.size, both.size),
+    every bit in 0..count { both[bit] == image(second, first[bit]) }
+  claim column_sum(both, count, vector) == image(second, column_sum(first, count, vector))
+  decreases count
+
+  if count > 0 {
+    bit = count - 1
+    maps_compose(first, second, both, bit, vector)
+    column_sum_grows(first, bit, vector)
+    column_sum_grows(both, bit, vector)
+    column_sum_is_linear(
+      second,
+      second.size,
+      column_sum(first, bit, vector),
+      picked(first[bit], vector, bit),
+    )
+    prove image(second, picked(first[bit], vector, bit)) == picked(both[bit], vector, bit)
+  }
+}
+
+// Columns of zeros after a map's own change nothing.
+pub proof fn padding_is_ignored(columns: [u64], padded: [u64], count: Int, vector: u64) {
+  require 0 <= count <= padded.size,
+    every bit in 0..count { padded[bit] == (columns.get(bit) else 0) }
+  claim column_sum(padded, count, vector) == column_sum(columns, min(count, columns.size), vector)
+  decreases count
+
+  if count > 0 {
+    padding_is_ignored(columns, padded, count - 1, vector)
+    column_sum_grows(columns, count - 1, vector)
+    column_sum_grows(padded, count - 1, vector)
+  }
+}
+
+// Whether the first map gives back each element that the second was given.
+pub spec fn undoes(width: Width, later: [u64], earlier: [u64]) -> Bool {
+  opaque
+
+  every a: u64 {
+    if is_element(width, a) { image(later, image(earlier, a)) == a }
+  }
+}
+
+pub proof fn columns_are_undone(width: Width, later: [u64], earlier: [u64]) {
+  require earlier.size == width,
+    every bit in 0..width { image(later, earlier[bit]) == u64(1) <<% bit }
+  claim undoes(width, later, earlier)
+
+  units = range_list(0, width).map(bit => image(later, earlier[bit]))
+  prove every a: u64 {
+    if is_element(width, a) { image(later, image(earlier, a)) == a }
+  } by {
+    maps_compose(earlier, later, units, width, a)
+    units_change_nothing(units, width, a)
+    ring.element_has_no_more_bits(width, a)
+  }
+}
