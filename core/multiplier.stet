@@ -68,8 +68,10 @@ pub fn Multiplier.using(method: Method, field: Field, allowance: Size) -> Multip
 
 spec fn Kept.is_for(self, modulus: Modulus) -> Bool {
   match self {
-    :nothing | :half_tower(_) | :quarter_tower(_) => true
+    :nothing => true
     :logs(tables) => tables.is_for(modulus)
+    :half_tower(tables) => tables.is_for(modulus)
+    :quarter_tower(tables) => tables.is_for(modulus)
   }
 }
 

@@ -203,3 +203,38 @@ pub proof fn columns_are_undone(width: Width, later: [u64], earlier: [u64]) {
     ring.element_has_no_more_bits(width, a)
   }
 }
+
+pub proof fn high_bits_are_ignored(columns: [u64], count: Int, vector: u64) {
+  require columns.size <= count <= 64
+  claim image(columns, low_bits(vector, count)) == image(columns, vector)
+
+  prove every bit in 0..64 {
+    bit >= count or has_bit(low_bits(vector, count), bit) == has_bit(vector, bit)
+  } by bits
+
+  column_sum_splits(columns, 0, columns.size, vector, low_bits(vector, count))
+  prove columns[0..] == columns
+}
+
+pub proof fn columns_are_raised(
+  m: Modulus,
+  columns: [u64],
+  higher: [u64],
+  power: Int,
+  count: Int,
+  vector: u64,
+) {
+  require count <= min(columns.size, higher.size),
+    every bit in 0..count { higher[bit] == raised(m, columns[bit], power) }
+  claim column_sum(higher, count, vector) == raised(m, column_sum(columns, count, vector), power)
+  decreases count
+
+  if count > 0 {
+    bit = count - 1
+    columns_are_raised(m, columns, higher, power, bit, vector)
+    column_sum_grows(columns, bit, vector)
+    column_sum_grows(higher, bit, vector)
+    ring.raised_sum(m, column_sum(columns, bit, vector), picked(columns[bit], vector, bit), power)
+    prove raised(m, picked(columns[bit], vector, bit), power) == picked(higher[bit], vector, bit)
+  }
+}

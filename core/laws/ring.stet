@@ -252,6 +252,16 @@ pub proof fn product_commutes(m: Modulus, a: u64, b: u64) {
   }
 }
 
+pub proof fn times_raised(m: Modulus, a: u64, b: u64, count: Int) {
+  require is_element(m.width, a), is_element(m.width, b)
+  claim product(m, a, raised(m, b, count)) == product(m, raised(m, a, count), b)
+
+  product_commutes(m, a, raised(m, b, count))
+  product_commutes(m, a, b)
+  raised_times(m, a, b, count)
+  raised_times(m, b, a, count)
+}
+
 pub proof fn factors_exchange(m: Modulus, a: u64, b: u64, c: u64) {
   claim product(m, product(m, a, b), c) == product(m, product(m, a, c), b)
   decreases c
