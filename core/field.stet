@@ -110,6 +110,18 @@ pub fn Field.has(self, number: u64) -> Bool {
 // The answer of plain shift-and-XOR multiplication.
 pub spec fn Field.product(self, a: u64, b: u64) -> u64 { model.product(@modulus, a, b) }
 
+// Byte `at` of the constant times the source, by plain shift-and-XOR.
+pub spec fn Field.product_byte(self, constant: u64, source: [u8], at: Int) -> u8 {
+  model.product_byte(@modulus, constant, source, at)
+}
+
+// Byte `at` of the sum of each constant times its source, by plain shift-and-XOR.
+pub spec fn Field.combined_byte(self, constants: [u64], sources: [[u8]], at: Int) -> u8 {
+  require sources.size <= constants.size
+
+  model.combined_byte(@modulus, constants, sources, at)
+}
+
 // Subtraction is the same as addition.
 pub fn Field.add(self, a: u64, b: u64) -> u64 {
   require @has(a), @has(b)

@@ -6,11 +6,12 @@ import ./field { Field }
 import ./fractions { Reciprocal }
 import ./hankel
 import ./horner
+import ./laws/stripes { partial_byte }
 import ./logs { Logs }
 import ./method { Method, Plan }
 import ./modulus { Modulus }
 import ./split
-import ./symbols { BufferError, Mode }
+import ./symbols { BufferError, Mode, has_products }
 import ./tower { Tower }
 
 // A Multiplier never changes once it's made.
@@ -124,6 +125,9 @@ fn Multiplier.splits(self, buffer_size: Size) -> Bool {
 pub fn Multiplier.multiply(self, constant: u64, source: [u8], edit target: [u8]) fails BufferError {
   claim if fails { target == old target }
   claim succeeds == @is_well_formed(constant, source, target.size)
+  claim if succeeds {
+    every at in 0..target.size { target[at] == @field.product_byte(constant, source, at) }
+  }
 
   claim never allocates
 
@@ -137,6 +141,11 @@ pub fn Multiplier.multiply_add(self, constant: u64, source: [u8], edit target: [
     fails BufferError {
   claim if fails { target == old target }
   claim succeeds == @is_well_formed(constant, source, target.size)
+  claim if succeeds {
+    every at in 0..target.size {
+      target[at] == (old target)[at] ^ @field.product_byte(constant, source, at)
+    }
+  }
 
   claim never allocates
 
@@ -148,6 +157,9 @@ pub fn Multiplier.multiply_add(self, constant: u64, source: [u8], edit target: [
 pub fn Multiplier.scale(self, constant: u64, edit buffer: [u8]) fails BufferError {
   claim if fails { buffer == old buffer }
   claim succeeds == @is_well_formed(constant, old buffer, buffer.size)
+  claim if succeeds {
+    every at in 0..buffer.size { buffer[at] == @field.product_byte(constant, old buffer, at) }
+  }
 
   claim never allocates
 
@@ -156,12 +168,22 @@ pub fn Multiplier.scale(self, constant: u64, edit buffer: [u8]) fails BufferErro
   // A source can't be its own target, so each piece is first copied aside.
   var aside = [u8(0); scale_piece_size]
   for start in 0..buffer.size by scale_piece_size {
-    invariant every at in start..buffer.size { buffer[at] == (old buffer)[at] }
+    invariant every at in 0..buffer.size {
+      buffer[at]
+        == if at < start { @field.product_byte(constant, old buffer, at) } else { (old buffer)[at] }
+    }
 
     size = min(scale_piece_size, buffer.size - start)
     aside[..size].copy_from(buffer[start..start + size])
     proof symbols.piece_holds_elements(@field.width(), old buffer, start, aside[..size])
+    proof symbols.elements_are_whole(@field.width(), aside[..size])
+    proof symbols.piece_has_products(@field.modulus, constant, old buffer, start, aside[..size])
     @run(:overwrite, constant, aside[..size], edit buffer[start..start + size])
+    prove every at in start..start + size {
+      buffer[at] == @field.product_byte(constant, aside[..size], at - start)
+    } by {
+      prove buffer[start..start + size][at - start] == buffer[at]
+    }
   }
 }
 
@@ -174,14 +196,36 @@ pub fn Multiplier.combine(self, matrix: [List<u64>], sources: [[u8]], edit targe
     fails BufferError {
   claim if fails { targets == old targets }
   claim succeeds == @is_stripe(matrix, sources, old targets)
+  claim if succeeds {
+    @has_combined(matrix, sources, old targets, targets, targets.size)
+  }
+
   claim never allocates
 
   @check_stripe(matrix, sources, targets)
   for start in 0..targets.size by group_size {
-    invariant every index, target in targets { target.size == (old targets)[index].size }
+    invariant @has_combined(matrix, sources, old targets, targets, start)
 
     end = min(start + group_size, targets.size)
     @combine_group(matrix[start..end], sources, edit targets[start..end])
+  }
+}
+
+// Whether the first `count` targets now hold their rows' sums. No target has changed its size.
+pub spec fn Multiplier.has_combined(
+  self,
+  matrix: [List<u64>],
+  sources: [[u8]],
+  before: [List<u8>],
+  after: [List<u8>],
+  count: Int,
+) -> Bool {
+  before.size == after.size and matrix.size == after.size and every index, target in after {
+    target.size == before[index].size
+      and matrix[index].size == sources.size
+      and (index >= count or every at in 0..target.size {
+        target[at] == @field.combined_byte(matrix[index], sources, at)
+      })
   }
 }
 
@@ -198,7 +242,7 @@ fn Multiplier.combine_group(self, matrix: [List<u64>], sources: [[u8]], edit tar
     @kept.bytes() + hankel.bytes_for(@field.symbol_size()) <= @allowance
   }
 
-  claim every index, target in targets { target.size == (old targets)[index].size }
+  claim @has_combined(matrix, sources, old targets, targets, targets.size)
 
   // Shared tables do the work of a whole group of targets, which a very small stripe doesn't repay.
   is_worth_sharing = targets.size >= 2 and targets.size * sources.size >= 8
@@ -209,7 +253,11 @@ fn Multiplier.combine_group(self, matrix: [List<u64>], sources: [[u8]], edit tar
       hankel.combine(@field.modulus, reciprocal, matrix, sources, edit targets)
     }
   } else {
-    for index, row in matrix { @combine_singly(row, sources, edit targets[index]) }
+    for index, row in matrix {
+      invariant @has_combined(matrix, sources, old targets, targets, index)
+
+      @combine_singly(row, sources, edit targets[index])
+    }
   }
 }
 
@@ -287,10 +335,29 @@ fn Multiplier.combine_singly(self, constants: [u64], sources: [[u8]], edit targe
   require constants.size == sources.size
   proved require @has_all(constants)
   proved require every source in sources { source.size == target.size and @field.accepts(source) }
+  claim every at in 0..target.size { target[at] == @field.combined_byte(constants, sources, at) }
 
   if sources.is_empty() { target.fill(0) }
   for index, source in sources {
+    invariant if index > 0 or sources.is_empty() {
+      every at in 0..target.size {
+        target[at] == partial_byte(@field.modulus, constants, sources, at, index)
+      }
+    }
+
     @run(if index == 0 { :overwrite } else { :accumulate }, constants[index], source, edit target)
+    prove every at in 0..target.size {
+      target[at] == partial_byte(@field.modulus, constants, sources, at, index + 1)
+    } by {
+      stripes.partial_byte_grows(@field.modulus, constants, sources, at, index)
+      stripes.whole_byte(@field.modulus, constants, sources, at)
+    }
+  }
+
+  prove every at in 0..target.size {
+    target[at] == @field.combined_byte(constants, sources, at)
+  } by {
+    stripes.whole_byte(@field.modulus, constants, sources, at)
   }
 }
 
@@ -307,6 +374,7 @@ inline fn Multiplier.check(self, constant: u64, source: [u8], target_size: Size)
 inline fn Multiplier.run(self, mode: Mode, constant: u64, source: [u8], edit target: [u8]) {
   require source.size == target.size
   proved require @field.has(constant), @field.accepts(source)
+  claim has_products(@field.modulus, mode, constant, source, old target, target)
   claim before horner.multiply(_, _, _, _, _) {
     @kept.bytes() + horner.bytes_for(@field.symbol_size()) <= @allowance
   }
@@ -316,6 +384,7 @@ inline fn Multiplier.run(self, mode: Mode, constant: u64, source: [u8], edit tar
   }
 
   if constant <= 1 {
+    proof direct.bits_are_trivial(@field.modulus, source)
     direct.multiply_by_bit(mode, constant == 1, source, edit target)
     return
   }
@@ -339,6 +408,7 @@ inline fn Multiplier.run(self, mode: Mode, constant: u64, source: [u8], edit tar
 fn Multiplier.run_unsplit(self, mode: Mode, constant: u64, source: [u8], edit target: [u8]) {
   require source.size == target.size
   proved require @field.has(constant), @field.accepts(source)
+  claim has_products(@field.modulus, mode, constant, source, old target, target)
 
   match @kept {
     :nothing => direct.multiply(@field.modulus, mode, constant, source, edit target)
