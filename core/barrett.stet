@@ -4,6 +4,15 @@
 // are set apart by gaps that soak the carries up, and the lowest bit of each sum is kept. The
 // remainder then comes from Barrett's method, which finds the quotient by multiplying too.
 
+part proofs/barrett_wide
+
+import ./laws/aligned as alignment
+import ./laws/carryless { has_term, low_product, moved, product_from, wrapping }
+import ./laws/digits as digit_laws { digit }
+import ./laws/reduction { excess_of }
+import ./laws/ring
+import ./laws/words
+import ./model { is_element, low_bits, picked }
 import ./modulus { Modulus, Width }
 
 internal type Barrett {
@@ -17,7 +26,13 @@ internal type Barrett {
 
 Barrett is Equal
 
+internal spec fn Barrett.is_for(self, modulus: Modulus) -> Bool {
+  @width == modulus.width and (@width <= 16 or is_wide_for(modulus, @tail, @reciprocal))
+}
+
 internal fn Barrett.new(modulus: Modulus) -> Barrett {
+  claim result.is_for(modulus)
+
   width = modulus.width
   digits = modulus.fraction(modulus.tail)
   if width <= 8 {
@@ -27,24 +42,34 @@ internal fn Barrett.new(modulus: Modulus) -> Barrett {
     reciprocal = spread_over_nibbles(0x8000 | (digits >> 49)) >> 3
     Barrett { width, tail: spread_over_nibbles(modulus.tail << (16 - width)), reciprocal }
   } else {
+    proof wide_reciprocal_is_right(modulus, digits)
+
     // Later digits would shift all of a product's high part away.
     Barrett { width, tail: modulus.tail, reciprocal: digits & ~(u64.max_value() >> (width - 2)) }
   }
 }
 
 // The matrices of repair codes are full of 0s and 1s, so those don't even cost a call.
-internal inline fn Barrett.multiply(self, a: u64, b: u64) -> u64 {
-  if a <= 1 or b <= 1 { a * b } else { @multiply_large(a, b) }
+internal inline fn Barrett.multiply(self, modulus: ProofOnly<Modulus>, a: u64, b: u64) -> u64 {
+  proved require @is_for(modulus), is_element(@width, a), is_element(@width, b)
+  claim @width <= 16 or result == model.product(modulus, a, b)
+
+  proof ring.times_one(modulus, a)
+  proof ring.one_times(modulus, b)
+  if a <= 1 or b <= 1 { a * b } else { @multiply_large(modulus, a, b) }
 }
 
 // The wide products need vectors, and a `simd` function also stays out of its callers' loops.
-simd fn Barrett.multiply_large(self, a: u64, b: u64) -> u64 {
+simd fn Barrett.multiply_large(self, modulus: ProofOnly<Modulus>, a: u64, b: u64) -> u64 {
+  proved require @is_for(modulus), is_element(@width, a), is_element(@width, b)
+  claim @width <= 16 or result == model.product(modulus, a, b)
+
   if @width <= 8 { return @multiply_bytes(a, b) }
   if @width <= 16 { return @multiply_pairs(a, b) }
 
   // Stepping through a generator's powers takes only a shift or two each time.
   if b < 8 { return Modulus { width: @width, tail: @tail }.multiply(a, b) }
-  if @width <= 32 { @multiply_halves(a, b) } else { @multiply_words(a, b) }
+  if @width <= 32 { @multiply_halves(modulus, a, b) } else { @multiply_words(modulus, a, b) }
 }
 
 // The top bit of byte i is bit 7 - i of the number.
@@ -83,45 +108,75 @@ inline fn Barrett.multiply_pairs(self, a: u64, b: u64) -> u64 {
 
 const every_fourth: u64 = 0x1111_1111_1111_1111
 
-inline fn Barrett.multiply_halves(self, a: u64, b: u64) -> u64 {
-  terms = product_terms(a, b)
-  var product: u64 = 0
-  for lane in 0..8 { product ^= terms[lane] & place_masks[lane] }
+inline fn Barrett.multiply_halves(self, modulus: ProofOnly<Modulus>, a: u64, b: u64) -> u64 {
+  require 16 < @width <= 32
+  proved require @is_for(modulus), is_element(@width, a), is_element(@width, b)
+  claim result == model.product(modulus, a, b)
+
+  product = gathered(product_terms(a, b))
+  proof halves_give_product(self, modulus, a, b)
   @reduce(product >> @width, product)
 }
 
 // Karatsuba's method, which needs three products of halves instead of four.
-inline fn Barrett.multiply_words(self, a: u64, b: u64) -> u64 {
+inline fn Barrett.multiply_words(self, modulus: ProofOnly<Modulus>, a: u64, b: u64) -> u64 {
+  require @width > 32
+  proved require @is_for(modulus), is_element(@width, a), is_element(@width, b)
+  claim result == model.product(modulus, a, b)
+
   spare = 64 - @width
   aligned = a << spare
   lows = product_terms(aligned, b)
   highs = product_terms(aligned >> 32, b >> 32)
   var middles = product_terms(aligned ^ (aligned >> 32), b ^ (b >> 32))
+  spec crossed = middles
   for lane in 0..8 { middles[lane] ^= lows[lane] ^ highs[lane] }
 
-  var low: u64 = 0, high: u64 = 0
-  for lane in 0..8 {
-    low ^= (lows[lane] ^ (middles[lane] <<% 32)) & place_masks[lane]
-  }
-
-  for lane in 0..8 {
-    high ^= (highs[lane] ^ (middles[lane] >> 32)) & place_masks[lane]
-  }
-
+  var lower = copy lows, upper = copy highs
+  for lane in 0..8 { lower[lane] ^= middles[lane] <<% 32 }
+  for lane in 0..8 { upper[lane] ^= middles[lane] >> 32 }
+  (low, high) = (gathered(lower), gathered(upper))
+  proof lanes_add_up(lows, highs, crossed, lower, upper, 8)
+  proof words_give_product(self, modulus, a, b, low, high)
   @reduce(high, low >> spare)
+}
+
+// Adds up the lanes' terms, without their carries.
+inline fn gathered(terms: [u64; 8]) -> u64 {
+  claim result == masked_sum(terms, 8)
+
+  var sum: u64 = 0
+  for lane in 0..8 {
+    invariant sum == masked_sum(terms, lane)
+
+    proof masked_sum_grows(terms, lane)
+    sum ^= terms[lane] & place_masks[lane]
+  }
+
+  sum
 }
 
 // Deals the low half of each operand into four parts, which take every fourth bit, and multiplies
 // all 16 pairs. A lane's terms of the product are at its `place_masks`, and the rest is carries.
 inline fn product_terms(a: u64, b: u64) -> [u64; 8] {
+  claim masked_sum(result, 8) == low_product(low_bits(a, 32), low_bits(b, 32))
+
   var terms = [u64(0); 8]
   for row in 0..2 {
+    invariant every lane in 0..8 { terms[lane] == lane_sum(a, b, lane, row) }
+
     for lane in 0..8 {
+      invariant every other in 0..8 {
+        terms[other] == lane_sum(a, b, other, if other < lane { row + 1 } else { row })
+      }
+
+      proof lane_sum_grows(a, b, lane, row)
       (left, right) = (u32.wrap(a & left_masks[row][lane]), u32.wrap(b & right_masks[row][lane]))
       terms[lane] ^= u64(left) * u64(right)
     }
   }
 
+  proof lanes_give_product(a, b, terms)
   terms
 }
 
@@ -131,6 +186,8 @@ const right_masks = [part_masks(0, 1, 3), part_masks(2, 1, 3)]
 
 // Lane 0 takes part `first`. The part goes up by `step` at each lane, and by `leap` more at lane 4.
 fn part_masks(first: Int, step: Int, leap: Int) -> [u64; 8] {
+  require 0 <= first < 4, 0 <= step < 4, 0 <= leap < 4
+
   var masks = [u64(0); 8]
   for lane in 0..8 {
     masks[lane] = every_fourth << ((first + step * lane + leap * (lane / 4)) % 4)
@@ -142,8 +199,15 @@ fn part_masks(first: Int, step: Int, leap: Int) -> [u64; 8] {
 // Takes a product's terms from x^width up, and its low word. The usual polynomials have only a few
 // terms, and so do their reciprocals, so it's quickest to multiply by those one at a time.
 inline fn Barrett.reduce(self, excess: u64, low: u64) -> u64 {
+  claim result == @reduced(excess, low)
+
   var quotient = excess, terms = @reciprocal
   while terms != 0 {
+    decreases terms
+    invariant quotient ^ product_from(excess, terms, 64)
+      == excess ^ product_from(excess, @reciprocal, 64)
+
+    proof lowest_term_multiplies(quotient, excess, terms)
     quotient ^= excess.mul_high(terms & (0 -% terms))
     terms &= terms - 1
   }
@@ -151,9 +215,14 @@ inline fn Barrett.reduce(self, excess: u64, low: u64) -> u64 {
   var remainder = low
   terms = @tail
   while terms != 0 {
+    decreases terms
+    invariant remainder ^ product_from(quotient, terms, 0) == low ^ product_from(quotient, @tail, 0)
+
+    proof lowest_term_multiplies(remainder, quotient, terms)
     remainder ^= quotient *% (terms & (0 -% terms))
     terms &= terms - 1
   }
 
+  prove remainder & (u64.max_value() >> (64 - @width)) == low_bits(remainder, @width) by bits
   remainder & (u64.max_value() >> (64 - @width))
 }

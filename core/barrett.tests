@@ -1,7 +1,8 @@
 import ./plain
 
 fn expect_plain_product(modulus: Modulus, a: u64, b: u64) {
-  expect Barrett.new(modulus).multiply(a, b) == plain.multiply(modulus.polynomial(), a, b)
+  expect Barrett.new(modulus).multiply(proof_only(modulus), a, b)
+    == plain.multiply(modulus.polynomial(), a, b)
 }
 
 test "a product is the plain one, whatever the modulus" (width: Width, tail: u64, a: u64, b: u64) {
@@ -35,10 +36,12 @@ test "no sum spills out of its gap" {
 
 test "every product of two bytes is right" {
   polynomial = each(i128(0x11d), 0x1ff, 0x180)
-  barrett = Barrett.new(Modulus.of(polynomial) else panic("the degree is 8"))
+  modulus = Modulus.of(polynomial) else panic("the degree is 8")
+  barrett = Barrett.new(modulus)
   for a in 0..256 {
     for b in 0..256 {
-      expect barrett.multiply(u64(a), u64(b)) == plain.multiply(polynomial, u64(a), u64(b))
+      expect barrett.multiply(proof_only(modulus), u64(a), u64(b))
+        == plain.multiply(polynomial, u64(a), u64(b))
     }
   }
 }

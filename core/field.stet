@@ -17,7 +17,7 @@ pub type Field {
   // The smallest element whose powers reach every element but 0.
   pub readonly generator: u64,
 }
-  claim is_field(@modulus)
+  claim is_field(@modulus) and @barrett.is_for(@modulus)
   claim @generator != 0 and model.is_element(@modulus.width, @generator)
   claim if group_order.is_confirmed(@modulus.width) { model.generates(@modulus, @generator) }
 
@@ -132,7 +132,7 @@ pub fn Field.add(self, a: u64, b: u64) -> u64 {
 pub inline fn Field.multiply(self, a: u64, b: u64) -> u64 {
   require @has(a), @has(b)
 
-  @barrett.multiply(a, b)
+  @barrett.multiply(proof_only(@modulus), a, b)
 }
 
 // Returns none for 0.
@@ -147,7 +147,7 @@ pub fn Field.inverse(self, a: u64) -> u64? {
 pub fn Field.divide(self, dividend: u64, divisor: u64) -> u64? {
   require @has(dividend), @has(divisor)
 
-  @barrett.multiply(dividend, try @modulus.inverse(divisor))
+  @barrett.multiply(proof_only(@modulus), dividend, try @modulus.inverse(divisor))
 }
 
 // Every element to the power of 0 is 1, even 0.

@@ -6,6 +6,7 @@
 
 part proofs/fractions
 
+import ./laws/aligned as alignment
 import ./laws/carryless { has_term, moved, product_from }
 import ./laws/digits { digit, eight_digits, is_reciprocal, upper_terms }
 import ./laws/ring

@@ -2,7 +2,8 @@
 
 import ./ring
 import ./words
-import ../model { picked }
+import ../model { low_bits, picked, product, raised }
+import ../modulus { Modulus }
 
 // The number times x^places, which may be negative, without the terms that leave the word.
 pub spec fn moved(a: u64, places: Int) -> u64 {
@@ -151,4 +152,129 @@ pub proof fn term_is_absent(a: u64, b: u64, power: Int, count: Int) {
     term_is_absent(a, b, power, count - 1)
     term_grows(a, b, power, count - 1)
   }
+}
+
+pub proof fn term_of_sum(a: u64, b: u64, c: u64, power: Int, count: Int) {
+  claim has_term(a ^ b, c, power, count)
+    == (has_term(a, c, power, count) != has_term(b, c, power, count))
+  claim has_term(a, b ^ c, power, count)
+    == (has_term(a, b, power, count) != has_term(a, c, power, count))
+  decreases count
+
+  if count > 0 {
+    bit = count - 1
+    term_of_sum(a, b, c, power, bit)
+    term_grows(a ^ b, c, power, bit)
+    term_grows(a, b ^ c, power, bit)
+    term_grows(a, b, power, bit)
+    term_grows(a, c, power, bit)
+    term_grows(b, c, power, bit)
+    words.bit_of_sum(a, b, power - bit)
+    words.bit_of_sum(b, c, bit)
+  }
+}
+
+pub proof fn later_bits_add_nothing(a: u64, b: u64, power: Int, first: Int, count: Int) {
+  require 0 <= first <= count, every bit in first..count { not has_bit(b, bit) }
+  claim has_term(a, b, power, count) == has_term(a, b, power, first)
+  decreases count
+
+  if count > first {
+    later_bits_add_nothing(a, b, power, first, count - 1)
+    term_grows(a, b, power, count - 1)
+  }
+}
+
+// `higher` has the bits of `b` further up, and below them only bits that don't reach this term.
+pub proof fn term_when_second_moves(
+  a: u64,
+  b: u64,
+  higher: u64,
+  places: Int,
+  power: Int,
+  count: Int,
+) {
+  require places >= 0,
+    count >= 0,
+    every bit in 0..count { has_bit(higher, bit + places) == has_bit(b, bit) }
+  require every bit in 0..places {
+    not (has_bit(higher, bit) and has_bit(a, power + places - bit))
+  }
+
+  claim has_term(a, higher, power + places, count + places) == has_term(a, b, power, count)
+  decreases count
+
+  if count == 0 {
+    term_is_absent(a, higher, power + places, places)
+  } else {
+    term_when_second_moves(a, b, higher, places, power, count - 1)
+    term_grows(a, higher, power + places, count - 1 + places)
+    term_grows(a, b, power, count - 1)
+  }
+}
+
+pub proof fn bit_when_moved_up(a: u64, places: Int, k: Int) {
+  require 0 <= places < 64, (a <<% places) >> places == a
+  claim has_bit(a <<% places, k) == has_bit(a, k - places)
+
+  if 0 <= k < 64 {
+    bit_of_moved(a, places, k)
+    unfold moved(a, places)
+  } else if 64 <= k < 64 + places {
+    bit_of_moved(a <<% places, -places, k - places)
+    unfold moved(a <<% places, -places)
+  }
+}
+
+pub proof fn term_when_first_moves(a: u64, b: u64, places: Int, power: Int, count: Int) {
+  require 0 <= places < 64, (a <<% places) >> places == a
+  claim has_term(a <<% places, b, power, count) == has_term(a, b, power - places, count)
+
+  prove every bit in 0..count {
+    has_bit(a <<% places, power - bit) == has_bit(a, power - places - bit)
+  } by {
+    bit_when_moved_up(a, places, power - bit)
+  }
+
+  terms_differ_once(a <<% places, b, power, a, b, power - places, count, count)
+}
+
+// Multiplying modulo x^64 just keeps a product's low word.
+pub spec fn wrapping() -> Modulus { Modulus { width: 64, tail: 0 } }
+
+pub spec fn low_product(a: u64, b: u64) -> u64 { product(wrapping(), a, b) }
+
+pub proof fn wrapping_raises(a: u64, count: Int) {
+  require 0 <= count < 64
+  claim raised(wrapping(), a, count) == a <<% count
+  decreases count
+
+  if count > 0 {
+    wrapping_raises(a, count - 1)
+    ring.raised_step(wrapping(), a, count - 1)
+    ring.shifted_is(wrapping(), a <<% (count - 1))
+    prove (a <<% (count - 1)) <<% 1 == a <<% count by bits
+  }
+}
+
+pub proof fn low_product_is_first_word(a: u64, b: u64, count: Int) {
+  require 0 <= count <= 64
+  claim low_product(a, low_bits(b, count)) == partial_product(a, b, 0, count)
+  decreases count
+
+  if count > 0 {
+    low_product_is_first_word(a, b, count - 1)
+    ring.product_grows(wrapping(), a, b, count - 1)
+    partial_product_grows(a, b, 0, count - 1)
+    wrapping_raises(a, count - 1)
+    unfold moved(a, count - 1)
+  }
+}
+
+pub proof fn bit_of_low_product(a: u64, b: u64, k: Int) {
+  require 0 <= k < 64
+  claim has_bit(low_product(a, b), k) == has_term(a, b, k, 64)
+
+  low_product_is_first_word(a, b, 64)
+  bit_of_product(a, b, 0, 64, k)
 }

@@ -24,6 +24,10 @@ pub proof fn element_has_no_more_bits(width: Width, a: u64) {
   claim (low_bits(a, width) == a) == is_element(width, a) by bits
 }
 
+pub proof fn picked_is(term: u64, number: u64, bit: Int) {
+  claim picked(term, number, bit) == if has_bit(number, bit) { term } else { 0 }
+}
+
 pub proof fn picked_is_masked(term: u64, number: u64, bit: Int) {
   require 0 <= bit < 64
   claim picked(term, number, bit) == term & (0 -% ((number >> bit) & 1)) by bits

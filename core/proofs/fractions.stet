@@ -68,33 +68,6 @@ proof fn term_is_added(sum: u64, a: u64, terms: u64) {
   carryless.lowest_term_is_taken(sum, a, terms, 0)
 }
 
-proof fn bit_when_aligned(modulus: Modulus, a: u64, k: Int) {
-  require is_element(modulus.width, a)
-  claim has_bit(a <<% (64 - modulus.width), k) == has_bit(a, k - (64 - modulus.width))
-
-  digits.element_has_bits(modulus.width, a)
-  if 0 <= k < 64 {
-    carryless.bit_of_moved(a, 64 - modulus.width, k)
-    unfold moved(a, 64 - modulus.width)
-  }
-}
-
-proof fn term_when_aligned(modulus: Modulus, a: u64, b: u64, power: Int) {
-  spec spare = 64 - modulus.width
-
-  require is_element(modulus.width, a)
-
-  claim has_term(a <<% spare, b, power, 64) == has_term(a, b, power - spare, 64)
-
-  prove every bit in 0..64 {
-    has_bit(a <<% spare, power - bit) == has_bit(a, power - spare - bit)
-  } by {
-    bit_when_aligned(modulus, a, power - bit)
-  }
-
-  carryless.terms_differ_once(a <<% spare, b, power, a, b, power - spare, 64, 64)
-}
-
 proof fn fraction_has_digit(modulus: Modulus, reciprocal: Reciprocal, a: u64, place: Int) {
   spec aligned = a <<% (64 - modulus.width)
 
@@ -110,9 +83,11 @@ proof fn fraction_has_digit(modulus: Modulus, reciprocal: Reciprocal, a: u64, pl
     }
 
   digits.digit_by_reciprocal(modulus, reciprocal.high, reciprocal.low, a, place)
-  term_when_aligned(modulus, a, reciprocal.high, 127 - place)
-  term_when_aligned(modulus, a, reciprocal.low, 191 - place)
-  bit_when_aligned(modulus, a, 63 - place)
+  spare = 64 - modulus.width
+  alignment.moving_keeps_bits(modulus.width, 64, a)
+  carryless.term_when_first_moves(a, reciprocal.high, spare, 127 - place, 64)
+  carryless.term_when_first_moves(a, reciprocal.low, spare, 191 - place, 64)
+  carryless.bit_when_moved_up(a, spare, 63 - place)
   if place < 64 {
     words.bit_of_sum(aligned, product_from(aligned, reciprocal.high, 64), 63 - place)
     carryless.bit_of_product(aligned, reciprocal.high, 64, 64, 63 - place)
