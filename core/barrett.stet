@@ -4,13 +4,14 @@
 // are set apart by gaps that soak the carries up, and the lowest bit of each sum is kept. The
 // remainder then comes from Barrett's method, which finds the quotient by multiplying too.
 
-part proofs/barrett_wide
+part proofs/barrett_narrow, proofs/barrett_wide
 
-import ./laws/aligned as alignment
+import ./laws/aligned as alignment { widened }
 import ./laws/carryless { has_term, low_product, moved, product_from, wrapping }
 import ./laws/digits as digit_laws { digit }
 import ./laws/reduction { excess_of }
 import ./laws/ring
+import ./laws/spaced { column, has_terms, is_odd, place, spread }
 import ./laws/words
 import ./model { is_element, low_bits, picked }
 import ./modulus { Modulus, Width }
@@ -27,7 +28,14 @@ internal type Barrett {
 Barrett is Equal
 
 internal spec fn Barrett.is_for(self, modulus: Modulus) -> Bool {
-  @width == modulus.width and (@width <= 16 or is_wide_for(modulus, @tail, @reciprocal))
+  @width == modulus.width
+    and if @width <= 8 {
+      is_narrow_for<8>(modulus, @tail, @reciprocal)
+    } else if @width <= 16 {
+      is_narrow_for<4>(modulus, @tail, @reciprocal)
+    } else {
+      is_wide_for(modulus, @tail, @reciprocal)
+    }
 }
 
 internal fn Barrett.new(modulus: Modulus) -> Barrett {
@@ -52,7 +60,7 @@ internal fn Barrett.new(modulus: Modulus) -> Barrett {
 // The matrices of repair codes are full of 0s and 1s, so those don't even cost a call.
 internal inline fn Barrett.multiply(self, modulus: ProofOnly<Modulus>, a: u64, b: u64) -> u64 {
   proved require @is_for(modulus), is_element(@width, a), is_element(@width, b)
-  claim @width <= 16 or result == model.product(modulus, a, b)
+  claim result == model.product(modulus, a, b)
 
   proof ring.times_one(modulus, a)
   proof ring.one_times(modulus, b)
@@ -62,10 +70,10 @@ internal inline fn Barrett.multiply(self, modulus: ProofOnly<Modulus>, a: u64, b
 // The wide products need vectors, and a `simd` function also stays out of its callers' loops.
 simd fn Barrett.multiply_large(self, modulus: ProofOnly<Modulus>, a: u64, b: u64) -> u64 {
   proved require @is_for(modulus), is_element(@width, a), is_element(@width, b)
-  claim @width <= 16 or result == model.product(modulus, a, b)
+  claim result == model.product(modulus, a, b)
 
-  if @width <= 8 { return @multiply_bytes(a, b) }
-  if @width <= 16 { return @multiply_pairs(a, b) }
+  if @width <= 8 { return @multiply_bytes(modulus, a, b) }
+  if @width <= 16 { return @multiply_pairs(modulus, a, b) }
 
   // Stepping through a generator's powers takes only a shift or two each time.
   if b < 8 { return Modulus { width: @width, tail: @tail }.multiply(a, b) }
@@ -74,27 +82,50 @@ simd fn Barrett.multiply_large(self, modulus: ProofOnly<Modulus>, a: u64, b: u64
 
 // The top bit of byte i is bit 7 - i of the number.
 inline fn spread_over_bytes(number: u64) -> u64 {
+  proved require number < 256
+  claim result == spread<8>(number, 8) << 7
+
+  proof bytes_are_spread(number)
   (number *% 0x8040_2010_0804_0201) & 0x8080_8080_8080_8080
 }
 
 // The coefficients are in reverse, so the product's low word has those that need reducing. No sum
 // comes near to filling its byte, so nothing is masked until the end.
-inline fn Barrett.multiply_bytes(self, a: u64, b: u64) -> u64 {
+inline fn Barrett.multiply_bytes(self, modulus: ProofOnly<Modulus>, a: u64, b: u64) -> u64 {
+  require @width <= 8
+  proved require @is_for(modulus), is_element(@width, a), is_element(@width, b)
+  claim result == model.product(modulus, a, b)
+
   spare = 8 - @width
+  proof alignment.moving_keeps_bits(@width, 8, a)
   (left, right) = (spread_over_bytes(a << spare), spread_over_bytes(b))
   quotient = left *% @reciprocal *% right
   sums = (left.mul_high(right) >> 6) ^ (quotient.mul_high(@tail) >> 5)
+  proof {
+    bytes_have_terms(modulus, a <<% spare, b, left, right, @tail, @reciprocal)
+    bytes_give_product(modulus, a, b, left.mul_high(right) >> 6, quotient.mul_high(@tail) >> 5)
+  }
+
   ((sums & 0x0101_0101_0101_0101) *% 0x8040_2010_0804_0201) >> (56 + spare)
 }
 
 // The top bit of nibble i is bit 15 - i of the number.
 inline fn spread_over_nibbles(number: u64) -> u64 {
+  proved require number < 1 << 16
+  claim result == spread<4>(number, 16) << 3
+
+  proof nibbles_are_spread(number)
   quarters = ((number *% 0x1000_0100_0010_0001) >> 12) & 0x000f_000f_000f_000f
   ((quarters *% 0x8420) | quarters) & 0x8888_8888_8888_8888
 }
 
-inline fn Barrett.multiply_pairs(self, a: u64, b: u64) -> u64 {
+inline fn Barrett.multiply_pairs(self, modulus: ProofOnly<Modulus>, a: u64, b: u64) -> u64 {
+  require 8 < @width <= 16
+  proved require @is_for(modulus), is_element(@width, a), is_element(@width, b)
+  claim result == model.product(modulus, a, b)
+
   spare = 16 - @width
+  proof alignment.moving_keeps_bits(@width, 16, a)
   (left, right) = (spread_over_nibbles(a << spare), spread_over_nibbles(b))
   excess = (left *% right) & 0x4444_4444_4444_4444
   quotient = (excess *% @reciprocal) & 0x4444_4444_4444_4444
@@ -102,6 +133,21 @@ inline fn Barrett.multiply_pairs(self, a: u64, b: u64) -> u64 {
   // A nibble can't hold a sum of 16 ones. Only one product has that, and its carry flips two bits.
   overflow = if a & b == 0xffff { u64(0x110) } else { 0 }
   sums = (left.mul_high(right) >> 2) ^ (quotient.mul_high(@tail) >> 1) ^ overflow
+  proof {
+    overflow_needs_all_bits(@width, a, b)
+    nibbles_have_product(a <<% spare, b, left, right)
+    nibbles_have_excess(widened(modulus, 16), a <<% spare, b, left, right)
+    nibbles_have_multiple(modulus, a <<% spare, b, excess, @tail, @reciprocal)
+    nibbles_give_product(
+      modulus,
+      a,
+      b,
+      left.mul_high(right) >> 2,
+      quotient.mul_high(@tail) >> 1,
+      overflow,
+    )
+  }
+
   quarters = (((sums & every_fourth) *% 0x8421) >> 12) & 0x000f_000f_000f_000f
   (quarters *% 0x1000_0100_0010_0001) >> (48 + spare)
 }

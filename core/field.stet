@@ -4,6 +4,7 @@ import ./barrett { Barrett }
 import ./group_order
 import ./laws/fields { is_field }
 import ./laws/generators
+import ./laws/ring
 import ./model
 import ./modulus { Modulus, Width }
 import ./symbols { SymbolSize }
@@ -131,6 +132,7 @@ pub fn Field.add(self, a: u64, b: u64) -> u64 {
 
 pub inline fn Field.multiply(self, a: u64, b: u64) -> u64 {
   require @has(a), @has(b)
+  claim @has(result) and result == @product(a, b)
 
   @barrett.multiply(proof_only(@modulus), a, b)
 }
@@ -146,8 +148,20 @@ pub fn Field.inverse(self, a: u64) -> u64? {
 // Returns none if the divisor is 0.
 pub fn Field.divide(self, dividend: u64, divisor: u64) -> u64? {
   require @has(dividend), @has(divisor)
+  claim if result is some(quotient) {
+    @has(quotient) and @product(quotient, divisor) == dividend
+  } else {
+    divisor == 0
+  }
 
-  @barrett.multiply(proof_only(@modulus), dividend, try @modulus.inverse(divisor))
+  inverse = try @modulus.inverse(divisor)
+  proof {
+    ring.product_associates(@modulus, dividend, inverse, divisor)
+    ring.product_commutes(@modulus, inverse, divisor)
+    ring.times_one(@modulus, dividend)
+  }
+
+  @barrett.multiply(proof_only(@modulus), dividend, inverse)
 }
 
 // Every element to the power of 0 is 1, even 0.

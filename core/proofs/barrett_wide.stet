@@ -9,8 +9,8 @@ spec fn Barrett.reduced(self, excess: u64, low: u64) -> u64 {
 spec fn is_wide_for(modulus: Modulus, tail: u64, reciprocal: u64) -> Bool {
   opaque
 
-  tail == modulus.tail and every place in 0..modulus.width - 2 {
-    has_bit(reciprocal, 63 - place) == digit(modulus, modulus.tail, place)
+  tail == modulus.tail and every position in 0..modulus.width - 2 {
+    has_bit(reciprocal, 63 - position) == digit(modulus, modulus.tail, position)
   }
 }
 
@@ -20,11 +20,11 @@ proof fn wide_reciprocal_is_right(modulus: Modulus, first_digits: u64) {
   spec reciprocal = first_digits & ~(u64.max_value() >> (modulus.width - 2))
   claim is_wide_for(modulus, modulus.tail, reciprocal)
 
-  prove every place in 0..modulus.width - 2 {
-    has_bit(reciprocal, 63 - place) == digit(modulus, modulus.tail, place)
+  prove every position in 0..modulus.width - 2 {
+    has_bit(reciprocal, 63 - position) == digit(modulus, modulus.tail, position)
   } by {
-    digit_laws.bit_of_quotient(modulus, modulus.tail, 64, 63 - place)
-    prove has_bit(reciprocal, 63 - place) == has_bit(first_digits, 63 - place) by bits
+    digit_laws.bit_of_quotient(modulus, modulus.tail, 64, 63 - position)
+    prove has_bit(reciprocal, 63 - position) == has_bit(first_digits, 63 - position) by bits
   }
 }
 
@@ -36,17 +36,17 @@ proof fn lowest_term_multiplies(sum: u64, a: u64, terms: u64) {
   claim (sum ^ a.mul_high(lowest)) ^ product_from(a, rest, 64) == sum ^ product_from(a, terms, 64)
   claim (sum ^ (a *% lowest)) ^ product_from(a, rest, 0) == sum ^ product_from(a, terms, 0)
 
-  place = terms.trailing_zeros()
-  prove place < 64 and lowest == u64(1) <<% place by bits
-  unit_moves(a, place)
+  position = terms.trailing_zeros()
+  prove position < 64 and lowest == u64(1) <<% position by bits
+  unit_moves(a, position)
   carryless.lowest_term_is_taken(sum, a, terms, 64)
   carryless.lowest_term_is_taken(sum, a, terms, 0)
 }
 
-proof fn unit_moves(a: u64, place: Int) {
-  require 0 <= place < 64
-  claim a *% (u64(1) <<% place) == moved(a, place) by bits
-  claim a.mul_high(u64(1) <<% place) == moved(a, place - 64) by { cases place }
+proof fn unit_moves(a: u64, position: Int) {
+  require 0 <= position < 64
+  claim a *% (u64(1) <<% position) == moved(a, position) by bits
+  claim a.mul_high(u64(1) <<% position) == moved(a, position - 64) by { cases position }
 }
 
 proof fn reduction_gives_product(
