@@ -3,6 +3,9 @@
 
 pub module
 
+// Every index, shift and sum has to be proved safe, so only a `panic` that is written out can run.
+must only panic explicitly
+
 import ./core/bit_matrix
 import ./core/conversion
 import ./core/field

@@ -54,6 +54,7 @@ internal fn combine(
   edit targets: [List<u8>],
 ) {
   require 1 <= targets.size <= max_targets, matrix.size == targets.size, not sources.is_empty()
+  require targets[0].size >= block_size(symbols.size_for(modulus.width))
   proved require has_shape(modulus, matrix, sources, targets, targets[0].size),
     reciprocal.is_of(modulus)
   claim are_combined(modulus, matrix, sources, targets, (old targets)[0].size)
@@ -74,7 +75,7 @@ fn combine_sized<T: Word, size, points>(
   edit targets: [List<u8>],
 ) {
   require 1 <= targets.size <= max_targets, matrix.size == targets.size
-  require points == points_for(size)
+  require points == points_for(size), targets[0].size >= lanes * size
   spec length = (old targets)[0].size
   proved require size == symbol_bytes(modulus.width), reciprocal.is_of(modulus)
   proved require has_shape(modulus, matrix, sources, targets, length), sources.size > 0

@@ -74,13 +74,15 @@ internal fn Factor.zero() -> Factor { Factor { logarithm: 0, mask: 0 } }
 internal inline fn Logs.factor(self, element: u16) -> Factor {
   claim identical(result, @factor_of(element))
 
-  Factor { logarithm: @logarithms[element], mask: 0 -% u16(element != 0) }
+  logarithm = @logarithms.get(element) else panic("every element has an entry")
+  Factor { logarithm, mask: 0 -% u16(element != 0) }
 }
 
 internal inline fn Logs.product(self, a: Factor, b: Factor) -> u16 {
   claim result == @looked_up(a, b)
 
-  @powers[Int(a.logarithm) + b.logarithm] & a.mask & b.mask
+  power = @powers.get(Int(a.logarithm) + b.logarithm) else panic("the factors are from this table")
+  power & a.mask & b.mask
 }
 
 internal fn Logs.multiply(
@@ -98,7 +100,7 @@ internal fn Logs.multiply(
   proof symbols.elements_are_whole(field.width(), source)
   factor = @factor(u16(constant))
   symbols.map(field.symbol_size(), mode, source, edit target, symbol => {
-    u64(@product(factor, @factor(u16(symbol))))
+    u64(@product(factor, @factor(u16.wrap(symbol))))
   })
 
   prove every at in 0..target.size {

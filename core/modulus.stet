@@ -30,9 +30,12 @@ internal fn Modulus.of(polynomial: i128) -> Modulus? {
 internal fn Modulus.smallest_irreducible(width: Width) -> Modulus {
   claim result.width == width and is_field(result)
 
-  var modulus = Modulus { width, tail: 0 }
-  while not modulus.is_irreducible() { modulus.tail += 1 }
-  modulus
+  for tail in 0..=u64.max_value() >> (64 - width) {
+    modulus = Modulus { width, tail }
+    if modulus.is_irreducible() { return modulus }
+  }
+
+  panic("there's an irreducible polynomial of every degree")
 }
 
 internal fn Modulus.polynomial(self) -> i128 { (i128(1) << @width) | i128(@tail) }

@@ -94,7 +94,7 @@ internal inline fn put_clipped<size>(mode: Mode, edit buffer: [u8], at: Size, ro
 }
 
 internal inline fn padded_row(buffer: [u8], at: Int) -> Row {
-  require at >= 0
+  require 0 <= at <= Int.max_value() - lanes
   claim is_piece(result, buffer, at)
 
   part = buffer[min(at, buffer.size)..min(at + lanes, buffer.size)]
@@ -123,6 +123,7 @@ internal inline fn sums<size>(a: [Row; size], b: [Row; size]) -> [Row; size] {
 
 // Clears the first `count` bytes.
 internal inline fn zeroed_before<size>(count: Int, rows: [Row; size]) -> [Row; size] {
+  require count >= 0
   claim every row in 0..size {
     every lane in 0..lanes {
       result[row][lane] == if lanes * row + lane < count { 0 } else { rows[row][lane] }

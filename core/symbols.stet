@@ -129,6 +129,7 @@ internal inline fn load<size>(buffer: [u8], index: Size) -> u64 {
   }
 }
 
+// Stores the low `size` bytes, which hold all of an element.
 internal inline fn store<size>(edit buffer: [u8], index: Size, symbol: u64) {
   require size * (index + 1) <= buffer.size
   claim every at in 0..buffer.size {
@@ -136,9 +137,9 @@ internal inline fn store<size>(edit buffer: [u8], index: Size, symbol: u64) {
   }
 
   match size {
-    1 => buffer[index] = u8(symbol)
-    2 => buffer.store_le16(2 * index, u16(symbol))
-    4 => buffer.store_le32(4 * index, u32(symbol))
+    1 => buffer[index] = u8.wrap(symbol)
+    2 => buffer.store_le16(2 * index, u16.wrap(symbol))
+    4 => buffer.store_le32(4 * index, u32.wrap(symbol))
     else => buffer.store_le64(8 * index, symbol)
   }
 }

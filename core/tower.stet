@@ -103,6 +103,8 @@ fn Tower.multiply_sized<parts, size>(
   edit target: [u8],
 ) {
   require source.size == target.size
+  require @to_coordinates.entries.size == 256 * size * size
+  require @from_coordinates.entries.size == 256 * size * size
   proved require size == field.symbol_size(),
     field.has(constant),
     field.accepts(source),

@@ -15,9 +15,15 @@ internal trait Word: Plain {
   narrowed(number: u64) -> Self
 
   load(buffer: [u8], at: Size) -> Self
+    require at + Self.bytes <= buffer.size
+
   store(self, edit buffer: [u8], at: Size)
+    require at + Self.bytes <= buffer.size
+
   plus(self, other: Self) -> Self
+
   shifted_down(self, bits: Int) -> Self
+    require 0 <= bits < 8 * Self.bytes
 
   // In a field as wide as the word, whose modulus has this tail.
   times_x(self, tail: Self) -> Self
