@@ -13,7 +13,7 @@ import ./laws/reduction { excess_of }
 import ./laws/ring
 import ./laws/spaced { column, has_terms, is_odd, place, spread }
 import ./laws/words
-import ./model { is_element, low_bits, picked }
+import ./model { is_element, low_bits }
 import ./modulus { Modulus, Width }
 
 internal type Barrett {
@@ -85,7 +85,6 @@ inline fn spread_over_bytes(number: u64) -> u64 {
   proved require number < 256
   claim result == spread<8>(number, 8) << 7
 
-  proof bytes_are_spread(number)
   (number *% 0x8040_2010_0804_0201) & 0x8080_8080_8080_8080
 }
 
@@ -97,7 +96,6 @@ inline fn Barrett.multiply_bytes(self, modulus: ProofOnly<Modulus>, a: u64, b: u
   claim result == model.product(modulus, a, b)
 
   spare = 8 - @width
-  proof alignment.moving_keeps_bits(@width, 8, a)
   (left, right) = (spread_over_bytes(a << spare), spread_over_bytes(b))
   quotient = left *% @reciprocal *% right
   sums = (left.mul_high(right) >> 6) ^ (quotient.mul_high(@tail) >> 5)
@@ -114,7 +112,6 @@ inline fn spread_over_nibbles(number: u64) -> u64 {
   proved require number < 1 << 16
   claim result == spread<4>(number, 16) << 3
 
-  proof nibbles_are_spread(number)
   quarters = ((number *% 0x1000_0100_0010_0001) >> 12) & 0x000f_000f_000f_000f
   ((quarters *% 0x8420) | quarters) & 0x8888_8888_8888_8888
 }
@@ -125,7 +122,6 @@ inline fn Barrett.multiply_pairs(self, modulus: ProofOnly<Modulus>, a: u64, b: u
   claim result == model.product(modulus, a, b)
 
   spare = 16 - @width
-  proof alignment.moving_keeps_bits(@width, 16, a)
   (left, right) = (spread_over_nibbles(a << spare), spread_over_nibbles(b))
   excess = (left *% right) & 0x4444_4444_4444_4444
   quotient = (excess *% @reciprocal) & 0x4444_4444_4444_4444
@@ -192,12 +188,7 @@ inline fn gathered(terms: [u64; 8]) -> u64 {
   claim result == masked_sum(terms, 8)
 
   var sum: u64 = 0
-  for lane in 0..8 {
-    invariant sum == masked_sum(terms, lane)
-
-    proof masked_sum_grows(terms, lane)
-    sum ^= terms[lane] & place_masks[lane]
-  }
+  for lane in 0..8 { sum ^= terms[lane] & place_masks[lane] }
 
   sum
 }
@@ -209,8 +200,6 @@ inline fn product_terms(a: u64, b: u64) -> [u64; 8] {
 
   var terms = [u64(0); 8]
   for row in 0..2 {
-    invariant every lane in 0..8 { terms[lane] == lane_sum(a, b, lane, row) }
-
     for lane in 0..8 {
       invariant every other in 0..8 {
         terms[other] == lane_sum(a, b, other, if other < lane { row + 1 } else { row })

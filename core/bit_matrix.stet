@@ -3,8 +3,7 @@
 part proofs/bit_matrix
 
 import ./laws/digits
-import ./laws/linear { all_fit, column_sum, image, undoes }
-import ./laws/words
+import ./laws/linear { all_fit, image, undoes }
 import ./model { is_element }
 import ./laws/ring
 import ./modulus { Width }
@@ -31,9 +30,6 @@ internal fn BitMatrix.apply(self, vector: u64) -> u64 {
 
   var sum: u64 = 0
   for bit, column in @columns {
-    invariant sum == column_sum(@columns, bit, vector)
-
-    proof linear.column_sum_grows(@columns, bit, vector)
     proof ring.picked_is_masked(column, vector, bit)
     sum ^= column & (0 -% ((vector >> bit) & 1))
   }
@@ -60,7 +56,6 @@ internal fn BitMatrix.inverse(self) -> BitMatrix? {
   var images = copy @columns, sources = List.filled_by(@width(), bit => u64(1) << bit)
   prove every bit in 0..@width() { @maps(sources[bit], images[bit]) } by {
     linear.unit_picks_column(@columns, @width(), bit)
-    prove u64(1) <<% bit == 1 << bit and is_element(@width(), u64(1) <<% bit) by bits
   }
 
   for bit in 0..@width() {
@@ -70,11 +65,6 @@ internal fn BitMatrix.inverse(self) -> BitMatrix? {
     images.swap(bit, pivot)
     sources.swap(bit, pivot)
     for other in 0..@width() {
-      invariant @maps_each(sources, images)
-        and is_cleared(images, bit)
-        and has_bit(images[bit], bit)
-      invariant every done in 0..other { done == bit or not has_bit(images[done], bit) }
-
       if other != bit and (images[other] >> bit) & 1 == 1 {
         proof sum_is_mapped(self, sources[other], images[other], sources[bit], images[bit])
         images[other] ^= images[bit]

@@ -68,12 +68,10 @@ simd fn combine_sized<T: Word, size>(
   spec length = targets[0].size
   tail = T.narrowed(modulus.aligned().tail >> (64 - 8 * size))
   proof horner.moved_back<size>(modulus.width, modulus.tail)
-  prove tail.value() == word_modulus<size>(modulus).tail
   spare = modulus.spare() % (8 * size)
-  prove spare == 8 * size - modulus.width
   var entries = [u8(0); table_bytes]
   for at in 0..targets[0].size by lanes {
-    invariant every place in 0..lanes { entries[place] == 0 }
+    // Every target is finished as far as `at`.
     invariant every index, target in targets {
       target.size == length and is_combined(modulus, matrix[index], sources, target, at)
     }
@@ -86,7 +84,6 @@ simd fn combine_sized<T: Word, size>(
     }
 
     for column, source in sources {
-      invariant every place in 0..lanes { entries[place] == 0 }
       invariant every target in 0..max_targets {
         has_sums<T, size>(modulus, constants[target], sources, at, column, terms[target])
       }
@@ -168,11 +165,6 @@ inline fn fill<T: Word, size>(
 
   var multiples = [[T.narrowed(0); lanes / size]; 16]
   multiples[1] = word.load_all<T, size>(row)
-  prove every lane in 0..lanes / size {
-    multiples[1][lane].value() == product(wide, symbol_at(row, size, lane), 1)
-  } by {
-    ring.times_one(wide, symbol_at(row, size, lane))
-  }
 
   for value in 2..16 {
     invariant every done in 0..value {
@@ -180,7 +172,6 @@ inline fn fill<T: Word, size>(
     }
 
     lowest = value & -value
-    prove 1 <= lowest <= value by bits
     for lane in 0..lanes / size {
       invariant every done in 0..value {
         is_multiple<T, size>(wide, row, done, multiples[done], lanes / size)
@@ -220,18 +211,6 @@ inline fn add_terms<T: Word, size>(
   claim have_gained<T, size>(old terms, terms, entries, constant)
 
   for nibble in 0..2 * size {
-    invariant every done in 0..nibble {
-      has_gained<T, size>(
-        (old terms)[done],
-        terms[done],
-        entries,
-        nibble_of(constant, done),
-        lanes / size,
-      )
-    }
-
-    invariant every left in nibble..2 * size { identical(terms[left], (old terms)[left]) }
-
     // This is the nibble times `lanes`, in two instructions.
     start = Int(constant.rotate_right((4 * nibble + 58) % 64) & (15 << 6))
     proof nibble_is_rotated(constant, nibble)

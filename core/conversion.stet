@@ -89,6 +89,7 @@ pub proof fn products_are_preserved(conversion: Conversion, a: u64, b: u64) {
     == conversion.to.product(conversion.convert(a), conversion.convert(b))
   claim conversion.convert(1) == 1
 
+  // The type's claim says that the matrix is an embedding.
   embeddings.product_is_preserved(
     conversion.from.modulus, conversion.to.modulus, conversion.matrix.columns, a, b,
   )

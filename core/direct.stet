@@ -1,8 +1,7 @@
 // The ways to multiply a buffer that need no tables.
 
 import ./laws/ring
-import ./laws/words
-import ./model { holds_elements, is_element, product, product_byte, symbol_at, symbol_bytes }
+import ./model { holds_elements, is_element, product_byte, symbol_at, symbol_bytes }
 import ./modulus { Modulus }
 import ./symbols { Mode, has_products }
 
@@ -12,12 +11,10 @@ internal fn multiply(modulus: Modulus, mode: Mode, constant: u64, source: [u8], 
   claim has_products(modulus, mode, constant, source, old target, target)
 
   size = symbols.size_for(modulus.width)
-  proof symbols.elements_are_whole(modulus.width, source)
   symbols.map(size, mode, source, edit target, a => modulus.multiply(a, constant))
   prove every at in 0..target.size {
     target[at] == mode.merged((old target)[at], product_byte(modulus, constant, source, at))
   } by {
-    symbols.byte_is_in_element(modulus.width, source, at)
     ring.product_commutes(modulus, constant, symbol_at(source, size, at / size))
   }
 }
@@ -42,9 +39,6 @@ internal proof fn bits_are_trivial(modulus: Modulus, source: [u8]) {
   claim every at in 0..source.size { product_byte(modulus, 0, source, at) == 0 }
   claim every at in 0..source.size { product_byte(modulus, 1, source, at) == source[at] } by {
     size = symbol_bytes(modulus.width)
-    symbols.byte_is_in_element(modulus.width, source, at)
     ring.one_times(modulus, symbol_at(source, size, at / size))
-    words.bytes_of_word(source, size * (at / size), size)
-    cases size
   }
 }

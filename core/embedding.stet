@@ -6,9 +6,7 @@
 part proofs/embedding
 
 import ./laws/embeddings { is_embedding }
-import ./laws/fields
-import ./laws/polynomials { are_terms_of, evaluate, has_root }
-import ./laws/powers
+import ./laws/polynomials { evaluate, has_root }
 import ./laws/ring
 import ./laws/roots { is_root, polynomial_of }
 import ./laws/stripes { are_elements }
@@ -27,9 +25,7 @@ internal fn basis_images(inner: Modulus, outer: Modulus) -> List<u64> {
   var images = List<u64>(), power: u64 = 1
   for exponent in 0..inner.width {
     invariant images.size == exponent and power == model.power(outer, root, exponent)
-    invariant every done in 0..exponent { images[done] == model.power(outer, root, done) }
 
-    proof powers.power_step(outer, root, exponent)
     images.push(replace(edit power, outer.multiply(power, root)))
   }
 
@@ -64,11 +60,9 @@ fn any_root(inner: Modulus, outer: Modulus) -> u64 {
 
   var factor = List.filled_by(inner.width + 1, term => u64((inner.polynomial() >> term) & 1))
   spec whole = factor
-  prove are_terms_of(whole, inner)
   for bit in 0..outer.width {
     invariant are_elements(outer, factor) and has_only_roots_of(outer, factor, whole)
 
-    prove is_element(outer.width, u64(1) <<% bit) by bits
     if factor.size == 2 { break }
 
     common = common_divisor(outer, trace_polynomial(inner, outer, u64(1) << bit), factor)
@@ -96,8 +90,6 @@ fn trace_polynomial(inner: Modulus, outer: Modulus, scale: u64) -> Polynomial {
       and is_element(outer.width, scale_power)
 
     for term in 0..inner.width {
-      invariant sum.size == inner.width and are_elements(outer, sum)
-
       proof ring.sum_is_element(outer.width, sum[term], scale_power)
       if (x_power >> term) & 1 == 1 { sum[term] ^= scale_power }
     }
@@ -119,7 +111,6 @@ fn common_divisor(outer: Modulus, take a: Polynomial, take b: Polynomial) -> Pol
   var dividend = a, divisor = b
   while not divisor.is_empty() {
     decreases divisor.size
-    invariant are_elements(outer, dividend) and are_elements(outer, divisor)
     invariant every point: u64 {
       if has_root(outer, dividend, point) and has_root(outer, divisor, point) {
         has_root(outer, whole, point)
@@ -142,6 +133,7 @@ fn reduce(outer: Modulus, edit dividend: Polynomial, divisor: Polynomial) {
 
   inverse = inverse_of_leading(outer, divisor[divisor.size - 1])
   while dividend.size >= divisor.size {
+    // Taking away a multiple of the divisor changes no value at a root of the divisor.
     invariant are_elements(outer, dividend)
       and agree_at_roots(outer, dividend, old dividend, divisor)
 
@@ -175,9 +167,5 @@ fn inverse_of_leading(outer: Modulus, coefficient: u64) -> u64 {
 fn trim(edit polynomial: Polynomial) {
   claim is_trimmed_from(polynomial, old polynomial)
 
-  while polynomial.last() == 0 {
-    invariant is_trimmed_from(polynomial, old polynomial)
-
-    _ = polynomial.pop()
-  }
+  while polynomial.last() == 0 { _ = polynomial.pop() }
 }

@@ -71,7 +71,6 @@ fn smallest_generator(modulus: Modulus) -> u64 {
   primes = group_order.prime_factors(modulus.width)
   for candidate in 1..=order {
     if primes.all(prime => modulus.power(candidate, order / prime) != 1) {
-      prove generators.passes_test(modulus, primes, candidate)
       proof if group_order.is_confirmed(modulus.width) {
         group_order.primes_are_complete(modulus.width)
         generators.passing_generates(modulus, primes, candidate)

@@ -6,10 +6,8 @@
 
 part proofs/fractions
 
-import ./laws/aligned as alignment
-import ./laws/carryless { has_term, moved, product_from }
+import ./laws/carryless { moved, product_from }
 import ./laws/digits { digit, eight_digits, is_reciprocal, upper_terms }
-import ./laws/ring
 import ./laws/words
 import ./model { byte_in, is_element, raised, symbol_at, symbol_bytes }
 import ./modulus { Modulus }
@@ -33,7 +31,6 @@ internal fn Reciprocal.of(modulus: Modulus) -> Reciprocal {
   needed = 16 * symbols.size_for(modulus.width)
   high = modulus.fraction(modulus.tail)
   if needed <= 64 {
-    proof short_reciprocal(modulus, high, needed)
     return Reciprocal { high: high >> (64 - needed) << (64 - needed), low: 0 }
   }
 
@@ -41,7 +38,6 @@ internal fn Reciprocal.of(modulus: Modulus) -> Reciprocal {
   for count in 0..64 {
     invariant rest == raised(modulus, modulus.tail, count)
 
-    proof ring.raised_step(modulus, modulus.tail, count)
     rest = modulus.times_x(rest)
   }
 

@@ -10,17 +10,11 @@ internal fn prime_factors(width: Width) -> List<u64> {
 
   var primes = List<u64>()
   for period in 2..=width {
-    invariant every prime in primes { prime > 1 }
-
     if width % period != 0 { continue }
 
     // The primes that divide a shorter number of this form have already been found.
     var rest = u64.max_value() >> (64 - period)
-    for prime in primes {
-      invariant rest > 0
-
-      rest = without_factor(rest, prime)
-    }
+    for prime in primes { rest = without_factor(rest, prime) }
 
     is_whole = rest > 1 and is_mersenne_prime(period)
     primes.append(if is_whole { [rest] } else { factors_one_above(rest, period) })

@@ -88,7 +88,7 @@ fn combine_sized<T: Word, size, points>(
 
   var tables = [u8(0); max_sources * points * 2 * lanes]
   for start in 0..sources.size by max_sources {
-    invariant every target in targets { target.size == length }
+    // The first pass overwrites the targets, and each later one adds its sources to them.
     invariant start == 0 or are_summed(modulus, matrix, sources, targets, min(start, sources.size))
 
     count = min(max_sources, sources.size - start)
@@ -131,15 +131,7 @@ inline fn aligned_constants(
 
   var aligned = [u64(0); max_sources * max_targets]
   for target, row in matrix {
-    invariant are_aligned(modulus, aligned)
-    invariant every done in 0..target {
-      every source in 0..count {
-        constant_at(modulus, aligned, source, done) == matrix[done][start + source]
-      }
-    }
-
     for source, constant in row[start..start + count] {
-      invariant are_aligned(modulus, aligned)
       invariant every done in 0..target {
         every other in 0..count {
           constant_at(modulus, aligned, other, done) == matrix[done][start + other]
@@ -176,11 +168,7 @@ simd fn fill<T: Word, size, points>(
 
   bytes = fractions.of_elements<size, max_sources * max_targets>(reciprocal, aligned)
   for source in 0..count {
-    invariant are_filled<size, points>(modulus, aligned, tables, source, 0, 0)
-
     for nibble in 0..2 {
-      invariant are_filled<size, points>(modulus, aligned, tables, source, nibble, 0)
-
       [row] = rows.load<1>(bytes, lanes * source)
       proof row_has_digits<size>(modulus, reciprocal, aligned, bytes, source, row)
       blocks = block_tables<size>(
@@ -191,19 +179,12 @@ simd fn fill<T: Word, size, points>(
       )
       var merged = [[u8(0); lanes]; points]
       for point in 0..points {
-        invariant are_filled<size, points>(modulus, aligned, tables, source, nibble, point)
         invariant every left in point..points {
           every lane in 0..lanes { merged[left][lane] == 0 }
         }
 
         spec constants = of_source(modulus, aligned, source)
         for block in 0..2 * size - 1 {
-          invariant every left in point + 1..points {
-            every lane in 0..lanes { merged[left][lane] == 0 }
-          }
-
-          invariant is_merged<size>(modulus, constants, nibble, point, block, merged[point])
-
           spec before = merged[point]
           if karatsuba.has_entry(size, point, block) {
             merged[point] = rows.sum(merged[point], blocks[block])
@@ -278,17 +259,12 @@ inline fn block_tables<size>(
   }
 
   for block in 0..2 * size - 1 {
-    invariant every done in 0..block {
-      is_block(modulus, constants, nibble, done, 4, blocks[done], 0, lanes)
-    }
-
     var sum = [u8(0); lanes]
     for bit in 0..4 {
       invariant is_block(modulus, constants, nibble, block, bit, sum, 0, lanes)
 
       for lane in 0..lanes {
         invariant is_block(modulus, constants, nibble, block, bit + 1, sum, 0, lane)
-        invariant is_block(modulus, constants, nibble, block, bit, sum, lane, lanes)
 
         part = shifted[bit][(lane & 48) + 15 - block]
         proof block_grows<size>(modulus, constants, nibble, block, bit, lane, shifted[bit])
@@ -349,19 +325,6 @@ simd fn run<T: Word, size, points>(
 
   length = targets[0].size
   for start in 0..length by lanes * size {
-    invariant every target in 0..targets.size {
-      is_done_to(
-        modulus,
-        aligned,
-        target,
-        mode,
-        sources,
-        (old targets)[target],
-        targets[target],
-        min(start, whole),
-      )
-    }
-
     // The last block overlaps the one before it, so as to end where the shards do.
     at = Size(min(start, length - lanes * size))
     var sums = [[[u8(0); lanes]; points]; max_targets]
@@ -472,20 +435,8 @@ inline fn add_products<size, points>(
   var low = [[u8(0); lanes]; points], high = [[u8(0); lanes]; points]
   for point in 0..points {
     invariant every done in 0..point { are_nibbles<size>(planes, done, low[done], high[done]) }
-    invariant every target in 0..max_targets {
-      have_gained<size, points>(
-        tables,
-        source,
-        target,
-        planes,
-        point,
-        (old sums)[target],
-        sums[target],
-      )
-    }
 
     stride = karatsuba.stride(point)
-    proof karatsuba.input_follows_stride<size>(0, point)
     if stride == 0 {
       low[point] = rows.low_nibbles(planes[karatsuba.place(point)])
       high[point] = rows.high_nibbles(planes[karatsuba.place(point)])
@@ -558,12 +509,9 @@ inline fn to_planes<size, points>(products: [Row; points]) -> [Row; size] {
     every lane in 0..lanes {
       sums[point][lane] == karatsuba.flow(across<points>(products, lane), point, points)
     }
-  } by {
-    karatsuba.flow_starts(across<points>(products, lane), point)
   }
 
   for point in reverse 0..points {
-    invariant every left in 0..point { has_flowed<points>(products, left, point, sums[left]) }
     invariant every done in point..points {
       karatsuba.stride(done) > 0
         or has_flowed<points>(products, done, 0, planes[size - 1 - karatsuba.place(done)])
@@ -571,7 +519,6 @@ inline fn to_planes<size, points>(products: [Row; points]) -> [Row; size] {
 
     stride = karatsuba.stride(point)
     spec before = sums
-    proof karatsuba.input_follows_stride<size>(0, point)
     if stride == 0 {
       planes[size - 1 - karatsuba.place(point)] = sums[point]
     } else {
@@ -580,7 +527,6 @@ inline fn to_planes<size, points>(products: [Row; points]) -> [Row; size] {
     }
 
     proof point_has_flowed<points>(products, point, before, sums)
-    proof karatsuba.places_differ<size>(point)
   }
 
   prove every output in 0..size {

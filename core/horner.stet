@@ -8,9 +8,8 @@ part proofs/horner
 
 import ./laws/aligned { widened }
 import ./laws/ring
-import ./laws/words
 import ./model {
-  byte_in, is_element, low_bits, picked, product, product_byte, raised, symbol_at, symbol_bytes,
+  byte_in, is_element, low_bits, product, product_byte, raised, symbol_at, symbol_bytes,
 }
 import ./modulus { Modulus }
 import ./rows { Row, lanes }
@@ -75,9 +74,6 @@ simd fn multiply_sized<T: Word, size>(
     [given] = rows.load<1>(source, at)
     row = times<T, size>(modulus, proof_only(constant), products, given)
     proof symbols.piece_has_products(modulus, constant, source, at, given)
-    prove every place in at..at + lanes {
-      row[place - at] == product_byte(modulus, constant, source, place)
-    }
 
     rows.put<1>(mode, edit target, at, [row])
     at += lanes
@@ -87,9 +83,6 @@ simd fn multiply_sized<T: Word, size>(
     [given] = rows.load_padded<1>(source, at)
     row = times<T, size>(modulus, proof_only(constant), products, given)
     proof symbols.piece_has_products(modulus, constant, source, at, given)
-    prove every place in at..at + lanes {
-      row[place - at] == product_byte(modulus, constant, source, place)
-    }
 
     rows.put_clipped<1>(mode, edit target, at, [row])
   }
@@ -113,7 +106,6 @@ inline fn times<T: Word, size>(
       == product_byte(modulus, constant, row, at)
   } by {
     symbol = symbol_at(row, size, at / size)
-    words.word_fits(row, size * (at / size), size)
     zeros_add_up<T, size>(modulus, zeros, at / size, 0)
     product_is_gained<T, size>(
       modulus,
@@ -148,7 +140,6 @@ inline fn multiples<T: Word, size>(modulus: Modulus, element: u64) -> [T; 16] {
 
     part = T.narrowed(shifted >> (64 - 8 * size))
     proof top_part_is_raised<size>(modulus, element, bit)
-    prove part.value() == raised(wide, factor, bit)
     for value in 0..16 {
       invariant every done in 0..value {
         entries[done].value() == product(wide, factor, low_bits(u64(done), bit + 1))
@@ -159,13 +150,10 @@ inline fn multiples<T: Word, size>(modulus: Modulus, element: u64) -> [T; 16] {
       }
 
       proof ring.product_grows(wide, factor, u64(value), bit)
-      prove picked(part.value(), u64(value), bit)
-        == if (value >> bit) & 1 == 1 { part.value() } else { 0 }
       entries[value] =
         entries[value].plus(if (value >> bit) & 1 == 1 { part } else { T.narrowed(0) })
     }
 
-    proof ring.raised_step(widened(modulus, 64), element <<% (64 - modulus.width), bit)
     shifted = modulus.aligned().times_x(shifted)
   }
 
@@ -223,13 +211,8 @@ internal inline fn total<T: Word, size>(modulus: Modulus, terms: Terms<T, size>)
   }
 
   spare = modulus.spare() % (8 * size)
-  prove spare == 8 * size - modulus.width
   if spare > 0 {
     for lane in 0..lanes / size { sums[lane] = sums[lane].shifted_down(spare) }
-  }
-
-  prove every lane in 0..lanes / size {
-    sums[lane].value() == total_at<T, size>(modulus, terms, lane)
   }
 
   word.store_all<T, size>(sums)

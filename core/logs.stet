@@ -48,11 +48,10 @@ internal fn Logs.new(field: Field) -> Logs {
   var power: u64 = 1
   for exponent in 0..order {
     invariant power == model.power(modulus, base, exponent)
-    invariant logarithms.size == count and powers.size == 2 * count
-    invariant every logarithm in logarithms { logarithm < order }
+
+    // No entry is written over, since the generator's powers all differ.
     invariant every done in 0..exponent { is_entered(modulus, base, logarithms, powers, done) }
 
-    proof power_laws.power_step(modulus, base, exponent)
     logarithms[Int(power)] = u16(exponent)
     powers[exponent] = u16(power)
     powers[exponent + order] = u16(power)
@@ -97,7 +96,6 @@ internal fn Logs.multiply(
   proved require field.has(constant), field.accepts(source), @is_for(field.modulus)
   claim has_products(field.modulus, mode, constant, source, old target, target)
 
-  proof symbols.elements_are_whole(field.width(), source)
   factor = @factor(u16(constant))
   symbols.map(field.symbol_size(), mode, source, edit target, symbol => {
     u64(@product(factor, @factor(u16.wrap(symbol))))
@@ -107,8 +105,6 @@ internal fn Logs.multiply(
     target[at] == mode.merged((old target)[at], product_byte(field.modulus, constant, source, at))
   } by {
     size = model.symbol_bytes(field.width())
-    symbols.byte_is_in_element(field.width(), source, at)
     look_up_is_product(self, field.modulus, constant, model.symbol_at(source, size, at / size))
-    unfold product_byte(field.modulus, constant, source, at)
   }
 }

@@ -73,7 +73,6 @@ internal fn Modulus.fraction(self, a: u64) -> u64 {
   for place in 0..64 {
     invariant rest == raised(self, a, place) and digits == quotient(self, a, place)
 
-    proof ring.raised_step(self, a, place)
     proof quotient_grows(self, a, place)
     prove rest >> (@width - 1) == if has_bit(rest, @width - 1) { 1 } else { 0 } by bits
     digits = (digits <<% 1) | (rest >> (@width - 1))
@@ -97,7 +96,6 @@ internal fn Modulus.multiply(self, a: u64, b: u64) -> u64 {
     proof {
       ring.product_grows(self, a, b, bit)
       ring.picked_is_masked(shifted, b, bit)
-      ring.raised_step(self, a, bit)
     }
 
     product ^= shifted & (0 -% ((b >> bit) & 1))
@@ -112,7 +110,6 @@ internal fn Modulus.power(self, base: u64, exponent: u64) -> u64 {
   claim result == model.power(self, base, exponent)
 
   var product: u64 = 1
-  prove top_bits(exponent, exponent.bit_width()) == 0 by bits
   for bit in reverse 0..exponent.bit_width() {
     invariant product == model.power(self, base, top_bits(exponent, bit))
 
@@ -136,7 +133,6 @@ internal fn Modulus.inverse(self, a: u64) -> u64? {
   claim terminates
 
   if a <= 1 {
-    proof ring.times_one(self, 1)
     return if a == 1 { 1 } else { none }
   }
 
@@ -184,9 +180,7 @@ internal fn Modulus.is_irreducible(self) -> Bool {
   for done in 0..@width / 2 {
     invariant squared == powers.squared(self, x_in(self), done) and has_passed(self, done)
 
-    proof powers.squared_step(self, x, done)
     squared = @multiply(squared, squared)
-    proof ring.sum_is_element(@width, squared, x)
     inverse = @inverse(squared ^ x)
     proof round_decides(self, done + 1, inverse)
     if inverse is none { return false }

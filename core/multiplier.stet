@@ -168,6 +168,7 @@ pub fn Multiplier.scale(self, constant: u64, edit buffer: [u8]) fails BufferErro
   // A source can't be its own target, so each piece is first copied aside.
   var aside = [u8(0); scale_piece_size]
   for start in 0..buffer.size by scale_piece_size {
+    // No piece is scaled twice, or read after it has been written.
     invariant every at in 0..buffer.size {
       buffer[at]
         == if at < start { @field.product_byte(constant, old buffer, at) } else { (old buffer)[at] }
@@ -176,14 +177,8 @@ pub fn Multiplier.scale(self, constant: u64, edit buffer: [u8]) fails BufferErro
     size = min(scale_piece_size, buffer.size - start)
     aside[..size].copy_from(buffer[start..start + size])
     proof symbols.piece_holds_elements(@field.width(), old buffer, start, aside[..size])
-    proof symbols.elements_are_whole(@field.width(), aside[..size])
     proof symbols.piece_has_products(@field.modulus, constant, old buffer, start, aside[..size])
     @run(:overwrite, constant, aside[..size], edit buffer[start..start + size])
-    prove every at in start..start + size {
-      buffer[at] == @field.product_byte(constant, aside[..size], at - start)
-    } by {
-      prove buffer[start..start + size][at - start] == buffer[at]
-    }
   }
 }
 
@@ -204,8 +199,6 @@ pub fn Multiplier.combine(self, matrix: [List<u64>], sources: [[u8]], edit targe
 
   @check_stripe(matrix, sources, targets)
   for start in 0..targets.size by group_size {
-    invariant @has_combined(matrix, sources, old targets, targets, start)
-
     end = min(start + group_size, targets.size)
     @combine_group(matrix[start..end], sources, edit targets[start..end])
   }
@@ -253,11 +246,7 @@ fn Multiplier.combine_group(self, matrix: [List<u64>], sources: [[u8]], edit tar
       hankel.combine(@field.modulus, reciprocal, matrix, sources, edit targets)
     }
   } else {
-    for index, row in matrix {
-      invariant @has_combined(matrix, sources, old targets, targets, index)
-
-      @combine_singly(row, sources, edit targets[index])
-    }
+    for index, row in matrix { @combine_singly(row, sources, edit targets[index]) }
   }
 }
 
@@ -352,12 +341,6 @@ fn Multiplier.combine_singly(self, constants: [u64], sources: [[u8]], edit targe
       stripes.partial_byte_grows(@field.modulus, constants, sources, at, index)
       stripes.whole_byte(@field.modulus, constants, sources, at)
     }
-  }
-
-  prove every at in 0..target.size {
-    target[at] == @field.combined_byte(constants, sources, at)
-  } by {
-    stripes.whole_byte(@field.modulus, constants, sources, at)
   }
 }
 

@@ -77,15 +77,6 @@ internal inline fn put_clipped<size>(mode: Mode, edit buffer: [u8], at: Size, ro
   claim are_put<size>(mode, rows, at, old buffer, buffer)
 
   for row in 0..size {
-    invariant every place in 0..buffer.size {
-      buffer[place]
-        == if at <= place < at + lanes * row {
-          mode.merged((old buffer)[place], rows[(place - at) / lanes][(place - at) % lanes])
-        } else {
-          (old buffer)[place]
-        }
-    }
-
     (start, end) = (min(at + lanes * row, buffer.size), min(at + lanes * (row + 1), buffer.size))
     var whole = rows[row]
     if mode is :accumulate { whole = sum(whole, padded_row(buffer, start)) }
@@ -272,6 +263,4 @@ internal proof fn planes_have_symbol<size>(
     prove (first + k) % size == k and first + k < lanes
     prove plane_lane<size>(row, first + k) == plane_lane<size>(row, lane)
   }
-
-  words.is_word_at(symbol_across<size>(planes, plane_lane<size>(row, lane)), rows[row], first, size)
 }

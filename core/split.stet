@@ -112,6 +112,7 @@ simd fn apply_sized<C: Columns, size>(mode: Mode, source: [u8], edit target: [u8
 
   var at: Size = 0
   while at + lanes * size <= source.size {
+    // The target is finished as far as `at`, and the rest of it is as it was.
     invariant at % lanes == 0
       and is_done_to<size>(listed(columns), mode, source, old target, target, at)
 
@@ -171,7 +172,6 @@ inline fn Tables.fill<size, C: Columns>(edit self, columns: C) {
   var rest = copy columns
   for nibble in 0..2 * size {
     invariant every count in 0..64 - 4 * nibble { rest.ahead(count) == all[4 * nibble + count] }
-    invariant every at in 0..16 * size * nibble { @entries[at] == entry<size>(all, at) }
 
     // Each column is repeated, so that every table has a copy within its own 16 bytes.
     var repeated = [[u8(0); 16 * min(size, 4)]; 4]
@@ -184,7 +184,6 @@ inline fn Tables.fill<size, C: Columns>(edit self, columns: C) {
 
       image = rest.next()
       for word in 0..2 * min(size, 4) {
-        invariant every done in 0..bit { repeats(repeated[done], all[4 * nibble + done]) }
         invariant repeats(repeated[bit][..8 * word], image)
 
         repeated[bit].store_le64(8 * word, image)
@@ -207,10 +206,6 @@ inline fn Tables.fill<size, C: Columns>(edit self, columns: C) {
             row[done] == partial_entry(all[4 * nibble..], bit + 1, half, done)
           }
 
-          invariant every left in lane..row.size {
-            row[left] == partial_entry(all[4 * nibble..], bit, half, left)
-          }
-
           part = repeated[bit][(lane & 48) + 4 * half + lane / 16]
           proof entry_grows(all[4 * nibble..], bit, half, lane, repeated[bit])
           row[lane] ^= if (lane >> bit) & 1 == 1 { part } else { 0 }
@@ -218,12 +213,7 @@ inline fn Tables.fill<size, C: Columns>(edit self, columns: C) {
       }
 
       start = 16 * size * nibble + lanes * half
-      prove every lane in 0..row.size { row[lane] == entry<size>(all, start + lane) }
-      for lane in 0..16 * min(size, 4) {
-        invariant every at in 0..start + lane { @entries[at] == entry<size>(all, at) }
-
-        @entries[start + lane] = row[lane]
-      }
+      for lane in 0..16 * min(size, 4) { @entries[start + lane] = row[lane] }
     }
   }
 }
@@ -239,7 +229,6 @@ inline fn Tables.map_block<size>(self, block: [Row; size]) -> [Row; size] {
 
     (low, high) = (rows.low_nibbles(planes[plane]), rows.high_nibbles(planes[plane]))
     for byte in 0..size {
-      invariant every done in 0..byte { @has_sums(images[done], planes, done, plane + 1) }
       invariant every left in byte..size { @has_sums(images[left], planes, left, plane) }
 
       of_low = rows.look_up(@entries, 16 * (2 * plane * size + byte), low)

@@ -67,13 +67,11 @@ internal fn check(width: Width, buffer: [u8]) fails BufferError {
 
   size = size_for(width)
   if buffer.size & (size - 1) != 0 { fail :partial_symbol }
-  proof if width == 8 * size { any_bytes_are_elements(width, buffer) }
   if width == 8 * size or not has_spare_bit_set(width, buffer) { return }
 
   for index in 0..buffer.size / size {
     invariant starts_with_elements(width, buffer, index)
 
-    proof words.padded_load(buffer, size * index, size)
     symbol = buffer[index * size..(index + 1) * size].load_le64_padded()
     prove symbol == symbol_at(buffer, symbol_bytes(width), index)
     prove (symbol >> width == 0) == is_element(width, symbol) by bits
@@ -91,7 +89,6 @@ simd fn has_spare_bit_set(width: Width, buffer: [u8]) -> Bool {
   var merged = buffer[8 * count..].load_le64_padded()
   prove every at in 8 * count..buffer.size { is_within(buffer[at], byte_of(merged, at % 8)) } by {
     prove byte_of(merged, at % 8) == buffer[at]
-    prove is_within(buffer[at], buffer[at]) by bits
   }
 
   for word in 0..count {

@@ -190,7 +190,6 @@ inline fn Tower.factors<parts, size>(self, part_width: Int, element: u64) -> [Fa
       identical(factors[done], @logs.factor_of(part_of(coordinates, part_width, done)))
     }
 
-    proof part_is_masked(coordinates, part_width, part * part_width)
     factors[part] = @logs.factor(u16((coordinates >> (part * part_width)) & mask))
   }
 
@@ -211,11 +210,9 @@ fn ByteTables.new(matrix: BitMatrix) -> ByteTables {
   size = symbols.size_for(matrix.width())
   var entries = List.filled(256 * size * size, u8(0))
   for index in 0..256 * size {
-    invariant entries.size == 256 * size * size
     invariant every at in 0..index * size { entries[at] == table_byte(matrix.columns, size, at) }
 
     entry = matrix.apply(u64(index % 256) << (8 * (index / 256)))
-    proof entry_has_bytes(matrix.columns, size, index, entry)
     entries[index * size..(index + 1) * size].copy_from(entry.le_bytes()[..size])
   }
 

@@ -1,6 +1,5 @@
 // The integer types that hold symbols, so that vector code can be written once for all four sizes.
 
-import ./laws/words
 import ./model { byte_in, symbol_at }
 import ./rows { Row, lanes }
 
@@ -37,12 +36,7 @@ internal inline fn load_all<T: Word, size>(row: Row) -> [T; lanes / size] {
   claim every lane in 0..lanes / size { result[lane].value() == symbol_at(row, size, lane) }
 
   var loaded = [T.narrowed(0); lanes / size]
-  for lane in 0..lanes / size {
-    invariant every done in 0..lane { loaded[done].value() == symbol_at(row, size, done) }
-
-    proof words.loads(row, size * lane)
-    loaded[lane] = T.load(row, size * lane)
-  }
+  for lane in 0..lanes / size { loaded[lane] = T.load(row, size * lane) }
 
   loaded
 }
@@ -51,11 +45,7 @@ internal inline fn store_all<T: Word, size>(given: [T; lanes / size]) -> Row {
   claim every at in 0..lanes { result[at] == byte_in(given[at / size].value(), size, at) }
 
   var row = [u8(0); lanes]
-  for lane in 0..lanes / size {
-    invariant every at in 0..size * lane { row[at] == byte_in(given[at / size].value(), size, at) }
-
-    given[lane].store(edit row, size * lane)
-  }
+  for lane in 0..lanes / size { given[lane].store(edit row, size * lane) }
 
   row
 }

@@ -1,6 +1,5 @@
 // An element can be moved to the top of a wider word, if the modulus is moved as far.
 
-import ./ring
 import ../model { is_element, picked, product, raised, shifted }
 import ../modulus { Modulus, Width }
 
@@ -37,8 +36,6 @@ pub proof fn shifted_when_widened(m: Modulus, width: Width, a: u64) {
   prove model.low_bits((a <<% gap) <<% 1, width) == model.low_bits(a <<% 1, m.width) <<% gap by bits
   prove picked(m.tail <<% gap, a <<% gap, width - 1) == picked(m.tail, a, m.width - 1) <<% gap
   moved_sum(model.low_bits(a <<% 1, m.width), picked(m.tail, a, m.width - 1), gap)
-  ring.shifted_is(m, a)
-  ring.shifted_is(widened(m, width), a <<% gap)
 }
 
 pub proof fn raised_when_widened(m: Modulus, width: Width, a: u64, count: Int) {
@@ -49,8 +46,6 @@ pub proof fn raised_when_widened(m: Modulus, width: Width, a: u64, count: Int) {
 
   if count > 0 {
     raised_when_widened(m, width, a, count - 1)
-    ring.raised_step(m, a, count - 1)
-    ring.raised_step(widened(m, width), a <<% (width - m.width), count - 1)
     shifted_when_widened(m, width, raised(m, a, count - 1))
   }
 }
@@ -64,8 +59,6 @@ pub proof fn product_when_widened(m: Modulus, width: Width, a: u64, b: u64) {
   gap = width - m.width
   if b != 0 {
     product_when_widened(m, width, a, b >> 1)
-    ring.product_step(m, a, b)
-    ring.product_step(widened(m, width), a <<% gap, b)
     shifted_when_widened(m, width, product(m, a, b >> 1))
     moved_sum(shifted(m, product(m, a, b >> 1)), picked(a, b, 0), gap)
     prove picked(a <<% gap, b, 0) == picked(a, b, 0) <<% gap

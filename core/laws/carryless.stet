@@ -39,12 +39,6 @@ pub spec fn has_term(a: u64, b: u64, power: Int, count: Int) -> Bool {
 pub proof fn bit_of_moved(a: u64, places: Int, k: Int) {
   require 0 <= k < 64
   claim has_bit(moved(a, places), k) == has_bit(a, k - places)
-
-  if 0 <= places < 64 {
-    prove has_bit(a <<% places, k) == has_bit(a, k - places) by bits
-  } else if -64 < places < 0 {
-    prove has_bit(a >> -places, k) == has_bit(a, k - places) by bits
-  }
 }
 
 pub proof fn partial_product_grows(a: u64, b: u64, first: Int, bit: Int) {
@@ -71,7 +65,6 @@ pub proof fn bit_of_product(a: u64, b: u64, first: Int, count: Int, k: Int) {
     term_grows(a, b, first + k, bit)
     words.bit_of_sum(partial_product(a, b, first, bit), picked(moved(a, bit - first), b, bit), k)
     bit_of_moved(a, bit - first, k)
-    unfold picked(moved(a, bit - first), b, bit)
   }
 }
 
@@ -82,8 +75,6 @@ pub proof fn lowest_term_is_taken(sum: u64, a: u64, b: u64, first: Int) {
     == sum ^ product_from(a, b, first)
 
   lowest = b.trailing_zeros()
-  prove lowest < 64 and has_bit(b, lowest) by bits
-  prove every k in 0..64 { has_bit(b & (b - 1), k) == (has_bit(b, k) and k != lowest) } by bits
   term_is_taken(a, b, b & (b - 1), lowest, first, 64)
   ring.sums_associate(sum, moved(a, lowest - first), product_from(a, b & (b - 1), first))
 }
@@ -138,8 +129,6 @@ pub proof fn terms_differ_once(
 
   if count > 0 {
     terms_differ_once(a, b, power, other_a, other_b, other_power, odd, count - 1)
-    term_grows(a, b, power, count - 1)
-    term_grows(other_a, other_b, other_power, count - 1)
   }
 }
 
@@ -148,10 +137,7 @@ pub proof fn term_is_absent(a: u64, b: u64, power: Int, count: Int) {
   claim not has_term(a, b, power, count)
   decreases count
 
-  if count > 0 {
-    term_is_absent(a, b, power, count - 1)
-    term_grows(a, b, power, count - 1)
-  }
+  if count > 0 { term_is_absent(a, b, power, count - 1) }
 }
 
 pub proof fn term_of_sum(a: u64, b: u64, c: u64, power: Int, count: Int) {
@@ -164,13 +150,7 @@ pub proof fn term_of_sum(a: u64, b: u64, c: u64, power: Int, count: Int) {
   if count > 0 {
     bit = count - 1
     term_of_sum(a, b, c, power, bit)
-    term_grows(a ^ b, c, power, bit)
-    term_grows(a, b ^ c, power, bit)
-    term_grows(a, b, power, bit)
-    term_grows(a, c, power, bit)
-    term_grows(b, c, power, bit)
     words.bit_of_sum(a, b, power - bit)
-    words.bit_of_sum(b, c, bit)
   }
 }
 
@@ -179,10 +159,7 @@ pub proof fn later_bits_add_nothing(a: u64, b: u64, power: Int, first: Int, coun
   claim has_term(a, b, power, count) == has_term(a, b, power, first)
   decreases count
 
-  if count > first {
-    later_bits_add_nothing(a, b, power, first, count - 1)
-    term_grows(a, b, power, count - 1)
-  }
+  if count > first { later_bits_add_nothing(a, b, power, first, count - 1) }
 }
 
 // `higher` has the bits of `b` further up, and below them only bits that don't reach this term.
@@ -204,12 +181,8 @@ pub proof fn term_when_second_moves(
   claim has_term(a, higher, power + places, count + places) == has_term(a, b, power, count)
   decreases count
 
-  if count == 0 {
-    term_is_absent(a, higher, power + places, places)
-  } else {
+  if count > 0 {
     term_when_second_moves(a, b, higher, places, power, count - 1)
-    term_grows(a, higher, power + places, count - 1 + places)
-    term_grows(a, b, power, count - 1)
   }
 }
 
@@ -217,13 +190,7 @@ pub proof fn bit_when_moved_up(a: u64, places: Int, k: Int) {
   require 0 <= places < 64, (a <<% places) >> places == a
   claim has_bit(a <<% places, k) == has_bit(a, k - places)
 
-  if 0 <= k < 64 {
-    bit_of_moved(a, places, k)
-    unfold moved(a, places)
-  } else if 64 <= k < 64 + places {
-    bit_of_moved(a <<% places, -places, k - places)
-    unfold moved(a <<% places, -places)
-  }
+  if 64 <= k < 64 + places { bit_of_moved(a <<% places, -places, k - places) }
 }
 
 pub proof fn term_when_first_moves(a: u64, b: u64, places: Int, power: Int, count: Int) {
@@ -232,11 +199,7 @@ pub proof fn term_when_first_moves(a: u64, b: u64, places: Int, power: Int, coun
 
   prove every bit in 0..count {
     has_bit(a <<% places, power - bit) == has_bit(a, power - places - bit)
-  } by {
-    bit_when_moved_up(a, places, power - bit)
   }
-
-  terms_differ_once(a <<% places, b, power, a, b, power - places, count, count)
 }
 
 // Multiplying modulo x^64 just keeps a product's low word.
@@ -249,12 +212,7 @@ pub proof fn wrapping_raises(a: u64, count: Int) {
   claim raised(wrapping(), a, count) == a <<% count
   decreases count
 
-  if count > 0 {
-    wrapping_raises(a, count - 1)
-    ring.raised_step(wrapping(), a, count - 1)
-    ring.shifted_is(wrapping(), a <<% (count - 1))
-    prove (a <<% (count - 1)) <<% 1 == a <<% count by bits
-  }
+  if count > 0 { wrapping_raises(a, count - 1) }
 }
 
 pub proof fn low_product_is_first_word(a: u64, b: u64, count: Int) {
@@ -265,9 +223,7 @@ pub proof fn low_product_is_first_word(a: u64, b: u64, count: Int) {
   if count > 0 {
     low_product_is_first_word(a, b, count - 1)
     ring.product_grows(wrapping(), a, b, count - 1)
-    partial_product_grows(a, b, 0, count - 1)
     wrapping_raises(a, count - 1)
-    unfold moved(a, count - 1)
   }
 }
 

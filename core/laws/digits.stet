@@ -37,7 +37,6 @@ pub proof fn bit_of_quotient(m: Modulus, a: u64, count: Int, k: Int) {
 
   if count > 0 {
     bit_of_quotient(m, a, count - 1, k - 1)
-    unfold quotient(m, a, count)
     bit_after_push(quotient(m, a, count - 1), digit(m, a, count - 1), k)
   }
 }
@@ -49,12 +48,6 @@ proof fn bit_after_push(rest: u64, low: Bool, k: Int) {
 
 pub proof fn quotient_fits(m: Modulus, a: u64, count: Width) {
   claim is_element(count, quotient(m, a, count))
-
-  prove every k in 0..64 { k < count or not has_bit(quotient(m, a, count), k) } by {
-    bit_of_quotient(m, a, count, k)
-  }
-
-  element_has_bits(count, quotient(m, a, count))
 }
 
 pub proof fn element_has_bits(width: Width, a: u64) {
@@ -84,13 +77,8 @@ pub proof fn quotient_of_sum(m: Modulus, a: u64, b: u64, count: Int) {
     has_bit(quotient(m, a ^ b, count), k) == has_bit(left ^ right, k)
   } by {
     bit_of_quotient(m, a, count, k)
-    bit_of_quotient(m, b, count, k)
-    bit_of_quotient(m, a ^ b, count, k)
     digit_of_sum(m, a, b, count - 1 - k)
-    words.bit_of_sum(left, right, k)
   }
-
-  words.same_bits_are_equal(quotient(m, a ^ b, count), left ^ right)
 }
 
 // Whether two words start with the first `count` digits of the modulus's tail.
@@ -115,18 +103,11 @@ pub proof fn digit_by_reciprocal(m: Modulus, high: u64, low: u64, a: u64, place:
   element_has_bits(m.width, a)
   if place == 0 {
     carryless.term_is_absent(a, high, power, 64)
-    carryless.term_is_absent(a, low, power + 64, 64)
-    unfold digit(m, a, 0)
   } else {
     (kept, carried) = (low_bits(a <<% 1, m.width), picked(m.tail, a, m.width - 1))
-    prove is_element(m.width, kept) by bits
     digit_by_reciprocal(m, high, low, kept, place - 1)
-    ring.raised_step(m, a, 0)
-    ring.shifted_is(m, a)
     digit_of_raised(m, a, 1, place - 1)
     digit_of_sum(m, kept, carried, place - 1)
-    prove digit(m, carried, place - 1) == (has_bit(a, m.width - 1) and digit(m, m.tail, place - 1))
-    bit_of_kept(m.width, a, m.width - place)
     top_bit_is_dropped(m.width, a, high, power)
     top_bit_is_dropped(m.width, a, low, power + 64)
   }
@@ -147,13 +128,7 @@ proof fn top_bit_is_dropped(width: Width, a: u64, b: u64, power: Int) {
 
   odd = power + 1 - width
   element_has_bits(width, a)
-  prove every bit in 0..64 {
-    bit == odd or has_bit(a, power - bit) == has_bit(kept, power + 1 - bit)
-  } by {
-    bit_of_kept(width, a, power + 1 - bit)
-  }
 
-  bit_of_kept(width, a, width)
   carryless.terms_differ_once(a, b, power, kept, b, power + 1, odd, 64)
 }
 
@@ -169,8 +144,6 @@ proof fn bit_of_shifted(m: Modulus, a: u64, k: Int) {
   words.bit_of_sum(low_bits(a <<% 1, m.width), picked(m.tail, a, m.width - 1), k + 1)
   bit_of_kept(m.width, a, k + 1)
   bit_of_upper_terms(m, k)
-  element_has_bits(m.width, m.tail)
-  unfold picked(m.tail, a, m.width - 1)
 }
 
 proof fn bit_of_upper_terms(m: Modulus, k: Int) {
@@ -190,8 +163,6 @@ pub proof fn fraction_gives_element(m: Modulus, a: u64, count: Width) {
     carryless.bit_of_product(quotient(m, a, count), upper_terms(m), count - 1, 64, k)
     fraction_gives_bit(m, a, count, k)
   }
-
-  words.same_bits_are_equal(whole, a)
 }
 
 proof fn fraction_gives_bit(m: Modulus, a: u64, count: Width, k: Int) {
@@ -205,19 +176,13 @@ proof fn fraction_gives_bit(m: Modulus, a: u64, count: Width, k: Int) {
   prove every bit in m.width..64 { not has_bit(terms, bit) } by { bit_of_upper_terms(m, bit) }
   if k >= m.width {
     element_has_bits(m.width, a)
-    prove every bit in 0..m.width { not has_bit(fraction, count - 1 + k - bit) } by {
-      bit_of_quotient(m, a, count, count - 1 + k - bit)
-    }
 
     carryless.term_is_absent(fraction, terms, count - 1 + k, 64)
   } else {
     fraction_gives_bit(m, shifted(m, a), count, k + 1)
-    ring.raised_step(m, a, 0)
     prove every bit in 0..m.width {
       bit == k or has_bit(fraction, count - 1 + k - bit) == has_bit(next, count + k - bit)
     } by {
-      bit_of_quotient(m, a, count, count - 1 + k - bit)
-      bit_of_quotient(m, shifted(m, a), count, count + k - bit)
       if bit > k { digit_of_raised(m, a, 1, bit - k - 1) }
     }
 
@@ -225,7 +190,6 @@ proof fn fraction_gives_bit(m: Modulus, a: u64, count: Width, k: Int) {
     bit_of_quotient(m, a, count, count - 1)
     bit_of_quotient(m, shifted(m, a), count, count)
     bit_of_shifted(m, a, k)
-    unfold digit(m, a, 0)
   }
 }
 
@@ -240,7 +204,6 @@ pub proof fn bit_of_eight_digits(m: Modulus, a: u64, place: Int, k: Int) {
   require place >= 0
   claim has_bit(eight_digits(m, a, place), k) == (0 <= k < 8 and digit(m, a, place + 7 - k))
 
-  words.bit_of_byte(quotient(m, raised(m, a, place), 8), 0, k)
   bit_of_quotient(m, raised(m, a, place), 8, k)
   if k < 8 { digit_of_raised(m, a, place, 7 - k) }
 }
@@ -249,12 +212,9 @@ pub proof fn are_eight_digits(m: Modulus, a: u64, place: Int, byte: u8) {
   require place >= 0, every k in 0..8 { has_bit(byte, k) == digit(m, a, place + 7 - k) }
   claim byte == eight_digits(m, a, place)
 
-  prove every k in 8..64 { not has_bit(byte, k) } by bits
   prove every k in 0..64 { has_bit(byte, k) == has_bit(eight_digits(m, a, place), k) } by {
     bit_of_eight_digits(m, a, place, k)
   }
-
-  words.same_bits_are_equal(byte, eight_digits(m, a, place))
 }
 
 pub proof fn eight_digits_of_sum(m: Modulus, a: u64, b: u64, place: Int) {
@@ -262,7 +222,6 @@ pub proof fn eight_digits_of_sum(m: Modulus, a: u64, b: u64, place: Int) {
 
   ring.raised_sum(m, a, b, place)
   quotient_of_sum(m, raised(m, a, place), raised(m, b, place), 8)
-  words.byte_of_sum(quotient(m, raised(m, a, place), 8), quotient(m, raised(m, b, place), 8), 0)
 }
 
 pub proof fn eight_digits_of_raised(m: Modulus, a: u64, count: Int, place: Int) {
@@ -280,7 +239,6 @@ pub proof fn byte_of_quotient(m: Modulus, a: u64, size: Int, byte: Int) {
     has_bit(byte_of(quotient(m, a, 8 * size), byte), k)
       == digit(m, a, 8 * (size - 1 - byte) + 7 - k)
   } by {
-    words.bit_of_byte(quotient(m, a, 8 * size), byte, k)
     bit_of_quotient(m, a, 8 * size, 8 * byte + k)
   }
 

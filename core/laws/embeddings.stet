@@ -60,7 +60,6 @@ proof fn powers_give_value(m: Modulus, point: u64, columns: [u64], count: Int, a
     ring.low_bits_grow(a, bit)
     roots.value_of_sum(m, point, low_bits(a, bit), picked(u64(1) <<% bit, a, bit))
     value_of_unit(m, point, bit)
-    prove value_at(m, point, picked(u64(1) <<% bit, a, bit)) == picked(columns[bit], a, bit)
   }
 }
 
@@ -120,12 +119,10 @@ pub proof fn inverse_embeds(from: Modulus, to: Modulus, there: [u64], back: [u64
   } by {
     if is_element(from.width, a) {
       linear.column_sum_fits(to.width, there, there.size, a)
-      linear.column_sum_fits(from.width, back, back.size, image(there, a))
       embedding_loses_nothing(from, to, there, image(back, image(there, a)), a)
     }
   }
 
-  prove image(back, image(there, 1)) == 1
   prove every a: u64 {
     every b: u64 {
       if is_element(to.width, a) and is_element(to.width, b) {
@@ -133,11 +130,7 @@ pub proof fn inverse_embeds(from: Modulus, to: Modulus, there: [u64], back: [u64
       }
     }
   } by {
-    linear.column_sum_fits(from.width, back, back.size, a)
-    linear.column_sum_fits(from.width, back, back.size, b)
     product_is_preserved(from, to, there, image(back, a), image(back, b))
-    prove image(back, image(there, product(from, image(back, a), image(back, b))))
-      == product(from, image(back, a), image(back, b))
   }
 }
 
@@ -168,7 +161,6 @@ pub proof fn embeddings_compose(
       linear.maps_compose(first, second, both, both.size, b)
       linear.maps_compose(first, second, both, both.size, product(from, a, b))
       linear.column_sum_fits(middle.width, first, first.size, a)
-      linear.column_sum_fits(middle.width, first, first.size, b)
       product_is_preserved(from, middle, first, a, b)
       product_is_preserved(middle, to, second, image(first, a), image(first, b))
     }

@@ -1,9 +1,9 @@
 // What's true of a modulus that doesn't factor.
 
-import ./polynomials { are_terms_of, has_root }
+import ./polynomials { has_root }
 import ./powers { squared }
 import ./ring
-import ./roots { polynomial_of, value_at, x_in }
+import ./roots { polynomial_of, x_in }
 import ../model { factors, is_element, power, product }
 import ../modulus { Modulus }
 
@@ -42,7 +42,6 @@ proof fn squarings_cancel(m: Modulus, a: u64, earlier: Int, later: Int) {
     powers.squared_step(m, a, earlier - 1)
     powers.squared_step(m, a, later - 1)
     powers.square_of_sum(m, left, right)
-    ring.sum_is_element(m.width, left, right)
     ring.sum_is_zero(left, right)
     product_is_not_zero(m, left ^ right, left ^ right)
     squarings_cancel(m, a, earlier - 1, later - 1)
@@ -56,7 +55,6 @@ pub proof fn squarings_stay_roots(inner: Modulus, outer: Modulus, root: u64, cou
 
   if count > 0 {
     squarings_stay_roots(inner, outer, root, count - 1)
-    powers.squared_step(outer, root, count - 1)
     roots.value_at_square(outer, squared(outer, root, count - 1), polynomial_of(inner))
   }
 }
@@ -70,7 +68,6 @@ proof fn x_comes_back(m: Modulus) {
     terms = range_list(0, m.width + 1).map(term => u64((polynomial_of(m) >> term) & 1))
     points = range_list(0, m.width + 1).map(count => squared(m, x_in(m), count))
     roots.modulus_divides_itself(m)
-    prove are_terms_of(terms, m)
     prove every index in 0..points.size { has_root(m, terms, points[index]) } by {
       squarings_stay_roots(m, m, x_in(m), index)
       polynomials.terms_have_value(m, terms, m, points[index], 0)
@@ -102,7 +99,6 @@ pub proof fn x_is_not_early(m: Modulus, count: Int) {
 
   if squared(m, x_in(m), count) == x_in(m) {
     degree = 1 << count
-    prove 2 <= degree < 1 << m.width and degree <= 1 << 63 by bits
     points = range_list(0, degree + 1).map(point => u64(point))
     prove every index in 0..points.size {
       has_root(m, polynomials.fixed_points(degree), points[index])
@@ -132,7 +128,6 @@ pub proof fn powers_come_back(m: Modulus, a: u64) {
 
   x_comes_back_at_width(m)
   all_follow_x(m, a, m.width)
-  powers.power_step(m, a, (1 << m.width) - 1)
   ring.one_times(m, a)
   factor_cancels(m, power(m, a, (1 << m.width) - 1), 1, a)
 }

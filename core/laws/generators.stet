@@ -3,8 +3,8 @@
 import ./fields { is_field }
 import ./powers
 import ./ring
-import ../group_order { are_all_primes, has_one_of }
-import ../model { generates, is_element, power, product }
+import ../group_order { are_all_primes }
+import ../model { generates, is_element, power }
 import ../modulus { Modulus }
 
 pub spec fn passes_test(m: Modulus, primes: [u64], a: u64) -> Bool {
@@ -18,19 +18,13 @@ proof fn no_short_period(m: Modulus, primes: [u64], a: u64, order: Int, period: 
   decreases period
 
   if power(m, a, period) == 1 {
-    powers.powers_repeat(m, a, period, order)
     if order % period != 0 {
       no_short_period(m, primes, a, order, order % period)
     } else {
       turns = order / period
-      prove order == turns * period and 2 <= turns <= order
       division_is_unique(order, turns, period, 0)
-      prove has_one_of(primes, turns)
       if primes.first_where(prime => prime > 1 and turns % prime == 0) is some(prime) {
-        prove turns == turns / prime * prime
-        prove order == turns / prime * period * prime
         division_is_unique(order, prime, turns / prime * period, 0)
-        division_is_unique(order / prime, period, turns / prime, 0)
         powers.powers_repeat(m, a, period, order / prime)
       }
     }
@@ -64,9 +58,6 @@ pub proof fn passing_generates(m: Modulus, primes: [u64], a: u64) {
 
   fields.powers_come_back(m, a)
   exponents = range_list(0, order)
-  prove every exponent in 0..order { power(m, a, exponent) != 0 } by {
-    powers.exponents_add(m, a, exponent, order - exponent)
-  }
 
   prove every later in 0..order {
     every earlier in 0..later { power(m, a, earlier) != power(m, a, later) }

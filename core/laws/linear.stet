@@ -42,12 +42,6 @@ pub proof fn column_sum_is_linear(columns: [u64], count: Int, a: u64, b: u64) {
     column_sum_grows(columns, bit, b)
     column_sum_grows(columns, bit, a ^ b)
     ring.picked_from_sum(column, a, b, bit)
-    ring.sums_regroup(
-      column_sum(columns, bit, a),
-      column_sum(columns, bit, b),
-      picked(column, a, bit),
-      picked(column, b, bit),
-    )
   }
 }
 
@@ -66,12 +60,6 @@ pub proof fn column_sum_splits(columns: [u64], first: Int, count: Int, vector: u
     column_sum_grows(columns, first + bit, vector)
     column_sum_grows(columns[first..], bit, bits)
     prove picked(column, bits, bit) == picked(column, vector, first + bit)
-    prove (columns[first..].get(bit) else 0) == column
-    ring.sums_associate(
-      column_sum(columns, first, vector),
-      column_sum(columns[first..], bit, bits),
-      picked(column, bits, bit),
-    )
   }
 }
 
@@ -90,7 +78,6 @@ pub proof fn multiples_are_columns(
 
   if count > 0 {
     multiples_are_columns(m, constant, columns, count - 1, vector)
-    column_sum_grows(columns, count - 1, vector)
     ring.product_grows(m, constant, vector, count - 1)
   }
 }
@@ -108,7 +95,6 @@ pub proof fn column_sum_fits(width: Width, columns: [u64], count: Int, vector: u
 
   if count > 0 {
     column_sum_fits(width, columns, count - 1, vector)
-    column_sum_grows(columns, count - 1, vector)
     ring.sum_is_element(
       width,
       column_sum(columns, count - 1, vector),
@@ -125,9 +111,7 @@ pub proof fn unit_picks_column(columns: [u64], count: Int, bit: Int) {
 
   if count > 0 {
     unit_picks_column(columns, count - 1, bit)
-    column_sum_grows(columns, count - 1, u64(1) <<% bit)
     prove has_bit(u64(1) <<% bit, count - 1) == (bit == count - 1) by bits
-    unfold picked(columns.get(count - 1) else 0, u64(1) <<% bit, count - 1)
   }
 }
 
@@ -139,7 +123,6 @@ pub proof fn units_change_nothing(columns: [u64], count: Int, vector: u64) {
 
   if count > 0 {
     units_change_nothing(columns, count - 1, vector)
-    column_sum_grows(columns, count - 1, vector)
     ring.low_bits_grow(vector, count - 1)
   }
 }
@@ -154,7 +137,6 @@ pub proof fn maps_compose(first: [u64], second: [u64], both: [u64], count: Int, 
   if count > 0 {
     bit = count - 1
     maps_compose(first, second, both, bit, vector)
-    column_sum_grows(first, bit, vector)
     column_sum_grows(both, bit, vector)
     column_sum_is_linear(
       second,
@@ -162,7 +144,6 @@ pub proof fn maps_compose(first: [u64], second: [u64], both: [u64], count: Int, 
       column_sum(first, bit, vector),
       picked(first[bit], vector, bit),
     )
-    prove image(second, picked(first[bit], vector, bit)) == picked(both[bit], vector, bit)
   }
 }
 
@@ -175,7 +156,6 @@ pub proof fn padding_is_ignored(columns: [u64], padded: [u64], count: Int, vecto
 
   if count > 0 {
     padding_is_ignored(columns, padded, count - 1, vector)
-    column_sum_grows(columns, count - 1, vector)
     column_sum_grows(padded, count - 1, vector)
   }
 }
@@ -200,7 +180,6 @@ pub proof fn columns_are_undone(width: Width, later: [u64], earlier: [u64]) {
   } by {
     maps_compose(earlier, later, units, width, a)
     units_change_nothing(units, width, a)
-    ring.element_has_no_more_bits(width, a)
   }
 }
 
@@ -208,12 +187,7 @@ pub proof fn high_bits_are_ignored(columns: [u64], count: Int, vector: u64) {
   require columns.size <= count <= 64
   claim image(columns, low_bits(vector, count)) == image(columns, vector)
 
-  prove every bit in 0..64 {
-    bit >= count or has_bit(low_bits(vector, count), bit) == has_bit(vector, bit)
-  } by bits
-
   column_sum_splits(columns, 0, columns.size, vector, low_bits(vector, count))
-  prove columns[0..] == columns
 }
 
 pub proof fn columns_are_raised(
@@ -232,9 +206,7 @@ pub proof fn columns_are_raised(
   if count > 0 {
     bit = count - 1
     columns_are_raised(m, columns, higher, power, bit, vector)
-    column_sum_grows(columns, bit, vector)
     column_sum_grows(higher, bit, vector)
     ring.raised_sum(m, column_sum(columns, bit, vector), picked(columns[bit], vector, bit), power)
-    prove raised(m, picked(columns[bit], vector, bit), power) == picked(higher[bit], vector, bit)
   }
 }

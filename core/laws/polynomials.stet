@@ -40,7 +40,6 @@ pub proof fn value_is_element(m: Modulus, terms: [u64], point: u64, first: Int) 
 
   if first < terms.size {
     value_is_element(m, terms, point, first + 1)
-    evaluate_step(m, terms, point, first)
     ring.sum_is_element(
       m.width,
       product(m, evaluate(m, terms, point, first + 1), point),
@@ -73,7 +72,6 @@ proof fn root_divides(m: Modulus, terms: [u64], root: u64, point: u64, first: In
     (higher, at_root) =
       (evaluate(m, deflated(m, terms, root), point, first + 1), evaluate(m, terms, root, first + 1))
     root_divides(m, terms, root, point, first + 1)
-    evaluate_step(m, deflated(m, terms, root), point, first)
     ring.sum_times(m, product(m, higher, point ^ root), at_root, point)
     ring.factors_exchange(m, higher, point ^ root, point)
     ring.sum_times(m, product(m, higher, point), at_root, point ^ root)
@@ -105,13 +103,10 @@ pub proof fn roots_are_few(m: Modulus, terms: [u64], points: [u64]) {
   claim points.size < terms.size
   decreases terms.size
 
-  evaluate_step(m, terms, points.last() else 0, terms.size - 1)
   if points.size > 0 and terms.size > 1 {
     (root, others) = (points[points.size - 1], points[..points.size - 1])
     rest = deflated(m, terms, root)
-    prove every term in 0..rest.size { is_element(m.width, rest[term]) } by {
-      value_is_element(m, terms, root, term + 1)
-    }
+    prove every term in 0..rest.size { is_element(m.width, rest[term]) }
 
     prove every index in 0..others.size { has_root(m, rest, others[index]) } by {
       point = others[index]
@@ -141,14 +136,10 @@ pub proof fn terms_have_value(m: Modulus, terms: [u64], inner: Modulus, point: u
 
   decreases terms.size - first
 
-  if first == terms.size {
-    prove polynomial >> first == 0 by bits
-  } else {
+  if first < terms.size {
     terms_have_value(m, terms, inner, point, first + 1)
     prove (polynomial >> first) >> 1 == polynomial >> (first + 1)
       and polynomial >> first >= 0 by bits
-    evaluate_step(m, terms, point, first)
-    roots.value_step(m, point, polynomial >> first)
   }
 }
 
@@ -171,7 +162,6 @@ pub proof fn fixed_point_is_root(m: Modulus, degree: Int, point: u64) {
 
   high_terms_give_power(m, degree, point, 2)
   evaluate_step(m, fixed_points(degree), point, 1)
-  evaluate_step(m, fixed_points(degree), point, 0)
   powers.power_step(m, point, degree - 2)
   powers.power_step(m, point, degree - 1)
   ring.sum_times(m, power(m, point, degree - 1), 1, point)
@@ -183,7 +173,6 @@ proof fn high_terms_give_power(m: Modulus, degree: Int, point: u64, first: Int) 
   claim evaluate(m, fixed_points(degree), point, first) == power(m, point, degree - first)
   decreases degree - first
 
-  evaluate_step(m, fixed_points(degree), point, first)
   if first < degree {
     high_terms_give_power(m, degree, point, first + 1)
     powers.power_step(m, point, degree - first - 1)

@@ -14,12 +14,8 @@ pub proof fn exponents_add(m: Modulus, a: u64, first: Int, second: Int) {
   claim power(m, a, first + second) == product(m, power(m, a, first), power(m, a, second))
   decreases second
 
-  if second == 0 {
-    ring.times_one(m, power(m, a, first))
-  } else {
+  if second > 0 {
     exponents_add(m, a, first, second - 1)
-    power_step(m, a, first + second - 1)
-    power_step(m, a, second - 1)
     ring.product_associates(m, power(m, a, first), power(m, a, second - 1), a)
   }
 }
@@ -30,12 +26,7 @@ pub proof fn powers_repeat(m: Modulus, a: u64, period: Int, exponent: Int) {
   claim power(m, a, exponent) == power(m, a, exponent % period)
   decreases exponent
 
-  if exponent >= period {
-    powers_repeat(m, a, period, exponent - period)
-    exponents_add(m, a, exponent - period, period)
-    ring.times_one(m, power(m, a, exponent - period))
-    prove (exponent - period) % period == exponent % period
-  }
+  if exponent >= period { powers_repeat(m, a, period, exponent - period) }
 }
 
 // An element squared `count` times.
@@ -64,11 +55,9 @@ pub proof fn squared_is_power(m: Modulus, a: u64, count: Int) {
   decreases count
 
   if count == 0 {
-    power_step(m, a, 0)
     ring.one_times(m, a)
   } else {
     squared_is_power(m, a, count - 1)
-    squared_step(m, a, count - 1)
     exponents_add(m, a, 1 << (count - 1), 1 << (count - 1))
   }
 }
@@ -81,7 +70,6 @@ pub proof fn square_of_sum(m: Modulus, a: u64, b: u64) {
   ring.times_sum(m, a, a, b)
   ring.times_sum(m, b, a, b)
   ring.product_commutes(m, a, b)
-  ring.middle_cancels(product(m, a, a), product(m, a, b), product(m, b, b))
 }
 
 pub proof fn square_of_product(m: Modulus, a: u64, b: u64) {
@@ -91,5 +79,4 @@ pub proof fn square_of_product(m: Modulus, a: u64, b: u64) {
 
   ring.product_associates(m, product(m, a, b), a, b)
   ring.factors_exchange(m, a, b, a)
-  ring.product_associates(m, product(m, a, a), b, b)
 }

@@ -3,7 +3,6 @@
 import ./carryless { has_term, low_product, moved, partial_product, product_from, wrapping }
 import ./digits { digit, quotient }
 import ./ring
-import ./words
 import ../model { is_element, low_bits, picked, product, raised, shifted }
 import ../modulus { Modulus, Width }
 
@@ -20,25 +19,20 @@ pub proof fn bit_of_low_bits(a: u64, count: Int, k: Int) {
 
 proof fn raised_in_parts(m: Modulus, a: u64, count: Int) {
   require is_element(m.width, a), 0 <= count < m.width
-  claim raised(m, a, count)
-    == low_bits(moved(a, count), m.width) ^ product(m, m.tail, moved(a, count - m.width))
-
-  prove moved(a, count) == a <<% count
+  claim raised(m, a, count) == reduced(m, moved(a, count), moved(a, count - m.width))
 
   if count == 0 {
     ring.element_has_no_more_bits(m.width, a)
     prove moved(a, -m.width) == 0 by bits
   } else {
     ring.overflow_is_reduced(m, a, count)
-    prove moved(a, count - m.width) == a >> (m.width - count)
   }
 }
 
 proof fn partial_product_reduces(m: Modulus, a: u64, b: u64, count: Int) {
   require is_element(m.width, a), is_element(m.width, b), 0 <= count <= 64
   claim product(m, a, low_bits(b, count))
-    == low_bits(partial_product(a, b, 0, count), m.width)
-      ^ product(m, m.tail, partial_product(a, b, m.width, count))
+    == reduced(m, partial_product(a, b, 0, count), partial_product(a, b, m.width, count))
   decreases count
 
   if count > 0 {
@@ -54,16 +48,32 @@ proof fn partial_product_reduces(m: Modulus, a: u64, b: u64, count: Int) {
     if has_bit(b, bit) {
       digits.element_has_bits(m.width, b)
       raised_in_parts(m, a, bit)
-      low_bits_of_sum(low, moved(a, bit), m.width)
-      ring.times_sum(m, m.tail, high, moved(a, bit - m.width))
-      ring.sums_regroup(
-        low_bits(low, m.width),
-        product(m, m.tail, high),
-        low_bits(moved(a, bit), m.width),
-        product(m, m.tail, moved(a, bit - m.width)),
-      )
+
+      // The new term is reduced by itself, and added.
+      sum_is_reduced(m, low, high, moved(a, bit), moved(a, bit - m.width))
     }
   }
+}
+
+// The element whose terms below x^width are in `low`, and whose others are in `high`.
+spec fn reduced(m: Modulus, low: u64, high: u64) -> u64 {
+  opaque
+
+  low_bits(low, m.width) ^ product(m, m.tail, high)
+}
+
+proof fn sum_is_reduced(m: Modulus, low: u64, high: u64, more_low: u64, more_high: u64) {
+  claim reduced(m, low ^ more_low, high ^ more_high)
+    == reduced(m, low, high) ^ reduced(m, more_low, more_high)
+
+  low_bits_of_sum(low, more_low, m.width)
+  ring.times_sum(m, m.tail, high, more_high)
+  ring.sums_regroup(
+    low_bits(low, m.width),
+    product(m, m.tail, high),
+    low_bits(more_low, m.width),
+    product(m, m.tail, more_high),
+  )
 }
 
 pub proof fn excess_is_short(m: Modulus, a: u64, b: u64) {
@@ -77,8 +87,6 @@ pub proof fn excess_is_short(m: Modulus, a: u64, b: u64) {
     carryless.bit_of_product(a, b, m.width, 64, k)
     carryless.term_is_absent(a, b, m.width + k, 64)
   }
-
-  digits.element_has_bits(m.width, excess_of(m, a, b))
 }
 
 // What's left after each step of long division.
@@ -88,10 +96,7 @@ proof fn division_leaves(m: Modulus, a: u64, count: Int) {
     == low_bits(moved(a, count) ^ low_product(m.tail, quotient(m, a, count)), m.width)
   decreases count
 
-  if count == 0 {
-    ring.element_has_no_more_bits(m.width, a)
-    unfold moved(a, 0)
-  } else {
+  if count > 0 {
     (before, after, rest) =
       (quotient(m, a, count - 1), quotient(m, a, count), raised(m, a, count - 1))
     (multiple, added) = (low_product(m.tail, before), picked(m.tail, rest, m.width - 1))
@@ -106,7 +111,6 @@ proof fn division_leaves(m: Modulus, a: u64, count: Int) {
     prove low_product(m.tail, after) == (multiple <<% 1) ^ added
     prove moved(a, count) == moved(a, count - 1) <<% 1 by bits
     ring.raised_step(m, a, count - 1)
-    ring.shifted_is(m, rest)
     rest_is_shifted(m.width, moved(a, count - 1), multiple, added)
   }
 }
@@ -141,6 +145,7 @@ pub proof fn product_by_quotient(m: Modulus, a: u64, b: u64) {
   ring.product_commutes(wrapping(), m.tail, whole_quotient)
   carryless.low_product_is_first_word(whole_quotient, m.tail, 64)
   moving_leaves_zeros(excess, m.width)
+  unfold reduced(m, product_from(a, b, 0), excess)
   low_bits_of_sum(moved(excess, m.width), product_from(whole_quotient, m.tail, 0), m.width)
   low_bits_of_sum(product_from(a, b, 0), product_from(whole_quotient, m.tail, 0), m.width)
 }
@@ -154,7 +159,6 @@ proof fn tail_is_leading_term(m: Modulus, a: u64) {
   claim product(m, m.tail, a) == raised(m, a, m.width)
 
   ring.raised_within_width(m, 1, m.width - 1)
-  ring.raised_step(m, 1, m.width - 1)
   prove shifted(m, u64(1) <<% (m.width - 1)) == m.tail by bits
   ring.raised_times(m, 1, a, m.width)
   ring.one_times(m, a)
@@ -175,18 +179,9 @@ pub proof fn bit_of_whole_quotient(m: Modulus, excess: u64, reciprocal: u64, k: 
   if k >= m.width {
     carryless.term_is_absent(excess, reciprocal, 64 + k, 64)
   } else {
-    prove every place in 0..64 { has_bit(exact, 63 - place) == digit(m, m.tail, place) } by {
-      digits.bit_of_quotient(m, m.tail, 64, 63 - place)
-    }
-
     digits.element_has_bits(m.width, excess)
     digits.digit_by_reciprocal(m, exact, 0, excess, m.width - 1 - k)
     carryless.term_is_absent(excess, 0, 128 + k, 64)
-    prove every bit in 0..64 {
-      not has_bit(excess, 64 + k - bit) or has_bit(exact, bit) == has_bit(reciprocal, bit)
-    } by {
-      prove has_bit(exact, 63 - (63 - bit)) == digit(m, m.tail, 63 - bit)
-    }
 
     carryless.terms_differ_once(excess, exact, 64 + k, excess, reciprocal, 64 + k, 64, 64)
   }

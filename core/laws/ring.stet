@@ -11,8 +11,6 @@ pub proof fn sums_associate(a: u64, b: u64, c: u64) {
   claim (a ^ b) ^ c == a ^ (b ^ c), (a ^ b) ^ c == (a ^ c) ^ b by bits
 }
 
-pub proof fn middle_cancels(a: u64, b: u64, c: u64) { claim (a ^ b) ^ (b ^ c) == a ^ c by bits }
-
 pub proof fn sum_is_zero(a: u64, b: u64) { claim (a ^ b == 0) == (a == b) by bits }
 
 pub proof fn sum_is_element(width: Width, a: u64, b: u64) {
@@ -60,9 +58,6 @@ pub proof fn raised_sum(m: Modulus, a: u64, b: u64, count: Int) {
 
   if count > 0 {
     raised_sum(m, a, b, count - 1)
-    raised_step(m, a, count - 1)
-    raised_step(m, b, count - 1)
-    raised_step(m, a ^ b, count - 1)
     shifted_sum(m, raised(m, a, count - 1), raised(m, b, count - 1))
   }
 }
@@ -72,22 +67,14 @@ pub proof fn raised_twice(m: Modulus, a: u64, first: Int, second: Int) {
   claim raised(m, raised(m, a, first), second) == raised(m, a, first + second)
   decreases second
 
-  if second > 0 {
-    raised_twice(m, a, first, second - 1)
-    raised_step(m, raised(m, a, first), second - 1)
-    raised_step(m, a, first + second - 1)
-  }
+  if second > 0 { raised_twice(m, a, first, second - 1) }
 }
 
 pub proof fn product_step(m: Modulus, a: u64, b: u64) {
   claim product(m, a, b) == shifted(m, product(m, a, b >> 1)) ^ picked(a, b, 0)
 }
 
-pub proof fn times_one(m: Modulus, a: u64) {
-  claim product(m, a, 1) == a
-
-  product_step(m, a, 1)
-}
+pub proof fn times_one(m: Modulus, a: u64) { claim product(m, a, 1) == a }
 
 pub proof fn sum_times(m: Modulus, a: u64, b: u64, c: u64) {
   claim product(m, a ^ b, c) == product(m, a, c) ^ product(m, b, c)
@@ -96,9 +83,6 @@ pub proof fn sum_times(m: Modulus, a: u64, b: u64, c: u64) {
   if c != 0 {
     (left, right) = (product(m, a, c >> 1), product(m, b, c >> 1))
     sum_times(m, a, b, c >> 1)
-    product_step(m, a, c)
-    product_step(m, b, c)
-    product_step(m, a ^ b, c)
     shifted_sum(m, left, right)
     picked_sum(a, b, c, 0)
     sums_regroup(shifted(m, left), shifted(m, right), picked(a, c, 0), picked(b, c, 0))
@@ -114,8 +98,6 @@ pub proof fn times_sum(m: Modulus, a: u64, b: u64, c: u64) {
     times_sum(m, a, b >> 1, c >> 1)
     prove (b ^ c) >> 1 == (b >> 1) ^ (c >> 1) by bits
     product_step(m, a, b)
-    product_step(m, a, c)
-    product_step(m, a, b ^ c)
     shifted_sum(m, left, right)
     picked_from_sum(a, b, c, 0)
     sums_regroup(shifted(m, left), shifted(m, right), picked(a, b, 0), picked(a, c, 0))
@@ -129,9 +111,7 @@ pub proof fn shifted_times(m: Modulus, a: u64, b: u64) {
   if b != 0 {
     shifted_times(m, a, b >> 1)
     product_step(m, a, b)
-    product_step(m, shifted(m, a), b)
     shifted_sum(m, shifted(m, product(m, a, b >> 1)), picked(a, b, 0))
-    prove picked(shifted(m, a), b, 0) == shifted(m, picked(a, b, 0))
   }
 }
 
@@ -141,8 +121,6 @@ pub proof fn raised_times(m: Modulus, a: u64, b: u64, count: Int) {
 
   if count > 0 {
     raised_times(m, a, b, count - 1)
-    raised_step(m, a, count - 1)
-    raised_step(m, product(m, a, b), count - 1)
     shifted_times(m, raised(m, a, count - 1), b)
   }
 }
@@ -154,7 +132,6 @@ pub proof fn times_moved(m: Modulus, a: u64, b: u64, count: Int) {
   decreases count
 
   if count > 0 {
-    prove (b <<% (count - 1)) >> (count - 1) == b by bits
     prove (b <<% count) >> 1 == b <<% (count - 1) and not has_bit(b <<% count, 0) by bits
     times_moved(m, a, b, count - 1)
     product_step(m, a, b <<% count)
@@ -167,8 +144,6 @@ pub proof fn times_unit(m: Modulus, a: u64, bit: Int) {
   require 0 <= bit < 64
   claim product(m, a, u64(1) <<% bit) == raised(m, a, bit)
 
-  prove (u64(1) <<% bit) >> bit == 1 by bits
-
   times_moved(m, a, 1, bit)
   times_one(m, a)
 }
@@ -178,7 +153,6 @@ pub proof fn product_splits(m: Modulus, a: u64, b: u64, count: Int) {
   claim product(m, a, b)
     == raised(m, product(m, a, b >> count), count) ^ product(m, a, low_bits(b, count))
 
-  prove ((b >> count) <<% count) >> count == b >> count by bits
   prove ((b >> count) <<% count) ^ low_bits(b, count) == b by bits
 
   times_moved(m, a, b >> count, count)
@@ -199,7 +173,6 @@ pub proof fn product_grows(m: Modulus, a: u64, b: u64, bit: Int) {
   low_bits_grow(b, bit)
   times_sum(m, a, low_bits(b, bit), picked(u64(1) <<% bit, b, bit))
   times_unit(m, a, bit)
-  prove product(m, a, picked(u64(1) <<% bit, b, bit)) == picked(raised(m, a, bit), b, bit)
 }
 
 pub proof fn element_is_rebuilt(m: Modulus, a: u64) {
@@ -235,7 +208,6 @@ pub proof fn one_times(m: Modulus, a: u64) {
 
   if a != 0 {
     one_times(m, a >> 1)
-    product_step(m, 1, a)
     element_is_rebuilt(m, a)
   }
 }
@@ -252,7 +224,6 @@ pub proof fn product_commutes(m: Modulus, a: u64, b: u64) {
     sum_times(m, shifted(m, b >> 1), picked(1, b, 0), a)
     shifted_times(m, b >> 1, a)
     one_times(m, a)
-    prove product(m, picked(1, b, 0), a) == picked(a, b, 0)
   }
 }
 
@@ -260,9 +231,7 @@ pub proof fn times_raised(m: Modulus, a: u64, b: u64, count: Int) {
   require is_element(m.width, a), is_element(m.width, b)
   claim product(m, a, raised(m, b, count)) == product(m, raised(m, a, count), b)
 
-  product_commutes(m, a, raised(m, b, count))
   product_commutes(m, a, b)
-  raised_times(m, a, b, count)
   raised_times(m, b, a, count)
 }
 
@@ -273,10 +242,8 @@ pub proof fn factors_exchange(m: Modulus, a: u64, b: u64, c: u64) {
   if c != 0 {
     factors_exchange(m, a, b, c >> 1)
     product_step(m, product(m, a, b), c)
-    product_step(m, a, c)
     sum_times(m, shifted(m, product(m, a, c >> 1)), picked(a, c, 0), b)
     shifted_times(m, product(m, a, c >> 1), b)
-    prove product(m, picked(a, c, 0), b) == picked(product(m, a, b), c, 0)
   }
 }
 
@@ -286,7 +253,6 @@ pub proof fn product_associates(m: Modulus, a: u64, b: u64, c: u64) {
 
   product_commutes(m, a, b)
   factors_exchange(m, b, a, c)
-  product_commutes(m, a, product(m, b, c))
 }
 
 // The bits that are shifted out of an element each stand for a multiple of the tail.
@@ -323,6 +289,4 @@ proof fn kept_bits_shift(m: Modulus, a: u64, count: Int) {
   kept = low_bits(a <<% (count - 1), m.width)
   prove has_bit(kept, m.width - 1) == has_bit(a >> (m.width - count), 0) by bits
   prove low_bits(kept <<% 1, m.width) == low_bits(a <<% count, m.width) by bits
-  shifted_is(m, kept)
-  unfold picked(m.tail, a >> (m.width - count), 0)
 }

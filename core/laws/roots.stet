@@ -43,17 +43,11 @@ pub proof fn value_step(m: Modulus, point: u64, polynomial: i128) {
 
 pub proof fn word_step(m: Modulus, point: u64, a: u64) {
   claim value_at(m, point, a) == product(m, value_at(m, point, i128(a >> 1)), point) ^ (a & 1)
-
-  prove i128(a) >> 1 == a >> 1 and u64(i128(a) & 1) == a & 1 by bits
-
-  value_step(m, point, a)
 }
 
 pub proof fn value_of_bit(m: Modulus, point: u64, bit: i128) {
   require 0 <= bit <= 1
   claim value_at(m, point, bit) == bit
-
-  value_step(m, point, bit)
 }
 
 pub proof fn value_of_sum(m: Modulus, point: u64, a: u64, b: u64) {
@@ -65,8 +59,6 @@ pub proof fn value_of_sum(m: Modulus, point: u64, a: u64, b: u64) {
     prove (a ^ b) >> 1 == (a >> 1) ^ (b >> 1) and (a ^ b) & 1 == (a & 1) ^ (b & 1) by bits
     value_of_sum(m, point, a >> 1, b >> 1)
     word_step(m, point, a)
-    word_step(m, point, b)
-    word_step(m, point, a ^ b)
     ring.sum_times(m, left, right, point)
     ring.sums_regroup(product(m, left, point), product(m, right, point), a & 1, b & 1)
   }
@@ -77,12 +69,7 @@ pub proof fn moved_keeps_root(m: Modulus, point: u64, a: u64, count: Int) {
   claim value_at(m, point, i128(a <<% count)) == 0
   decreases count
 
-  if count > 0 {
-    prove (a <<% (count - 1)) >> (count - 1) == a by bits
-    prove (a <<% count) >> 1 == a <<% (count - 1) and (a <<% count) & 1 == 0 by bits
-    moved_keeps_root(m, point, a, count - 1)
-    word_step(m, point, a <<% count)
-  }
+  if count > 0 { moved_keeps_root(m, point, a, count - 1) }
 }
 
 // Shifting an element adds the modulus if it has to.
@@ -103,7 +90,6 @@ pub proof fn value_after_shift(inner: Modulus, outer: Modulus, point: u64, a: u6
   if has_bit(a, inner.width - 1) {
     prove shifted(inner, a) >> 1 == a ^ upper and shifted(inner, a) & 1 == low by bits
     prove polynomial_of(inner) & 1 == low by bits
-    value_step(outer, point, polynomial_of(inner))
     value_of_sum(outer, point, a, upper)
     ring.sum_times(outer, value_at(outer, point, a), value_at(outer, point, upper), point)
     ring.sums_associate(
@@ -132,9 +118,7 @@ pub proof fn value_of_product(inner: Modulus, outer: Modulus, root: u64, a: u64,
     ring.times_sum(outer, of_a, product(outer, of_rest, root), bit)
     ring.product_associates(outer, of_a, of_rest, root)
     ring.times_one(outer, of_a)
-    prove value_at(outer, root, picked(a, b, 0)) == product(outer, of_a, bit) by {
-      unfold picked(a, b, 0)
-    }
+    prove value_at(outer, root, picked(a, b, 0)) == product(outer, of_a, bit)
   }
 }
 
@@ -153,9 +137,7 @@ pub proof fn remainder_is_value(m: Modulus, polynomial: i128) {
 
   if polynomial > 0 {
     remainder_is_value(m, polynomial >> 1)
-    value_step(m, x_in(m), polynomial)
     times_x(m, value_at(m, x_in(m), polynomial >> 1))
-    unfold remainder(polynomial, m)
   }
 }
 
@@ -165,9 +147,7 @@ pub proof fn value_at_x(m: Modulus, a: u64) {
   decreases a
 
   if a != 0 {
-    prove i128(a) >> 1 == a >> 1 and u64(i128(a) & 1) == picked(1, a, 0) by bits
     value_at_x(m, a >> 1)
-    value_step(m, x_in(m), a)
     times_x(m, a >> 1)
     ring.element_is_rebuilt(m, a)
   }
@@ -214,8 +194,6 @@ pub proof fn value_at_square(m: Modulus, point: u64, polynomial: i128) {
   if polynomial > 0 {
     (rest, bit) = (value_at(m, point, polynomial >> 1), u64(polynomial & 1))
     value_at_square(m, point, polynomial >> 1)
-    value_step(m, point, polynomial)
-    value_step(m, product(m, point, point), polynomial)
     powers.square_of_sum(m, product(m, rest, point), bit)
     powers.square_of_product(m, rest, point)
     ring.times_one(m, bit)
@@ -230,8 +208,6 @@ pub proof fn value_at_squared(m: Modulus, point: u64, polynomial: i128, count: I
 
   if count > 0 {
     value_at_squared(m, point, polynomial, count - 1)
-    powers.squared_step(m, point, count - 1)
-    powers.squared_step(m, value_at(m, point, polynomial), count - 1)
     value_at_square(m, squared(m, point, count - 1), polynomial)
   }
 }
@@ -244,8 +220,6 @@ pub proof fn value_of_squared(inner: Modulus, outer: Modulus, root: u64, a: u64,
 
   if count > 0 {
     value_of_squared(inner, outer, root, a, count - 1)
-    powers.squared_step(inner, a, count - 1)
-    powers.squared_step(outer, value_at(outer, root, a), count - 1)
     value_of_product(inner, outer, root, squared(inner, a, count - 1), squared(inner, a, count - 1))
   }
 }

@@ -70,10 +70,7 @@ pub proof fn place_by_division<bits>(number: Int, index: Int) {
   decreases index
 
   place_step<bits>(number, index)
-  if index > 0 {
-    place_by_division<bits>(number / (1 << bits), index - 1)
-    divisions_combine<bits>(number, index)
-  }
+  if index > 0 { place_by_division<bits>(number / (1 << bits), index - 1) }
 }
 
 pub proof fn later_places<bits>(number: Int, first: Int, index: Int) {
@@ -81,18 +78,7 @@ pub proof fn later_places<bits>(number: Int, first: Int, index: Int) {
   claim place<bits>(number / (1 << (bits * first)), index) == place<bits>(number, first + index)
   decreases first
 
-  if first > 0 {
-    later_places<bits>(number / (1 << bits), first - 1, index)
-    place_step<bits>(number, first + index)
-    divisions_combine<bits>(number, first)
-  }
-}
-
-proof fn divisions_combine<bits>(number: Int, count: Int) {
-  require number >= 0, 1 <= count <= 32
-  claim number / (1 << bits) / (1 << (bits * (count - 1))) == number / (1 << (bits * count)) by {
-    cases count
-  }
+  if first > 0 { later_places<bits>(number / (1 << bits), first - 1, index) }
 }
 
 pub proof fn spread_has_bits<bits>(number: u64, count: Int, index: Int) {
@@ -101,9 +87,7 @@ pub proof fn spread_has_bits<bits>(number: u64, count: Int, index: Int) {
     == if has_bit(number, count - 1 - index) { 1 } else { 0 }
   decreases count
 
-  unfold spread<bits>(number, count)
   if count > 0 {
-    place_step<bits>(spread<bits>(number, count), index)
     if index > 0 { spread_has_bits<bits>(number, count - 1, index - 1) }
   }
 }
@@ -117,18 +101,12 @@ proof fn places_add<bits>(a: Int, b: Int, index: Int) {
   decreases index
 
   base = 1 << bits
-  place_step<bits>(a, index)
-  place_step<bits>(b, index)
-  place_step<bits>(a + b, index)
   if index > 0 {
     place_step<bits>(a, 0)
-    place_step<bits>(b, 0)
-    prove (a + b) / base == a / base + b / base
     prove every lower in 0..index - 1 {
       place<bits>(a / base, lower) + place<bits>(b / base, lower) < base
     } by {
       place_step<bits>(a, lower + 1)
-      place_step<bits>(b, lower + 1)
     }
 
     places_add<bits>(a / base, b / base, index - 1)
@@ -148,11 +126,9 @@ pub proof fn product_has_columns<bits>(a: Int, b: u64, count: Int, index: Int) {
     == column<bits>(a, b, count, index) % (1 << bits)
   decreases count
 
-  unfold spread<bits>(b, count)
   if count > 0 {
     (added, rest) = (if has_bit(b, count - 1) { a } else { 0 }, a * spread<bits>(b, count - 1))
     higher = (1 << bits) * rest
-    prove rest >= 0 and a * spread<bits>(b, count) == added + higher
     prove every lower in 0..index - 1 { column<bits>(a, b, count - 1, lower) < 1 << bits } by {
       column_step<bits>(a, b, count, lower + 1)
     }
@@ -160,18 +136,10 @@ pub proof fn product_has_columns<bits>(a: Int, b: u64, count: Int, index: Int) {
     prove every lower in 0..index + 1 {
       place<bits>(higher, lower) == column<bits>(a, b, count - 1, lower - 1) % (1 << bits)
     } by {
-      place_step<bits>(higher, lower)
       if lower > 0 { product_has_columns<bits>(a, b, count - 1, lower - 1) }
     }
 
-    prove every lower in 0..index {
-      place<bits>(added, lower) + place<bits>(higher, lower) < 1 << bits
-    } by {
-      column_step<bits>(a, b, count, lower)
-    }
-
     places_add<bits>(added, higher, index)
-    column_step<bits>(a, b, count, index)
   }
 }
 
@@ -188,13 +156,8 @@ proof fn column_has_term<bits>(a: Int, terms: u64, top: Int, b: u64, count: Int,
     == has_term(terms, b, top + count - 1 - index, count)
   decreases count
 
-  if count == 0 {
-    carryless.term_is_absent(terms, b, top - 1 - index, 0)
-  } else {
+  if count > 0 {
     column_has_term<bits>(a, terms, top, b, count - 1, index - 1)
-    column_step<bits>(a, b, count, index)
-    carryless.term_grows(terms, b, top + count - 1 - index, count - 1)
-    prove is_odd<bits>(a, index) == has_bit(terms, top - index)
   }
 }
 
@@ -228,10 +191,8 @@ pub proof fn column_is_small<bits>(
   claim column<bits>(a, b, count, index) <= limit * max(min(index + 1, length), 0)
   decreases count
 
-  mul_nonnegative(limit, max(min(index + 1, length), 0))
   if count > 0 and index >= 0 {
     column_is_small<bits>(a, b, count - 1, index - 1, limit, length)
-    column_step<bits>(a, b, count, index)
   }
 }
 
@@ -246,8 +207,5 @@ pub proof fn full_column_has_no_gap<bits>(a: Int, b: u64, count: Int, index: Int
 
   decreases count
 
-  if count > 0 {
-    full_column_has_no_gap<bits>(a, b, count - 1, index - 1)
-    column_step<bits>(a, b, count, index)
-  }
+  if count > 0 { full_column_has_no_gap<bits>(a, b, count - 1, index - 1) }
 }

@@ -1,7 +1,6 @@
 // What the methods for a whole stripe ask for and promise.
 
 import ./ring
-import ./words
 import ../model {
   byte_in, combination, combined_byte, is_element, product, product_byte, symbol_at, symbol_bytes,
 }
@@ -78,7 +77,6 @@ pub proof fn combination_is_element(
   if count > 0 {
     symbol = symbol_at(sources[count - 1], symbol_bytes(m.width), index)
     combination_is_element(m, constants, sources, index, count - 1)
-    combination_grows(m, constants, sources, index, count - 1)
     ring.sum_is_element(
       m.width,
       combination(m, constants, sources, index, count - 1),
@@ -118,12 +116,6 @@ pub proof fn partial_byte_grows(
 
   size = symbol_bytes(m.width)
   combination_grows(m, constants, sources, at / size, count)
-  prove 0 <= at % size < 8 by { cases size }
-  words.byte_of_sum(
-    combination(m, constants, sources, at / size, count),
-    product(m, constants[count], symbol_at(sources[count], size, at / size)),
-    at % size,
-  )
 }
 
 // Some later sources can be combined apart, by another list that starts with their constants.
@@ -149,17 +141,9 @@ pub proof fn partial_byte_splits(
     == partial_byte(m, constants, sources, at, first) ^ partial_byte(m, later, part, at, count)
   decreases count
 
-  if count == 0 {
-    unfold partial_byte(m, later, part, at, 0)
-  } else {
+  if count > 0 {
     last = count - 1
     partial_byte_splits(m, constants, sources, first, later, part, at, last)
-    partial_byte_grows(m, constants, sources, at, first + last)
     partial_byte_grows(m, later, part, at, last)
-    words.byte_sums_associate(
-      partial_byte(m, constants, sources, at, first),
-      partial_byte(m, later, part, at, last),
-      product_byte(m, later[last], part[last], at),
-    )
   }
 }

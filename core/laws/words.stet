@@ -12,7 +12,6 @@ pub proof fn bytes_of_word(buffer: [u8], start: Int, size: Int) {
 
   if size > 0 {
     bytes_of_word(buffer, start + 1, size - 1)
-    unfold word_at(buffer, start, size)
     bytes_after_push(buffer.get(start) else 0, word_at(buffer, start + 1, size - 1))
   }
 }
@@ -27,31 +26,10 @@ pub proof fn same_bytes_are_equal(a: u64, b: u64) {
   claim a == b by bits
 }
 
-// The converse of `bytes_of_word`.
-pub proof fn is_word_at(word: u64, buffer: [u8], start: Int, size: Int) {
-  require every k in 0..8 {
-    byte_of(word, k) == if k < size { buffer.get(start + k) else 0 } else { 0 }
-  }
-
-  claim word == word_at(buffer, start, size)
-
-  bytes_of_word(buffer, start, size)
-  same_bytes_are_equal(word, word_at(buffer, start, size))
-}
-
-pub proof fn padded_load(buffer: [u8], start: Int, size: Int) {
-  require 0 <= start, 0 <= size <= 8, start + size <= buffer.size
-  claim buffer[start..start + size].load_le64_padded() == word_at(buffer, start, size)
-
-  is_word_at(buffer[start..start + size].load_le64_padded(), buffer, start, size)
-}
-
 pub proof fn byte_of_sum(a: u64, b: u64, k: Int) {
   require 0 <= k < 8
   claim byte_of(a ^ b, k) == byte_of(a, k) ^ byte_of(b, k) by bits
 }
-
-pub proof fn byte_sums_associate(a: u8, b: u8, c: u8) { claim (a ^ b) ^ c == a ^ (b ^ c) by bits }
 
 pub proof fn byte_sums_regroup(a: u8, b: u8, c: u8, d: u8) {
   claim (a ^ b) ^ (c ^ d) == (a ^ c) ^ (b ^ d) by bits
@@ -60,43 +38,23 @@ pub proof fn byte_sums_regroup(a: u8, b: u8, c: u8, d: u8) {
 pub proof fn word_fits(buffer: [u8], start: Int, size: Int) {
   require 1 <= size <= 8
   claim is_element(8 * size, word_at(buffer, start, size))
-
-  bytes_of_word(buffer, start, size)
-  short_word_fits(size, word_at(buffer, start, size))
-}
-
-pub proof fn short_word_fits(size: Int, word: u64) {
-  require 1 <= size <= 8, every k in 0..8 { k < size or byte_of(word, k) == 0 }
-  claim is_element(8 * size, word) by bits
 }
 
 pub proof fn loads(buffer: [u8], at: Int) {
   require at >= 0
-  claim if at + 1 <= buffer.size { word_at(buffer, at, 1) == buffer[at] } by {
-    is_word_at(buffer[at], buffer, at, 1)
-  }
+  claim if at + 1 <= buffer.size { word_at(buffer, at, 1) == buffer[at] }
 
-  claim if at + 2 <= buffer.size { word_at(buffer, at, 2) == buffer.load_le16(at) } by {
-    is_word_at(buffer.load_le16(at), buffer, at, 2)
-  }
+  claim if at + 2 <= buffer.size { word_at(buffer, at, 2) == buffer.load_le16(at) }
 
-  claim if at + 4 <= buffer.size { word_at(buffer, at, 4) == buffer.load_le32(at) } by {
-    is_word_at(buffer.load_le32(at), buffer, at, 4)
-  }
+  claim if at + 4 <= buffer.size { word_at(buffer, at, 4) == buffer.load_le32(at) }
 
-  claim if at + 8 <= buffer.size { word_at(buffer, at, 8) == buffer.load_le64(at) } by {
-    loaded_word_has_bytes(buffer, at)
-    is_word_at(buffer.load_le64(at), buffer, at, 8)
-  }
+  claim if at + 8 <= buffer.size { word_at(buffer, at, 8) == buffer.load_le64(at) }
 }
 
 // Two places that hold the same bytes hold the same word.
 pub proof fn same_word(a: [u8], in_a: Int, b: [u8], in_b: Int, size: Int) {
   require every k in 0..size { (a.get(in_a + k) else 0) == (b.get(in_b + k) else 0) }
   claim word_at(a, in_a, size) == word_at(b, in_b, size)
-
-  bytes_of_word(a, in_a, size)
-  is_word_at(word_at(a, in_a, size), b, in_b, size)
 }
 
 pub proof fn high_bytes_are_zero(size: Int, word: u64) {
@@ -108,10 +66,6 @@ pub proof fn stored_word_is_loaded(word: u64, buffer: [u8], start: Int, size: In
   require 1 <= size <= 8, 0 <= start <= buffer.size - size, is_element(8 * size, word)
   require every k in 0..size { buffer[start + k] == byte_of(word, k) }
   claim word_at(buffer, start, size) == word
-
-  high_bytes_are_zero(size, word)
-
-  is_word_at(word, buffer, start, size)
 }
 
 pub proof fn same_bits_are_equal(a: u64, b: u64) {

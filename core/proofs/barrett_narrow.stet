@@ -23,31 +23,6 @@ spec fn whole_quotient(wide: Modulus, a: u64, b: u64) -> u64 {
   digit_laws.quotient(wide, excess_of(wide, a, b), wide.width)
 }
 
-proof fn bytes_are_spread(number: u64) {
-  require number < 256
-  claim (number *% 0x8040_2010_0804_0201) & 0x8080_8080_8080_8080 == spread<8>(number, 8) << 7
-
-  unfold spread<8>(number, 8) 9
-  prove (number *% 0x8040_2010_0804_0201) & 0x8080_8080_8080_8080
-    == spread<8>(number, 8) << 7 by bits
-}
-
-proof fn nibbles_are_spread(number: u64) {
-  spec quarters = ((number *% 0x1000_0100_0010_0001) >> 12) & 0x000f_000f_000f_000f
-  spec word = ((quarters *% 0x8420) | quarters) & 0x8888_8888_8888_8888
-
-  require number < 1 << 16
-
-  claim word == spread<4>(number, 16) << 3
-
-  prove every index in 0..16 {
-    has_bit(word >> 3, 4 * index) == has_bit(number, 15 - index)
-  } by bits
-
-  prove (word >> 3) & every_fourth == word >> 3 and (word >> 3) << 3 == word by bits
-  word_is_spread(word >> 3, number, 16)
-}
-
 proof fn word_is_spread(word: u64, number: u64, count: Int) {
   require 0 <= count <= 16, word & every_fourth == word
   require every index in 0..16 {
@@ -60,18 +35,13 @@ proof fn word_is_spread(word: u64, number: u64, count: Int) {
   unfold spread<4>(number, count)
   if count == 0 {
     prove every index in 0..16 { not has_bit(word, 4 * index) }
-    prove word == 0 by bits
   } else {
     prove every index in 0..16 {
       has_bit(word >> 4, 4 * index) == has_bit(number, count - 2 - index)
     } by {
       bit_when_moved_down(word, 4, 4 * index)
-      prove has_bit(word, 4 * (index + 1)) == has_bit(number, count - 1 - (index + 1))
     }
 
-    prove (word >> 4) & every_fourth == word >> 4
-      and word == 16 * (word >> 4) + if has_bit(word, 0) { 1 } else { 0 } by bits
-    prove has_bit(word, 4 * 0) == has_bit(number, count - 1)
     word_is_spread(word >> 4, number, count - 1)
   }
 }
@@ -84,20 +54,12 @@ proof fn spread_has_terms<bits>(number: u64, count: Width, end: Int) {
   } by {
     spaced.spread_has_bits<bits>(number, count, index)
   }
-
-  digit_laws.element_has_bits(count, number)
-  prove every index in 0..end {
-    is_odd<bits>(spread<bits>(number, count), index) == has_bit(number, count - 1 - index)
-  } by {
-    spaced.spread_has_bits<bits>(number, count, index)
-  }
 }
 
 proof fn short_term(a: u64, b: u64, count: Width, power: Int) {
   require is_element(count, b)
   claim has_term(a, b, power, count) == has_term(a, b, power, 64)
 
-  digit_laws.element_has_bits(count, b)
   carryless.later_bits_add_nothing(a, b, power, count, 64)
 }
 
@@ -122,12 +84,6 @@ proof fn digits_when_widened(modulus: Modulus, count: Width, index: Int) {
   carryless.bit_when_moved_up(rest, gap, count - 1)
 }
 
-proof fn bit_of_short_reciprocal(first_digits: u64, count: Int, bit: Int) {
-  require 2 <= count <= 16, 0 <= bit < count
-  claim has_bit((u64(1) <<% (count - 1)) | (first_digits >> (65 - count)), bit)
-    == (bit == count - 1 or has_bit(first_digits, bit + 65 - count)) by bits
-}
-
 proof fn bit_of_short_quotient(modulus: Modulus, count: Int, a: u64, b: u64, k: Int) {
   require 2 <= count <= 16,
     modulus.width <= count,
@@ -149,18 +105,12 @@ proof fn bit_of_short_quotient(modulus: Modulus, count: Int, a: u64, b: u64, k: 
   prove every index in 0..count - 2 {
     has_bit(long, 63 - index) == digit(wide, wide.tail, index)
   } by {
-    digit_laws.bit_of_quotient(modulus, modulus.tail, 64, 63 - index)
     digits_when_widened(modulus, count, index)
   }
 
   reduction.bit_of_whole_quotient(wide, excess, long, k)
-  prove every bit in 0..count - 1 { has_bit(long, bit + (65 - count)) == has_bit(short, bit) } by {
-    bit_of_short_reciprocal(long, count, bit)
-  }
 
   carryless.term_when_second_moves(excess, short, long, 65 - count, count - 1 + k, count - 1)
-  bit_of_short_reciprocal(long, count, count - 1)
-  carryless.term_grows(excess, short, count - 1 + k, count - 1)
   if k >= count - 1 { carryless.term_is_absent(excess, long, 64 + k, 64) }
 }
 
@@ -229,20 +179,6 @@ proof fn word_has_places<bits>(word: u64, number: Int, first: Int, index: Int) {
 
   spaced.later_places<bits>(number, first, index)
   spaced.place_by_division<bits>(word, index)
-  prove has_bit(word, bits * index) == (word / (1 << (bits * index)) % (1 << bits) % 2 == 1) by {
-    cases index
-  }
-}
-
-proof fn high_word_divides(a: u64, b: u64, number: Int, zeros: Int, shift: Int) {
-  require number >= 0, 0 <= zeros <= 21, 0 <= shift <= 6, Int(a) * Int(b) == number * (1 << zeros)
-  claim a.mul_high(b) >> shift == number / (1 << (64 + shift - zeros))
-
-  prove a.mul_high(b) == number * (1 << zeros) / (1 << 64)
-  prove number * (1 << zeros) / (1 << 64) == number / (1 << (64 - zeros)) by { cases zeros }
-  prove number / (1 << (64 - zeros)) / (1 << shift) == number / (1 << (64 + shift - zeros)) by {
-    cases zeros, shift
-  }
 }
 
 // Bytes.
@@ -257,9 +193,7 @@ proof fn first_byte_product(a: u64, b: u64, index: Int) {
     is_odd<8>(whole, index) == has_term(a, b, 14 - index, 8)
 
   spread_has_terms<8>(a, 8, 16)
-  prove every lower in 0..16 { column<8>(spread<8>(a, 8), b, 8, lower) <= lower + 1 } by {
-    spaced.column_is_small<8>(spread<8>(a, 8), b, 8, lower, 1, 8)
-  }
+  prove every lower in 0..16 { column<8>(spread<8>(a, 8), b, 8, lower) <= lower + 1 }
 
   spaced.product_has_columns<8>(spread<8>(a, 8), b, 8, index)
   spaced.product_has_term<8>(spread<8>(a, 8), a, 7, b, 8, index)
@@ -275,7 +209,6 @@ proof fn second_byte_product(modulus: Modulus, a: u64, b: u64, index: Int) {
 
   (wide, first, reciprocal) =
     (widened(modulus, 8), spread<8>(a, 8) * spread<8>(b, 8), short_reciprocal(modulus, 8))
-  first_byte_product(a, b, 0)
   reduction.excess_is_short(wide, a, b)
   prove every lower in 0..7 {
     place<8>(first, lower) <= lower + 1
@@ -308,16 +241,6 @@ proof fn places_are_cut(number: Int, index: Int) {
 
   spaced.place_by_division<8>(number, index)
   spaced.place_by_division<8>(number % (1 << 50), index)
-  prove number % (1 << 50) / (1 << (8 * index)) % 256
-      == if index < 6 {
-        number / (1 << (8 * index)) % 256
-      } else if index == 6 {
-        number / (1 << 48) % 256 % 4
-      } else {
-        0
-      } by {
-    cases index
-  }
 }
 
 proof fn third_byte_product(modulus: Modulus, a: u64, b: u64, kept: Int, index: Int) {
@@ -331,7 +254,6 @@ proof fn third_byte_product(modulus: Modulus, a: u64, b: u64, kept: Int, index: 
     == has_term(whole_quotient(wide, a, b), wide.tail, 13 - index, 8)
 
   whole = spread<8>(a, 8) * spread<8>(b, 8) * spread<8>(short_reciprocal(modulus, 8), 8)
-  second_byte_product(modulus, a, b, 0)
   quotient_is_short(modulus, 8, a, b)
   prove every lower in 0..14 {
     place<8>(kept, lower) <= (if lower < 7 { 36 } else { 0 })
@@ -346,15 +268,6 @@ proof fn third_byte_product(modulus: Modulus, a: u64, b: u64, kept: Int, index: 
   }
 
   spaced.product_has_term<8>(kept, whole_quotient(wide, a, b), 6, wide.tail, 8, index)
-}
-
-proof fn wrapped_twice(a: u64, b: u64, c: u64) {
-  claim a *% b *% c == Int(a) * Int(b) * Int(c) % (1 << 64)
-
-  (word, first) = (1 << 64, Int(a) * Int(b))
-  lost = first / word
-  prove first == lost * word + (a *% b)
-  prove first * c == lost * c * word + Int(a *% b) * c
 }
 
 proof fn bytes_have_terms(
@@ -383,10 +296,6 @@ proof fn bytes_have_terms(
   third = kept * spread<8>(wide.tail, 8)
   prove tail == spread<8>(wide.tail, 8) * 128
     and reciprocal == spread<8>(short_reciprocal(modulus, 8), 8)
-  first_byte_product(a, b, 0)
-  second_byte_product(modulus, a, b, 0)
-  third_byte_product(modulus, a, b, kept, 0)
-  high_word_divides(left, right, first, 14, 6)
   prove every index in 0..8 {
     has_bit(left.mul_high(right) >> 6, 8 * index) == has_term(a, b, 7 - index, 8)
   } by {
@@ -394,10 +303,7 @@ proof fn bytes_have_terms(
     first_byte_product(a, b, 7 + index)
   }
 
-  wrapped_twice(left, reciprocal, right)
-  prove Int(left) * Int(reciprocal) * Int(right) == second * (1 << 14)
   prove quotient == kept * (1 << 14)
-  high_word_divides(quotient, tail, third, 21, 5)
   prove every index in 0..8 {
     has_bit(quotient.mul_high(tail) >> 5, 8 * index)
       == has_term(whole_quotient(wide, a, b), wide.tail, 7 - index, 8)
@@ -423,11 +329,9 @@ proof fn bytes_give_product(modulus: Modulus, a: u64, b: u64, first: u64, second
       == (has_term(aligned, b, k, 8) != has_term(whole_quotient(wide, aligned, b), wide.tail, k, 8))
   } by {
     byte_is_packed(first ^ second, k)
-    words.bit_of_sum(first, second, 8 * (7 - k))
   }
 
   bits_give_product(modulus, 8, a, b, packed >> 56)
-  shifts_add(packed, 56, 8 - modulus.width)
 }
 
 proof fn byte_is_packed(sums: u64, k: Int) {
@@ -472,40 +376,15 @@ proof fn first_nibble_product(a: u64, b: u64, index: Int) {
     spaced.full_column_has_no_gap<4>(spread<4>(a, 16), b, 16, lower)
     if column<4>(spread<4>(a, 16), b, 16, lower) == 16 {
       prove place<4>(spread<4>(a, 16), lower) == 1
-      prove lower == 15
-      prove every bit in 0..16 { has_bit(a, bit) } by { spaced.spread_has_bits<4>(a, 16, 15 - bit) }
-      all_bits_are_set(a, b)
     }
   }
 
   spaced.product_has_term<4>(spread<4>(a, 16), a, 15, b, 16, index)
 }
 
-proof fn all_bits_are_set(a: u64, b: u64) {
-  require a < 1 << 16,
-    every bit in 0..16 { has_bit(a, bit) },
-    every bit in 0..16 { has_bit(b, bit) }
-  claim a & b == 0xffff by bits
-}
-
 proof fn overflow_needs_all_bits(width: Width, a: u64, b: u64) {
   require width <= 16, is_element(width, a), is_element(width, b)
   claim (a & b == 0xffff) == ((a <<% (16 - width)) & b == 0xffff) by bits
-}
-
-proof fn square_of_ones(power: Int, count: Int) {
-  require 0 <= power < 16, 0 <= count <= 16
-  claim has_term(0xffff, 0xffff, power, count) == (min(power + 1, count) % 2 == 1)
-  decreases count
-
-  if count == 0 {
-    carryless.term_is_absent(0xffff, 0xffff, power, 0)
-  } else {
-    square_of_ones(power, count - 1)
-    carryless.term_grows(0xffff, 0xffff, power, count - 1)
-    prove has_bit(0xffff, count - 1)
-      and has_bit(0xffff, power - (count - 1)) == (count - 1 <= power) by bits
-  }
 }
 
 // The low word of a product, masked, has the first 15 of its terms.
@@ -516,13 +395,9 @@ proof fn masking_spreads(word: u64, number: Int, terms: u64) {
 
   kept = word >> 6
   prove kept == number % (1 << 58) and word == kept * 64
-  prove word & 0x4444_4444_4444_4444 == (kept & every_fourth) * 64
-    and (kept & every_fourth) & every_fourth == kept & every_fourth by bits
   prove every index in 0..16 {
     has_bit(kept & every_fourth, 4 * index) == has_bit(terms, 14 - index)
   } by {
-    prove has_bit(kept & every_fourth, 4 * index)
-      == (index < 15 and has_bit(kept, 4 * index)) by bits
     if index < 15 { cut_keeps_parity(kept, number, index) }
   }
 
@@ -533,12 +408,8 @@ proof fn cut_keeps_parity(kept: u64, number: Int, index: Int) {
   require number >= 0, kept == number % (1 << 58), 0 <= index < 15
   claim has_bit(kept, 4 * index) == is_odd<4>(number, index)
 
-  word_has_places<4>(kept, kept, 0, index)
-  spaced.place_by_division<4>(kept, index)
   spaced.place_by_division<4>(number, index)
-  prove kept / (1 << (4 * index)) % 16 % 2 == number / (1 << (4 * index)) % 16 % 2 by {
-    cases index
-  }
+  prove kept / (1 << (4 * index)) % 16 % 2 == number / (1 << (4 * index)) % 16 % 2
 }
 
 proof fn nibbles_have_product(a: u64, b: u64, left: u64, right: u64) {
@@ -550,22 +421,12 @@ proof fn nibbles_have_product(a: u64, b: u64, left: u64, right: u64) {
 
   (whole, high) = (spread<4>(a, 16) * spread<4>(b, 16), left.mul_high(right) >> 2)
   first_nibble_product(a, b, 0)
-  high_word_divides(left, right, whole, 6, 2)
   if a & b == 0xffff {
     prove a == 0xffff and b == 0xffff by bits
-    nibbles_are_spread(0xffff)
-    prove spread<4>(0xffff, 16) == 0x1111_1111_1111_1111
     prove high == 0x1111_1111_1111_1111 * 0x1111_1111_1111_1111 / (1 << 60)
-    prove every index in 0..16 {
-      has_bit(high ^ 0x110, 4 * index) == has_term(a, b, 15 - index, 16)
-    } by {
-      square_of_ones(15 - index, 16)
-      cases index
-    }
   } else {
     prove every index in 0..16 { has_bit(high, 4 * index) == has_term(a, b, 15 - index, 16) } by {
       word_has_places<4>(high, whole, 15, index)
-      first_nibble_product(a, b, 15 + index)
     }
   }
 }
@@ -583,11 +444,9 @@ proof fn nibbles_have_excess(wide: Modulus, a: u64, b: u64, left: u64, right: u6
   prove every index in 0..15 {
     is_odd<4>(whole, index) == has_bit(excess_of(wide, a, b), 14 - index)
   } by {
-    first_nibble_product(a, b, index)
     bit_of_excess(wide, a, b, 14 - index)
   }
 
-  prove Int(left) * Int(right) == whole * 64
   masking_spreads(left *% right, whole, excess_of(wide, a, b))
 }
 
@@ -616,16 +475,12 @@ proof fn nibbles_have_multiple(
   digit_laws.element_has_bits(15, high)
   quotient_is_short(modulus, 16, a, b)
   digit_laws.element_has_bits(15, exact)
-  short_nibble_product(high, short, 0)
   prove every index in 0..15 { is_odd<4>(second, index) == has_bit(exact, 14 - index) } by {
     short_nibble_product(high, short, index)
     bit_of_short_quotient(modulus, 16, a, b, 14 - index)
   }
 
-  prove Int(excess) * Int(reciprocal) == second * 64
   masking_spreads(excess *% reciprocal, second, exact)
-  short_nibble_product(exact, wide.tail, 0)
-  high_word_divides(quotient, tail, third, 9, 1)
   prove every index in 0..16 {
     has_bit(quotient.mul_high(tail) >> 1, 4 * index) == has_term(exact, wide.tail, 15 - index, 16)
   } by {
@@ -661,7 +516,6 @@ proof fn nibbles_give_product(
   spec packed = packed_nibbles(first ^ second ^ overflow)
   claim packed >> (48 + (16 - modulus.width)) == model.product(modulus, a, b)
 
-  ring.sums_associate(first, second, overflow)
   prove every k in 0..16 {
     has_bit(packed >> 48, k)
       == (has_term(aligned, b, k, 16)

@@ -24,7 +24,6 @@ proof fn wide_reciprocal_is_right(modulus: Modulus, first_digits: u64) {
     has_bit(reciprocal, 63 - position) == digit(modulus, modulus.tail, position)
   } by {
     digit_laws.bit_of_quotient(modulus, modulus.tail, 64, 63 - position)
-    prove has_bit(reciprocal, 63 - position) == has_bit(first_digits, 63 - position) by bits
   }
 }
 
@@ -46,7 +45,7 @@ proof fn lowest_term_multiplies(sum: u64, a: u64, terms: u64) {
 proof fn unit_moves(a: u64, position: Int) {
   require 0 <= position < 64
   claim a *% (u64(1) <<% position) == moved(a, position) by bits
-  claim a.mul_high(u64(1) <<% position) == moved(a, position - 64) by { cases position }
+  claim a.mul_high(u64(1) <<% position) == moved(a, position - 64)
 }
 
 proof fn reduction_gives_product(
@@ -73,15 +72,12 @@ proof fn reduction_gives_product(
   prove every k in 0..64 { has_bit(found, k) == has_bit(exact, k) } by {
     reduction.bit_of_whole_quotient(m, excess, barrett.reciprocal, k)
     carryless.bit_of_product(excess, barrett.reciprocal, 64, 64, k)
-    words.bit_of_sum(excess, product_from(excess, barrett.reciprocal, 64), k)
   }
 
   words.same_bits_are_equal(found, exact)
   prove every k in 0..64 {
     has_bit(low_bits(low, m.width), k) == has_bit(low_bits(product_from(a, b, 0), m.width), k)
   } by {
-    reduction.bit_of_low_bits(low, m.width, k)
-    reduction.bit_of_low_bits(product_from(a, b, 0), m.width, k)
     carryless.bit_of_product(a, b, 0, 64, k)
   }
 
@@ -99,8 +95,6 @@ proof fn bit_of_half_product(a: u64, b: u64, k: Int) {
   if 0 <= k < 64 {
     carryless.bit_of_low_product(a, b, k)
   } else {
-    digit_laws.element_has_bits(32, a)
-    digit_laws.element_has_bits(32, b)
     carryless.term_is_absent(a, b, k, 64)
   }
 }
@@ -120,19 +114,10 @@ proof fn halves_give_product(barrett: Barrett, m: Modulus, a: u64, b: u64) {
 
   claim barrett.reduced(whole >> barrett.width, whole) == model.product(m, a, b)
 
-  prove is_element(32, a)
-    and is_element(32, b)
-    and low_bits(a, 32) == a
-    and low_bits(b, 32) == b by bits
   prove every k in 0..64 {
     has_bit(whole >> barrett.width, k) == has_term(a, b, barrett.width + k, 64)
   } by {
-    bit_when_moved_down(whole, barrett.width, k)
     bit_of_half_product(a, b, barrett.width + k)
-  }
-
-  prove every k in 0..64 { has_bit(whole, k) == has_term(a, b, k, 64) } by {
-    bit_of_half_product(a, b, k)
   }
 
   reduction_gives_product(barrett, m, a, b, whole >> barrett.width, whole)
@@ -151,7 +136,6 @@ proof fn term_by_halves(a: u64, b: u64, power: Int) {
     == ((has_term(a0, b0, power, 64) != has_term(a1, b0, power - 32, 64))
       != (has_term(a0, b1, power - 32, 64) != has_term(a1, b1, power - 64, 64)))
 
-  prove a == a0 ^ (a1 <<% 32) and (a1 <<% 32) >> 32 == a1 by bits
   term_by_second_halves(a, b, power)
   carryless.term_of_sum(a0, a1 <<% 32, b0, power, 64)
   carryless.term_of_sum(a0, a1 <<% 32, b1, power - 32, 64)
@@ -164,12 +148,6 @@ proof fn term_by_second_halves(a: u64, b: u64, power: Int) {
   claim has_term(a, b, power, 64)
     == (has_term(a, low, power, 64) != has_term(a, high, power - 32, 64))
 
-  prove b == low ^ (high <<% 32) by bits
-  prove every bit in 0..32 {
-    has_bit(high <<% 32, bit + 32) == has_bit(high, bit) and not has_bit(high <<% 32, bit)
-  } by bits
-
-  prove every bit in 32..64 { not has_bit(high, bit) } by bits
   carryless.term_of_sum(a, low, high <<% 32, power, 64)
   carryless.term_when_second_moves(a, high, high <<% 32, 32, power - 32, 32)
   carryless.later_bits_add_nothing(a, high, power - 32, 32, 64)
@@ -211,17 +189,6 @@ proof fn term_by_three_products(a: u64, b: u64, power: Int) {
   }
 }
 
-proof fn bit_of_joined(low: u64, middle: u64, high: u64, k: Int) {
-  require 0 <= k < 64
-  claim has_bit(low ^ (middle <<% 32), k) == (has_bit(low, k) != has_bit(middle, k - 32))
-  claim has_bit(high ^ (middle >> 32), k) == (has_bit(high, k) != has_bit(middle, k + 32))
-
-  words.bit_of_sum(low, middle <<% 32, k)
-  words.bit_of_sum(high, middle >> 32, k)
-  bit_when_moved_down(middle, 32, k)
-  prove has_bit(middle <<% 32, k) == has_bit(middle, k - 32) by bits
-}
-
 proof fn words_give_product(barrett: Barrett, m: Modulus, a: u64, b: u64, low: u64, high: u64) {
   spec spare = 64 - barrett.width
   spec aligned = a <<% spare
@@ -235,18 +202,13 @@ proof fn words_give_product(barrett: Barrett, m: Modulus, a: u64, b: u64, low: u
 
   claim barrett.reduced(high, low >> spare) == model.product(m, a, b)
 
-  (lows, middles, highs) =
-    (half_product(aligned, b), middle_product(aligned, b), half_product(aligned >> 32, b >> 32))
   alignment.moving_keeps_bits(barrett.width, 64, a)
   prove every k in 0..64 { has_bit(high, k) == has_term(a, b, barrett.width + k, 64) } by {
-    bit_of_joined(lows, middles, highs, k)
     term_by_three_products(aligned, b, 64 + k)
     carryless.term_when_first_moves(a, b, spare, 64 + k, 64)
   }
 
   prove every k in 0..barrett.width { has_bit(low >> spare, k) == has_term(a, b, k, 64) } by {
-    bit_when_moved_down(low, spare, k)
-    bit_of_joined(lows, middles, highs, k + spare)
     term_by_three_products(aligned, b, k + spare)
     carryless.term_when_first_moves(a, b, spare, k + spare, 64)
   }
@@ -273,7 +235,7 @@ spec fn masked_sum(terms: [u64; 8], count: Int) -> u64 {
 proof fn masked_sum_grows(terms: [u64; 8], lane: Int) {
   require 0 <= lane < 8
   claim masked_sum(terms, lane + 1) == masked_sum(terms, lane) ^ (terms[lane] & part_mask(lane))
-  claim place_masks[lane] == part_mask(lane) by { cases lane }
+  claim place_masks[lane] == part_mask(lane)
 }
 
 proof fn lanes_add_up(
@@ -313,50 +275,8 @@ proof fn lanes_add_up(
     masked_sum_grows(crossed, lane)
     masked_sum_grows(lower, lane)
     masked_sum_grows(upper, lane)
-    prove middle == before ^ (added & mask) by {
-      masks_distribute(crossed[lane], lows[lane] ^ highs[lane], mask)
-      masks_distribute(lows[lane], highs[lane], mask)
-      ring.sums_regroup(
-        masked_sum(lows, lane),
-        lows[lane] & mask,
-        masked_sum(highs, lane),
-        highs[lane] & mask,
-      )
-      ring.sums_regroup(
-        masked_sum(crossed, lane),
-        crossed[lane] & mask,
-        masked_sum(lows, lane) ^ masked_sum(highs, lane),
-        (lows[lane] ^ highs[lane]) & mask,
-      )
-    }
-
-    masks_move(added, lane)
-    masks_distribute(lows[lane], added <<% 32, mask)
-    masks_distribute(highs[lane], added >> 32, mask)
-    alignment.moved_sum(before, added & mask, 32)
-    ring.sums_regroup(
-      masked_sum(lows, lane),
-      before <<% 32,
-      lows[lane] & mask,
-      (added & mask) <<% 32,
-    )
-    ring.sums_regroup(
-      masked_sum(highs, lane),
-      before >> 32,
-      highs[lane] & mask,
-      (added & mask) >> 32,
-    )
+    prove middle == before ^ (added & mask)
   }
-}
-
-proof fn masks_distribute(a: u64, b: u64, mask: u64) {
-  claim (a ^ b) & mask == (a & mask) ^ (b & mask) by bits
-}
-
-proof fn masks_move(a: u64, lane: Int) {
-  require 0 <= lane < 8
-  claim (a <<% 32) & part_mask(lane) == (a & part_mask(lane)) <<% 32 by bits
-  claim (a >> 32) & part_mask(lane) == (a & part_mask(lane)) >> 32 by bits
 }
 
 // Every fourth bit of a number's low half.
@@ -388,11 +308,8 @@ proof fn lane_sum_grows(a: u64, b: u64, lane: Int, row: Int) {
     == lane_sum(a, b, lane, row)
       ^ (u64(u32.wrap(a & left_masks[row][lane])) *% u64(u32.wrap(b & right_masks[row][lane])))
 
-  prove left_masks[row][lane] == part_mask(left_part(lane, row)) by { cases row, lane }
-  prove right_masks[row][lane] == part_mask(right_part(lane, row)) by { cases row, lane }
-
-  unfold quarter(a, left_part(lane, row))
-  unfold quarter(b, right_part(lane, row))
+  prove left_masks[row][lane] == part_mask(left_part(lane, row))
+  prove right_masks[row][lane] == part_mask(right_part(lane, row))
 }
 
 spec fn nibbles_are_at_most(word: u64, limit: Int) -> Bool {
@@ -407,9 +324,6 @@ proof fn sparse_product_has_terms(a: u64, b: u64, count: Int) {
     (a *% b) & every_fourth == low_product(a, b)
   decreases count
 
-  prove a < 1 << 29 and b < 1 << 29 by bits
-  prove a * b < 1 << 58
-
   if count > 0 {
     (rest, bit) = (b >> 4, b & 1)
     prove rest & 0x1111_1111 == rest
@@ -418,7 +332,6 @@ proof fn sparse_product_has_terms(a: u64, b: u64, count: Int) {
       and b == 16 * rest + bit by bits
     sparse_product_has_terms(a, rest, count - 1)
     added = if bit == 1 { a } else { 0 }
-    prove a *% b == a * b and a *% rest == a * rest and a * b == 16 * (a * rest) + added
     nibbles_gain_ones(a *% rest, added, a *% b, count - 1)
     ring.product_splits(wrapping(), a, b, 4)
     carryless.wrapping_raises(low_product(a, rest), 4)
@@ -483,14 +396,8 @@ proof fn lane_has_terms(a: u64, b: u64, lane: Int) {
     == pair(a, b, left_part(lane, 0), right_part(lane, 0))
       ^ pair(a, b, left_part(lane, 1), right_part(lane, 1))
 
-  first = quarter(a, left_part(lane, 0)) *% quarter(b, right_part(lane, 0))
-  second = quarter(a, left_part(lane, 1)) *% quarter(b, right_part(lane, 1))
-  prove lane_sum(a, b, lane, 2) == first ^ second by { unfold lane_sum(a, b, lane, 2) 3 }
-  prove part_mask(left_part(lane, 0) + right_part(lane, 0)) == part_mask(lane) by { cases lane }
-  prove part_mask(left_part(lane, 1) + right_part(lane, 1)) == part_mask(lane) by { cases lane }
   quarters_multiply(a, b, left_part(lane, 0), right_part(lane, 0))
   quarters_multiply(a, b, left_part(lane, 1), right_part(lane, 1))
-  masks_distribute(first, second, part_mask(lane))
 }
 
 proof fn quarters_make_half(a: u64, other: u64) {
@@ -504,8 +411,6 @@ proof fn quarters_make_half(a: u64, other: u64) {
 
   prove low_bits(a, 32) == (q0 ^ q1) ^ (q2 ^ q3) by bits
   ring.times_sum(wrapping(), other, q0 ^ q1, q2 ^ q3)
-  ring.times_sum(wrapping(), other, q0, q1)
-  ring.times_sum(wrapping(), other, q2, q3)
   ring.sum_times(wrapping(), q0 ^ q1, q2 ^ q3, other)
   ring.sum_times(wrapping(), q0, q1, other)
   ring.sum_times(wrapping(), q2, q3, other)
@@ -526,12 +431,6 @@ spec fn by_row(pairs: [u64; 16], row: Int) -> u64 {
   require 0 <= row < 4
 
   (pairs[4 * row] ^ pairs[4 * row + 1]) ^ (pairs[4 * row + 2] ^ pairs[4 * row + 3])
-}
-
-// The lanes have each of the 16 pairs once.
-proof fn pairs_regroup(pairs: [u64; 16]) {
-  claim by_lanes(pairs, 8)
-    == (by_row(pairs, 0) ^ by_row(pairs, 1)) ^ (by_row(pairs, 2) ^ by_row(pairs, 3)) by bits
 }
 
 proof fn lanes_have_pairs(a: u64, b: u64, terms: [u64; 8], pairs: [u64; 16], count: Int) {
@@ -563,7 +462,6 @@ proof fn lanes_give_product(a: u64, b: u64, terms: [u64; 8]) {
 
   pairs = all_pairs(a, b)
   lanes_have_pairs(a, b, terms, pairs, 8)
-  pairs_regroup(pairs)
   prove every row in 0..4 {
     by_row(pairs, row) == low_product(quarter(a, row), low_bits(b, 32))
   } by {

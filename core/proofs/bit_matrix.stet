@@ -25,13 +25,10 @@ proof fn sum_is_mapped(matrix: BitMatrix, a: u64, of_a: u64, b: u64, of_b: u64) 
   claim matrix.maps(a ^ b, of_a ^ of_b)
   claim every row in 0..64 {
     has_bit(of_a ^ of_b, row) == (has_bit(of_a, row) != has_bit(of_b, row))
-  } by {
-    words.bit_of_sum(of_a, of_b, row)
   }
 
   linear.column_sum_is_linear(matrix.columns, matrix.columns.size, a, b)
   ring.sum_is_element(matrix.columns.size, a, b)
-  ring.sum_is_element(matrix.columns.size, of_a, of_b)
 }
 
 proof fn is_unit(width: Width, column: u64, bit: Int) {
@@ -42,5 +39,4 @@ proof fn is_unit(width: Width, column: u64, bit: Int) {
 
   digits.element_has_bits(width, column)
   prove every row in 0..64 { has_bit(u64(1) <<% bit, row) == (row == bit) } by bits
-  words.same_bits_are_equal(column, u64(1) <<% bit)
 }

@@ -33,12 +33,8 @@ proof fn multiple_is_made(wide: Modulus, a: u64, value: Int, lowest: Int) {
       product(wide, a, u64(lowest)) ^ product(wide, a, u64(value - lowest))
     }
 
-  prove 1 <= lowest <= value by bits
-
   if value == lowest {
-    prove u64(value) >> 1 == value / 2 and not has_bit(u64(value), 0) by bits
     prove model.picked(a, u64(value), 0) == 0
-    ring.product_step(wide, a, u64(value))
   } else {
     prove u64(lowest) ^ u64(value - lowest) == value by bits
     ring.times_sum(wide, a, u64(lowest), u64(value - lowest))
@@ -49,7 +45,6 @@ proof fn word_is_shifted<T: Word, size>(wide: Modulus, a: T, tail: T) {
   require size == T.bytes, wide.width == 8 * size, tail.value() == wide.tail
   claim a.times_x(tail).value() == model.shifted(wide, a.value())
 
-  ring.shifted_is(wide, a.value())
   prove a.times_x(tail).value()
     == model.low_bits(a.value() <<% 1, 8 * size)
       ^ model.picked(tail.value(), a.value(), 8 * size - 1) by bits
@@ -150,17 +145,6 @@ proof fn entry_is_found<size>(
   require every place in 0..table_bytes { entries[place] == entry<size>(wide, row, place) }
   claim word_at(entries, lanes * value + size * lane, size)
     == product(wide, symbol_at(row, size, lane), value)
-
-  (start, multiple) =
-    (lanes * value + size * lane, product(wide, symbol_at(row, size, lane), value))
-  words.word_fits(row, size * lane, size)
-  prove every k in 0..size { entries[start + k] == byte_of(multiple, k) } by {
-    prove (start + k) % lanes / size == lane
-      and (start + k) / lanes == value
-      and (start + k) % size == k
-  }
-
-  words.stored_word_is_loaded(multiple, entries, start, size)
 }
 
 proof fn source_is_added<T: Word, size>(
@@ -206,7 +190,6 @@ proof fn source_is_added<T: Word, size>(
     }
 
     horner.product_is_gained<T, size>(modulus, before, after, lane, symbol, factor, 0)
-    words.word_fits(row, size * lane, size)
     ring.product_commutes(wide, symbol, factor)
     aligned.product_when_widened(modulus, 8 * size, constant, symbol)
     stripes.combination_grows(modulus, constants, sources, index, column)
@@ -239,10 +222,7 @@ proof fn total_is_combined<T: Word, size>(
     total[at - start] == combined_byte(modulus, constants, sources, at)
   } by {
     sum = combination(modulus, constants, sources, at / size, sources.size)
-    prove start / size + (at - start) / size == at / size and (at - start) % size == at % size
     stripes.combination_is_element(modulus, constants, sources, at / size, sources.size)
     aligned.moving_keeps_bits(modulus.width, 8 * size, sum)
-    prove horner.total_at<T, size>(modulus, terms, (at - start) / size) == sum
-    unfold combined_byte(modulus, constants, sources, at)
   }
 }

@@ -88,7 +88,6 @@ proof fn multiple_adds_value(
     if first >= shift {
       (higher, added) =
         (evaluate(m, before, point, first + 1), evaluate(m, divisor, point, first + 1 - shift))
-      polynomials.evaluate_step(m, divisor, point, first - shift)
       polynomials.value_is_element(m, divisor, point, first + 1 - shift)
       ring.sum_times(m, higher, product(m, quotient, added), point)
       ring.product_associates(m, quotient, added, point)
@@ -117,7 +116,4 @@ proof fn line_has_root(m: Modulus, line: [u64], inverse: u64) {
     ring.factors_exchange(m, line[1], line[0], inverse)
     ring.one_times(m, line[0])
   }
-
-  polynomials.evaluate_step(m, line, root, 0)
-  ring.sum_is_zero(line[0], line[0])
 }

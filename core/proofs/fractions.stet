@@ -21,21 +21,6 @@ internal spec fn whole_part<size>(modulus: Modulus, fraction: u64) -> u64 {
   product_from(fraction, upper_terms(modulus), 8 * size - 1)
 }
 
-proof fn short_reciprocal(modulus: Modulus, high: u64, count: Int) {
-  spec kept = (high >> (64 - count)) <<% (64 - count)
-
-  require high == digits.quotient(modulus, modulus.tail, 64), 1 <= count <= 64
-
-  claim is_reciprocal(modulus, kept, 0, count)
-
-  prove every place in 0..count {
-    digit(modulus, modulus.tail, place) == has_bit(kept, 63 - place)
-  } by {
-    digits.bit_of_quotient(modulus, modulus.tail, 64, 63 - place)
-    prove has_bit(kept, 63 - place) == has_bit(high, 63 - place) by bits
-  }
-}
-
 proof fn long_reciprocal(modulus: Modulus) {
   spec rest = raised(modulus, modulus.tail, 64)
   spec (high, low) =
@@ -46,7 +31,6 @@ proof fn long_reciprocal(modulus: Modulus) {
     digit(modulus, modulus.tail, place) == (has_bit(high, 63 - place) or has_bit(low, 127 - place))
   } by {
     digits.bit_of_quotient(modulus, modulus.tail, 64, 63 - place)
-    digits.bit_of_quotient(modulus, rest, 64, 127 - place)
     if place >= 64 {
       digits.digit_of_raised(modulus, modulus.tail, 64, place - 64)
     }
@@ -62,7 +46,6 @@ proof fn term_is_added(sum: u64, a: u64, terms: u64) {
     == sum ^ product_from(a, terms, 64)
   claim (sum ^ (a <<% place)) ^ product_from(a, rest, 0) == sum ^ product_from(a, terms, 0)
 
-  prove place == terms.trailing_zeros() by bits
   prove moved(a, place - 64) == a >> 1 >> (63 - place) and moved(a, place) == a <<% place by bits
   carryless.lowest_term_is_taken(sum, a, terms, 64)
   carryless.lowest_term_is_taken(sum, a, terms, 0)
@@ -84,12 +67,9 @@ proof fn fraction_has_digit(modulus: Modulus, reciprocal: Reciprocal, a: u64, pl
 
   digits.digit_by_reciprocal(modulus, reciprocal.high, reciprocal.low, a, place)
   spare = 64 - modulus.width
-  alignment.moving_keeps_bits(modulus.width, 64, a)
   carryless.term_when_first_moves(a, reciprocal.high, spare, 127 - place, 64)
   carryless.term_when_first_moves(a, reciprocal.low, spare, 191 - place, 64)
-  carryless.bit_when_moved_up(a, spare, 63 - place)
   if place < 64 {
-    words.bit_of_sum(aligned, product_from(aligned, reciprocal.high, 64), 63 - place)
     carryless.bit_of_product(aligned, reciprocal.high, 64, 64, 63 - place)
     carryless.term_is_absent(aligned, reciprocal.low, 191 - place, 64)
   } else {
@@ -121,7 +101,6 @@ internal proof fn fraction_has_digits(
   byte = fraction_byte(reciprocal, aligned, 15 - block)
   prove every k in 0..8 { has_bit(byte, k) == digit(modulus, a, 8 * block + 7 - k) } by {
     fraction_has_digit(modulus, reciprocal, a, 8 * block + 7 - k)
-    words.bit_of_byte(high_word(reciprocal, aligned), (15 - block) % 8, k)
     words.bit_of_byte(low_word(reciprocal, aligned), (15 - block) % 8, k)
   }
 

@@ -54,12 +54,9 @@ fn confirm(primes: [u64], number: u64) -> Bool {
 
   var rest = number
   for prime in primes {
-    invariant rest > 0 and leaves(primes, number, rest)
-
     if not is_prime(prime) { return false }
     while rest % prime == 0 {
       decreases rest
-      invariant rest > 0 and leaves(primes, number, rest)
 
       proof prime_is_removed(primes, number, rest, prime)
       rest /= prime
@@ -86,7 +83,6 @@ fn is_prime(number: u64) -> Bool {
   var divisor: u64 = 2
   while divisor <= number / divisor {
     decreases number - divisor
-    invariant divisor >= 2 and has_no_divisor(number, divisor)
 
     if number % divisor == 0 { return false }
     divisor += 1
@@ -103,9 +99,6 @@ proof fn small_divisors_suffice(number: Int, limit: Int) {
   prove every divisor in limit..number { number % divisor != 0 } by {
     if number % divisor == 0 {
       other = number / divisor
-      prove number == other * divisor and other >= 2
-      prove number < limit * limit
-      prove other < limit
       division_is_unique(number, other, divisor, 0)
     }
   }
@@ -120,9 +113,6 @@ proof fn prime_is_removed(primes: [u64], number: Int, rest: Int, prime: u64) {
     if rest % divisor == 0 { divisor % prime == 0 or rest / prime % divisor == 0 }
   } by {
     if rest % divisor == 0 and divisor % prime != 0 {
-      prove prime * (rest / prime) == rest
-      division_is_unique(divisor * (rest / prime), divisor, rest / prime, 0)
-      multiples_differ(divisor, rest / prime, divisor, prime)
       euclids_lemma(prime, divisor, rest / prime, divisor % prime)
     }
   }
@@ -136,24 +126,5 @@ proof fn euclids_lemma(prime: Int, divisor: Int, number: Int, smaller: Int) {
   claim number % divisor == 0
   decreases smaller
 
-  if smaller > 1 {
-    multiples_differ(divisor, number, prime, smaller)
-    euclids_lemma(prime, divisor, number, prime % smaller)
-  }
-}
-
-proof fn multiples_differ(divisor: Int, number: Int, a: Int, b: Int) {
-  require divisor > 0,
-    number >= 0,
-    a >= 0,
-    b > 0,
-    a * number % divisor == 0,
-    b * number % divisor == 0
-  claim a % b * number % divisor == 0
-
-  (of_a, of_b) = (a * number / divisor, b * number / divisor)
-  prove a * number == of_a * divisor and b * number == of_b * divisor
-  prove a % b * number == a * number - a / b * (b * number)
-  prove a % b * number == (of_a - a / b * of_b) * divisor
-  division_is_unique(a % b * number, divisor, of_a - a / b * of_b, 0)
+  if smaller > 1 { euclids_lemma(prime, divisor, number, prime % smaller) }
 }

@@ -82,7 +82,6 @@ proof fn nibbles_follow_stride<size, points>(
     low[point][lane] == byte & 15 and high[point][lane] == byte >> 4
   } by {
     symbol = rows.symbol_across<size>(planes, lane)
-    words.short_word_fits(size, symbol)
     karatsuba.input_follows_stride<size>(symbol, point)
     nibbles_of_sum(input(symbol, size, point - step), input(symbol, size, point - 2 * step))
   }
@@ -156,24 +155,6 @@ proof fn point_has_gained<size, points>(
   }
 
   claim have_gained<size, points>(tables, source, target, planes, point + 1, original, after)
-
-  prove every lane in 0..lanes {
-    of_low[lane] ^ of_high[lane] == looked_up<size, points>(
-      tables,
-      source,
-      target,
-      point,
-      rows.symbol_across<size>(planes, lane),
-    )
-  } by {
-    unfold looked_up<size, points>(
-      tables,
-      source,
-      target,
-      point,
-      rows.symbol_across<size>(planes, lane),
-    )
-  }
 }
 
 spec fn has_looked_up<size, points>(
@@ -249,7 +230,6 @@ proof fn look_up_is_gain<size, points>(
   (constant, taken) = (constant_at(modulus, aligned, source, target), input(symbol, size, point))
   (low, high) = (u8.wrap(taken) & 15, u8.wrap(taken) >> 4)
   karatsuba.input_is_byte(symbol, size, point)
-  prove taken >> 4 == high and low_bits(taken, 4) == low by bits
   entry_is_found<size, points>(modulus, aligned, tables, count, source, target, point, 0, low)
   entry_is_found<size, points>(modulus, aligned, tables, count, source, target, point, 1, high)
   (of_low, of_high) =
@@ -261,8 +241,6 @@ proof fn look_up_is_gain<size, points>(
     factor(modulus, of_high, size, point),
     factor(modulus, of_low, size, point),
   )
-  unfold looked_up<size, points>(tables, source, target, point, symbol)
-  unfold gain(modulus, constant, symbol, size, point)
 }
 
 proof fn entry_is_found<size, points>(
@@ -297,12 +275,7 @@ proof fn entry_is_found<size, points>(
     table_row<points>(tables, source, point, nibble),
   )
   prove is_table_row<size>(modulus, constants, nibble, point, row)
-  prove low_bits(value, 4) == value by bits
   prove lane / 16 == target and lane % 16 == value
-  prove row[lane] == kept_byte(
-    modulus,
-    factor(modulus, lane_product(modulus, constants, nibble, lane, 4), size, point),
-  )
 }
 
 // The combination of the first `count` sources, at the symbol that has this byte of a block.
@@ -376,11 +349,6 @@ proof fn no_sources_add_up<size, points>(
   claim has_sums<size, points>(modulus, aligned, target, sources, start, 0, sums)
 
   karatsuba.kept_byte_of_sum(modulus, 0, 0)
-  prove every lane in 0..lanes {
-    every output in 0..size { gathered(across<points>(sums, lane), 0, size, output) == 0 }
-  } by {
-    karatsuba.zeros_are_gathered(across<points>(sums, lane), 0, size, output)
-  }
 }
 
 proof fn source_is_added<size, points>(
@@ -426,7 +394,6 @@ proof fn source_is_added<size, points>(
       sum_at<size>(modulus, aligned, target, sources, start, index, row, at),
       product(modulus, constant, symbol),
     )
-    words.word_fits(block[row], size * (at / size), size)
     symbols.piece_has_symbol(size, sources[index], start + lanes * row, block[row], at)
     prove every point in 0..points {
       across<points>(after, lane)[point]
@@ -446,13 +413,6 @@ proof fn source_is_added<size, points>(
       0,
       size,
       output,
-    )
-    stripes.combination_grows(
-      modulus,
-      of_target(modulus, aligned, target),
-      sources,
-      (start + lanes * row + at) / size,
-      index,
     )
     ring.raised_sum(modulus, sum, added, 8 * output)
     karatsuba.kept_byte_of_sum(
@@ -591,9 +551,6 @@ proof fn block_is_combined<size, points>(
       stripes.combination_is_element(modulus, constants, sources, place / size, sources.size)
       planes_have_element<size>(modulus, sum, planes, lane)
     }
-
-    prove place % size == at % size
-    unfold combined_byte(modulus, constants, sources, place)
   }
 }
 
@@ -610,10 +567,7 @@ proof fn planes_have_element<size>(modulus: Modulus, element: u64, planes: [Row;
   digits.quotient_fits(modulus, element, 8 * size)
   words.high_bytes_are_zero(size, fraction)
   prove every byte in 0..8 { byte_of(symbol, byte) == byte_of(fraction, byte) } by {
-    if byte < size {
-      digits.byte_of_quotient(modulus, element, size, byte)
-      digits.eight_digits_of_raised(modulus, element, 8 * (size - 1 - byte), 0)
-    }
+    if byte < size { digits.byte_of_quotient(modulus, element, size, byte) }
   }
 
   words.same_bytes_are_equal(symbol, fraction)
@@ -678,16 +632,6 @@ proof fn block_is_done<size>(
 
   require rows.are_put<size>(:overwrite, block, start, before, after)
   claim is_done_to(modulus, aligned, target, mode, sources, original, after, start + lanes * size)
-
-  prove every at in start..start + lanes * size {
-    after[at] == mode.merged(
-      original[at],
-      combined_byte(modulus, of_target(modulus, aligned, target), sources, at),
-    )
-  } by {
-    (row, lane) = ((at - start) / lanes, (at - start) % lanes)
-    prove start + lanes * row + lane == at and after[at] == block[row][lane]
-  }
 }
 
 // Whether each target is the combination of the first `count` sources.
@@ -747,7 +691,6 @@ proof fn pass_is_added(
     later = of_target(modulus, aligned, target)
     stripes.partial_byte_splits(modulus, matrix[target], sources, start, later, part, at, count)
     stripes.whole_byte(modulus, later, part, at)
-    stripes.whole_byte(modulus, matrix[target], sources, at)
   }
 }
 
@@ -762,7 +705,5 @@ proof fn all_are_summed(
     every at in 0..targets[target].size {
       targets[target][at] == combined_byte(modulus, matrix[target], sources, at)
     }
-  } by {
-    stripes.whole_byte(modulus, matrix[target], sources, at)
   }
 }

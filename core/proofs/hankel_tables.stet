@@ -17,9 +17,6 @@ spec fn constant_at(modulus: Modulus, aligned: Constants, source: Int, target: I
 proof fn constant_is_element(modulus: Modulus, aligned: Constants, source: Int, target: Int) {
   require 0 <= source < max_sources, 0 <= target < max_targets
   claim is_element(modulus.width, constant_at(modulus, aligned, source, target))
-
-  top = aligned[max_targets * source + target]
-  prove is_element(modulus.width, top >> (64 - modulus.width)) by bits
 }
 
 spec fn of_source(modulus: Modulus, aligned: Constants, source: Int) -> [u64; max_targets] {
@@ -165,9 +162,6 @@ proof fn row_has_digits<size>(
     }
   } by {
     if 15 - lane % 16 < 2 * size {
-      at = lanes * source + lane
-      prove at / 16 == max_targets * source + lane / 16 and at % 16 == lane % 16
-      prove constants[lane / 16] <<% (64 - modulus.width) == aligned[at / 16]
       fractions.fraction_has_digits(modulus, reciprocal, constants[lane / 16], 15 - lane % 16)
     }
   }
@@ -195,10 +189,6 @@ proof fn digits_are_shifted<size>(
     }
   } by {
     if 15 - lane % 16 < 2 * size - 1 {
-      prove lane & 48 == lane / 16 * 16 by bits
-      prove following[lane] == row[lane - 1]
-        and (lane - 1) / 16 == lane / 16
-        and (lane - 1) % 16 == lane % 16 - 1
       eight_digits_shift(
         modulus,
         constants[lane / 16],
@@ -222,18 +212,11 @@ proof fn eight_digits_shift(modulus: Modulus, a: u64, place: Int, shift: Int, fi
   claim byte == eight_digits(modulus, a, place + shift)
 
   prove every k in 0..8 { has_bit(byte, k) == digit(modulus, a, place + shift + 7 - k) } by {
-    bit_of_shifted_pair(first, next, shift, k)
     digits.bit_of_eight_digits(modulus, a, place, k - shift)
     digits.bit_of_eight_digits(modulus, a, place + 8, k + 8 - shift)
   }
 
   digits.are_eight_digits(modulus, a, place + shift, byte)
-}
-
-proof fn bit_of_shifted_pair(first: u8, next: u8, shift: Int, k: Int) {
-  require 0 <= shift < 8, 0 <= k < 8
-  claim has_bit((first <<% shift) | (next >> 1 >> (7 - shift)), k)
-    == if k >= shift { has_bit(first, k - shift) } else { has_bit(next, k + 8 - shift) } by bits
 }
 
 spec fn block_byte(
@@ -282,14 +265,9 @@ proof fn block_grows<size>(
     == block_byte(modulus, constants, nibble, block, bit, lane)
       ^ if (lane >> bit) & 1 == 1 { shifted[(lane & 48) + 15 - block] } else { 0 }
 
-  (constant, value, from) = (constants[lane / 16], u64(lane % 16), lane / 16 * 16 + 15 - block)
+  (constant, value) = (constants[lane / 16], u64(lane % 16))
   prove has_bit(value, bit) == ((lane >> bit) & 1 == 1) by bits
-  prove lane & 48 == lane / 16 * 16 by bits
-  prove from / 16 == lane / 16 and 15 - from % 16 == block
-  prove shifted[from] == eight_digits(modulus, constant, 8 * block + 4 * nibble + bit)
   digits_grow(modulus, constant, value, bit, 4 * nibble, 8 * block)
-  block_byte_is(modulus, constants, nibble, block, bit, lane)
-  block_byte_is(modulus, constants, nibble, block, bit + 1, lane)
 }
 
 // Eight digits of a constant times the low bits of a value, times x^offset.
@@ -310,19 +288,6 @@ spec fn partial_digits(
   )
 }
 
-proof fn block_byte_is(
-  modulus: Modulus,
-  constants: [u64; max_targets],
-  nibble: Int,
-  block: Int,
-  bits: Int,
-  lane: Int,
-) {
-  require 0 <= lane < lanes
-  claim block_byte(modulus, constants, nibble, block, bits, lane)
-    == partial_digits(modulus, constants[lane / 16], u64(lane % 16), bits, 4 * nibble, 8 * block)
-}
-
 proof fn digits_grow(
   modulus: Modulus,
   constant: u64,
@@ -340,8 +305,6 @@ proof fn digits_grow(
     (product(modulus, constant, low_bits(value, bit)), raised(modulus, constant, bit))
   ring.product_grows(modulus, constant, value, bit)
   prove picked(added, value, bit) == if has_bit(value, bit) { added } else { 0 }
-  unfold partial_digits(modulus, constant, value, bit, offset, place)
-  unfold partial_digits(modulus, constant, value, bit + 1, offset, place)
   if has_bit(value, bit) {
     ring.raised_sum(modulus, before, added, offset)
     digits.eight_digits_of_sum(
@@ -468,7 +431,6 @@ proof fn row_is_finished<size>(
       words.loads(merged, lane)
       digits.quotient_fits(modulus, element, 8)
       digits.byte_of_quotient(modulus, element, 1, 0)
-      prove symbol_at(merged, 1, lane) == quotient(modulus, element, 8)
       digits.fraction_gives_element(modulus, element, 8)
     }
   }
@@ -495,17 +457,4 @@ proof fn row_is_stored<size, points>(
     after,
   )
   claim are_filled<size, points>(modulus, aligned, after, source, nibble, point + 1)
-
-  prove every s in 0..max_sources {
-    every p in 0..points {
-      every n in 0..2 {
-        table_row<points>(after, s, p, n)
-          == if s == source and p == point and n == nibble {
-            row[..]
-          } else {
-            table_row<points>(before, s, p, n)
-          }
-      }
-    }
-  }
 }

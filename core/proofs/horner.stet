@@ -66,10 +66,7 @@ internal proof fn zeros_add_up<T: Word, size>(
   claim terms_from<T, size>(modulus, terms, lane, first) == 0
   decreases 2 * size - first
 
-  if first < 2 * size - 1 {
-    zeros_add_up<T, size>(modulus, terms, lane, first + 1)
-    terms_step<T, size>(modulus, terms, lane, first)
-  }
+  if first < 2 * size - 1 { zeros_add_up<T, size>(modulus, terms, lane, first + 1) }
 }
 
 // If each term gains `a` times its nibble of `b`, then their total gains `a` times `b`.
@@ -96,9 +93,7 @@ internal proof fn product_is_gained<T: Word, size>(
   decreases 2 * size - first
 
   rest = b >> (4 * first)
-  if first == 2 * size - 1 {
-    prove nibble_of(b, first) == rest by bits
-  } else {
+  if first < 2 * size - 1 {
     (higher, gain) =
       (terms_from<T, size>(modulus, before, lane, first + 1), product(wide, a, rest >> 4))
     prove rest >> 4 == b >> (4 * (first + 1)) and low_bits(rest, 4) == nibble_of(b, first) by bits
@@ -125,7 +120,6 @@ proof fn top_part_is_raised<size>(modulus: Modulus, element: u64, bit: Int) {
 
   aligned.raised_when_widened(modulus, 64, element, bit)
   aligned.raised_when_widened(modulus, 8 * size, element, bit)
-  moved_back<size>(modulus.width, raised(modulus, element, bit))
 }
 
 internal proof fn moved_back<size>(width: Int, element: u64) {
@@ -143,6 +137,4 @@ proof fn overflow_is_found<T: Word, size>(modulus: Modulus, overflows: [T; 16], 
   claim sum.times_x4().plus(overflow).value() == raised(word_modulus<size>(modulus), sum.value(), 4)
 
   ring.overflow_is_reduced(word_modulus<size>(modulus), sum.value(), 4)
-  prove sum.shifted_down(8 * size - 4).low_nibble() == sum.value() >> (8 * size - 4) by bits
-  prove sum.times_x4().value() == low_bits(sum.value() <<% 4, 8 * size) by bits
 }

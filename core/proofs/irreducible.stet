@@ -29,7 +29,6 @@ proof fn round_decides(m: Modulus, round: Int, inverse: u64?) {
 
   claim if inverse is none { not is_field(m) } else { has_passed_round(m, round) }
 
-  ring.sum_is_zero(squared, x)
   ring.sum_is_element(m.width, squared, x)
   if is_field(m) { fields.x_is_not_early(m, round) }
   if inverse is some(b) {
@@ -78,7 +77,6 @@ proof fn cofactor_has_degree(dividend: i128, divisor: Modulus, degree: Int) {
   }
 
   is_set = has_bit(value_at(divisor, x_in(divisor), dividend >> 1), divisor.width - 1)
-  prove cofactor_of(dividend, divisor) == (higher <<% 1) | if is_set { 1 } else { 0 }
   bit_is_pushed(higher, is_set)
 }
 
@@ -116,7 +114,6 @@ proof fn division_adds_up(dividend: i128, divisor: Modulus, degree: Int, m: Modu
     added = if is_set { of_divisor } else { 0 }
     division_adds_up(dividend >> 1, divisor, degree - 1, m, point)
     if degree > 0 { cofactor_has_degree(dividend >> 1, divisor, degree - 1) }
-    prove cofactor_of(dividend, divisor) == (higher <<% 1) | if is_set { 1 } else { 0 }
     bit_is_pushed(higher, is_set)
     (moved_multiple, moved_rest) = (
       model.product(m, model.product(m, of_higher, of_divisor), point),
@@ -129,14 +126,12 @@ proof fn division_adds_up(dividend: i128, divisor: Modulus, degree: Int, m: Modu
 
     prove value_at(m, point, value_at(divisor, x_in(divisor), dividend))
         == (moved_rest ^ added) ^ bit by {
-      roots.value_step(divisor, x_in(divisor), dividend)
       roots.times_x(divisor, rest)
       roots.value_of_sum(m, point, model.shifted(divisor, rest), bit)
       roots.value_of_bit(m, point, bit)
       roots.value_after_shift(divisor, m, point, rest)
     }
 
-    roots.value_step(m, point, dividend)
     ring.sum_times(m, model.product(m, of_higher, of_divisor), of_rest, point)
     added_cancels(moved_multiple, moved_rest, added, bit)
   }
@@ -154,7 +149,6 @@ proof fn multiple_grows(m: Modulus, point: u64, a: u64, b: u64) {
   roots.word_step(m, point, a)
   ring.sum_times(m, model.product(m, rest, point), a & 1, b)
   ring.one_times(m, b)
-  prove model.product(m, a & 1, b) == if a & 1 == 1 { b } else { 0 }
   ring.factors_exchange(m, rest, point, b)
 }
 
@@ -170,10 +164,8 @@ proof fn passing_rules_out(m: Modulus, divisor: Modulus) {
 
   if divides(divisor, polynomial_of(m)) {
     if divisor.width > m.width / 2 {
-      prove 1 << m.width <= polynomial_of(m) < 2 << m.width by bits
       cofactor = cofactor_of(polynomial_of(m), divisor)
       cofactor_has_degree(polynomial_of(m), divisor, m.width)
-      element_width(64, cofactor)
       other = as_modulus(cofactor)
       roots.modulus_divides_itself(other)
       division_adds_up(polynomial_of(m), divisor, m.width, other, x_in(other))

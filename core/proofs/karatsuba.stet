@@ -93,14 +93,8 @@ proof fn gain_at_next_level(
   claim gain(m, constant, symbol, size, digit * third + point)
     == gain(m, mixed(m, constant, half, digit), half_of(symbol, half, digit), half, point)
 
-  whole = digit * third + point
   taken = input(half_of(symbol, half, digit), half, point)
-  prove whole / third == digit and whole % third == point by { cases size }
-  prove input(symbol, size, whole) == taken by { unfold input(symbol, size, whole) }
-  unfold factor(m, product(m, constant, taken), size, whole)
   mixed_times(m, constant, taken, half, digit)
-  unfold gain(m, constant, symbol, size, whole)
-  unfold gain(m, mixed(m, constant, half, digit), half_of(symbol, half, digit), half, point)
 }
 
 proof fn mixed_times(m: Modulus, a: u64, b: u64, half: Int, digit: Int) {
@@ -111,7 +105,6 @@ proof fn mixed_times(m: Modulus, a: u64, b: u64, half: Int, digit: Int) {
   ring.sum_times(m, raised(m, a, 8 * half), a, b)
   ring.sum_times(m, raised(m, a, 8 * half), raised(m, a, 16 * half), b)
   unfold mixed(m, a, half, digit)
-  unfold mixed(m, product(m, a, b), half, digit)
 }
 
 // The two equations at the top of karatsuba.stet.
@@ -128,7 +121,6 @@ proof fn three_products_suffice(m: Modulus, constant: u64, symbol: u64, half: In
   mixed_times(m, constant, half_of(symbol, half, digit), half, digit)
   mixed_times(m, constant, low ^ high, half, 2)
   ring.times_sum(m, constant, low, high)
-  ring.raised_sum(m, of_low, of_high, bits)
   prove mixed(m, of_low ^ of_high, half, 2) == raised(m, of_low, bits) ^ raised(m, of_high, bits)
   if digit == 0 {
     prove mixed(m, of_low, half, 0) == raised(m, of_low, bits) ^ of_low
@@ -179,13 +171,8 @@ internal proof fn outputs_gain_product(
     (own, common) = (if output < half { first } else { first + third }, first + 2 * third)
     (own_factor, common_factor) = (mixed(m, constant, half, digit), mixed(m, constant, half, 2))
     (own_input, common_input) = (half_of(symbol, half, digit), half_of(symbol, half, 2))
-    prove 0 <= inner < half and 8 * output == 8 * half * digit + 8 * inner by { cases size }
+    prove 0 <= inner < half and 8 * output == 8 * half * digit + 8 * inner
     prove is_element(8 * half, own_input) and is_element(8 * half, common_input) by bits
-    prove every point in 0..third {
-      after[own + point] == before[own + point] ^ gain(m, own_factor, own_input, half, point)
-    } by {
-      gain_at_next_level(m, constant, symbol, size, digit, point)
-    }
 
     prove every point in 0..third {
       after[common + point]
@@ -208,11 +195,6 @@ internal proof fn outputs_gain_product(
       kept_byte(m, raised(m, b, 8 * inner)),
     )
   }
-}
-
-internal proof fn zeros_are_gathered(products: [u8], first: Int, size: SymbolSize, output: Int) {
-  require every item in products { item == 0 }
-  claim gathered(products, first, size, output) == 0
 }
 
 // The rest ties the functions in karatsuba.stet to those above.
@@ -255,9 +237,6 @@ proof fn entries_of_sum(m: Modulus, a: u64, b: u64, mask: u64) {
     (left, right) = (raised(m, a, 8), raised(m, b, 8))
     entries_of_sum(m, left, right, mask >> 1)
     ring.raised_sum(m, a, b, 8)
-    entry_sum_step(m, a, mask)
-    entry_sum_step(m, b, mask)
-    entry_sum_step(m, a ^ b, mask)
     ring.picked_sum(a, b, mask, 0)
     ring.sums_regroup(
       entry_sum(m, left, mask >> 1),
@@ -277,8 +256,6 @@ proof fn masks_add(m: Modulus, element: u64, a: u64, b: u64) {
     masks_add(m, next, a >> 1, b >> 1)
     prove (a ^ b) >> 1 == (a >> 1) ^ (b >> 1) by bits
     entry_sum_step(m, element, a)
-    entry_sum_step(m, element, b)
-    entry_sum_step(m, element, a ^ b)
     ring.picked_from_sum(element, a, b, 0)
     ring.sums_regroup(
       entry_sum(m, next, a >> 1),
@@ -324,31 +301,18 @@ internal proof fn mask_fits(size: SymbolSize, point: Int) {
   if size > 1 {
     (half, third) = (size / 2, point_count(size / 2))
     mask_fits(half, point % third)
-    moved_mask_fits(half, entry_mask(half, point % third))
   }
-}
-
-proof fn moved_mask_fits(half: Int, mask: u64) {
-  require 1 <= half <= 4, is_element(2 * half - 1, mask)
-  claim mask < 1 << 16, is_element(4 * half - 1, mask <<% half) by bits
-  claim is_element(4 * half - 1, (mask <<% half) ^ mask) by bits
-  claim is_element(4 * half - 1, (mask <<% half) ^ (mask <<% (2 * half))) by bits
 }
 
 internal proof fn factor_is_entry_sum(m: Modulus, element: u64, size: SymbolSize, point: Int) {
   claim factor(m, element, size, point) == entry_sum(m, element, entry_mask(size, point))
   decreases size
 
-  if size == 1 {
-    entry_sum_step(m, element, 1)
-  } else {
+  if size > 1 {
     (half, third) = (size / 2, point_count(size / 2))
     (inner, digit) = (entry_mask(half, point % third), point / third)
     factor_is_entry_sum(m, mixed(m, element, half, digit), half, point % third)
-    unfold factor(m, element, size, point)
-    mask_fits(half, point % third)
     mask_is_mixed(m, element, inner, half, digit)
-    prove entry_mask(size, point) == mixed_mask(inner, half, digit)
   }
 }
 
@@ -359,12 +323,9 @@ proof fn mask_is_mixed(m: Modulus, element: u64, mask: u64, half: Int, digit: In
 
   other = if digit == 0 { element } else if digit == 1 { raised(m, element, 16 * half) } else { 0 }
   other_mask = if digit == 0 { mask } else if digit == 1 { mask <<% (2 * half) } else { 0 }
-  moved_mask_fits(half, mask)
-  mask_moves(m, element, mask, half)
   mask_moves(m, element, mask, 2 * half)
   entries_of_sum(m, 0, 0, mask)
   prove entry_sum(m, other, mask) == entry_sum(m, element, other_mask)
-  prove mixed(m, element, half, digit) == raised(m, element, 8 * half) ^ other
   masks_add(m, element, mask <<% half, other_mask)
   entries_of_sum(m, raised(m, element, 8 * half), other, mask)
 }
@@ -373,17 +334,12 @@ internal proof fn factor_of_sum(m: Modulus, a: u64, b: u64, size: SymbolSize, po
   claim factor(m, a ^ b, size, point) == factor(m, a, size, point) ^ factor(m, b, size, point)
 
   factor_is_entry_sum(m, a, size, point)
-  factor_is_entry_sum(m, b, size, point)
-  factor_is_entry_sum(m, a ^ b, size, point)
   entries_of_sum(m, a, b, entry_mask(size, point))
 }
 
 internal proof fn entry_is_in_mask<size>(point: Int, entry: Int) {
   require size is 1 | 2 | 4 | 8, 0 <= point < point_count(size), 0 <= entry < 15
-  claim has_entry(size, point, entry) == has_bit(entry_mask(size, point), entry) by {
-    unfold entry_mask(size, point) 4
-    cases point
-  }
+  claim has_entry(size, point, entry) == has_bit(entry_mask(size, point), entry)
 }
 
 internal proof fn input_is_byte(symbol: u64, size: SymbolSize, point: Int) {
@@ -396,7 +352,6 @@ internal proof fn input_is_byte(symbol: u64, size: SymbolSize, point: Int) {
     digit = point / third
     prove is_element(8 * half, half_of(symbol, half, digit)) by bits
     input_is_byte(half_of(symbol, half, digit), half, point % third)
-    unfold input(symbol, size, point)
   }
 }
 
@@ -427,27 +382,9 @@ proof fn digits_add_up<size>(a: u64, high: Int, middle: Int, low: Int) {
       == input_of_digits<size>(a, 1, middle, low) ^ input_of_digits<size>(a, 0, middle, low) by bits
 }
 
-// A stride takes one from a point's lowest digit that's 2.
-proof fn digits_follow_stride(point: Int) {
-  spec step = stride(point)
-
-  require 0 <= point < 27, step > 0
-
-  claim every back in 0..3 {
-    other = point - back * step
-    other % 3 == (if step == 1 { 2 - back } else { point % 3 })
-      and other / 3 % 3 == (if step == 3 { 2 - back } else { point / 3 % 3 })
-      and other / 9 == if step == 9 { 2 - back } else { point / 9 }
-  } by {
-    cases point, back
-  }
-}
-
 proof fn input_is_flat<size>(symbol: u64, point: Int) {
   require size is 1 | 2 | 4 | 8, 0 <= point < point_count(size)
-  claim input(symbol, size, point) == flat_input<size>(symbol, point) by {
-    unfold input(symbol, size, point) 4
-  }
+  claim input(symbol, size, point) == flat_input<size>(symbol, point)
 }
 
 internal proof fn input_follows_stride<size>(symbol: u64, point: Int) {
@@ -463,16 +400,13 @@ internal proof fn input_follows_stride<size>(symbol: u64, point: Int) {
       input(symbol, size, point - step) ^ input(symbol, size, point - 2 * step)
     }
 
-  prove 0 <= 2 * step <= point and (step > 0 or 0 <= place(point) < size) by { cases point }
   input_is_flat<size>(symbol, point)
   input_is_flat<size>(symbol, point - step)
-  input_is_flat<size>(symbol, point - 2 * step)
   if step == 0 {
     prove flat_input<size>(symbol, point) == byte_of(symbol, place(point)) by bits
   } else {
     (high, middle, low) = (point / 9, point / 3 % 3, point % 3)
     digits_add_up<size>(symbol, high, middle, low)
-    digits_follow_stride(point)
   }
 }
 
@@ -507,18 +441,8 @@ spec fn feeder(point: Int, step: Int) -> Int {
   }
 }
 
-internal proof fn flow_starts(products: [u8], point: Int) {
-  require 0 <= point < products.size <= 27
-  claim flow(products, point, products.size) == products[point]
-
-  unfold flow(products, point, products.size) 2
-}
-
 internal proof fn flow_ends(products: [u8], point: Int) {
   claim flow(products, point, point + 1) == flow(products, point, 0)
-
-  unfold flow(products, point, point + 1)
-  unfold flow(products, point, 0)
 }
 
 internal proof fn flow_grows(products: [u8], point: Int, added: Int) {
@@ -535,26 +459,12 @@ internal proof fn flow_grows(products: [u8], point: Int, added: Int) {
 
   (near, middle, far) = (feeder(point, 1), feeder(point, 3), feeder(point, 9))
   prove (point == added - step or point == added - 2 * step)
-      == (added == near or added == middle or added == far) by {
-    cases added
-  }
+    == (added == near or added == middle or added == far)
 
-  prove (middle < 0 or point < near < middle) and (far < 0 or point < middle < far) by {
-    cases point
-  }
+  prove (middle < 0 or point < near < middle) and (far < 0 or point < middle < far)
 
   unfold flow(products, point, added)
   unfold flow(products, point, added + 1)
-}
-
-internal proof fn places_differ<size>(point: Int) {
-  require size is 1 | 2 | 4 | 8, 0 <= point < point_count(size)
-  claim every other in point + 1..point_count(size) {
-    stride(other) > 0
-      or 0 <= place(other) < size and (stride(point) > 0 or place(other) != place(point))
-  } by {
-    cases point, other
-  }
 }
 
 internal spec fn point_of(output: Int) -> Int {
@@ -566,10 +476,8 @@ internal proof fn flow_is_gathered<size>(products: [u8], output: Int) {
 
   require size is 1 | 2 | 4 | 8, products.size == point_count(size), 0 <= output < size
 
-  claim 0 <= point < products.size, stride(point) == 0, place(point) == output by { cases output }
+  claim 0 <= point < products.size, stride(point) == 0, place(point) == output
   claim flow(products, point, 0) == gathered(products, 0, size, output)
 
-  unfold flow(products, point, 0) 5
-  unfold gathered(products, 0, size, output) 4
   prove flow(products, point, 0) == gathered(products, 0, size, output) by { cases output }
 }

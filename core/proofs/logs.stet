@@ -29,9 +29,7 @@ proof fn all_are_entered(modulus: Modulus, base: u64, logs: Logs) {
   claim logs.is_for(modulus)
 
   fields.powers_come_back(modulus, base)
-  prove every a in 1..order + 1 { model.power(modulus, base, logs.logarithms[a]) == a } by {
-    prove any exponent in 0..order { model.power(modulus, base, exponent) == a }
-  }
+  prove every a in 1..order + 1 { model.power(modulus, base, logs.logarithms[a]) == a }
 
   prove every a in 1..order + 1 {
     every b in 1..order + 1 {
@@ -41,10 +39,7 @@ proof fn all_are_entered(modulus: Modulus, base: u64, logs: Logs) {
   } by {
     sum = logs.logarithms[a] + logs.logarithms[b]
     power_laws.exponents_add(modulus, base, logs.logarithms[a], logs.logarithms[b])
-    if sum < order {
-      prove is_entered(modulus, base, logs.logarithms, logs.powers, sum)
-    } else {
-      prove is_entered(modulus, base, logs.logarithms, logs.powers, sum - order)
+    if sum >= order {
       power_laws.exponents_add(modulus, base, sum - order, order)
       ring.times_one(modulus, model.power(modulus, base, sum - order))
     }

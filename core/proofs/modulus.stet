@@ -16,7 +16,6 @@ proof fn exponent_doubles(m: Modulus, base: u64, exponent: u64, bit: Int) {
   half = top_bits(exponent, bit + 1)
   prove top_bits(exponent, bit) == 2 * half + ((exponent >> bit) & 1) by bits
   powers.exponents_add(m, base, half, half)
-  powers.power_step(m, base, 2 * half)
 }
 
 // Whether whatever divides both of these also divides the modulus.
@@ -77,7 +76,6 @@ proof fn euclid_starts(m: Modulus, a: u64) {
   claim 1 <= shift < 64
   claim is_on_track(m, a, u64.wrap(polynomial_of(m)) ^ (a <<% shift), u64(1) <<% shift, a, 1)
 
-  element_width(m.width, a)
   top = a <<% (shift - 1)
   moved_width(a, shift - 1)
   moved_width(1, shift)
@@ -132,8 +130,6 @@ proof fn euclid_steps(
     of_smaller,
   )
 
-  prove smaller.bit_width() >= 2 by bits
-
   rest = larger ^ (smaller <<% gap)
   moved_width(smaller, gap)
   moved_width(of_smaller, gap)
@@ -150,8 +146,6 @@ proof fn euclid_steps(
       roots.value_of_sum(divisor, x_in(divisor), larger, smaller <<% gap)
     }
   }
-
-  prove hold_its_divisors(m, rest, smaller) and hold_its_divisors(m, smaller, rest)
 }
 
 // The modulus whose terms are this number's bits.
@@ -173,13 +167,8 @@ proof fn euclid_ends(m: Modulus, a: u64, last: u64, of_last: u64, other: u64, of
   claim is_element(m.width, of_last)
   claim if last == 0 { model.factors(polynomial_of(m)) }
 
-  prove other.bit_width() >= 2 by bits
-  prove of_last.bit_width() <= m.width
-  prove is_element(m.width, of_last) by bits
-
   if last == 0 {
     roots.modulus_divides_itself(as_modulus(other))
-    prove divides(as_modulus(other), last)
     divisor_is_factor(as_modulus(other), m)
   }
 }
@@ -189,5 +178,4 @@ internal proof fn divisor_is_factor(divisor: Modulus, m: Modulus) {
   claim model.factors(polynomial_of(m))
 
   roots.remainder_is_value(divisor, polynomial_of(m))
-  prove polynomial_of(m) >> divisor.width > 1 by bits
 }

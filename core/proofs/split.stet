@@ -26,7 +26,6 @@ proof fn entry_grows(columns: [u64], bit: Int, half: Int, lane: Int, repeated: [
       ^ if (lane >> bit) & 1 == 1 { repeated[(lane & 48) + 4 * half + lane / 16] } else { 0 }
 
   value = u64(lane % 16)
-  linear.column_sum_grows(columns, bit, value)
   words.byte_of_sum(
     column_sum(columns, bit, value),
     picked(columns[bit], value, bit),
@@ -34,7 +33,6 @@ proof fn entry_grows(columns: [u64], bit: Int, half: Int, lane: Int, repeated: [
   )
   prove has_bit(value, bit) == ((lane >> bit) & 1 == 1) by bits
   prove lane & 48 == lane / 16 * 16 by bits
-  unfold picked(columns[bit], value, bit)
 }
 
 // One byte of what the tables give for the first `count` bytes of a symbol.
@@ -93,12 +91,10 @@ proof fn look_ups_add_up<size>(
     look_ups_add_up<size>(tables, columns, symbol, byte, plane)
     entry_is_found<size>(tables, columns, 2 * plane, byte, low)
     entry_is_found<size>(tables, columns, 2 * plane + 1, byte, high)
-    nibbles_have_bits(symbol, plane)
     linear.column_sum_splits(columns, 8 * plane, 4, symbol, low)
     linear.column_sum_splits(columns, 8 * plane + 4, 4, symbol, high)
     ring.sums_associate(column_sum(columns, 8 * plane, symbol), of_low, of_high)
     words.byte_of_sum(column_sum(columns, 8 * plane, symbol), of_low ^ of_high, byte)
-    words.byte_of_sum(of_low, of_high, byte)
   }
 }
 
@@ -112,20 +108,6 @@ proof fn entry_is_found<size>(
   require tables.are_of(columns), 0 <= nibble < 2 * size, 0 <= byte < size, value < 16
   claim tables.entries[16 * (nibble * size + byte) + value]
     == byte_of(column_sum(columns[4 * nibble..], 4, value), byte)
-
-  at = 16 * (nibble * size + byte) + value
-  prove at / (16 * size) == nibble and at % 16 == value and at / 16 % size == byte
-}
-
-proof fn nibbles_have_bits(symbol: u64, byte: Int) {
-  require 0 <= byte < 8
-  claim every bit in 0..4 {
-    has_bit(byte_of(symbol, byte) & 15, bit) == has_bit(symbol, 8 * byte + bit)
-  } by bits
-
-  claim every bit in 0..4 {
-    has_bit(byte_of(symbol, byte) >> 4, bit) == has_bit(symbol, 8 * byte + 4 + bit)
-  } by bits
 }
 
 spec fn is_done_to<size>(
@@ -176,17 +158,12 @@ proof fn block_is_done<size>(
       lane % size,
       size,
     )
-    prove start + lanes * row + lane == at
-    unfold mapped_byte(columns, size, source, at)
   }
 }
 
 proof fn raising_goes_on(modulus: Modulus, a: u64) {
   claim every count in 0..64 {
     raised(modulus, model.shifted(modulus, a), count) == raised(modulus, a, count + 1)
-  } by {
-    ring.raised_step(modulus, a, 0)
-    ring.raised_twice(modulus, a, 1, count)
   }
 }
 

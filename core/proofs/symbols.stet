@@ -3,13 +3,6 @@ part of symbols
 internal proof fn any_bytes_are_elements(width: Width, buffer: [u8]) {
   require width == 8 * symbol_bytes(width)
   claim holds_elements(width, buffer) == (buffer.size % symbol_bytes(width) == 0)
-
-  size = symbol_bytes(width)
-  prove every index in 0..buffer.size / size {
-    is_element(width, symbol_at(buffer, size, index))
-  } by {
-    words.word_fits(buffer, size * index, size)
-  }
 }
 
 // Whether each bit of `part` is set in `whole`.
@@ -22,7 +15,6 @@ proof fn merging_keeps_bits(buffer: [u8], merged: u64, word: Int) {
       is_within(buffer[at], byte_of(merged | buffer.load_le64(8 * word), at % 8))
     }
   } by {
-    loaded_word_has_bytes(buffer, 8 * word)
     merged_byte(buffer[at], merged, buffer.load_le64(8 * word), at % 8)
   }
 }
@@ -48,11 +40,9 @@ proof fn covered_symbols_are_elements(width: Width, buffer: [u8], whole: u64, fo
     is_element(width, symbol_at(buffer, size, index))
   } by {
     symbol = symbol_at(buffer, size, index)
-    words.bytes_of_word(buffer, size * index, size)
     prove every k in 0..8 { is_within(byte_of(symbol, k), byte_of(folded, k)) } by {
       if k < size {
         at = size * index + k
-        prove at < buffer.size and at % 8 % size == k by { cases size }
         within_is_transitive(buffer[at], byte_of(whole, at % 8), byte_of(folded, k))
       }
     }
@@ -80,9 +70,7 @@ spec fn fold(size: Int, word: u64) -> u64 {
 
 proof fn folding_keeps_bits(size: SymbolSize, whole: u64, merged: u64) {
   require merged == fold(size, whole)
-  claim every k in 0..8 { is_within(byte_of(whole, k), byte_of(merged, k % size)) } by {
-    cases size
-  }
+  claim every k in 0..8 { is_within(byte_of(whole, k), byte_of(merged, k % size)) }
 
   prove every k in 0..8 {
     is_within(byte_of(whole, k), byte_of(fold(1, whole), 0))
@@ -114,8 +102,6 @@ internal proof fn byte_is_in_element(width: Width, buffer: [u8], at: Int) {
   require holds_elements(width, buffer), 0 <= at < buffer.size
 
   claim is_element(width, symbol_at(buffer, size, at / size))
-
-  prove at / size < buffer.size / size by { cases size }
 }
 
 // Whether `piece` is a copy of the buffer from `start`, with zeros past the buffer's end.
@@ -135,10 +121,7 @@ internal proof fn piece_has_symbol(
     piece.size % size == 0,
     0 <= at < piece.size
   claim symbol_at(piece, size, at / size) == symbol_at(buffer, size, (start + at) / size)
-  claim (start + at) % size == at % size by { cases size }
-
-  prove size * ((start + at) / size) == start + size * (at / size) by { cases size }
-  prove 0 <= size * (at / size) <= piece.size - size by { cases size }
+  claim (start + at) % size == at % size
 
   words.same_word(piece, size * (at / size), buffer, size * ((start + at) / size), size)
 }
@@ -150,14 +133,10 @@ internal proof fn piece_holds_elements(width: Width, buffer: [u8], start: Int, p
   claim holds_elements(width, piece)
 
   size = symbol_bytes(width)
-  elements_are_whole(width, buffer)
-  prove start % size == 0 and piece.size % size == 0 by { cases size }
   prove every index in 0..piece.size / size {
     is_element(width, symbol_at(piece, size, index))
   } by {
-    prove 0 <= size * index < piece.size and size * index / size == index by { cases size }
     piece_has_symbol(size, buffer, start, piece, size * index)
-    byte_is_in_element(width, buffer, start + size * index)
   }
 }
 
@@ -174,11 +153,5 @@ internal proof fn piece_has_products(
   claim every at in 0..piece.size {
     product_byte(modulus, constant, piece, at)
       == product_byte(modulus, constant, source, start + at)
-  } by {
-    size = symbol_bytes(modulus.width)
-    prove start % size == 0 by { cases size }
-    piece_has_symbol(size, source, start, piece, at)
-    unfold product_byte(modulus, constant, piece, at)
-    unfold product_byte(modulus, constant, source, start + at)
   }
 }

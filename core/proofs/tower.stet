@@ -11,16 +11,6 @@ spec fn table_byte(columns: [u64], size: SymbolSize, at: Int) -> u8 {
   }
 }
 
-proof fn entry_has_bytes(columns: [u64], size: SymbolSize, index: Int, entry: u64) {
-  require 0 <= index < 256 * size, entry == image(columns, u64(index % 256) <<% (8 * (index / 256)))
-  claim every at in index * size..(index + 1) * size {
-    table_byte(columns, size, at) == byte_of(entry, at - index * size)
-  } by {
-    prove at / size == index and at % size == at - index * size by { cases size }
-    unfold table_byte(columns, size, at)
-  }
-}
-
 proof fn entry_is_added<size>(tables: ByteTables, vector: u64, byte: Int) {
   spec index = 256 * byte + u8.wrap(vector >> (8 * byte))
 
@@ -32,10 +22,7 @@ proof fn entry_is_added<size>(tables: ByteTables, vector: u64, byte: Int) {
 
   added = u64(u8.wrap(vector >> (8 * byte))) <<% (8 * byte)
   entry = image(tables.columns, added)
-  prove index % 256 == u8.wrap(vector >> (8 * byte)) and index / 256 == byte
-  entry_has_bytes(tables.columns, size, index, entry)
   linear.column_sum_fits(tables.columns.size, tables.columns, tables.columns.size, added)
-  prove is_element(8 * size, entry)
   words.stored_word_is_loaded(entry, tables.entries[..256 * size * size], size * index, size)
   prove low_bits(vector, 8 * (byte + 1)) == low_bits(vector, 8 * byte) ^ added by bits
   linear.column_sum_is_linear(
@@ -79,17 +66,6 @@ spec fn bits_from(word: u64, width: Int, start: Int) -> u64 {
 
 spec fn part_of(coordinates: u64, width: Int, part: Int) -> u64 {
   bits_from(coordinates, width, part * width)
-}
-
-proof fn part_is_masked(word: u64, width: Int, start: Int) {
-  require 1 <= width <= 16, 0 <= start < 64
-  claim bits_from(word, width, start) == (word >> start) & ((u64(1) <<% width) - 1) by bits
-  claim is_element(width, bits_from(word, width, start)) by bits
-}
-
-proof fn bit_of_part(word: u64, width: Int, start: Int, bit: Int) {
-  require 0 <= bit < width <= 16, 0 <= start < 64
-  claim has_bit(bits_from(word, width, start), bit) == has_bit(word, start + bit) by bits
 }
 
 spec fn Tower.coordinates_of<parts>(self, width: Int, element: u64) -> [u64] {
@@ -170,13 +146,6 @@ spec fn composed(m: Modulus, embedded: [u64], coordinates: [u64], count: Int) ->
     ^ raised(m, image(embedded, coordinates[count - 1]), count - 1)
 }
 
-proof fn composed_grows(m: Modulus, embedded: [u64], coordinates: [u64], part: Int) {
-  require 0 <= part < coordinates.size
-  claim composed(m, embedded, coordinates, part + 1)
-    == composed(m, embedded, coordinates, part)
-      ^ raised(m, image(embedded, coordinates[part]), part)
-}
-
 proof fn basis_is_raised(m: Modulus, embedded: [u64], basis: [u64], part: Int, bit: Int) {
   require extends(m, embedded, basis),
     0 <= part < 4,
@@ -185,12 +154,7 @@ proof fn basis_is_raised(m: Modulus, embedded: [u64], basis: [u64], part: Int, b
   claim basis[part * embedded.size + bit] == raised(m, embedded[bit], part)
   decreases part
 
-  if part > 0 {
-    prove (part - 1) * embedded.size == part * embedded.size - embedded.size
-      and part * embedded.size >= embedded.size
-    basis_is_raised(m, embedded, basis, part - 1, bit)
-    ring.raised_step(m, embedded[bit], part - 1)
-  }
+  if part > 0 { basis_is_raised(m, embedded, basis, part - 1, bit) }
 }
 
 proof fn basis_composes(
@@ -215,13 +179,7 @@ proof fn basis_composes(
 
   if count > 0 {
     (part, start) = (count - 1, (count - 1) * width)
-    prove count * width == start + width and 0 <= start <= 48
     basis_composes(m, embedded, basis, word, coordinates, part)
-    prove every bit in 0..width {
-      has_bit(coordinates[part], bit) == has_bit(word, start + bit)
-    } by {
-      bit_of_part(word, width, start, bit)
-    }
 
     prove every bit in 0..width { basis[start..][bit] == raised(m, embedded[bit], part) } by {
       basis_is_raised(m, embedded, basis, part, bit)
@@ -229,7 +187,6 @@ proof fn basis_composes(
 
     linear.column_sum_splits(basis, start, width, word, coordinates[part])
     linear.columns_are_raised(m, embedded, basis[start..], part, width, coordinates[part])
-    composed_grows(m, embedded, coordinates, part)
   }
 }
 
@@ -239,13 +196,7 @@ proof fn coordinates_compose<parts>(tower: Tower<parts>, m: Modulus, element: u6
   require tower.is_for(m), parts <= 4, is_element(m.width, element)
 
   claim composed(m, tower.embedded, coordinates, parts) == element
-  claim every part in 0..parts { is_element(tower.subfield.width, coordinates[part]) } by {
-    part_is_masked(
-      image(tower.to_coordinates.columns, element),
-      tower.subfield.width,
-      part * tower.subfield.width,
-    )
-  }
+  claim every part in 0..parts { is_element(tower.subfield.width, coordinates[part]) }
 
   word = image(tower.to_coordinates.columns, element)
   prove image(tower.from_coordinates.columns, word) == element
@@ -280,9 +231,6 @@ proof fn scaled_coordinates_add(
     part = count - 1
     (factor, term) = (image(embedded, scale), image(embedded, scaled[part]))
     scaled_coordinates_add(m, subfield, embedded, before, after, scaled, scale, part)
-    composed_grows(m, embedded, before, part)
-    composed_grows(m, embedded, after, part)
-    composed_grows(m, embedded, scaled, part)
     prove raised(m, image(embedded, after[part]), part)
         == raised(m, image(embedded, before[part]), part)
           ^ product(m, raised(m, term, part), factor) by {
@@ -368,7 +316,6 @@ proof fn columns_add_up<parts>(
     )
     linear.column_sum_fits(m.width, tower.embedded, tower.embedded.size, given[column])
     ring.times_raised(m, constant, factor, column)
-    composed_grows(m, tower.embedded, given, column)
     ring.times_sum(
       m,
       constant,
@@ -414,12 +361,9 @@ proof fn packing_keeps_parts<parts>(
 
   if count > 0 {
     (lower, start) = (tower.packed(width, columns, symbol, count - 1), (count - 1) * width)
-    prove count * width == start + width and 0 <= start <= 48
     packing_keeps_parts<parts>(tower, width, columns, symbol, count - 1)
-    prove word == lower | (sums[count - 1] <<% start)
     part_is_packed(lower, sums[count - 1], width, start)
     prove every row in 0..count - 1 { part_of(word, width, row) == part_of(lower, width, row) } by {
-      prove 0 <= row * width <= start - width
       lower_part_is_kept(word, width, row * width, start)
     }
   }
