@@ -138,16 +138,26 @@ pub proof fn product_by_quotient(m: Modulus, a: u64, b: u64) {
     == low_bits(product_from(a, b, 0) ^ product_from(whole_quotient, m.tail, 0), m.width)
 
   excess = excess_of(m, a, b)
-  partial_product_reduces(m, a, b, 64)
+  (low, multiple) = (product_from(a, b, 0), product_from(whole_quotient, m.tail, 0))
   excess_is_short(m, a, b)
-  tail_is_leading_term(m, excess)
-  division_leaves(m, excess, m.width)
-  ring.product_commutes(wrapping(), m.tail, whole_quotient)
-  carryless.low_product_is_first_word(whole_quotient, m.tail, 64)
-  moving_leaves_zeros(excess, m.width)
-  unfold reduced(m, product_from(a, b, 0), excess)
-  low_bits_of_sum(moved(excess, m.width), product_from(whole_quotient, m.tail, 0), m.width)
-  low_bits_of_sum(product_from(a, b, 0), product_from(whole_quotient, m.tail, 0), m.width)
+
+  // The terms from x^width up are replaced by a multiple of the tail.
+  prove product(m, a, b) == low_bits(low, m.width) ^ product(m, m.tail, excess) by {
+    partial_product_reduces(m, a, b, 64)
+    unfold reduced(m, low, excess)
+  }
+
+  // Long division finds that multiple.
+  prove product(m, m.tail, excess) == low_bits(multiple, m.width) by {
+    tail_is_leading_term(m, excess)
+    division_leaves(m, excess, m.width)
+    ring.product_commutes(wrapping(), m.tail, whole_quotient)
+    carryless.low_product_is_first_word(whole_quotient, m.tail, 64)
+    moving_leaves_zeros(excess, m.width)
+    low_bits_of_sum(moved(excess, m.width), multiple, m.width)
+  }
+
+  low_bits_of_sum(low, multiple, m.width)
 }
 
 proof fn moving_leaves_zeros(a: u64, width: Width) {

@@ -100,11 +100,19 @@ proof fn gain_at_next_level(
 proof fn mixed_times(m: Modulus, a: u64, b: u64, half: Int, digit: Int) {
   claim product(m, mixed(m, a, half, digit), b) == mixed(m, product(m, a, b), half, digit)
 
-  ring.raised_times(m, a, b, 8 * half)
-  ring.raised_times(m, a, b, 16 * half)
-  ring.sum_times(m, raised(m, a, 8 * half), a, b)
-  ring.sum_times(m, raised(m, a, 8 * half), raised(m, a, 16 * half), b)
-  unfold mixed(m, a, half, digit)
+  ab = product(m, a, b)
+  other = if digit == 0 { a } else if digit == 1 { raised(m, a, 16 * half) } else { 0 }
+  other_times_b = if digit == 0 { ab } else if digit == 1 { raised(m, ab, 16 * half) } else { 0 }
+
+  // Each of the two terms is multiplied by itself.
+  prove product(m, raised(m, a, 8 * half), b) == raised(m, ab, 8 * half) by {
+    ring.raised_times(m, a, b, 8 * half)
+  }
+
+  prove product(m, other, b) == other_times_b by { ring.raised_times(m, a, b, 16 * half) }
+  prove mixed(m, a, half, digit) == raised(m, a, 8 * half) ^ other
+  prove mixed(m, ab, half, digit) == raised(m, ab, 8 * half) ^ other_times_b
+  ring.sum_times(m, raised(m, a, 8 * half), other, b)
 }
 
 // The two equations at the top of karatsuba.stet.
