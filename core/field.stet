@@ -50,6 +50,7 @@ pub fn Field.new(polynomial: i128) -> Field fails PolynomialError {
 // The field of this width that has the smallest polynomial, for when any will do.
 pub fn Field.of_width(width: Width) -> Field {
   claim result.width() == width
+  claim every smaller in 1 << width..result.polynomial() { model.factors(i128(smaller)) }
 
   Field.of_irreducible(Modulus.smallest_irreducible(width))
 }

@@ -29,9 +29,13 @@ internal fn Modulus.of(polynomial: i128) -> Modulus? {
 
 internal fn Modulus.smallest_irreducible(width: Width) -> Modulus {
   claim result.width == width and is_field(result)
+  claim every smaller in 1 << width..result.polynomial() { model.factors(i128(smaller)) }
 
   for tail in 0..=u64.max_value() >> (64 - width) {
+    invariant every smaller in 1 << width..(1 << width) + tail { model.factors(i128(smaller)) }
+
     modulus = Modulus { width, tail }
+    prove modulus.polynomial() == (1 << width) + tail by bits
     if modulus.is_irreducible() { return modulus }
   }
 
