@@ -84,18 +84,38 @@ These are rough speeds on one core of a 2.1 GHz Xeon with AVX-512. A stripe is 1
 A polynomial with few terms, as the usual ones are, is faster than a dense one in `combine` and in `field.multiply`.
 
 ## What's proved
-- A multiplier's tables never exceed its allowance, and nor do those of `convert_buffer`. The proof counts the real lengths of the tables that are kept, and takes the sizes of the split tables that a call builds from formulas that aren't proved.
-- A call on buffers that fails leaves its targets as they were.
-- At widths of 8, 16, 32 and 64, a call with one target fails exactly when the sizes or the constant are wrong. Finding a symbol that's outside a field of another width is only tested, and so is what `combine` refuses.
-- `convert` preserves sums.
+These hold for every polynomial, width, allowance and buffer, unless they say otherwise.
 
-The compiler also checks that no call on buffers allocates.
+- **You get the answer of plain shift-and-XOR,** whichever method runs. That's every byte that `multiply`, `multiply_add`, `scale` and `combine` write, and every `field.multiply`, `divide`, `inverse` and `power`.
+- **A polynomial is refused exactly when it factors,** or its degree isn't from 1 to 64. A field keeps the polynomial that it was given, `Field.of_width` picks the smallest, and a multiplier or a conversion keeps its fields.
+- **The generator's powers reach every element but 0,** at every width but 61.
+- **Tables never exceed the allowance,** in a multiplier or in `convert_buffer`. That counts the real lengths of the tables that are kept, and of those that a call builds.
+- **Conversion preserves sums and products,** and `inverse()` gives each element back. `convert_buffer` converts each symbol as `convert` does.
+- **A call on buffers is accepted exactly when it's well formed:** the sizes match, the symbols are whole, and every constant and every symbol of every source is in the field. A call that's refused leaves its targets as they were.
+- **No index, shift or sum can fail,** but for the checks at run time that are listed below. The compiler also checks that no call on buffers allocates.
+
+The claims are in core/field.stet, core/multiplier.stet and core/conversion.stet. core/model.stet defines what they mean by a product, a factor and a symbol, without using the code that it judges. You needn't read the steps in core/laws/ and core/proofs/ to trust them.
+
+### Where the proofs stop
+- They're about calls that return. It's only tested, at every width, that making a field, a tower or a conversion always finishes.
+- The generator's proof needs the prime factors of 2^width − 1, which each build confirms by trial division. That would take too long for 2^61 − 1, so that width is only tested.
+- The allowance's proof counts the tables that exist today. It wouldn't notice a new array that was added beside them, and it leaves out working space, as NOTES.md says.
+- They're about the source, and not the vector instructions that it's compiled to.
+
+## What's checked at run time
+None of these should ever fail, and each panics if it does.
+
+- The searches find an irreducible polynomial, a generator, and a root of one field's polynomial in another.
+- The matrix of a tower or a conversion has an inverse.
+- Each lookup in a table of logarithms lies within the table.
+
+A number outside the field also panics, in the calls on single elements.
 
 ## What's only tested
-- Every method gives the bytes of plain shift-and-XOR. That's tried at every width, on every product in one field of 8 bits, and in optimized builds on buffers of 16 MiB.
-- `combine` and `field.multiply` give the answers of plain shift-and-XOR too, at every width, and in optimized builds with and without AVX-512.
-- A polynomial is refused exactly when it factors. Every one up to degree 13 is compared with trial division, and wider ones are sampled.
-- The generator reaches every element but 0, at every width.
-- Conversion preserves products, converting back returns the data, and `convert_buffer` agrees with `convert`.
+- Optimized builds give the plain bytes, with and without AVX-512, and on buffers of 16 MiB.
+- The generator is the smallest one.
+- Conversions that are made separately agree, so that B to A undoes A to B, and the choice of map doesn't change.
+- Which fault a refused call reports.
+- Which method is picked for a buffer.
 
-Some indexes and sums aren't proved safe, and are checked at run time.
+The tests also compare products, stripes and conversions with a second plain version, in core/plain.tests, and with published answers such as the AES standard's. So a slip in core/model.stet would show.
