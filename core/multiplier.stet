@@ -105,6 +105,15 @@ pub fn Multiplier.table_bytes(self) -> Int {
   @kept.bytes() + max(for_buffers, for_stripes)
 }
 
+// Whether each set of tables that this call has built fits beside the kept ones.
+pub spec fn Multiplier.keeps_to_allowance(self) -> Bool {
+  (room, size) = (@allowance - @kept.bytes(), @field.symbol_size())
+  (every split.apply(symbol_size, _, _, _, _) returned _ { split.bytes_for(symbol_size) <= room })
+    and (horner.multiply never called or horner.bytes_for(size) <= room)
+    and (comb.combine never called or comb.bytes_for(size) <= room)
+    and (hankel.combine never called or hankel.bytes_for(size) <= room)
+}
+
 // The method that a buffer of this many bytes gets. The constants 0 and 1 need none.
 pub fn Multiplier.method_for(self, buffer_size: Size) -> Method {
   if @splits(buffer_size) { return :split_tables }
@@ -129,6 +138,7 @@ pub fn Multiplier.multiply(self, constant: u64, source: [u8], edit target: [u8])
     every at in 0..target.size { target[at] == @field.product_byte(constant, source, at) }
   }
 
+  claim @keeps_to_allowance()
   claim never allocates
 
   @check(constant, source, target.size)
@@ -147,6 +157,7 @@ pub fn Multiplier.multiply_add(self, constant: u64, source: [u8], edit target: [
     }
   }
 
+  claim @keeps_to_allowance()
   claim never allocates
 
   @check(constant, source, target.size)
@@ -161,6 +172,7 @@ pub fn Multiplier.scale(self, constant: u64, edit buffer: [u8]) fails BufferErro
     every at in 0..buffer.size { buffer[at] == @field.product_byte(constant, old buffer, at) }
   }
 
+  claim @keeps_to_allowance()
   claim never allocates
 
   @check(constant, buffer, buffer.size)
@@ -195,6 +207,7 @@ pub fn Multiplier.combine(self, matrix: [List<u64>], sources: [[u8]], edit targe
     @has_combined(matrix, sources, old targets, targets, targets.size)
   }
 
+  claim @keeps_to_allowance()
   claim never allocates
 
   @check_stripe(matrix, sources, targets)
@@ -227,14 +240,7 @@ const group_size = min(comb.max_targets, hankel.max_targets)
 fn Multiplier.combine_group(self, matrix: [List<u64>], sources: [[u8]], edit targets: [List<u8>]) {
   require 1 <= targets.size <= group_size, matrix.size == targets.size
   proved require @is_stripe(matrix, sources, targets)
-  claim before comb.combine(_, _, _, _) {
-    @kept.bytes() + comb.bytes_for(@field.symbol_size()) <= @allowance
-  }
-
-  claim before hankel.combine(_, _, _, _, _) {
-    @kept.bytes() + hankel.bytes_for(@field.symbol_size()) <= @allowance
-  }
-
+  claim @keeps_to_allowance()
   claim @has_combined(matrix, sources, old targets, targets, targets.size)
 
   // Shared tables do the work of a whole group of targets, which a very small stripe doesn't repay.
@@ -358,13 +364,7 @@ inline fn Multiplier.run(self, mode: Mode, constant: u64, source: [u8], edit tar
   require source.size == target.size
   proved require @field.has(constant), @field.accepts(source)
   claim has_products(@field.modulus, mode, constant, source, old target, target)
-  claim before horner.multiply(_, _, _, _, _) {
-    @kept.bytes() + horner.bytes_for(@field.symbol_size()) <= @allowance
-  }
-
-  claim before split.apply(symbol_size, _, _, _, _) {
-    @kept.bytes() + split.bytes_for(symbol_size) <= @allowance
-  }
+  claim @keeps_to_allowance()
 
   if constant <= 1 {
     proof direct.bits_are_trivial(@field.modulus, source)
