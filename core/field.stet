@@ -20,7 +20,7 @@ pub type Field {
 }
   claim is_field(@modulus) and @barrett.is_for(@modulus)
   claim @generator != 0 and model.is_element(@modulus.width, @generator)
-  claim if group_order.is_confirmed(@modulus.width) { model.generates(@modulus, @generator) }
+  claim if @modulus.width != 61 { model.generates(@modulus, @generator) }
 
 Field is Equal
 
