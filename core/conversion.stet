@@ -5,6 +5,7 @@ import ./embedding
 import ./field { Field }
 import ./laws/embeddings { is_embedding }
 import ./laws/linear { image, mapped_byte, undoes }
+import ./laws/roots { polynomial_of, x_in }
 import ./model { byte_in, symbol_at }
 import ./modulus { Modulus }
 import ./split { Columns }
@@ -30,6 +31,7 @@ WidthsDiffer is Shown {
 pub fn Conversion.new(from: Field, to: Field) -> Conversion fails WidthsDiffer {
   claim succeeds == (from.width() == to.width())
   claim if succeeds { result.from == from and result.to == to }
+  claim if succeeds { result.matches_smallest_roots() }
 
   if from.width() != to.width() { fail WidthsDiffer {} }
 
@@ -46,7 +48,28 @@ pub fn Conversion.new(from: Field, to: Field) -> Conversion fails WidthsDiffer {
     )
   }
 
+  spec root = image(hub_to_source.columns, x_in(hub))
+  proof linear.maps_compose(
+    source_to_hub.columns,
+    hub_to_target.columns,
+    matrix.columns,
+    from.width(),
+    root,
+  )
+  prove model.is_smallest_irreducible(from.width(), polynomial_of(hub))
+  prove image(matrix.columns, root) == image(hub_to_target.columns, x_in(hub))
   Conversion { from, to, matrix }
+}
+
+// Whether this is the map that matches up the two fields' smallest roots of the width's smallest
+// polynomial. Only one map does, and callers save converted data, so this must never change.
+pub spec fn Conversion.matches_smallest_roots(self) -> Bool {
+  any polynomial: i128 {
+    model.is_smallest_irreducible(@from.width(), polynomial) and any root: u64 {
+      model.is_smallest_root(@from.modulus, root, polynomial)
+        and model.is_smallest_root(@to.modulus, @converted(root), polynomial)
+    }
+  }
 }
 
 // The same as `Conversion.new(to, from)`, and quicker.

@@ -6,20 +6,25 @@
 part proofs/embedding
 
 import ./laws/embeddings { is_embedding }
+import ./laws/fields { is_field }
+import ./laws/linear { image }
 import ./laws/polynomials { evaluate, has_root }
+import ./laws/powers { squared }
 import ./laws/ring
-import ./laws/roots { is_root, polynomial_of }
+import ./laws/roots { is_root, polynomial_of, x_in }
 import ./laws/stripes { are_elements }
-import ./model { is_element, product }
+import ./model { is_element, is_smallest_root, product }
 import ./modulus { Modulus }
 
 // A polynomial over the outer field. The constant term comes first, and the last term isn't 0.
 type Polynomial = List<u64>
 
-// Returns the image in `outer` of 1, x, x^2 and the rest of `inner`'s basis. Both are irreducible.
+// Returns the image in `outer` of 1, x, x^2 and the rest of `inner`'s basis.
 internal fn basis_images(inner: Modulus, outer: Modulus) -> List<u64> {
   require outer.width % inner.width == 0
+  proved require is_field(inner), is_field(outer)
   claim is_embedding(inner, outer, result)
+  claim is_smallest_root(outer, image(result, x_in(inner)), polynomial_of(inner))
 
   root = smallest_root(inner, outer)
   var images = List<u64>(), power: u64 = 1
@@ -37,16 +42,25 @@ internal fn basis_images(inner: Modulus, outer: Modulus) -> List<u64> {
 // depending on how the first was found, which matters to data that a caller has converted and
 // saved.
 fn smallest_root(inner: Modulus, outer: Modulus) -> u64 {
-  claim is_root(inner, outer, result)
+  proved require is_field(inner), is_field(outer)
+  claim is_smallest_root(outer, result, polynomial_of(inner))
 
   var root = any_root(inner, outer)
   var smallest = root
-  for _ in 1..inner.width {
+  spec first = root
+  for count in 1..inner.width {
     invariant is_root(inner, outer, root) and is_root(inner, outer, smallest)
+    invariant root == squared(outer, first, count - 1)
+    invariant every done in 0..count { smallest <= squared(outer, first, done) }
 
+    proof powers.squared_step(outer, first, count - 1)
     proof roots.value_at_square(outer, root, polynomial_of(inner))
     root = outer.multiply(root, root)
     smallest = min(smallest, root)
+  }
+
+  prove every other: u64 { other >= smallest or not is_root(inner, outer, other) } by {
+    if is_root(inner, outer, other) { squarings_reach_every_root(inner, outer, first, other) }
   }
 
   smallest

@@ -1,5 +1,5 @@
-// What the claims mean by an element, a product and a symbol of a buffer. These definitions call
-// none of the package's code, so that a slip there can't change them too.
+// What the claims mean by an element, a product, a root and a symbol of a buffer. These definitions
+// call none of the package's code, so that a slip there can't change them too.
 
 import ./modulus { Modulus, Width }
 
@@ -91,6 +91,34 @@ internal spec fn factors(polynomial: i128) -> Bool {
   any divisor: Modulus {
     polynomial >> divisor.width > 1 and remainder(polynomial, divisor) == 0
   }
+}
+
+internal spec fn is_smallest_irreducible(width: Width, polynomial: i128) -> Bool {
+  polynomial >> width == 1
+    and not factors(polynomial)
+    and every smaller in 1 << width..polynomial { factors(i128(smaller)) }
+}
+
+// A polynomial's value at an element, by Horner's rule.
+internal spec fn value_at(modulus: Modulus, point: u64, polynomial: i128) -> u64 {
+  opaque
+
+  decreases polynomial
+  claim is_element(modulus.width, result)
+  claim if polynomial <= 0 { result == 0 }
+
+  if polynomial <= 0 { return 0 }
+  higher = product(modulus, value_at(modulus, point, polynomial >> 1), point)
+  prove is_element(modulus.width, higher ^ u64(polynomial & 1)) by bits
+  higher ^ u64(polynomial & 1)
+}
+
+internal spec fn is_smallest_root(modulus: Modulus, root: u64, polynomial: i128) -> Bool {
+  is_element(modulus.width, root)
+    and value_at(modulus, root, polynomial) == 0
+    and every smaller: u64 {
+      smaller >= root or value_at(modulus, smaller, polynomial) != 0
+    }
 }
 
 // The smallest of 1, 2, 4 and 8 bytes that holds an element.

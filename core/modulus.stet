@@ -8,8 +8,8 @@ import ./laws/digits { quotient, quotient_grows }
 import ./laws/fields { is_field }
 import ./laws/powers
 import ./laws/ring
-import ./laws/roots { divides, polynomial_of, value_at, x_in }
-import ./model { is_element, low_bits, raised }
+import ./laws/roots { divides, polynomial_of, x_in }
+import ./model { is_element, low_bits, raised, value_at }
 
 // The number of bits in an element, which is the degree of the modulus.
 pub type Width = Int where 1 <= it <= 64

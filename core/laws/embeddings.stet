@@ -4,8 +4,8 @@ import ./fields { is_field }
 import ./linear { all_fit, column_sum, image, undoes }
 import ./powers
 import ./ring
-import ./roots { is_root, value_at }
-import ../model { is_element, low_bits, picked, power, product }
+import ./roots { is_root, x_in }
+import ../model { is_element, low_bits, picked, power, product, value_at }
 import ../modulus { Modulus }
 
 pub spec fn is_embedding(inner: Modulus, outer: Modulus, columns: [u64]) -> Bool {
@@ -66,8 +66,9 @@ proof fn powers_give_value(m: Modulus, point: u64, columns: [u64], count: Int, a
 pub proof fn root_embeds(inner: Modulus, outer: Modulus, root: u64, columns: [u64]) {
   require is_root(inner, outer, root), columns.size == inner.width
   require every bit in 0..inner.width { columns[bit] == power(outer, root, bit) }
-  claim is_embedding(inner, outer, columns)
+  claim is_embedding(inner, outer, columns), image(columns, x_in(inner)) == root
 
+  roots.value_of_x(inner, outer, root)
   linear.unit_picks_column(columns, columns.size, 0)
   prove every a: u64 {
     if is_element(inner.width, a) { image(columns, a) == value_at(outer, root, a) }

@@ -31,7 +31,7 @@ pub proof fn factor_cancels(m: Modulus, a: u64, b: u64, common: u64) {
 }
 
 // If two squarings of an element are equal, then the element itself has come round again.
-proof fn squarings_cancel(m: Modulus, a: u64, earlier: Int, later: Int) {
+pub proof fn squarings_cancel(m: Modulus, a: u64, earlier: Int, later: Int) {
   require is_field(m), is_element(m.width, a), 0 <= earlier <= later
   require squared(m, a, earlier) == squared(m, a, later)
   claim squared(m, a, later - earlier) == a

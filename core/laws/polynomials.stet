@@ -3,9 +3,9 @@
 import ./fields { is_field }
 import ./powers
 import ./ring
-import ./roots { value_at }
+import ./roots
 import ./stripes { are_elements }
-import ../model { is_element, power, product }
+import ../model { is_element, power, product, value_at }
 import ../modulus { Modulus }
 
 // The value of the terms from `first` on, moved down to start with a constant term.

@@ -3,7 +3,7 @@
 
 import ./powers { squared }
 import ./ring
-import ../model { is_element, picked, product, remainder, shifted }
+import ../model { is_element, picked, product, remainder, shifted, value_at }
 import ../modulus { Modulus }
 
 pub spec fn polynomial_of(m: Modulus) -> i128 {
@@ -13,19 +13,6 @@ pub spec fn polynomial_of(m: Modulus) -> i128 {
 }
 
 pub spec fn x_in(m: Modulus) -> u64 { shifted(m, 1) }
-
-pub spec fn value_at(m: Modulus, point: u64, polynomial: i128) -> u64 {
-  opaque
-
-  decreases polynomial
-  claim is_element(m.width, result)
-  claim if polynomial <= 0 { result == 0 }
-
-  if polynomial <= 0 { return 0 }
-  higher = product(m, value_at(m, point, polynomial >> 1), point)
-  proof ring.sum_is_element(m.width, higher, u64(polynomial & 1))
-  higher ^ u64(polynomial & 1)
-}
 
 pub spec fn is_root(inner: Modulus, outer: Modulus, root: u64) -> Bool {
   is_element(outer.width, root) and value_at(outer, root, polynomial_of(inner)) == 0
@@ -100,6 +87,15 @@ pub proof fn value_after_shift(inner: Modulus, outer: Modulus, point: u64, a: u6
   } else {
     prove shifted(inner, a) >> 1 == a and shifted(inner, a) & 1 == 0 by bits
   }
+}
+
+pub proof fn value_of_x(inner: Modulus, outer: Modulus, root: u64) {
+  require is_root(inner, outer, root)
+  claim value_at(outer, root, x_in(inner)) == root
+
+  value_of_bit(outer, root, 1)
+  value_after_shift(inner, outer, root, 1)
+  ring.one_times(outer, root)
 }
 
 pub proof fn value_of_product(inner: Modulus, outer: Modulus, root: u64, a: u64, b: u64) {

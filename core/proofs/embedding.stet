@@ -117,3 +117,54 @@ proof fn line_has_root(m: Modulus, line: [u64], inverse: u64) {
     ring.one_times(m, line[0])
   }
 }
+
+// The root stands for x in a copy of the inner field, where x doesn't come back early.
+proof fn squarings_differ(inner: Modulus, outer: Modulus, root: u64, earlier: Int, later: Int) {
+  require is_field(inner), is_field(outer), is_root(inner, outer, root)
+  require 0 <= earlier < later < inner.width
+  claim squared(outer, root, earlier) != squared(outer, root, later)
+
+  if squared(outer, root, earlier) == squared(outer, root, later) {
+    (x, count) = (x_in(inner), later - earlier)
+    fields.squarings_cancel(outer, root, earlier, later)
+    fields.x_is_not_early(inner, count)
+    roots.value_of_x(inner, outer, root)
+    roots.value_of_squared(inner, outer, root, x, count)
+    roots.value_of_sum(outer, root, squared(inner, x, count), x)
+    ring.sum_is_element(inner.width, squared(inner, x, count), x)
+    ring.sum_is_zero(squared(inner, x, count), x)
+    if inner.inverse(squared(inner, x, count) ^ x) is some(inverse) {
+      roots.value_of_product(inner, outer, root, squared(inner, x, count) ^ x, inverse)
+      roots.value_of_bit(outer, root, 1)
+    }
+  }
+}
+
+// Any other root would be one more than the polynomial's degree allows.
+proof fn squarings_reach_every_root(inner: Modulus, outer: Modulus, root: u64, other: u64) {
+  require is_field(inner),
+    is_field(outer),
+    is_root(inner, outer, root),
+    is_root(inner, outer, other)
+  claim any count in 0..inner.width { squared(outer, root, count) == other }
+
+  if every count in 0..inner.width { squared(outer, root, count) != other } {
+    terms = range_list(0, inner.width + 1).map(term => u64((polynomial_of(inner) >> term) & 1))
+    points = range_list(0, inner.width + 1).map(count => {
+      if count < inner.width { squared(outer, root, count) } else { other }
+    })
+
+    prove every index in 0..points.size { has_root(outer, terms, points[index]) } by {
+      fields.squarings_stay_roots(inner, outer, root, index)
+      polynomials.terms_have_value(outer, terms, inner, points[index], 0)
+    }
+
+    prove every later in 0..points.size {
+      every index in 0..later { points[index] != points[later] }
+    } by {
+      if later < inner.width { squarings_differ(inner, outer, root, index, later) }
+    }
+
+    polynomials.roots_are_few(outer, terms, points)
+  }
+}
