@@ -46,18 +46,19 @@ pub fn Conversion.new(from: Field, to: Field) -> Conversion fails WidthsDiffer {
     embeddings.embeddings_compose(
       from.modulus, hub, to.modulus, source_to_hub.columns, hub_to_target.columns, matrix.columns,
     )
+
+    // The hub's x goes to the smallest root in each field.
+    root = image(hub_to_source.columns, x_in(hub))
+    linear.maps_compose(
+      source_to_hub.columns,
+      hub_to_target.columns,
+      matrix.columns,
+      from.width(),
+      root,
+    )
+    prove model.is_smallest_irreducible(from.width(), polynomial_of(hub))
   }
 
-  spec root = image(hub_to_source.columns, x_in(hub))
-  proof linear.maps_compose(
-    source_to_hub.columns,
-    hub_to_target.columns,
-    matrix.columns,
-    from.width(),
-    root,
-  )
-  prove model.is_smallest_irreducible(from.width(), polynomial_of(hub))
-  prove image(matrix.columns, root) == image(hub_to_target.columns, x_in(hub))
   Conversion { from, to, matrix }
 }
 

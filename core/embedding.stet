@@ -53,7 +53,6 @@ fn smallest_root(inner: Modulus, outer: Modulus) -> u64 {
     invariant root == squared(outer, first, count - 1)
     invariant every done in 0..count { smallest <= squared(outer, first, done) }
 
-    proof powers.squared_step(outer, first, count - 1)
     proof roots.value_at_square(outer, root, polynomial_of(inner))
     root = outer.multiply(root, root)
     smallest = min(smallest, root)

@@ -131,7 +131,6 @@ proof fn squarings_differ(inner: Modulus, outer: Modulus, root: u64, earlier: In
     roots.value_of_x(inner, outer, root)
     roots.value_of_squared(inner, outer, root, x, count)
     roots.value_of_sum(outer, root, squared(inner, x, count), x)
-    ring.sum_is_element(inner.width, squared(inner, x, count), x)
     ring.sum_is_zero(squared(inner, x, count), x)
     if inner.inverse(squared(inner, x, count) ^ x) is some(inverse) {
       roots.value_of_product(inner, outer, root, squared(inner, x, count) ^ x, inverse)
