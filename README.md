@@ -43,7 +43,7 @@ coder/main.stet is a Reed-Solomon coder that's written that way. demo/main.stet 
 | `Field.of_width(bits)` | Builds the field of that width with the smallest polynomial. |
 | `field.generator` | The smallest element whose powers reach every element but 0. |
 | `field.add`, `multiply`, `divide`, `inverse`, `power` | Arithmetic on single elements, which are u64s. Dividing by 0 gives none. A number outside the field panics, so test outside input with `field.has`. |
-| `Multiplier.new(field, allowance)` | Picks the fastest methods whose tables fit in that many bytes. Even 0 will do. Make it once and keep it. |
+| `Multiplier.new(field, allowance)` | Picks methods whose tables fit in that many bytes. Even 0 will do, slowly, and 64 KiB gives full speed at every width. Make it once and keep it. |
 | `Multiplier.using(method, field, allowance)` | Uses one method, or fails if that doesn't fit or suit the field. |
 | `multiplier.multiply(c, source, edit target)` | target = c × source |
 | `multiplier.multiply_add(c, source, edit target)` | target += c × source |
@@ -58,9 +58,11 @@ In a buffer, each element takes `field.symbol_size()` bytes (1, 2, 4 or 8), low 
 Nothing here runs in constant time, so don't use it on secrets.
 
 ## The methods
-Buffers of more than a few symbols get split tables. Shorter ones get logarithms or a tower, which need no tables for each constant, if those take at most 32 KiB. `Multiplier.using` gives the larger ones. Plain shift-and-XOR is for when nothing faster fits, and is 100 to 500 times slower on a long buffer.
+Buffers of more than a few symbols get split tables. Shorter ones get logarithms or a tower, which need no tables for each constant, if those take at most 32 KiB. `Multiplier.using` gives the larger ones. Plain shift-and-XOR is for when none of those tables fit, and is 100 to 500 times slower on a long buffer.
 
-`combine` builds larger split tables that serve four targets at once, if they fit beside the logarithms or the tower. Otherwise, and for a very small stripe, it works a pair of shards at a time.
+`combine` builds larger split tables that serve four targets at once, if they fit beside the logarithms or the tower. Otherwise, and for a very small stripe, it works a pair of shards at a time. So at some widths, a little more allowance can slow it down, by making room for larger logarithms or a larger tower.
+
+Split tables are built on the call's stack. The most that a call needs there is about 52 KB, for `combine` in GF(2^64).
 
 | Bytes of tables | GF(2^8) | GF(2^16) | GF(2^32) | GF(2^64) | Widths |
 |-|-:|-:|-:|-:|-|
@@ -91,15 +93,16 @@ These hold for every polynomial, width, allowance and buffer, unless they say ot
 - **The generator's powers reach every element but 0,** at every width but 61.
 - **Tables never exceed the allowance,** in a multiplier or in `convert_buffer`. That counts the real lengths of the tables that are kept, and of those that a call builds.
 - **Conversion preserves sums and products,** and `inverse()` gives each element back. `convert_buffer` converts each symbol as `convert` does.
+- **Two fields always get the same conversion,** which is the one that NOTES.md describes. So converted data that you've saved stays readable.
 - **A call on buffers is accepted exactly when it's well formed:** the sizes match, the symbols are whole, and every constant and every symbol of every source is in the field. A call that's refused leaves its targets as they were.
 - **No index, shift or sum can fail,** but for the checks at run time that are listed below. The compiler also checks that no call on buffers allocates.
 
-The claims are in core/field.stet, core/multiplier.stet and core/conversion.stet. core/model.stet defines what they mean by a product, a factor and a symbol, without using the code that it judges. You needn't read the steps in core/laws/ and core/proofs/ to trust them.
+The claims are in core/field.stet, core/multiplier.stet and core/conversion.stet. core/model.stet defines what they mean by a product, a factor, a root and a symbol, without using the code that it judges. You needn't read the steps in core/laws/ and core/proofs/ to trust them.
 
 ### Where the proofs stop
 - They're about calls that return. It's only tested, at every width, that making a field, a tower or a conversion always finishes.
 - The generator's proof needs the prime factors of 2^width − 1, which each build confirms by trial division. That would take too long for 2^61 − 1, so that width is only tested.
-- The allowance's proof counts the tables that exist today. It wouldn't notice a new array that was added beside them, and it leaves out working space, as NOTES.md says.
+- The allowance's proof counts the tables that exist today. It wouldn't notice a new array that was added beside them, and it leaves out working space and the allocator's overhead, as NOTES.md says.
 - They're about the source, and not the vector instructions that it's compiled to.
 
 ## What's checked at run time
@@ -112,9 +115,10 @@ None of these should ever fail, and each panics if it does.
 A number outside the field also panics, in the calls on single elements.
 
 ## What's only tested
-- Optimized builds give the plain bytes, with and without AVX-512, and on buffers of 16 MiB.
+- Optimized builds for x86-64 give the plain bytes, with and without AVX-512, and on buffers of 16 MiB.
+- `field.add` is XOR.
 - The generator is the smallest one.
-- Conversions that are made separately agree, so that B to A undoes A to B, and the choice of map doesn't change.
+- Conversions that are made separately agree, so that B to A undoes A to B.
 - Which fault a refused call reports.
 - Which method is picked for a buffer.
 

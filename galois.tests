@@ -42,6 +42,12 @@ test "a multiplier with plenty of room takes only what the README says" {
   expect Multiplier.new(Field.of_width(width), 1 << 20).table_bytes() == bytes
 }
 
+test "an allowance of 64 KiB is as good as any larger one" {
+  field = Field.of_width(each(1..=64))
+  expect Multiplier.new(field, 64 << 10).table_bytes()
+    == Multiplier.new(field, 1 << 40).table_bytes()
+}
+
 test "multiply_add leaves a target's spare bits alone" {
   multiplier = Multiplier.using(each(Method.all), Field.new(0x13), allowance: 4096)
   var target: List<u8> = [0xa0, 0x5f]

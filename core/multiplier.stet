@@ -44,7 +44,7 @@ MethodError is Shown {
   }
 }
 
-// Uses the fastest methods whose tables fit in `allowance` bytes. Any allowance will do, even 0.
+// Picks methods whose tables fit in `allowance` bytes. Any allowance will do, even 0.
 pub fn Multiplier.new(field: Field, allowance: Size) -> Multiplier {
   claim result.field == field and result.allowance == allowance
 
