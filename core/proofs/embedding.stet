@@ -130,12 +130,22 @@ proof fn squarings_differ(inner: Modulus, outer: Modulus, root: u64, earlier: In
     fields.x_is_not_early(inner, count)
     roots.value_of_x(inner, outer, root)
     roots.value_of_squared(inner, outer, root, x, count)
-    roots.value_of_sum(outer, root, squared(inner, x, count), x)
-    ring.sum_is_zero(squared(inner, x, count), x)
-    if inner.inverse(squared(inner, x, count) ^ x) is some(inverse) {
-      roots.value_of_product(inner, outer, root, squared(inner, x, count) ^ x, inverse)
-      roots.value_of_bit(outer, root, 1)
-    }
+    values_differ(inner, outer, root, squared(inner, x, count), x)
+  }
+}
+
+// The difference of two elements has an inverse, so its value can't be 0.
+proof fn values_differ(inner: Modulus, outer: Modulus, root: u64, a: u64, b: u64) {
+  require is_field(inner), is_root(inner, outer, root)
+  require is_element(inner.width, a), is_element(inner.width, b), a != b
+  claim model.value_at(outer, root, a) != model.value_at(outer, root, b)
+
+  ring.sum_is_element(inner.width, a, b)
+  ring.sum_is_zero(a, b)
+  roots.value_of_sum(outer, root, a, b)
+  if inner.inverse(a ^ b) is some(inverse) {
+    roots.value_of_product(inner, outer, root, a ^ b, inverse)
+    roots.value_of_bit(outer, root, 1)
   }
 }
 
