@@ -7,6 +7,7 @@ pub module
 must only panic explicitly
 
 import ./core/bit_matrix
+import ./core/code
 import ./core/conversion
 import ./core/field
 import ./core/method
@@ -27,3 +28,6 @@ pub type BufferError = symbols.BufferError
 pub type Conversion = conversion.Conversion
 pub type BitMatrix = bit_matrix.BitMatrix
 pub type WidthsDiffer = conversion.WidthsDiffer
+
+pub type Code = code.Code
+pub type CodeError = code.CodeError

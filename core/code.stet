@@ -1,0 +1,79 @@
+// A repair code, which works out parity shards from data shards.
+
+import ./field { Field }
+import ./laws/stripes { are_elements }
+
+// The most data and parity shards that a code has together.
+internal const max_shards = 1024
+
+// Shards are numbered from 0, data first. Shard `data_count + i` is the sum over j of `rows[i][j]`
+// times shard j. A Code never changes once it's made.
+pub type Code {
+  pub readonly field: Field,
+  pub readonly data_count: Size,
+  pub readonly rows: List<List<u64>>,
+}
+  claim are_counts(@data_count, @rows.size)
+  claim every row in @rows {
+    row.size == @data_count and are_elements(@field.modulus, row)
+  }
+
+pub type CodeError =
+  | too_few_shards
+  | too_many_shards
+  | field_too_small
+  | row_sizes_differ
+  | entry_outside_field
+
+CodeError is Shown {
+  fn text(self) -> Text {
+    match self {
+      :too_few_shards => "a code needs at least one data shard and one parity shard"
+      :too_many_shards => "a code has at most {max_shards} shards"
+      :field_too_small => "a standard code can't have more shards than its field has elements"
+      :row_sizes_differ => "the rows differ in size"
+      :entry_outside_field => "an entry isn't an element of the field"
+    }
+  }
+}
+
+// The code whose entry (i, j) is the inverse of (data_count + i) XOR j. That's a Cauchy matrix, so
+// any `data_count` of its shards give back the rest.
+pub fn Code.standard(field: Field, data_count: Int, parity_count: Int) -> Code fails CodeError {
+  check_counts(data_count, parity_count)
+  if not field.has(u64(data_count + parity_count - 1)) { fail :field_too_small }
+
+  rows = List.filled_by(parity_count, row => {
+    List.filled_by(data_count, column => inverse_of_sum(field, u64(data_count + row), u64(column)))
+  })
+
+  Code { field, data_count, rows }
+}
+
+fn inverse_of_sum(field: Field, a: u64, b: u64) -> u64 {
+  field.inverse(field.add(a, b)) else panic("no shard is both data and parity")
+}
+
+// A code of your own, with a row for each parity shard, and in it an entry for each data shard.
+// Any elements will do, even if they make rows that are zero or repeated.
+pub fn Code.new(field: Field, rows: [List<u64>]) -> Code fails CodeError {
+  data_count = rows.first()?.size else 0
+  if rows.any(row => row.size != data_count) { fail :row_sizes_differ }
+  check_counts(data_count, rows.size)
+  if not rows.all(row => row.all(entry => field.has(entry))) { fail :entry_outside_field }
+
+  Code { field, data_count, rows: copy rows }
+}
+
+spec fn are_counts(data_count: Int, parity_count: Int) -> Bool {
+  data_count >= 1 and parity_count >= 1 and data_count + parity_count <= 1024
+}
+
+fn check_counts(data_count: Int, parity_count: Int) fails CodeError {
+  if data_count < 1 or parity_count < 1 { fail :too_few_shards }
+  if data_count > max_shards - parity_count { fail :too_many_shards }
+}
+
+pub fn Code.parity_count(self) -> Size { @rows.size }
+
+pub fn Code.shard_count(self) -> Size { @data_count + @rows.size }
