@@ -31,3 +31,4 @@ pub type WidthsDiffer = conversion.WidthsDiffer
 
 pub type Code = code.Code
 pub type CodeError = code.CodeError
+pub type StripeError = code.StripeError

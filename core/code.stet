@@ -2,6 +2,8 @@
 
 import ./field { Field }
 import ./laws/stripes { are_elements }
+import ./multiplier { Multiplier }
+import ./symbols { BufferError }
 
 // The most data and parity shards that a code has together.
 internal const max_shards = 1024
@@ -33,6 +35,18 @@ CodeError is Shown {
       :field_too_small => "a standard code can't have more shards than its field has elements"
       :row_sizes_differ => "the rows differ in size"
       :entry_outside_field => "an entry isn't an element of the field"
+    }
+  }
+}
+
+// Why a call on shards was refused, unless it's for a fault of the buffers, which is a BufferError.
+pub type StripeError = multiplier_for_other_field | wrong_shard_count
+
+StripeError is Shown {
+  fn text(self) -> Text {
+    match self {
+      :multiplier_for_other_field => "the multiplier is for another polynomial than the code"
+      :wrong_shard_count => "the call was given the wrong number of shards"
     }
   }
 }
@@ -77,3 +91,17 @@ fn check_counts(data_count: Int, parity_count: Int) fails CodeError {
 pub fn Code.parity_count(self) -> Size { @rows.size }
 
 pub fn Code.shard_count(self) -> Size { @data_count + @rows.size }
+
+// Fills the parity shards from the data shards.
+pub fn Code.encode(self, multiplier: Multiplier, data: [[u8]], edit parity: [List<u8>])
+    fails StripeError | BufferError {
+  claim never allocates
+
+  check_multiplier(@field, multiplier)
+  if data.size != @data_count or parity.size != @rows.size { fail StripeError.wrong_shard_count }
+  multiplier.combine(@rows, data, edit parity)
+}
+
+internal inline fn check_multiplier(field: Field, multiplier: Multiplier) fails StripeError {
+  if multiplier.field.modulus != field.modulus { fail :multiplier_for_other_field }
+}

@@ -1,6 +1,7 @@
 import random
 import ./modulus { Width }
 import ./plain
+import ./sample_codes { ascii, borrowed, random_code, random_multiplier, random_stripe, small_code }
 import ./samples { random_field }
 
 test "standard codes have the ticket's rows" {
@@ -50,4 +51,49 @@ test "a caller's own rows that are refused say why" {
   expect Code.new(field, []) fails :too_few_shards
   expect Code.new(field, [[], []]) fails :too_few_shards
   expect Code.new(field, [List.filled(1024, u64(1))]) fails :too_many_shards
+}
+
+test "the ticket's data gets the ticket's parity" {
+  small = small_code()
+  var parity = ascii("?? ??")
+  small.encode(Multiplier.new(small.field, 4096), borrowed(ascii("ab cd ef gh")), edit parity)
+  expect parity == [[0xa1, 0x0c], [0xe1, 0x82]]
+
+  wide = Code.standard(Field.new(0x1_100b), 2, 2)
+  parity = ascii("?????? ??????")
+  wide.encode(Multiplier.new(wide.field, 0), borrowed(ascii("abcdef ghijkl")), edit parity)
+  expect parity == [[0xe8, 0x9e, 0x13, 0x9c, 0x17, 0x6f], [0xe9, 0x9d, 0xe9, 0x6e, 0x13, 0x9c]]
+}
+
+test "any code gives the plain parity" (width: Width, symbol_count: u8, seed: u64) {
+  var rng = random.new(seed)
+  code = random_code(width, edit rng)
+  stripe = random_stripe(code, symbol_count % 80, edit rng)
+  var parity = List.filled_by(code.parity_count(), _ => rng.bytes(stripe[0].size))
+  code.encode(random_multiplier(code, edit rng), borrowed(stripe[..code.data_count]), edit parity)
+  expect parity == stripe[code.data_count..]
+}
+
+test "an encoding that's refused says why, and changes nothing" {
+  small = small_code()
+  (ours, theirs) = (Multiplier.new(small.field, 4096), Multiplier.new(Field.new(0x11b), 4096))
+  (data, uneven) = (ascii("ab cd ef gh"), ascii("ab cd ef g"))
+  var parity = ascii("12 34")
+  expect small.encode(theirs, borrowed(data), edit parity) fails :multiplier_for_other_field
+  expect small.encode(ours, borrowed(data[..3]), edit parity) fails :wrong_shard_count
+  expect small.encode(ours, borrowed(data), edit parity[..1]) fails :wrong_shard_count
+  expect small.encode(ours, borrowed(uneven), edit parity) fails :sizes_differ
+  expect parity == ascii("12 34")
+}
+
+test "a bad symbol at the end of the data is found before any parity is written" {
+  code = Code.standard(Field.new(0x13), 12, 4)
+  var data = List.filled(12, List.filled(3, u8(7))), parity = ascii("abc def ghi jkl")
+  data[11][2] = 0x10
+  expect code.encode(
+    Multiplier.new(code.field, 4096),
+    borrowed(data),
+    edit parity,
+  ) fails :symbol_outside_field(2)
+  expect parity == ascii("abc def ghi jkl")
 }

@@ -1,0 +1,45 @@
+// Makes codes and their stripes for the tests.
+
+import random { Rng }
+import ./code { Code }
+import ./field { Field }
+import ./modulus { Width }
+import ./multiplier { Multiplier }
+import ./plain
+import ./samples { awkward_element, random_buffer, random_field }
+
+pub fn small_code() -> Code { Code.standard(Field.new(0x11d), 4, 2) }
+
+// A shard for each word.
+pub fn ascii(words: Str) -> List<List<u8>> { words.words().map(word => copy word.bytes) }
+
+pub fn borrowed(shards: [List<u8>]) -> List<[u8]> { shards.map(shard => shard[..]) }
+
+// Many of its entries are 0 and some of its rows repeat, so that shards depend on each other.
+pub fn random_code(width: Width, edit rng: Rng) -> Code {
+  field = random_field(width, edit rng)
+  (data_count, zeros_in_four) = (1 + rng.below(6), rng.below(4))
+  var rows = List<List<u64>>()
+  for _ in 0..=rng.below(6) {
+    fresh = List.filled_by(data_count, _ => {
+      if rng.below(4) < zeros_in_four { 0 } else { awkward_element(field, edit rng) }
+    })
+
+    rows.push(rows.get(rng.below(16)) else fresh)
+  }
+
+  Code.new(field, rows)
+}
+
+pub fn random_multiplier(code: Code, edit rng: Rng) -> Multiplier {
+  Multiplier.new(code.field, rng.below(1 << rng.between(0, 17)))
+}
+
+pub fn random_stripe(code: Code, symbol_count: Size, edit rng: Rng) -> List<List<u8>> {
+  data = List.filled_by(code.data_count, _ => random_buffer(code.field, symbol_count, edit rng))
+  data + plain_parity(code, data)
+}
+
+pub fn plain_parity(code: Code, data: [List<u8>]) -> List<List<u8>> {
+  code.rows.map(row => plain.combine(code.field.polynomial(), row, data, data[0].size))
+}
