@@ -2,7 +2,8 @@
 
 import ./field { Field }
 import ./laws/stripes { are_elements }
-import ./multiplier { Multiplier }
+import ./multiplier { Multiplier, group_size }
+import ./pieces
 import ./symbols { BufferError }
 
 // The most data and parity shards that a code has together.
@@ -100,6 +101,33 @@ pub fn Code.encode(self, multiplier: Multiplier, data: [[u8]], edit parity: [Lis
   check_multiplier(@field, multiplier)
   if data.size != @data_count or parity.size != @rows.size { fail StripeError.wrong_shard_count }
   multiplier.combine(@rows, data, edit parity)
+}
+
+// Takes a whole stripe, and lists in rising order the parity shards that differ from what encoding
+// would give. That includes any that holds a symbol outside the field.
+pub fn Code.check(self, multiplier: Multiplier, shards: [[u8]]) -> List<Size>
+    fails StripeError | BufferError {
+  check_multiplier(@field, multiplier)
+  if shards.size != @shard_count() { fail StripeError.wrong_shard_count }
+  if shards.any(shard => shard.size != shards[0].size) { fail BufferError.sizes_differ }
+  (data, parity) = (shards[..@data_count], shards[@data_count..])
+  for shard in data { symbols.check(@field.width(), shard) }
+
+  // `combine` is no faster for having more rows at once, and each needs working space.
+  var differing = List<Size>()
+  for first in 0..@rows.size by group_size {
+    end = min(first + group_size, @rows.size)
+    for index, differs in pieces.differences(
+      multiplier,
+      @rows[first..end],
+      data,
+      parity[first..end],
+    ) {
+      if differs { differing.push(@data_count + first + index) }
+    }
+  }
+
+  differing
 }
 
 internal inline fn check_multiplier(field: Field, multiplier: Multiplier) fails StripeError {

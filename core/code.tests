@@ -1,8 +1,11 @@
 import random
 import ./modulus { Width }
+import ./pieces { piece_size }
 import ./plain
-import ./sample_codes { ascii, borrowed, random_code, random_multiplier, random_stripe, small_code }
-import ./samples { random_field }
+import ./sample_codes {
+  ascii, borrowed, plain_parity, random_code, random_multiplier, random_stripe, small_code,
+}
+import ./samples { random_element, random_field }
 
 test "standard codes have the ticket's rows" {
   small = Code.standard(Field.new(0x11d), 4, 2)
@@ -96,4 +99,68 @@ test "a bad symbol at the end of the data is found before any parity is written"
     edit parity,
   ) fails :symbol_outside_field(2)
   expect parity == ascii("abc def ghi jkl")
+}
+
+test "checking the ticket's stripe lists the parity that differs" {
+  small = small_code()
+  multiplier = Multiplier.new(small.field, 4096)
+  var stripe = ascii("ab cd ef gh") + [[0xa1, 0x0c], [0xe1, 0x82]]
+  expect small.check(multiplier, borrowed(stripe)).is_empty()
+
+  stripe[0][0] = 'A'
+  expect small.check(multiplier, borrowed(stripe)) == [4, 5]
+
+  stripe[0][0] = 'a'
+  stripe[5].fill(0)
+  expect small.check(multiplier, borrowed(stripe)) == [5]
+}
+
+test "checking any damaged stripe agrees with plain encoding" (width: Width, seed: u64) {
+  var rng = random.new(seed)
+  code = random_code(width, edit rng)
+  (count, size) = (1 + rng.below(80), code.field.symbol_size())
+  var stripe = random_stripe(code, count, edit rng)
+  for _ in 0..rng.below(4) {
+    (shard, at) = (rng.below(stripe.size), size * rng.below(count))
+    stripe[shard][at..at + size].copy_from(random_element(code.field, edit rng).le_bytes()[..size])
+  }
+
+  var expected = List<Size>()
+  for index, shard in plain_parity(code, stripe[..code.data_count]) {
+    if shard != stripe[code.data_count + index] { expected.push(code.data_count + index) }
+  }
+
+  expect code.check(random_multiplier(code, edit rng), borrowed(stripe)) == expected
+}
+
+test "checking finds one wrong bit at either end of any piece" {
+  var rng = random.new(1)
+  code = Code.standard(Field.of_width(each(8, 12, 64)), 2, 5)
+  multiplier = Multiplier.new(code.field, 1 << 16)
+  length = piece_size + 24
+  var stripe = random_stripe(code, length / code.field.symbol_size(), edit rng)
+  expect code.check(multiplier, borrowed(stripe)).is_empty()
+
+  // In GF(2^12), an odd byte's top bit is outside the field.
+  for (shard, at) in [(2, 0), (5, piece_size - 1), (3, piece_size), (6, length - 1)] {
+    stripe[shard][at] ^= 0x80
+    expect code.check(multiplier, borrowed(stripe)) == [shard]
+    stripe[shard][at] ^= 0x80
+  }
+}
+
+test "a check that's refused says why" {
+  code = Code.standard(Field.of_width(12), 2, 1)
+  (ours, theirs) = (Multiplier.new(code.field, 4096), Multiplier.new(Field.new(0x1053), 4096))
+  var stripe = List.filled(3, List.filled(piece_size + 4, u8(0)))
+  expect code.check(theirs, borrowed(stripe)) fails :multiplier_for_other_field
+  expect code.check(ours, borrowed(stripe[..2])) fails :wrong_shard_count
+  expect code.check(ours, []) fails :wrong_shard_count
+  expect code.check(ours, [stripe[0][..], stripe[1][..], stripe[2][2..]]) fails :sizes_differ
+  expect code.check(ours, stripe.map(shard => shard[1..])) fails :partial_symbol
+  expect code.check(ours, stripe.map(shard => shard[..0])).is_empty()
+
+  stripe[1][piece_size + 3] = 0x10
+  expect code.check(ours, borrowed(stripe)) fails :symbol_outside_field(at)
+    and at == piece_size / 2 + 1
 }

@@ -235,7 +235,7 @@ pub spec fn Multiplier.has_combined(
   }
 }
 
-const group_size = min(comb.max_targets, hankel.max_targets)
+internal const group_size = min(comb.max_targets, hankel.max_targets)
 
 fn Multiplier.combine_group(self, matrix: [List<u64>], sources: [[u8]], edit targets: [List<u8>]) {
   require 1 <= targets.size <= group_size, matrix.size == targets.size
