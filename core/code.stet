@@ -41,13 +41,21 @@ CodeError is Shown {
 }
 
 // Why a call on shards was refused, unless it's for a fault of the buffers, which is a BufferError.
-pub type StripeError = multiplier_for_other_field | wrong_shard_count
+pub type StripeError =
+  | multiplier_for_other_field
+  | wrong_shard_count
+  | not_a_data_shard
+  | offset_within_symbol
+  | range_outside_parity
 
 StripeError is Shown {
   fn text(self) -> Text {
     match self {
       :multiplier_for_other_field => "the multiplier is for another polynomial than the code"
       :wrong_shard_count => "the call was given the wrong number of shards"
+      :not_a_data_shard => "only a data shard can be updated"
+      :offset_within_symbol => "the offset is partway through a symbol"
+      :range_outside_parity => "the range doesn't lie within the parity"
     }
   }
 }
@@ -128,6 +136,38 @@ pub fn Code.check(self, multiplier: Multiplier, shards: [[u8]]) -> List<Size>
   }
 
   differing
+}
+
+// Brings the parity up to date with a change to one data shard, whose bytes from `offset` were
+// `old_bytes` and are now `new_bytes`. The parity shards are whole, and only that range changes.
+pub fn Code.update(
+  self,
+  multiplier: Multiplier,
+  shard: Int,
+  offset: Int,
+  old_bytes: [u8],
+  new_bytes: [u8],
+  edit parity: [List<u8>],
+) fails StripeError | BufferError {
+  claim never allocates
+
+  check_multiplier(@field, multiplier)
+  if parity.size != @rows.size { fail StripeError.wrong_shard_count }
+  if not (0 <= shard < @data_count) { fail StripeError.not_a_data_shard }
+
+  (length, count, size) = (parity[0].size, old_bytes.size, @field.symbol_size())
+  if new_bytes.size != count or parity.any(other => other.size != length) {
+    fail BufferError.sizes_differ
+  }
+
+  if length % size != 0 or count % size != 0 { fail BufferError.partial_symbol }
+  if offset % size != 0 { fail StripeError.offset_within_symbol }
+  if not (0 <= offset <= length - count) { fail StripeError.range_outside_parity }
+
+  // Both are tested, since their difference could be in the field when neither is.
+  symbols.check(@field.width(), old_bytes)
+  symbols.check(@field.width(), new_bytes)
+  pieces.add_change(multiplier, @rows, shard, offset, old_bytes, new_bytes, edit parity)
 }
 
 internal inline fn check_multiplier(field: Field, multiplier: Multiplier) fails StripeError {

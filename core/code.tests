@@ -1,11 +1,11 @@
-import random
+import random { Rng }
 import ./modulus { Width }
 import ./pieces { piece_size }
 import ./plain
 import ./sample_codes {
   ascii, borrowed, plain_parity, random_code, random_multiplier, random_stripe, small_code,
 }
-import ./samples { random_element, random_field }
+import ./samples { random_buffer, random_element, random_field }
 
 test "standard codes have the ticket's rows" {
   small = Code.standard(Field.new(0x11d), 4, 2)
@@ -163,4 +163,85 @@ test "a check that's refused says why" {
   stripe[1][piece_size + 3] = 0x10
   expect code.check(ours, borrowed(stripe)) fails :symbol_outside_field(at)
     and at == piece_size / 2 + 1
+}
+
+test "the ticket's update changes just its range, and its bad ones change nothing" {
+  code = Code.standard(Field.new(0x1_100b), 2, 2)
+  multiplier = Multiplier.new(code.field, 4096)
+  var parity = plain_parity(code, ascii("abcdef ghijkl"))
+  before = copy parity
+  expect code.update(multiplier, 1, 1, "ij", "XY", edit parity) fails :offset_within_symbol
+  expect code.update(multiplier, 1, 6, "ij", "XY", edit parity) fails :range_outside_parity
+  expect code.update(multiplier, 2, 2, "ij", "XY", edit parity) fails :not_a_data_shard
+  expect parity == before
+
+  code.update(multiplier, 1, 2, "ij", "XY", edit parity)
+  expect parity == [[0xe8, 0x9e, 0x05, 0x7d, 0x17, 0x6f], [0xe9, 0x9d, 0x74, 0xff, 0x13, 0x9c]]
+}
+
+// Changes these symbols of a random data shard, and compares the update with plain encoding.
+fn expect_plain_update(code: Code, symbol_count: Size, first: Size, count: Size, edit rng: Rng) {
+  stripe = random_stripe(code, symbol_count, edit rng)
+  var data = copy stripe[..code.data_count], parity = copy stripe[code.data_count..]
+  (shard, offset) = (rng.below(code.data_count), first * code.field.symbol_size())
+  new_bytes = random_buffer(code.field, count, edit rng)
+  old_bytes = stripe[shard][offset..offset + new_bytes.size]
+  code.update(random_multiplier(code, edit rng), shard, offset, old_bytes, new_bytes, edit parity)
+  data[shard][offset..offset + new_bytes.size].copy_from(new_bytes)
+  expect parity == plain_parity(code, data)
+}
+
+test "any update gives the parity of the new data" (width: Width, seed: u64) {
+  var rng = random.new(seed)
+  (before, count, after) = (rng.below(10), rng.below(80), rng.below(3))
+  expect_plain_update(random_code(width, edit rng), before + count + after, before, count, edit rng)
+}
+
+test "an update carries on past the end of a piece" {
+  var rng = random.new(2)
+  code = Code.standard(Field.of_width(each(8, 64)), 2, 2)
+  count = piece_size / code.field.symbol_size() + each(0, 1, 70)
+  expect_plain_update(code, count + 5, 3, count, edit rng)
+}
+
+test "an update that's refused says why, and changes nothing" {
+  code = Code.standard(Field.of_width(12), 2, 2)
+  (ours, theirs) = (Multiplier.new(code.field, 4096), Multiplier.new(Field.new(0x1053), 4096))
+  (one, two) = ([u8(1), 0], [u8(2), 0])
+  var parity = ascii("abcd efgh")
+  expect code.update(theirs, 0, 0, one, two, edit parity) fails :multiplier_for_other_field
+  expect code.update(ours, 0, 0, one, two, edit parity[..1]) fails :wrong_shard_count
+  expect code.update(ours, -1, 0, one, two, edit parity) fails :not_a_data_shard
+  expect code.update(ours, 0, 0, one, [], edit parity) fails :sizes_differ
+  expect code.update(ours, 0, 0, [1], [2], edit parity) fails :partial_symbol
+  for offset in [-2, 4, Int.max_value() - 1, Int.min_value()] {
+    expect code.update(ours, 0, offset, one, two, edit parity) fails :range_outside_parity
+  }
+
+  expect code.update(ours, 0, 6, [], [], edit parity) fails :range_outside_parity
+  expect code.update(ours, 0, 4, [], [], edit parity) succeeds
+  expect code.update(ours, 0, 0, [1, 0x10], two, edit parity) fails :symbol_outside_field(0)
+  expect code.update(ours, 0, 0, [1, 0x10], [2, 0x10], edit parity) fails :symbol_outside_field(0)
+  expect parity == ascii("abcd efgh")
+
+  var uneven = ascii("abcd ef"), ragged = ascii("abc def")
+  expect code.update(ours, 0, 0, one, two, edit uneven) fails :sizes_differ
+  expect code.update(ours, 0, 0, one, two, edit ragged) fails :partial_symbol
+  expect uneven == ascii("abcd ef") and ragged == ascii("abc def")
+}
+
+test "a bad symbol in an update's last piece is found before any parity is written" {
+  code = Code.standard(Field.new(0x13), 2, 2)
+  zeros = List.filled(piece_size + 1, u8(0))
+  var parity = [zeros, zeros], new_bytes = List.filled(piece_size + 1, u8(7))
+  new_bytes[piece_size] = 0x10
+  expect code.update(
+    Multiplier.new(code.field, 4096),
+    0,
+    0,
+    zeros,
+    new_bytes,
+    edit parity,
+  ) fails :symbol_outside_field(at) and at == piece_size
+  expect parity == [zeros, zeros]
 }

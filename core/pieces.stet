@@ -30,3 +30,36 @@ internal fn differences(
 
   differs
 }
+
+// Adds the difference between the old and new bytes to each parity shard from `offset`, times its
+// row's entry in this column. Taking the difference first halves the multiplying.
+internal fn add_change(
+  multiplier: Multiplier,
+  rows: [List<u64>],
+  column: Size,
+  offset: Size,
+  old_bytes: [u8],
+  new_bytes: [u8],
+  edit parity: [List<u8>],
+) fails BufferError {
+  require old_bytes.size == new_bytes.size, rows.size == parity.size
+
+  var change = [u8(0); piece_size]
+  for start in 0..old_bytes.size by piece_size {
+    end = min(start + piece_size, old_bytes.size)
+    subtract(old_bytes[start..end], new_bytes[start..end], edit change[..end - start])
+    for index, row in rows {
+      multiplier.multiply_add(
+        row[column],
+        change[..end - start],
+        edit parity[index][offset + start..offset + end],
+      )
+    }
+  }
+}
+
+simd fn subtract(a: [u8], b: [u8], edit difference: [u8]) {
+  require a.size == difference.size, b.size == difference.size
+
+  for at in 0..difference.size { difference[at] = a[at] ^ b[at] }
+}
