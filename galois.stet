@@ -13,6 +13,7 @@ import ./core/field
 import ./core/method
 import ./core/modulus
 import ./core/multiplier
+import ./core/repair
 import ./core/symbols
 
 pub type Field = field.Field
@@ -32,3 +33,5 @@ pub type WidthsDiffer = conversion.WidthsDiffer
 pub type Code = code.Code
 pub type CodeError = code.CodeError
 pub type StripeError = code.StripeError
+pub type RepairPlan = repair.RepairPlan
+pub type PlanError = repair.PlanError

@@ -113,7 +113,7 @@ pub fn Code.encode(self, multiplier: Multiplier, data: [[u8]], edit parity: [Lis
 
 // Takes a whole stripe, and lists in rising order the parity shards that differ from what encoding
 // would give. That includes any that holds a symbol outside the field.
-pub fn Code.check(self, multiplier: Multiplier, shards: [[u8]]) -> List<Size>
+pub fn Code.check(self, multiplier: Multiplier, shards: [[u8]]) -> List<Int>
     fails StripeError | BufferError {
   check_multiplier(@field, multiplier)
   if shards.size != @shard_count() { fail StripeError.wrong_shard_count }
@@ -122,7 +122,7 @@ pub fn Code.check(self, multiplier: Multiplier, shards: [[u8]]) -> List<Size>
   for shard in data { symbols.check(@field.width(), shard) }
 
   // `combine` is no faster for having more rows at once, and each needs working space.
-  var differing = List<Size>()
+  var differing = List<Int>()
   for first in 0..@rows.size by group_size {
     end = min(first + group_size, @rows.size)
     for index, differs in pieces.differences(

@@ -125,7 +125,7 @@ test "checking any damaged stripe agrees with plain encoding" (width: Width, see
     stripe[shard][at..at + size].copy_from(random_element(code.field, edit rng).le_bytes()[..size])
   }
 
-  var expected = List<Size>()
+  var expected = List<Int>()
   for index, shard in plain_parity(code, stripe[..code.data_count]) {
     if shard != stripe[code.data_count + index] { expected.push(code.data_count + index) }
   }

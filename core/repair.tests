@@ -1,0 +1,91 @@
+import random
+import ./sample_codes { ascii, random_stripe, small_code }
+
+// What the plan fills its targets with, given just the shards that it reads.
+fn repaired(plan: RepairPlan, multiplier: Multiplier, stripe: [List<u8>]) -> List<List<u8>> {
+  var targets = List.filled(plan.wanted.size, List.filled(stripe[0].size, u8('?')))
+  plan.run(multiplier, plan.reads.map(shard => stripe[shard][..]), edit targets)
+  targets
+}
+
+test "the ticket's plans for the small code" {
+  code = small_code()
+  multiplier = Multiplier.new(code.field, 4096)
+  stripe = ascii("ab cd ef gh") + [[0xa1, 0x0c], [0xe1, 0x82]]
+  of_data = RepairPlan.new(code, [5, 4, 3, 2], [1, 0])
+  expect of_data.reads == [5, 4, 3, 2] and repaired(of_data, multiplier, stripe) == ascii("cd ab")
+
+  of_parity = RepairPlan.new(code, [5, 0, 1, 2, 3], [4])
+  expect of_parity.reads == [5, 0, 1, 2]
+  expect repaired(of_parity, multiplier, stripe) == [[0xa1, 0x0c]]
+
+  of_nothing = RepairPlan.new(code, [0, 1], [])
+  expect of_nothing.reads.is_empty() and repaired(of_nothing, multiplier, stripe).is_empty()
+  expect RepairPlan.new(code, [0, 1, 5], [4, 2]) fails :lost(shards) and shards == [4, 2]
+}
+
+test "a bad number is refused as one, and not as lost data" {
+  code = small_code()
+  expect RepairPlan.new(code, [0, 1, 2, 3], [3]) fails :shard_repeated(3)
+  expect RepairPlan.new(code, [0, 1, 2, 6], [3]) fails :shard_out_of_range(6)
+  expect RepairPlan.new(code, [0, 0], [-1]) fails :shard_repeated(0)
+  expect RepairPlan.new(code, [], [1, 1]) fails :shard_repeated(1)
+  expect RepairPlan.new(code, [0], [1, -1]) fails :shard_out_of_range(-1)
+  expect RepairPlan.new(code, [0, 1, 2, 3, 4, 5, 6], []) fails :shard_out_of_range(6)
+}
+
+test "the ticket's plans for a code with local groups" {
+  code = Code.new(Field.new(0x11d), [[1, 1, 1, 0, 0, 0], [0, 0, 0, 1, 1, 1], [1, 2, 4, 8, 16, 32]])
+  expect RepairPlan.new(code, [0, 2, 3, 4, 5, 6, 7, 8], [1]).reads == [0, 2, 6]
+  expect RepairPlan.new(code, [8, 0, 2, 3, 4, 5, 6, 7], [1]).reads == [8, 0, 2, 3, 4, 5]
+  expect RepairPlan.new(code, [6, 2, 0], [1]).reads == [6, 2, 0]
+  expect RepairPlan.new(code, [0, 2, 3, 6, 7], [5, 1, 4]) fails :lost(shards) and shards == [5, 4]
+}
+
+test "the ticket's plans for a code with zero and repeated rows" {
+  code = Code.new(Field.new(0x11d), [[0, 0], [1, 1], [1, 1]])
+  expect RepairPlan.new(code, [3, 4, 0], [1]).reads == [3, 0]
+
+  plan = RepairPlan.new(code, [3, 4, 0], [2])
+  var targets = ascii("abc")
+  plan.run(Multiplier.new(code.field, 4096), [], edit targets)
+  expect plan.reads.is_empty() and targets == [[0, 0, 0]]
+}
+
+test "the largest standard code gives back its first 24 shards" {
+  var rng = random.new(1)
+  code = Code.standard(Field.new(0x1_100b), 1000, 24)
+  stripe = random_stripe(code, 2, edit rng)
+  plan = RepairPlan.new(code, List.filled_by(1000, at => 24 + at), List.filled_by(24, at => at))
+  expect repaired(plan, Multiplier.new(code.field, 1 << 16), stripe) == stripe[..24]
+}
+
+test "any k shards of a standard code that fills its field give back the rest" {
+  data_count = each(1..8)
+  var rng = random.new(data_count)
+  code = Code.standard(Field.of_width(3), data_count, 8 - data_count)
+  (multiplier, stripe) = (Multiplier.new(code.field, 4096), random_stripe(code, 5, edit rng))
+  numbers = List.filled_by(8, shard => shard)
+  for set in 0..256 {
+    survivors = numbers.filter(shard => (set >> shard) & 1 == 1)
+    if survivors.size != data_count { continue }
+
+    wanted = numbers.filter(shard => not survivors.has(shard))
+    plan = RepairPlan.new(code, survivors, wanted)
+    expect repaired(plan, multiplier, stripe) == wanted.map(shard => stripe[shard])
+  }
+}
+
+test "a run that's refused says why, and changes nothing" {
+  code = Code.standard(Field.of_width(12), 2, 2)
+  plan = RepairPlan.new(code, [3, 0], [1, 2])
+  (ours, theirs) = (Multiplier.new(code.field, 4096), Multiplier.new(Field.new(0x1053), 4096))
+  (good, bad) = ("\t\t\t\t".bytes, "\t\tzz".bytes)
+  var targets = ascii("abcd efgh")
+  expect plan.run(theirs, [good, good], edit targets) fails :multiplier_for_other_field
+  expect plan.run(ours, [good], edit targets) fails :wrong_shard_count
+  expect plan.run(ours, [good, good], edit targets[..1]) fails :wrong_shard_count
+  expect plan.run(ours, [good, good[..2]], edit targets) fails :sizes_differ
+  expect plan.run(ours, [good, bad], edit targets) fails :symbol_outside_field(1)
+  expect targets == ascii("abcd efgh")
+}
