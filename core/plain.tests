@@ -85,5 +85,20 @@ pub fn combine(polynomial: i128, constants: [u64], sources: [List<u8>], length: 
   sum
 }
 
+// The most of these vectors that can be picked so that none is a combination of the others.
+pub fn rank(polynomial: i128, vectors: [List<u64>]) -> Int {
+  var left = copy vectors, count = 0
+  while left.pop() is some(pivot) {
+    column = pivot.find_where(entry => entry != 0) else continue
+    count += 1
+    left = left.map(other => List.filled_by(other.size, at => {
+      multiply(polynomial, pivot[column], other[at])
+        ^ multiply(polynomial, other[column], pivot[at])
+    }))
+  }
+
+  count
+}
+
 // The worked example in the AES standard, FIPS 197.
 expect multiply(0x11b, 0x57, 0x83) == 0xc1

@@ -1,5 +1,7 @@
-import random
-import ./sample_codes { ascii, random_stripe, small_code }
+import random { Rng }
+import ./modulus { Width }
+import ./plain
+import ./sample_codes { ascii, random_code, random_multiplier, random_stripe, small_code }
 
 // What the plan fills its targets with, given just the shards that it reads.
 fn repaired(plan: RepairPlan, multiplier: Multiplier, stripe: [List<u8>]) -> List<List<u8>> {
@@ -88,4 +90,57 @@ test "a run that's refused says why, and changes nothing" {
   expect plan.run(ours, [good, good[..2]], edit targets) fails :sizes_differ
   expect plan.run(ours, [good, bad], edit targets) fails :symbol_outside_field(1)
   expect targets == ascii("abcd efgh")
+}
+
+// Whether a shard is a combination of these others, going by how each is made from the data.
+fn is_combination(code: Code, shard: Int, others: [Int]) -> Bool {
+  count = code.data_count
+  vectors = List.filled_by(count, row => List.filled_by(count, at => u64(at == row))) + code.rows
+  given = others.map(other => vectors[other])
+  polynomial = code.field.polynomial()
+  plain.rank(polynomial, given + [vectors[shard]]) == plain.rank(polynomial, given)
+}
+
+// Follows the ticket's words on a random request, and repairs stripes of two lengths.
+fn expect_plain_plan(code: Code, edit rng: Rng) {
+  var numbers = List.filled_by(code.shard_count(), shard => shard)
+  rng.shuffle(edit numbers)
+  survivors = numbers[..max(rng.below(numbers.size), rng.below(numbers.size + 1))]
+  wanted = numbers[survivors.size..].filter(_ => rng.below(4) != 0)
+
+  var kept = List<Int>()
+  for shard in survivors {
+    if not is_combination(code, shard, kept) { kept.push(shard) }
+  }
+
+  lost = wanted.filter(shard => not is_combination(code, shard, kept))
+  if not lost.is_empty() {
+    expect RepairPlan.new(code, survivors, wanted) fails :lost(shards) and shards == lost
+  }
+
+  // A kept shard has a nonzero constant just when the other kept ones can't do without it.
+  found = wanted.filter(shard => not lost.has(shard))
+  plan = RepairPlan.new(code, survivors, found)
+  expect plan.reads == kept.filter(candidate => {
+    found.any(shard => not is_combination(code, shard, kept.filter(other => other != candidate)))
+  })
+
+  multiplier = random_multiplier(code, edit rng)
+  for symbol_count in [rng.below(3), rng.below(80)] {
+    stripe = random_stripe(code, symbol_count, edit rng)
+    expect repaired(plan, multiplier, stripe) == found.map(shard => stripe[shard])
+  }
+}
+
+test "any plan agrees with the plain model" (width: Width, seed: u64) {
+  var rng = random.new(seed)
+  expect_plain_plan(random_code(width, edit rng), edit rng)
+}
+
+// Shards depend on each other far more often in these.
+test "plans in the smallest fields agree with the plain model" {
+  var rng = random.new(each(0..4))
+  for _ in 0..150 {
+    expect_plain_plan(random_code(1 + rng.below(3), edit rng), edit rng)
+  }
 }
