@@ -1,5 +1,6 @@
 // A repair code, which works out parity shards from data shards.
 
+import ./conversion { Conversion }
 import ./field { Field }
 import ./laws/stripes { are_elements }
 import ./multiplier { Multiplier, group_size }
@@ -27,6 +28,7 @@ pub type CodeError =
   | field_too_small
   | row_sizes_differ
   | entry_outside_field
+  | conversion_from_other_field
 
 CodeError is Shown {
   fn text(self) -> Text {
@@ -36,6 +38,7 @@ CodeError is Shown {
       :field_too_small => "a standard code can't have more shards than its field has elements"
       :row_sizes_differ => "the rows differ in size"
       :entry_outside_field => "an entry isn't an element of the field"
+      :conversion_from_other_field => "the conversion is from another polynomial than the code's"
     }
   }
 }
@@ -86,6 +89,15 @@ pub fn Code.new(field: Field, rows: [List<u64>]) -> Code fails CodeError {
   if not rows.all(row => row.all(entry => field.has(entry))) { fail :entry_outside_field }
 
   Code { field, data_count, rows: copy rows }
+}
+
+// The code under which this one's stripes are still valid once they've been converted. Converting a
+// standard code seldom gives the other field's standard one.
+pub fn Code.converted(self, conversion: Conversion) -> Code fails CodeError {
+  if conversion.from.modulus != @field.modulus { fail :conversion_from_other_field }
+
+  rows = @rows.map(row => row.map(entry => conversion.convert(entry)))
+  Code { field: conversion.to, data_count: @data_count, rows }
 }
 
 spec fn are_counts(data_count: Int, parity_count: Int) -> Bool {

@@ -245,3 +245,35 @@ test "a bad symbol in an update's last piece is found before any parity is writt
   ) fails :symbol_outside_field(at) and at == piece_size
   expect parity == [zeros, zeros]
 }
+
+fn converted_shards(conversion: Conversion, shards: [List<u8>]) -> List<List<u8>> {
+  var converted = copy shards
+  for index, shard in shards {
+    conversion.convert_buffer(shard, edit converted[index], 4096)
+  }
+
+  converted
+}
+
+test "the ticket's stripe is still valid under the converted code" {
+  (small, aes) = (small_code(), Field.new(0x11b))
+  conversion = Conversion.new(small.field, aes)
+  code = small.converted(conversion)
+  expect code.field == aes and code.rows == [[0x52, 0xcb, 0x7b, 0xd1], [0xcb, 0x52, 0xd1, 0x7b]]
+  expect code.rows != Code.standard(aes, 4, 2).rows
+
+  stripe = converted_shards(conversion, ascii("ab cd ef gh") + [[0xa1, 0x0c], [0xe1, 0x82]])
+  expect stripe.flatten()
+    == [0x67, 0x65, 0x64, 0x63, 0x62, 0x60, 0x61, 0x69, 0xcd, 0x0a, 0x98, 0xfc]
+  expect code.check(Multiplier.new(aes, 4096), borrowed(stripe)).is_empty()
+  expect small.converted(Conversion.new(aes, small.field)) fails :conversion_from_other_field
+}
+
+test "any converted stripe is valid under the converted code" (width: Width, seed: u64) {
+  var rng = random.new(seed)
+  code = random_code(width, edit rng)
+  conversion = Conversion.new(code.field, random_field(width, edit rng))
+  stripe = converted_shards(conversion, random_stripe(code, 5, edit rng))
+  count = code.data_count
+  expect plain_parity(code.converted(conversion), stripe[..count]) == stripe[count..]
+}
