@@ -2,7 +2,7 @@
 // logs the time that the part took. `coder 16` does a sixteenth of the work, and `coder singly`
 // makes a call for each pair of shards instead of one for each stripe.
 
-import galois { Conversion, Field, Multiplier }
+import galois { Code, Conversion, Field, Multiplier, RepairPlan }
 import random { Rng }
 
 const allowance = 1 << 20
@@ -30,44 +30,39 @@ const parts: List<(Int, Int)> = [
 type Row = List<u64>
 type Shard = List<u8>
 
-// `rows` says how each of a stripe's shards is made from its data shards.
-type Coder { multiplier: Multiplier, rows: List<Row>, is_singly: Bool }
+type Coder { code: Code, multiplier: Multiplier, is_singly: Bool }
 
 fn Coder.new(polynomial: i128, is_singly: Bool) -> Coder {
   field = Field.new(polynomial)
-  var rows = identity(data_count)
-  for row in data_count..data_count + parity_count {
-    rows.push(List.filled_by(data_count, column => {
-      field.inverse(field.add(u64(row), u64(column))) else panic("no row is also a column")
-    }))
-  }
-
-  Coder { multiplier: Multiplier.new(field, allowance), rows, is_singly }
+  code = Code.standard(field, data_count, parity_count)
+  Coder { code, multiplier: Multiplier.new(field, allowance), is_singly }
 }
 
 fn Coder.encode(self, shards: [[u8]], edit parity: [Shard]) {
-  @combine(@rows[data_count..], shards, edit parity)
+  if @is_singly {
+    @combine_singly(@code.rows, shards, edit parity)
+  } else {
+    @code.encode(@multiplier, shards, edit parity)
+  }
 }
 
-// Rebuilds the data shards that are listed in `lost`, from the others and the parity.
+// Rebuilds the shards that are listed in `lost`, from the others.
 fn Coder.repair(self, shards: [[u8]], parity: [Shard], lost: [Int], edit rebuilt: [Shard]) {
-  // Each lost shard's place is taken by a parity shard.
-  var rows = copy @rows[..data_count], survivors = copy shards
-  for index, place in lost {
-    rows[place] = @rows[data_count + index]
-    survivors[place] = parity[index]
-  }
+  var survivors = List.filled_by(@code.shard_count(), shard => shard)
+  survivors.retain(shard => not lost.has(shard))
+  plan = RepairPlan.new(@code, survivors, lost)
+  sources = plan.reads.map(shard => {
+    if shard < data_count { shards[shard] } else { parity[shard - data_count][..] }
+  })
 
-  inverse = invert(@multiplier.field, rows)
-  @combine(lost.map(place => inverse[place]), survivors, edit rebuilt)
+  if @is_singly {
+    @combine_singly(plan.rows, sources, edit rebuilt)
+  } else {
+    plan.run(@multiplier, sources, edit rebuilt)
+  }
 }
 
-fn Coder.combine(self, rows: [Row], sources: [[u8]], edit targets: [Shard]) {
-  if not @is_singly {
-    @multiplier.combine(rows, sources, edit targets)
-    return
-  }
-
+fn Coder.combine_singly(self, rows: [Row], sources: [[u8]], edit targets: [Shard]) {
   for column, source in sources {
     for index, row in rows {
       if column == 0 {
@@ -76,45 +71,6 @@ fn Coder.combine(self, rows: [Row], sources: [[u8]], edit targets: [Shard]) {
         @multiplier.multiply_add(row[column], source, edit targets[index])
       }
     }
-  }
-}
-
-fn identity(size: Size) -> List<Row> {
-  List.filled_by(size, row => List.filled_by(size, column => u64(row == column)))
-}
-
-// Gauss-Jordan elimination.
-fn invert(field: Field, take matrix: List<Row>) -> List<Row> {
-  var left = matrix, right = identity(left.size)
-  for column in 0..left.size {
-    below =
-      left[column..].find_where(row => row[column] != 0) else panic("the rows are independent")
-    left.swap(column, column + below)
-    right.swap(column, column + below)
-
-    scale = field.inverse(left[column][column]) else panic("a pivot isn't 0")
-    for edit item in left[column] { item = field.multiply(scale, item) }
-    for edit item in right[column] { item = field.multiply(scale, item) }
-
-    for row in 0..left.size {
-      factor = left[row][column]
-      if row == column or factor == 0 { continue }
-
-      left.edit_two(row, column, (target, pivot) => add_multiple(field, factor, pivot, edit target))
-      right.edit_two(
-        row,
-        column,
-        (target, pivot) => add_multiple(field, factor, pivot, edit target),
-      )
-    }
-  }
-
-  right
-}
-
-fn add_multiple(field: Field, factor: u64, source: [u64], edit target: [u64]) {
-  for at, item in source {
-    target[at] = field.add(target[at], field.multiply(factor, item))
   }
 }
 
