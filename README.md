@@ -1,7 +1,30 @@
 # galois
-Binary field arithmetic for repair codes, as a Stet package. It builds any field from GF(2) to GF(2^64) out of your polynomial, multiplies and accumulates whole buffers within a memory allowance, and converts data between two fields of the same size.
+Binary field arithmetic for repair codes, as a Stet package. It builds any field from GF(2) to GF(2^64) out of your polynomial, multiplies and accumulates whole buffers within a memory allowance, and converts data between two fields of the same size. Its codes encode, check, update and repair whole stripes.
 
 Add it with `stet add PATH/TO/THIS/FOLDER me/galois`, and then:
+
+```stet
+import me/galois { Code, Field, Multiplier, RepairPlan }
+
+fn main() {
+  code = Code.standard(Field.new(0x11d), data_count: 4, parity_count: 2)
+  multiplier = Multiplier.new(code.field, allowance: 64 << 10)
+
+  // Shards 0 to 3 are the data, and encoding fills shards 4 and 5.
+  data = "abcdefgh".bytes.chunks(2).list()
+  var parity = List.filled(2, List.filled(2, u8(0)))
+  code.encode(multiplier, data, edit parity)
+  stripe = data + parity.map(shard => shard[..])
+
+  // Shards 0 and 1 are lost. This fails, and names them, if the survivors aren't enough.
+  plan = RepairPlan.new(code, survivors: [5, 4, 3, 2], wanted: [1, 0])
+  var rebuilt = List.filled(2, List.filled(2, u8(0)))
+  plan.run(multiplier, plan.reads.map(shard => stripe[shard]), edit rebuilt)
+  Console.print("{rebuilt[0].utf8_lossy()} {rebuilt[1].utf8_lossy()}")  // cd ab
+}
+```
+
+coder/main.stet is a Reed-Solomon coder that's written that way. You can also use the arithmetic by itself:
 
 ```stet
 import me/galois { Conversion, Field, Multiplier }
@@ -25,7 +48,7 @@ fn main() {
 }
 ```
 
-A coder should hand over a whole stripe, since `combine` is about twice as fast as a call for each pair of shards:
+If you do, hand over a whole stripe, since `combine` is about twice as fast as a call for each pair of shards:
 
 ```stet
 // parity[0] = "left" + "over", and parity[1] = 7 * "left" + 9 * "over"
@@ -34,7 +57,7 @@ var parity = List.filled(2, List.filled(4, u8(0)))
 multiplier.combine([[1, 1], [7, 9]], shards.map(shard => shard[..]), edit parity)
 ```
 
-coder/main.stet is a Reed-Solomon coder that's written that way. demo/main.stet is a whole repair code, which rebuilds two lost shards in another field. Build and run it with `stet build demo/main.stet -o tmp/demo && tmp/demo`.
+demo/main.stet is a repair code that's written by hand, and rebuilds two lost shards in another field. Build and run it with `stet build demo/main.stet -o tmp/demo && tmp/demo`.
 
 ## The calls
 | Call | What it does |
@@ -56,6 +79,25 @@ coder/main.stet is a Reed-Solomon coder that's written that way. demo/main.stet 
 In a buffer, each element takes `field.symbol_size()` bytes (1, 2, 4 or 8), low byte first. At widths of 8, 16, 32 and 64, any data is a run of elements. A call fails if its buffers differ in size or end partway through a symbol, or if the constant or a symbol of the source is outside the field.
 
 Nothing here runs in constant time, so don't use it on secrets.
+
+## Repair codes
+A code has k data shards and m parity shards, with at least one of each and at most 1,024 together. They're numbered from 0, data first, and shard k + i is the sum over j of `code.rows[i][j]` × shard j.
+
+| Call | What it does |
+|-|-|
+| `Code.standard(field, k, m)` | Builds the code whose entry (i, j) is the inverse of (k + i) XOR j. Any k of its shards give back the rest. The field needs at least k + m elements. |
+| `Code.new(field, rows)` | Builds your own code, from any m rows of k elements. |
+| `code.rows`, `field`, `data_count`, `parity_count()`, `shard_count()` | Read a code back. |
+| `code.encode(multiplier, data, edit parity)` | Fills the parity from the data. |
+| `code.check(multiplier, shards)` | Takes a whole stripe, and lists the parity shards that differ from what encoding would give. Damaged data shows up as parity that differs. |
+| `code.update(multiplier, shard, offset, old_bytes, new_bytes, edit parity)` | Brings that range of the whole parity shards up to date with a change to one data shard. The offset is in bytes. |
+| `RepairPlan.new(code, survivors, wanted)` | Plans a repair of data or parity. List the survivors most preferred first. It keeps each that isn't a combination of earlier ones, and `plan.reads` has just the kept ones that are used, which may be fewer than k. |
+| `plan.run(multiplier, sources, edit targets)` | Takes the shards in `plan.reads`, and fills those in `plan.wanted`, with the constants in `plan.rows`. One plan serves any number of stripes, of any length. It can't tell if a source is damaged. |
+| `code.converted(conversion)` | Gives the code under which converted stripes are still valid. That's seldom the other field's standard code, so keep its rows. |
+
+Making a code fails with a `CodeError`, and planning with a `PlanError`, whose `:lost` names the wanted shards that the survivors don't determine. A call on shards fails with a `BufferError` for the faults above, and otherwise with a `StripeError`.
+
+Encoding and running a plan are each one call of `combine`. Like updating, they allocate nothing. Checking allocates up to 16 KiB of working space and a few words for each shard, however long those are.
 
 ## The methods
 Buffers of more than a few symbols get split tables. Shorter ones get logarithms or a tower, which need no tables for each constant, if those take at most 32 KiB. `Multiplier.using` gives the larger ones. Plain shift-and-XOR is for when none of those tables fit, and is 100 to 500 times slower on a long buffer.

@@ -1,3 +1,17 @@
+test "the README's repair gives back its lost shards" {
+  code = Code.standard(Field.new(0x11d), data_count: 4, parity_count: 2)
+  multiplier = Multiplier.new(code.field, allowance: 64 << 10)
+  data = "abcdefgh".bytes.chunks(2).list()
+  var parity = List.filled(2, List.filled(2, u8(0)))
+  code.encode(multiplier, data, edit parity)
+  stripe = data + parity.map(shard => shard[..])
+
+  plan = RepairPlan.new(code, survivors: [5, 4, 3, 2], wanted: [1, 0])
+  var rebuilt = List.filled(2, List.filled(2, u8(0)))
+  plan.run(multiplier, plan.reads.map(shard => stripe[shard]), edit rebuilt)
+  expect "{rebuilt[0].utf8_lossy()} {rebuilt[1].utf8_lossy()}" == "cd ab"
+}
+
 test "the README's example recovers its lost word" {
   field = Field.new(0x11d)
   multiplier = Multiplier.new(field, allowance: 4096)
