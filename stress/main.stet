@@ -1,7 +1,7 @@
 // Compares the package, as a user would call it, with plain shift-and-XOR. It panics at a
 // difference.
 
-import galois { Conversion, Field, Method, Multiplier, Width }
+import galois { Code, Conversion, Field, Method, Multiplier, RepairPlan, Width }
 import random { Rng }
 
 const allowance = 1 << 20
@@ -27,6 +27,15 @@ fn main() {
     }
 
     check_conversion(Conversion.new(field, random_field(width, edit rng)), 1000, edit rng)
+
+    shard_count = 1 << min(width, 4)
+    for data_count in 1..shard_count {
+      check_code(
+        Code.standard(field, data_count, shard_count - data_count),
+        rng.below(5000),
+        edit rng,
+      )
+    }
   }
 
   for width in [8, 12, 16, 32, 64] {
@@ -35,6 +44,15 @@ fn main() {
     check_products(Multiplier.new(field, allowance), count, edit rng)
     check_stripe(Multiplier.new(field, allowance), 10, 4, count / 16 + 3, edit rng)
     check_conversion(Conversion.new(field, random_field(width, edit rng)), count, edit rng)
+    check_code(Code.standard(field, 10, 4), count / 16 + 3, edit rng)
+  }
+
+  for (width, data_count) in [(10, 1), (64, 512), (16, 1000), (32, 1023)] {
+    check_code(
+      Code.standard(random_field(width, edit rng), data_count, 1024 - data_count),
+      600,
+      edit rng,
+    )
   }
 
   Console.print("every buffer matched")
@@ -103,6 +121,46 @@ fn check_stripe(
     if targets[index] != expected {
       panic("{source_count} shards of {count} symbols combine wrongly, modulo {field.polynomial()}")
     }
+  }
+}
+
+// Takes a stripe of a standard code through an update, some damage and the loss of all that it can
+// spare. `check_stripe` has compared the encoding itself with plain products.
+fn check_code(code: Code, count: Size, edit rng: Rng) {
+  (field, data_count) = (code.field, code.data_count)
+  multiplier = Multiplier.new(field, allowance)
+  length = count * field.symbol_size()
+  var data =
+    List.filled_by(data_count, _ => buffer_of(field, count, _ => random_element(field, edit rng)))
+  var parity = List.filled_by(code.parity_count(), _ => rng.bytes(length))
+  code.encode(multiplier, data.map(shard => shard[..]), edit parity)
+
+  (changed, first) = (rng.below(data_count), rng.below(count + 1))
+  new_bytes = buffer_of(field, rng.below(count - first + 1), _ => random_element(field, edit rng))
+  (start, end) = (first * field.symbol_size(), first * field.symbol_size() + new_bytes.size)
+  code.update(multiplier, changed, start, data[changed][start..end], new_bytes, edit parity)
+  data[changed][start..end].copy_from(new_bytes)
+
+  var stripe = data + parity, damaged = List<Int>()
+  for shard in data_count..stripe.size {
+    if length > 0 and rng.below(3) == 0 {
+      stripe[shard][rng.below(length)] ^= 1
+      damaged.push(shard)
+    }
+  }
+
+  if code.check(multiplier, stripe.map(shard => shard[..])) != damaged {
+    panic("{count} symbols are updated or checked wrongly, modulo {field.polynomial()}")
+  }
+
+  stripe = data + parity
+  var numbers = List.filled_by(stripe.size, shard => shard)
+  rng.shuffle(edit numbers)
+  plan = RepairPlan.new(code, numbers[..data_count], numbers[data_count..])
+  var rebuilt = List.filled_by(plan.wanted.size, _ => rng.bytes(length))
+  plan.run(multiplier, plan.reads.map(shard => stripe[shard][..]), edit rebuilt)
+  if rebuilt != numbers[data_count..].map(shard => stripe[shard]) {
+    panic("{data_count} shards of {count} symbols repair wrongly, modulo {field.polynomial()}")
   }
 }
 
