@@ -2,7 +2,8 @@
 
 import ./conversion { Conversion }
 import ./field { Field }
-import ./laws/stripes { are_elements }
+import ./laws/ring
+import ./laws/stripes { are_elements, is_combined }
 import ./multiplier { Multiplier, group_size }
 import ./pieces
 import ./symbols { BufferError }
@@ -66,6 +67,14 @@ StripeError is Shown {
 // The code whose entry (i, j) is the inverse of (data_count + i) XOR j. That's a Cauchy matrix, so
 // any `data_count` of its shards give back the rest.
 pub fn Code.standard(field: Field, data_count: Int, parity_count: Int) -> Code fails CodeError {
+  claim succeeds
+    == (are_counts(data_count, parity_count) and data_count + parity_count <= 1 << field.width())
+  claim if succeeds {
+    result.field == field and result.data_count == data_count and result.rows.size == parity_count
+  }
+
+  claim if succeeds { result.is_standard() }
+
   check_counts(data_count, parity_count)
   if not field.has(u64(data_count + parity_count - 1)) { fail :field_too_small }
 
@@ -76,13 +85,30 @@ pub fn Code.standard(field: Field, data_count: Int, parity_count: Int) -> Code f
   Code { field, data_count, rows }
 }
 
+pub spec fn Code.is_standard(self) -> Bool {
+  @shard_count() <= 1 << @field.width() and every i, row in @rows {
+    every j, entry in row { @field.product(u64(@data_count + i) ^ u64(j), entry) == 1 }
+  }
+}
+
 fn inverse_of_sum(field: Field, a: u64, b: u64) -> u64 {
+  require field.has(a), field.has(b)
+  claim field.has(result) and field.product(a ^ b, result) == 1
+
+  proof ring.sum_is_element(field.width(), a, b)
   field.inverse(field.add(a, b)) else panic("no shard is both data and parity")
 }
 
 // A code of your own, with a row for each parity shard, and in it an entry for each data shard.
 // Any elements will do, even if they make rows that are zero or repeated.
 pub fn Code.new(field: Field, rows: [List<u64>]) -> Code fails CodeError {
+  claim succeeds
+    == (rows.size > 0 and are_counts(rows[0].size, rows.size) and every row in rows {
+      row.size == rows[0].size and are_elements(field.modulus, row)
+    })
+
+  claim if succeeds { result.field == field and result.rows == rows }
+
   data_count = rows.first()?.size else 0
   if rows.any(row => row.size != data_count) { fail :row_sizes_differ }
   check_counts(data_count, rows.size)
@@ -105,6 +131,8 @@ spec fn are_counts(data_count: Int, parity_count: Int) -> Bool {
 }
 
 fn check_counts(data_count: Int, parity_count: Int) fails CodeError {
+  claim succeeds == are_counts(data_count, parity_count)
+
   if data_count < 1 or parity_count < 1 { fail :too_few_shards }
   if data_count > max_shards - parity_count { fail :too_many_shards }
 }
@@ -113,9 +141,32 @@ pub fn Code.parity_count(self) -> Size { @rows.size }
 
 pub fn Code.shard_count(self) -> Size { @data_count + @rows.size }
 
+// Whether these are the code's data shards: all the same size, and holding only elements.
+pub spec fn Code.is_data(self, data: [[u8]]) -> Bool {
+  data.size == @data_count
+    and every shard in data { shard.size == data[0].size and @field.accepts(shard) }
+}
+
+// Whether the shard is this row's sum of the data, by plain shift-and-XOR.
+pub spec fn Code.is_parity(self, row: Int, data: [[u8]], shard: [u8]) -> Bool {
+  0 <= row < @rows.size
+    and is_combined(@field.modulus, @rows[row], data, shard, shard.size)
+    and shard.size == data[0].size
+}
+
+pub spec fn Code.is_encoding(self, data: [[u8]], parity: [List<u8>]) -> Bool {
+  @is_data(data)
+    and parity.size == @rows.size
+    and every row, shard in parity { @is_parity(row, data, shard) }
+}
+
 // Fills the parity shards from the data shards.
 pub fn Code.encode(self, multiplier: Multiplier, data: [[u8]], edit parity: [List<u8>])
     fails StripeError | BufferError {
+  claim if fails { parity == old parity }
+  claim succeeds == (suits(@field, multiplier) and multiplier.is_stripe(@rows, data, old parity))
+  claim if succeeds { @is_encoding(data, parity) }
+  claim multiplier.keeps_to_allowance()
   claim never allocates
 
   check_multiplier(@field, multiplier)
@@ -123,31 +174,66 @@ pub fn Code.encode(self, multiplier: Multiplier, data: [[u8]], edit parity: [Lis
   multiplier.combine(@rows, data, edit parity)
 }
 
+// Whether these are as many shards as the code has, all the same size, and starting with its data.
+pub spec fn Code.has_shape(self, shards: [[u8]]) -> Bool {
+  shards.size == @shard_count()
+    and @is_data(shards[..@data_count])
+    and every shard in shards { shard.size == shards[0].size }
+}
+
+// Whether this is the number of a parity shard that isn't what encoding would give.
+pub spec fn Code.differs(self, shards: [[u8]], shard: Int) -> Bool {
+  @data_count <= shard < shards.size
+    and not @is_parity(shard - @data_count, shards[..@data_count], shards[shard])
+}
+
 // Takes a whole stripe, and lists in rising order the parity shards that differ from what encoding
 // would give. That includes any that holds a symbol outside the field.
 pub fn Code.check(self, multiplier: Multiplier, shards: [[u8]]) -> List<Int>
     fails StripeError | BufferError {
+  claim succeeds == (suits(@field, multiplier) and @has_shape(shards))
+  claim if succeeds {
+    every shard: Int { result.has(shard) == @differs(shards, shard) }
+  }
+
+  claim if succeeds {
+    every later in 1..result.size { result[later - 1] < result[later] }
+  }
+
+  claim multiplier.keeps_to_allowance()
+
   check_multiplier(@field, multiplier)
   if shards.size != @shard_count() { fail StripeError.wrong_shard_count }
   if shards.any(shard => shard.size != shards[0].size) { fail BufferError.sizes_differ }
   (data, parity) = (shards[..@data_count], shards[@data_count..])
-  for shard in data { symbols.check(@field.width(), shard) }
+  for done, shard in data {
+    invariant every index in 0..done { @field.accepts(data[index]) }
+
+    symbols.check(@field.width(), shard)
+  }
 
   // `combine` is no faster for having more rows at once, and each needs working space.
   var differing = List<Int>()
   for first in 0..@rows.size by group_size {
+    invariant @lists_differing(shards, @data_count + first, differing)
+
     end = min(first + group_size, @rows.size)
-    for index, differs in pieces.differences(
-      multiplier,
-      @rows[first..end],
-      data,
-      parity[first..end],
-    ) {
+    found = pieces.differences(multiplier, @rows[first..end], data, parity[first..end])
+    for index, differs in found {
+      invariant @lists_differing(shards, @data_count + first + index, differing)
+
+      prove differs == @differs(shards, @data_count + first + index)
       if differs { differing.push(@data_count + first + index) }
     }
   }
 
   differing
+}
+
+// Whether the list has just the differing shards below `end`, in rising order.
+spec fn Code.lists_differing(self, shards: [[u8]], end: Int, list: [Int]) -> Bool {
+  (every shard: Int { list.has(shard) == (shard < end and @differs(shards, shard)) })
+    and every later in 1..list.size { list[later - 1] < list[later] }
 }
 
 // Brings the parity up to date with a change to one data shard, whose bytes from `offset` were
@@ -182,6 +268,13 @@ pub fn Code.update(
   pieces.add_change(multiplier, @rows, shard, offset, old_bytes, new_bytes, edit parity)
 }
 
+pub spec fn suits(field: Field, multiplier: Multiplier) -> Bool {
+  multiplier.field.polynomial() == field.polynomial()
+}
+
 internal inline fn check_multiplier(field: Field, multiplier: Multiplier) fails StripeError {
+  claim succeeds == suits(field, multiplier)
+  claim if succeeds { multiplier.field.modulus == field.modulus }
+
   if multiplier.field.modulus != field.modulus { fail :multiplier_for_other_field }
 }

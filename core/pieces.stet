@@ -1,5 +1,10 @@
 // Works on parity a piece at a time, so that long shards take no more memory than short ones.
 
+part proofs/pieces
+
+import ./laws/stripes { are_elements, is_combined }
+import ./model { combination, combined_byte, symbol_at, symbol_bytes }
+import ./modulus { Modulus }
 import ./multiplier { Multiplier }
 import ./symbols { BufferError }
 
@@ -13,17 +18,63 @@ internal fn differences(
   data: [[u8]],
   parity: [[u8]],
 ) -> List<Bool> fails BufferError {
+  spec modulus = multiplier.field.modulus
+
   require not data.is_empty(), rows.size == parity.size
+  proved require every row in rows { row.size == data.size and are_elements(modulus, row) }
+  proved require every shard in data {
+    shard.size == data[0].size and multiplier.field.accepts(shard)
+  }
+
+  proved require every shard in parity { shard.size == data[0].size }
+
+  claim succeeds and result.size == rows.size
+  claim succeeds and every index, differs in result {
+    differs == not is_combined(modulus, rows[index], data, parity[index], data[0].size)
+  }
+
+  claim multiplier.keeps_to_allowance()
 
   length = data[0].size
   var differs = List.filled(rows.size, false), pieces = copy data
   var expected = List.filled_by(rows.size, _ => List.filled(min(piece_size, length), u8(0)))
   for start in 0..length by piece_size {
+    invariant expected.size == rows.size and pieces.size == data.size and differs.size == rows.size
+    invariant every piece in expected { piece.size >= min(piece_size, length - start) }
+    invariant every index in 0..rows.size {
+      differs[index] == not is_combined(modulus, rows[index], data, parity[index], start)
+    }
+
     end = min(start + piece_size, length)
-    for index, shard in data { pieces[index] = shard[start..end] }
+    for index, shard in data {
+      invariant every done in 0..index { pieces[done] == data[done][start..end] }
+
+      pieces[index] = shard[start..end]
+    }
+
     for edit piece in expected { piece.truncate(end - start) }
+    prove every piece in expected { piece.size == end - start }
+    prove every index in 0..data.size { multiplier.field.accepts(pieces[index]) } by {
+      symbols.piece_holds_elements(modulus.width, data[index], start, pieces[index])
+    }
+
+    proof symbols.elements_are_whole(modulus.width, pieces[0])
+    prove multiplier.is_stripe(rows, pieces, expected)
     multiplier.combine(rows, pieces, edit expected)
+    prove every index in 0..rows.size {
+      is_combined(modulus, rows[index], data, parity[index], end)
+        == (not differs[index] and parity[index][start..end] == expected[index])
+    } by {
+      piece_decides(modulus, rows[index], data, parity[index], start, end, pieces, expected[index])
+    }
+
+    spec before = differs
     for index, shard in parity {
+      invariant every other in 0..rows.size {
+        differs[other]
+          == (before[other] or other < index and parity[other][start..end] != expected[other])
+      }
+
       if shard[start..end] != expected[index] { differs[index] = true }
     }
   }
