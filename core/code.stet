@@ -1,9 +1,14 @@
 // A repair code, which works out parity shards from data shards.
 
+part proofs/code
+
 import ./conversion { Conversion }
 import ./field { Field }
 import ./laws/ring
-import ./laws/stripes { are_elements, is_combined }
+import ./laws/stripes { are_elements, is_combined, partial_byte }
+import ./laws/words
+import ./model { combined_byte, is_element, product_byte, symbol_at, symbol_bytes }
+import ./modulus { Modulus }
 import ./multiplier { Multiplier, group_size }
 import ./pieces
 import ./symbols { BufferError }
@@ -247,6 +252,22 @@ pub fn Code.update(
   new_bytes: [u8],
   edit parity: [List<u8>],
 ) fails StripeError | BufferError {
+  claim if fails { parity == old parity }
+  claim succeeds
+    == (suits(@field, multiplier) and @is_update(shard, offset, old_bytes, new_bytes, old parity))
+
+  // Parity that was right for the old data is right for the new.
+  claim every data: List<[u8]> {
+    every changed: List<[u8]> {
+      if succeeds
+          and @is_encoding(data, old parity)
+          and is_change(data, changed, shard, offset, old_bytes, new_bytes) {
+        @is_encoding(changed, parity)
+      }
+    }
+  }
+
+  claim multiplier.keeps_to_allowance()
   claim never allocates
 
   check_multiplier(@field, multiplier)
@@ -258,6 +279,7 @@ pub fn Code.update(
     fail BufferError.sizes_differ
   }
 
+  proof if @field.accepts(old_bytes) { symbols.elements_are_whole(@field.width(), old_bytes) }
   if length % size != 0 or count % size != 0 { fail BufferError.partial_symbol }
   if offset % size != 0 { fail StripeError.offset_within_symbol }
   if not (0 <= offset <= length - count) { fail StripeError.range_outside_parity }
@@ -266,6 +288,66 @@ pub fn Code.update(
   symbols.check(@field.width(), old_bytes)
   symbols.check(@field.width(), new_bytes)
   pieces.add_change(multiplier, @rows, shard, offset, old_bytes, new_bytes, edit parity)
+  prove every data: List<[u8]> {
+    every changed: List<[u8]> {
+      if @is_encoding(data, old parity)
+          and is_change(data, changed, shard, offset, old_bytes, new_bytes) {
+        @is_encoding(changed, parity)
+      }
+    }
+  } by {
+    change_keeps_encoding(
+      self,
+      data,
+      changed,
+      shard,
+      offset,
+      old_bytes,
+      new_bytes,
+      old parity,
+      parity,
+    )
+  }
+}
+
+// Whether the old and new bytes are elements, for whole symbols of a data shard that the parity
+// covers.
+pub spec fn Code.is_update(
+  self,
+  shard: Int,
+  offset: Int,
+  old_bytes: [u8],
+  new_bytes: [u8],
+  parity: [List<u8>],
+) -> Bool {
+  parity.size == @rows.size
+    and (every other in parity { other.size == parity[0].size })
+    and parity[0].size % @field.symbol_size() == 0
+    and 0 <= shard < @data_count
+    and offset % @field.symbol_size() == 0
+    and 0 <= offset <= parity[0].size - old_bytes.size
+    and old_bytes.size == new_bytes.size
+    and @field.accepts(old_bytes)
+    and @field.accepts(new_bytes)
+}
+
+// Whether `changed` is the data with the new bytes in place of the old, in one shard from `offset`.
+pub spec fn is_change(
+  data: [[u8]],
+  changed: [[u8]],
+  shard: Int,
+  offset: Int,
+  old_bytes: [u8],
+  new_bytes: [u8],
+) -> Bool {
+  end = offset + old_bytes.size
+  0 <= shard < data.size
+    and 0 <= offset
+    and end <= data[shard].size
+    and data[shard][offset..end] == old_bytes
+    and changed.size == data.size
+    and changed[shard] == data[shard][..offset] + new_bytes + data[shard][end..]
+    and every other in 0..data.size { other == shard or changed[other] == data[other] }
 }
 
 pub spec fn suits(field: Field, multiplier: Multiplier) -> Bool {

@@ -2,8 +2,13 @@
 
 part proofs/pieces
 
+import ./laws/ring
 import ./laws/stripes { are_elements, is_combined }
-import ./model { combination, combined_byte, symbol_at, symbol_bytes }
+import ./laws/words
+import ./model {
+  combination, combined_byte, holds_elements, is_element, product, product_byte, symbol_at,
+  symbol_bytes,
+}
 import ./modulus { Modulus }
 import ./multiplier { Multiplier }
 import ./symbols { BufferError }
@@ -93,24 +98,133 @@ internal fn add_change(
   new_bytes: [u8],
   edit parity: [List<u8>],
 ) fails BufferError {
+  spec modulus = multiplier.field.modulus
+
   require old_bytes.size == new_bytes.size, rows.size == parity.size
+  proved require every row in rows { column < row.size and multiplier.field.has(row[column]) }
+  proved require every shard in parity { offset + old_bytes.size <= shard.size }
+  proved require multiplier.field.accepts(old_bytes), multiplier.field.accepts(new_bytes)
+
+  claim succeeds and every index, shard in parity {
+    has_change(
+      modulus,
+      rows[index][column],
+      offset,
+      old_bytes,
+      new_bytes,
+      (old parity)[index],
+      shard,
+      old_bytes.size,
+    )
+  }
+
+  claim multiplier.keeps_to_allowance()
 
   var change = [u8(0); piece_size]
   for start in 0..old_bytes.size by piece_size {
+    invariant every index, shard in parity {
+      has_change(
+        modulus,
+        rows[index][column],
+        offset,
+        old_bytes,
+        new_bytes,
+        (old parity)[index],
+        shard,
+        min(start, old_bytes.size),
+      )
+    }
+
     end = min(start + piece_size, old_bytes.size)
     subtract(old_bytes[start..end], new_bytes[start..end], edit change[..end - start])
     for index, row in rows {
+      invariant every other, shard in parity {
+        has_change(
+          modulus,
+          rows[other][column],
+          offset,
+          old_bytes,
+          new_bytes,
+          (old parity)[other],
+          shard,
+          if other < index { end } else { start },
+        )
+      }
+
+      proof difference_has_products(
+        modulus,
+        row[column],
+        old_bytes,
+        new_bytes,
+        start,
+        change[..end - start],
+      )
+      spec before = parity[index]
       multiplier.multiply_add(
         row[column],
         change[..end - start],
         edit parity[index][offset + start..offset + end],
       )
+      prove every at in 0..before.size {
+        parity[index][at]
+          == if offset + start <= at < offset + end {
+            before[at] ^ changed_byte(modulus, row[column], old_bytes, new_bytes, at - offset)
+          } else {
+            before[at]
+          }
+      }
+
+      prove has_change(
+        modulus,
+        row[column],
+        offset,
+        old_bytes,
+        new_bytes,
+        (old parity)[index],
+        parity[index],
+        end,
+      )
     }
+  }
+}
+
+// What a change to a data shard adds to a byte of the parity.
+internal spec fn changed_byte(
+  m: Modulus,
+  constant: u64,
+  old_bytes: [u8],
+  new_bytes: [u8],
+  at: Int,
+) -> u8 {
+  opaque
+
+  product_byte(m, constant, old_bytes, at) ^ product_byte(m, constant, new_bytes, at)
+}
+
+// Whether the first `count` bytes of the change have been added, and nothing else has.
+internal spec fn has_change(
+  m: Modulus,
+  constant: u64,
+  offset: Int,
+  old_bytes: [u8],
+  new_bytes: [u8],
+  before: [u8],
+  after: [u8],
+  count: Int,
+) -> Bool {
+  before.size == after.size and every at in 0..after.size {
+    after[at]
+      == if offset <= at < offset + count {
+        before[at] ^ changed_byte(m, constant, old_bytes, new_bytes, at - offset)
+      } else {
+        before[at]
+      }
   }
 }
 
 simd fn subtract(a: [u8], b: [u8], edit difference: [u8]) {
   require a.size == difference.size, b.size == difference.size
+  claim every at in 0..difference.size { difference[at] == a[at] ^ b[at] }
 
   for at in 0..difference.size { difference[at] = a[at] ^ b[at] }
 }

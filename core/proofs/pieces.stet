@@ -63,3 +63,74 @@ proof fn piece_decides(
     prove every at in 0..expected.size { expected[at] == shard[start + at] }
   }
 }
+
+proof fn difference_has_symbol(
+  size: Int,
+  a: [u8],
+  b: [u8],
+  start: Int,
+  difference: [u8],
+  index: Int,
+) {
+  require size is 1 | 2 | 4 | 8, start >= 0, start % size == 0, 0 <= index < difference.size / size
+  require start + difference.size <= min(a.size, b.size)
+  require every at in 0..difference.size { difference[at] == a[start + at] ^ b[start + at] }
+  claim symbol_at(difference, size, index)
+    == symbol_at(a, size, start / size + index) ^ symbol_at(b, size, start / size + index)
+
+  (left, right) =
+    (symbol_at(a, size, start / size + index), symbol_at(b, size, start / size + index))
+  prove size * (start / size + index) == start + size * index
+    and size * index + size <= difference.size
+  words.bytes_of_word(a, start + size * index, size)
+  words.bytes_of_word(b, start + size * index, size)
+  words.bytes_of_word(difference, size * index, size)
+  prove every k in 0..8 {
+    byte_of(symbol_at(difference, size, index), k) == byte_of(left ^ right, k)
+  } by {
+    words.byte_of_sum(left, right, k)
+  }
+
+  words.same_bytes_are_equal(symbol_at(difference, size, index), left ^ right)
+}
+
+proof fn difference_has_products(
+  m: Modulus,
+  constant: u64,
+  a: [u8],
+  b: [u8],
+  start: Int,
+  difference: [u8],
+) {
+  require holds_elements(m.width, a), holds_elements(m.width, b), a.size == b.size
+  require start >= 0, start % 8 == 0, start + difference.size <= a.size
+  require start + difference.size == a.size or difference.size % 8 == 0
+  require every at in 0..difference.size { difference[at] == a[start + at] ^ b[start + at] }
+  claim holds_elements(m.width, difference)
+  claim every at in 0..difference.size {
+    product_byte(m, constant, difference, at) == changed_byte(m, constant, a, b, start + at)
+  }
+
+  size = symbol_bytes(m.width)
+  symbols.elements_are_whole(m.width, a)
+  prove start % size == 0 and difference.size % size == 0
+  prove every index in 0..difference.size / size {
+    is_element(m.width, symbol_at(difference, size, index))
+  } by {
+    place = start / size + index
+    difference_has_symbol(size, a, b, start, difference, index)
+    prove 0 <= place < a.size / size
+    ring.sum_is_element(m.width, symbol_at(a, size, place), symbol_at(b, size, place))
+  }
+
+  prove every at in 0..difference.size {
+    product_byte(m, constant, difference, at) == changed_byte(m, constant, a, b, start + at)
+  } by {
+    prove (start + at) / size == start / size + at / size and (start + at) % size == at % size
+    (left, right) =
+      (symbol_at(a, size, (start + at) / size), symbol_at(b, size, (start + at) / size))
+    difference_has_symbol(size, a, b, start, difference, at / size)
+    ring.times_sum(m, constant, left, right)
+    words.byte_of_sum(product(m, constant, left), product(m, constant, right), at % size)
+  }
+}

@@ -1,0 +1,224 @@
+part of code
+
+// Whether two lists of shards are the same, but for one.
+spec fn differ_only_in(data: [[u8]], changed: [[u8]], shard: Int) -> Bool {
+  0 <= shard < data.size
+    and changed.size == data.size
+    and every other in 0..data.size { other == shard or changed[other] == data[other] }
+}
+
+proof fn one_source_changes(
+  m: Modulus,
+  row: [u64],
+  data: [[u8]],
+  changed: [[u8]],
+  shard: Int,
+  at: Int,
+  count: Int,
+) {
+  require differ_only_in(data, changed, shard),
+    0 <= count <= data.size,
+    row.size == data.size,
+    at >= 0
+  claim partial_byte(m, row, changed, at, count)
+    == if count <= shard {
+      partial_byte(m, row, data, at, count)
+    } else {
+      partial_byte(m, row, data, at, count)
+        ^ (product_byte(m, row[shard], data[shard], at)
+          ^ product_byte(m, row[shard], changed[shard], at))
+    }
+
+  decreases count
+
+  if count == 0 {
+    stripes.whole_byte(m, row, data, at)
+    stripes.whole_byte(m, row, changed, at)
+  } else {
+    last = count - 1
+    one_source_changes(m, row, data, changed, shard, at, last)
+    stripes.partial_byte_grows(m, row, data, at, last)
+    stripes.partial_byte_grows(m, row, changed, at, last)
+    bytes_add_up(
+      partial_byte(m, row, data, at, last),
+      product_byte(m, row[shard], data[shard], at),
+      product_byte(m, row[shard], changed[shard], at),
+      product_byte(m, row[last], data[last], at),
+    )
+  }
+}
+
+proof fn bytes_add_up(sum: u8, before: u8, after: u8, term: u8) {
+  claim sum ^ after == (sum ^ before) ^ (before ^ after) by bits
+  claim (sum ^ (before ^ after)) ^ term == (sum ^ term) ^ (before ^ after) by bits
+}
+
+// A change to whole symbols leaves each symbol either as it was, or as the new bytes have it.
+proof fn change_has_symbol(
+  size: Int,
+  before: [u8],
+  after: [u8],
+  offset: Int,
+  old_bytes: [u8],
+  new_bytes: [u8],
+  index: Int,
+) {
+  spec end = offset + old_bytes.size
+
+  require size is 1 | 2 | 4 | 8, offset % size == 0, old_bytes.size % size == 0, index >= 0
+  require 0 <= offset, end <= before.size, old_bytes.size == new_bytes.size
+  require before[offset..end] == old_bytes, after == before[..offset] + new_bytes + before[end..]
+
+  claim if offset <= size * index < end {
+    symbol_at(before, size, index) == symbol_at(old_bytes, size, index - offset / size)
+      and symbol_at(after, size, index) == symbol_at(new_bytes, size, index - offset / size)
+  } else {
+    symbol_at(before, size, index) == symbol_at(after, size, index)
+  }
+
+  prove size * (index - offset / size) == size * index - offset
+  if offset <= size * index < end {
+    prove size * index + size <= end
+    words.same_word(before, size * index, old_bytes, size * index - offset, size)
+    words.same_word(after, size * index, new_bytes, size * index - offset, size)
+  } else {
+    prove size * index + size <= offset or size * index >= end
+    words.same_word(before, size * index, after, size * index, size)
+  }
+}
+
+proof fn change_keeps_encoding(
+  code: Code,
+  data: [[u8]],
+  changed: [[u8]],
+  shard: Int,
+  offset: Int,
+  old_bytes: [u8],
+  new_bytes: [u8],
+  before: [List<u8>],
+  after: [List<u8>],
+) {
+  spec m = code.field.modulus
+
+  require code.is_update(shard, offset, old_bytes, new_bytes, before), before.size == after.size
+  require every row, parity in after {
+    pieces.has_change(
+      m,
+      code.rows[row][shard],
+      offset,
+      old_bytes,
+      new_bytes,
+      before[row],
+      parity,
+      old_bytes.size,
+    )
+  }
+
+  claim if code.is_encoding(data, before)
+      and is_change(data, changed, shard, offset, old_bytes, new_bytes) {
+    code.is_encoding(changed, after)
+  }
+
+  if code.is_encoding(data, before)
+      and is_change(data, changed, shard, offset, old_bytes, new_bytes) {
+    change_keeps_elements(m, data[shard], changed[shard], offset, old_bytes, new_bytes)
+    prove code.is_data(changed)
+    prove every row, parity in after { code.is_parity(row, changed, parity) } by {
+      prove code.is_parity(row, data, before[row])
+      change_keeps_sum(
+        m,
+        code.rows[row],
+        data,
+        changed,
+        shard,
+        offset,
+        old_bytes,
+        new_bytes,
+        before[row],
+        parity,
+      )
+    }
+  }
+}
+
+proof fn change_keeps_elements(
+  m: Modulus,
+  before: [u8],
+  after: [u8],
+  offset: Int,
+  old_bytes: [u8],
+  new_bytes: [u8],
+) {
+  spec (size, end) = (symbol_bytes(m.width), offset + old_bytes.size)
+
+  require model.holds_elements(m.width, before),
+    model.holds_elements(m.width, new_bytes),
+    offset % size == 0
+  require 0 <= offset, end <= before.size, old_bytes.size == new_bytes.size
+  require before[offset..end] == old_bytes, after == before[..offset] + new_bytes + before[end..]
+
+  claim model.holds_elements(m.width, after)
+
+  symbols.elements_are_whole(m.width, new_bytes)
+  symbols.elements_are_whole(m.width, before)
+  prove every index in 0..after.size / size {
+    is_element(m.width, symbol_at(after, size, index))
+  } by {
+    change_has_symbol(size, before, after, offset, old_bytes, new_bytes, index)
+    if offset <= size * index < end { prove 0 <= index - offset / size < new_bytes.size / size }
+  }
+}
+
+proof fn change_keeps_sum(
+  m: Modulus,
+  row: [u64],
+  data: [[u8]],
+  changed: [[u8]],
+  shard: Int,
+  offset: Int,
+  old_bytes: [u8],
+  new_bytes: [u8],
+  before: [u8],
+  after: [u8],
+) {
+  spec size = symbol_bytes(m.width)
+
+  require is_change(data, changed, shard, offset, old_bytes, new_bytes),
+    old_bytes.size == new_bytes.size
+  require offset % size == 0,
+    old_bytes.size % size == 0,
+    is_combined(m, row, data, before, before.size)
+  require pieces.has_change(
+    m,
+    row[shard],
+    offset,
+    old_bytes,
+    new_bytes,
+    before,
+    after,
+    old_bytes.size,
+  )
+
+  claim is_combined(m, row, changed, after, after.size)
+
+  prove every at in 0..after.size { after[at] == combined_byte(m, row, changed, at) } by {
+    (was, now) = (
+      product_byte(m, row[shard], data[shard], at),
+      product_byte(m, row[shard], changed[shard], at),
+    )
+    one_source_changes(m, row, data, changed, shard, at, data.size)
+    stripes.whole_byte(m, row, data, at)
+    stripes.whole_byte(m, row, changed, at)
+    change_has_symbol(size, data[shard], changed[shard], offset, old_bytes, new_bytes, at / size)
+    if offset <= at < offset + old_bytes.size {
+      prove offset <= size * (at / size) < offset + old_bytes.size
+      prove (at - offset) / size == at / size - offset / size and (at - offset) % size == at % size
+      prove was == product_byte(m, row[shard], old_bytes, at - offset)
+      prove now == product_byte(m, row[shard], new_bytes, at - offset)
+      prove was ^ now == pieces.changed_byte(m, row[shard], old_bytes, new_bytes, at - offset)
+    } else {
+      prove not (offset <= size * (at / size) < offset + old_bytes.size)
+      prove was == now
+    }
+  }
+}
