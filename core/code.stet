@@ -4,10 +4,14 @@ part proofs/code
 
 import ./conversion { Conversion }
 import ./field { Field }
+import ./laws/embeddings
+import ./laws/linear
 import ./laws/ring
 import ./laws/stripes { are_elements, is_combined, partial_byte }
 import ./laws/words
-import ./model { combined_byte, is_element, product_byte, symbol_at, symbol_bytes }
+import ./model {
+  combination, combined_byte, holds_elements, is_element, product_byte, symbol_at, symbol_bytes,
+}
 import ./modulus { Modulus }
 import ./multiplier { Multiplier, group_size }
 import ./pieces
@@ -125,10 +129,42 @@ pub fn Code.new(field: Field, rows: [List<u64>]) -> Code fails CodeError {
 // The code under which this one's stripes are still valid once they've been converted. Converting a
 // standard code seldom gives the other field's standard one.
 pub fn Code.converted(self, conversion: Conversion) -> Code fails CodeError {
+  claim succeeds == (conversion.from.polynomial() == @field.polynomial())
+  claim if succeeds { result.field == conversion.to }
+  claim every stripe: List<[u8]> {
+    every images: List<[u8]> {
+      if succeeds and @is_valid(stripe) and are_converted(conversion, stripe, images) {
+        result.is_valid(images)
+      }
+    }
+  }
+
   if conversion.from.modulus != @field.modulus { fail :conversion_from_other_field }
 
   rows = @rows.map(row => row.map(entry => conversion.convert(entry)))
-  Code { field: conversion.to, data_count: @data_count, rows }
+  code = Code { field: conversion.to, data_count: @data_count, rows }
+  prove every stripe: List<[u8]> {
+    every images: List<[u8]> {
+      if @is_valid(stripe) and are_converted(conversion, stripe, images) { code.is_valid(images) }
+    }
+  } by {
+    if @is_valid(stripe) and are_converted(conversion, stripe, images) {
+      conversion_keeps_stripe(self, code, conversion, stripe, images)
+    }
+  }
+
+  code
+}
+
+// Whether each image is what `convert_buffer` makes of its shard.
+pub spec fn are_converted(conversion: Conversion, shards: [[u8]], images: [[u8]]) -> Bool {
+  images.size == shards.size
+    and every index, shard in shards { is_converted(conversion, shard, images[index]) }
+}
+
+spec fn is_converted(conversion: Conversion, shard: [u8], image: [u8]) -> Bool {
+  image.size == shard.size
+    and every at in 0..shard.size { image[at] == conversion.converted_byte(shard, at) }
 }
 
 spec fn are_counts(data_count: Int, parity_count: Int) -> Bool {
@@ -184,6 +220,13 @@ pub spec fn Code.has_shape(self, shards: [[u8]]) -> Bool {
   shards.size == @shard_count()
     and @is_data(shards[..@data_count])
     and every shard in shards { shard.size == shards[0].size }
+}
+
+// Whether this is a whole stripe, whose parity is what encoding would give.
+pub spec fn Code.is_valid(self, shards: [[u8]]) -> Bool {
+  @has_shape(shards) and every row in 0..@rows.size {
+    @is_parity(row, shards[..@data_count], shards[@data_count + row])
+  }
 }
 
 // Whether this is the number of a parity shard that isn't what encoding would give.

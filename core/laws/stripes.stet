@@ -1,6 +1,7 @@
 // What the methods for a whole stripe ask for and promise.
 
 import ./ring
+import ./words
 import ../model {
   byte_in, combination, combined_byte, is_element, product, product_byte, symbol_at, symbol_bytes,
 }
@@ -146,4 +147,46 @@ pub proof fn partial_byte_splits(
     partial_byte_splits(m, constants, sources, first, later, part, at, last)
     partial_byte_grows(m, later, part, at, last)
   }
+}
+
+// A symbol whose bytes are all those of an element is that element.
+pub proof fn symbol_has_bytes(m: Modulus, buffer: [u8], index: Int, element: u64) {
+  spec size = symbol_bytes(m.width)
+
+  require is_element(m.width, element), 0 <= index < buffer.size / size
+  require every at in size * index..size * index + size { buffer[at] == byte_in(element, size, at) }
+
+  claim symbol_at(buffer, size, index) == element
+
+  prove every k in 0..size { buffer[size * index + k] == byte_of(element, k) } by {
+    prove (size * index + k) % size == k
+  }
+
+  prove is_element(8 * size, element) by bits
+  words.stored_word_is_loaded(element, buffer, size * index, size)
+}
+
+pub proof fn combined_symbol(
+  m: Modulus,
+  constants: [u64],
+  sources: [[u8]],
+  target: [u8],
+  index: Int,
+) {
+  spec size = symbol_bytes(m.width)
+
+  require are_elements(m, constants), is_combined(m, constants, sources, target, target.size)
+  require 0 <= index < target.size / size
+
+  claim symbol_at(target, size, index) == combination(m, constants, sources, index, sources.size)
+  claim is_element(m.width, symbol_at(target, size, index))
+
+  sum = combination(m, constants, sources, index, sources.size)
+  combination_is_element(m, constants, sources, index, sources.size)
+  prove every at in size * index..size * index + size { target[at] == byte_in(sum, size, at) } by {
+    prove at / size == index and at < target.size
+    unfold combined_byte(m, constants, sources, at)
+  }
+
+  symbol_has_bytes(m, target, index, sum)
 }

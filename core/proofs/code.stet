@@ -151,13 +151,11 @@ proof fn change_keeps_elements(
 ) {
   spec (size, end) = (symbol_bytes(m.width), offset + old_bytes.size)
 
-  require model.holds_elements(m.width, before),
-    model.holds_elements(m.width, new_bytes),
-    offset % size == 0
+  require holds_elements(m.width, before), holds_elements(m.width, new_bytes), offset % size == 0
   require 0 <= offset, end <= before.size, old_bytes.size == new_bytes.size
   require before[offset..end] == old_bytes, after == before[..offset] + new_bytes + before[end..]
 
-  claim model.holds_elements(m.width, after)
+  claim holds_elements(m.width, after)
 
   symbols.elements_are_whole(m.width, new_bytes)
   symbols.elements_are_whole(m.width, before)
@@ -220,5 +218,165 @@ proof fn change_keeps_sum(
       prove not (offset <= size * (at / size) < offset + old_bytes.size)
       prove was == now
     }
+  }
+}
+
+proof fn converted_symbol(conversion: Conversion, shard: [u8], image: [u8], index: Int) {
+  spec size = conversion.from.symbol_size()
+
+  require is_converted(conversion, shard, image), 0 <= index < shard.size / size
+
+  claim symbol_at(image, size, index) == conversion.converted(symbol_at(shard, size, index))
+  claim is_element(conversion.to.width(), symbol_at(image, size, index))
+
+  (columns, symbol) = (conversion.matrix.columns, symbol_at(shard, size, index))
+  linear.column_sum_fits(conversion.to.width(), columns, columns.size, symbol)
+  prove every at in size * index..size * index + size {
+    image[at] == model.byte_in(conversion.converted(symbol), size, at)
+  } by {
+    prove at / size == index and at < shard.size
+  }
+
+  stripes.symbol_has_bytes(conversion.to.modulus, image, index, conversion.converted(symbol))
+}
+
+// Whether `new_row` is the row with each entry converted, and the images are the converted data.
+spec fn is_converted_sum(
+  conversion: Conversion,
+  row: [u64],
+  new_row: [u64],
+  data: [[u8]],
+  images: [[u8]],
+  length: Int,
+) -> Bool {
+  row.size == data.size
+    and new_row.size == row.size
+    and are_elements(conversion.from.modulus, row)
+    and (every column, entry in row { new_row[column] == conversion.converted(entry) })
+    and are_converted(conversion, data, images)
+    and every shard in data { shard.size == length and conversion.from.accepts(shard) }
+}
+
+proof fn converted_combination(
+  conversion: Conversion,
+  row: [u64],
+  new_row: [u64],
+  data: [[u8]],
+  images: [[u8]],
+  length: Int,
+  index: Int,
+  count: Int,
+) {
+  spec (from, to, size) =
+    (conversion.from.modulus, conversion.to.modulus, conversion.from.symbol_size())
+
+  require is_converted_sum(conversion, row, new_row, data, images, length)
+  require 0 <= index < length / size, 0 <= count <= data.size
+
+  claim combination(to, new_row, images, index, count)
+    == conversion.converted(combination(from, row, data, index, count))
+
+  decreases count
+
+  columns = conversion.matrix.columns
+  if count == 0 {
+    linear.column_sum_is_linear(columns, columns.size, 0, 0)
+  } else {
+    last = count - 1
+    symbol = symbol_at(data[last], size, index)
+    converted_combination(conversion, row, new_row, data, images, length, index, last)
+    converted_symbol(conversion, data[last], images[last], index)
+    stripes.combination_grows(from, row, data, index, last)
+    stripes.combination_grows(to, new_row, images, index, last)
+    prove is_element(from.width, symbol) by { unfold holds_elements(from.width, data[last]) }
+    embeddings.product_is_preserved(from, to, columns, row[last], symbol)
+    linear.column_sum_is_linear(
+      columns,
+      columns.size,
+      combination(from, row, data, index, last),
+      model.product(from, row[last], symbol),
+    )
+  }
+}
+
+proof fn conversion_keeps_sum(
+  conversion: Conversion,
+  row: [u64],
+  new_row: [u64],
+  data: [[u8]],
+  images: [[u8]],
+  shard: [u8],
+  image: [u8],
+) {
+  spec size = conversion.from.symbol_size()
+
+  require is_converted_sum(conversion, row, new_row, data, images, shard.size),
+    shard.size % size == 0
+  require is_converted(conversion, shard, image),
+    is_combined(conversion.from.modulus, row, data, shard, shard.size)
+
+  claim is_combined(conversion.to.modulus, new_row, images, image, image.size)
+
+  prove every at in 0..image.size {
+    image[at] == combined_byte(conversion.to.modulus, new_row, images, at)
+  } by {
+    prove at / size < shard.size / size
+    stripes.combined_symbol(conversion.from.modulus, row, data, shard, at / size)
+    converted_combination(conversion, row, new_row, data, images, shard.size, at / size, data.size)
+    unfold combined_byte(conversion.to.modulus, new_row, images, at)
+  }
+}
+
+proof fn conversion_keeps_elements(conversion: Conversion, shard: [u8], image: [u8]) {
+  require is_converted(conversion, shard, image), conversion.from.accepts(shard)
+  claim conversion.to.accepts(image)
+
+  size = conversion.from.symbol_size()
+  symbols.elements_are_whole(conversion.from.width(), shard)
+  prove every index in 0..image.size / size {
+    is_element(conversion.to.width(), symbol_at(image, size, index))
+  } by {
+    converted_symbol(conversion, shard, image, index)
+  }
+}
+
+proof fn conversion_keeps_stripe(
+  code: Code,
+  new_code: Code,
+  conversion: Conversion,
+  stripe: [[u8]],
+  images: [[u8]],
+) {
+  require conversion.from.modulus == code.field.modulus, new_code.field == conversion.to
+  require new_code.data_count == code.data_count, new_code.rows.size == code.rows.size
+  require every index, row in code.rows {
+    every column, entry in row { new_code.rows[index][column] == conversion.converted(entry) }
+  }
+
+  require code.is_valid(stripe), are_converted(conversion, stripe, images)
+  claim new_code.is_valid(images)
+
+  count = code.data_count
+  (data, new_data) = (stripe[..count], images[..count])
+  symbols.elements_are_whole(code.field.width(), data[0])
+  prove are_converted(conversion, data, new_data)
+  prove every index in 0..count { new_code.field.accepts(new_data[index]) } by {
+    conversion_keeps_elements(conversion, data[index], new_data[index])
+  }
+
+  prove new_code.has_shape(images)
+  prove every row in 0..code.rows.size {
+    new_code.is_parity(row, new_data, images[count + row])
+  } by {
+    prove code.is_parity(row, data, stripe[count + row])
+    conversion_keeps_sum(
+      conversion,
+      code.rows[row],
+      new_code.rows[row],
+      data,
+      new_data,
+      stripe[count + row],
+      images[count + row],
+    )
   }
 }
