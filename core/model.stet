@@ -204,3 +204,45 @@ internal spec fn combined_byte(modulus: Modulus, constants: [u64], sources: [[u8
 internal spec fn byte_in(symbol: u64, size: Int, at: Int) -> u8 {
   if 1 <= size <= 8 and at >= 0 { byte_of(symbol, at % size) } else { 0 }
 }
+
+// The sum of the first `count` constants, each times its value.
+internal spec fn dot(modulus: Modulus, constants: [u64], values: [u64], count: Int) -> u64 {
+  opaque
+
+  require 0 <= count <= min(constants.size, values.size)
+  decreases count
+  claim if count == 0 { result == 0 }
+
+  if count == 0 { return 0 }
+  dot(modulus, constants, values, count - 1)
+    ^ product(modulus, constants[count - 1], values[count - 1])
+}
+
+// Whether this is a stripe of one symbol, for the code with these rows: an element for each data
+// shard, and then each row's sum of those.
+internal spec fn is_codeword(modulus: Modulus, rows: [List<u64>], word: [u64]) -> Bool {
+  opaque
+
+  (every value in word { is_element(modulus.width, value) }) and every index, row in rows {
+    word.size == row.size + rows.size
+      and word[row.size + index] == dot(modulus, row, word, row.size)
+  }
+}
+
+// Whether the survivors determine a shard. If they don't, some stripe looks just like all zeros to
+// them, though that shard isn't zero, so no method could rebuild it.
+internal spec fn determines(
+  modulus: Modulus,
+  rows: [List<u64>],
+  survivors: [Int],
+  shard: Int,
+) -> Bool {
+  opaque
+
+  every word: List<u64> {
+    if is_codeword(modulus, rows, word)
+        and every survivor in survivors { word.get(survivor) == 0 } {
+      word.get(shard) == 0
+    }
+  }
+}

@@ -1,0 +1,253 @@
+part of tableau
+
+internal spec fn Tableau.sum(self, m: Modulus, row: Int, word: [u64]) -> u64 {
+  require 0 <= row < @rows.size
+
+  dot(m, @rows[row], values_at(word, @shards), @width)
+}
+
+// Whether the word has an element for each shard, and meets each row's equation.
+internal spec fn Tableau.holds(self, m: Modulus, word: [u64]) -> Bool {
+  opaque
+
+  word.size == @shards.size
+    and are_elements(m, word)
+    and every row in 0..@rows.size { word[@shards[@width + row]] == @sum(m, row, word) }
+}
+
+internal spec fn Tableau.has_codewords(self, code: Code) -> Bool {
+  opaque
+
+  every word: List<u64> {
+    @holds(code.field.modulus, word) == is_codeword(code.field.modulus, code.rows, word)
+  }
+}
+
+spec fn is_solved(m: Modulus, row: [u64], column: Int, solved: [u64]) -> Bool {
+  0 <= column < row.size
+    and solved.size == row.size
+    and are_elements(m, solved)
+    and product(m, row[column], solved[column]) == 1
+    and every at in 0..row.size {
+      at == column or solved[at] == product(m, solved[column], row[at])
+    }
+}
+
+spec fn is_substituted(
+  m: Modulus,
+  solved: [u64],
+  column: Int,
+  before: [u64],
+  after: [u64],
+) -> Bool {
+  0 <= column < before.size
+    and solved.size == before.size
+    and after.size == before.size
+    and are_elements(m, after)
+    and every at in 0..after.size {
+      after[at]
+        == (if at == column { 0 } else { before[at] }) ^ product(m, before[column], solved[at])
+    }
+}
+
+spec fn is_exchange(m: Modulus, before: Tableau, after: Tableau, row: Int, column: Int) -> Bool {
+  place = before.width + row
+  0 <= row < before.rows.size
+    and 0 <= column < before.width
+    and after.width == before.width
+    and after.rows.size == before.rows.size
+    and after.shards[column] == before.shards[place]
+    and after.shards[place] == before.shards[column]
+    and (every at in 0..after.shards.size {
+      at == column or at == place or after.shards[at] == before.shards[at]
+    })
+    and is_solved(m, before.rows[row], column, after.rows[row])
+    and every other in 0..after.rows.size {
+      other == row
+        or is_substituted(m, after.rows[row], column, before.rows[other], after.rows[other])
+    }
+}
+
+proof fn code_is_tableau(code: Code, tableau: Tableau) {
+  require tableau.width == code.data_count, tableau.rows == code.rows
+  require every place, shard in tableau.shards { shard == place }
+  claim tableau.is_for(code)
+
+  m = code.field.modulus
+  prove every word: List<u64> { tableau.holds(m, word) == is_codeword(m, code.rows, word) } by {
+    unfold tableau.holds(m, word)
+    unfold is_codeword(m, code.rows, word)
+    prove code.rows[0].size == code.data_count
+    if word.size == code.shard_count() {
+      prove values_at(word, tableau.shards) == word
+      prove every row in 0..code.rows.size {
+        tableau.sum(m, row, word) == dot(m, code.rows[row], word, code.rows[row].size)
+      }
+    }
+  }
+}
+
+// `x` and `y` have the columns' values before and after an exchange.
+spec fn differ_only_at(m: Modulus, x: [u64], y: [u64], column: Int, count: Int) -> Bool {
+  0 <= column < count <= min(x.size, y.size)
+    and is_element(m.width, x[column])
+    and is_element(m.width, y[column])
+    and every at in 0..count { at == column or x[at] == y[at] }
+}
+
+proof fn solving_keeps_equation(
+  m: Modulus,
+  row: [u64],
+  column: Int,
+  solved: [u64],
+  x: [u64],
+  y: [u64],
+) {
+  require is_solved(m, row, column, solved),
+    are_elements(m, row),
+    differ_only_at(m, x, y, column, row.size)
+  claim (y[column] == dot(m, row, x, row.size)) == (x[column] == dot(m, solved, y, row.size))
+
+  (count, pivot, inverse) = (row.size, row[column], solved[column])
+  (moved, zeros) = (row.with_item_at(column, 1), row.map(_ => u64(0)))
+  (sum, term) = (dot(m, row, x, count), product(m, pivot, x[column]))
+  ring.times_one(m, inverse)
+  dots.dot_is_zero(m, zeros, y, count)
+  dots.dot_is_linear(m, zeros, inverse, moved, solved, y, count)
+  dots.one_term_differs(m, row, x, moved, y, column, count)
+  ring.one_times(m, y[column])
+  whole = sum ^ (term ^ y[column])
+  prove dot(m, solved, y, count) == product(m, inverse, whole)
+  prove (y[column] == sum) == (whole == term) by bits
+
+  dots.dot_is_element(m, moved, y, count)
+  inverse_undoes(m, pivot, inverse, whole)
+  ring.product_commutes(m, pivot, inverse)
+  inverse_undoes(m, inverse, pivot, x[column])
+}
+
+proof fn inverse_undoes(m: Modulus, a: u64, b: u64, value: u64) {
+  require is_element(m.width, a),
+    is_element(m.width, b),
+    is_element(m.width, value),
+    product(m, a, b) == 1
+  claim product(m, a, product(m, b, value)) == value
+
+  ring.product_associates(m, a, b, value)
+  ring.one_times(m, value)
+}
+
+proof fn substituting_keeps_sum(
+  m: Modulus,
+  solved: [u64],
+  column: Int,
+  before: [u64],
+  after: [u64],
+  x: [u64],
+  y: [u64],
+) {
+  require is_substituted(m, solved, column, before, after),
+    differ_only_at(m, x, y, column, before.size)
+  require are_elements(m, solved),
+    are_elements(m, before),
+    x[column] == dot(m, solved, y, before.size)
+  claim dot(m, after, y, before.size) == dot(m, before, x, before.size)
+
+  others = before.with_item_at(column, 0)
+  dots.dot_is_linear(m, others, before[column], solved, after, y, before.size)
+  dots.one_term_differs(m, others, y, before, x, column, before.size)
+}
+
+proof fn exchange_keeps_word(
+  m: Modulus,
+  before: Tableau,
+  after: Tableau,
+  row: Int,
+  column: Int,
+  word: [u64],
+) {
+  require is_exchange(m, before, after, row, column),
+    every other in before.rows { are_elements(m, other) }
+  claim after.holds(m, word) == before.holds(m, word)
+
+  unfold before.holds(m, word)
+  unfold after.holds(m, word)
+  if word.size == before.shards.size and are_elements(m, word) {
+    (x, y, width) = (values_at(word, before.shards), values_at(word, after.shards), before.width)
+    prove differ_only_at(m, x, y, column, width)
+    solving_keeps_equation(m, before.rows[row], column, after.rows[row], x, y)
+    is_met = word[before.shards[width + row]] == before.sum(m, row, word)
+    prove is_met == (word[after.shards[width + row]] == after.sum(m, row, word))
+    if is_met {
+      prove every other in 0..before.rows.size {
+        (word[after.shards[width + other]] == after.sum(m, other, word))
+          == (word[before.shards[width + other]] == before.sum(m, other, word))
+      } by {
+        if other != row {
+          substituting_keeps_sum(
+            m,
+            after.rows[row],
+            column,
+            before.rows[other],
+            after.rows[other],
+            x,
+            y,
+          )
+        }
+      }
+    }
+  }
+}
+
+proof fn exchange_keeps_code(code: Code, before: Tableau, after: Tableau, row: Int, column: Int) {
+  spec m = code.field.modulus
+
+  require before.is_for(code), is_exchange(m, before, after, row, column)
+
+  claim after.is_for(code)
+
+  unfold before.has_codewords(code)
+  prove every word: List<u64> { after.holds(m, word) == is_codeword(m, code.rows, word) } by {
+    exchange_keeps_word(m, before, after, row, column, word)
+  }
+}
+
+// The shard that leaves its column comes later, so no row that was settled uses it.
+proof fn exchange_settles(
+  m: Modulus,
+  before: Tableau,
+  after: Tableau,
+  row: Int,
+  column: Int,
+  survivors: [Int],
+  ranks: [Int],
+  rank: Int,
+) {
+  require is_exchange(m, before, after, row, column), before.is_settled(ranks, rank)
+  require are_ranks(ranks, survivors), 0 <= rank < survivors.size
+  require before.shards[before.width + row] == survivors[rank], ranks[before.shards[column]] >= rank
+  claim after.is_settled(ranks, rank + 1)
+
+  width = before.width
+  prove ranks[before.shards[column]] > rank
+  prove every other in 0..after.rows.size {
+    every at in 0..width {
+      after.rows[other][at] == 0
+        or ranks[after.shards[width + other]] > rank
+        or ranks[after.shards[at]] < ranks[after.shards[width + other]]
+    }
+  } by {
+    if ranks[after.shards[width + other]] <= rank {
+      prove other != row and ranks[before.shards[width + other]] < rank
+      prove before.rows[other][column] == 0
+      prove after.rows[other][at] == before.rows[other][at]
+    }
+  }
+}
+
+proof fn passing_settles(tableau: Tableau, survivors: [Int], ranks: [Int], rank: Int) {
+  require tableau.is_settled(ranks, rank), are_ranks(ranks, survivors), 0 <= rank < survivors.size
+  require tableau.places[survivors[rank]] < tableau.width
+    or tableau.uses_only(tableau.places[survivors[rank]] - tableau.width, ranks, rank)
+  claim tableau.is_settled(ranks, rank + 1)
+}
