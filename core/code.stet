@@ -182,6 +182,18 @@ pub fn Code.parity_count(self) -> Size { @rows.size }
 
 pub fn Code.shard_count(self) -> Size { @data_count + @rows.size }
 
+// Whether these are numbers of the code's shards, with none twice.
+pub spec fn Code.are_shards(self, numbers: [Int]) -> Bool {
+  every later, shard in numbers {
+    0 <= shard < @shard_count() and every index in 0..later { numbers[index] != shard }
+  }
+}
+
+// Whether what the survivors hold leaves only one thing that the shard could hold.
+pub spec fn Code.determines(self, survivors: [Int], shard: Int) -> Bool {
+  model.determines(@field.modulus, @rows, survivors, shard)
+}
+
 // Whether these are the code's data shards: all the same size, and holding only elements.
 pub spec fn Code.is_data(self, data: [[u8]]) -> Bool {
   data.size == @data_count

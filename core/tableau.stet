@@ -11,7 +11,7 @@ import ./field { Field }
 import ./laws/dots { values_at }
 import ./laws/ring
 import ./laws/stripes { are_elements }
-import ./model { dot, is_codeword, is_element, product }
+import ./model { determines, dot, is_codeword, is_element, product }
 import ./modulus { Modulus }
 
 // The same code, with its shards in another order. The first `width` places stand for the data, one
@@ -85,6 +85,21 @@ internal fn Tableau.preferring(code: Code, survivors: [Int], ranks: [Int]) -> Ta
   }
 
   tableau
+}
+
+// Whether the shard has a row that uses only shards whose ranks are below `end`.
+internal fn Tableau.gives(self, shard: Int, ranks: [Int], end: Int) -> Bool {
+  require 0 <= shard < @places.size, ranks.size == @shards.size
+  claim result == @uses_only(@places[shard] - @width, ranks, end)
+
+  @places[shard] >= @width and @worst_column(@places[shard] - @width, ranks, end) is none
+}
+
+// The constant of `source` in the row of `target`, which is 0 unless the source has a column.
+internal fn Tableau.constant(self, target: Int, source: Int) -> u64 {
+  require 0 <= target < @places.size, 0 <= source < @places.size, @places[target] >= @width
+
+  if @places[source] < @width { @rows[@places[target] - @width][@places[source]] } else { 0 }
 }
 
 // Of the columns that a row uses, the one with the highest rank, if that's at least `least`. Any of

@@ -251,3 +251,171 @@ proof fn passing_settles(tableau: Tableau, survivors: [Int], ranks: [Int], rank:
     or tableau.uses_only(tableau.places[survivors[rank]] - tableau.width, ranks, rank)
   claim tableau.is_settled(ranks, rank + 1)
 }
+
+internal proof fn codeword_meets_row(code: Code, tableau: Tableau, word: List<u64>, row: Int) {
+  spec m = code.field.modulus
+
+  require tableau.is_for(code), is_codeword(m, code.rows, word), 0 <= row < tableau.rows.size
+
+  claim word.size == tableau.shards.size
+    and word[tableau.shards[tableau.width + row]] == tableau.sum(m, row, word)
+
+  unfold tableau.has_codewords(code)
+  prove tableau.holds(m, word)
+  unfold tableau.holds(m, word)
+}
+
+// The stripe that has 1 in this column, and 0 in the others.
+spec fn Tableau.unit(self, column: Int) -> List<u64> {
+  opaque
+
+  require 0 <= column < @width
+  claim result.size == @places.size
+  claim every shard, place in @places {
+    result[shard]
+      == if place >= @width {
+        @rows[place - @width][column]
+      } else if place == column {
+        1
+      } else {
+        0
+      }
+  }
+
+  @places.map(place => {
+    if place >= @width {
+      @rows[place - @width][column]
+    } else if place == column {
+      u64(1)
+    } else {
+      0
+    }
+  })
+}
+
+proof fn unit_is_codeword(code: Code, tableau: Tableau, column: Int) {
+  spec m = code.field.modulus
+
+  require tableau.is_for(code), 0 <= column < tableau.width
+
+  claim is_codeword(m, code.rows, tableau.unit(column))
+
+  word = tableau.unit(column)
+  prove every shard in 0..word.size { is_element(m.width, word[shard]) } by {
+    prove 0 <= tableau.places[shard] < tableau.shards.size
+  }
+
+  prove every row in 0..tableau.rows.size {
+    word[tableau.shards[tableau.width + row]] == tableau.sum(m, row, word)
+  } by {
+    dots.one_term_is_all(
+      m,
+      tableau.rows[row],
+      values_at(word, tableau.shards),
+      column,
+      tableau.width,
+    )
+    ring.times_one(m, tableau.rows[row][column])
+  }
+
+  prove tableau.holds(m, word)
+  unfold tableau.has_codewords(code)
+}
+
+// No survivor before `end` sees a column whose shard comes later, so they don't determine a shard
+// that does.
+proof fn later_column_is_unseen(
+  code: Code,
+  tableau: Tableau,
+  survivors: [Int],
+  ranks: [Int],
+  end: Int,
+  column: Int,
+  shard: Int,
+) {
+  require tableau.is_for(code),
+    tableau.is_settled(ranks, survivors.size),
+    are_ranks(ranks, survivors)
+  require 0 <= end <= survivors.size,
+    0 <= column < tableau.width,
+    ranks[tableau.shards[column]] >= end
+  require 0 <= shard < ranks.size, tableau.unit(column)[shard] != 0
+  claim not code.determines(survivors[..end], shard)
+
+  word = tableau.unit(column)
+  unit_is_codeword(code, tableau, column)
+  prove every rank in 0..end { word.get(survivors[rank]) == 0 } by {
+    place = tableau.places[survivors[rank]]
+    prove tableau.shards[place] == survivors[rank]
+    if place >= tableau.width { prove tableau.rows[place - tableau.width][column] == 0 }
+  }
+
+  unfold determines(code.field.modulus, code.rows, survivors[..end], shard)
+}
+
+proof fn given_is_determined(
+  code: Code,
+  tableau: Tableau,
+  survivors: [Int],
+  ranks: [Int],
+  end: Int,
+  shard: Int,
+) {
+  spec m = code.field.modulus
+
+  require tableau.is_for(code), are_ranks(ranks, survivors), 0 <= end <= survivors.size
+  require 0 <= shard < tableau.places.size,
+    tableau.uses_only(tableau.places[shard] - tableau.width, ranks, end)
+
+  claim code.determines(survivors[..end], shard)
+
+  (row, given) = (tableau.places[shard] - tableau.width, survivors[..end])
+  prove every word: List<u64> {
+    if is_codeword(m, code.rows, word) and every survivor in given { word.get(survivor) == 0 } {
+      word.get(shard) == 0
+    }
+  } by {
+    codeword_meets_row(code, tableau, word, row)
+    values = values_at(word, tableau.shards)
+    prove every column in 0..tableau.width {
+      tableau.rows[row][column] == 0 or values[column] == 0
+    } by {
+      if tableau.rows[row][column] != 0 {
+        prove given[ranks[tableau.shards[column]]] == tableau.shards[column]
+      }
+    }
+
+    dots.dot_is_zero(m, tableau.rows[row], values, tableau.width)
+  }
+}
+
+internal proof fn gives_what_is_determined(
+  code: Code,
+  tableau: Tableau,
+  survivors: [Int],
+  ranks: [Int],
+  end: Int,
+  shard: Int,
+) {
+  require tableau.is_for(code),
+    tableau.is_settled(ranks, survivors.size),
+    are_ranks(ranks, survivors)
+  require 0 <= end <= survivors.size, 0 <= shard < ranks.size, ranks[shard] >= end
+  claim code.determines(survivors[..end], shard)
+    == tableau.uses_only(tableau.places[shard] - tableau.width, ranks, end)
+
+  (place, row) = (tableau.places[shard], tableau.places[shard] - tableau.width)
+  if row < 0 {
+    later_column_is_unseen(code, tableau, survivors, ranks, end, place, shard)
+  } else if tableau.uses_only(row, ranks, end) {
+    given_is_determined(code, tableau, survivors, ranks, end, shard)
+  } else {
+    prove every column in 0..tableau.width {
+      if tableau.rows[row][column] != 0 and ranks[tableau.shards[column]] >= end {
+        not code.determines(survivors[..end], shard)
+      }
+    } by {
+      later_column_is_unseen(code, tableau, survivors, ranks, end, column, shard)
+    }
+  }
+}
