@@ -4,6 +4,7 @@ part proofs/repair
 
 import ./code { Code, StripeError, check_multiplier, suits }
 import ./field { Field }
+import ./laws/cauchy
 import ./laws/dots { values_at }
 import ./laws/stripes { are_elements, is_combined }
 import ./laws/words
@@ -45,6 +46,7 @@ pub fn RepairPlan.new(code: Code, survivors: [Int], wanted: [Int]) -> RepairPlan
   spec is_well_formed = code.are_shards(survivors + wanted)
 
   claim succeeds == (is_well_formed and every shard in wanted { code.determines(survivors, shard) })
+  claim if is_well_formed and code.is_standard() and survivors.size >= code.data_count { succeeds }
   claim (fails :lost(_)) == (is_well_formed and fails)
   claim if fails :lost(shards) {
     shards == wanted.filter(shard => not code.determines(survivors, shard))
@@ -66,6 +68,14 @@ pub fn RepairPlan.new(code: Code, survivors: [Int], wanted: [Int]) -> RepairPlan
   } by {
     prove survivors[..survivors.size] == survivors
     gives_what_is_determined(code, tableau, survivors, ranks, survivors.size, shard)
+  }
+
+  prove every shard in wanted {
+    if code.is_standard() and survivors.size >= code.data_count {
+      code.determines(survivors, shard)
+    }
+  } by {
+    cauchy.enough_shards_determine(code.field.modulus, code.data_count, code.rows, survivors, shard)
   }
 
   lost = wanted.filter(shard => not tableau.gives(shard, ranks, survivors.size))

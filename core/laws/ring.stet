@@ -255,6 +255,17 @@ pub proof fn product_associates(m: Modulus, a: u64, b: u64, c: u64) {
   factors_exchange(m, b, a, c)
 }
 
+pub proof fn inverse_undoes(m: Modulus, a: u64, b: u64, value: u64) {
+  require is_element(m.width, a),
+    is_element(m.width, b),
+    is_element(m.width, value),
+    product(m, a, b) == 1
+  claim product(m, a, product(m, b, value)) == value
+
+  product_associates(m, a, b, value)
+  one_times(m, value)
+}
+
 // The bits that are shifted out of an element each stand for a multiple of the tail.
 pub proof fn overflow_is_reduced(m: Modulus, a: u64, count: Int) {
   require is_element(m.width, a), 1 <= count <= m.width, count < 64

@@ -121,20 +121,9 @@ proof fn solving_keeps_equation(
   prove (y[column] == sum) == (whole == term) by bits
 
   dots.dot_is_element(m, moved, y, count)
-  inverse_undoes(m, pivot, inverse, whole)
+  ring.inverse_undoes(m, pivot, inverse, whole)
   ring.product_commutes(m, pivot, inverse)
-  inverse_undoes(m, inverse, pivot, x[column])
-}
-
-proof fn inverse_undoes(m: Modulus, a: u64, b: u64, value: u64) {
-  require is_element(m.width, a),
-    is_element(m.width, b),
-    is_element(m.width, value),
-    product(m, a, b) == 1
-  claim product(m, a, product(m, b, value)) == value
-
-  ring.product_associates(m, a, b, value)
-  ring.one_times(m, value)
+  ring.inverse_undoes(m, inverse, pivot, x[column])
 }
 
 proof fn substituting_keeps_sum(
