@@ -241,6 +241,24 @@ pub spec fn Code.is_valid(self, shards: [[u8]]) -> Bool {
   }
 }
 
+// So what's claimed of a valid stripe holds for any that `encode` or `update` has left.
+pub proof fn encodings_are_valid(code: Code, data: List<[u8]>, parity: [List<u8>]) {
+  require code.is_encoding(data, parity)
+  claim code.is_valid(data + parity.map(shard => shard[..]))
+
+  stripe = data + parity.map(shard => shard[..])
+  prove stripe[..code.data_count] == data
+  prove every row in 0..parity.size {
+    stripe[code.data_count + row] == parity[row] and code.is_parity(row, data, parity[row])
+  }
+
+  prove every shard in 0..stripe.size { stripe[shard].size == data[0].size } by {
+    if shard >= data.size {
+      prove code.is_parity(shard - data.size, data, parity[shard - data.size])
+    }
+  }
+}
+
 // Whether this is the number of a parity shard that isn't what encoding would give.
 pub spec fn Code.differs(self, shards: [[u8]], shard: Int) -> Bool {
   @data_count <= shard < shards.size
