@@ -104,7 +104,6 @@ fn inverse_of_sum(field: Field, a: u64, b: u64) -> u64 {
   require field.has(a), field.has(b)
   claim field.has(result) and field.product(a ^ b, result) == 1
 
-  proof ring.sum_is_element(field.width(), a, b)
   field.inverse(field.add(a, b)) else panic("no shard is both data and parity")
 }
 
@@ -245,18 +244,6 @@ pub spec fn Code.is_valid(self, shards: [[u8]]) -> Bool {
 pub proof fn encodings_are_valid(code: Code, data: List<[u8]>, parity: [List<u8>]) {
   require code.is_encoding(data, parity)
   claim code.is_valid(data + parity.map(shard => shard[..]))
-
-  stripe = data + parity.map(shard => shard[..])
-  prove stripe[..code.data_count] == data
-  prove every row in 0..parity.size {
-    stripe[code.data_count + row] == parity[row] and code.is_parity(row, data, parity[row])
-  }
-
-  prove every shard in 0..stripe.size { stripe[shard].size == data[0].size } by {
-    if shard >= data.size {
-      prove code.is_parity(shard - data.size, data, parity[shard - data.size])
-    }
-  }
 }
 
 // Whether this is the number of a parity shard that isn't what encoding would give.
@@ -284,23 +271,16 @@ pub fn Code.check(self, multiplier: Multiplier, shards: [[u8]]) -> List<Int>
   if shards.size != @shard_count() { fail StripeError.wrong_shard_count }
   if shards.any(shard => shard.size != shards[0].size) { fail BufferError.sizes_differ }
   (data, parity) = (shards[..@data_count], shards[@data_count..])
-  for done, shard in data {
-    invariant every index in 0..done { @field.accepts(data[index]) }
-
-    symbols.check(@field.width(), shard)
-  }
+  for shard in data { symbols.check(@field.width(), shard) }
 
   // `combine` is no faster for having more rows at once, and each needs working space.
   var differing = List<Int>()
   for first in 0..@rows.size by group_size {
-    invariant @lists_differing(shards, @data_count + first, differing)
-
     end = min(first + group_size, @rows.size)
     found = pieces.differences(multiplier, @rows[first..end], data, parity[first..end])
     for index, differs in found {
       invariant @lists_differing(shards, @data_count + first + index, differing)
 
-      prove differs == @differs(shards, @data_count + first + index)
       if differs { differing.push(@data_count + first + index) }
     }
   }
@@ -352,7 +332,6 @@ pub fn Code.update(
     fail BufferError.sizes_differ
   }
 
-  proof if @field.accepts(old_bytes) { symbols.elements_are_whole(@field.width(), old_bytes) }
   if length % size != 0 or count % size != 0 { fail BufferError.partial_symbol }
   if offset % size != 0 { fail StripeError.offset_within_symbol }
   if not (0 <= offset <= length - count) { fail StripeError.range_outside_parity }

@@ -44,27 +44,18 @@ internal fn differences(
   var differs = List.filled(rows.size, false), pieces = copy data
   var expected = List.filled_by(rows.size, _ => List.filled(min(piece_size, length), u8(0)))
   for start in 0..length by piece_size {
-    invariant expected.size == rows.size and pieces.size == data.size and differs.size == rows.size
     invariant every piece in expected { piece.size >= min(piece_size, length - start) }
     invariant every index in 0..rows.size {
       differs[index] == not is_combined(modulus, rows[index], data, parity[index], start)
     }
 
     end = min(start + piece_size, length)
-    for index, shard in data {
-      invariant every done in 0..index { pieces[done] == data[done][start..end] }
-
-      pieces[index] = shard[start..end]
-    }
-
+    for index, shard in data { pieces[index] = shard[start..end] }
     for edit piece in expected { piece.truncate(end - start) }
-    prove every piece in expected { piece.size == end - start }
     prove every index in 0..data.size { multiplier.field.accepts(pieces[index]) } by {
       symbols.piece_holds_elements(modulus.width, data[index], start, pieces[index])
     }
 
-    proof symbols.elements_are_whole(modulus.width, pieces[0])
-    prove multiplier.is_stripe(rows, pieces, expected)
     multiplier.combine(rows, pieces, edit expected)
     prove every index in 0..rows.size {
       is_combined(modulus, rows[index], data, parity[index], end)
@@ -73,13 +64,7 @@ internal fn differences(
       piece_decides(modulus, rows[index], data, parity[index], start, end, pieces, expected[index])
     }
 
-    spec before = differs
     for index, shard in parity {
-      invariant every other in 0..rows.size {
-        differs[other]
-          == (before[other] or other < index and parity[other][start..end] != expected[other])
-      }
-
       if shard[start..end] != expected[index] { differs[index] = true }
     }
   }
@@ -122,19 +107,6 @@ internal fn add_change(
 
   var change = [u8(0); piece_size]
   for start in 0..old_bytes.size by piece_size {
-    invariant every index, shard in parity {
-      has_change(
-        modulus,
-        rows[index][column],
-        offset,
-        old_bytes,
-        new_bytes,
-        (old parity)[index],
-        shard,
-        min(start, old_bytes.size),
-      )
-    }
-
     end = min(start + piece_size, old_bytes.size)
     subtract(old_bytes[start..end], new_bytes[start..end], edit change[..end - start])
     for index, row in rows {
@@ -159,30 +131,10 @@ internal fn add_change(
         start,
         change[..end - start],
       )
-      spec before = parity[index]
       multiplier.multiply_add(
         row[column],
         change[..end - start],
         edit parity[index][offset + start..offset + end],
-      )
-      prove every at in 0..before.size {
-        parity[index][at]
-          == if offset + start <= at < offset + end {
-            before[at] ^ changed_byte(modulus, row[column], old_bytes, new_bytes, at - offset)
-          } else {
-            before[at]
-          }
-      }
-
-      prove has_change(
-        modulus,
-        row[column],
-        offset,
-        old_bytes,
-        new_bytes,
-        (old parity)[index],
-        parity[index],
-        end,
       )
     }
   }

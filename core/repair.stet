@@ -7,7 +7,6 @@ import ./field { Field }
 import ./laws/cauchy
 import ./laws/dots { values_at }
 import ./laws/stripes { are_elements, is_combined }
-import ./laws/words
 import ./model { combination, combined_byte, dot, is_codeword, is_element, symbol_at, symbol_bytes }
 import ./modulus { Modulus }
 import ./multiplier { Multiplier }
@@ -59,14 +58,12 @@ pub fn RepairPlan.new(code: Code, survivors: [Int], wanted: [Int]) -> RepairPlan
   }
 
   check_numbers(code, survivors + wanted)
-  proof parts_are_shards(code, survivors, wanted)
   ranks = ranks_of(code, survivors)
   tableau = Tableau.preferring(code, survivors, ranks)
 
   prove every shard in wanted {
     tableau.gives(shard, ranks, survivors.size) == code.determines(survivors, shard)
   } by {
-    prove survivors[..survivors.size] == survivors
     gives_what_is_determined(code, tableau, survivors, ranks, survivors.size, shard)
   }
 
@@ -79,11 +76,6 @@ pub fn RepairPlan.new(code: Code, survivors: [Int], wanted: [Int]) -> RepairPlan
   }
 
   lost = wanted.filter(shard => not tableau.gives(shard, ranks, survivors.size))
-  proof filter_same(
-    wanted,
-    shard => not tableau.gives(shard, ranks, survivors.size),
-    shard => not code.determines(survivors, shard),
-  )
   if not lost.is_empty() { fail :lost(lost) }
 
   plan = RepairPlan.of_tableau(code.field, tableau, survivors, wanted)
@@ -142,7 +134,6 @@ fn check_numbers(code: Code, numbers: [Int]) fails PlanError {
 
   var is_named = List.filled(code.shard_count(), false)
   for done, shard in numbers {
-    invariant is_named.size == code.shard_count() and code.are_shards(numbers[..done])
     invariant every other in 0..is_named.size { is_named[other] == numbers[..done].has(other) }
 
     if not (0 <= shard < is_named.size) { fail :shard_out_of_range(shard) }
@@ -156,16 +147,7 @@ fn ranks_of(code: Code, survivors: [Int]) -> List<Int> {
   claim result.size == code.shard_count() and are_ranks(result, survivors)
 
   var ranks = List.filled(code.shard_count(), survivors.size)
-  for rank, survivor in survivors {
-    invariant ranks.size == code.shard_count()
-      and every done in 0..rank { ranks[survivors[done]] == done }
-    invariant every shard, other in ranks {
-      other == survivors.size or survivors.get(other) == shard
-    }
-
-    ranks[survivor] = rank
-  }
-
+  for rank, survivor in survivors { ranks[survivor] = rank }
   ranks
 }
 

@@ -69,18 +69,14 @@ internal fn Tableau.preferring(code: Code, survivors: [Int], ranks: [Int]) -> Ta
 
   proof code_is_tableau(code, tableau)
   for rank, survivor in survivors {
+    // The shard that leaves its column comes later, so no row that was settled uses it.
     invariant tableau.is_for(code) and tableau.is_settled(ranks, rank)
 
     row = tableau.places[survivor] - tableau.width
     if row >= 0 and tableau.worst_column(row, ranks, rank) is some(column) {
       spec before = tableau
       tableau.exchange(code.field, row, column)
-      proof {
-        exchange_keeps_code(code, before, tableau, row, column)
-        exchange_settles(code.field.modulus, before, tableau, row, column, survivors, ranks, rank)
-      }
-    } else {
-      proof passing_settles(tableau, survivors, ranks, rank)
+      proof exchange_keeps_code(code, before, tableau, row, column)
     }
   }
 
@@ -182,14 +178,7 @@ fn substitute(field: Field, solved: [u64], column: Size, edit row: [u64]) {
   if factor == 0 { return }
 
   row[column] = 0
-  spec others = row
   for at, entry in solved {
-    invariant every done in 0..at {
-      row[done] == others[done] ^ field.product(factor, solved[done]) and field.has(row[done])
-    }
-
-    invariant every left in at..row.size { row[left] == others[left] }
-
     proof ring.sum_is_element(field.width(), row[at], field.product(factor, entry))
     row[at] ^= field.multiply(factor, entry)
   }

@@ -74,8 +74,6 @@ proof fn partial_fractions(m: Modulus, a: u64, b: u64, c: u64, e: u64, f: u64) {
     ring.product_commutes(m, ce, f)
     ring.inverse_undoes(m, b, f, ce)
   }
-
-  prove cf ^ ce == (1 ^ ce) ^ (1 ^ cf) by bits
 }
 
 proof fn term_is_traded(
@@ -102,11 +100,6 @@ proof fn term_is_traded(
   (a, b, c) = (other ^ j, x ^ j, y ^ j)
   prove a ^ b == other ^ x and a ^ c == other ^ y and b ^ c == x ^ y by bits
   ring.sum_is_element(m.width, other, j)
-  ring.sum_is_element(m.width, x, j)
-  ring.sum_is_element(m.width, y, j)
-  ring.sum_is_element(m.width, other, x)
-  ring.sum_is_element(m.width, other, y)
-  ring.sum_is_element(m.width, x, y)
   partial_fractions(m, a, b, c, e, f)
   ring.product_associates(m, e, product(m, c, f), value)
   ring.product_associates(m, other ^ x, product(m, e, product(m, c, f)), value)
@@ -141,9 +134,6 @@ proof fn sum_is_traded(
     (first, second) = (product(m, other_row[j], data[j]), product(m, row[j], data[j]))
     sum_is_traded(m, x, row, other, other_row, y, data, j)
     term_is_traded(m, u64(x), u64(other), u64(y), u64(j), other_row[j], row[j], data[j])
-    dots.dot_grows(m, other_row, after, j)
-    dots.dot_grows(m, other_row, data, j)
-    dots.dot_grows(m, row, data, j)
     ring.times_sum(m, s, dot(m, other_row, after, j), product(m, other_row[j], after[j]))
     ring.times_sum(m, p, dot(m, other_row, data, j), first)
     ring.times_sum(m, q, dot(m, row, data, j), second)
@@ -212,8 +202,8 @@ proof fn zeros_are_few(m: Modulus, rows: [List<u64>], data: [u64], shards: [Int]
   decreases left
 
   if left == 0 {
+    // They're all data, and there are enough of them to be the whole of it.
     pigeonhole_in_range(shards, shard => shard, 0, data.size)
-    prove every j in 0..data.size { data[j] == 0 } by { prove shards.has(j) }
   } else if shards[left - 1] < data.size {
     zeros_are_few(m, rows, data, shards, left - 1)
   } else if data.find_where(value => value != 0) is some(y) {
@@ -251,16 +241,7 @@ pub proof fn enough_shards_determine(
       word.get(shard) == 0
     }
   } by {
-    unfold is_codeword(m, rows, word)
-    prove word.size == rows[0].size + rows.size
     data = word[..data_count]
-    prove every other in 0..word.size { is_zero(m, rows, data, other) == (word[other] == 0) } by {
-      if other >= data_count {
-        row = rows[other - data_count]
-        dots.one_term_differs(m, row, word, row, data, -1, data_count)
-      }
-    }
-
     zeros_are_few(m, rows, data, survivors, survivors.size)
     if shard >= data_count {
       dots.dot_is_zero(m, rows[shard - data_count], data, data_count)

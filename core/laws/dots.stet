@@ -29,7 +29,6 @@ pub proof fn dot_is_element(m: Modulus, constants: [u64], values: [u64], count: 
   if count > 0 {
     last = count - 1
     dot_is_element(m, constants, values, last)
-    dot_grows(m, constants, values, last)
     ring.sum_is_element(
       m.width,
       dot(m, constants, values, last),
@@ -44,10 +43,7 @@ pub proof fn dot_is_zero(m: Modulus, constants: [u64], values: [u64], count: Int
   claim dot(m, constants, values, count) == 0
   decreases count
 
-  if count > 0 {
-    dot_is_zero(m, constants, values, count - 1)
-    dot_grows(m, constants, values, count - 1)
-  }
+  if count > 0 { dot_is_zero(m, constants, values, count - 1) }
 }
 
 // Two sums differ by the one term in which they do, if any.
@@ -77,8 +73,6 @@ pub proof fn one_term_differs(
   if count > 0 {
     last = count - 1
     one_term_differs(m, a, x, b, y, place, last)
-    dot_grows(m, a, x, last)
-    dot_grows(m, b, y, last)
     if 0 <= place < count {
       terms_add_up(
         dot(m, a, x, last),
@@ -125,9 +119,6 @@ pub proof fn dot_is_linear(
     last = count - 1
     term = product(m, b[last], values[last])
     dot_is_linear(m, a, factor, b, sum, values, last)
-    dot_grows(m, a, values, last)
-    dot_grows(m, b, values, last)
-    dot_grows(m, sum, values, last)
     ring.sum_times(m, a[last], product(m, factor, b[last]), values[last])
     ring.product_associates(m, factor, b[last], values[last])
     ring.times_sum(m, factor, dot(m, b, values, last), term)
@@ -156,9 +147,7 @@ pub proof fn dot_is_gathered(m: Modulus, row: [u64], values: [u64], columns: [In
     == dot(m, values_at(row, columns), values_at(values, columns), count)
   decreases count
 
-  if count == 0 {
-    dot_is_zero(m, row, values, row.size)
-  } else {
+  if count > 0 {
     last = count - 1
     others = row.with_item_at(columns[last], 0)
     gathered = values_at(values, columns)

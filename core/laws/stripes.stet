@@ -1,7 +1,6 @@
 // What the methods for a whole stripe ask for and promise.
 
 import ./ring
-import ./words
 import ../model {
   byte_in, combination, combined_byte, is_element, product, product_byte, symbol_at, symbol_bytes,
 }
@@ -158,12 +157,7 @@ pub proof fn symbol_has_bytes(m: Modulus, buffer: [u8], index: Int, element: u64
 
   claim symbol_at(buffer, size, index) == element
 
-  prove every k in 0..size { buffer[size * index + k] == byte_of(element, k) } by {
-    prove (size * index + k) % size == k
-  }
-
-  prove is_element(8 * size, element) by bits
-  words.stored_word_is_loaded(element, buffer, size * index, size)
+  prove every k in 0..size { buffer[size * index + k] == byte_of(element, k) }
 }
 
 pub proof fn combined_symbol(
@@ -183,10 +177,5 @@ pub proof fn combined_symbol(
 
   sum = combination(m, constants, sources, index, sources.size)
   combination_is_element(m, constants, sources, index, sources.size)
-  prove every at in size * index..size * index + size { target[at] == byte_in(sum, size, at) } by {
-    prove at / size == index and at < target.size
-    unfold combined_byte(m, constants, sources, at)
-  }
-
   symbol_has_bytes(m, target, index, sum)
 }

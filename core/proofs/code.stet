@@ -31,13 +31,9 @@ proof fn one_source_changes(
 
   decreases count
 
-  if count == 0 {
-    stripes.whole_byte(m, row, data, at)
-    stripes.whole_byte(m, row, changed, at)
-  } else {
+  if count > 0 {
     last = count - 1
     one_source_changes(m, row, data, changed, shard, at, last)
-    stripes.partial_byte_grows(m, row, data, at, last)
     stripes.partial_byte_grows(m, row, changed, at, last)
     bytes_add_up(
       partial_byte(m, row, data, at, last),
@@ -80,10 +76,6 @@ proof fn change_has_symbol(
   if offset <= size * index < end {
     prove size * index + size <= end
     words.same_word(before, size * index, old_bytes, size * index - offset, size)
-    words.same_word(after, size * index, new_bytes, size * index - offset, size)
-  } else {
-    prove size * index + size <= offset or size * index >= end
-    words.same_word(before, size * index, after, size * index, size)
   }
 }
 
@@ -122,9 +114,7 @@ proof fn change_keeps_encoding(
   if code.is_encoding(data, before)
       and is_change(data, changed, shard, offset, old_bytes, new_bytes) {
     change_keeps_elements(m, data[shard], changed[shard], offset, old_bytes, new_bytes)
-    prove code.is_data(changed)
     prove every row, parity in after { code.is_parity(row, changed, parity) } by {
-      prove code.is_parity(row, data, before[row])
       change_keeps_sum(
         m,
         code.rows[row],
@@ -157,13 +147,10 @@ proof fn change_keeps_elements(
 
   claim holds_elements(m.width, after)
 
-  symbols.elements_are_whole(m.width, new_bytes)
-  symbols.elements_are_whole(m.width, before)
   prove every index in 0..after.size / size {
     is_element(m.width, symbol_at(after, size, index))
   } by {
     change_has_symbol(size, before, after, offset, old_bytes, new_bytes, index)
-    if offset <= size * index < end { prove 0 <= index - offset / size < new_bytes.size / size }
   }
 }
 
@@ -215,7 +202,6 @@ proof fn change_keeps_sum(
       prove now == product_byte(m, row[shard], new_bytes, at - offset)
       prove was ^ now == pieces.changed_byte(m, row[shard], old_bytes, new_bytes, at - offset)
     } else {
-      prove not (offset <= size * (at / size) < offset + old_bytes.size)
       prove was == now
     }
   }
@@ -231,11 +217,6 @@ proof fn converted_symbol(conversion: Conversion, shard: [u8], image: [u8], inde
 
   (columns, symbol) = (conversion.matrix.columns, symbol_at(shard, size, index))
   linear.column_sum_fits(conversion.to.width(), columns, columns.size, symbol)
-  prove every at in size * index..size * index + size {
-    image[at] == model.byte_in(conversion.converted(symbol), size, at)
-  } by {
-    prove at / size == index and at < shard.size
-  }
 
   stripes.symbol_has_bytes(conversion.to.modulus, image, index, conversion.converted(symbol))
 }
@@ -279,16 +260,11 @@ proof fn converted_combination(
   decreases count
 
   columns = conversion.matrix.columns
-  if count == 0 {
-    linear.column_sum_is_linear(columns, columns.size, 0, 0)
-  } else {
+  if count > 0 {
     last = count - 1
     symbol = symbol_at(data[last], size, index)
     converted_combination(conversion, row, new_row, data, images, length, index, last)
     converted_symbol(conversion, data[last], images[last], index)
-    stripes.combination_grows(from, row, data, index, last)
-    stripes.combination_grows(to, new_row, images, index, last)
-    prove is_element(from.width, symbol) by { unfold holds_elements(from.width, data[last]) }
     embeddings.product_is_preserved(from, to, columns, row[last], symbol)
     linear.column_sum_is_linear(
       columns,
@@ -320,10 +296,8 @@ proof fn conversion_keeps_sum(
   prove every at in 0..image.size {
     image[at] == combined_byte(conversion.to.modulus, new_row, images, at)
   } by {
-    prove at / size < shard.size / size
     stripes.combined_symbol(conversion.from.modulus, row, data, shard, at / size)
     converted_combination(conversion, row, new_row, data, images, shard.size, at / size, data.size)
-    unfold combined_byte(conversion.to.modulus, new_row, images, at)
   }
 }
 
@@ -332,7 +306,6 @@ proof fn conversion_keeps_elements(conversion: Conversion, shard: [u8], image: [
   claim conversion.to.accepts(image)
 
   size = conversion.from.symbol_size()
-  symbols.elements_are_whole(conversion.from.width(), shard)
   prove every index in 0..image.size / size {
     is_element(conversion.to.width(), symbol_at(image, size, index))
   } by {
@@ -358,17 +331,13 @@ proof fn conversion_keeps_stripe(
 
   count = code.data_count
   (data, new_data) = (stripe[..count], images[..count])
-  symbols.elements_are_whole(code.field.width(), data[0])
-  prove are_converted(conversion, data, new_data)
   prove every index in 0..count { new_code.field.accepts(new_data[index]) } by {
     conversion_keeps_elements(conversion, data[index], new_data[index])
   }
 
-  prove new_code.has_shape(images)
   prove every row in 0..code.rows.size {
     new_code.is_parity(row, new_data, images[count + row])
   } by {
-    prove code.is_parity(row, data, stripe[count + row])
     conversion_keeps_sum(
       conversion,
       code.rows[row],

@@ -32,8 +32,6 @@ proof fn pieces_combine(
   if count > 0 {
     pieces_combine(m, row, data, start, end, pieces, at, count - 1)
     symbols.piece_has_symbol(size, data[count - 1], start, pieces[count - 1], at)
-    stripes.combination_grows(m, row, pieces, at / size, count - 1)
-    stripes.combination_grows(m, row, data, (start + at) / size, count - 1)
   }
 }
 
@@ -54,13 +52,6 @@ proof fn piece_decides(
 
   prove every at in start..end { expected[at - start] == combined_byte(m, row, data, at) } by {
     pieces_combine(m, row, data, start, end, pieces, at - start, data.size)
-    prove (at - start) % symbol_bytes(m.width) == at % symbol_bytes(m.width)
-    unfold combined_byte(m, row, data, at)
-    unfold combined_byte(m, row, pieces, at - start)
-  }
-
-  if is_combined(m, row, data, shard, end) {
-    prove every at in 0..expected.size { expected[at] == shard[start + at] }
   }
 }
 
@@ -82,9 +73,6 @@ proof fn difference_has_symbol(
     (symbol_at(a, size, start / size + index), symbol_at(b, size, start / size + index))
   prove size * (start / size + index) == start + size * index
     and size * index + size <= difference.size
-  words.bytes_of_word(a, start + size * index, size)
-  words.bytes_of_word(b, start + size * index, size)
-  words.bytes_of_word(difference, size * index, size)
   prove every k in 0..8 {
     byte_of(symbol_at(difference, size, index), k) == byte_of(left ^ right, k)
   } by {
@@ -112,14 +100,12 @@ proof fn difference_has_products(
   }
 
   size = symbol_bytes(m.width)
-  symbols.elements_are_whole(m.width, a)
   prove start % size == 0 and difference.size % size == 0
   prove every index in 0..difference.size / size {
     is_element(m.width, symbol_at(difference, size, index))
   } by {
     place = start / size + index
     difference_has_symbol(size, a, b, start, difference, index)
-    prove 0 <= place < a.size / size
     ring.sum_is_element(m.width, symbol_at(a, size, place), symbol_at(b, size, place))
   }
 

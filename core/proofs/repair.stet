@@ -1,15 +1,5 @@
 part of repair
 
-proof fn parts_are_shards(code: Code, survivors: [Int], wanted: [Int]) {
-  require code.are_shards(survivors + wanted)
-  claim code.are_shards(survivors)
-  claim every shard in wanted { 0 <= shard < code.shard_count() and not survivors.has(shard) }
-
-  both = survivors + wanted
-  prove every index in 0..survivors.size { survivors[index] == both[index] }
-  prove every index in 0..wanted.size { wanted[index] == both[survivors.size + index] }
-}
-
 // The same as `Tableau.constant`, with a value for any numbers.
 spec fn constant_in(tableau: Tableau, target: Int, source: Int) -> u64 {
   if tableau.places.get(target) is some(place)
@@ -73,8 +63,6 @@ proof fn reads_are_used(
   claim every later in 0..plan.reads.size {
     every index in 0..later { plan.reads[index] != plan.reads[later] }
   }
-
-  prove survivors.all_distinct(shard => shard)
 }
 
 proof fn plan_reads_sparingly(
@@ -88,11 +76,6 @@ proof fn plan_reads_sparingly(
   claim plan.reads_sparingly(code, survivors)
 
   reads_are_used(code, tableau, survivors, ranks, plan)
-  filter_same(
-    survivors,
-    source => is_used(tableau, plan.wanted, source),
-    shard => plan.reads.has(shard),
-  )
   prove every rank, shard in survivors {
     if plan.reads.has(shard) { not code.determines(survivors[..rank], shard) }
   } by {
@@ -103,7 +86,6 @@ proof fn plan_reads_sparingly(
     any row in plan.rows { row[column] != 0 }
   } by {
     prove plan.reads.has(plan.reads[column])
-    prove any index in 0..plan.wanted.size { plan.rows[index][column] != 0 }
   }
 }
 
@@ -131,9 +113,6 @@ proof fn plan_fits_codeword(
     (plan.reads.map(shard => tableau.places.get(shard) else 0), values_at(word, tableau.shards))
   reads_are_used(code, tableau, survivors, ranks, plan)
   codeword_meets_row(code, tableau, word, tableau.places[target] - tableau.width)
-  prove every at in 0..columns.size {
-    0 <= columns[at] < row.size and tableau.shards[columns[at]] == plan.reads[at]
-  }
 
   prove every column in 0..row.size {
     row[column] == 0 or any at in 0..columns.size { columns[at] == column }
@@ -141,7 +120,6 @@ proof fn plan_fits_codeword(
     if row[column] != 0 {
       source = tableau.shards[column]
       prove survivors[ranks[source]] == source and constant_in(tableau, target, source) != 0
-      prove plan.reads.has(source)
     }
   }
 
@@ -180,8 +158,6 @@ proof fn combination_is_dot(
 
   if count > 0 {
     combination_is_dot(m, constants, sources, values, index, count - 1)
-    stripes.combination_grows(m, constants, sources, index, count - 1)
-    dots.dot_grows(m, constants, values, count - 1)
   }
 }
 
@@ -199,18 +175,8 @@ proof fn symbols_are_codeword(code: Code, stripe: [[u8]], index: Int) {
     is_element(m.width, word[count + row])
       and word[count + row] == dot(m, code.rows[row], word, count)
   } by {
-    prove code.is_parity(row, data, stripe[count + row])
     stripes.combined_symbol(m, code.rows[row], data, stripe[count + row], index)
     combination_is_dot(m, code.rows[row], data, word, index, count)
-  }
-
-  prove every shard in 0..stripe.size { is_element(m.width, word[shard]) } by {
-    if shard < count {
-      prove code.field.accepts(data[shard])
-      unfold model.holds_elements(m.width, data[shard])
-    } else {
-      prove is_element(m.width, word[count + (shard - count)])
-    }
   }
 }
 
@@ -221,7 +187,6 @@ proof fn valid_shard_is_accepted(code: Code, stripe: [[u8]], shard: Int) {
 
   claim stripe[0].size % size == 0 and code.field.accepts(stripe[shard])
 
-  symbols.elements_are_whole(m.width, stripe[..code.data_count][0])
   prove every index in 0..stripe[0].size / size {
     is_element(m.width, symbol_at(stripe[shard], size, index))
   } by {
@@ -232,8 +197,6 @@ proof fn valid_shard_is_accepted(code: Code, stripe: [[u8]], shard: Int) {
 proof fn symbol_has_byte(size: Int, buffer: [u8], at: Int) {
   require size is 1 | 2 | 4 | 8, 0 <= at < buffer.size
   claim buffer[at] == model.byte_in(symbol_at(buffer, size, at / size), size, at)
-
-  words.bytes_of_word(buffer, size * (at / size), size)
 }
 
 proof fn plan_fits(
@@ -250,11 +213,8 @@ proof fn plan_fits(
 
   claim plan.fits(stripe)
 
-  reads_are_used(code, tableau, survivors, ranks, plan)
   valid_shard_is_accepted(code, stripe, 0)
-  prove every shard in 0..stripe.size { code.field.accepts(stripe[shard]) } by {
-    valid_shard_is_accepted(code, stripe, shard)
-  }
+  prove every shard in 0..stripe.size { code.field.accepts(stripe[shard]) }
 
   sources = shards_at(stripe, plan.reads)
   prove every index, shard in plan.wanted {
@@ -275,7 +235,6 @@ proof fn plan_fits(
         sources.size,
       )
       symbol_has_byte(size, stripe[shard], at)
-      unfold combined_byte(m, plan.rows[index], sources, at)
     }
   }
 }

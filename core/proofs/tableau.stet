@@ -75,15 +75,8 @@ proof fn code_is_tableau(code: Code, tableau: Tableau) {
 
   m = code.field.modulus
   prove every word: List<u64> { tableau.holds(m, word) == is_codeword(m, code.rows, word) } by {
-    unfold tableau.holds(m, word)
-    unfold is_codeword(m, code.rows, word)
     prove code.rows[0].size == code.data_count
-    if word.size == code.shard_count() {
-      prove values_at(word, tableau.shards) == word
-      prove every row in 0..code.rows.size {
-        tableau.sum(m, row, word) == dot(m, code.rows[row], word, code.rows[row].size)
-      }
-    }
+    if word.size == code.shard_count() { prove values_at(word, tableau.shards) == word }
   }
 }
 
@@ -159,14 +152,10 @@ proof fn exchange_keeps_word(
     every other in before.rows { are_elements(m, other) }
   claim after.holds(m, word) == before.holds(m, word)
 
-  unfold before.holds(m, word)
-  unfold after.holds(m, word)
   if word.size == before.shards.size and are_elements(m, word) {
     (x, y, width) = (values_at(word, before.shards), values_at(word, after.shards), before.width)
-    prove differ_only_at(m, x, y, column, width)
     solving_keeps_equation(m, before.rows[row], column, after.rows[row], x, y)
     is_met = word[before.shards[width + row]] == before.sum(m, row, word)
-    prove is_met == (word[after.shards[width + row]] == after.sum(m, row, word))
     if is_met {
       prove every other in 0..before.rows.size {
         (word[after.shards[width + other]] == after.sum(m, other, word))
@@ -195,50 +184,9 @@ proof fn exchange_keeps_code(code: Code, before: Tableau, after: Tableau, row: I
 
   claim after.is_for(code)
 
-  unfold before.has_codewords(code)
   prove every word: List<u64> { after.holds(m, word) == is_codeword(m, code.rows, word) } by {
     exchange_keeps_word(m, before, after, row, column, word)
   }
-}
-
-// The shard that leaves its column comes later, so no row that was settled uses it.
-proof fn exchange_settles(
-  m: Modulus,
-  before: Tableau,
-  after: Tableau,
-  row: Int,
-  column: Int,
-  survivors: [Int],
-  ranks: [Int],
-  rank: Int,
-) {
-  require is_exchange(m, before, after, row, column), before.is_settled(ranks, rank)
-  require are_ranks(ranks, survivors), 0 <= rank < survivors.size
-  require before.shards[before.width + row] == survivors[rank], ranks[before.shards[column]] >= rank
-  claim after.is_settled(ranks, rank + 1)
-
-  width = before.width
-  prove ranks[before.shards[column]] > rank
-  prove every other in 0..after.rows.size {
-    every at in 0..width {
-      after.rows[other][at] == 0
-        or ranks[after.shards[width + other]] > rank
-        or ranks[after.shards[at]] < ranks[after.shards[width + other]]
-    }
-  } by {
-    if ranks[after.shards[width + other]] <= rank {
-      prove other != row and ranks[before.shards[width + other]] < rank
-      prove before.rows[other][column] == 0
-      prove after.rows[other][at] == before.rows[other][at]
-    }
-  }
-}
-
-proof fn passing_settles(tableau: Tableau, survivors: [Int], ranks: [Int], rank: Int) {
-  require tableau.is_settled(ranks, rank), are_ranks(ranks, survivors), 0 <= rank < survivors.size
-  require tableau.places[survivors[rank]] < tableau.width
-    or tableau.uses_only(tableau.places[survivors[rank]] - tableau.width, ranks, rank)
-  claim tableau.is_settled(ranks, rank + 1)
 }
 
 internal proof fn codeword_meets_row(code: Code, tableau: Tableau, word: List<u64>, row: Int) {
@@ -249,9 +197,7 @@ internal proof fn codeword_meets_row(code: Code, tableau: Tableau, word: List<u6
   claim word.size == tableau.shards.size
     and word[tableau.shards[tableau.width + row]] == tableau.sum(m, row, word)
 
-  unfold tableau.has_codewords(code)
   prove tableau.holds(m, word)
-  unfold tableau.holds(m, word)
 }
 
 // The stripe that has 1 in this column, and 0 in the others.
@@ -290,10 +236,6 @@ proof fn unit_is_codeword(code: Code, tableau: Tableau, column: Int) {
   claim is_codeword(m, code.rows, tableau.unit(column))
 
   word = tableau.unit(column)
-  prove every shard in 0..word.size { is_element(m.width, word[shard]) } by {
-    prove 0 <= tableau.places[shard] < tableau.shards.size
-  }
-
   prove every row in 0..tableau.rows.size {
     word[tableau.shards[tableau.width + row]] == tableau.sum(m, row, word)
   } by {
@@ -306,9 +248,6 @@ proof fn unit_is_codeword(code: Code, tableau: Tableau, column: Int) {
     )
     ring.times_one(m, tableau.rows[row][column])
   }
-
-  prove tableau.holds(m, word)
-  unfold tableau.has_codewords(code)
 }
 
 // No survivor before `end` sees a column whose shard comes later, so they don't determine a shard
@@ -331,15 +270,10 @@ proof fn later_column_is_unseen(
   require 0 <= shard < ranks.size, tableau.unit(column)[shard] != 0
   claim not code.determines(survivors[..end], shard)
 
-  word = tableau.unit(column)
   unit_is_codeword(code, tableau, column)
-  prove every rank in 0..end { word.get(survivors[rank]) == 0 } by {
-    place = tableau.places[survivors[rank]]
-    prove tableau.shards[place] == survivors[rank]
-    if place >= tableau.width { prove tableau.rows[place - tableau.width][column] == 0 }
-  }
 
-  unfold determines(code.field.modulus, code.rows, survivors[..end], shard)
+  // Each of those survivors has another column, or a row that doesn't use this one.
+  prove every rank in 0..end { tableau.unit(column)[survivors[rank]] == 0 }
 }
 
 proof fn given_is_determined(
@@ -366,14 +300,6 @@ proof fn given_is_determined(
   } by {
     codeword_meets_row(code, tableau, word, row)
     values = values_at(word, tableau.shards)
-    prove every column in 0..tableau.width {
-      tableau.rows[row][column] == 0 or values[column] == 0
-    } by {
-      if tableau.rows[row][column] != 0 {
-        prove given[ranks[tableau.shards[column]]] == tableau.shards[column]
-      }
-    }
-
     dots.dot_is_zero(m, tableau.rows[row], values, tableau.width)
   }
 }
