@@ -83,6 +83,7 @@ pub fn Code.standard(field: Field, data_count: Int, parity_count: Int) -> Code f
   }
 
   claim if succeeds { result.is_standard() }
+  claim never panics
 
   check_counts(data_count, parity_count)
   if not field.has(u64(data_count + parity_count - 1)) { fail :field_too_small }
@@ -101,7 +102,7 @@ pub spec fn Code.is_standard(self) -> Bool {
 }
 
 fn inverse_of_sum(field: Field, a: u64, b: u64) -> u64 {
-  require field.has(a), field.has(b)
+  require field.has(a), field.has(b), a != b
   claim field.has(result) and field.product(a ^ b, result) == 1
 
   field.inverse(field.add(a, b)) else panic("no shard is both data and parity")
@@ -116,6 +117,7 @@ pub fn Code.new(field: Field, rows: [List<u64>]) -> Code fails CodeError {
     })
 
   claim if succeeds { result.field == field and result.rows == rows }
+  claim never panics
 
   data_count = rows.first()?.size else 0
   if rows.any(row => row.size != data_count) { fail :row_sizes_differ }
@@ -137,6 +139,8 @@ pub fn Code.converted(self, conversion: Conversion) -> Code fails CodeError {
       }
     }
   }
+
+  claim never panics
 
   if conversion.from.modulus != @field.modulus { fail :conversion_from_other_field }
 

@@ -57,6 +57,9 @@ pub fn RepairPlan.new(code: Code, survivors: [Int], wanted: [Int]) -> RepairPlan
     if succeeds and code.is_valid(stripe) { result.fits(stripe) }
   }
 
+  claim never panics
+  claim terminates
+
   check_numbers(code, survivors + wanted)
   ranks = ranks_of(code, survivors)
   tableau = Tableau.preferring(code, survivors, ranks)
