@@ -97,7 +97,7 @@ A code has k data shards and m parity shards, with at least one of each and at m
 
 Making a code fails with a `CodeError`, and planning with a `PlanError`, whose `:lost` names the wanted shards that the survivors don't determine. A call on shards fails with a `BufferError` for the faults above, and otherwise with a `StripeError`.
 
-Encoding and running a plan are each one call of `combine`. Like updating, they allocate nothing. Checking allocates up to 16 KiB of working space and a few words for each shard, however long those are.
+Encoding and running a plan are each one call of `combine`. Like updating, they allocate nothing. Checking allocates up to 16 KiB of working space and a few words for each shard, however long those are. Planning takes up to k × m × min(k, m) products, which is about a second for 512 + 512 shards, so keep a large plan.
 
 ## The methods
 Buffers of more than a few symbols get split tables. Shorter ones get logarithms or a tower, which need no tables for each constant, if those take at most 32 KiB. `Multiplier.using` gives the larger ones. Plain shift-and-XOR is for when none of those tables fit, and is 100 to 500 times slower on a long buffer.
@@ -137,9 +137,20 @@ These hold for every polynomial, width, allowance and buffer, unless they say ot
 - **Conversion preserves sums and products,** and `inverse()` gives each element back. `convert_buffer` converts each symbol as `convert` does.
 - **Two fields always get the same conversion,** which is the one that NOTES.md describes. So converted data that you've saved stays readable.
 - **A call on buffers is accepted exactly when it's well formed:** the sizes match, the symbols are whole, and every constant and every symbol of every source is in the field. A call that's refused leaves its targets as they were.
-- **No index, shift or sum can fail,** but for the checks at run time that are listed below. The compiler also checks that no call on buffers allocates.
+- **No index, shift or sum can fail,** but for the checks at run time that are listed below. The compiler also checks that no call on buffers or shards allocates, apart from `code.check`.
 
-The claims are in core/field.stet, core/multiplier.stet and core/conversion.stet. core/model.stet defines what they mean by a product, a factor, a root and a symbol, without using the code that it judges. You needn't read the steps in core/laws/ and core/proofs/ to trust them.
+And for every code:
+
+- **A repair gives back exactly the shards that were lost,** from any stripe whose parity is what encoding would give.
+- **A plan is refused only for a bad number, or if the survivors don't determine a wanted shard.** It then names just those shards, in your order. Any k shards of a standard code are enough.
+- **A plan reads nothing needless.** Each shard that it reads is a survivor that the earlier ones don't determine, and has a nonzero constant. They come in your order.
+- **Encoding gives the plain sums,** and checking lists just the parity shards that differ from them, in rising order.
+- **After an update, the parity is what encoding the new data would give,** if it was right for the old data, and the old bytes were really there.
+- **A valid stripe is still valid once it's converted,** under the converted code.
+- **A code, a conversion of one or a call on shards is accepted exactly when it's well formed.** A call that's refused leaves your shards as they were, and every call's tables keep to the multiplier's allowance.
+- **Making or converting a code, and planning, never panic,** and planning always finishes.
+
+The claims are in core/field.stet, core/multiplier.stet, core/conversion.stet, core/code.stet and core/repair.stet. core/model.stet defines what they mean by a product, a factor, a root, a symbol and a shard that's determined, without using the code that it judges. You needn't read the steps in core/laws/ and core/proofs/ to trust them.
 
 ### Where the proofs stop
 - They're about calls that return. It's only tested, at every width, that making a field, a tower or a conversion always finishes.
@@ -161,7 +172,10 @@ A number outside the field also panics, in the calls on single elements.
 - `field.add` is XOR.
 - The generator is the smallest one.
 - Conversions that are made separately agree, so that B to A undoes A to B.
-- Which fault a refused call reports.
+- Which fault a refused call reports, except that a plan never mistakes a bad number for lost data.
+- Optimized builds update, check and repair stripes of up to 1,024 shards.
 - Which method is picked for a buffer.
 
-The tests also compare products, stripes and conversions with a second plain version, in core/plain.tests, and with published answers such as the AES standard's. So a slip in core/model.stet would show.
+The tests also compare products, stripes and conversions with a second plain version, in core/plain.tests, and with published answers such as the AES standard's. So a slip in core/model.stet would show. They compare plans with a slow model too, in core/repair.tests.
+
+Speeds, and the memory that checking takes, are only measured by hand.
