@@ -14,8 +14,7 @@
 8. After an update, my parity is what encoding the new data would give.
 
 ## Other rules
-- A polynomial's degree is from 1 to 64, so GF(2^128) is refused.
-- A symbol takes the smallest of 1, 2, 4 or 8 bytes that holds it, low byte first. Symbols of 4 bits aren't packed two to a byte.
+- Symbols of 4 bits aren't packed two to a byte.
 - A representation is a field's polynomial. Normal bases aren't offered, and the tower's own coordinates never leave the package.
 - `Multiplier.new` keeps logarithms or a tower only if they take at most 32 KiB, and `combine`'s tables only get the room that those leave. When no tables fit, buffers get plain shift-and-XOR.
 - Conversions agree with each other. A to A changes nothing, B to A undoes A to B, and A to B to C is the same as A to C.
@@ -30,13 +29,9 @@
 - Both x and x + 1 define GF(2), whose generator is 1.
 
 ### Repair codes
-- A code has k data shards and m parity shards: at least one of each, and at most 1,024 together. They're numbered from 0, data first, and shard k + i is the sum over j of entry (i, j) times shard j.
-- The standard code's entry (i, j) is the inverse of (k + i) XOR j, and its k + m is at most the number of the field's elements. A caller's own code is any m rows of k elements, in a field of any size.
-- Checking lists, in rising order, the parity shards that differ from what encoding would give.
+- A caller's own code may have rows that are zero or repeated, and more shards than its field has elements.
 - An update's range is whole symbols, starts on a symbol and lies within the parity. It may be empty, even at the parity's end. The parity shards have to be the same whole number of symbols, and as in `multiply_add`, their spare bits stay as they were.
-- A plan goes through the survivors in the caller's order, and keeps each that isn't a combination of those already kept. It reads just the kept ones that a wanted shard uses with a nonzero constant, in that order. If some wanted shards aren't combinations of them, it's refused, and names them all in the order asked for.
+- A plan for a shard that's always zero reads nothing for it, and fills its target with zeros.
 - A shard's number that's out of range, or appears twice among the survivors and the wanted together, is refused before anything is called lost. The first such number is reported, survivors first.
-- Converting a code converts each entry, so that converted stripes stay valid. The result is seldom the other field's standard code.
-- The calls on shards keep to the multiplier's allowance, which doesn't count a code's entries or a plan's constants. Encoding, updating and running a plan allocate nothing. Checking allocates up to 16 KiB of working space and a few words for each shard, which the allowance doesn't cover.
-- Encoding and running a plan are as fast as `combine` with the same rows.
+- The allowance doesn't count a code's entries, a plan's constants, or the working space that checking allocates.
 - If a call on shards has several faults, it reports the first of these: the multiplier's polynomial, the number of shards, an update's shard number, the sizes, a partial symbol, an update's offset within a symbol, its range, and the first symbol that's outside the field. An update counts that symbol's place within the old bytes, or else the new.
