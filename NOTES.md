@@ -1,7 +1,7 @@
 # Notes
 
 ## Open questions
-- **Should checking refuse a parity shard that holds a symbol outside the field?** The ticket refuses "buffers that today's calls would refuse", and those calls only test the symbols that they multiply. So we list such a shard, since it differs from what encoding would give, and a refusal wouldn't say which shard is damaged. A data shard that holds one is refused, as it is in encoding.
+- **Is it right to refuse two generators whose powers can't be matched without breaking sums?** The ticket sends each power of g to the same power of h, and asks only that both be generators. But that map preserves sums only if g and h are roots of the same irreducible polynomial. From 0x11d with 02, that's 8 of the 128 generators of 0x11b. With 06, say, the map has no bit matrix, and converted stripes would fail their checks. Rule 5 outranks the ticket, so we refuse such a pair, as a fault of its own kind. To move data to such a coder, convert it by `Conversion.new`, and encode it again with that coder's rows.
 
 ## Rules that must always hold
 1. Whichever method runs, I get exactly the bytes that plain shift-and-XOR multiplication gives.
@@ -12,13 +12,16 @@
 6. A call that's refused leaves my buffers and all my shards as they were.
 7. A repair gives back exactly the shards that I lost, and a well-formed request is refused only if the survivors don't determine them. Any k shards of a standard code are enough.
 8. After an update, my parity is what encoding the new data would give.
+9. With a conversion that I made from the bases g and h, each nonzero element's logarithm to g is its converted element's logarithm to h.
+10. `Conversion.new` always gives the same map for two fields, so the data that I've saved stays readable.
 
 ## Other rules
 - Symbols of 4 bits aren't packed two to a byte.
 - A representation is a field's polynomial. Normal bases aren't offered, and the tower's own coordinates never leave the package.
 - `Multiplier.new` keeps logarithms or a tower only if they take at most 32 KiB, and `combine`'s tables only get the room that those leave. When no tables fit, buffers get plain shift-and-XOR.
-- Conversions agree with each other. A to A changes nothing, B to A undoes A to B, and A to B to C is the same as A to C.
-- Which map a conversion uses never changes, since callers save converted data. It's the one that matches up the two fields' smallest roots of the polynomial of `Field.of_width`.
+- Conversions from `Conversion.new` agree with each other. A to A changes nothing, B to A undoes A to B, and A to B to C is the same as A to C.
+- The map that `Conversion.new` uses is the one that matches up the two fields' smallest roots of the polynomial of `Field.of_width`.
+- If a conversion from two bases has several faults, it reports the first of these: the widths, either base outside its field, either base not a generator, and sums that wouldn't be preserved.
 - The allowance covers lookup tables, both those that a multiplier keeps and those that one call builds. Calls that run at the same time each build their own split tables.
 - The allowance doesn't cover working space on the stack, which is up to about 16 KiB, the allocator's own overhead, or a bit matrix, which takes at most 512 bytes. Building a tower or a conversion briefly uses a few of those.
 - `multiply_add` doesn't check its target, and leaves any spare bits there as they were.
@@ -26,10 +29,11 @@
 - `combine` reports a matrix of the wrong shape as sizes that differ, and counts a bad symbol's place within the first source that has one. With no sources, it fills its targets with zeros.
 - A multiplier from `Multiplier.using` never builds `combine`'s larger tables.
 - Every element to the power of 0 is 1, even 0.
-- Both x and x + 1 define GF(2), whose generator is 1.
+- Both x and x + 1 define GF(2), whose generator is 1. A base of 0 is refused there too, though its power of 0 is 1.
 
 ### Repair codes
 - A caller's own code may have rows that are zero or repeated, and more shards than its field has elements.
+- Checking lists a parity shard that holds a symbol outside the field, and doesn't refuse it. A data shard that holds one is refused, as it is in encoding.
 - An update's range is whole symbols, starts on a symbol and lies within the parity. It may be empty, even at the parity's end. The parity shards have to be the same whole number of symbols, and as in `multiply_add`, their spare bits stay as they were.
 - A plan for a shard that's always zero reads nothing for it, and fills its target with zeros.
 - A shard's number that's out of range, or appears twice among the survivors and the wanted together, is refused before anything is called lost. The first such number is reported, survivors first.
