@@ -61,7 +61,6 @@ fn Field.of_irreducible(modulus: Modulus) -> Field {
   Field { modulus, barrett: Barrett.new(modulus), generator: smallest_generator(modulus) }
 }
 
-// An element's order divides the group's. If it's smaller, it divides the group's over some prime.
 fn smallest_generator(modulus: Modulus) -> u64 {
   proved require is_field(modulus)
   claim result != 0 and model.is_element(modulus.width, result)
@@ -71,7 +70,7 @@ fn smallest_generator(modulus: Modulus) -> u64 {
   prove order == (1 << modulus.width) - 1 by bits
   primes = group_order.prime_factors(modulus.width)
   for candidate in 1..=order {
-    if primes.all(prime => modulus.power(candidate, order / prime) != 1) {
+    if has_full_order(modulus, primes, candidate) {
       proof if group_order.is_confirmed(modulus.width) {
         group_order.primes_are_complete(modulus.width)
         generators.passing_generates(modulus, primes, candidate)
@@ -82,6 +81,20 @@ fn smallest_generator(modulus: Modulus) -> u64 {
   }
 
   panic("every finite field has a generator")
+}
+
+// An element's order divides the group's. If it's smaller, it divides the group's over some prime.
+fn has_full_order(modulus: Modulus, primes: [u64], element: u64) -> Bool {
+  proved require every prime in primes { prime > 1 }
+
+  primes.all(prime => modulus.power(element, modulus.largest() / prime) != 1)
+}
+
+// Whether the element's powers reach every element but 0. It needn't be the smallest that does.
+internal fn Field.is_generator(self, element: u64) -> Bool {
+  require @has(element)
+
+  element != 0 and has_full_order(@modulus, group_order.prime_factors(@width()), element)
 }
 
 pub fn Field.polynomial(self) -> i128 { @modulus.polynomial() }

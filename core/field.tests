@@ -62,6 +62,25 @@ test "the generator has the full order at every width" {
   }
 }
 
+test "an element of a small field is a generator just when it has the full order" {
+  field = Field.new(each(0x2, 0x3, 0x7, 0xb, 0x1f, 0x49, 0x11b, 0x11d))
+  order = plain.largest(field.polynomial())
+  expect not field.is_generator(0)
+  for element in 1..=order {
+    expect field.is_generator(element) == (order_of(field.polynomial(), element) == order)
+  }
+}
+
+test "a generator to the power of a prime factor of its order isn't one, at every width" {
+  width = each(1..=64)
+  var rng = random.new(width)
+  field = random_field(width, edit rng)
+  expect field.is_generator(field.multiply(field.generator, field.generator))
+  for prime in known.factors[width - 1] {
+    expect not field.is_generator(plain.power(field.polynomial(), field.generator, prime))
+  }
+}
+
 test "there's a field of every width" {
   width = each(1..=64)
   field = Field.of_width(width)
