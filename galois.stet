@@ -29,6 +29,7 @@ pub type BufferError = symbols.BufferError
 pub type Conversion = conversion.Conversion
 pub type BitMatrix = bit_matrix.BitMatrix
 pub type WidthsDiffer = conversion.WidthsDiffer
+pub type BaseError = conversion.BaseError
 
 pub type Code = code.Code
 pub type CodeError = code.CodeError

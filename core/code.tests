@@ -269,6 +269,24 @@ test "the ticket's stripe is still valid under the converted code" {
   expect small.converted(Conversion.new(aes, small.field)) fails :conversion_from_other_field
 }
 
+test "rows that are powers of one generator become powers of the other" {
+  (field, aes) = (Field.new(0x11d), Field.new(0x11b))
+  ours = Code.new(field, [[1, 1, 1, 1], [1, 2, 4, 8]])
+  data = ascii("ab cd ef gh")
+  var parity = List.filled(2, List.filled(2, u8(0)))
+  ours.encode(Multiplier.new(field, 4096), borrowed(data), edit parity)
+  expect parity == [[0x00, 0x08], [0x31, 0x48]]
+
+  conversion = Conversion.of_generators(field, 0x02, aes, 0xe5)
+  theirs = ours.converted(conversion)
+  expect theirs.rows == [[1, 1, 1, 1], [0x01, 0xe5, 0x4c, 0xb5]]
+
+  stripe = converted_shards(conversion, data + parity)
+  expect stripe.flatten()
+    == [0x62, 0x86, 0x87, 0x2f, 0x2e, 0xca, 0xcb, 0xd6, 0x00, 0xb5, 0x65, 0x49]
+  expect theirs.check(Multiplier.new(aes, 4096), borrowed(stripe)).is_empty()
+}
+
 test "any converted stripe is valid under the converted code" (width: Width, seed: u64) {
   var rng = random.new(seed)
   code = random_code(width, edit rng)

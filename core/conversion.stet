@@ -1,4 +1,4 @@
-// Converts symbols between two fields of the same size that have different polynomials.
+// Converts symbols between two fields of the same size.
 
 import ./bit_matrix { BitMatrix }
 import ./embedding
@@ -73,7 +73,52 @@ pub spec fn Conversion.matches_smallest_roots(self) -> Bool {
   }
 }
 
-// The same as `Conversion.new(to, from)`, and quicker.
+// Why two bases were refused, when their fields have the same width.
+pub type BaseError = outside_field | not_a_generator | sums_not_preserved
+
+BaseError is Shown {
+  fn text(self) -> Text {
+    match self {
+      :outside_field => "a base isn't an element of its field"
+      :not_a_generator => "a base's powers don't reach every element but 0"
+      :sums_not_preserved => "matching up these two bases' powers wouldn't preserve sums"
+    }
+  }
+}
+
+// The map that sends each power of one generator to the same power of the other. That always
+// preserves products, but it preserves sums only if the two are roots of the same irreducible
+// polynomial. So just as many generators suit `from_base` as an element has bits.
+pub fn Conversion.of_generators(from: Field, from_base: u64, to: Field, to_base: u64) -> Conversion
+    fails WidthsDiffer | BaseError {
+  if from.width() != to.width() { fail WidthsDiffer {} }
+  if not (from.has(from_base) and to.has(to_base)) { fail BaseError.outside_field }
+  if not (from.is_generator(from_base) and to.is_generator(to_base)) {
+    fail BaseError.not_a_generator
+  }
+
+  // A generator's first powers are a basis, so only one matrix can send those where they belong.
+  (sources, targets) = (first_powers(from, from_base), first_powers(to, to_base))
+  matrix = targets.after(inverse_of(sources))
+
+  // If the next power is the same sum of those in both fields, then so is every later one.
+  next = u64(from.width())
+  if matrix.apply(from.power(from_base, next)) != to.power(to_base, next) {
+    fail BaseError.sums_not_preserved
+  }
+
+  Conversion { from, to, matrix }
+}
+
+// The matrix whose column i is the base to the power of i.
+fn first_powers(field: Field, base: u64) -> BitMatrix {
+  require field.has(base)
+
+  BitMatrix.of(List.filled_by(field.width(), exponent => field.power(base, u64(exponent))))
+}
+
+// The way back. If `Conversion.new` made this one, it's the same as `Conversion.new(to, from)`, and
+// quicker.
 pub fn Conversion.inverse(self) -> Conversion {
   claim result.from == @to and result.to == @from
   claim every a: u64 {

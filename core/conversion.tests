@@ -72,3 +72,71 @@ test "what can't be converted is refused, and changes nothing" {
   expect conversion.convert_buffer([1, 0, 0, 4], edit target, 0) fails :symbol_outside_field(1)
   expect target == [1, 2, 3, 4]
 }
+
+fn matching(from: i128, from_base: u64, to: i128, to_base: u64) -> Conversion {
+  Conversion.of_generators(Field.new(from), from_base, Field.new(to), to_base)
+}
+
+fn converted_bytes(conversion: Conversion, source: [u8]) -> List<u8> {
+  var target = List.filled(source.size, u8(0))
+  conversion.convert_buffer(source, edit target, 4096)
+  target
+}
+
+test "the powers of 02 become those of e5, and come back" {
+  there = matching(0x11d, 0x02, 0x11b, 0xe5)
+  expect there.matrix.columns == [0x01, 0xe5, 0x4c, 0xb5, 0xfb, 0x9f, 0xfc, 0x12]
+  expect there.convert(0) == 0 and converted_bytes(there, "ab") == [0x62, 0x86]
+
+  back = there.inverse()
+  expect converted_bytes(back, [0x62, 0x86]) == "ab".bytes
+  expect back.convert(0xe5) == 0x02 and back.convert(0x02) == 0x1c
+}
+
+test "the bases that Conversion.new matches up give its map" {
+  conversion = matching(0x11d, 0x02, 0x11b, 0x03)
+  expect conversion.matrix.columns == [0x01, 0x03, 0x05, 0x0f, 0x11, 0x33, 0x55, 0xff]
+  expect conversion == Conversion.new(conversion.from, conversion.to)
+}
+
+test "the first base needn't be x" {
+  conversion = matching(0x11b, 0x03, 0x11d, 0x04)
+  expect conversion.convert(0x03) == 0x04 and conversion.convert(0x02) == 0x05
+  expect converted_bytes(conversion, "ab") == [0xac, 0xa8]
+}
+
+test "the two fields may be the same" {
+  (squaring, same) = (matching(0x11d, 0x02, 0x11d, 0x04), matching(0x11d, 0x02, 0x11d, 0x02))
+  expect squaring.convert(0x10) == 0x1d and squaring.convert(0x80) == 0x13
+  for a in 0..=u64(255) {
+    expect squaring.convert(a) == plain.multiply(0x11d, a, a) and same.convert(a) == a
+  }
+}
+
+expect matching(0x3, 1, 0x2, 1).matrix.columns == [1]
+
+test "wide fields take bases too" {
+  short = matching(0x1_100b, 0x0002, 0x1_002d, 0x7b8c)
+  expect short.convert(0x0004) == 0x02d3
+  expect converted_bytes(short, "abcd") == [0x1b, 0xdf, 0x5a, 0x9d]
+
+  long = matching(0x1_0000_0000_0000_001b, 0x02, 0x1_0000_0000_0000_001d, 0x05)
+  expect long.convert(0x04) == 0x11 and long.convert(0x1b) == 0x150
+  expect converted_bytes(long, "abcdefgh") == [0x7c, 0x07, 0x08, 0x07, 0x15, 0x07, 0x19, 0xa3]
+}
+
+test "each kind of fault in the bases can be told apart" {
+  for base in [u64(2), 0, 1] {
+    expect matching(0x11d, base, 0x11b, base) fails BaseError.not_a_generator
+  }
+
+  expect matching(0x11b, 0x02, 0x11d, 0x02) fails BaseError.not_a_generator
+  expect matching(0x3, 0, 0x2, 0) fails BaseError.not_a_generator
+  expect matching(0x11d, 0x100, 0x11b, 0x03) fails BaseError.outside_field
+  expect matching(0x11d, 0x00, 0x11b, u64.max_value()) fails BaseError.outside_field
+  expect matching(0x11d, 0x02, 0x13, 0x02) fails WidthsDiffer {}
+  expect matching(0x11d, 0x100, 0x13, 0x00) fails WidthsDiffer {}
+
+  // Both are generators, but 01 + 02 would become fa, and not 01 + 06.
+  expect matching(0x11d, 0x02, 0x11b, 0x06) fails BaseError.sums_not_preserved
+}
