@@ -1,7 +1,7 @@
 import random
 import ./modulus { Width }
 import ./plain
-import ./samples { awkward_element, random_buffer, random_field }
+import ./samples { awkward_element, random_buffer, random_element, random_field }
 
 test "every sum and product of bytes is preserved" {
   conversion = Conversion.new(Field.new(0x11d), Field.new(0x11b))
@@ -139,4 +139,94 @@ test "each kind of fault in the bases can be told apart" {
 
   // Both are generators, but 01 + 02 would become fa, and not 01 + 06.
   expect matching(0x11d, 0x02, 0x11b, 0x06) fails BaseError.sums_not_preserved
+}
+
+// The ticket's map, as a table of each element's image. It's none unless both bases are generators.
+fn matched_powers(from: i128, from_base: u64, to: i128, to_base: u64) -> List<u64>? {
+  count = Int(plain.largest(from)) + 1
+  var images = List.filled(count, u64(0)), source: u64 = 1, target: u64 = 1
+  for _ in 1..count {
+    images[Int(source)] = target
+    source = plain.multiply(from, source, from_base)
+    target = plain.multiply(to, target, to_base)
+  }
+
+  is_whole = images.sorted() == List.filled_by(count, a => u64(a))
+  if is_whole and from_base != 0 and to_base != 0 { images } else { none }
+}
+
+fn preserves_sums(images: [u64]) -> Bool {
+  for a in 0..images.size {
+    for b in 0..a {
+      if images[a ^ b] != images[a] ^ images[b] { return false }
+    }
+  }
+
+  true
+}
+
+// Tries every element of the second field as its base, and returns those that are accepted.
+fn accepted_bases(from: Field, from_base: u64, to: Field) -> List<u64> {
+  var accepted = List<u64>()
+  for to_base in 0..=plain.largest(to.polynomial()) {
+    images = matched_powers(from.polynomial(), from_base, to.polynomial(), to_base) else {
+      expect Conversion.of_generators(from, from_base, to, to_base) fails BaseError.not_a_generator
+      continue
+    }
+
+    if preserves_sums(images) {
+      conversion = Conversion.of_generators(from, from_base, to, to_base)
+      expect List.filled_by(images.size, a => conversion.convert(u64(a))) == images
+      accepted.push(to_base)
+    } else {
+      expect Conversion.of_generators(
+        from, from_base, to, to_base,
+      ) fails BaseError.sums_not_preserved
+    }
+  }
+
+  accepted
+}
+
+test "every pair of bases in small fields agrees with a table of their powers" {
+  width = each(1..=6)
+  var rng = random.new(width)
+  (from, to) = (random_field(width, edit rng), random_field(width, edit rng))
+  for from_base in 0..=plain.largest(from.polynomial()) {
+    expect accepted_bases(from, from_base, to).size
+      == if from.is_generator(from_base) { width } else { 0 }
+  }
+}
+
+test "eight bases of 0x11b suit 0x11d's 02" {
+  expect accepted_bases(Field.new(0x11d), 0x02, Field.new(0x11b))
+    == [0x03, 0x05, 0x11, 0x1a, 0x4c, 0x5f, 0xe5, 0xfb]
+}
+
+test "logarithms and sums are preserved at every width" {
+  width = each(1..=64)
+  var rng = random.new(width)
+  (from, to) = (random_field(width, edit rng), random_field(width, edit rng))
+  var from_base = random_element(from, edit rng)
+  while not from.is_generator(from_base) { from_base = random_element(from, edit rng) }
+
+  // The bases that suit it are the squarings of any one that does.
+  usual = Conversion.new(from, to)
+  expect Conversion.of_generators(from, from_base, to, usual.convert(from_base)) == usual
+  to_base = plain.power(to.polynomial(), usual.convert(from_base), u64(1) << rng.below(width))
+  conversion = Conversion.of_generators(from, from_base, to, to_base)
+  expect conversion.inverse() == Conversion.of_generators(to, to_base, from, from_base)
+  for _ in 0..8 {
+    exponent = awkward_element(from, edit rng)
+    a = plain.power(from.polynomial(), from_base, exponent)
+    b = awkward_element(from, edit rng)
+    expect conversion.convert(a) == plain.power(to.polynomial(), to_base, exponent)
+    expect conversion.convert(a ^ b) == conversion.convert(a) ^ conversion.convert(b)
+  }
+
+  // A generator's inverse is a generator too, but past GF(4) it isn't one of its squarings.
+  if width > 2 {
+    inverse = to.inverse(to_base) else panic("a generator isn't 0")
+    expect Conversion.of_generators(from, from_base, to, inverse) fails BaseError.sums_not_preserved
+  }
 }
