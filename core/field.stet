@@ -86,15 +86,34 @@ fn smallest_generator(modulus: Modulus) -> u64 {
 // An element's order divides the group's. If it's smaller, it divides the group's over some prime.
 fn has_full_order(modulus: Modulus, primes: [u64], element: u64) -> Bool {
   proved require every prime in primes { prime > 1 }
+  claim result == generators.passes_test(modulus, primes, element)
 
+  prove modulus.largest() == (1 << modulus.width) - 1 by bits
   primes.all(prime => modulus.power(element, modulus.largest() / prime) != 1)
 }
 
 // Whether the element's powers reach every element but 0. It needn't be the smallest that does.
 internal fn Field.is_generator(self, element: u64) -> Bool {
   require @has(element)
+  claim if @is_generated_by(element) { result }
+  claim if result and @width() != 61 { @is_generated_by(element) }
 
-  element != 0 and has_full_order(@modulus, group_order.prime_factors(@width()), element)
+  if element == 0 { return false }
+
+  primes = group_order.prime_factors(@width())
+  passes = has_full_order(@modulus, primes, element)
+  proof if not passes {
+    generators.failing_does_not_generate(@modulus, primes, element)
+  } else if group_order.is_confirmed(@width()) {
+    group_order.primes_are_complete(@width())
+    generators.passing_generates(@modulus, primes, element)
+  }
+
+  passes
+}
+
+pub spec fn Field.is_generated_by(self, base: u64) -> Bool {
+  base != 0 and model.is_element(@modulus.width, base) and model.generates(@modulus, base)
 }
 
 pub fn Field.polynomial(self) -> i128 { @modulus.polynomial() }

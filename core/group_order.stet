@@ -6,15 +6,22 @@ import ./modulus { Width }
 
 // Returns each prime factor once.
 internal fn prime_factors(width: Width) -> List<u64> {
-  claim every prime in result { prime > 1 }
+  claim every prime in result { 1 < prime < 1 << width }
 
   var primes = List<u64>()
   for period in 2..=width {
+    invariant every prime in primes { 1 < prime < 1 << width }
+
     if width % period != 0 { continue }
 
     // The primes that divide a shorter number of this form have already been found.
     var rest = u64.max_value() >> (64 - period)
-    for prime in primes { rest = without_factor(rest, prime) }
+    prove rest < 1 << width by bits
+    for prime in primes {
+      invariant 0 < rest < 1 << width
+
+      rest = without_factor(rest, prime)
+    }
 
     is_whole = rest > 1 and is_mersenne_prime(period)
     primes.append(if is_whole { [rest] } else { factors_one_above(rest, period) })
@@ -26,7 +33,7 @@ internal fn prime_factors(width: Width) -> List<u64> {
 // Trial division of a number whose prime factors are all one above a multiple of `period`. By
 // Fermat's little theorem, that's so of a prime that divides 2^period - 1 and no shorter 2^n - 1.
 fn factors_one_above(number: u64, period: Width) -> List<u64> {
-  claim every prime in result { prime > 1 }
+  claim every prime in result { 1 < prime <= number }
 
   var primes = List<u64>(), rest = number, candidate = u64(period) + 1
   while candidate <= rest / candidate {

@@ -1,4 +1,4 @@
-// Why an element that passes the test for a generator reaches every element but 0.
+// Why just the elements that pass the test for a generator reach every element but 0.
 
 import ./fields { is_field }
 import ./powers
@@ -66,4 +66,37 @@ pub proof fn passing_generates(m: Modulus, primes: [u64], a: u64) {
   }
 
   pigeonhole_in_range(exponents, exponent => Int(power(m, a, exponent)), 1, order + 1)
+}
+
+// Powers that come back to 1 early are too few to reach every element.
+proof fn short_period_misses(m: Modulus, a: u64, period: Int) {
+  spec count = 1 << m.width
+
+  require 0 < period < count - 1, power(m, a, period) == 1
+
+  claim not generates(m, a)
+
+  if generates(m, a) {
+    reached = range_list(0, period).map(exponent => Int(power(m, a, exponent)))
+    prove every exponent in 0..count - 1 { reached.has(Int(power(m, a, exponent))) } by {
+      powers.powers_repeat(m, a, period, exponent)
+      prove reached[exponent % period] == power(m, a, exponent)
+    }
+
+    prove every element in 1..count { reached.has(element) } by { unfold generates(m, a) }
+    pigeonhole(range_list(1, count), element => element, reached)
+  }
+}
+
+pub proof fn failing_does_not_generate(m: Modulus, primes: [u64], a: u64) {
+  spec order = (1 << m.width) - 1
+
+  require every prime in primes { 1 < prime <= order }
+  require not passes_test(m, primes, a)
+
+  claim not generates(m, a)
+
+  if primes.first_where(prime => prime > 1 and power(m, a, order / prime) == 1) is some(prime) {
+    short_period_misses(m, a, order / prime)
+  }
 }
