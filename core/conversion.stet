@@ -1,12 +1,14 @@
 // Converts symbols between two fields of the same size.
 
+part proofs/conversion
+
 import ./bit_matrix { BitMatrix }
 import ./embedding
 import ./field { Field }
-import ./laws/embeddings { is_embedding }
+import ./laws/embeddings { are_first_powers, is_embedding }
 import ./laws/linear { image, mapped_byte, undoes }
 import ./laws/roots { polynomial_of, x_in }
-import ./model { byte_in, symbol_at }
+import ./model { byte_in, power, symbol_at }
 import ./modulus { Modulus }
 import ./split { Columns }
 import ./symbols { BufferError }
@@ -91,6 +93,29 @@ BaseError is Shown {
 // polynomial. So just as many generators suit `from_base` as an element has bits.
 pub fn Conversion.of_generators(from: Field, from_base: u64, to: Field, to_base: u64) -> Conversion
     fails WidthsDiffer | BaseError {
+  spec are_generators = from.is_generated_by(from_base) and to.is_generated_by(to_base)
+
+  claim if succeeds {
+    result.from == from and result.to == to and result.converted(0) == 0
+  }
+
+  claim if succeeds {
+    matches_powers(result.matrix.columns, from, from_base, to, to_base)
+  }
+
+  claim if succeeds { result.keeps_logarithms(from_base, to_base) }
+  claim if succeeds and from.width() != 61 { are_generators }
+
+  // Each refusal is for the fault that it names.
+  claim (fails WidthsDiffer) == (from.width() != to.width())
+  claim (fails BaseError.outside_field)
+    == (from.width() == to.width() and not (from.has(from_base) and to.has(to_base)))
+  claim if fails BaseError.not_a_generator { not are_generators }
+  claim if fails BaseError.sums_not_preserved {
+    (are_generators or from.width() == 61)
+      and every columns: List<u64> { not matches_powers(columns, from, from_base, to, to_base) }
+  }
+
   if from.width() != to.width() { fail WidthsDiffer {} }
   if not (from.has(from_base) and to.has(to_base)) { fail BaseError.outside_field }
   if not (from.is_generator(from_base) and to.is_generator(to_base)) {
@@ -99,20 +124,52 @@ pub fn Conversion.of_generators(from: Field, from_base: u64, to: Field, to_base:
 
   // A generator's first powers are a basis, so only one matrix can send those where they belong.
   (sources, targets) = (first_powers(from, from_base), first_powers(to, to_base))
-  matrix = targets.after(inverse_of(sources))
+  back = inverse_of(sources)
+  matrix = targets.after(back)
 
   // If the next power is the same sum of those in both fields, then so is every later one.
   next = u64(from.width())
   if matrix.apply(from.power(from_base, next)) != to.power(to_base, next) {
+    proof no_matrix_matches(from, from_base, to, to_base, sources, targets, back, matrix)
     fail BaseError.sums_not_preserved
   }
 
-  Conversion { from, to, matrix }
+  proof next_power_suffices(from, from_base, to, to_base, sources, targets, back, matrix)
+  conversion = Conversion { from, to, matrix }
+  proof logarithms_are_kept(conversion, from_base, to_base)
+  conversion
+}
+
+// Whether the matrix with these columns sends each power of one base to the same power of the
+// other.
+pub spec fn matches_powers(
+  columns: [u64],
+  from: Field,
+  from_base: u64,
+  to: Field,
+  to_base: u64,
+) -> Bool {
+  every exponent: Int {
+    image(columns, power(from.modulus, from_base, exponent)) == power(to.modulus, to_base, exponent)
+  }
+}
+
+// Whether an element is a given power of one base just when its image is that power of the other.
+pub spec fn Conversion.keeps_logarithms(self, from_base: u64, to_base: u64) -> Bool {
+  every a: u64 {
+    every exponent: Int {
+      if model.is_element(@from.modulus.width, a) {
+        (power(@from.modulus, from_base, exponent) == a)
+          == (power(@to.modulus, to_base, exponent) == @converted(a))
+      }
+    }
+  }
 }
 
 // The matrix whose column i is the base to the power of i.
 fn first_powers(field: Field, base: u64) -> BitMatrix {
   require field.has(base)
+  claim are_first_powers(field.modulus, base, result.columns)
 
   BitMatrix.of(List.filled_by(field.width(), exponent => field.power(base, u64(exponent))))
 }

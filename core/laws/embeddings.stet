@@ -111,19 +111,11 @@ pub proof fn embedding_loses_nothing(
 }
 
 pub proof fn inverse_embeds(from: Modulus, to: Modulus, there: [u64], back: [u64]) {
-  require is_field(from), is_embedding(from, to, there), from.width == to.width
+  require is_embedding(from, to, there), from.width == to.width
   require back.size == to.width, all_fit(from.width, back), undoes(to.width, there, back)
   claim is_embedding(to, from, back), undoes(from.width, back, there)
 
-  prove every a: u64 {
-    if is_element(from.width, a) { image(back, image(there, a)) == a }
-  } by {
-    if is_element(from.width, a) {
-      linear.column_sum_fits(to.width, there, there.size, a)
-      embedding_loses_nothing(from, to, there, image(back, image(there, a)), a)
-    }
-  }
-
+  linear.undoing_is_mutual(from.width, there, back)
   prove every a: u64 {
     every b: u64 {
       if is_element(to.width, a) and is_element(to.width, b) {
@@ -166,4 +158,51 @@ pub proof fn embeddings_compose(
       product_is_preserved(middle, to, second, image(first, a), image(first, b))
     }
   }
+}
+
+pub proof fn power_is_preserved(
+  inner: Modulus,
+  outer: Modulus,
+  columns: [u64],
+  a: u64,
+  exponent: Int,
+) {
+  require is_embedding(inner, outer, columns), is_element(inner.width, a)
+  claim image(columns, power(inner, a, exponent)) == power(outer, image(columns, a), exponent)
+  decreases exponent
+
+  if exponent > 0 {
+    power_is_preserved(inner, outer, columns, a, exponent - 1)
+    powers.power_step(inner, a, exponent - 1)
+    powers.power_step(outer, image(columns, a), exponent - 1)
+    product_is_preserved(inner, outer, columns, power(inner, a, exponent - 1), a)
+  }
+}
+
+pub spec fn are_first_powers(m: Modulus, base: u64, columns: [u64]) -> Bool {
+  columns.size == m.width and every bit in 0..m.width { columns[bit] == power(m, base, bit) }
+}
+
+// If a modulus's tail picks out powers that add up to the next one, then the base is a root of it.
+pub proof fn next_power_gives_root(inner: Modulus, outer: Modulus, base: u64, columns: [u64]) {
+  require inner.width == outer.width, is_element(outer.width, base)
+  require are_first_powers(outer, base, columns)
+  require image(columns, inner.tail) == power(outer, base, outer.width)
+  claim is_root(inner, outer, base)
+
+  last = inner.width - 1
+  top = u64(1) <<% last
+  prove is_element(inner.width, top) and has_bit(top, last) by bits
+  prove low_bits(top <<% 1, inner.width) == 0
+    and low_bits(inner.tail, inner.width) == inner.tail by bits
+  ring.shifted_is(inner, top)
+  ring.picked_is(inner.tail, top, last)
+  roots.value_after_shift(inner, outer, base, top)
+  value_of_unit(outer, base, last)
+  powers.power_step(outer, base, last)
+  powers_give_value(outer, base, columns, inner.width, inner.tail)
+  (next, value) =
+    (power(outer, base, outer.width), value_at(outer, base, roots.polynomial_of(inner)))
+  prove next == next ^ value
+  prove value == 0 by bits
 }

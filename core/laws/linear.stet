@@ -183,6 +183,28 @@ pub proof fn columns_are_undone(width: Width, later: [u64], earlier: [u64]) {
   }
 }
 
+// A map that's undone loses no element, and so it reaches them all.
+pub proof fn undoing_is_mutual(width: Width, later: [u64], earlier: [u64]) {
+  require all_fit(width, earlier), undoes(width, later, earlier)
+  claim undoes(width, earlier, later)
+
+  elements = range_list(0, 1 << width)
+  prove every a in 0..1 << width {
+    is_element(width, image(earlier, u64(a))) and image(later, image(earlier, u64(a))) == a
+  } by {
+    column_sum_fits(width, earlier, earlier.size, u64(a))
+  }
+
+  pigeonhole_in_range(elements, a => Int(image(earlier, u64.wrap(a))), 0, 1 << width)
+  prove every b: u64 {
+    if is_element(width, b) { image(earlier, image(later, b)) == b }
+  } by {
+    if is_element(width, b) {
+      prove any a in elements { Int(image(earlier, u64.wrap(a))) == Int(b) }
+    }
+  }
+}
+
 pub proof fn high_bits_are_ignored(columns: [u64], count: Int, vector: u64) {
   require columns.size <= count <= 64
   claim image(columns, low_bits(vector, count)) == image(columns, vector)
