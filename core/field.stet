@@ -67,7 +67,6 @@ fn smallest_generator(modulus: Modulus) -> u64 {
   claim if group_order.is_confirmed(modulus.width) { model.generates(modulus, result) }
 
   order = modulus.largest()
-  prove order == (1 << modulus.width) - 1 by bits
   primes = group_order.prime_factors(modulus.width)
   for candidate in 1..=order {
     if has_full_order(modulus, primes, candidate) {

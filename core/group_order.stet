@@ -10,13 +10,10 @@ internal fn prime_factors(width: Width) -> List<u64> {
 
   var primes = List<u64>()
   for period in 2..=width {
-    invariant every prime in primes { 1 < prime < 1 << width }
-
     if width % period != 0 { continue }
 
     // The primes that divide a shorter number of this form have already been found.
     var rest = u64.max_value() >> (64 - period)
-    prove rest < 1 << width by bits
     for prime in primes {
       invariant 0 < rest < 1 << width
 

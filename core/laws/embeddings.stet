@@ -173,8 +173,6 @@ pub proof fn power_is_preserved(
 
   if exponent > 0 {
     power_is_preserved(inner, outer, columns, a, exponent - 1)
-    powers.power_step(inner, a, exponent - 1)
-    powers.power_step(outer, image(columns, a), exponent - 1)
     product_is_preserved(inner, outer, columns, power(inner, a, exponent - 1), a)
   }
 }
@@ -204,5 +202,4 @@ pub proof fn next_power_gives_root(inner: Modulus, outer: Modulus, base: u64, co
   (next, value) =
     (power(outer, base, outer.width), value_at(outer, base, roots.polynomial_of(inner)))
   prove next == next ^ value
-  prove value == 0 by bits
 }

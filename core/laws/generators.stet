@@ -80,10 +80,9 @@ proof fn short_period_misses(m: Modulus, a: u64, period: Int) {
     reached = range_list(0, period).map(exponent => Int(power(m, a, exponent)))
     prove every exponent in 0..count - 1 { reached.has(Int(power(m, a, exponent))) } by {
       powers.powers_repeat(m, a, period, exponent)
-      prove reached[exponent % period] == power(m, a, exponent)
     }
 
-    prove every element in 1..count { reached.has(element) } by { unfold generates(m, a) }
+    prove every element in 1..count { reached.has(element) }
     pigeonhole(range_list(1, count), element => element, reached)
   }
 }

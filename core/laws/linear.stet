@@ -196,13 +196,6 @@ pub proof fn undoing_is_mutual(width: Width, later: [u64], earlier: [u64]) {
   }
 
   pigeonhole_in_range(elements, a => Int(image(earlier, u64.wrap(a))), 0, 1 << width)
-  prove every b: u64 {
-    if is_element(width, b) { image(earlier, image(later, b)) == b }
-  } by {
-    if is_element(width, b) {
-      prove any a in elements { Int(image(earlier, u64.wrap(a))) == Int(b) }
-    }
-  }
 }
 
 pub proof fn high_bits_are_ignored(columns: [u64], count: Int, vector: u64) {

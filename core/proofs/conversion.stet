@@ -52,6 +52,8 @@ proof fn next_power_suffices(
   prove tail <= u64.max_value() >> (64 - width) by bits
   hub = Modulus { width, tail }
   linear.maps_compose(back.columns, targets.columns, matrix.columns, width, next)
+
+  // The hub's polynomial has a root at each base.
   embeddings.next_power_gives_root(hub, from.modulus, from_base, sources.columns)
   embeddings.next_power_gives_root(hub, to.modulus, to_base, targets.columns)
   embeddings.root_embeds(hub, from.modulus, from_base, sources.columns)
@@ -60,7 +62,6 @@ proof fn next_power_suffices(
   embeddings.embeddings_compose(
     from.modulus, hub, to.modulus, back.columns, targets.columns, matrix.columns,
   )
-  prove image(back.columns, from_base) == x_in(hub)
   linear.maps_compose(back.columns, targets.columns, matrix.columns, width, from_base)
   prove every exponent: Int {
     image(matrix.columns, power(from.modulus, from_base, exponent))
