@@ -27,6 +27,7 @@ fn main() {
     }
 
     check_conversion(Conversion.new(field, random_field(width, edit rng)), 1000, edit rng)
+    check_generators(field, random_field(width, edit rng), 1000, edit rng)
 
     shard_count = 1 << min(width, 4)
     for data_count in 1..shard_count {
@@ -44,6 +45,7 @@ fn main() {
     check_products(Multiplier.new(field, allowance), count, edit rng)
     check_stripe(Multiplier.new(field, allowance), 10, 4, count / 16 + 3, edit rng)
     check_conversion(Conversion.new(field, random_field(width, edit rng)), count, edit rng)
+    check_generators(field, random_field(width, edit rng), count, edit rng)
     check_code(Code.standard(field, 10, 4), count / 16 + 3, edit rng)
   }
 
@@ -172,6 +174,18 @@ fn check_conversion(conversion: Conversion, count: Size, edit rng: Rng) {
   if target != buffer_of(field, count, at => conversion.convert(symbol_at(field, source, at))) {
     panic("converting from {field.polynomial()} to {conversion.to.polynomial()} is wrong")
   }
+}
+
+// The second base is the square of the one that `Conversion.new` would match up with the first.
+fn check_generators(from: Field, to: Field, count: Size, edit rng: Rng) {
+  base = to.power(Conversion.new(from, to).convert(from.generator), 2)
+  conversion = Conversion.of_generators(from, from.generator, to, base)
+  exponent = rng.next()
+  if conversion.convert(from.power(from.generator, exponent)) != to.power(base, exponent) {
+    panic("powers from {from.polynomial()} to {to.polynomial()} don't match")
+  }
+
+  check_conversion(conversion, count, edit rng)
 }
 
 fn plain_product(field: Field, a: u64, b: u64) -> u64 {
