@@ -74,6 +74,7 @@ demo/main.stet is a repair code that's written by hand, and rebuilds two lost sh
 | `multiplier.combine(matrix, sources, edit targets)` | targets[i] = the sum of matrix[i][j] × sources[j]. The matrix needs a row for each target, and a column for each source. |
 | `multiplier.method_for(bytes)`, `table_bytes()` | Say what was picked for a single buffer, and the most memory that any call's tables take. |
 | `Conversion.new(from, to)` | Derives `matrix`, the bit matrix between two fields of the same width. |
+| `Conversion.of_generators(from, g, to, h)` | Derives the one that sends each power of g to the same power of h. See below. |
 | `conversion.convert(a)`, `convert_buffer(source, edit target, allowance)`, `inverse()` | Convert an element or a buffer, or give the way back. |
 
 In a buffer, each element takes `field.symbol_size()` bytes (1, 2, 4 or 8), low byte first. At widths of 8, 16, 32 and 64, any data is a run of elements. A call fails if its buffers differ in size or end partway through a symbol, or if the constant or a symbol of the source is outside the field.
@@ -98,6 +99,27 @@ A code has k data shards and m parity shards, with at least one of each and at m
 Making a code fails with a `CodeError`, and planning with a `PlanError`, whose `:lost` names the wanted shards that the survivors don't determine. A call on shards fails with a `BufferError` for the faults above, and otherwise with a `StripeError`.
 
 Encoding and running a plan are each one call of `combine`. Like updating, they allocate nothing. Checking allocates up to 16 KiB of working space and a few words for each shard, however long those are. Planning takes up to k × m × min(k, m) products, which is about a second for 512 + 512 shards, so keep a large plan.
+
+## Matching another coder's generator
+If your rows are powers of g, and another coder's are powers of h, name both bases:
+
+```stet
+(ours, theirs) = (Field.new(0x11d), Field.new(0x11b))
+conversion = Conversion.of_generators(ours, 0x02, theirs, 0xe5)
+code = Code.new(ours, [[1, 1, 1, 1], [1, 2, 4, 8]]).converted(conversion)
+// code.rows[1] is 01 e5 4c b5, the powers of e5. conversion.inverse() sends e5 back to 02.
+```
+
+The bases can be any generators that suit each other, and the two fields may be the same. It takes no longer to make than `Conversion.new`. That may pick a different map, so use `inverse()` for the way back, and keep the bases with any data that you save.
+
+**Not every pair of generators will do.** Matching up their powers preserves sums only if g and h are roots of the same irreducible polynomial, and otherwise converted stripes would fail their checks. The bases that suit g are `Conversion.new(from, to).convert(g)`, its square, the square of that, and so on. For 02 above, they're 03, 05, 11, 1a, 4c, 5f, e5 and fb.
+
+| It fails with | If |
+|-|-|
+| `WidthsDiffer` | The fields' widths differ. |
+| `BaseError.outside_field` | A base isn't an element of its field. |
+| `BaseError.not_a_generator` | A base is 0, or its powers don't reach every element but 0. |
+| `BaseError.sums_not_preserved` | Both are generators, but they don't suit each other. |
 
 ## The methods
 Buffers of more than a few symbols get split tables. Shorter ones get logarithms or a tower, which need no tables for each constant, if those take at most 32 KiB. `Multiplier.using` gives the larger ones. Plain shift-and-XOR is for when none of those tables fit, and is 100 to 500 times slower on a long buffer.
@@ -135,7 +157,9 @@ These hold for every polynomial, width, allowance and buffer, unless they say ot
 - **The generator's powers reach every element but 0,** at every width but 61.
 - **Tables never exceed the allowance,** in a multiplier or in `convert_buffer`. That counts the real lengths of the tables that are kept, and of those that a call builds.
 - **Conversion preserves sums and products,** and `inverse()` gives each element back. `convert_buffer` converts each symbol as `convert` does.
-- **Two fields always get the same conversion,** which is the one that NOTES.md describes. So converted data that you've saved stays readable.
+- **`Conversion.new` always gives two fields the same conversion,** which is the one that NOTES.md describes. So converted data that you've saved stays readable.
+- **`Conversion.of_generators` keeps logarithms.** It sends 0 to 0, and an element is a given power of g just when its converted element is that power of h.
+- **Two bases are refused only for the fault that's named,** and `:sums_not_preserved` means that no bit matrix could match up their powers. That a base which isn't a generator is always refused as such is proved at every width but 61.
 - **A call on buffers is accepted exactly when it's well formed:** the sizes match, the symbols are whole, and every constant and every symbol of every source is in the field. A call that's refused leaves its targets as they were.
 - **No index, shift or sum can fail,** but for the checks at run time that are listed below. The compiler also checks that no call on buffers or shards allocates, apart from `code.check`.
 
@@ -154,7 +178,7 @@ The claims are in core/field.stet, core/multiplier.stet, core/conversion.stet, c
 
 ### Where the proofs stop
 - They're about calls that return. It's only tested, at every width, that making a field, a tower or a conversion always finishes.
-- The generator's proof needs the prime factors of 2^width − 1, which each build confirms by trial division. That would take too long for 2^61 − 1, so that width is only tested.
+- The proofs about generators need the prime factors of 2^width − 1, which each build confirms by trial division. That would take too long for 2^61 − 1, so that width is only tested.
 - The allowance's proof counts the tables that exist today. It wouldn't notice a new array that was added beside them, and it leaves out working space and the allocator's overhead, as NOTES.md says.
 - They're about the source, and not the vector instructions that it's compiled to.
 
@@ -162,7 +186,7 @@ The claims are in core/field.stet, core/multiplier.stet, core/conversion.stet, c
 None of these should ever fail, and each panics if it does.
 
 - The searches find an irreducible polynomial, a generator, and a root of one field's polynomial in another.
-- The matrix of a tower or a conversion has an inverse.
+- The matrix of a tower or a conversion has an inverse, and so does that of a generator's first powers.
 - Each lookup in a table of logarithms lies within the table.
 
 A number outside the field also panics, in the calls on single elements.
@@ -171,8 +195,9 @@ A number outside the field also panics, in the calls on single elements.
 - Optimized builds for x86-64 give the plain bytes, with and without AVX-512, and on buffers of 16 MiB.
 - `field.add` is XOR.
 - The generator is the smallest one.
-- Conversions that are made separately agree, so that B to A undoes A to B.
-- Which fault a refused call reports, except that a plan never mistakes a bad number for lost data.
+- Conversions that `Conversion.new` makes separately agree, so that B to A undoes A to B.
+- The bases that suit g are the squarings that are described above, and no pair of bases panics. Every pair is compared with a plain table of powers, in two fields of each width up to 6.
+- Which fault a refused call reports, except for a conversion's bases, and that a plan never mistakes a bad number for lost data.
 - Optimized builds update, check and repair stripes of up to 1,024 shards.
 - Which method is picked for a buffer.
 

@@ -36,6 +36,14 @@ test "the README's stripe gets the parity that it says" {
   expect parity[1] == [0, 0, 0, 0]
 }
 
+test "the README's rows become the powers of the other coder's base" {
+  (ours, theirs) = (Field.new(0x11d), Field.new(0x11b))
+  conversion = Conversion.of_generators(ours, 0x02, theirs, 0xe5)
+  code = Code.new(ours, [[1, 1, 1, 1], [1, 2, 4, 8]]).converted(conversion)
+  expect code.rows[1] == [0x01, 0xe5, 0x4c, 0xb5] and conversion.inverse().convert(0xe5) == 0x02
+  expect Conversion.of_generators(ours, 0x02, theirs, 0x06) fails BaseError.sums_not_preserved
+}
+
 // A 0 stands for a method that doesn't suit the width.
 test "tables take the memory that the README says" {
   (method, expected) = each(
