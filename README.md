@@ -150,35 +150,35 @@ These are rough speeds on one core of a 2.1 GHz Xeon with AVX-512. A stripe is 1
 A polynomial with few terms, as the usual ones are, is faster than a dense one in `combine` and in `field.multiply`.
 
 ## What's proved
-These hold for every polynomial, width, allowance and buffer, unless they say otherwise.
+These hold for every polynomial, width, allowance and buffer, with one exception: at width 61, telling which elements are generators is only tested.
 
 - **You get the answer of plain shift-and-XOR,** whichever method runs. That's every byte that `multiply`, `multiply_add`, `scale` and `combine` write, and every `field.multiply`, `divide`, `inverse` and `power`.
 - **A polynomial is refused exactly when it factors,** or its degree isn't from 1 to 64. A field keeps the polynomial that it was given, `Field.of_width` picks the smallest, and a multiplier or a conversion keeps its fields.
-- **The generator's powers reach every element but 0,** at every width but 61.
+- **The generator's powers reach every element but 0.**
 - **Tables never exceed the allowance,** in a multiplier or in `convert_buffer`. That counts the real lengths of the tables that are kept, and of those that a call builds.
 - **Conversion preserves sums and products,** and `inverse()` gives each element back. `convert_buffer` converts each symbol as `convert` does.
 - **`Conversion.new` always gives two fields the same conversion,** which is the one that NOTES.md describes. So converted data that you've saved stays readable.
-- **`Conversion.of_generators` keeps logarithms.** It sends 0 to 0, and an element is a given power of g just when its converted element is that power of h.
-- **Two bases are refused only for the fault that's named,** and `:sums_not_preserved` means that no bit matrix could match up their powers. That a base which isn't a generator is always refused as such is proved at every width but 61.
+- **`Conversion.of_generators` keeps logarithms.** It sends 0 to 0, and each power of g to the same power of h.
+- **Two bases are refused only for the fault that's named.** A base that isn't a generator is always refused, and `:sums_not_preserved` means that no bit matrix could match up the two bases' powers.
 - **A call on buffers is accepted exactly when it's well formed:** the sizes match, the symbols are whole, and every constant and every symbol of every source is in the field. A call that's refused leaves its targets as they were.
-- **No index, shift or sum can fail,** but for the checks at run time that are listed below. The compiler also checks that no call on buffers or shards allocates, apart from `code.check`.
+- **No index, shift or sum can fail,** but for the checks at run time that are listed below. The compiler also checks that no call on buffers or shards allocates, apart from `code.check`. That check is made on this package's own programs, and not on yours or on JavaScript builds.
 
 And for every code:
 
-- **A repair gives back exactly the shards that were lost,** from any stripe whose parity is what encoding would give.
-- **A plan is refused only for a bad number, or if the survivors don't determine a wanted shard.** It then names just those shards, in your order. Any k shards of a standard code are enough.
-- **A plan reads nothing needless.** Each shard that it reads is a survivor that the earlier ones don't determine, and has a nonzero constant. They come in your order.
+- **A repair gives back exactly the shards that were lost,** if the parity was what encoding would give, and you pass the shards in `plan.reads` undamaged and in that order. Nothing checks those conditions.
+- **A plan is refused only if a shard's number is out of range or repeated, or the survivors don't determine a wanted shard.** A bad number is never reported as lost data, and `:lost` names just the shards that aren't determined, in your order. Any k shards of a standard code are enough.
+- **A plan uses every shard that it reads,** and never reads a survivor that the ones before it in your list determine. It keeps to your order, even where another order would need fewer reads, so list a lost shard's local group first.
 - **Encoding gives the plain sums,** and checking lists just the parity shards that differ from them, in rising order.
 - **After an update, the parity is what encoding the new data would give,** if it was right for the old data, and the old bytes were really there.
 - **A valid stripe is still valid once it's converted,** under the converted code.
-- **A code, a conversion of one or a call on shards is accepted exactly when it's well formed.** A call that's refused leaves your shards as they were, and every call's tables keep to the multiplier's allowance.
+- **Making a code, converting it and each call on shards succeed exactly when their arguments are well formed.** A call that's refused leaves your shards as they were, and every call's tables keep to the multiplier's allowance.
 - **Making or converting a code, and planning, never panic,** and planning always finishes.
 
-The claims are in core/field.stet, core/multiplier.stet, core/conversion.stet, core/code.stet and core/repair.stet. core/model.stet defines what they mean by a product, a factor, a root, a symbol and a shard that's determined, without using the code that it judges. You needn't read the steps in core/laws/ and core/proofs/ to trust them.
+The claims are in core/field.stet, core/multiplier.stet, core/conversion.stet, core/code.stet and core/repair.stet. core/model.stet defines what they mean by a product, a factor, a root, a symbol and a shard that's determined, without using the code that it judges. They also use a few definitions from core/laws/, such as a sum of shards in stripes.stet and a bit matrix's image in linear.stet. You needn't read the proofs' steps, there or in core/proofs/, to trust them.
 
 ### Where the proofs stop
 - They're about calls that return. It's only tested, at every width, that making a field, a tower or a conversion always finishes.
-- The proofs about generators need the prime factors of 2^width − 1, which each build confirms by trial division. That would take too long for 2^61 − 1, so that width is only tested.
+- The proofs about generators need the prime factors of 2^width − 1, which each build confirms by trial division. That would take too long for 2^61 − 1, which is the reason for the exception above.
 - The allowance's proof counts the tables that exist today. It wouldn't notice a new array that was added beside them, and it leaves out working space and the allocator's overhead, as NOTES.md says.
 - They're about the source, and not the vector instructions that it's compiled to.
 
@@ -189,7 +189,7 @@ None of these should ever fail, and each panics if it does.
 - The matrix of a tower or a conversion has an inverse, and so does that of a generator's first powers.
 - Each lookup in a table of logarithms lies within the table.
 
-A number outside the field also panics, in the calls on single elements.
+Three mistakes of yours also panic: a number outside the field in a call on single elements, a width that isn't from 1 to 64 in `Field.of_width`, and an allowance that isn't from 0 to 2^56.
 
 ## What's only tested
 - Optimized builds for x86-64 give the plain bytes, with and without AVX-512, and on buffers of 16 MiB.
@@ -197,7 +197,7 @@ A number outside the field also panics, in the calls on single elements.
 - The generator is the smallest one.
 - Conversions that `Conversion.new` makes separately agree, so that B to A undoes A to B.
 - The bases that suit g are the squarings that are described above, and no pair of bases panics. Every pair is compared with a plain table of powers, in two fields of each width up to 6.
-- Which fault a refused call reports, except for a conversion's bases, and that a plan never mistakes a bad number for lost data.
+- Which fault a refused call reports, where the rules above don't say.
 - Optimized builds update, check and repair stripes of up to 1,024 shards.
 - Which method is picked for a buffer.
 
