@@ -3,7 +3,8 @@ import ./modulus { Width }
 import ./pieces { piece_size }
 import ./plain
 import ./sample_codes {
-  ascii, borrowed, plain_parity, random_code, random_multiplier, random_stripe, small_code,
+  ascii, borrowed, local_code, local_stripe, plain_parity, random_code, random_multiplier,
+  random_stripe, repeated, small_code,
 }
 import ./samples { random_buffer, random_element, random_field }
 
@@ -66,6 +67,30 @@ test "the ticket's data gets the ticket's parity" {
   parity = ascii("?????? ??????")
   wide.encode(Multiplier.new(wide.field, 0), borrowed(ascii("abcdef ghijkl")), edit parity)
   expect parity == [[0xe8, 0x9e, 0x13, 0x9c, 0x17, 0x6f], [0xe9, 0x9d, 0xe9, 0x6e, 0x13, 0x9c]]
+}
+
+test "each of 200 local groups gets its own sum" {
+  (code, stripe) = (local_code(), local_stripe())
+  for (shard, symbol) in [(800, 0x04), (801, 0x0c), (802, 0x04), (803, 0x1c), (999, 0x3c)] {
+    expect stripe[shard] == repeated([u8(symbol), 0], stripe[0].size)
+  }
+
+  expect code.check(Multiplier.new(code.field, 64 << 10), borrowed(stripe)).is_empty()
+}
+
+test "rows that are mostly or all zeros still overwrite the parity" {
+  code = Code.new(Field.new(0x11d), [
+    [1, 1, 0, 0, 0, 0, 0, 0],
+    [0, 0, 1, 1, 0, 0, 0, 0],
+    [0, 0, 0, 0, 0, 0, 0, 0],
+    [0, 0, 0, 0, 0, 0, 0, 1],
+    [1, 2, 4, 8, 0x10, 0x20, 0x40, 0x80],
+  ])
+
+  data = "abcdefgh".bytes.map(letter => List.filled(1000, letter))
+  var parity = List.filled(5, List.filled(1000, u8(0xff)))
+  code.encode(Multiplier.new(code.field, each(0, 2 << 10, 64 << 10)), borrowed(data), edit parity)
+  expect parity == [u8(0x03), 0x07, 0x00, 0x68, 0xb7].map(byte => List.filled(1000, byte))
 }
 
 test "any code gives the plain parity" (width: Width, symbol_count: u8, seed: u64) {

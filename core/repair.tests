@@ -1,7 +1,9 @@
 import random { Rng }
 import ./modulus { Width }
 import ./plain
-import ./sample_codes { ascii, random_code, random_multiplier, random_stripe, small_code }
+import ./sample_codes {
+  ascii, local_code, local_stripe, random_code, random_multiplier, random_stripe, small_code,
+}
 
 // What the plan fills its targets with, given just the shards that it reads.
 fn repaired(plan: RepairPlan, multiplier: Multiplier, stripe: [List<u8>]) -> List<List<u8>> {
@@ -42,6 +44,16 @@ test "the ticket's plans for a code with local groups" {
   expect RepairPlan.new(code, [8, 0, 2, 3, 4, 5, 6, 7], [1]).reads == [8, 0, 2, 3, 4, 5]
   expect RepairPlan.new(code, [6, 2, 0], [1]).reads == [6, 2, 0]
   expect RepairPlan.new(code, [0, 2, 3, 6, 7], [5, 1, 4]) fails :lost(shards) and shards == [5, 4]
+}
+
+test "one plan gives back a shard in each of 200 local groups" {
+  (code, stripe) = (local_code(), local_stripe())
+  lost = List.filled_by(200, group => 4 * group)
+  survivors = List.filled_by(1000, shard => shard).filter(shard => not lost.has(shard))
+  plan = RepairPlan.new(code, survivors, lost)
+  expect plan.reads == survivors
+  expect repaired(plan, Multiplier.new(code.field, 64 << 10), stripe)
+    == lost.map(shard => stripe[shard])
 }
 
 test "the ticket's plans for a code with zero and repeated rows" {

@@ -10,6 +10,25 @@ import ./samples { awkward_element, random_buffer, random_field }
 
 pub fn small_code() -> Code { Code.standard(Field.new(0x11d), 4, 2) }
 
+// A parity shard adds up each group of four data shards.
+pub fn local_code() -> Code {
+  rows = List.filled_by(200, row => List.filled_by(800, column => u64(column / 4 == row)))
+  Code.new(Field.new(0x1_100b), rows)
+}
+
+// Data shard j repeats the symbol j + 1. speed/main.stet has the same stripe with shards of 64 KiB.
+pub fn local_stripe() -> List<List<u8>> {
+  (code, length) = (local_code(), 130)
+  data = List.filled_by(800, shard => repeated(u16(shard + 1).le_bytes(), length))
+  var parity = List.filled(200, List.filled(length, u8(0xff)))
+  code.encode(Multiplier.new(code.field, 64 << 10), borrowed(data), edit parity)
+  data + parity
+}
+
+pub fn repeated(bytes: [u8], length: Size) -> List<u8> {
+  List.filled_by(length, at => bytes[at % bytes.size])
+}
+
 // A shard for each word.
 pub fn ascii(words: Str) -> List<List<u8>> { words.words().map(word => copy word.bytes) }
 

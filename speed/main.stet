@@ -1,0 +1,138 @@
+// Holds the package to the speeds that the README promises. Each is a ratio of two times that are
+// taken in turn, and the program fails if any ratio is over its limit.
+
+import galois { Code, Field, Multiplier, RepairPlan }
+import random { Rng }
+import extra/timing
+
+const allowance = 64 << 10
+
+// Enough for split tables in any field, and too little for `combine`'s own in most.
+const small_allowance = 2 << 10
+
+type Shard = List<u8>
+
+fn main() -> u8 {
+  var rng = random.new(2027), judge = Judge { limit: 1.25 }
+  judge.time_local_groups(edit rng)
+  if judge.miss_count > 0 { 1 } else { 0 }
+}
+
+type Judge { limit: F64, miss_count: Size = 0 }
+
+fn Judge.time_local_groups(edit self, edit rng: Rng) {
+  large = Code.new(Field.new(0x1_100b), local_rows(800, 4))
+  data = List.filled_by(800, shard => repeated(u16(shard + 1).le_bytes(), 64 << 10))
+  stripe = @time_stripe("groups of 4", large, data, first_in_groups(800, 4))
+  for (shard, symbol) in [(800, 0x04), (801, 0x0c), (802, 0x04), (803, 0x1c), (999, 0x3c)] {
+    if stripe[shard] != repeated([u8(symbol), 0], 64 << 10) { panic("shard {shard} is wrong") }
+  }
+
+  wide = Code.new(Field.of_width(64), large.rows)
+  _ = @time_stripe("groups of 4", wide, data, first_in_groups(800, 4))
+
+  field = Field.new(0x11d)
+  small = Code.new(field, local_rows(96, 6) + Code.standard(field, 96, 4).rows)
+  _ = @time_stripe(
+    "groups of 6",
+    small,
+    random_data(small, 64 << 10, edit rng),
+    first_in_groups(96, 6),
+  )
+}
+
+// A row for each group of data shards, which adds them up.
+fn local_rows(data_count: Size, group_size: Size) -> List<List<u64>> {
+  List.filled_by(data_count / group_size, row => {
+    List.filled_by(data_count, column => u64(column / group_size == row))
+  })
+}
+
+fn first_in_groups(data_count: Size, group_size: Size) -> List<Int> {
+  List.filled_by(data_count / group_size, group => group * group_size)
+}
+
+// Times encoding, checking and the repair of the lost shards. Returns the whole stripe.
+fn Judge.time_stripe(edit self, name: Str, code: Code, data: [Shard], lost: [Int]) -> List<Shard> {
+  (roomy, tight) =
+    (Multiplier.new(code.field, allowance), Multiplier.new(code.field, small_allowance))
+  shape = "{code.data_count} + {code.parity_count()} shards of {data[0].size} bytes"
+  about = "{name}, {shape} at width {code.field.width()}"
+
+  sources = data.map(shard => shard[..])
+  var parity = List.filled(code.parity_count(), data[0])
+  @compare("encoding {about}", is_yardstick => {
+    if is_yardstick {
+      make_pair_calls(roomy, code.rows, sources, edit parity)
+    } else {
+      code.encode(roomy, sources, edit parity)
+    }
+  })
+
+  code.encode(roomy, sources, edit parity)
+  stripe = sources + parity.map(shard => shard[..])
+  @compare("checking {about}", is_yardstick => {
+    multiplier = if is_yardstick { tight } else { roomy }
+    if not code.check(multiplier, stripe).is_empty() { panic("wrong parity for {about}") }
+  })
+
+  survivors =
+    List.filled_by(code.shard_count(), shard => shard).filter(shard => not lost.has(shard))
+  plan = RepairPlan.new(code, survivors, lost)
+  read = plan.reads.map(shard => stripe[shard])
+  var rebuilt = List.filled(lost.size, data[0])
+  @compare("repairing {about}", is_yardstick => {
+    if is_yardstick {
+      make_pair_calls(roomy, plan.rows, read, edit rebuilt)
+    } else {
+      plan.run(roomy, read, edit rebuilt)
+    }
+  })
+
+  plan.run(roomy, read, edit rebuilt)
+  if rebuilt != lost.map(shard => copy stripe[shard]) { panic("wrong repair for {about}") }
+  data + parity
+}
+
+fn make_pair_calls(
+  multiplier: Multiplier,
+  rows: [List<u64>],
+  sources: [[u8]],
+  edit targets: [Shard],
+) {
+  for index, row in rows {
+    multiplier.multiply(row[0], sources[0], edit targets[index])
+    for column in 1..row.size {
+      multiplier.multiply_add(row[column], sources[column], edit targets[index])
+    }
+  }
+}
+
+// `work` is told whether to do the job, or the yardstick that it's held to. The machine may be
+// busy, so a miss only counts if every attempt misses.
+fn Judge.compare<E>(edit self, name: Str, work: fn(Bool) fails E) fails E {
+  (job, yardstick) = (timing.inputs([false]), timing.inputs([true]))
+  var ratio = F64.infinity()
+  for _ in 0..attempt_count {
+    report = timing.run(timing.Options { time_per_case: 3ms, rounds: 6 }, (edit bench) => {
+      bench.time("job", job, work)
+      bench.time("yardstick", yardstick, work)
+    })
+
+    ratio = report.cases[0].best() / report.cases[1].best()
+    if ratio <= @limit { break }
+  }
+
+  if ratio > @limit { @miss_count += 1 }
+  Console.print("{if ratio > @limit { "SLOW" } else { "fine" }} {ratio.to_fixed(2)} {name}")
+}
+
+const attempt_count = 10
+
+fn repeated(symbol: [u8], length: Size) -> Shard {
+  List.filled_by(length, at => symbol[at % symbol.size])
+}
+
+fn random_data(code: Code, length: Size, edit rng: Rng) -> List<Shard> {
+  List.filled_by(code.data_count, _ => rng.bytes(length))
+}
