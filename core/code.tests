@@ -69,6 +69,19 @@ test "the ticket's data gets the ticket's parity" {
   expect parity == [[0xe8, 0x9e, 0x13, 0x9c, 0x17, 0x6f], [0xe9, 0x9d, 0xe9, 0x6e, 0x13, 0x9c]]
 }
 
+test "long shards of 4 + 2 get the ticket's parity" {
+  (polynomial, first, second) = each(
+    (i128(0x11d), [u8(0xa1), 0x0c], [u8(0xe1), 0x82]),
+    (i128(0x1_100b), [u8(0x9b), 0xe6], [u8(0xc0), 0xe8]),
+  )
+
+  (code, length) = (Code.standard(Field.new(polynomial), 4, 2), 16 << 10)
+  data = ascii("ab cd ef gh").map(shard => repeated(shard, length))
+  var parity = List.filled(2, List.filled(length, u8(0xff)))
+  code.encode(Multiplier.new(code.field, each(2 << 10, 64 << 10)), borrowed(data), edit parity)
+  expect parity == [repeated(first, length), repeated(second, length)]
+}
+
 test "each of 200 local groups gets its own sum" {
   (code, stripe) = (local_code(), local_stripe())
   for (shard, symbol) in [(800, 0x04), (801, 0x0c), (802, 0x04), (803, 0x1c), (999, 0x3c)] {

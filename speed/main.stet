@@ -15,6 +15,7 @@ type Shard = List<u8>
 fn main() -> u8 {
   var rng = random.new(2027), judge = Judge { limit: 1.25 }
   judge.time_local_groups(edit rng)
+  judge.time_two_parity_shards(edit rng)
   if judge.miss_count > 0 { 1 } else { 0 }
 }
 
@@ -50,6 +51,15 @@ fn local_rows(data_count: Size, group_size: Size) -> List<List<u64>> {
 
 fn first_in_groups(data_count: Size, group_size: Size) -> List<Int> {
   List.filled_by(data_count / group_size, group => group * group_size)
+}
+
+fn Judge.time_two_parity_shards(edit self, edit rng: Rng) {
+  for field in [Field.new(0x11d), Field.new(0x1_100b)] {
+    for (data_count, length) in [(4, 16 << 10), (10, 16 << 10), (4, 1400), (10, 1400)] {
+      code = Code.standard(field, data_count, 2)
+      _ = @time_stripe("a standard code", code, random_data(code, length, edit rng), [0, 1])
+    }
+  }
 }
 
 // Times encoding, checking and the repair of the lost shards. Returns the whole stripe.
