@@ -1,7 +1,7 @@
 // Holds the package to the speeds that the README promises. Each is a ratio of two times that are
 // taken in turn, and the program fails if any ratio is over its limit.
 
-import galois { Code, Field, Multiplier, RepairPlan }
+import galois { Code, Field, Multiplier, RepairPlan, Width }
 import random { Rng }
 import extra/timing
 
@@ -16,6 +16,14 @@ fn main() -> u8 {
   var rng = random.new(2027), judge = Judge { limit: 1.25 }
   judge.time_local_groups(edit rng)
   judge.time_two_parity_shards(edit rng)
+
+  // Some of these lie where two methods tie, and processors differ on just where that is.
+  judge.limit = 1.5
+  for _ in 0..400 { judge.time_random_code(edit rng) }
+
+  // A whole stripe has to stay well ahead where it gains the most.
+  judge.limit = 0.75
+  judge.time_four_parity_shards(edit rng)
   if judge.miss_count > 0 { 1 } else { 0 }
 }
 
@@ -60,6 +68,44 @@ fn Judge.time_two_parity_shards(edit self, edit rng: Rng) {
       _ = @time_stripe("a standard code", code, random_data(code, length, edit rng), [0, 1])
     }
   }
+}
+
+fn Judge.time_four_parity_shards(edit self, edit rng: Rng) {
+  for (width, length) in [(8, 64), (16, 64), (32, 64), (64, 64), (32, 16 << 10), (64, 16 << 10)] {
+    code = Code.standard(Field.of_width(width), 10, 4)
+    _ = @time_stripe("a standard code", code, random_data(code, length, edit rng), [0, 1, 2, 3])
+  }
+}
+
+// Draws a field, a shape, a length, and each row's shares of zeros and ones.
+fn Judge.time_random_code(edit self, edit rng: Rng) {
+  width = [8, 12, 16, 24, 32, 64][rng.below(6)]
+  field = if rng.below(2) == 0 { Field.of_width(width) } else { random_field(width, edit rng) }
+  (data_count, parity_count) = (1 + rng.below(4 << rng.below(6)), 1 + rng.below(8))
+  var rows = List<List<u64>>(), zeros_in_eight = 0, ones_in_two = 0
+  for index in 0..parity_count {
+    if index == 0 or rng.below(4) == 0 {
+      (zeros_in_eight, ones_in_two) = (rng.below(9), rng.below(3))
+    }
+
+    rows.push(List.filled_by(data_count, _ => {
+      if rng.below(8) < zeros_in_eight { return 0 }
+      if rng.below(2) < ones_in_two { 1 } else { random_element(field, edit rng) }
+    }))
+  }
+
+  // So the first parity shard gives back shard 0, and the rest of the parity can be lost too.
+  rows[0][0] = 1
+  lost = [0] + List.filled_by(parity_count - 1, index => data_count + 1 + index)
+
+  code = Code.new(field, rows)
+  length = if rng.below(2) == 0 {
+    64 << rng.below(11)
+  } else {
+    8 + 8 * rng.below(8 << rng.below(8))
+  }
+
+  _ = @time_stripe("random rows", code, random_data(code, length, edit rng), lost)
 }
 
 // Times encoding, checking and the repair of the lost shards. Returns the whole stripe.
@@ -144,5 +190,21 @@ fn repeated(symbol: [u8], length: Size) -> Shard {
 }
 
 fn random_data(code: Code, length: Size, edit rng: Rng) -> List<Shard> {
-  List.filled_by(code.data_count, _ => rng.bytes(length))
+  size = code.field.symbol_size()
+  List.filled_by(code.data_count, _ => {
+    var shard = Shard()
+    for _ in 0..length / size {
+      shard.extend(random_element(code.field, edit rng).le_bytes()[..size])
+    }
+
+    shard
+  })
+}
+
+fn random_element(field: Field, edit rng: Rng) -> u64 { rng.next() >> (64 - field.width()) }
+
+fn random_field(width: Width, edit rng: Rng) -> Field {
+  loop {
+    return Field.new((i128(1) << width) | i128(rng.next() >> (64 - width))) catch _ { continue }
+  }
 }
