@@ -53,7 +53,7 @@ internal fn combine(
   sources: [[u8]],
   edit targets: [List<u8>],
 ) {
-  require 1 <= targets.size <= max_targets, matrix.size == targets.size, not sources.is_empty()
+  require 2 <= targets.size <= max_targets, matrix.size == targets.size, not sources.is_empty()
   require targets[0].size >= block_size(symbols.size_for(modulus.width))
   proved require has_shape(modulus, matrix, sources, targets, targets[0].size),
     reciprocal.is_of(modulus)
@@ -74,7 +74,7 @@ fn combine_sized<T: Word, size, points>(
   sources: [[u8]],
   edit targets: [List<u8>],
 ) {
-  require 1 <= targets.size <= max_targets, matrix.size == targets.size
+  require 2 <= targets.size <= max_targets, matrix.size == targets.size
   require points == points_for(size), targets[0].size >= lanes * size
   spec length = (old targets)[0].size
   proved require size == symbol_bytes(modulus.width), reciprocal.is_of(modulus)
@@ -95,15 +95,16 @@ fn combine_sized<T: Word, size, points>(
     aligned = aligned_constants(modulus, matrix, start, count)
     fill<T, size, points>(edit tables, modulus, reciprocal, aligned, count)
     mode: Mode = if start == 0 { :overwrite } else { :accumulate }
+    pass = sources[start..start + count]
     spec before = targets
-    run<T, size, points>(
-      tables,
-      proof_only(aligned),
-      modulus,
-      mode,
-      sources[start..start + count],
-      edit targets,
-    )
+
+    // The sums only stay in registers if their number is a constant.
+    match targets.size {
+      2 => run<T, size, points, 2>(tables, proof_only(aligned), modulus, mode, pass, edit targets)
+      3 => run<T, size, points, 3>(tables, proof_only(aligned), modulus, mode, pass, edit targets)
+      _ => run<T, size, points, 4>(tables, proof_only(aligned), modulus, mode, pass, edit targets)
+    }
+
     proof pass_is_added(modulus, matrix, sources, aligned, start, count, mode, before, targets)
   }
 
@@ -293,7 +294,7 @@ inline fn shifted_up(row: Row, following: Row, shift: Int) -> Row {
   shifted
 }
 
-simd fn run<T: Word, size, points>(
+simd fn run<T: Word, size, points, target_count>(
   tables: Tables<points>,
   aligned: ProofOnly<Constants>,
   modulus: Modulus,
@@ -301,11 +302,9 @@ simd fn run<T: Word, size, points>(
   sources: [[u8]],
   edit targets: [List<u8>],
 ) {
-  require sources.size <= max_sources, targets.size >= 1, targets[0].size >= lanes * size
+  require sources.size <= max_sources, targets.size == target_count, targets[0].size >= lanes * size
   spec whole = (old targets)[0].size
-  proved require size == symbol_bytes(modulus.width),
-    points == points_for(size),
-    targets.size <= max_targets
+  proved require size == symbol_bytes(modulus.width), points == points_for(size)
   proved require are_aligned(modulus, aligned),
     are_tables<size, points>(modulus, aligned, sources.size, tables)
   proved require whole % size == 0, every source in sources { source.size == whole }
@@ -327,23 +326,23 @@ simd fn run<T: Word, size, points>(
   for start in 0..length by lanes * size {
     // The last block overlaps the one before it, so as to end where the shards do.
     at = Size(min(start, length - lanes * size))
-    var sums = [[[u8(0); lanes]; points]; max_targets]
-    prove every target in 0..max_targets {
+    var sums = [[[u8(0); lanes]; points]; target_count]
+    prove every target in 0..target_count {
       has_sums<size, points>(modulus, aligned, target, sources, at, 0, sums[target])
     } by {
       no_sources_add_up<size, points>(modulus, aligned, target, sources, at, sums[target])
     }
 
     for index, source in sources {
-      invariant every target in 0..max_targets {
+      invariant every target in 0..target_count {
         has_sums<size, points>(modulus, aligned, target, sources, at, index, sums[target])
       }
 
       for row in 0..size { source.prefetch(at + lanes * row + prefetch_distance) }
       spec before = sums
       block = rows.load<size>(source, at)
-      add_products<size, points>(edit sums, tables, index, block)
-      prove every target in 0..max_targets {
+      add_products<size, points, target_count>(edit sums, tables, index, block)
+      prove every target in 0..target_count {
         has_sums<size, points>(modulus, aligned, target, sources, at, index + 1, sums[target])
       } by {
         source_is_added<size, points>(
@@ -361,7 +360,7 @@ simd fn run<T: Word, size, points>(
       }
     }
 
-    for target in 0..max_targets {
+    for target in 0..target_count {
       invariant every index in 0..targets.size {
         is_done_to(
           modulus,
@@ -374,8 +373,6 @@ simd fn run<T: Word, size, points>(
           if index < target { at + lanes * size } else { start },
         )
       }
-
-      if target >= targets.size { continue }
 
       planes = to_planes<size, points>(sums[target])
       var block = rows.from_planes<size>(planes)
@@ -420,14 +417,14 @@ simd fn run<T: Word, size, points>(
   }
 }
 
-inline fn add_products<size, points>(
-  edit sums: [[Row; points]; max_targets],
+inline fn add_products<size, points, target_count>(
+  edit sums: [[Row; points]; target_count],
   tables: Tables<points>,
   source: Size,
   block: [Row; size],
 ) {
   require source < max_sources
-  claim every target in 0..max_targets {
+  claim every target in 0..target_count {
     has_looked_up<size, points>(tables, source, target, block, (old sums)[target], sums[target])
   }
 
@@ -446,8 +443,8 @@ inline fn add_products<size, points>(
     }
 
     proof nibbles_follow_stride<size, points>(planes, point, low, high)
-    for target in 0..max_targets {
-      invariant every other in 0..max_targets {
+    for target in 0..target_count {
+      invariant every other in 0..target_count {
         have_gained<size, points>(
           tables,
           source,
@@ -481,7 +478,7 @@ inline fn add_products<size, points>(
     }
   }
 
-  prove every target in 0..max_targets {
+  prove every target in 0..target_count {
     has_looked_up<size, points>(tables, source, target, block, (old sums)[target], sums[target])
   } by {
     all_have_gained<size, points>(
