@@ -10,6 +10,7 @@ import ./laws/stripes { partial_byte }
 import ./logs { Logs }
 import ./method { Method, Plan }
 import ./modulus { Modulus }
+import ./sharing
 import ./split
 import ./symbols { BufferError, Mode, has_products }
 import ./tower { Tower }
@@ -243,9 +244,7 @@ fn Multiplier.combine_group(self, matrix: [List<u64>], sources: [[u8]], edit tar
   claim @keeps_to_allowance()
   claim @has_combined(matrix, sources, old targets, targets, targets.size)
 
-  // Shared tables do the work of a whole group of targets, which a very small stripe doesn't repay.
-  is_worth_sharing = targets.size >= 2 and targets.size * sources.size >= 8
-  if @for_stripes is some(reciprocal) and is_worth_sharing {
+  if @for_stripes is some(reciprocal) and sharing.pays(@field.modulus, matrix, targets[0].size) {
     if targets[0].size <= hankel.block_size(@field.symbol_size()) {
       comb.combine(@field.modulus, matrix, sources, edit targets)
     } else {
@@ -283,7 +282,7 @@ spec fn Multiplier.has_all(self, constants: [u64]) -> Bool {
   every constant in constants { @field.has(constant) }
 }
 
-fn Multiplier.check_stripe(self, matrix: [List<u64>], sources: [[u8]], targets: [List<u8>])
+inline fn Multiplier.check_stripe(self, matrix: [List<u64>], sources: [[u8]], targets: [List<u8>])
     fails BufferError {
   claim succeeds == @is_stripe(matrix, sources, targets)
   claim (fails :constant_outside_field) == not every row in matrix { @has_all(row) }

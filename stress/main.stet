@@ -44,9 +44,10 @@ fn main() {
     count = large_size / field.symbol_size() + 3
     check_products(Multiplier.new(field, allowance), count, edit rng)
     check_stripe(Multiplier.new(field, allowance), 10, 4, count / 16 + 3, edit rng)
-    for targets in 2..=4 {
-      check_stripe(Multiplier.new(field, allowance), 23, targets, count / 256 + 3, edit rng)
-    }
+
+    // These all share tables, and take two passes.
+    usual = Multiplier.new(Field.of_width(width), allowance)
+    for targets in 2..=4 { check_stripe(usual, 23, targets, count / 256 + 3, edit rng) }
 
     check_conversion(Conversion.new(field, random_field(width, edit rng)), count, edit rng)
     check_generators(field, random_field(width, edit rng), count, edit rng)

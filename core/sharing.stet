@@ -1,0 +1,119 @@
+// Decides whether a group of targets should share tables, or be made a pair of shards at a time.
+//
+// Shared tables take as long for a constant of 0 or 1 as for any other, while a pair of shards
+// takes far less. So this estimates both ways' times for the group's own rows. The times are in
+// nanoseconds, as fitted to stripes on a processor with AVX-512, and speed/main.stet checks the
+// choices. Only their ratios matter, and only to speed.
+
+import ./hankel
+import ./horner
+import ./modulus { Modulus }
+import ./rows { lanes }
+import ./symbols
+
+// The matrix has a row for each target in the group, and `length` is the bytes in a shard.
+internal inline fn pays(modulus: Modulus, matrix: [List<u64>], length: Size) -> Bool {
+  require matrix.size <= hankel.max_targets
+  claim if result { matrix.size >= 2 and matrix[0].size > 0 }
+
+  // A very small stripe wouldn't even repay the estimate.
+  if matrix.size < 2 or matrix.size * matrix[0].size < 8 { return false }
+
+  // With its size known, most of an estimate is worked out as the program is built.
+  match symbols.size_for(modulus.width) {
+    1 => pays_sized<1>(modulus, matrix, length)
+    2 => pays_sized<2>(modulus, matrix, length)
+    4 => pays_sized<4>(modulus, matrix, length)
+    else => pays_sized<8>(modulus, matrix, length)
+  }
+}
+
+inline fn pays_sized<size>(modulus: Modulus, matrix: [List<u64>], length: Size) -> Bool {
+  require not matrix.is_empty()
+
+  group = Group<size> { target_count: matrix.size, source_count: matrix[0].size, length }
+  shared_ns = if length <= hankel.block_size(size) {
+    group.comb_ns()
+  } else {
+    group.hankel_ns(modulus)
+  }
+
+  (sum_ns, product_ns) = (group.sum_ns(), group.product_ns())
+  var singly_ns = group.pair_count() * ns_to_start_pair
+  for row in matrix {
+    for constant in row {
+      if constant == 0 { continue }
+
+      singly_ns += if constant == 1 { sum_ns } else { product_ns }
+      if singly_ns >= shared_ns { return true }
+    }
+  }
+
+  false
+}
+
+// That's all that a constant of 0 takes.
+const ns_to_start_pair = 2.0
+
+// The shape of a group's work, for symbols of this size.
+type Group<size> { target_count: Size, source_count: Size, length: Size }
+
+inline fn Group.pair_count<size>(self) -> F64 { F64(@target_count) * F64(@source_count) }
+
+// The vectors in a shard, for a method that works on this many at a time.
+inline fn Group.vector_count<size>(self, at_once: Size) -> F64 {
+  require 1 <= at_once <= 8
+
+  F64(@length.ceil_div(lanes * at_once) * at_once)
+}
+
+// The least time that a vector takes, which depends on the cache that the sources fit in.
+inline fn Group.read_ns<size>(self) -> F64 {
+  bytes = F64(@source_count) * F64(@length)
+  if bytes <= F64(2 << 20) { 0.55 } else if bytes <= F64(32 << 20) { 1.2 } else { 2.7 }
+}
+
+// One pair of shards whose constant is 1.
+inline fn Group.sum_ns<size>(self) -> F64 { max(1.0, @vector_count(1) * @read_ns()) }
+
+// One pair of shards whose constant is larger.
+inline fn Group.product_ns<size>(self) -> F64 {
+  (per_short_vector, to_fill, per_vector) = match size {
+    1 => (7.0, 6.0, 0.65)
+    2 => (8.0, 10.0, 1.15)
+    4 => (10.0, 22.0, 2.6)
+    else => (23.0, 65.0, 5.0)
+  }
+
+  to_pad = if @length % lanes == 0 { 0.0 } else { 4.0 }
+  if horner.suits(size, @length) { return to_pad + @vector_count(1) * per_short_vector }
+  to_pad + to_fill + @vector_count(size) * max(per_vector, @read_ns())
+}
+
+// It takes as long for any number of targets.
+inline fn Group.comb_ns<size>(self) -> F64 {
+  (per_source, to_finish) = match size {
+    1 => (7.5, 10.0)
+    2 => (8.0, 18.0)
+    4 => (18.0, 22.0)
+    else => (33.0, 85.0)
+  }
+
+  @vector_count(1) * (F64(@source_count) * per_source + to_finish)
+}
+
+// Each pass finishes each vector of each target, with a step for each of the modulus's terms.
+inline fn Group.hankel_ns<size>(self, modulus: Modulus) -> F64 {
+  (to_start, to_fill, per_pair, to_finish, per_term) = match size {
+    1 => (13.0, 16.0, 0.58, 0.0, 0.0)
+    2 => (34.0, 12.0, 0.85, 0.4, 0.25)
+    4 => (78.0, 18.0, 1.4, 0.9, 0.22)
+    else => (200.0, 49.0, 2.2, 2.7, 0.21)
+  }
+
+  (targets, sources) = (F64(@target_count), F64(@source_count))
+  passes = F64(@source_count.ceil_div(hankel.max_sources))
+  finishing = passes * targets * (to_finish + F64(modulus.tail.count_ones()) * per_term)
+  per_vector = max(@pair_count() * per_pair + finishing, (sources + targets) * @read_ns())
+  to_start + sources * to_fill + @vector_count(size) * per_vector
+}
