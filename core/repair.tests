@@ -2,7 +2,8 @@ import random { Rng }
 import ./modulus { Width }
 import ./plain
 import ./sample_codes {
-  ascii, local_code, local_stripe, random_code, random_multiplier, random_stripe, small_code,
+  ascii, borrowed, local_code, local_stripe, random_code, random_multiplier, random_stripe,
+  small_code,
 }
 
 // What the plan fills its targets with, given just the shards that it reads.
@@ -64,6 +65,19 @@ test "the ticket's plans for a code with zero and repeated rows" {
   var targets = ascii("abc")
   plan.run(Multiplier.new(code.field, 4096), [], edit targets)
   expect plan.reads.is_empty() and targets == [[0, 0, 0]]
+}
+
+test "a polynomial with many terms gives the ticket's parity and plan" {
+  code = Code.standard(Field.new(0x1_ad93_d235_94c9_3659), 2, 2)
+  (multiplier, data) = (Multiplier.new(code.field, each(0, 64 << 10)), ascii("abcdefgh ijklmnop"))
+  var parity = ascii("???????? ????????")
+  code.encode(multiplier, borrowed(data), edit parity)
+  expect parity[0] == [0x3b, 0x0c, 0x8c, 0xa3, 0x0c, 0x80, 0x20, 0xcd]
+  expect parity[1] == [0xf0, 0x1d, 0x37, 0x2c, 0x1c, 0x32, 0x52, 0x52]
+
+  plan = RepairPlan.new(code, [2, 3], [0, 1])
+  expect plan.rows == [[0x0a, 0x0c], [0x0c, 0x0a]]
+  expect repaired(plan, multiplier, data + parity) == data
 }
 
 test "the largest standard code gives back its first 24 shards" {

@@ -24,6 +24,9 @@ fn main() -> u8 {
   // A whole stripe has to stay well ahead where it gains the most.
   judge.limit = 0.75
   judge.time_four_parity_shards(edit rng)
+
+  judge.limit = 3.0
+  judge.time_planning(Field.new(0x1_ad93_d235_94c9_3659))
   if judge.miss_count > 0 { 1 } else { 0 }
 }
 
@@ -106,6 +109,24 @@ fn Judge.time_random_code(edit self, edit rng: Rng) {
   }
 
   _ = @time_stripe("random rows", code, random_data(code, length, edit rng), lost)
+}
+
+// The yardstick is the usual polynomial of width 64. Every plan takes the same number of products,
+// which is enough to hide the rest of its work.
+fn Judge.time_planning(edit self, field: Field) {
+  count = 64
+  code = Code.standard(field, count, count)
+  usual = Code.standard(Field.of_width(64), count, count)
+  (data, parity) = (List.filled_by(count, at => at), List.filled_by(count, at => count + at))
+  @compare("planning modulo {field.polynomial()}", is_yardstick => {
+    plan = if is_yardstick {
+      RepairPlan.new(usual, parity, data)
+    } else {
+      RepairPlan.new(code, parity, data)
+    }
+
+    if plan.reads != parity { panic("a plan doesn't read all of the parity") }
+  })
 }
 
 // Times encoding, checking and the repair of the lost shards. Returns the whole stripe.

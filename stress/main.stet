@@ -62,6 +62,7 @@ fn main() {
     )
   }
 
+  check_parity_alone(Code.standard(Field.new(0x1_ad93_d235_94c9_3659), 512, 512), edit rng)
   Console.print("every buffer matched")
 }
 
@@ -168,6 +169,22 @@ fn check_code(code: Code, count: Size, edit rng: Rng) {
   plan.run(multiplier, plan.reads.map(shard => stripe[shard][..]), edit rebuilt)
   if rebuilt != numbers[data_count..].map(shard => stripe[shard]) {
     panic("{data_count} shards of {count} symbols repair wrongly, modulo {field.polynomial()}")
+  }
+}
+
+// Rebuilds all of the data from as much parity, which takes the most planning.
+fn check_parity_alone(code: Code, edit rng: Rng) {
+  (field, count) = (code.field, code.data_count)
+  multiplier = Multiplier.new(field, allowance)
+  data = List.filled_by(count, _ => buffer_of(field, 9, _ => random_element(field, edit rng)))
+  var parity = List.filled(count, data[0]), rebuilt = copy parity
+  code.encode(multiplier, data.map(shard => shard[..]), edit parity)
+
+  survivors = List.filled_by(count, index => count + index)
+  plan = RepairPlan.new(code, survivors, List.filled_by(count, shard => shard))
+  plan.run(multiplier, parity.map(shard => shard[..]), edit rebuilt)
+  if plan.reads != survivors or rebuilt != data {
+    panic("the parity alone repairs wrongly, modulo {field.polynomial()}")
   }
 }
 
