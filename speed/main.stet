@@ -27,6 +27,12 @@ fn main() -> u8 {
 
   judge.limit = 3.0
   judge.time_planning(Field.new(0x1_ad93_d235_94c9_3659))
+  for width in 12..=64 {
+    for tail_width in [width, rng.between(12, width)] {
+      judge.time_planning(random_field(width, tail_width, edit rng))
+    }
+  }
+
   if judge.miss_count > 0 { 1 } else { 0 }
 }
 
@@ -83,7 +89,12 @@ fn Judge.time_four_parity_shards(edit self, edit rng: Rng) {
 // Draws a field, a shape, a length, and each row's shares of zeros and ones.
 fn Judge.time_random_code(edit self, edit rng: Rng) {
   width = [8, 12, 16, 24, 32, 64][rng.below(6)]
-  field = if rng.below(2) == 0 { Field.of_width(width) } else { random_field(width, edit rng) }
+  field = if rng.below(2) == 0 {
+    Field.of_width(width)
+  } else {
+    random_field(width, width, edit rng)
+  }
+
   (data_count, parity_count) = (1 + rng.below(4 << rng.below(6)), 1 + rng.below(8))
   var rows = List<List<u64>>(), zeros_in_eight = 0, ones_in_two = 0
   for index in 0..parity_count {
@@ -227,8 +238,10 @@ fn random_data(code: Code, length: Size, edit rng: Rng) -> List<Shard> {
 
 fn random_element(field: Field, edit rng: Rng) -> u64 { rng.next() >> (64 - field.width()) }
 
-fn random_field(width: Width, edit rng: Rng) -> Field {
+// Below its leading term, the polynomial has about half of the first `tail_width` terms.
+fn random_field(width: Width, tail_width: Width, edit rng: Rng) -> Field {
   loop {
-    return Field.new((i128(1) << width) | i128(rng.next() >> (64 - width))) catch _ { continue }
+    tail = rng.next() >> (64 - tail_width)
+    return Field.new((i128(1) << width) | i128(tail)) catch _ { continue }
   }
 }
