@@ -160,17 +160,25 @@ inline fn Barrett.multiply_halves(self, modulus: ProofOnly<Modulus>, a: u64, b: 
   @reduce(product >> @width, product)
 }
 
-// Karatsuba's method, which needs three products of halves instead of four.
 inline fn Barrett.multiply_words(self, modulus: ProofOnly<Modulus>, a: u64, b: u64) -> u64 {
   require @width > 32
   proved require @is_for(modulus), is_element(@width, a), is_element(@width, b)
   claim result == model.product(modulus, a, b)
 
   spare = 64 - @width
-  aligned = a << spare
-  lows = product_terms(aligned, b)
-  highs = product_terms(aligned >> 32, b >> 32)
-  var middles = product_terms(aligned ^ (aligned >> 32), b ^ (b >> 32))
+  (low, high) = whole_product(a << spare, b)
+  proof words_give_product(self, modulus, a, b, low, high)
+  @reduce(high, low >> spare)
+}
+
+// The low and high words of a product that isn't reduced. Karatsuba's method needs three products
+// of halves instead of four.
+inline fn whole_product(a: u64, b: u64) -> (u64, u64) {
+  claim result.0 == product_from(a, b, 0), result.1 == product_from(a, b, 64)
+
+  lows = product_terms(a, b)
+  highs = product_terms(a >> 32, b >> 32)
+  var middles = product_terms(a ^ (a >> 32), b ^ (b >> 32))
   spec crossed = middles
   for lane in 0..8 { middles[lane] ^= lows[lane] ^ highs[lane] }
 
@@ -179,8 +187,8 @@ inline fn Barrett.multiply_words(self, modulus: ProofOnly<Modulus>, a: u64, b: u
   for lane in 0..8 { upper[lane] ^= middles[lane] >> 32 }
   (low, high) = (gathered(lower), gathered(upper))
   proof lanes_add_up(lows, highs, crossed, lower, upper, 8)
-  proof words_give_product(self, modulus, a, b, low, high)
-  @reduce(high, low >> spare)
+  proof three_products_give_words(a, b, low, high)
+  (low, high)
 }
 
 // Adds up the lanes' terms, without their carries.
@@ -231,10 +239,33 @@ fn part_masks(first: Int, step: Int, leap: Int) -> [u64; 8] {
   masks
 }
 
-// Takes a product's terms from x^width up, and its low word. The usual polynomials have only a few
-// terms, and so do their reciprocals, so it's quickest to multiply by those one at a time.
+// Takes a product's terms from x^width up, and its low word.
 inline fn Barrett.reduce(self, excess: u64, low: u64) -> u64 {
+  proved require @width > 32 or fit_in_halves(excess, @reciprocal, @tail)
   claim result == @reduced(excess, low)
+
+  remainder = if @reciprocal.count_ones() + @tail.count_ones() <= few_terms {
+    @reduce_by_terms(excess, low)
+  } else if @width <= 32 {
+    quotient = excess ^ (gathered(product_terms(excess, @reciprocal >> 32)) >> 32)
+    proof halves_reduce(excess, @reciprocal, @tail, quotient)
+    low ^ gathered(product_terms(quotient, @tail))
+  } else {
+    quotient = excess ^ whole_product(excess, @reciprocal).1
+    low ^ whole_product(quotient, @tail).0
+  }
+
+  prove remainder & (u64.max_value() >> (64 - @width)) == low_bits(remainder, @width) by bits
+  remainder & (u64.max_value() >> (64 - @width))
+}
+
+// About as many as take the time of two whole products.
+const few_terms = 16
+
+// The usual polynomials have only a few terms, and so do their reciprocals, so it's quickest to
+// multiply by those one at a time. The bits from x^width up are left for the caller to drop.
+inline fn Barrett.reduce_by_terms(self, excess: u64, low: u64) -> u64 {
+  claim result == low ^ product_from(excess ^ product_from(excess, @reciprocal, 64), @tail, 0)
 
   var quotient = excess, terms = @reciprocal
   while terms != 0 {
@@ -258,6 +289,5 @@ inline fn Barrett.reduce(self, excess: u64, low: u64) -> u64 {
     terms &= terms - 1
   }
 
-  prove remainder & (u64.max_value() >> (64 - @width)) == low_bits(remainder, @width) by bits
-  remainder & (u64.max_value() >> (64 - @width))
+  remainder
 }

@@ -9,9 +9,11 @@ spec fn Barrett.reduced(self, excess: u64, low: u64) -> u64 {
 spec fn is_wide_for(modulus: Modulus, tail: u64, reciprocal: u64) -> Bool {
   opaque
 
-  tail == modulus.tail and every position in 0..modulus.width - 2 {
-    has_bit(reciprocal, 63 - position) == digit(modulus, modulus.tail, position)
-  }
+  tail == modulus.tail
+    and (modulus.width > 32 or low_bits(reciprocal, 32) == 0)
+    and every position in 0..modulus.width - 2 {
+      has_bit(reciprocal, 63 - position) == digit(modulus, modulus.tail, position)
+    }
 }
 
 proof fn wide_reciprocal_is_right(modulus: Modulus, first_digits: u64) {
@@ -20,6 +22,7 @@ proof fn wide_reciprocal_is_right(modulus: Modulus, first_digits: u64) {
   spec reciprocal = first_digits & ~(u64.max_value() >> (modulus.width - 2))
   claim is_wide_for(modulus, modulus.tail, reciprocal)
 
+  prove modulus.width > 32 or low_bits(reciprocal, 32) == 0 by bits
   prove every position in 0..modulus.width - 2 {
     has_bit(reciprocal, 63 - position) == digit(modulus, modulus.tail, position)
   } by {
@@ -59,7 +62,7 @@ proof fn reduction_gives_product(
   require barrett.is_for(m), barrett.width > 16, is_element(m.width, a), is_element(m.width, b)
   require every k in 0..64 { has_bit(excess, k) == has_term(a, b, m.width + k, 64) }
   require every k in 0..m.width { has_bit(low, k) == has_term(a, b, k, 64) }
-  claim barrett.reduced(excess, low) == model.product(m, a, b)
+  claim barrett.reduced(excess, low) == model.product(m, a, b), is_element(m.width, excess)
 
   prove every k in 0..64 { has_bit(excess, k) == has_bit(excess_of(m, a, b), k) } by {
     carryless.bit_of_product(a, b, m.width, 64, k)
@@ -113,6 +116,7 @@ proof fn halves_give_product(barrett: Barrett, m: Modulus, a: u64, b: u64) {
     is_element(barrett.width, b)
 
   claim barrett.reduced(whole >> barrett.width, whole) == model.product(m, a, b)
+  claim fit_in_halves(whole >> barrett.width, barrett.reciprocal, barrett.tail)
 
   prove every k in 0..64 {
     has_bit(whole >> barrett.width, k) == has_term(a, b, barrett.width + k, 64)
@@ -121,6 +125,27 @@ proof fn halves_give_product(barrett: Barrett, m: Modulus, a: u64, b: u64) {
   }
 
   reduction_gives_product(barrett, m, a, b, whole >> barrett.width, whole)
+}
+
+// The reciprocal is in the high half of its word, and the others are in the low.
+spec fn fit_in_halves(excess: u64, reciprocal: u64, tail: u64) -> Bool {
+  is_element(32, excess) and low_bits(reciprocal, 32) == 0 and is_element(32, tail)
+}
+
+proof fn halves_reduce(excess: u64, reciprocal: u64, tail: u64, quotient: u64) {
+  require fit_in_halves(excess, reciprocal, tail)
+  require quotient == excess ^ (half_product(excess, reciprocal >> 32) >> 32)
+  claim quotient == excess ^ product_from(excess, reciprocal, 64)
+  claim half_product(quotient, tail) == product_from(quotient, tail, 0)
+
+  prove excess >> 32 == 0
+    and low_bits(reciprocal ^ (reciprocal >> 32), 32) == reciprocal >> 32 by bits
+
+  middle = middle_product(excess, reciprocal)
+  prove middle == half_product(excess, reciprocal >> 32)
+  three_products_give_words(excess, reciprocal, middle <<% 32, middle >> 32)
+  prove low_bits(quotient, 32) == quotient and low_bits(tail, 32) == tail by bits
+  carryless.low_product_is_first_word(quotient, tail, 64)
 }
 
 spec fn half_product(a: u64, b: u64) -> u64 { low_product(low_bits(a, 32), low_bits(b, 32)) }
@@ -189,6 +214,25 @@ proof fn term_by_three_products(a: u64, b: u64, power: Int) {
   }
 }
 
+proof fn three_products_give_words(a: u64, b: u64, low: u64, high: u64) {
+  require low == half_product(a, b) ^ (middle_product(a, b) <<% 32)
+  require high == half_product(a >> 32, b >> 32) ^ (middle_product(a, b) >> 32)
+  claim low == product_from(a, b, 0), high == product_from(a, b, 64)
+
+  prove every k in 0..64 { has_bit(low, k) == has_bit(product_from(a, b, 0), k) } by {
+    term_by_three_products(a, b, k)
+    carryless.bit_of_product(a, b, 0, 64, k)
+  }
+
+  prove every k in 0..64 { has_bit(high, k) == has_bit(product_from(a, b, 64), k) } by {
+    term_by_three_products(a, b, 64 + k)
+    carryless.bit_of_product(a, b, 64, 64, k)
+  }
+
+  words.same_bits_are_equal(low, product_from(a, b, 0))
+  words.same_bits_are_equal(high, product_from(a, b, 64))
+}
+
 proof fn words_give_product(barrett: Barrett, m: Modulus, a: u64, b: u64, low: u64, high: u64) {
   spec spare = 64 - barrett.width
   spec aligned = a <<% spare
@@ -197,19 +241,18 @@ proof fn words_give_product(barrett: Barrett, m: Modulus, a: u64, b: u64, low: u
     barrett.width > 32,
     is_element(barrett.width, a),
     is_element(barrett.width, b)
-  require low == half_product(aligned, b) ^ (middle_product(aligned, b) <<% 32)
-  require high == half_product(aligned >> 32, b >> 32) ^ (middle_product(aligned, b) >> 32)
+  require low == product_from(aligned, b, 0), high == product_from(aligned, b, 64)
 
   claim barrett.reduced(high, low >> spare) == model.product(m, a, b)
 
   alignment.moving_keeps_bits(barrett.width, 64, a)
   prove every k in 0..64 { has_bit(high, k) == has_term(a, b, barrett.width + k, 64) } by {
-    term_by_three_products(aligned, b, 64 + k)
+    carryless.bit_of_product(aligned, b, 64, 64, k)
     carryless.term_when_first_moves(a, b, spare, 64 + k, 64)
   }
 
   prove every k in 0..barrett.width { has_bit(low >> spare, k) == has_term(a, b, k, 64) } by {
-    term_by_three_products(aligned, b, k + spare)
+    carryless.bit_of_product(aligned, b, 0, 64, k + spare)
     carryless.term_when_first_moves(a, b, spare, k + spare, 64)
   }
 
