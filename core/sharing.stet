@@ -32,20 +32,29 @@ inline fn pays_sized<size>(modulus: Modulus, matrix: [List<u64>], length: Size) 
   require not matrix.is_empty()
 
   group = Group<size> { target_count: matrix.size, source_count: matrix[0].size, length }
-  shared_ns = if length <= hankel.block_size(size) {
-    group.comb_ns()
+  if length <= hankel.block_size(size) {
+    group.is_slower_singly(matrix, group.comb_ns(), nearest_read_ns)
   } else {
-    group.hankel_ns(modulus)
+    read_ns = group.read_ns()
+    group.is_slower_singly(matrix, group.hankel_ns(modulus, read_ns), read_ns)
   }
+}
 
-  (sum_ns, product_ns) = (group.sum_ns(), group.product_ns())
-  var singly_ns = group.pair_count() * ns_to_start_pair
+// Whether working a pair of shards at a time would reach the limit.
+inline fn Group.is_slower_singly<size>(
+  self,
+  matrix: [List<u64>],
+  limit_ns: F64,
+  read_ns: F64,
+) -> Bool {
+  (sum_ns, product_ns) = (@sum_ns(read_ns), @product_ns(read_ns))
+  var total_ns = @pair_count() * ns_to_start_pair
   for row in matrix {
     for constant in row {
       if constant == 0 { continue }
 
-      singly_ns += if constant == 1 { sum_ns } else { product_ns }
-      if singly_ns >= shared_ns { return true }
+      total_ns += if constant == 1 { sum_ns } else { product_ns }
+      if total_ns >= limit_ns { return true }
     }
   }
 
@@ -54,6 +63,9 @@ inline fn pays_sized<size>(modulus: Modulus, matrix: [List<u64>], length: Size) 
 
 // That's all that a constant of 0 takes.
 const ns_to_start_pair = 2.0
+
+// The time to read a vector from the nearest caches, which is where short shards are.
+const nearest_read_ns = 0.55
 
 // The shape of a group's work, for symbols of this size.
 type Group<size> { target_count: Size, source_count: Size, length: Size }
@@ -67,27 +79,28 @@ inline fn Group.vector_count<size>(self, at_once: Size) -> F64 {
   F64(@length.ceil_div(lanes * at_once) * at_once)
 }
 
-// The least time that a vector takes, which depends on the cache that the sources fit in.
+// The time to read a vector, which depends on the cache that the sources fit in.
 inline fn Group.read_ns<size>(self) -> F64 {
   bytes = F64(@source_count) * F64(@length)
-  if bytes <= F64(2 << 20) { 0.55 } else if bytes <= F64(32 << 20) { 1.2 } else { 2.7 }
+  if bytes <= F64(2 << 20) { nearest_read_ns } else if bytes <= F64(32 << 20) { 1.2 } else { 2.7 }
 }
 
 // One pair of shards whose constant is 1.
-inline fn Group.sum_ns<size>(self) -> F64 { max(1.0, @vector_count(1) * @read_ns()) }
+inline fn Group.sum_ns<size>(self, read_ns: F64) -> F64 { max(1.0, @vector_count(1) * read_ns) }
 
 // One pair of shards whose constant is larger.
-inline fn Group.product_ns<size>(self) -> F64 {
-  (per_short_vector, to_fill, per_vector) = match size {
+inline fn Group.product_ns<size>(self, read_ns: F64) -> F64 {
+  (for_short, to_fill, per_vector) = match size {
     1 => (7.0, 6.0, 0.65)
     2 => (8.0, 10.0, 1.15)
     4 => (10.0, 22.0, 2.6)
-    else => (23.0, 65.0, 5.0)
+    else => (26.0, 65.0, 5.0)
   }
 
   to_pad = if @length % lanes == 0 { 0.0 } else { 4.0 }
-  if horner.suits(size, @length) { return to_pad + @vector_count(1) * per_short_vector }
-  to_pad + to_fill + @vector_count(size) * max(per_vector, @read_ns())
+  if @length <= lanes { return to_pad + for_short }
+  if horner.suits(size, @length) { return to_pad + 1.4 * for_short }
+  to_pad + to_fill + @vector_count(size) * max(per_vector, read_ns)
 }
 
 // It takes as long for any number of targets.
@@ -103,7 +116,7 @@ inline fn Group.comb_ns<size>(self) -> F64 {
 }
 
 // Each pass finishes each vector of each target, with a step for each of the modulus's terms.
-inline fn Group.hankel_ns<size>(self, modulus: Modulus) -> F64 {
+inline fn Group.hankel_ns<size>(self, modulus: Modulus, read_ns: F64) -> F64 {
   (to_start, to_fill, per_pair, to_finish, per_term) = match size {
     1 => (13.0, 16.0, 0.58, 0.0, 0.0)
     2 => (34.0, 12.0, 0.85, 0.4, 0.25)
@@ -114,6 +127,6 @@ inline fn Group.hankel_ns<size>(self, modulus: Modulus) -> F64 {
   (targets, sources) = (F64(@target_count), F64(@source_count))
   passes = F64(@source_count.ceil_div(hankel.max_sources))
   finishing = passes * targets * (to_finish + F64(modulus.tail.count_ones()) * per_term)
-  per_vector = max(@pair_count() * per_pair + finishing, (sources + targets) * @read_ns())
-  to_start + sources * to_fill + @vector_count(size) * per_vector
+  per_vector = max(@pair_count() * per_pair + finishing, (sources + targets) * read_ns)
+  passes * to_start + sources * to_fill + @vector_count(size) * per_vector
 }
