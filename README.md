@@ -90,8 +90,8 @@ A code has k data shards and m parity shards, with at least one of each and at m
 | `Code.new(field, rows)` | Builds your own code, from any m rows of k elements. |
 | `code.rows`, `field`, `data_count`, `parity_count()`, `shard_count()` | Read a code back. |
 | `code.encode(multiplier, data, edit parity)` | Fills the parity from the data. |
-| `code.check(multiplier, shards)` | Takes a whole stripe, and lists the parity shards that differ from what encoding would give. Damaged data shows up as parity that differs. |
-| `code.update(multiplier, shard, offset, old_bytes, new_bytes, edit parity)` | Brings that range of the whole parity shards up to date with a change to one data shard. The offset is in bytes. |
+| `code.check(multiplier, shards)` | Takes a whole stripe, and lists the parity shards that differ from what encoding would give. **The list is unsafe to repair from,** since a listed shard may be sound and the data damaged. See below. |
+| `code.update(multiplier, shard, offset, old_bytes, new_bytes, edit parity)` | Brings that range of the whole parity shards up to date with a change to one data shard. The offset is in bytes. **Apply each update exactly once,** since a retry undoes it. See below. |
 | `RepairPlan.new(code, survivors, wanted)` | Plans a repair of data or parity. List the survivors most preferred first. It keeps each that isn't a combination of earlier ones, and `plan.reads` has just the kept ones that are used, which may be fewer than k. |
 | `plan.run(multiplier, sources, edit targets)` | Takes the shards in `plan.reads`, and fills those in `plan.wanted`, with the constants in `plan.rows`. One plan serves any number of stripes, of any length. It can't tell if a source is damaged. |
 | `code.converted(conversion)` | Gives the code under which converted stripes are still valid. That's seldom the other field's standard code, so keep its rows. |
@@ -99,6 +99,19 @@ A code has k data shards and m parity shards, with at least one of each and at m
 Making a code fails with a `CodeError`, and planning with a `PlanError`, whose `:lost` names the wanted shards that the survivors don't determine. A call on shards fails with a `BufferError` for the faults above, and otherwise with a `StripeError`.
 
 Encoding and running a plan are each one call of `combine`. Like updating, they allocate nothing. Checking allocates up to 16 KiB of working space and a few words for each shard, however long those are. Planning takes up to k × m × min(k, m) products, which is about a second for 512 + 512 shards, so keep a large plan.
+
+### When checking lists a shard
+The list says which parity disagrees with the data, and not which shard is damaged. A damaged data shard gets sound parity listed, and is never listed itself. If you rebuild the listed shards, the stripe checks clean with the damage in it, and the parity that could have saved your data is gone.
+
+So overwrite nothing until you know which shards are damaged:
+
+- **Keep a checksum of each shard.** Treat those that fail theirs as lost, and repair them with only the others as survivors.
+- **Without checksums, the shards alone can't always tell.** If a standard code has two or more parity shards, and only one shard is damaged, rebuild each shard in turn from all the others, into a spare buffer. Only the damaged one's replacement makes the stripe check clean. If more may be damaged, that can pick the wrong one, so restore the stripe from another copy.
+
+### When you can't tell whether an update was applied
+Each update must be applied exactly once. It adds a difference to the parity, and adding that again takes it away. So a retry succeeds and leaves the old parity, and a later repair gives back your old bytes. Only an update that was refused is safe to retry, since it changed nothing.
+
+If you can't tell, as after a crash, don't update again, and don't repair from that parity. Write the new bytes to the data shard, and then `encode` the whole stripe again, which is safe to repeat. That trusts every data shard, so test their checksums first. To recover even if a data shard is lost meanwhile, update a copy of the parity, and save it with the new bytes before you overwrite anything. Writing those out is safe to repeat too.
 
 ## Matching another coder's generator
 If your rows are powers of g, and another coder's are powers of h, name both bases:

@@ -257,7 +257,8 @@ pub spec fn Code.differs(self, shards: [[u8]], shard: Int) -> Bool {
 }
 
 // Takes a whole stripe, and lists in rising order the parity shards that differ from what encoding
-// would give. That includes any that holds a symbol outside the field.
+// would give. That includes any that holds a symbol outside the field. A listed shard may be sound
+// and the data damaged, so the list is unsafe to repair from.
 pub fn Code.check(self, multiplier: Multiplier, shards: [[u8]]) -> List<Int>
     fails StripeError | BufferError {
   claim succeeds == (suits(@field, multiplier) and @has_shape(shards))
@@ -300,6 +301,7 @@ spec fn Code.lists_differing(self, shards: [[u8]], end: Int, list: [Int]) -> Boo
 
 // Brings the parity up to date with a change to one data shard, whose bytes from `offset` were
 // `old_bytes` and are now `new_bytes`. The parity shards are whole, and only that range changes.
+// Apply each update exactly once, since a second time undoes it.
 pub fn Code.update(
   self,
   multiplier: Multiplier,
