@@ -48,7 +48,7 @@ fn main() {
 }
 ```
 
-If you do, hand over a whole stripe, since `combine` is about twice as fast as a call for each pair of shards:
+If you do, hand over a whole stripe, since `combine` keeps up with a call for each pair of shards, and is often faster (see [Speed](#speed)):
 
 ```stet
 // parity[0] = "left" + "over", and parity[1] = 7 * "left" + 9 * "over"
@@ -98,7 +98,7 @@ A code has k data shards and m parity shards, with at least one of each and at m
 
 Making a code fails with a `CodeError`, and planning with a `PlanError`, whose `:lost` names the wanted shards that the survivors don't determine. A call on shards fails with a `BufferError` for the faults above, and otherwise with a `StripeError`.
 
-Encoding and running a plan are each one call of `combine`. Like updating, they allocate nothing. Checking allocates up to 16 KiB of working space and a few words for each shard, however long those are. Planning takes up to k × m × min(k, m) products, which is about a second for 512 + 512 shards, so keep a large plan.
+Encoding and running a plan are each one call of `combine`. Like updating, they allocate nothing. Checking allocates up to 16 KiB of working space and a few words for each shard, however long those are. Planning takes up to k × m × min(k, m) products, so keep a large plan. For 512 + 512 shards at width 64, that's about a second with the usual polynomial, and up to about three with any other.
 
 ### When checking lists a shard
 The list says which parity disagrees with the data, and not which shard is damaged. A damaged data shard gets sound parity listed, and is never listed itself. If you rebuild the listed shards, the stripe checks clean with the damage in it, and the parity that could have saved your data is gone.
@@ -135,9 +135,9 @@ The bases can be any generators that suit each other, and the two fields may be 
 | `BaseError.sums_not_preserved` | Both are generators, but they don't suit each other. |
 
 ## The methods
-Buffers of more than a few symbols get split tables. Shorter ones get logarithms or a tower, which need no tables for each constant, if those take at most 32 KiB. `Multiplier.using` gives the larger ones. Plain shift-and-XOR is for when none of those tables fit, and is 100 to 500 times slower on a long buffer.
+Buffers of more than a few symbols get split tables. Shorter ones get logarithms or a tower, which need no tables for each constant, if those take at most 32 KiB. `Multiplier.using` gives the larger ones. Plain shift-and-XOR is for when none of those tables fit, and is 100 to 600 times slower on a long buffer.
 
-`combine` builds larger split tables that serve four targets at once, if they fit beside the logarithms or the tower. Otherwise, and for a very small stripe, it works a pair of shards at a time. So at some widths, a little more allowance can slow it down, by making room for larger logarithms or a larger tower.
+`combine` builds larger split tables that serve up to four targets at once, if they fit beside the logarithms or the tower, and it estimates that they're quicker for those targets' rows. Otherwise it works a pair of shards at a time, as it does for rows that are mostly zeros. So at some widths, a little more allowance can slow it down, by making room for larger logarithms or a larger tower.
 
 Split tables are built on the call's stack. The most that a call needs there is about 52 KB, for `combine` in GF(2^64).
 
@@ -151,16 +151,33 @@ Split tables are built on the call's stack. The most that a call needs there is 
 | `combine`'s split tables | 1,536 | 4,608 | 13,824 | 41,472 | all |
 | `Multiplier.new`, with room to spare | 3,072 | 8,192 | 23,552 | 41,472 | all |
 
-These are rough speeds on one core of a 2.1 GHz Xeon with AVX-512. A stripe is 10 sources and 4 targets, and counts the bytes of its sources. With only AVX2, expect a little over half on long buffers, and less on short ones. bench/main.stet times each method on your machine, and coder/main.stet times a coder's work.
+## Speed
+These are rough speeds on one core of an AMD EPYC with AVX-512, with an allowance of 64 KiB, and shards that are in the cache. The polynomials are 0x11d, 0x1100b, 0x100400007 and 0x1000000000000001b. The stripes are those of standard codes, and GB/s counts the bytes of their sources.
 
 | | GF(2^8) | GF(2^16) | GF(2^32) | GF(2^64) |
 |-|-:|-:|-:|-:|
-| `multiply_add` of 16 KiB, in GB/s | 44 | 25 | 14 | 8 |
-| `multiply_add` of 64 bytes, in ns | 12 | 14 | 16 | 26 |
-| `combine` of 16 KiB shards, in GB/s | 18 | 10 | 7 | 4 |
-| `combine` of 64-byte shards, in ns | 110 | 150 | 240 | 490 |
+| `multiply_add` of 16 KiB, in GB/s | 90 | 60 | 25 | 12 |
+| `multiply_add` of 64 bytes, in ns | 10 | 11 | 14 | 26 |
+| Encoding 10 + 4 shards of 16 KiB, in GB/s | 28 | 16 | 11 | 7 |
+| Encoding 10 + 4 shards of 64 bytes, in ns | 100 | 120 | 220 | 410 |
 
-A polynomial with few terms, as the usual ones are, is faster than a dense one in `combine` and in `field.multiply`.
+*Pair calls* are a loop that fills each target in turn, by a `multiply` or `multiply_add` for each source. This is how many times as fast as those a whole stripe is encoded:
+
+| Stripe | GF(2^8) | GF(2^16) | GF(2^32) | GF(2^64) |
+|-|-:|-:|-:|-:|
+| 10 + 4 shards of 64 bytes | 3.8 | 3.5 | 2.4 | 2.4 |
+| 10 + 4 shards of 16 KiB | 1.2 | 1.1 | 1.8 | 2.3 |
+| 10 + 2 shards of 16 KiB | 1.1 | 1.0 | 1.7 | 2.1 |
+| 4 + 2 shards of 16 KiB | 1.1 | 1.0 | 1.5 | 1.8 |
+| One parity shard, or only local groups, of 16 KiB or more | 1.0 | 1.0 | 1.0 | 1.0 |
+
+Whatever the rows, combining, encoding and running a plan take at most about a quarter longer than pair calls, plus some 10 ns to check the stripe's shape. Checking takes at most about a quarter longer than with an allowance of 2 KiB. A loop that goes source by source can still be up to twice as fast, if the stripe outgrows the cache and its rows are sparse but overlap.
+
+With only AVX2, expect a little over half the speed on long buffers, and less on short ones. `combine`'s estimates are for AVX-512, so without it a stripe can take up to about three times as long as pair calls, mostly if its shards are 512 bytes or less.
+
+A polynomial with few terms, as the usual ones are, is faster than a dense one in `combine`, and up to about three times as fast in `field.multiply`.
+
+bench/main.stet times each method on your machine, and coder/main.stet times a coder's work. speed/main.stet compares stripes with pair calls.
 
 ## What's proved
 These hold for every polynomial, width, allowance and buffer, with one exception: at width 61, telling which elements are generators is only tested.
@@ -212,8 +229,10 @@ Three mistakes of yours also panic: a number outside the field in a call on sing
 - The bases that suit g are the squarings that are described above, and no pair of bases panics. Every pair is compared with a plain table of powers, in two fields of each width up to 6.
 - Which fault a refused call reports, where the rules above don't say.
 - Optimized builds update, check and repair stripes of up to 1,024 shards.
-- Which method is picked for a buffer.
+- Which method is picked for a buffer or a stripe.
+- With AVX-512, local groups and two parity shards keep within a quarter of pair calls, and 400 random codes within a half. Planning takes at most three times as long with a random polynomial as with the usual one of width 64.
+- The search for one damaged shard, and encoding again after an update, on the first example's stripe.
 
 The tests also compare products, stripes and conversions with a second plain version, in core/plain.tests, and with published answers such as the AES standard's. So a slip in core/model.stet would show. They compare plans with a slow model too, in core/repair.tests.
 
-Speeds, and the memory that checking takes, are only measured by hand.
+The other speeds, and the memory that checking takes, are only measured by hand.
