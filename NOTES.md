@@ -1,7 +1,7 @@
 # Notes
 
 ## Open questions
-- **Is it right to refuse two generators whose powers can't be matched without breaking sums?** The ticket sends each power of g to the same power of h, and asks only that both be generators. But that map preserves sums only if g and h are roots of the same irreducible polynomial. From 0x11d with 02, that's 8 of the 128 generators of 0x11b. With 06, say, the map has no bit matrix, and converted stripes would fail their checks. Rule 5 outranks the ticket, so we refuse such a pair, as a fault of its own kind. To move data to such a coder, convert it by `Conversion.new`, and encode it again with that coder's rows.
+None.
 
 ## Rules that must always hold
 1. Whichever method runs, I get exactly the bytes that plain shift-and-XOR multiplication gives.
@@ -21,6 +21,7 @@
 - `Multiplier.new` keeps logarithms or a tower only if they take at most 32 KiB, and `combine`'s tables only get the room that those leave. When no tables fit, buffers get plain shift-and-XOR.
 - Conversions from `Conversion.new` agree with each other. A to A changes nothing, B to A undoes A to B, and A to B to C is the same as A to C.
 - The map that `Conversion.new` uses is the one that matches up the two fields' smallest roots of the polynomial of `Field.of_width`.
+- To move data to a coder whose generator is refused because sums wouldn't be preserved, convert it by `Conversion.new`, and encode it again with that coder's rows.
 - If a conversion from two bases has several faults, it reports the first of these: the widths, either base outside its field, either base not a generator, and sums that wouldn't be preserved.
 - The allowance covers lookup tables, both those that a multiplier keeps and those that one call builds. Calls that run at the same time each build their own split tables.
 - The allowance doesn't cover working space on the stack, which is up to about 16 KiB, the allocator's own overhead, or a bit matrix, which takes at most 512 bytes. Building a tower or a conversion briefly uses a few of those.
