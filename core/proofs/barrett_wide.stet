@@ -228,9 +228,6 @@ proof fn three_products_give_words(a: u64, b: u64, low: u64, high: u64) {
     term_by_three_products(a, b, 64 + k)
     carryless.bit_of_product(a, b, 64, 64, k)
   }
-
-  words.same_bits_are_equal(low, product_from(a, b, 0))
-  words.same_bits_are_equal(high, product_from(a, b, 64))
 }
 
 proof fn words_give_product(barrett: Barrett, m: Modulus, a: u64, b: u64, low: u64, high: u64) {
