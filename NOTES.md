@@ -1,8 +1,5 @@
 # Notes
 
-## Open questions
-None.
-
 ## Rules that must always hold
 1. Whichever method runs, I get exactly the bytes that plain shift-and-XOR multiplication gives.
 2. A polynomial that factors is refused, and one that doesn't is accepted.
@@ -16,27 +13,29 @@ None.
 10. `Conversion.new` always gives the same map for two fields, so the data that I've saved stays readable.
 
 ## Other rules
-- Symbols of 4 bits aren't packed two to a byte.
-- A representation is a field's polynomial. Normal bases aren't offered, and the tower's own coordinates never leave the package.
-- `Multiplier.new` keeps logarithms or a tower only if they take at most 32 KiB, and `combine`'s tables only get the room that those leave. When no tables fit, buffers get plain shift-and-XOR.
-- Conversions from `Conversion.new` agree with each other. A to A changes nothing, B to A undoes A to B, and A to B to C is the same as A to C.
-- The map that `Conversion.new` uses is the one that matches up the two fields' smallest roots of the polynomial of `Field.of_width`.
-- To move data to a coder whose generator is refused because sums wouldn't be preserved, convert it by `Conversion.new`, and encode it again with that coder's rows.
-- If a conversion from two bases has several faults, it reports the first of these: the widths, either base outside its field, either base not a generator, and sums that wouldn't be preserved.
-- The allowance covers lookup tables, both those that a multiplier keeps and those that one call builds. Calls that run at the same time each build their own split tables.
-- The allowance doesn't cover working space on the stack, which is up to about 16 KiB, the allocator's own overhead, or a bit matrix, which takes at most 512 bytes. Building a tower or a conversion briefly uses a few of those.
-- `multiply_add` doesn't check its target, and leaves any spare bits there as they were.
-- If a call has several faults, it reports the first of these: the constant, the sizes, a partial symbol, and the first symbol that's outside the field.
-- `combine` reports a matrix of the wrong shape as sizes that differ, and counts a bad symbol's place within the first source that has one. With no sources, it fills its targets with zeros.
-- A multiplier from `Multiplier.using` never builds `combine`'s larger tables.
-- Every element to the power of 0 is 1, even 0.
-- Both x and x + 1 define GF(2), whose generator is 1. A base of 0 is refused there too, though its power of 0 is 1.
 
-### Repair codes
+### Fields and conversions
+- A representation is a field's polynomial. Normal bases aren't offered, and the tower's own coordinates never leave the package.
+- Every element to the power of 0 is 1, even 0.
+- Both x and x + 1 define GF(2), whose generator is 1.
+- `Conversion.new` matches up the two fields' smallest roots of the polynomial of `Field.of_width`. So A to A changes nothing, and A to B to C is the same as A to C.
+- To move data to a coder whose generator is refused because sums wouldn't be preserved, convert it by `Conversion.new`, and encode it again with that coder's rows.
+
+### Memory
+- The allowance covers only lookup tables: those that a multiplier keeps, and those that one call builds. Calls that run at the same time each build their own. It leaves out:
+  - working space on the stack, which is up to about 16 KiB, or 19 KiB without AVX2
+  - the allocator's overhead, a code's entries, a plan's constants, and the working space that checking allocates
+  - bit matrices, which take at most 512 bytes each. Building a tower or a conversion briefly uses a few.
+- A multiplier from `Multiplier.using` never builds `combine`'s larger tables.
+
+### Buffers and shards
+- `multiply_add` and an update don't check the symbols that they add to, and leave any spare bits there as they were.
+- A sum of no shards is zeros. So `combine` with no sources fills its targets with zeros, and so does a plan for a shard that's always zero, which reads nothing for it.
 - A caller's own code may have rows that are zero or repeated, and more shards than its field has elements.
-- Checking lists a parity shard that holds a symbol outside the field, and doesn't refuse it. A data shard that holds one is refused, as it is in encoding.
-- An update's range is whole symbols, starts on a symbol and lies within the parity. It may be empty, even at the parity's end. The parity shards have to be the same whole number of symbols, and as in `multiply_add`, their spare bits stay as they were.
-- A plan for a shard that's always zero reads nothing for it, and fills its target with zeros.
-- A shard's number that's out of range, or appears twice among the survivors and the wanted together, is refused before anything is called lost. The first such number is reported, survivors first.
-- The allowance doesn't count a code's entries, a plan's constants, or the working space that checking allocates.
-- If a call on shards has several faults, it reports the first of these: the multiplier's polynomial, the number of shards, an update's shard number, the sizes, a partial symbol, an update's offset within a symbol, its range, and the first symbol that's outside the field. An update counts that symbol's place within the old bytes, or else the new.
+- Checking lists a parity shard that holds a symbol outside the field, but refuses a data shard that holds one.
+- An update's range is whole symbols, starts on a symbol and lies within the parity. It may be empty, even at the parity's end. The parity shards have to be the same whole number of symbols.
+
+### Which fault is reported
+- A call on buffers or shards reports the first of these faults that it has: the multiplier's polynomial, the number of shards, an update's shard number, a constant, the sizes, a partial symbol, an update's offset within a symbol, its range, and the first symbol that's outside the field. A matrix of the wrong shape counts as sizes that differ. A bad symbol's place is counted within the first source that has one, and an update's old bytes come before its new ones.
+- A conversion from two bases reports the first of these: the widths, either base outside its field, either base not a generator, and sums that wouldn't be preserved.
+- Planning reports the first shard number that's out of range, or appears twice among the survivors and the wanted together, before it calls anything lost. It looks at the survivors first.
