@@ -1,6 +1,5 @@
 import random
-import ./plain
-import ./samples { awkward_element, random_buffer, random_field }
+import ./samples { expect_plain_stripe, random_field }
 
 // A multiplier only comes here where that's quickest, so this goes straight to each version. Every
 // eighth width takes a second pass, which mustn't add the overlap of its last two blocks twice.
@@ -10,19 +9,14 @@ test "each number of targets gets the plain bytes at every width" {
   field = random_field(width, edit rng)
   source_count = if width % 8 == 0 { max_sources + 1 } else { rng.between(1, 4) }
   symbol_count = rng.between(65, 130)
-  matrix = List.filled_by(target_count, _ => {
-    List.filled_by(source_count, _ => awkward_element(field, edit rng))
-  })
-
-  sources = List.filled_by(source_count, _ => random_buffer(field, symbol_count, edit rng))
-  length = sources[0].size
-  var targets = List.filled_by(target_count, _ => rng.bytes(length))
-  combine(
-    field.modulus,
-    Reciprocal.of(field.modulus),
-    matrix,
-    sources.map(source => source[..]),
-    edit targets,
+  expect_plain_stripe(
+    field,
+    source_count,
+    target_count,
+    symbol_count,
+    edit rng,
+    (matrix, sources, edit targets) => {
+      combine(field.modulus, Reciprocal.of(field.modulus), matrix, sources, edit targets)
+    },
   )
-  expect targets == matrix.map(row => plain.combine(field.polynomial(), row, sources, length))
 }

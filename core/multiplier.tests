@@ -1,7 +1,9 @@
 import random { Rng }
 import ./modulus { Width }
 import ./plain
-import ./samples { awkward_element, random_buffer, random_element, random_field }
+import ./samples {
+  awkward_element, expect_plain_stripe, random_buffer, random_element, random_field,
+}
 
 const plenty = 1 << 20
 
@@ -150,36 +152,33 @@ test "kept tables and split tables have to fit together" {
   expect Multiplier.new(field, both - 1).table_bytes() == 608 + 32
 }
 
-// Compares `combine` with plain multiplication, on a random stripe of this shape.
-fn expect_plain_stripe(
+fn expect_plain_combine(
   multiplier: Multiplier,
   source_count: Size,
   target_count: Size,
   symbol_count: Size,
   edit rng: Rng,
 ) {
-  field = multiplier.field
-  length = symbol_count * field.symbol_size()
-  matrix = List.filled_by(target_count, _ => {
-    List.filled_by(source_count, _ => awkward_element(field, edit rng))
-  })
-
-  sources = List.filled_by(source_count, _ => random_buffer(field, symbol_count, edit rng))
-  var targets = List.filled_by(target_count, _ => rng.bytes(length))
-  multiplier.combine(matrix, sources.map(source => source[..]), edit targets)
-  expect targets == matrix.map(row => plain.combine(field.polynomial(), row, sources, length))
+  expect_plain_stripe(
+    multiplier.field,
+    source_count,
+    target_count,
+    symbol_count,
+    edit rng,
+    (matrix, sources, edit targets) => multiplier.combine(matrix, sources, edit targets),
+  )
 }
 
 test "any stripe gets the plain bytes" (width: Width, symbol_count: u8, seed: u64) {
   var rng = random.new(seed)
   multiplier = Multiplier.new(random_field(width, edit rng), rng.below(1 << rng.between(0, 17)))
-  expect_plain_stripe(multiplier, rng.below(7), rng.below(6), symbol_count % 80, edit rng)
+  expect_plain_combine(multiplier, rng.below(7), rng.below(6), symbol_count % 80, edit rng)
 }
 
 test "every method combines stripes, even empty ones" {
   var rng = random.new(3)
   multiplier = Multiplier.using(each(Method.all), Field.of_width(12), plenty)
-  expect_plain_stripe(multiplier, each(0, 1, 3), each(0, 1, 2), each(0, 5), edit rng)
+  expect_plain_combine(multiplier, each(0, 1, 3), each(0, 1, 2), each(0, 5), edit rng)
 }
 
 test "a stripe that's refused says why, and changes nothing" {
@@ -268,7 +267,7 @@ test "short shards get the plain bytes at every width" {
   var rng = random.new(width)
   multiplier = Multiplier.new(random_field(width, edit rng), 1 << 16)
   for target_count in 1..=5 {
-    expect_plain_stripe(multiplier, rng.between(4, 6), target_count, rng.below(20), edit rng)
+    expect_plain_combine(multiplier, rng.between(4, 6), target_count, rng.below(20), edit rng)
   }
 }
 
@@ -276,14 +275,14 @@ test "long shards get the plain bytes at every width" {
   width = each(1..=64)
   var rng = random.new(width)
   multiplier = Multiplier.new(random_field(width, edit rng), 1 << 16)
-  expect_plain_stripe(multiplier, 4, rng.between(2, 4), rng.between(65, 130), edit rng)
+  expect_plain_combine(multiplier, 4, rng.between(2, 4), rng.between(65, 130), edit rng)
 }
 
 // The second pass adds to the first, so it mustn't do the overlap of its last two blocks twice.
 test "a stripe may have more sources and targets than one pass takes" {
   var rng = random.new(5)
   multiplier = Multiplier.new(Field.of_width(each(8, 16, 32, 64)), plenty)
-  expect_plain_stripe(multiplier, hankel.max_sources + 1, 6, each(65, 128), edit rng)
+  expect_plain_combine(multiplier, hankel.max_sources + 1, 6, each(65, 128), edit rng)
 }
 
 test "stripes get their own tables only if those fit beside the kept ones" {

@@ -1,8 +1,9 @@
-// Makes fields and their elements for the tests.
+// Makes fields, elements and buffers for the tests, and tries ways of combining them.
 
 import random { Rng }
 import ./field { Field }
 import ./modulus { Width }
+import ./plain
 
 // A field whose polynomial is drawn at random, and so is seldom sparse or primitive by design.
 pub fn random_field(width: Width, edit rng: Rng) -> Field {
@@ -30,4 +31,24 @@ pub fn random_buffer(field: Field, symbol_count: Size, edit rng: Rng) -> List<u8
   }
 
   buffer
+}
+
+// Compares a way of combining with plain multiplication, on a random stripe of this shape.
+pub fn expect_plain_stripe<E>(
+  field: Field,
+  source_count: Size,
+  target_count: Size,
+  symbol_count: Size,
+  edit rng: Rng,
+  combine: fn([List<u64>], [[u8]], edit [List<u8>]) fails E,
+) fails E {
+  length = symbol_count * field.symbol_size()
+  matrix = List.filled_by(target_count, _ => {
+    List.filled_by(source_count, _ => awkward_element(field, edit rng))
+  })
+
+  sources = List.filled_by(source_count, _ => random_buffer(field, symbol_count, edit rng))
+  var targets = List.filled_by(target_count, _ => rng.bytes(length))
+  combine(matrix, sources.map(source => source[..]), edit targets)
+  expect targets == matrix.map(row => plain.combine(field.polynomial(), row, sources, length))
 }
