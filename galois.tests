@@ -1,3 +1,5 @@
+import ./core/sample_codes { borrowed, small_code, small_stripe }
+
 test "the README's repair gives back its lost shards" {
   code = Code.standard(Field.new(0x11d), data_count: 4, parity_count: 2)
   multiplier = Multiplier.new(code.field, allowance: 64 << 10)
@@ -12,21 +14,14 @@ test "the README's repair gives back its lost shards" {
   expect "{rebuilt[0].utf8_lossy()} {rebuilt[1].utf8_lossy()}" == "cd ab"
 }
 
-// The stripe of the README's first example.
-fn sample_stripe() -> List<List<u8>> {
-  "abcdefgh".bytes.chunks(2).map(shard => copy shard) + [[0xa1, 0x0c], [0xe1, 0x82]]
-}
-
-fn sample_code() -> Code { Code.standard(Field.new(0x11d), 4, 2) }
-
 fn listed(stripe: [List<u8>]) -> List<Int> {
-  code = sample_code()
-  code.check(Multiplier.new(code.field, 64 << 10), stripe.map(shard => shard[..]))
+  code = small_code()
+  code.check(Multiplier.new(code.field, 64 << 10), borrowed(stripe))
 }
 
 // A copy of the stripe, with the wanted shards rebuilt from all the others.
 fn with_rebuilt(stripe: [List<u8>], wanted: [Int]) -> List<List<u8>> {
-  code = sample_code()
+  code = small_code()
   survivors = List.filled_by(stripe.size, shard => shard).filter(shard => not wanted.has(shard))
   plan = RepairPlan.new(code, survivors, wanted)
   var rebuilt = wanted.map(shard => stripe[shard]), whole = copy stripe
@@ -37,37 +32,37 @@ fn with_rebuilt(stripe: [List<u8>], wanted: [Int]) -> List<List<u8>> {
 }
 
 test "repairing what checking lists hides damaged data, as the README warns" {
-  var stripe = sample_stripe()
+  var stripe = small_stripe()
   stripe[0][0] = 'A'
   expect listed(stripe) == [4, 5]
 
   ruined = with_rebuilt(stripe, [4, 5])
   expect ruined[4..] == [[0xa9, 0x0c], [0xb8, 0x82]] and listed(ruined).is_empty()
-  expect with_rebuilt(stripe, [0]) == sample_stripe()
+  expect with_rebuilt(stripe, [0]) == small_stripe()
 }
 
 test "the README's search finds any one damaged shard" (flips: u16) {
   (damaged, tried) = (each(0..6), each(0..6))
-  var stripe = sample_stripe()
+  var stripe = small_stripe()
   for at, byte in flips.le_bytes() { stripe[damaged][at] ^= byte }
   replaced = with_rebuilt(stripe, [tried])
   expect listed(replaced).is_empty() == (tried == damaged or flips == 0)
-  if tried == damaged { expect replaced == sample_stripe() }
+  if tried == damaged { expect replaced == small_stripe() }
 }
 
 test "a retry undoes an update, and encoding again recovers, as the README says" {
-  code = sample_code()
+  code = small_code()
   multiplier = Multiplier.new(code.field, 64 << 10)
-  var stripe = sample_stripe()
+  var stripe = small_stripe()
   code.update(multiplier, 0, 0, "ab", "XY", edit stripe[4..])
   expect stripe[4..] == [[0xe8, 0xcb], [0xec, 0xdc]]
   code.update(multiplier, 0, 0, "ab", "XY", edit stripe[4..])
-  expect stripe == sample_stripe()
+  expect stripe == small_stripe()
 
   stripe[0] = copy "XY".bytes
   expect listed(stripe) == [4, 5]
   var parity = copy stripe[4..]
-  code.encode(multiplier, stripe[..4].map(shard => shard[..]), edit parity)
+  code.encode(multiplier, borrowed(stripe[..4]), edit parity)
   expect parity == [[0xe8, 0xcb], [0xec, 0xdc]]
 }
 

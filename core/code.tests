@@ -4,9 +4,9 @@ import ./pieces { piece_size }
 import ./plain
 import ./sample_codes {
   ascii, borrowed, local_code, local_stripe, plain_parity, random_code, random_multiplier,
-  random_stripe, repeated, small_code,
+  random_stripe, repeated, small_code, small_stripe,
 }
-import ./samples { random_buffer, random_element, random_field }
+import ./samples { converted_bytes, random_buffer, random_element, random_field }
 
 test "standard codes have the ticket's rows" {
   small = Code.standard(Field.new(0x11d), 4, 2)
@@ -142,7 +142,7 @@ test "a bad symbol at the end of the data is found before any parity is written"
 test "checking the ticket's stripe lists the parity that differs" {
   small = small_code()
   multiplier = Multiplier.new(small.field, 4096)
-  var stripe = ascii("ab cd ef gh") + [[0xa1, 0x0c], [0xe1, 0x82]]
+  var stripe = small_stripe()
   expect small.check(multiplier, borrowed(stripe)).is_empty()
 
   stripe[0][0] = 'A'
@@ -285,12 +285,7 @@ test "a bad symbol in an update's last piece is found before any parity is writt
 }
 
 fn converted_shards(conversion: Conversion, shards: [List<u8>]) -> List<List<u8>> {
-  var converted = copy shards
-  for index, shard in shards {
-    conversion.convert_buffer(shard, edit converted[index], 4096)
-  }
-
-  converted
+  shards.map(shard => converted_bytes(conversion, shard))
 }
 
 test "the ticket's stripe is still valid under the converted code" {
@@ -300,7 +295,7 @@ test "the ticket's stripe is still valid under the converted code" {
   expect code.field == aes and code.rows == [[0x52, 0xcb, 0x7b, 0xd1], [0xcb, 0x52, 0xd1, 0x7b]]
   expect code.rows != Code.standard(aes, 4, 2).rows
 
-  stripe = converted_shards(conversion, ascii("ab cd ef gh") + [[0xa1, 0x0c], [0xe1, 0x82]])
+  stripe = converted_shards(conversion, small_stripe())
   expect stripe.flatten()
     == [0x67, 0x65, 0x64, 0x63, 0x62, 0x60, 0x61, 0x69, 0xcd, 0x0a, 0x98, 0xfc]
   expect code.check(Multiplier.new(aes, 4096), borrowed(stripe)).is_empty()

@@ -1,7 +1,7 @@
 import random
 import ./modulus { Width }
 import ./plain
-import ./samples { awkward_element, random_buffer, random_element, random_field }
+import ./samples { awkward_element, converted_bytes, random_buffer, random_element, random_field }
 
 test "every sum and product of bytes is preserved" {
   conversion = Conversion.new(Field.new(0x11d), Field.new(0x11b))
@@ -75,12 +75,6 @@ test "what can't be converted is refused, and changes nothing" {
 
 fn matching(from: i128, from_base: u64, to: i128, to_base: u64) -> Conversion {
   Conversion.of_generators(Field.new(from), from_base, Field.new(to), to_base)
-}
-
-fn converted_bytes(conversion: Conversion, source: [u8]) -> List<u8> {
-  var target = List.filled(source.size, u8(0))
-  conversion.convert_buffer(source, edit target, 4096)
-  target
 }
 
 test "the powers of 02 become those of e5, and come back" {

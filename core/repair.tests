@@ -3,7 +3,7 @@ import ./modulus { Width }
 import ./plain
 import ./sample_codes {
   ascii, borrowed, local_code, local_stripe, random_code, random_multiplier, random_stripe,
-  small_code,
+  small_code, small_stripe,
 }
 
 // What the plan fills its targets with, given just the shards that it reads.
@@ -16,7 +16,7 @@ fn repaired(plan: RepairPlan, multiplier: Multiplier, stripe: [List<u8>]) -> Lis
 test "the ticket's plans for the small code" {
   code = small_code()
   multiplier = Multiplier.new(code.field, 4096)
-  stripe = ascii("ab cd ef gh") + [[0xa1, 0x0c], [0xe1, 0x82]]
+  stripe = small_stripe()
   of_data = RepairPlan.new(code, [5, 4, 3, 2], [1, 0])
   expect of_data.reads == [5, 4, 3, 2] and repaired(of_data, multiplier, stripe) == ascii("cd ab")
 

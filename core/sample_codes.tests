@@ -8,7 +8,10 @@ import ./multiplier { Multiplier }
 import ./plain
 import ./samples { awkward_element, random_buffer, random_field }
 
+// The code and the stripe of the README's first example.
 pub fn small_code() -> Code { Code.standard(Field.new(0x11d), 4, 2) }
+
+pub fn small_stripe() -> List<List<u8>> { ascii("ab cd ef gh") + [[0xa1, 0x0c], [0xe1, 0x82]] }
 
 // A parity shard adds up each group of four data shards.
 pub fn local_code() -> Code {

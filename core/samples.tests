@@ -1,6 +1,7 @@
-// Makes fields, elements and buffers for the tests, and tries ways of combining them.
+// Makes fields, elements and buffers for the tests, and converts and combines those buffers.
 
 import random { Rng }
+import ./conversion { Conversion }
 import ./field { Field }
 import ./modulus { Width }
 import ./plain
@@ -31,6 +32,13 @@ pub fn random_buffer(field: Field, symbol_count: Size, edit rng: Rng) -> List<u8
   }
 
   buffer
+}
+
+// The target doesn't start as zeros, which would hide a conversion that added to it.
+pub fn converted_bytes(conversion: Conversion, source: [u8]) -> List<u8> {
+  var target = List.filled(source.size, u8('?'))
+  conversion.convert_buffer(source, edit target, 4096)
+  target
 }
 
 // Compares a way of combining with plain multiplication, on a random stripe of this shape.
