@@ -1,5 +1,8 @@
-// Binary field arithmetic for repair codes. Build a Field from a polynomial, multiply buffers in it
-// with a Multiplier, and move data to another field of the same size with a Conversion.
+// Repair codes, and the binary field arithmetic that they need.
+//
+// Build a Field from a polynomial, and multiply buffers in it with a Multiplier. A Code works out
+// parity shards from data shards, and checks and updates them. A RepairPlan rebuilds lost shards
+// from those that survive. A Conversion moves data and codes to another field of the same size.
 
 pub module
 

@@ -8,7 +8,7 @@ import ./sample_codes {
 }
 import ./samples { converted_bytes, random_buffer, random_element, random_field }
 
-test "standard codes have the ticket's rows" {
+test "standard codes of 4 + 2 and 2 + 2 have their known rows" {
   small = Code.standard(Field.new(0x11d), 4, 2)
   expect small.rows == [[0x47, 0xa7, 0x7a, 0xba], [0xa7, 0x47, 0xba, 0x7a]]
   expect small.data_count == 4 and small.parity_count() == 2 and small.shard_count() == 6
@@ -57,7 +57,7 @@ test "a caller's own rows that are refused say why" {
   expect Code.new(field, [List.filled(1024, u64(1))]) fails :too_many_shards
 }
 
-test "the ticket's data gets the ticket's parity" {
+test "encoding overwrites the parity with its known bytes, at widths 8 and 16" {
   small = small_code()
   var parity = ascii("?? ??")
   small.encode(Multiplier.new(small.field, 4096), borrowed(ascii("ab cd ef gh")), edit parity)
@@ -69,7 +69,7 @@ test "the ticket's data gets the ticket's parity" {
   expect parity == [[0xe8, 0x9e, 0x13, 0x9c, 0x17, 0x6f], [0xe9, 0x9d, 0xe9, 0x6e, 0x13, 0x9c]]
 }
 
-test "long shards of 4 + 2 get the ticket's parity" {
+test "long shards that repeat two bytes get parity that repeats, at either allowance" {
   (polynomial, first, second) = each(
     (i128(0x11d), [u8(0xa1), 0x0c], [u8(0xe1), 0x82]),
     (i128(0x1_100b), [u8(0x9b), 0xe6], [u8(0xc0), 0xe8]),
@@ -139,7 +139,7 @@ test "a bad symbol at the end of the data is found before any parity is written"
   expect parity == ascii("abc def ghi jkl")
 }
 
-test "checking the ticket's stripe lists the parity that differs" {
+test "checking lists all the parity for damaged data, and just the one for damaged parity" {
   small = small_code()
   multiplier = Multiplier.new(small.field, 4096)
   var stripe = small_stripe()
@@ -203,7 +203,7 @@ test "a check that's refused says why" {
     and at == piece_size / 2 + 1
 }
 
-test "the ticket's update changes just its range, and its bad ones change nothing" {
+test "an update changes just its range, and one that's out of place changes nothing" {
   code = Code.standard(Field.new(0x1_100b), 2, 2)
   multiplier = Multiplier.new(code.field, 4096)
   var parity = plain_parity(code, ascii("abcdef ghijkl"))
@@ -288,7 +288,7 @@ fn converted_shards(conversion: Conversion, shards: [List<u8>]) -> List<List<u8>
   shards.map(shard => converted_bytes(conversion, shard))
 }
 
-test "the ticket's stripe is still valid under the converted code" {
+test "a converted stripe is valid under the converted code, which isn't the standard one" {
   (small, aes) = (small_code(), Field.new(0x11b))
   conversion = Conversion.new(small.field, aes)
   code = small.converted(conversion)

@@ -135,7 +135,8 @@ test "each kind of fault in the bases can be told apart" {
   expect matching(0x11d, 0x02, 0x11b, 0x06) fails BaseError.sums_not_preserved
 }
 
-// The ticket's map, as a table of each element's image. It's none unless both bases are generators.
+// The map that sends each power of one base to the same power of the other, as a table of each
+// element's image. It's none unless both bases are generators.
 fn matched_powers(from: i128, from_base: u64, to: i128, to_base: u64) -> List<u64>? {
   count = Int(plain.largest(from)) + 1
   var images = List.filled(count, u64(0)), source: u64 = 1, target: u64 = 1

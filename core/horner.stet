@@ -3,6 +3,9 @@
 //
 // One table has the constant times each nibble, and serves every nibble of a symbol by Horner's
 // rule. Between nibbles the sum is multiplied by x^4, and a second table reduces what overflows.
+//
+// comb.stet is built on `Terms` and `total`. It gathers its own terms from many sources, and adds
+// them up here, so a change to either affects short stripes too.
 
 part proofs/horner
 

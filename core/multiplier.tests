@@ -278,7 +278,8 @@ test "long shards get the plain bytes at every width" {
   expect_plain_combine(multiplier, 4, rng.between(2, 4), rng.between(65, 130), edit rng)
 }
 
-// The second pass adds to the first, so it mustn't do the overlap of its last two blocks twice.
+// The estimate picks each group's method, so these may not take two passes. hankel.tests has
+// stripes that always do.
 test "a stripe may have more sources and targets than one pass takes" {
   var rng = random.new(5)
   multiplier = Multiplier.new(Field.of_width(each(8, 16, 32, 64)), plenty)

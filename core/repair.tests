@@ -13,7 +13,7 @@ fn repaired(plan: RepairPlan, multiplier: Multiplier, stripe: [List<u8>]) -> Lis
   targets
 }
 
-test "the ticket's plans for the small code" {
+test "a plan reads the preferred survivors to rebuild data or parity, or names what's lost" {
   code = small_code()
   multiplier = Multiplier.new(code.field, 4096)
   stripe = small_stripe()
@@ -39,7 +39,7 @@ test "a bad number is refused as one, and not as lost data" {
   expect RepairPlan.new(code, [0, 1, 2, 3, 4, 5, 6], []) fails :shard_out_of_range(6)
 }
 
-test "the ticket's plans for a code with local groups" {
+test "a plan reads only a local group, unless a global row is preferred" {
   code = Code.new(Field.new(0x11d), [[1, 1, 1, 0, 0, 0], [0, 0, 0, 1, 1, 1], [1, 2, 4, 8, 16, 32]])
   expect RepairPlan.new(code, [0, 2, 3, 4, 5, 6, 7, 8], [1]).reads == [0, 2, 6]
   expect RepairPlan.new(code, [8, 0, 2, 3, 4, 5, 6, 7], [1]).reads == [8, 0, 2, 3, 4, 5]
@@ -57,7 +57,7 @@ test "one plan gives back a shard in each of 200 local groups" {
     == lost.map(shard => stripe[shard])
 }
 
-test "the ticket's plans for a code with zero and repeated rows" {
+test "a plan skips a repeated row, and reads nothing for a row of zeros" {
   code = Code.new(Field.new(0x11d), [[0, 0], [1, 1], [1, 1]])
   expect RepairPlan.new(code, [3, 4, 0], [1]).reads == [3, 0]
 
@@ -67,7 +67,7 @@ test "the ticket's plans for a code with zero and repeated rows" {
   expect plan.reads.is_empty() and targets == [[0, 0, 0]]
 }
 
-test "a polynomial with many terms gives the ticket's parity and plan" {
+test "a polynomial with many terms gives its known parity, and a plan that undoes it" {
   code = Code.standard(Field.new(0x1_ad93_d235_94c9_3659), 2, 2)
   (multiplier, data) = (Multiplier.new(code.field, each(0, 64 << 10)), ascii("abcdefgh ijklmnop"))
   var parity = ascii("???????? ????????")
@@ -127,7 +127,8 @@ fn is_combination(code: Code, shard: Int, others: [Int]) -> Bool {
   plain.rank(polynomial, given + [vectors[shard]]) == plain.rank(polynomial, given)
 }
 
-// Follows the ticket's words on a random request, and repairs stripes of two lengths.
+// Works out by ranks which shards a random request should read, and which are lost. It compares the
+// plan with that, and repairs stripes of two lengths.
 fn expect_plain_plan(code: Code, edit rng: Rng) {
   var numbers = List.filled_by(code.shard_count(), shard => shard)
   rng.shuffle(edit numbers)
