@@ -1,4 +1,5 @@
-import ./core/sample_codes { borrowed, small_code, small_stripe }
+import ./core/sample_codes { ascii, borrowed, repaired, small_code, small_stripe }
+import ./core/samples { converted_shards }
 
 test "the README's repair gives back its lost shards" {
   code = Code.standard(Field.new(0x11d), data_count: 4, parity_count: 2)
@@ -66,6 +67,57 @@ test "a retry undoes an update, and encoding again recovers, as the README says"
   expect parity == [[0xe8, 0xcb], [0xec, 0xdc]]
 }
 
+test "a data shard that no row uses can be damaged unseen, and can't be rebuilt" {
+  code = Code.new(Field.new(0x13), [[1, 0]])
+  stripe: List<List<u8>> = [[0x01], [each(u8(0x09), 0x05)], [0x01]]
+  expect code.check(Multiplier.new(code.field, 64 << 10), borrowed(stripe)).is_empty()
+  expect RepairPlan.new(code, [0, 2], [1]) fails :lost(shards) and shards == [1]
+}
+
+fn small_plan(code: Code) -> RepairPlan { RepairPlan.new(code, [5, 4, 3, 2], [1, 0]) }
+
+test "a plan that's given its shards in the wrong order succeeds, with the wrong bytes" {
+  (code, stripe) = (small_code(), small_stripe())
+  var rebuilt = ascii("?? ??")
+  small_plan(code).run(Multiplier.new(code.field, 64 << 10), borrowed(stripe[2..]), edit rebuilt)
+  expect rebuilt == [[0x72, 0x30], [0xbb, 0x3b]]
+}
+
+test "after a conversion within one field, nothing refuses the old code or its plans" {
+  code = small_code()
+  multiplier = Multiplier.new(code.field, 64 << 10)
+  conversion = Conversion.of_generators(code.field, 0x02, code.field, 0x04)
+  stripe = converted_shards(conversion, small_stripe())
+  expect stripe
+    == [[0xb8, 0xbd], [0xbc, 0xa9], [0xa8, 0xad], [0xac, 0xf9], [0x66, 0x50], [0xab, 0x17]]
+
+  converted = code.converted(conversion)
+  expect converted.check(multiplier, borrowed(stripe)).is_empty()
+  expect repaired(small_plan(converted), multiplier, stripe) == [[0xbc, 0xa9], [0xb8, 0xbd]]
+
+  expect code.check(multiplier, borrowed(stripe)) == [4, 5]
+  expect repaired(small_plan(code), multiplier, stripe) == [[0x62, 0x00], [0xeb, 0x4d]]
+}
+
+test "when two coders' generators are refused, the data can be converted and encoded again" {
+  (ours, theirs) = (Field.new(0x11d), Field.new(0x187))
+  expect Conversion.of_generators(ours, 0x02, theirs, 0x02) fails BaseError.sums_not_preserved
+
+  data = converted_shards(Conversion.new(ours, theirs), ascii("ab cd ef gh"))
+  expect data == [[0xe0, 0xe6], [0xe7, 0xf4], [0xf5, 0xf3], [0xf2, 0x8a]]
+
+  code = Code.new(theirs, [[1, 1, 1, 1], [1, 2, 4, 8]])
+  var parity = ascii("?? ??")
+  code.encode(Multiplier.new(theirs, 64 << 10), borrowed(data), edit parity)
+  expect parity == [[0x00, 0x6b], [0x78, 0x8e]]
+}
+
+test "Conversion.new isn't the way back from a conversion of generators" {
+  (ours, theirs) = (Field.new(0x11d), Field.new(0x11b))
+  expect Conversion.of_generators(ours, 0x02, theirs, 0xe5).convert(0x02) == 0xe5
+  expect Conversion.new(theirs, ours).convert(0xe5) == 0x9d
+}
+
 test "the README's example recovers its lost word" {
   field = Field.new(0x11d)
   multiplier = Multiplier.new(field, allowance: 4096)
@@ -129,4 +181,18 @@ test "multiply_add leaves a target's spare bits alone" {
   var target: List<u8> = [0xa0, 0x5f]
   multiplier.multiply_add(2, [1, 8], edit target)
   expect target == [0xa2, 0x5c]
+}
+
+test "refusals say in words what was wrong" {
+  (field, code) = (Field.new(0x11d), small_code())
+  expect Field.new(0x111) fails factors
+    and "{factors}" == "the polynomial factors, so it doesn't define a field"
+  expect Multiplier.using(:logarithms, field, 100) fails too_tight
+    and "{too_tight}" == "the method needs an allowance of 1536 bytes"
+  expect Code.standard(field, 1000, 25) fails too_many
+    and "{too_many}" == "a code has at most 1024 shards"
+  expect RepairPlan.new(code, [0, 1, 5], [4, 2]) fails lost
+    and "{lost}" == "the survivors don't determine the shards [4, 2]"
+  expect RepairPlan.new(code, [0, 0], [1]) fails repeated
+    and "{repeated}" == "shard 0 is named twice"
 }

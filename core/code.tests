@@ -6,7 +6,7 @@ import ./sample_codes {
   ascii, borrowed, local_code, local_stripe, plain_parity, random_code, random_multiplier,
   random_stripe, repeated, small_code, small_stripe,
 }
-import ./samples { converted_bytes, random_buffer, random_element, random_field }
+import ./samples { converted_shards, random_buffer, random_element, random_field }
 
 test "standard codes of 4 + 2 and 2 + 2 have their known rows" {
   small = Code.standard(Field.new(0x11d), 4, 2)
@@ -268,6 +268,29 @@ test "an update that's refused says why, and changes nothing" {
   expect uneven == ascii("abcd ef") and ragged == ascii("abc def")
 }
 
+test "an update with several faults reports the first in the notes' order" {
+  code = Code.standard(Field.new(0x1009), 2, 2)
+  multiplier = Multiplier.new(code.field, 4096)
+  (bad, zeros) = ([u8(0), 0x10, 0], [u8(0), 0, 0])
+  var parity = List.filled(2, List.filled(4, u8(0)))
+  expect code.update(multiplier, 2, 7, bad, zeros[..2], edit parity) fails :not_a_data_shard
+  expect code.update(multiplier, 0, 7, bad, zeros[..2], edit parity) fails :sizes_differ
+  expect code.update(multiplier, 0, 7, bad, zeros, edit parity) fails :partial_symbol
+
+  (before, after) = (bad[..2], zeros[..2])
+  expect code.update(multiplier, 0, 7, before, after, edit parity) fails :offset_within_symbol
+  expect code.update(multiplier, 0, 6, before, after, edit parity) fails :range_outside_parity
+  expect code.update(multiplier, 0, 2, before, after, edit parity) fails :symbol_outside_field(0)
+  expect parity == [[0, 0, 0, 0], [0, 0, 0, 0]]
+}
+
+test "an update leaves the parity's spare bits alone" {
+  code = Code.standard(Field.new(0x13), 2, 2)
+  var parity: List<List<u8>> = [[0xa0], [0x5f]]
+  code.update(Multiplier.new(code.field, 4096), 0, 0, [0x01], [0x02], edit parity)
+  expect parity == [[0xa8], [0x5e]]
+}
+
 test "a bad symbol in an update's last piece is found before any parity is written" {
   code = Code.standard(Field.new(0x13), 2, 2)
   zeros = List.filled(piece_size + 1, u8(0))
@@ -282,10 +305,6 @@ test "a bad symbol in an update's last piece is found before any parity is writt
     edit parity,
   ) fails :symbol_outside_field(at) and at == piece_size
   expect parity == [zeros, zeros]
-}
-
-fn converted_shards(conversion: Conversion, shards: [List<u8>]) -> List<List<u8>> {
-  shards.map(shard => converted_bytes(conversion, shard))
 }
 
 test "a converted stripe is valid under the converted code, which isn't the standard one" {

@@ -3,14 +3,7 @@ import ./modulus { Width }
 import ./plain
 import ./sample_codes {
   ascii, borrowed, local_code, local_stripe, random_code, random_multiplier, random_stripe,
-  small_code, small_stripe,
-}
-
-// What the plan fills its targets with, given just the shards that it reads.
-fn repaired(plan: RepairPlan, multiplier: Multiplier, stripe: [List<u8>]) -> List<List<u8>> {
-  var targets = List.filled(plan.wanted.size, List.filled(stripe[0].size, u8('?')))
-  plan.run(multiplier, plan.reads.map(shard => stripe[shard][..]), edit targets)
-  targets
+  repaired, small_code, small_stripe,
 }
 
 test "a plan reads the preferred survivors to rebuild data or parity, or names what's lost" {

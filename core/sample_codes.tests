@@ -1,4 +1,4 @@
-// Makes codes and their stripes for the tests.
+// Makes codes and their stripes for the tests, and runs plans on them.
 
 import random { Rng }
 import ./code { Code }
@@ -6,6 +6,7 @@ import ./field { Field }
 import ./modulus { Width }
 import ./multiplier { Multiplier }
 import ./plain
+import ./repair { RepairPlan }
 import ./samples { awkward_element, random_buffer, random_field }
 
 // The code and the stripe of the README's first example.
@@ -64,4 +65,11 @@ pub fn random_stripe(code: Code, symbol_count: Size, edit rng: Rng) -> List<List
 
 pub fn plain_parity(code: Code, data: [List<u8>]) -> List<List<u8>> {
   code.rows.map(row => plain.combine(code.field.polynomial(), row, data, data[0].size))
+}
+
+// What the plan fills its targets with, given just the shards that it reads.
+pub fn repaired(plan: RepairPlan, multiplier: Multiplier, stripe: [List<u8>]) -> List<List<u8>> {
+  var targets = List.filled(plan.wanted.size, List.filled(stripe[0].size, u8('?')))
+  plan.run(multiplier, plan.reads.map(shard => stripe[shard][..]), edit targets)
+  targets
 }

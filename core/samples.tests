@@ -41,6 +41,10 @@ pub fn converted_bytes(conversion: Conversion, source: [u8]) -> List<u8> {
   target
 }
 
+pub fn converted_shards(conversion: Conversion, shards: [List<u8>]) -> List<List<u8>> {
+  shards.map(shard => converted_bytes(conversion, shard))
+}
+
 // Compares a way of combining with plain multiplication, on a random stripe of this shape.
 pub fn expect_plain_stripe<E>(
   field: Field,
