@@ -1,7 +1,7 @@
 // Combines short shards by splitting the constants, where the other split tables split the symbols.
 //
-// A row of a source is multiplied by all 16 nibbles, and every target picks from that table by the
-// nibbles of its constant. So there's nothing to build for each constant.
+// A vector of a source is multiplied by all 16 nibbles, and every target picks from that table by
+// the nibbles of its constant. So there's nothing to build for each constant.
 
 part proofs/comb
 
@@ -14,7 +14,7 @@ import ./model {
   byte_in, combination, combined_byte, is_element, product, symbol_at, symbol_bytes, word_at,
 }
 import ./modulus { Modulus }
-import ./rows { Row, lanes }
+import ./vectors { Vector, lanes }
 import ./word { Word }
 import ./symbols { SymbolSize }
 
@@ -88,8 +88,8 @@ simd fn combine_sized<T: Word, size>(
         has_sums<T, size>(modulus, constants[target], sources, at, column, terms[target])
       }
 
-      row = rows.padded_row(source, at)
-      fill<T, size>(edit entries, proof_only(modulus), row, tail)
+      vector = vectors.padded_vector(source, at)
+      fill<T, size>(edit entries, proof_only(modulus), vector, tail)
       for target in 0..max_targets {
         invariant every done in 0..target {
           has_sums<T, size>(modulus, constants[done], sources, at, column + 1, terms[done])
@@ -107,7 +107,7 @@ simd fn combine_sized<T: Word, size>(
           sources,
           at,
           column,
-          row,
+          vector,
           entries,
           before,
           terms[target],
@@ -144,16 +144,16 @@ simd fn combine_sized<T: Word, size>(
           )
       }
 
-      rows.put_clipped<1>(:overwrite, edit targets[target], at, [totals[target]])
+      vectors.put_clipped<1>(:overwrite, edit targets[target], at, [totals[target]])
     }
   }
 }
 
-// Entry v is the row times v.
+// Entry v is the vector times v.
 inline fn fill<T: Word, size>(
   edit entries: [u8; table_bytes],
   modulus: ProofOnly<Modulus>,
-  row: Row,
+  vector: Vector,
   tail: T,
 ) {
   spec wide = word_modulus<size>(modulus)
@@ -161,25 +161,25 @@ inline fn fill<T: Word, size>(
   proved require wide.width == 8 * size, tail.value() == wide.tail
   proved require every place in 0..lanes { entries[place] == 0 }
   claim every place in 0..lanes { entries[place] == 0 }
-  claim every place in 0..table_bytes { entries[place] == entry<size>(wide, row, place) }
+  claim every place in 0..table_bytes { entries[place] == entry<size>(wide, vector, place) }
 
   var multiples = [[T.narrowed(0); lanes / size]; 16]
-  multiples[1] = word.load_all<T, size>(row)
+  multiples[1] = word.load_all<T, size>(vector)
 
   for value in 2..16 {
     invariant every done in 0..value {
-      is_multiple<T, size>(wide, row, done, multiples[done], lanes / size)
+      is_multiple<T, size>(wide, vector, done, multiples[done], lanes / size)
     }
 
     lowest = value & -value
     for lane in 0..lanes / size {
       invariant every done in 0..value {
-        is_multiple<T, size>(wide, row, done, multiples[done], lanes / size)
+        is_multiple<T, size>(wide, vector, done, multiples[done], lanes / size)
       }
 
-      invariant is_multiple<T, size>(wide, row, value, multiples[value], lane)
+      invariant is_multiple<T, size>(wide, vector, value, multiples[value], lane)
 
-      proof multiple_is_made(wide, symbol_at(row, size, lane), value, lowest)
+      proof multiple_is_made(wide, symbol_at(vector, size, lane), value, lowest)
       proof word_is_shifted<T, size>(wide, multiples[value / 2][lane], tail)
       multiples[value][lane] = if value == lowest {
         multiples[value / 2][lane].times_x(tail)
@@ -190,11 +190,11 @@ inline fn fill<T: Word, size>(
   }
 
   for value in 1..16 {
-    invariant every place in 0..lanes * value { entries[place] == entry<size>(wide, row, place) }
+    invariant every place in 0..lanes * value { entries[place] == entry<size>(wide, vector, place) }
 
     for lane in 0..lanes / size {
       invariant every place in 0..lanes * value + size * lane {
-        entries[place] == entry<size>(wide, row, place)
+        entries[place] == entry<size>(wide, vector, place)
       }
 
       multiples[value][lane].store(edit entries, lanes * value + size * lane)

@@ -11,7 +11,7 @@ import ./laws/digits { digit, eight_digits, is_reciprocal, upper_terms }
 import ./laws/words
 import ./model { byte_in, is_element, raised, symbol_at, symbol_bytes }
 import ./modulus { Modulus }
-import ./rows { Row, lanes }
+import ./vectors { Vector, lanes }
 import ./word { Word }
 import ./symbols
 
@@ -131,25 +131,25 @@ internal inline fn of_elements<size, count>(
 // fraction times the modulus, which takes a shift for each of the modulus's terms but the constant.
 internal inline fn to_elements<T: Word, size>(
   modulus: Modulus,
-  fractions: [Row; size],
-) -> [Row; size] {
+  fractions: [Vector; size],
+) -> [Vector; size] {
   proved require modulus.width <= 8 * size
-  claim every row in 0..size {
+  claim every slot in 0..size {
     every at in 0..lanes {
-      result[row][at]
-        == byte_in(whole_part<size>(modulus, symbol_at(fractions[row], size, at / size)), size, at)
+      result[slot][at]
+        == byte_in(whole_part<size>(modulus, symbol_at(fractions[slot], size, at / size)), size, at)
     }
   }
 
   var given = [[T.narrowed(0); lanes / size]; size], sums = copy given
-  for row in 0..size {
-    invariant every done in 0..row {
+  for slot in 0..size {
+    invariant every done in 0..slot {
       every lane in 0..lanes / size {
         given[done][lane].value() == symbol_at(fractions[done], size, lane)
       }
     }
 
-    given[row] = word.load_all<T, size>(fractions[row])
+    given[slot] = word.load_all<T, size>(fractions[slot])
   }
 
   var terms = u64(modulus.polynomial() >> 1)
@@ -157,10 +157,10 @@ internal inline fn to_elements<T: Word, size>(
   while terms != 0 {
     decreases terms
     invariant is_element(8 * size, terms)
-    invariant every row in 0..size {
+    invariant every slot in 0..size {
       every lane in 0..lanes / size {
-        sums[row][lane].value() ^ product_from(given[row][lane].value(), terms, 8 * size - 1)
-          == whole_part<size>(modulus, given[row][lane].value())
+        sums[slot][lane].value() ^ product_from(given[slot][lane].value(), terms, 8 * size - 1)
+          == whole_part<size>(modulus, given[slot][lane].value())
       }
     }
 
@@ -169,34 +169,34 @@ internal inline fn to_elements<T: Word, size>(
     prove 0 <= shift < 8 * size by bits
     add_shifted<T, size>(edit sums, given, shift)
 
-    prove every row in 0..size {
+    prove every slot in 0..size {
       every lane in 0..lanes / size {
-        sums[row][lane].value()
-            ^ product_from(given[row][lane].value(), terms & (terms - 1), 8 * size - 1)
-          == whole_part<size>(modulus, given[row][lane].value())
+        sums[slot][lane].value()
+            ^ product_from(given[slot][lane].value(), terms & (terms - 1), 8 * size - 1)
+          == whole_part<size>(modulus, given[slot][lane].value())
       }
     } by {
       carryless.lowest_term_is_taken(
-        before[row][lane].value(),
-        given[row][lane].value(),
+        before[slot][lane].value(),
+        given[slot][lane].value(),
         terms,
         8 * size - 1,
       )
-      prove moved(given[row][lane].value(), -shift) == given[row][lane].value() >> shift
+      prove moved(given[slot][lane].value(), -shift) == given[slot][lane].value() >> shift
     }
 
     terms &= terms - 1
   }
 
   var elements = [[u8(0); lanes]; size]
-  for row in 0..size {
-    invariant every done in 0..row {
+  for slot in 0..size {
+    invariant every done in 0..slot {
       every at in 0..lanes {
         elements[done][at] == byte_in(sums[done][at / size].value(), size, at)
       }
     }
 
-    elements[row] = word.store_all<T, size>(sums[row])
+    elements[slot] = word.store_all<T, size>(sums[slot])
   }
 
   elements
@@ -208,15 +208,16 @@ inline fn add_shifted<T: Word, size>(
   shift: Int,
 ) {
   require 0 <= shift < 8 * size
-  claim every row in 0..size {
+  claim every slot in 0..size {
     every lane in 0..lanes / size {
-      sums[row][lane].value() == (old sums)[row][lane].value() ^ (given[row][lane].value() >> shift)
+      sums[slot][lane].value()
+        == (old sums)[slot][lane].value() ^ (given[slot][lane].value() >> shift)
     }
   }
 
-  for row in 0..size {
+  for slot in 0..size {
     for lane in 0..lanes / size {
-      sums[row][lane] = sums[row][lane].plus(given[row][lane].shifted_down(shift))
+      sums[slot][lane] = sums[slot][lane].plus(given[slot][lane].shifted_down(shift))
     }
   }
 }

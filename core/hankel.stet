@@ -19,7 +19,7 @@ import ./model {
   symbol_bytes,
 }
 import ./modulus { Modulus }
-import ./rows { Row, lanes }
+import ./vectors { Vector, lanes }
 import ./symbols { Mode, SymbolSize }
 import ./word { Word }
 
@@ -154,7 +154,7 @@ inline fn aligned_constants(
 // Far enough ahead to hide the wait for main memory, with a dozen sources on the way at once.
 const prefetch_distance = 512
 
-// A row holds one table for each target, so all four are built at once.
+// A vector holds one table for each target, so all four are built at once.
 simd fn fill<T: Word, size, points>(
   edit tables: Tables<points>,
   modulus: Modulus,
@@ -170,12 +170,12 @@ simd fn fill<T: Word, size, points>(
   bytes = fractions.of_elements<size, max_sources * max_targets>(reciprocal, aligned)
   for source in 0..count {
     for nibble in 0..2 {
-      [row] = rows.load<1>(bytes, lanes * source)
-      proof row_has_digits<size>(modulus, reciprocal, aligned, bytes, source, row)
+      [vector] = vectors.load<1>(bytes, lanes * source)
+      proof vector_has_digits<size>(modulus, reciprocal, aligned, bytes, source, vector)
       blocks = block_tables<size>(
         proof_only(modulus),
         proof_only(of_source(modulus, aligned, source)),
-        row,
+        vector,
         nibble,
       )
       var merged = [[u8(0); lanes]; points]
@@ -188,7 +188,7 @@ simd fn fill<T: Word, size, points>(
         for block in 0..2 * size - 1 {
           spec before = merged[point]
           if karatsuba.has_entry(size, point, block) {
-            merged[point] = rows.sum(merged[point], blocks[block])
+            merged[point] = vectors.sum(merged[point], blocks[block])
           }
 
           proof block_is_merged<size>(
@@ -209,10 +209,10 @@ simd fn fill<T: Word, size, points>(
           merged[point] = fractions.to_elements<T, 1>(modulus, [merged[point]])[0]
         }
 
-        proof row_is_finished<size>(modulus, constants, nibble, point, summed, merged[point])
+        proof vector_is_finished<size>(modulus, constants, nibble, point, summed, merged[point])
         spec unfilled = tables
-        rows.store<1>(edit tables, table_start<points>(source, point, nibble), [merged[point]])
-        proof row_is_stored<size, points>(
+        vectors.store<1>(edit tables, table_start<points>(source, point, nibble), [merged[point]])
+        proof vector_is_stored<size, points>(
           modulus,
           aligned,
           source,
@@ -236,17 +236,17 @@ inline fn table_start<points>(source: Int, point: Int, nibble: Int) -> Int {
 inline fn block_tables<size>(
   modulus: ProofOnly<Modulus>,
   constants: ProofOnly<[u64; max_targets]>,
-  row: Row,
+  vector: Vector,
   nibble: Int,
-) -> [Row; 2 * size - 1] {
+) -> [Vector; 2 * size - 1] {
   require 0 <= nibble < 2
-  proved require has_digits<size>(modulus, constants, row, 0, 2 * size)
+  proved require has_digits<size>(modulus, constants, vector, 0, 2 * size)
   claim every block in 0..2 * size - 1 {
     is_block(modulus, constants, nibble, block, 4, result[block], 0, lanes)
   }
 
   var following = [u8(0); lanes]
-  for lane in 0..lanes { following[lane] = row[(lane & 48) + (lane + 15) % 16] }
+  for lane in 0..lanes { following[lane] = vector[(lane & 48) + (lane + 15) % 16] }
 
   var blocks = [[u8(0); lanes]; 2 * size - 1], shifted = [[u8(0); lanes]; 4]
   for bit in 0..4 {
@@ -255,8 +255,8 @@ inline fn block_tables<size>(
     }
 
     shift = 4 * nibble + bit
-    shifted[bit] = shifted_up(row, following, shift)
-    proof digits_are_shifted<size>(modulus, constants, row, following, shift, shifted[bit])
+    shifted[bit] = shifted_up(vector, following, shift)
+    proof digits_are_shifted<size>(modulus, constants, vector, following, shift, shifted[bit])
   }
 
   for block in 0..2 * size - 1 {
@@ -280,15 +280,15 @@ inline fn block_tables<size>(
 }
 
 // Each byte takes its new low bits from the top of the one that follows it.
-inline fn shifted_up(row: Row, following: Row, shift: Int) -> Row {
+inline fn shifted_up(vector: Vector, following: Vector, shift: Int) -> Vector {
   require 0 <= shift < 8
   claim every lane in 0..lanes {
-    result[lane] == (row[lane] <<% shift) | (following[lane] >> 1 >> (7 - shift))
+    result[lane] == (vector[lane] <<% shift) | (following[lane] >> 1 >> (7 - shift))
   }
 
   var shifted = [u8(0); lanes]
   for lane in 0..lanes {
-    shifted[lane] = (row[lane] <<% shift) | (following[lane] >> 1 >> (7 - shift))
+    shifted[lane] = (vector[lane] <<% shift) | (following[lane] >> 1 >> (7 - shift))
   }
 
   shifted
@@ -338,9 +338,9 @@ simd fn run<T: Word, size, points, target_count>(
         has_sums<size, points>(modulus, aligned, target, sources, at, index, sums[target])
       }
 
-      for row in 0..size { source.prefetch(at + lanes * row + prefetch_distance) }
+      for slot in 0..size { source.prefetch(at + lanes * slot + prefetch_distance) }
       spec before = sums
-      block = rows.load<size>(source, at)
+      block = vectors.load<size>(source, at)
       add_products<size, points, target_count>(edit sums, tables, index, block)
       prove every target in 0..target_count {
         has_sums<size, points>(modulus, aligned, target, sources, at, index + 1, sums[target])
@@ -375,7 +375,7 @@ simd fn run<T: Word, size, points, target_count>(
       }
 
       planes = to_planes<size, points>(sums[target])
-      var block = rows.from_planes<size>(planes)
+      var block = vectors.from_planes<size>(planes)
       spec first_digits = block
       if size > 1 { block = fractions.to_elements<T, size>(modulus, block) }
       spec answer = block
@@ -391,14 +391,14 @@ simd fn run<T: Word, size, points, target_count>(
         answer,
       )
       if mode is :accumulate {
-        block = rows.sums<size>(
-          rows.zeroed_before<size>(start - at, block),
-          rows.load<size>(targets[target], at),
+        block = vectors.sums<size>(
+          vectors.zeroed_before<size>(start - at, block),
+          vectors.load<size>(targets[target], at),
         )
       }
 
       spec shard = targets[target]
-      rows.store<size>(edit targets[target], at, block)
+      vectors.store<size>(edit targets[target], at, block)
       proof block_is_done<size>(
         modulus,
         aligned,
@@ -418,28 +418,28 @@ simd fn run<T: Word, size, points, target_count>(
 }
 
 inline fn add_products<size, points, target_count>(
-  edit sums: [[Row; points]; target_count],
+  edit sums: [[Vector; points]; target_count],
   tables: Tables<points>,
   source: Size,
-  block: [Row; size],
+  block: [Vector; size],
 ) {
   require source < max_sources
   claim every target in 0..target_count {
     has_looked_up<size, points>(tables, source, target, block, (old sums)[target], sums[target])
   }
 
-  planes = rows.to_planes<size>(block)
+  planes = vectors.to_planes<size>(block)
   var low = [[u8(0); lanes]; points], high = [[u8(0); lanes]; points]
   for point in 0..points {
     invariant every done in 0..point { are_nibbles<size>(planes, done, low[done], high[done]) }
 
     stride = karatsuba.stride(point)
     if stride == 0 {
-      low[point] = rows.low_nibbles(planes[karatsuba.place(point)])
-      high[point] = rows.high_nibbles(planes[karatsuba.place(point)])
+      low[point] = vectors.low_nibbles(planes[karatsuba.place(point)])
+      high[point] = vectors.high_nibbles(planes[karatsuba.place(point)])
     } else {
-      low[point] = rows.sum(low[point - stride], low[point - 2 * stride])
-      high[point] = rows.sum(high[point - stride], high[point - 2 * stride])
+      low[point] = vectors.sum(low[point - stride], low[point - 2 * stride])
+      high[point] = vectors.sum(high[point - stride], high[point - 2 * stride])
     }
 
     proof nibbles_follow_stride<size, points>(planes, point, low, high)
@@ -456,11 +456,12 @@ inline fn add_products<size, points, target_count>(
         )
       }
 
-      of_low = rows.look_up(tables, table_start<points>(source, point, 0) + 16 * target, low[point])
+      of_low =
+        vectors.look_up(tables, table_start<points>(source, point, 0) + 16 * target, low[point])
       of_high =
-        rows.look_up(tables, table_start<points>(source, point, 1) + 16 * target, high[point])
+        vectors.look_up(tables, table_start<points>(source, point, 1) + 16 * target, high[point])
       spec before = sums[target]
-      sums[target][point] = rows.sum(sums[target][point], rows.sum(of_low, of_high))
+      sums[target][point] = vectors.sum(sums[target][point], vectors.sum(of_low, of_high))
       proof point_has_gained<size, points>(
         tables,
         source,
@@ -494,7 +495,7 @@ inline fn add_products<size, points, target_count>(
 }
 
 // The first digits of a fraction are in a symbol's last byte, so the outputs are in reverse.
-inline fn to_planes<size, points>(products: [Row; points]) -> [Row; size] {
+inline fn to_planes<size, points>(products: [Vector; points]) -> [Vector; size] {
   claim every output in 0..size {
     every lane in 0..lanes {
       result[size - 1 - output][lane] == gathered(across<points>(products, lane), 0, size, output)
@@ -519,8 +520,8 @@ inline fn to_planes<size, points>(products: [Row; points]) -> [Row; size] {
     if stride == 0 {
       planes[size - 1 - karatsuba.place(point)] = sums[point]
     } else {
-      sums[point - stride] = rows.sum(sums[point - stride], sums[point])
-      sums[point - 2 * stride] = rows.sum(sums[point - 2 * stride], sums[point])
+      sums[point - stride] = vectors.sum(sums[point - stride], sums[point])
+      sums[point - 2 * stride] = vectors.sum(sums[point - 2 * stride], sums[point])
     }
 
     proof point_has_flowed<points>(products, point, before, sums)

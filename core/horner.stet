@@ -15,11 +15,11 @@ import ./model {
   byte_in, is_element, low_bits, product, product_byte, raised, symbol_at, symbol_bytes,
 }
 import ./modulus { Modulus }
-import ./rows { Row, lanes }
+import ./vectors { Vector, lanes }
 import ./symbols { Mode, SymbolSize, has_products }
 import ./word { Word }
 
-// For each nibble of a symbol, a word for each symbol of a row.
+// For each nibble of a symbol, a word for each symbol of a vector.
 internal type Terms<T: Word, size> = [[T; lanes / size]; 2 * size]
 
 // Longer buffers repay a table for each nibble.
@@ -74,20 +74,20 @@ simd fn multiply_sized<T: Word, size>(
         }
     }
 
-    [given] = rows.load<1>(source, at)
-    row = times<T, size>(modulus, proof_only(constant), products, given)
+    [given] = vectors.load<1>(source, at)
+    vector = times<T, size>(modulus, proof_only(constant), products, given)
     proof symbols.piece_has_products(modulus, constant, source, at, given)
 
-    rows.put<1>(mode, edit target, at, [row])
+    vectors.put<1>(mode, edit target, at, [vector])
     at += lanes
   }
 
   if at < source.size {
-    [given] = rows.load_padded<1>(source, at)
-    row = times<T, size>(modulus, proof_only(constant), products, given)
+    [given] = vectors.load_padded<1>(source, at)
+    vector = times<T, size>(modulus, proof_only(constant), products, given)
     proof symbols.piece_has_products(modulus, constant, source, at, given)
 
-    rows.put_clipped<1>(mode, edit target, at, [row])
+    vectors.put_clipped<1>(mode, edit target, at, [vector])
   }
 }
 
@@ -95,20 +95,20 @@ inline fn times<T: Word, size>(
   modulus: Modulus,
   constant: ProofOnly<u64>,
   products: [T; 16],
-  row: Row,
-) -> Row {
+  vector: Vector,
+) -> Vector {
   proved require size == symbol_bytes(modulus.width), is_element(modulus.width, constant)
   proved require are_multiples<T, size>(modulus, constant, products)
-  claim every at in 0..lanes { result[at] == product_byte(modulus, constant, row, at) }
+  claim every at in 0..lanes { result[at] == product_byte(modulus, constant, vector, at) }
 
   var terms = [[T.narrowed(0); lanes / size]; 2 * size]
   spec zeros = terms
-  add_terms<T, size>(edit terms, products, row)
+  add_terms<T, size>(edit terms, products, vector)
   prove every at in 0..lanes {
     byte_in(total_at<T, size>(modulus, terms, at / size), size, at)
-      == product_byte(modulus, constant, row, at)
+      == product_byte(modulus, constant, vector, at)
   } by {
-    symbol = symbol_at(row, size, at / size)
+    symbol = symbol_at(vector, size, at / size)
     zeros_add_up<T, size>(modulus, zeros, at / size, 0)
     product_is_gained<T, size>(
       modulus,
@@ -121,7 +121,7 @@ inline fn times<T: Word, size>(
     )
     aligned.product_when_widened(modulus, 8 * size, constant, symbol)
     aligned.moving_keeps_bits(modulus.width, 8 * size, product(modulus, constant, symbol))
-    unfold product_byte(modulus, constant, row, at)
+    unfold product_byte(modulus, constant, vector, at)
   }
 
   total<T, size>(modulus, terms)
@@ -165,16 +165,16 @@ inline fn multiples<T: Word, size>(modulus: Modulus, element: u64) -> [T; 16] {
 }
 
 // Term n gains the product of each symbol's nibble n.
-inline fn add_terms<T: Word, size>(edit terms: Terms<T, size>, products: [T; 16], row: Row) {
+inline fn add_terms<T: Word, size>(edit terms: Terms<T, size>, products: [T; 16], vector: Vector) {
   claim every nibble in 0..2 * size {
     every lane in 0..lanes / size {
       terms[nibble][lane].value()
         == (old terms)[nibble][lane].value()
-          ^ products[Int(nibble_of(symbol_at(row, size, lane), nibble))].value()
+          ^ products[Int(nibble_of(symbol_at(vector, size, lane), nibble))].value()
     }
   }
 
-  given = word.load_all<T, size>(row)
+  given = word.load_all<T, size>(vector)
   for nibble in 0..2 * size {
     for lane in 0..lanes / size {
       found = products[given[lane].shifted_down(4 * nibble).low_nibble()]
@@ -184,7 +184,7 @@ inline fn add_terms<T: Word, size>(edit terms: Terms<T, size>, products: [T; 16]
 }
 
 // Adds up term n times x^(4 n).
-internal inline fn total<T: Word, size>(modulus: Modulus, terms: Terms<T, size>) -> Row {
+internal inline fn total<T: Word, size>(modulus: Modulus, terms: Terms<T, size>) -> Vector {
   proved require size == symbol_bytes(modulus.width)
   claim every at in 0..lanes {
     result[at] == byte_in(total_at<T, size>(modulus, terms, at / size), size, at)

@@ -77,7 +77,7 @@ fn ns_per_symbol(method: Method, field: Field) -> Int {
   }
 }
 
-// The time to build the smallest split tables and run one row. It's less with AVX-512.
+// The time to build the smallest split tables and run one vector. It's less with AVX-512.
 table ns_to_start_split(size: SymbolSize) -> Int {
   1    => 20
   2    => 33

@@ -8,7 +8,7 @@
 import ./hankel
 import ./horner
 import ./modulus { Modulus }
-import ./rows { lanes }
+import ./vectors { lanes }
 import ./symbols
 
 // The matrix has a row for each target in the group, and `length` is the bytes in a shard.

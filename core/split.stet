@@ -11,7 +11,7 @@ import ./laws/ring
 import ./laws/words
 import ./model { holds_elements, is_element, picked, product_byte, raised, symbol_at, symbol_bytes }
 import ./modulus { Modulus }
-import ./rows { Row, lanes }
+import ./vectors { Vector, lanes }
 import ./symbols { Mode, SymbolSize, has_products }
 
 // Hands out a map's columns, which are the images of the symbols that have one bit set, from the
@@ -116,15 +116,15 @@ simd fn apply_sized<C: Columns, size>(mode: Mode, source: [u8], edit target: [u8
     invariant at % lanes == 0
       and is_done_to<size>(listed(columns), mode, source, old target, target, at)
 
-    for row in 0..size {
-      source.prefetch(at + lanes * row + prefetch_distance)
-      target.prefetch(at + lanes * row + prefetch_distance)
+    for slot in 0..size {
+      source.prefetch(at + lanes * slot + prefetch_distance)
+      target.prefetch(at + lanes * slot + prefetch_distance)
     }
 
     spec before = target
-    block = rows.load<size>(source, at)
+    block = vectors.load<size>(source, at)
     images = tables.map_block(block)
-    rows.put<size>(mode, edit target, at, images)
+    vectors.put<size>(mode, edit target, at, images)
     proof block_is_done<size>(
       listed(columns),
       tables,
@@ -142,9 +142,9 @@ simd fn apply_sized<C: Columns, size>(mode: Mode, source: [u8], edit target: [u8
 
   if at < source.size {
     spec before = target
-    block = rows.load_padded<size>(source, at)
+    block = vectors.load_padded<size>(source, at)
     images = tables.map_block(block)
-    rows.put_clipped<size>(mode, edit target, at, images)
+    vectors.put_clipped<size>(mode, edit target, at, images)
     proof block_is_done<size>(
       listed(columns),
       tables,
@@ -195,56 +195,56 @@ inline fn Tables.fill<size, C: Columns>(edit self, columns: C) {
         @entries[at] == entry<size>(all, at)
       }
 
-      var row = [u8(0); 16 * min(size, 4)]
+      var vector = [u8(0); 16 * min(size, 4)]
       for bit in 0..4 {
-        invariant every lane in 0..row.size {
-          row[lane] == partial_entry(all[4 * nibble..], bit, half, lane)
+        invariant every lane in 0..vector.size {
+          vector[lane] == partial_entry(all[4 * nibble..], bit, half, lane)
         }
 
         for lane in 0..16 * min(size, 4) {
           invariant every done in 0..lane {
-            row[done] == partial_entry(all[4 * nibble..], bit + 1, half, done)
+            vector[done] == partial_entry(all[4 * nibble..], bit + 1, half, done)
           }
 
           part = repeated[bit][(lane & 48) + 4 * half + lane / 16]
           proof entry_grows(all[4 * nibble..], bit, half, lane, repeated[bit])
-          row[lane] ^= if (lane >> bit) & 1 == 1 { part } else { 0 }
+          vector[lane] ^= if (lane >> bit) & 1 == 1 { part } else { 0 }
         }
       }
 
       start = 16 * size * nibble + lanes * half
-      for lane in 0..16 * min(size, 4) { @entries[start + lane] = row[lane] }
+      for lane in 0..16 * min(size, 4) { @entries[start + lane] = vector[lane] }
     }
   }
 }
 
 // A block has one symbol for each lane.
-inline fn Tables.map_block<size>(self, block: [Row; size]) -> [Row; size] {
+inline fn Tables.map_block<size>(self, block: [Vector; size]) -> [Vector; size] {
   claim @maps(block, result)
 
-  planes = rows.to_planes<size>(block)
+  planes = vectors.to_planes<size>(block)
   var images = [[u8(0); lanes]; size]
   for plane in 0..size {
     invariant every byte in 0..size { @has_sums(images[byte], planes, byte, plane) }
 
-    (low, high) = (rows.low_nibbles(planes[plane]), rows.high_nibbles(planes[plane]))
+    (low, high) = (vectors.low_nibbles(planes[plane]), vectors.high_nibbles(planes[plane]))
     for byte in 0..size {
       invariant every left in byte..size { @has_sums(images[left], planes, left, plane) }
 
-      of_low = rows.look_up(@entries, 16 * (2 * plane * size + byte), low)
-      of_high = rows.look_up(@entries, 16 * ((2 * plane + 1) * size + byte), high)
-      images[byte] = rows.sum(images[byte], rows.sum(of_low, of_high))
+      of_low = vectors.look_up(@entries, 16 * (2 * plane * size + byte), low)
+      of_high = vectors.look_up(@entries, 16 * ((2 * plane + 1) * size + byte), high)
+      images[byte] = vectors.sum(images[byte], vectors.sum(of_low, of_high))
       prove @has_sums(images[byte], planes, byte, plane + 1)
     }
   }
 
-  mapped = rows.from_planes<size>(images)
-  prove every row in 0..size {
+  mapped = vectors.from_planes<size>(images)
+  prove every slot in 0..size {
     every lane in 0..lanes {
-      mapped[row][lane] == @looked_up(symbol_at(block[row], size, lane / size), lane % size, size)
+      mapped[slot][lane] == @looked_up(symbol_at(block[slot], size, lane / size), lane % size, size)
     }
   } by {
-    rows.planes_have_symbol<size>(planes, block, row, lane)
+    vectors.planes_have_symbol<size>(planes, block, slot, lane)
   }
 
   mapped

@@ -1,7 +1,7 @@
 // The integer types that hold symbols, so that vector code can be written once for all four sizes.
 
 import ./model { byte_in, symbol_at }
-import ./rows { Row, lanes }
+import ./vectors { Vector, lanes }
 
 internal type Nibble = Int where 0 <= it < 16
 
@@ -32,22 +32,22 @@ internal trait Word: Plain {
   low_nibble(self) -> Nibble
 }
 
-internal inline fn load_all<T: Word, size>(row: Row) -> [T; lanes / size] {
-  claim every lane in 0..lanes / size { result[lane].value() == symbol_at(row, size, lane) }
+internal inline fn load_all<T: Word, size>(vector: Vector) -> [T; lanes / size] {
+  claim every lane in 0..lanes / size { result[lane].value() == symbol_at(vector, size, lane) }
 
   var loaded = [T.narrowed(0); lanes / size]
-  for lane in 0..lanes / size { loaded[lane] = T.load(row, size * lane) }
+  for lane in 0..lanes / size { loaded[lane] = T.load(vector, size * lane) }
 
   loaded
 }
 
-internal inline fn store_all<T: Word, size>(given: [T; lanes / size]) -> Row {
+internal inline fn store_all<T: Word, size>(given: [T; lanes / size]) -> Vector {
   claim every at in 0..lanes { result[at] == byte_in(given[at / size].value(), size, at) }
 
-  var row = [u8(0); lanes]
-  for lane in 0..lanes / size { given[lane].store(edit row, size * lane) }
+  var vector = [u8(0); lanes]
+  for lane in 0..lanes / size { given[lane].store(edit vector, size * lane) }
 
-  row
+  vector
 }
 
 u8 is Word {

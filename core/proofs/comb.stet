@@ -2,22 +2,22 @@ part of comb
 
 spec fn is_multiple<T: Word, size>(
   wide: Modulus,
-  row: Row,
+  vector: Vector,
   value: Int,
   multiple: [T; lanes / size],
   count: Int,
 ) -> Bool {
   0 <= value < 16 and every lane in 0..min(count, lanes / size) {
-    multiple[lane].value() == product(wide, symbol_at(row, size, lane), u64(value))
+    multiple[lane].value() == product(wide, symbol_at(vector, size, lane), u64(value))
   }
 }
 
 // What belongs at this place in the table.
-spec fn entry<size>(wide: Modulus, row: Row, place: Int) -> u8 {
+spec fn entry<size>(wide: Modulus, vector: Vector, place: Int) -> u8 {
   require 0 <= place < table_bytes
 
   byte_in(
-    product(wide, symbol_at(row, size, place % lanes / size), u64(place / lanes)),
+    product(wide, symbol_at(vector, size, place % lanes / size), u64(place / lanes)),
     size,
     place,
   )
@@ -87,7 +87,8 @@ spec fn have_gained<T: Word, size>(
   }
 }
 
-// Whether the terms add up to the combination of the first `count` sources, in the row at `start`.
+// Whether the terms add up to the combination of the first `count` sources, in the vector at
+// `start`.
 spec fn has_sums<T: Word, size>(
   modulus: Modulus,
   constants: [u64],
@@ -109,7 +110,7 @@ spec fn is_total(
   constants: [u64],
   sources: [[u8]],
   start: Int,
-  total: Row,
+  total: Vector,
 ) -> Bool {
   constants.size == sources.size and every at in start..start + lanes {
     total[at - start] == combined_byte(modulus, constants, sources, at)
@@ -136,15 +137,15 @@ proof fn no_sources_add_up<T: Word, size>(
 
 proof fn entry_is_found<size>(
   wide: Modulus,
-  row: Row,
+  vector: Vector,
   entries: [u8; table_bytes],
   value: u64,
   lane: Int,
 ) {
   require wide.width == 8 * size, value < 16, 0 <= lane < lanes / size
-  require every place in 0..table_bytes { entries[place] == entry<size>(wide, row, place) }
+  require every place in 0..table_bytes { entries[place] == entry<size>(wide, vector, place) }
   claim word_at(entries, lanes * value + size * lane, size)
-    == product(wide, symbol_at(row, size, lane), value)
+    == product(wide, symbol_at(vector, size, lane), value)
 }
 
 proof fn source_is_added<T: Word, size>(
@@ -153,7 +154,7 @@ proof fn source_is_added<T: Word, size>(
   sources: [[u8]],
   start: Int,
   column: Int,
-  row: Row,
+  vector: Vector,
   entries: [u8; table_bytes],
   before: Terms<T, size>,
   after: Terms<T, size>,
@@ -163,8 +164,8 @@ proof fn source_is_added<T: Word, size>(
   require size == symbol_bytes(modulus.width), start % lanes == 0
   require 0 <= column < min(constants.size, sources.size),
     is_element(modulus.width, constants[column])
-  require symbols.is_piece(row, sources[column], start)
-  require every place in 0..table_bytes { entries[place] == entry<size>(wide, row, place) }
+  require symbols.is_piece(vector, sources[column], start)
+  require every place in 0..table_bytes { entries[place] == entry<size>(wide, vector, place) }
   require have_gained<T, size>(before, after, entries, at_top<size>(modulus, constants[column]))
   require has_sums<T, size>(modulus, constants, sources, start, column, before)
 
@@ -179,14 +180,14 @@ proof fn source_is_added<T: Word, size>(
       combination(modulus, constants, sources, start / size + lane, column + 1),
     )
   } by {
-    (symbol, index) = (symbol_at(row, size, lane), start / size + lane)
-    symbols.piece_has_symbol(size, sources[column], start, row, size * lane)
+    (symbol, index) = (symbol_at(vector, size, lane), start / size + lane)
+    symbols.piece_has_symbol(size, sources[column], start, vector, size * lane)
     prove symbol == symbol_at(sources[column], size, index)
     prove every nibble in 0..2 * size {
       after[nibble][lane].value()
         == before[nibble][lane].value() ^ product(wide, symbol, nibble_of(factor, nibble))
     } by {
-      entry_is_found<size>(wide, row, entries, nibble_of(factor, nibble), lane)
+      entry_is_found<size>(wide, vector, entries, nibble_of(factor, nibble), lane)
     }
 
     horner.product_is_gained<T, size>(modulus, before, after, lane, symbol, factor, 0)
@@ -207,7 +208,7 @@ proof fn total_is_combined<T: Word, size>(
   sources: [[u8]],
   start: Int,
   terms: Terms<T, size>,
-  total: Row,
+  total: Vector,
 ) {
   require size == symbol_bytes(modulus.width), start >= 0, start % lanes == 0
   require constants.size == sources.size, stripes.are_elements(modulus, constants)

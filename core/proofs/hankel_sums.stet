@@ -18,14 +18,14 @@ spec fn of_target(modulus: Modulus, aligned: Constants, target: Int) -> [u64] {
   range_list(0, max_sources).map(source => constant_at(modulus, aligned, source, target))
 }
 
-// One lane of each point's row.
-spec fn across<points>(products: [Row; points], lane: Int) -> [u8] {
+// One lane of each point's vector.
+spec fn across<points>(products: [Vector; points], lane: Int) -> [u8] {
   opaque
 
   require 0 <= lane < lanes
   claim result.size == points, every point in 0..points { result[point] == products[point][lane] }
 
-  products.map(row => row[lane])
+  products.map(vector => vector[lane])
 }
 
 // What the tables give for one point of a symbol.
@@ -48,18 +48,18 @@ spec fn looked_up<size, points>(
   tables[start + (byte & 15)] ^ tables[start + lanes + (byte >> 4)]
 }
 
-spec fn are_nibbles<size>(planes: [Row; size], point: Int, low: Row, high: Row) -> Bool {
+spec fn are_nibbles<size>(planes: [Vector; size], point: Int, low: Vector, high: Vector) -> Bool {
   size is 1 | 2 | 4 | 8 and every lane in 0..lanes {
-    byte = u8.wrap(input(rows.symbol_across<size>(planes, lane), size, point))
+    byte = u8.wrap(input(vectors.symbol_across<size>(planes, lane), size, point))
     low[lane] == byte & 15 and high[lane] == byte >> 4
   }
 }
 
 proof fn nibbles_follow_stride<size, points>(
-  planes: [Row; size],
+  planes: [Vector; size],
   point: Int,
-  low: [Row; points],
-  high: [Row; points],
+  low: [Vector; points],
+  high: [Vector; points],
 ) {
   spec (step, place) = (karatsuba.stride(point), karatsuba.place(point))
 
@@ -78,10 +78,10 @@ proof fn nibbles_follow_stride<size, points>(
   claim are_nibbles<size>(planes, point, low[point], high[point])
 
   prove every lane in 0..lanes {
-    byte = u8.wrap(input(rows.symbol_across<size>(planes, lane), size, point))
+    byte = u8.wrap(input(vectors.symbol_across<size>(planes, lane), size, point))
     low[point][lane] == byte & 15 and high[point][lane] == byte >> 4
   } by {
-    symbol = rows.symbol_across<size>(planes, lane)
+    symbol = vectors.symbol_across<size>(planes, lane)
     karatsuba.input_follows_stride<size>(symbol, point)
     nibbles_of_sum(input(symbol, size, point - step), input(symbol, size, point - 2 * step))
   }
@@ -97,10 +97,10 @@ spec fn have_gained<size, points>(
   tables: Tables<points>,
   source: Int,
   target: Int,
-  planes: [Row; size],
+  planes: [Vector; size],
   count: Int,
-  before: [Row; points],
-  after: [Row; points],
+  before: [Vector; points],
+  after: [Vector; points],
 ) -> Bool {
   require 0 <= source < max_sources, 0 <= target < max_targets, size is 1 | 2 | 4 | 8
 
@@ -113,7 +113,7 @@ spec fn have_gained<size, points>(
             source,
             target,
             point,
-            rows.symbol_across<size>(planes, lane),
+            vectors.symbol_across<size>(planes, lane),
           )
         } else {
           before[point][lane]
@@ -126,15 +126,15 @@ proof fn point_has_gained<size, points>(
   tables: Tables<points>,
   source: Int,
   target: Int,
-  planes: [Row; size],
+  planes: [Vector; size],
   point: Int,
-  low: Row,
-  high: Row,
-  of_low: Row,
-  of_high: Row,
-  original: [Row; points],
-  before: [Row; points],
-  after: [Row; points],
+  low: Vector,
+  high: Vector,
+  of_low: Vector,
+  of_high: Vector,
+  original: [Vector; points],
+  before: [Vector; points],
+  after: [Vector; points],
 ) {
   spec start = lanes * 2 * (points * source + point) + 16 * target
 
@@ -161,25 +161,25 @@ spec fn has_looked_up<size, points>(
   tables: Tables<points>,
   source: Int,
   target: Int,
-  block: [Row; size],
-  before: [Row; points],
-  after: [Row; points],
+  block: [Vector; size],
+  before: [Vector; points],
+  after: [Vector; points],
 ) -> Bool {
   opaque
 
   require 0 <= source < max_sources, 0 <= target < max_targets, size is 1 | 2 | 4 | 8
 
-  every row in 0..size {
+  every slot in 0..size {
     every at in 0..lanes {
       every point in 0..points {
-        lane = rows.plane_lane<size>(row, at)
+        lane = vectors.plane_lane<size>(slot, at)
         after[point][lane]
           == before[point][lane] ^ looked_up<size, points>(
             tables,
             source,
             target,
             point,
-            symbol_at(block[row], size, at / size),
+            symbol_at(block[slot], size, at / size),
           )
       }
     }
@@ -190,23 +190,23 @@ proof fn all_have_gained<size, points>(
   tables: Tables<points>,
   source: Int,
   target: Int,
-  planes: [Row; size],
-  block: [Row; size],
-  before: [Row; points],
-  after: [Row; points],
+  planes: [Vector; size],
+  block: [Vector; size],
+  before: [Vector; points],
+  after: [Vector; points],
 ) {
   require 0 <= source < max_sources, 0 <= target < max_targets, size is 1 | 2 | 4 | 8
-  require rows.are_planes<size>(planes, block),
+  require vectors.are_planes<size>(planes, block),
     have_gained<size, points>(tables, source, target, planes, points, before, after)
   claim has_looked_up<size, points>(tables, source, target, block, before, after)
 
-  prove every row in 0..size {
+  prove every slot in 0..size {
     every at in 0..lanes {
-      rows.symbol_across<size>(planes, rows.plane_lane<size>(row, at))
-        == symbol_at(block[row], size, at / size)
+      vectors.symbol_across<size>(planes, vectors.plane_lane<size>(slot, at))
+        == symbol_at(block[slot], size, at / size)
     }
   } by {
-    rows.planes_have_symbol<size>(planes, block, row, at)
+    vectors.planes_have_symbol<size>(planes, block, slot, at)
   }
 }
 
@@ -269,12 +269,12 @@ proof fn entry_is_found<size, points>(
   claim tables[lanes * (2 * (points * source + point) + nibble) + 16 * target + value]
     == kept_byte(modulus, factor(modulus, multiple, size, point))
 
-  (constants, lane, row) = (
+  (constants, lane, vector) = (
     of_source(modulus, aligned, source),
     16 * target + value,
-    table_row<points>(tables, source, point, nibble),
+    table_vector<points>(tables, source, point, nibble),
   )
-  prove is_table_row<size>(modulus, constants, nibble, point, row)
+  prove is_table_vector<size>(modulus, constants, nibble, point, vector)
   prove lane / 16 == target and lane % 16 == value
 }
 
@@ -286,7 +286,7 @@ spec fn sum_at<size>(
   sources: [[u8]],
   start: Int,
   count: Int,
-  row: Int,
+  slot: Int,
   at: Int,
 ) -> u64 {
   require 0 <= target < max_targets, 0 <= count <= min(sources.size, max_sources)
@@ -295,7 +295,7 @@ spec fn sum_at<size>(
     modulus,
     of_target(modulus, aligned, target),
     sources,
-    (start + lanes * row + at) / size,
+    (start + lanes * slot + at) / size,
     count,
   )
 }
@@ -308,7 +308,7 @@ spec fn has_sums<size, points>(
   sources: [[u8]],
   start: Int,
   count: Int,
-  sums: [Row; points],
+  sums: [Vector; points],
 ) -> Bool {
   opaque
 
@@ -316,15 +316,15 @@ spec fn has_sums<size, points>(
     0 <= count <= min(sources.size, max_sources),
     size is 1 | 2 | 4 | 8
 
-  every row in 0..size {
+  every slot in 0..size {
     every at in 0..lanes {
       every output in 0..size {
-        gathered(across<points>(sums, rows.plane_lane<size>(row, at)), 0, size, output)
+        gathered(across<points>(sums, vectors.plane_lane<size>(slot, at)), 0, size, output)
           == kept_byte(
             modulus,
             raised(
               modulus,
-              sum_at<size>(modulus, aligned, target, sources, start, count, row, at),
+              sum_at<size>(modulus, aligned, target, sources, start, count, slot, at),
               8 * output,
             ),
           )
@@ -339,7 +339,7 @@ proof fn no_sources_add_up<size, points>(
   target: Int,
   sources: [[u8]],
   start: Int,
-  sums: [Row; points],
+  sums: [Vector; points],
 ) {
   require 0 <= target < max_targets, size is 1 | 2 | 4 | 8
   require every point in 0..points {
@@ -359,42 +359,42 @@ proof fn source_is_added<size, points>(
   sources: [[u8]],
   start: Int,
   index: Int,
-  block: [Row; size],
-  before: [Row; points],
-  after: [Row; points],
+  block: [Vector; size],
+  before: [Vector; points],
+  after: [Vector; points],
 ) {
   require size == symbol_bytes(modulus.width),
     points == karatsuba.point_count(size),
     start % size == 0
   require 0 <= target < max_targets, 0 <= index < sources.size <= max_sources
   require are_tables<size, points>(modulus, aligned, sources.size, tables),
-    rows.are_from<size>(block, sources[index], start)
+    vectors.are_from<size>(block, sources[index], start)
   require has_looked_up<size, points>(tables, index, target, block, before, after)
   require has_sums<size, points>(modulus, aligned, target, sources, start, index, before)
   claim has_sums<size, points>(modulus, aligned, target, sources, start, index + 1, after)
 
   constant = constant_at(modulus, aligned, index, target)
-  prove every row in 0..size {
+  prove every slot in 0..size {
     every at in 0..lanes {
       every output in 0..size {
-        gathered(across<points>(after, rows.plane_lane<size>(row, at)), 0, size, output)
+        gathered(across<points>(after, vectors.plane_lane<size>(slot, at)), 0, size, output)
           == kept_byte(
             modulus,
             raised(
               modulus,
-              sum_at<size>(modulus, aligned, target, sources, start, index + 1, row, at),
+              sum_at<size>(modulus, aligned, target, sources, start, index + 1, slot, at),
               8 * output,
             ),
           )
       }
     }
   } by {
-    (lane, symbol) = (rows.plane_lane<size>(row, at), symbol_at(block[row], size, at / size))
+    (lane, symbol) = (vectors.plane_lane<size>(slot, at), symbol_at(block[slot], size, at / size))
     (sum, added) = (
-      sum_at<size>(modulus, aligned, target, sources, start, index, row, at),
+      sum_at<size>(modulus, aligned, target, sources, start, index, slot, at),
       product(modulus, constant, symbol),
     )
-    symbols.piece_has_symbol(size, sources[index], start + lanes * row, block[row], at)
+    symbols.piece_has_symbol(size, sources[index], start + lanes * slot, block[slot], at)
     prove every point in 0..points {
       across<points>(after, lane)[point]
         == across<points>(before, lane)[point] ^ gain(modulus, constant, symbol, size, point)
@@ -423,17 +423,22 @@ proof fn source_is_added<size, points>(
   }
 }
 
-spec fn has_flowed<points>(products: [Row; points], point: Int, from: Int, row: Row) -> Bool {
+spec fn has_flowed<points>(
+  products: [Vector; points],
+  point: Int,
+  from: Int,
+  vector: Vector,
+) -> Bool {
   every lane in 0..lanes {
-    row[lane] == karatsuba.flow(across<points>(products, lane), point, from)
+    vector[lane] == karatsuba.flow(across<points>(products, lane), point, from)
   }
 }
 
 proof fn point_has_flowed<points>(
-  products: [Row; points],
+  products: [Vector; points],
   point: Int,
-  before: [Row; points],
-  after: [Row; points],
+  before: [Vector; points],
+  after: [Vector; points],
 ) {
   spec step = karatsuba.stride(point)
 
@@ -474,17 +479,17 @@ spec fn is_answer<size>(
   target: Int,
   sources: [[u8]],
   start: Int,
-  block: [Row; size],
+  block: [Vector; size],
 ) -> Bool {
   require 0 <= target < max_targets, sources.size <= max_sources
 
-  every row in 0..size {
+  every slot in 0..size {
     every at in 0..lanes {
-      block[row][at] == combined_byte(
+      block[slot][at] == combined_byte(
         modulus,
         of_target(modulus, aligned, target),
         sources,
-        start + lanes * row + at,
+        start + lanes * slot + at,
       )
     }
   }
@@ -496,10 +501,10 @@ proof fn block_is_combined<size, points>(
   target: Int,
   sources: [[u8]],
   start: Int,
-  sums: [Row; points],
-  planes: [Row; size],
-  first_digits: [Row; size],
-  answer: [Row; size],
+  sums: [Vector; points],
+  planes: [Vector; size],
+  first_digits: [Vector; size],
+  answer: [Vector; size],
 ) {
   require size == symbol_bytes(modulus.width),
     start >= 0,
@@ -513,15 +518,15 @@ proof fn block_is_combined<size, points>(
     }
   }
 
-  require rows.are_planes<size>(planes, first_digits)
-  require every row in 0..size {
+  require vectors.are_planes<size>(planes, first_digits)
+  require every slot in 0..size {
     every at in 0..lanes {
-      answer[row][at]
+      answer[slot][at]
         == if size == 1 {
-          first_digits[row][at]
+          first_digits[slot][at]
         } else {
           byte_in(
-            fractions.whole_part<size>(modulus, symbol_at(first_digits[row], size, at / size)),
+            fractions.whole_part<size>(modulus, symbol_at(first_digits[slot], size, at / size)),
             size,
             at,
           )
@@ -532,14 +537,14 @@ proof fn block_is_combined<size, points>(
   claim is_answer<size>(modulus, aligned, target, sources, start, answer)
 
   constants = of_target(modulus, aligned, target)
-  prove every row in 0..size {
+  prove every slot in 0..size {
     every at in 0..lanes {
-      answer[row][at] == combined_byte(modulus, constants, sources, start + lanes * row + at)
+      answer[slot][at] == combined_byte(modulus, constants, sources, start + lanes * slot + at)
     }
   } by {
-    (lane, place) = (rows.plane_lane<size>(row, at), start + lanes * row + at)
-    sum = sum_at<size>(modulus, aligned, target, sources, start, sources.size, row, at)
-    rows.planes_have_symbol<size>(planes, first_digits, row, at)
+    (lane, place) = (vectors.plane_lane<size>(slot, at), start + lanes * slot + at)
+    sum = sum_at<size>(modulus, aligned, target, sources, start, sources.size, slot, at)
+    vectors.planes_have_symbol<size>(planes, first_digits, slot, at)
     prove every byte in 0..size {
       planes[byte][lane] == kept_byte(modulus, raised(modulus, sum, 8 * (size - 1 - byte)))
     } by {
@@ -554,16 +559,21 @@ proof fn block_is_combined<size, points>(
   }
 }
 
-proof fn planes_have_element<size>(modulus: Modulus, element: u64, planes: [Row; size], lane: Int) {
+proof fn planes_have_element<size>(
+  modulus: Modulus,
+  element: u64,
+  planes: [Vector; size],
+  lane: Int,
+) {
   require 8 < modulus.width <= 8 * size <= 64, is_element(modulus.width, element), 0 <= lane < lanes
   require every byte in 0..size {
     planes[byte][lane] == kept_byte(modulus, raised(modulus, element, 8 * (size - 1 - byte)))
   }
 
-  claim fractions.whole_part<size>(modulus, rows.symbol_across<size>(planes, lane)) == element
+  claim fractions.whole_part<size>(modulus, vectors.symbol_across<size>(planes, lane)) == element
 
   (symbol, fraction) =
-    (rows.symbol_across<size>(planes, lane), quotient(modulus, element, 8 * size))
+    (vectors.symbol_across<size>(planes, lane), quotient(modulus, element, 8 * size))
   digits.quotient_fits(modulus, element, 8 * size)
   words.high_bytes_are_zero(size, fraction)
   prove every byte in 0..8 { byte_of(symbol, byte) == byte_of(fraction, byte) } by {
@@ -610,27 +620,27 @@ proof fn block_is_done<size>(
   after: [u8],
   done: Int,
   start: Int,
-  answer: [Row; size],
-  block: [Row; size],
+  answer: [Vector; size],
+  block: [Vector; size],
 ) {
   require 0 <= target < max_targets,
     sources.size <= max_sources,
     0 <= start <= done <= start + lanes * size <= before.size
   require is_done_to(modulus, aligned, target, mode, sources, original, before, done)
   require is_answer<size>(modulus, aligned, target, sources, start, answer)
-  require every row in 0..size {
+  require every slot in 0..size {
     every lane in 0..lanes {
-      block[row][lane]
+      block[slot][lane]
         == if mode is :accumulate {
-          (if lanes * row + lane < done - start { 0 } else { answer[row][lane] })
-            ^ before[start + lanes * row + lane]
+          (if lanes * slot + lane < done - start { 0 } else { answer[slot][lane] })
+            ^ before[start + lanes * slot + lane]
         } else {
-          answer[row][lane]
+          answer[slot][lane]
         }
     }
   }
 
-  require rows.are_put<size>(:overwrite, block, start, before, after)
+  require vectors.are_put<size>(:overwrite, block, start, before, after)
   claim is_done_to(modulus, aligned, target, mode, sources, original, after, start + lanes * size)
 }
 

@@ -57,31 +57,31 @@ spec fn lane_product(
   )
 }
 
-spec fn is_table_row<size>(
+spec fn is_table_vector<size>(
   modulus: Modulus,
   constants: [u64; max_targets],
   nibble: Int,
   point: Int,
-  row: [u8],
+  vector: [u8],
 ) -> Bool {
   opaque
 
-  size is 1 | 2 | 4 | 8 and row.size == lanes and every lane in 0..lanes {
-    row[lane] == kept_byte(
+  size is 1 | 2 | 4 | 8 and vector.size == lanes and every lane in 0..lanes {
+    vector[lane] == kept_byte(
       modulus,
       factor(modulus, lane_product(modulus, constants, nibble, lane, 4), size, point),
     )
   }
 }
 
-spec fn table_row<points>(tables: Tables<points>, source: Int, point: Int, nibble: Int) -> [u8] {
+spec fn table_vector<points>(tables: Tables<points>, source: Int, point: Int, nibble: Int) -> [u8] {
   require 0 <= source < max_sources, 0 <= point < points, 0 <= nibble < 2
 
   start = lanes * (2 * (points * source + point) + nibble)
   tables[start..start + lanes]
 }
 
-// Whether the rows that `fill` comes to before this one are right.
+// Whether the vectors that `fill` comes to before this one are right.
 spec fn are_filled<size, points>(
   modulus: Modulus,
   aligned: Constants,
@@ -94,12 +94,12 @@ spec fn are_filled<size, points>(
     every p in 0..points {
       every n in 0..2 {
         if s < source or s == source and (n < nibble or n == nibble and p < point) {
-          is_table_row<size>(
+          is_table_vector<size>(
             modulus,
             of_source(modulus, aligned, s),
             n,
             p,
-            table_row<points>(tables, s, p, n),
+            table_vector<points>(tables, s, p, n),
           )
         }
       }
@@ -122,43 +122,43 @@ spec fn are_tables<size, points>(
 spec fn has_digits<size>(
   modulus: Modulus,
   constants: [u64; max_targets],
-  row: Row,
+  vector: Vector,
   first: Int,
   count: Int,
 ) -> Bool {
   every lane in 0..lanes {
     if 15 - lane % 16 < count {
-      row[lane] == eight_digits(modulus, constants[lane / 16], 8 * (15 - lane % 16) + first)
+      vector[lane] == eight_digits(modulus, constants[lane / 16], 8 * (15 - lane % 16) + first)
     }
   }
 }
 
-proof fn row_has_digits<size>(
+proof fn vector_has_digits<size>(
   modulus: Modulus,
   reciprocal: Reciprocal,
   aligned: Constants,
   bytes: [u8],
   source: Int,
-  row: Row,
+  vector: Vector,
 ) {
   require size == symbol_bytes(modulus.width),
     reciprocal.is_of(modulus),
     are_aligned(modulus, aligned)
   require 0 <= source < max_sources,
     bytes.size == lanes * max_sources,
-    symbols.is_piece(row, bytes, lanes * source)
+    symbols.is_piece(vector, bytes, lanes * source)
   require every at in 0..bytes.size {
     if at % 16 >= 16 - 2 * size {
       bytes[at] == fractions.fraction_byte(reciprocal, aligned[at / 16], at % 16)
     }
   }
 
-  claim has_digits<size>(modulus, of_source(modulus, aligned, source), row, 0, 2 * size)
+  claim has_digits<size>(modulus, of_source(modulus, aligned, source), vector, 0, 2 * size)
 
   constants = of_source(modulus, aligned, source)
   prove every lane in 0..lanes {
     if 15 - lane % 16 < 2 * size {
-      row[lane] == eight_digits(modulus, constants[lane / 16], 8 * (15 - lane % 16))
+      vector[lane] == eight_digits(modulus, constants[lane / 16], 8 * (15 - lane % 16))
     }
   } by {
     if 15 - lane % 16 < 2 * size {
@@ -170,15 +170,15 @@ proof fn row_has_digits<size>(
 proof fn digits_are_shifted<size>(
   modulus: Modulus,
   constants: [u64; max_targets],
-  row: Row,
-  following: Row,
+  vector: Vector,
+  following: Vector,
   shift: Int,
-  shifted: Row,
+  shifted: Vector,
 ) {
-  require size <= 8, 0 <= shift < 8, has_digits<size>(modulus, constants, row, 0, 2 * size)
-  require every lane in 0..lanes { following[lane] == row[(lane & 48) + (lane + 15) % 16] }
+  require size <= 8, 0 <= shift < 8, has_digits<size>(modulus, constants, vector, 0, 2 * size)
+  require every lane in 0..lanes { following[lane] == vector[(lane & 48) + (lane + 15) % 16] }
   require every lane in 0..lanes {
-    shifted[lane] == (row[lane] <<% shift) | (following[lane] >> 1 >> (7 - shift))
+    shifted[lane] == (vector[lane] <<% shift) | (following[lane] >> 1 >> (7 - shift))
   }
 
   claim has_digits<size>(modulus, constants, shifted, shift, 2 * size - 1)
@@ -194,7 +194,7 @@ proof fn digits_are_shifted<size>(
         constants[lane / 16],
         8 * (15 - lane % 16),
         shift,
-        row[lane],
+        vector[lane],
         following[lane],
       )
     }
@@ -241,12 +241,12 @@ spec fn is_block(
   nibble: Int,
   block: Int,
   bits: Int,
-  row: Row,
+  vector: Vector,
   from: Int,
   to: Int,
 ) -> Bool {
   every lane in max(from, 0)..min(to, lanes) {
-    row[lane] == block_byte(modulus, constants, nibble, block, bits, lane)
+    vector[lane] == block_byte(modulus, constants, nibble, block, bits, lane)
   }
 }
 
@@ -257,7 +257,7 @@ proof fn block_grows<size>(
   block: Int,
   bit: Int,
   lane: Int,
-  shifted: Row,
+  shifted: Vector,
 ) {
   require 0 <= nibble < 2, 0 <= block < 2 * size - 1, size <= 8, 0 <= bit < 4, 0 <= lane < lanes
   require has_digits<size>(modulus, constants, shifted, 4 * nibble + bit, 2 * size - 1)
@@ -335,17 +335,17 @@ spec fn merged_byte<size>(
   eight_digits(modulus, entry_sum(modulus, element, low_bits(entry_mask(size, point), count)), 0)
 }
 
-// Whether the row is the sum of those of the first `count` blocks that multiply this point.
+// Whether the vector is the sum of those of the first `count` blocks that multiply this point.
 spec fn is_merged<size>(
   modulus: Modulus,
   constants: [u64; max_targets],
   nibble: Int,
   point: Int,
   count: Int,
-  row: Row,
+  vector: Vector,
 ) -> Bool {
   size is 1 | 2 | 4 | 8 and every lane in 0..lanes {
-    row[lane] == merged_byte<size>(modulus, constants, nibble, point, count, lane)
+    vector[lane] == merged_byte<size>(modulus, constants, nibble, point, count, lane)
   }
 }
 
@@ -355,9 +355,9 @@ proof fn block_is_merged<size>(
   nibble: Int,
   point: Int,
   block: Int,
-  added: Row,
-  before: Row,
-  after: Row,
+  added: Vector,
+  before: Vector,
+  after: Vector,
 ) {
   require is_merged<size>(modulus, constants, nibble, point, block, before)
   require 0 <= point < karatsuba.point_count(size), 0 <= block < 15
@@ -394,19 +394,19 @@ proof fn block_is_merged<size>(
   }
 }
 
-proof fn row_is_finished<size>(
+proof fn vector_is_finished<size>(
   modulus: Modulus,
   constants: [u64; max_targets],
   nibble: Int,
   point: Int,
-  merged: Row,
-  row: Row,
+  merged: Vector,
+  vector: Vector,
 ) {
   require size == symbol_bytes(modulus.width),
     every constant in constants { is_element(modulus.width, constant) }
   require is_merged<size>(modulus, constants, nibble, point, 2 * size - 1, merged)
   require every lane in 0..lanes {
-    row[lane]
+    vector[lane]
       == if size > 1 {
         merged[lane]
       } else {
@@ -414,12 +414,12 @@ proof fn row_is_finished<size>(
       }
   }
 
-  claim is_table_row<size>(modulus, constants, nibble, point, row)
+  claim is_table_vector<size>(modulus, constants, nibble, point, vector)
 
   karatsuba.mask_fits(size, point)
   ring.element_has_no_more_bits(2 * size - 1, entry_mask(size, point))
   prove every lane in 0..lanes {
-    row[lane] == kept_byte(
+    vector[lane] == kept_byte(
       modulus,
       factor(modulus, lane_product(modulus, constants, nibble, lane, 4), size, point),
     )
@@ -436,22 +436,22 @@ proof fn row_is_finished<size>(
   }
 }
 
-proof fn row_is_stored<size, points>(
+proof fn vector_is_stored<size, points>(
   modulus: Modulus,
   aligned: Constants,
   source: Int,
   nibble: Int,
   point: Int,
-  row: Row,
+  vector: Vector,
   before: Tables<points>,
   after: Tables<points>,
 ) {
   require 0 <= source < max_sources, 0 <= point < points, 0 <= nibble < 2
   require are_filled<size, points>(modulus, aligned, before, source, nibble, point)
-  require is_table_row<size>(modulus, of_source(modulus, aligned, source), nibble, point, row)
-  require rows.are_put<1>(
+  require is_table_vector<size>(modulus, of_source(modulus, aligned, source), nibble, point, vector)
+  require vectors.are_put<1>(
     :overwrite,
-    [row],
+    [vector],
     lanes * (2 * (points * source + point) + nibble),
     before,
     after,

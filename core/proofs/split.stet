@@ -47,20 +47,26 @@ spec fn Tables.looked_up<size>(self, symbol: u64, byte: Int, count: Int) -> u8 {
   @looked_up(symbol, byte, plane) ^ (of_low ^ of_high)
 }
 
-spec fn Tables.has_sums<size>(self, sums: Row, planes: [Row; size], byte: Int, count: Int) -> Bool {
+spec fn Tables.has_sums<size>(
+  self,
+  sums: Vector,
+  planes: [Vector; size],
+  byte: Int,
+  count: Int,
+) -> Bool {
   require 0 <= byte < size <= 8, 0 <= count <= size
 
   every lane in 0..lanes {
-    sums[lane] == @looked_up(rows.symbol_across<size>(planes, lane), byte, count)
+    sums[lane] == @looked_up(vectors.symbol_across<size>(planes, lane), byte, count)
   }
 }
 
-spec fn Tables.maps<size>(self, block: [Row; size], images: [Row; size]) -> Bool {
+spec fn Tables.maps<size>(self, block: [Vector; size], images: [Vector; size]) -> Bool {
   require size <= 8
 
-  every row in 0..size {
+  every slot in 0..size {
     every lane in 0..lanes {
-      images[row][lane] == @looked_up(symbol_at(block[row], size, lane / size), lane % size, size)
+      images[slot][lane] == @looked_up(symbol_at(block[slot], size, lane / size), lane % size, size)
     }
   }
 }
@@ -137,24 +143,24 @@ proof fn block_is_done<size>(
   before: [u8],
   after: [u8],
   start: Int,
-  block: [Row; size],
-  images: [Row; size],
+  block: [Vector; size],
+  images: [Vector; size],
 ) {
   require tables.are_of(columns), start >= 0, start % lanes == 0
-  require rows.are_from<size>(block, source, start), tables.maps(block, images)
+  require vectors.are_from<size>(block, source, start), tables.maps(block, images)
   require is_done_to<size>(columns, mode, source, original, before, start)
-  require rows.are_put<size>(mode, images, start, before, after)
+  require vectors.are_put<size>(mode, images, start, before, after)
   claim is_done_to<size>(columns, mode, source, original, after, start + lanes * size)
 
   prove every at in start..start + lanes * size {
     images[(at - start) / lanes][(at - start) % lanes] == mapped_byte(columns, size, source, at)
   } by {
-    (row, lane) = ((at - start) / lanes, (at - start) % lanes)
-    symbols.piece_has_symbol(size, source, start + lanes * row, block[row], lane)
+    (slot, lane) = ((at - start) / lanes, (at - start) % lanes)
+    symbols.piece_has_symbol(size, source, start + lanes * slot, block[slot], lane)
     look_ups_add_up<size>(
       tables,
       columns,
-      symbol_at(block[row], size, lane / size),
+      symbol_at(block[slot], size, lane / size),
       lane % size,
       size,
     )
