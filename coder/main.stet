@@ -1,6 +1,6 @@
 // Times a Reed-Solomon coder's work in four fields. It prints a digest of each part's output, and
 // logs the time that the part took. `coder 16` does a sixteenth of the work, and `coder singly`
-// makes a call for each pair of shards instead of one for each stripe.
+// goes source by source, with a call for each pair of shards instead of one for each stripe.
 
 import galois { Code, Conversion, Field, Multiplier, RepairPlan }
 import random { Rng }
@@ -30,17 +30,17 @@ const parts: List<(Int, Int)> = [
 type Row = List<u64>
 type Shard = List<u8>
 
-type Coder { code: Code, multiplier: Multiplier, is_singly: Bool }
+type Coder { code: Code, multiplier: Multiplier, is_by_source: Bool }
 
-fn Coder.new(polynomial: i128, is_singly: Bool) -> Coder {
+fn Coder.new(polynomial: i128, is_by_source: Bool) -> Coder {
   field = Field.new(polynomial)
   code = Code.standard(field, data_count, parity_count)
-  Coder { code, multiplier: Multiplier.new(field, allowance), is_singly }
+  Coder { code, multiplier: Multiplier.new(field, allowance), is_by_source }
 }
 
 fn Coder.encode(self, shards: [[u8]], edit parity: [Shard]) {
-  if @is_singly {
-    @combine_singly(@code.rows, shards, edit parity)
+  if @is_by_source {
+    @combine_by_source(@code.rows, shards, edit parity)
   } else {
     @code.encode(@multiplier, shards, edit parity)
   }
@@ -55,14 +55,15 @@ fn Coder.repair(self, shards: [[u8]], parity: [Shard], lost: [Int], edit rebuilt
     if shard < data_count { shards[shard] } else { parity[shard - data_count][..] }
   })
 
-  if @is_singly {
-    @combine_singly(plan.rows, sources, edit rebuilt)
+  if @is_by_source {
+    @combine_by_source(plan.rows, sources, edit rebuilt)
   } else {
     plan.run(@multiplier, sources, edit rebuilt)
   }
 }
 
-fn Coder.combine_singly(self, rows: [Row], sources: [[u8]], edit targets: [Shard]) {
+// Adds each source to every target in turn. The README's pair calls go target by target instead.
+fn Coder.combine_by_source(self, rows: [Row], sources: [[u8]], edit targets: [Shard]) {
   for column, source in sources {
     for index, row in rows {
       if column == 0 {
@@ -133,10 +134,10 @@ fn timed<E>(name: Str, work: fn() -> u64 fails E) fails E {
 }
 
 fn main() {
-  var divisor = 1, is_singly = false
+  var divisor = 1, is_by_source = false
   for word in Env.args() {
     if word == "singly" {
-      is_singly = true
+      is_by_source = true
     } else if word.to_int() is some(number) and 1 <= number <= 128 and number.is_power_of_two() {
       divisor = number
     } else {
@@ -147,7 +148,7 @@ fn main() {
   var rng = random.new(2027)
   pool = random_pool(edit rng)
   for (polynomial, other) in polynomials {
-    coder = Coder.new(polynomial, is_singly)
+    coder = Coder.new(polynomial, is_by_source)
     field = coder.multiplier.field
     for (shard_size, data_size) in parts {
       timed("GF(2^{field.width()}), shards of {shard_size}", () => {

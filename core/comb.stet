@@ -8,7 +8,7 @@ part proofs/comb
 import ./horner { Terms, at_top, nibble_of, terms_from, word_modulus }
 import ./laws/aligned
 import ./laws/ring
-import ./laws/stripes { are_combined, has_shape, is_combined }
+import ./laws/stripes { are_combined, shapes_agree, is_combined }
 import ./laws/words
 import ./model {
   byte_in, combination, combined_byte, is_element, product, symbol_at, symbol_bytes, word_at,
@@ -33,7 +33,7 @@ internal fn combine(
   edit targets: [List<u8>],
 ) {
   require 1 <= targets.size <= max_targets, matrix.size == targets.size
-  proved require has_shape(modulus, matrix, sources, targets, targets[0].size)
+  proved require shapes_agree(modulus, matrix, sources, targets, targets[0].size)
   claim are_combined(modulus, matrix, sources, targets, (old targets)[0].size)
 
   match symbols.size_for(modulus.width) {
@@ -52,7 +52,7 @@ simd fn combine_sized<T: Word, size>(
 ) {
   require 1 <= targets.size <= max_targets, matrix.size == targets.size
   proved require size == symbol_bytes(modulus.width)
-  proved require has_shape(modulus, matrix, sources, targets, targets[0].size)
+  proved require shapes_agree(modulus, matrix, sources, targets, targets[0].size)
   claim are_combined(modulus, matrix, sources, targets, (old targets)[0].size)
 
   // If there are fewer than four targets, the last is worked out again in the spare places.

@@ -12,7 +12,7 @@ import ./karatsuba { entry_mask, entry_sum, factor, gain, gathered, input, kept_
 import ./laws/aligned as alignment
 import ./laws/digits { digit, eight_digits, quotient }
 import ./laws/ring
-import ./laws/stripes { are_combined, has_shape }
+import ./laws/stripes { are_combined, shapes_agree }
 import ./laws/words
 import ./model {
   byte_in, combination, combined_byte, is_element, low_bits, picked, product, raised, symbol_at,
@@ -55,7 +55,7 @@ internal fn combine(
 ) {
   require 2 <= targets.size <= max_targets, matrix.size == targets.size, not sources.is_empty()
   require targets[0].size >= block_size(symbols.size_for(modulus.width))
-  proved require has_shape(modulus, matrix, sources, targets, targets[0].size),
+  proved require shapes_agree(modulus, matrix, sources, targets, targets[0].size),
     reciprocal.is_of(modulus)
   claim are_combined(modulus, matrix, sources, targets, (old targets)[0].size)
 
@@ -78,7 +78,7 @@ fn combine_sized<T: Word, size, points>(
   require points == points_for(size), targets[0].size >= lanes * size
   spec length = (old targets)[0].size
   proved require size == symbol_bytes(modulus.width), reciprocal.is_of(modulus)
-  proved require has_shape(modulus, matrix, sources, targets, length), sources.size > 0
+  proved require shapes_agree(modulus, matrix, sources, targets, length), sources.size > 0
   claim are_combined(modulus, matrix, sources, targets, length)
 
   // The first lines of each source can be on their way while the tables are built.
@@ -374,7 +374,7 @@ simd fn run<T: Word, size, points, target_count>(
         )
       }
 
-      planes = to_planes<size, points>(sums[target])
+      planes = gather_planes<size, points>(sums[target])
       var block = vectors.from_planes<size>(planes)
       spec first_digits = block
       if size > 1 { block = fractions.to_elements<T, size>(modulus, block) }
@@ -494,8 +494,9 @@ inline fn add_products<size, points, target_count>(
   }
 }
 
-// The first digits of a fraction are in a symbol's last byte, so the outputs are in reverse.
-inline fn to_planes<size, points>(products: [Vector; points]) -> [Vector; size] {
+// Adds up the points' products into a plane for each of Karatsuba's outputs. The first digits of a
+// fraction are in a symbol's last byte, so the outputs are in reverse.
+inline fn gather_planes<size, points>(products: [Vector; points]) -> [Vector; size] {
   claim every output in 0..size {
     every lane in 0..lanes {
       result[size - 1 - output][lane] == gathered(across<points>(products, lane), 0, size, output)

@@ -23,7 +23,7 @@ import ./word { Word }
 internal type Terms<T: Word, size> = [[T; lanes / size]; 2 * size]
 
 // Longer buffers repay a table for each nibble.
-internal fn suits(size: SymbolSize, buffer_size: Size) -> Bool {
+internal fn is_short(size: SymbolSize, buffer_size: Size) -> Bool {
   buffer_size <= if size <= 2 { lanes } else { 2 * lanes }
 }
 

@@ -39,9 +39,9 @@ internal fn Method.fits(self, field: Field, allowance: Size) -> Bool {
 }
 
 // Buffers of `split_from` bytes or more get split tables, and the rest get `for_short`.
-internal data Plan { for_short: Method, split_from: Size? }
+internal data BufferMethods { for_short: Method, split_from: Size? }
 
-internal fn Plan.fastest(field: Field, allowance: Size) -> Plan {
+internal fn BufferMethods.fastest(field: Field, allowance: Size) -> BufferMethods {
   claim result.for_short is not :split_tables
   claim result.for_short.table_bytes(field) is some(bytes)
     and bytes + (if result.split_from is none { 0 } else { split.bytes_for(field.symbol_size()) })
@@ -59,7 +59,7 @@ internal fn Plan.fastest(field: Field, allowance: Size) -> Plan {
   }
 
   break_even = ns_to_start_split(size).ceil_div(ns_per_symbol(fastest, field))
-  Plan { for_short: fastest, split_from: if can_split { break_even * size } else { none } }
+  BufferMethods { for_short: fastest, split_from: if can_split { break_even * size } else { none } }
 }
 
 // Beside split tables, kept ones only serve a few symbols at a time. They save a few nanoseconds on

@@ -8,7 +8,7 @@ import ./hankel
 import ./horner
 import ./laws/stripes { partial_byte }
 import ./logs { Logs }
-import ./method { Method, Plan }
+import ./method { BufferMethods, Method }
 import ./modulus { Modulus }
 import ./sharing
 import ./split
@@ -49,11 +49,11 @@ MethodError is Shown {
 pub fn Multiplier.new(field: Field, allowance: Size) -> Multiplier {
   claim result.field == field and result.allowance == allowance
 
-  plan = Plan.fastest(field, allowance)
-  kept = Kept.build(plan.for_short, field)
+  methods = BufferMethods.fastest(field, allowance)
+  kept = Kept.build(methods.for_short, field)
   has_room = kept.bytes() + hankel.bytes_for(field.symbol_size()) <= allowance
   for_stripes = if has_room { some(Reciprocal.of(field.modulus)) } else { none }
-  Multiplier { field, allowance, kept, split_from: plan.split_from, for_stripes }
+  Multiplier { field, allowance, kept, split_from: methods.split_from, for_stripes }
 }
 
 // Uses one method for buffers of every length.
@@ -251,7 +251,7 @@ fn Multiplier.combine_group(self, matrix: [List<u64>], sources: [[u8]], edit tar
       hankel.combine(@field.modulus, reciprocal, matrix, sources, edit targets)
     }
   } else {
-    for index, row in matrix { @combine_singly(row, sources, edit targets[index]) }
+    for index, row in matrix { @combine_by_pairs(row, sources, edit targets[index]) }
   }
 }
 
@@ -325,7 +325,8 @@ inline fn Multiplier.check_stripe(self, matrix: [List<u64>], sources: [[u8]], ta
   }
 }
 
-fn Multiplier.combine_singly(self, constants: [u64], sources: [[u8]], edit target: [u8]) {
+// Fills one target as the README's pair calls do, by adding to it one source at a time.
+fn Multiplier.combine_by_pairs(self, constants: [u64], sources: [[u8]], edit target: [u8]) {
   require constants.size == sources.size
   proved require @has_all(constants)
   proved require every source in sources { source.size == target.size and @field.accepts(source) }
@@ -374,7 +375,7 @@ inline fn Multiplier.run(self, mode: Mode, constant: u64, source: [u8], edit tar
   modulus = @field.modulus
   size = @field.symbol_size()
   if @splits(source.size) {
-    if horner.suits(size, source.size) {
+    if horner.is_short(size, source.size) {
       horner.multiply(modulus, mode, constant, source, edit target)
     } else {
       split.multiply(modulus, mode, constant, source, edit target)

@@ -163,7 +163,7 @@ fn RepairPlan.of_tableau(
 ) -> RepairPlan {
   proved require every shard in survivors { 0 <= shard < tableau.places.size }
   proved require every shard in wanted {
-    0 <= shard < tableau.places.size and tableau.places[shard] >= tableau.width
+    0 <= shard < tableau.places.size and tableau.places[shard] >= tableau.column_count
   }
 
   proved require every row in tableau.rows { are_elements(field.modulus, row) }

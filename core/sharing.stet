@@ -33,15 +33,15 @@ inline fn pays_sized<size>(modulus: Modulus, matrix: [List<u64>], length: Size) 
 
   group = Group<size> { target_count: matrix.size, source_count: matrix[0].size, length }
   if length <= hankel.block_size(size) {
-    group.is_slower_singly(matrix, group.comb_ns(), nearest_read_ns)
+    group.is_slower_by_pairs(matrix, group.comb_ns(), nearest_read_ns)
   } else {
     read_ns = group.read_ns()
-    group.is_slower_singly(matrix, group.hankel_ns(modulus, read_ns), read_ns)
+    group.is_slower_by_pairs(matrix, group.hankel_ns(modulus, read_ns), read_ns)
   }
 }
 
 // Whether working a pair of shards at a time would reach the limit.
-inline fn Group.is_slower_singly<size>(
+inline fn Group.is_slower_by_pairs<size>(
   self,
   matrix: [List<u64>],
   limit_ns: F64,
@@ -99,7 +99,7 @@ inline fn Group.product_ns<size>(self, read_ns: F64) -> F64 {
 
   to_pad = if @length % lanes == 0 { 0.0 } else { 4.0 }
   if @length <= lanes { return to_pad + for_short }
-  if horner.suits(size, @length) { return to_pad + 1.4 * for_short }
+  if horner.is_short(size, @length) { return to_pad + 1.4 * for_short }
   to_pad + to_fill + @vector_count(size) * max(per_vector, read_ns)
 }
 

@@ -14,24 +14,24 @@ import ./laws/stripes { are_elements }
 import ./model { determines, dot, is_codeword, is_element, product }
 import ./modulus { Modulus }
 
-// The same code, with its shards in another order. The first `width` places stand for the data, one
-// to a column, and each later place has a row.
+// The same code, with its shards in another order. The first `column_count` places stand for the
+// data, one to a column, and each later place has a row.
 internal type Tableau {
-  internal readonly width: Size,
+  internal readonly column_count: Size,
   internal readonly rows: List<List<u64>>,
 
   // The shard in each place, and the place of each shard.
   internal readonly shards: List<Int>,
   internal readonly places: List<Int>,
 }
-  claim every row in @rows { row.size == @width }
-  claim @shards.size == @width + @rows.size and @places.size == @shards.size
+  claim every row in @rows { row.size == @column_count }
+  claim @shards.size == @column_count + @rows.size and @places.size == @shards.size
   claim every place, shard in @shards { 0 <= shard < @places.size and @places[shard] == place }
   claim every shard, place in @places { 0 <= place < @shards.size and @shards[place] == shard }
 
 // Whether the tableau has just the stripes that the code has.
 internal spec fn Tableau.is_for(self, code: Code) -> Bool {
-  @width == code.data_count
+  @column_count == code.data_count
     and @rows.size == code.rows.size
     and (every row in @rows { are_elements(code.field.modulus, row) })
     and @has_codewords(code)
@@ -42,8 +42,8 @@ internal spec fn Tableau.is_settled(self, ranks: [Int], end: Int) -> Bool {
   ranks.size == @shards.size and every index, row in @rows {
     every column, entry in row {
       entry == 0
-        or ranks[@shards[@width + index]] >= end
-        or ranks[@shards[column]] < ranks[@shards[@width + index]]
+        or ranks[@shards[@column_count + index]] >= end
+        or ranks[@shards[column]] < ranks[@shards[@column_count + index]]
     }
   }
 }
@@ -61,7 +61,7 @@ internal fn Tableau.preferring(code: Code, survivors: [Int], ranks: [Int]) -> Ta
 
   numbers = List.filled_by(code.shard_count(), shard => shard)
   var tableau = Tableau {
-    width: code.data_count,
+    column_count: code.data_count,
     rows: code.rows,
     shards: numbers,
     places: numbers,
@@ -72,7 +72,7 @@ internal fn Tableau.preferring(code: Code, survivors: [Int], ranks: [Int]) -> Ta
     // The shard that leaves its column comes later, so no row that was settled uses it.
     invariant tableau.is_for(code) and tableau.is_settled(ranks, rank)
 
-    row = tableau.places[survivor] - tableau.width
+    row = tableau.places[survivor] - tableau.column_count
     if row >= 0 and tableau.worst_column(row, ranks, rank) is some(column) {
       spec before = tableau
       tableau.exchange(code.field, row, column)
@@ -86,16 +86,21 @@ internal fn Tableau.preferring(code: Code, survivors: [Int], ranks: [Int]) -> Ta
 // Whether the shard has a row that uses only shards whose ranks are below `end`.
 internal fn Tableau.gives(self, shard: Int, ranks: [Int], end: Int) -> Bool {
   require 0 <= shard < @places.size, ranks.size == @shards.size
-  claim result == @uses_only(@places[shard] - @width, ranks, end)
+  claim result == @uses_only(@places[shard] - @column_count, ranks, end)
 
-  @places[shard] >= @width and @worst_column(@places[shard] - @width, ranks, end) is none
+  @places[shard] >= @column_count
+    and @worst_column(@places[shard] - @column_count, ranks, end) is none
 }
 
 // The constant of `source` in the row of `target`, which is 0 unless the source has a column.
 internal fn Tableau.constant(self, target: Int, source: Int) -> u64 {
-  require 0 <= target < @places.size, 0 <= source < @places.size, @places[target] >= @width
+  require 0 <= target < @places.size, 0 <= source < @places.size, @places[target] >= @column_count
 
-  if @places[source] < @width { @rows[@places[target] - @width][@places[source]] } else { 0 }
+  if @places[source] < @column_count {
+    @rows[@places[target] - @column_count][@places[source]]
+  } else {
+    0
+  }
 }
 
 // Of the columns that a row uses, the one with the highest rank, if that's at least `least`. Any of
@@ -103,7 +108,7 @@ internal fn Tableau.constant(self, target: Int, source: Int) -> u64 {
 internal fn Tableau.worst_column(self, row: Size, ranks: [Int], least: Int) -> Size? {
   require row < @rows.size, ranks.size == @shards.size
   claim if result is some(column) {
-    column < @width and @rows[row][column] != 0 and ranks[@shards[column]] >= least
+    column < @column_count and @rows[row][column] != 0 and ranks[@shards[column]] >= least
   } else {
     @uses_only(row, ranks, least)
   }
@@ -112,7 +117,7 @@ internal fn Tableau.worst_column(self, row: Size, ranks: [Int], least: Int) -> S
   for column, entry in @rows[row] {
     invariant highest >= least
       and if worst is some(found) {
-        found < @width and @rows[row][found] != 0 and ranks[@shards[found]] >= least
+        found < @column_count and @rows[row][found] != 0 and ranks[@shards[found]] >= least
       } else {
         highest == least
           and every done in 0..column { @rows[row][done] == 0 or ranks[@shards[done]] < least }
@@ -134,7 +139,7 @@ internal spec fn Tableau.uses_only(self, row: Int, ranks: [Int], end: Int) -> Bo
 
 // Has a row's shard and a column's trade places.
 fn Tableau.exchange(edit self, field: Field, row: Size, column: Size) {
-  require row < @rows.size, column < @width
+  require row < @rows.size, column < @column_count
   proved require every other in @rows { are_elements(field.modulus, other) }
   claim is_exchange(field.modulus, old self, self, row, column)
 
@@ -152,8 +157,8 @@ fn Tableau.exchange(edit self, field: Field, row: Size, column: Size) {
   }
 
   @rows[row] = solved
-  @places.swap(@shards[column], @shards[@width + row])
-  @shards.swap(column, @width + row)
+  @places.swap(@shards[column], @shards[@column_count + row])
+  @shards.swap(column, @column_count + row)
 }
 
 // The row that gives a column's shard, once this row's own shard has taken that column.

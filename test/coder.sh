@@ -1,5 +1,5 @@
 #!/bin/sh
-# Runs a part of the coder's load, both by stripes and by single calls. The digests that it has to
+# Runs a part of the coder's load, both by stripes and source by source. The digests that it has to
 # print are those of the package before it was tuned.
 set -e
 

@@ -11,7 +11,7 @@ pub spec fn are_elements(modulus: Modulus, constants: [u64]) -> Bool {
 }
 
 // Whether there's an element for each target and source, and every shard has this length.
-pub spec fn has_shape(
+pub spec fn shapes_agree(
   modulus: Modulus,
   matrix: [List<u64>],
   sources: [[u8]],

@@ -676,7 +676,7 @@ proof fn pass_is_added(
     (mode is :overwrite) == (start == 0)
   require 1 <= matrix.size <= max_targets,
     after.size == matrix.size,
-    has_shape(modulus, matrix, sources, before, before[0].size)
+    shapes_agree(modulus, matrix, sources, before, before[0].size)
 
   spec part = sources[start..start + count]
 

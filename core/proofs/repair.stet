@@ -3,10 +3,10 @@ part of repair
 // The same as `Tableau.constant`, with a value for any numbers.
 spec fn constant_in(tableau: Tableau, target: Int, source: Int) -> u64 {
   if tableau.places.get(target) is some(place)
-      and place >= tableau.width
+      and place >= tableau.column_count
       and tableau.places.get(source) is some(column)
-      and column < tableau.width {
-    tableau.rows[place - tableau.width][column]
+      and column < tableau.column_count {
+    tableau.rows[place - tableau.column_count][column]
   } else {
     0
   }
@@ -40,7 +40,7 @@ spec fn is_planned(
     and plan.is_from(tableau, survivors)
     and every shard in plan.wanted {
       0 <= shard < ranks.size
-        and tableau.uses_only(tableau.places[shard] - tableau.width, ranks, survivors.size)
+        and tableau.uses_only(tableau.places[shard] - tableau.column_count, ranks, survivors.size)
     }
 }
 
@@ -57,7 +57,7 @@ proof fn reads_are_used(
   }
 
   claim every shard in plan.reads {
-    0 <= shard < ranks.size and tableau.places[shard] < tableau.width
+    0 <= shard < ranks.size and tableau.places[shard] < tableau.column_count
   }
 
   claim every later in 0..plan.reads.size {
@@ -108,11 +108,11 @@ proof fn plan_fits_codeword(
     == dot(m, plan.rows[index], values_at(word, plan.reads), plan.reads.size)
 
   target = plan.wanted[index]
-  row = tableau.rows[tableau.places[target] - tableau.width]
+  row = tableau.rows[tableau.places[target] - tableau.column_count]
   (columns, values) =
     (plan.reads.map(shard => tableau.places.get(shard) else 0), values_at(word, tableau.shards))
   reads_are_used(code, tableau, survivors, ranks, plan)
-  codeword_meets_row(code, tableau, word, tableau.places[target] - tableau.width)
+  codeword_meets_row(code, tableau, word, tableau.places[target] - tableau.column_count)
 
   prove every column in 0..row.size {
     row[column] == 0 or any at in 0..columns.size { columns[at] == column }

@@ -3,7 +3,7 @@ part of tableau
 internal spec fn Tableau.sum(self, m: Modulus, row: Int, word: [u64]) -> u64 {
   require 0 <= row < @rows.size
 
-  dot(m, @rows[row], values_at(word, @shards), @width)
+  dot(m, @rows[row], values_at(word, @shards), @column_count)
 }
 
 // Whether the word has an element for each shard, and meets each row's equation.
@@ -12,7 +12,7 @@ internal spec fn Tableau.holds(self, m: Modulus, word: [u64]) -> Bool {
 
   word.size == @shards.size
     and are_elements(m, word)
-    and every row in 0..@rows.size { word[@shards[@width + row]] == @sum(m, row, word) }
+    and every row in 0..@rows.size { word[@shards[@column_count + row]] == @sum(m, row, word) }
 }
 
 internal spec fn Tableau.has_codewords(self, code: Code) -> Bool {
@@ -51,10 +51,10 @@ spec fn is_substituted(
 }
 
 spec fn is_exchange(m: Modulus, before: Tableau, after: Tableau, row: Int, column: Int) -> Bool {
-  place = before.width + row
+  place = before.column_count + row
   0 <= row < before.rows.size
-    and 0 <= column < before.width
-    and after.width == before.width
+    and 0 <= column < before.column_count
+    and after.column_count == before.column_count
     and after.rows.size == before.rows.size
     and after.shards[column] == before.shards[place]
     and after.shards[place] == before.shards[column]
@@ -69,7 +69,7 @@ spec fn is_exchange(m: Modulus, before: Tableau, after: Tableau, row: Int, colum
 }
 
 proof fn code_is_tableau(code: Code, tableau: Tableau) {
-  require tableau.width == code.data_count, tableau.rows == code.rows
+  require tableau.column_count == code.data_count, tableau.rows == code.rows
   require every place, shard in tableau.shards { shard == place }
   claim tableau.is_for(code)
 
@@ -153,13 +153,14 @@ proof fn exchange_keeps_word(
   claim after.holds(m, word) == before.holds(m, word)
 
   if word.size == before.shards.size and are_elements(m, word) {
-    (x, y, width) = (values_at(word, before.shards), values_at(word, after.shards), before.width)
+    (x, y, count) =
+      (values_at(word, before.shards), values_at(word, after.shards), before.column_count)
     solving_keeps_equation(m, before.rows[row], column, after.rows[row], x, y)
-    is_met = word[before.shards[width + row]] == before.sum(m, row, word)
+    is_met = word[before.shards[count + row]] == before.sum(m, row, word)
     if is_met {
       prove every other in 0..before.rows.size {
-        (word[after.shards[width + other]] == after.sum(m, other, word))
-          == (word[before.shards[width + other]] == before.sum(m, other, word))
+        (word[after.shards[count + other]] == after.sum(m, other, word))
+          == (word[before.shards[count + other]] == before.sum(m, other, word))
       } by {
         if other != row {
           substituting_keeps_sum(
@@ -195,7 +196,7 @@ internal proof fn codeword_meets_row(code: Code, tableau: Tableau, word: List<u6
   require tableau.is_for(code), is_codeword(m, code.rows, word), 0 <= row < tableau.rows.size
 
   claim word.size == tableau.shards.size
-    and word[tableau.shards[tableau.width + row]] == tableau.sum(m, row, word)
+    and word[tableau.shards[tableau.column_count + row]] == tableau.sum(m, row, word)
 
   prove tableau.holds(m, word)
 }
@@ -204,12 +205,12 @@ internal proof fn codeword_meets_row(code: Code, tableau: Tableau, word: List<u6
 spec fn Tableau.unit(self, column: Int) -> List<u64> {
   opaque
 
-  require 0 <= column < @width
+  require 0 <= column < @column_count
   claim result.size == @places.size
   claim every shard, place in @places {
     result[shard]
-      == if place >= @width {
-        @rows[place - @width][column]
+      == if place >= @column_count {
+        @rows[place - @column_count][column]
       } else if place == column {
         1
       } else {
@@ -218,8 +219,8 @@ spec fn Tableau.unit(self, column: Int) -> List<u64> {
   }
 
   @places.map(place => {
-    if place >= @width {
-      @rows[place - @width][column]
+    if place >= @column_count {
+      @rows[place - @column_count][column]
     } else if place == column {
       u64(1)
     } else {
@@ -231,20 +232,20 @@ spec fn Tableau.unit(self, column: Int) -> List<u64> {
 proof fn unit_is_codeword(code: Code, tableau: Tableau, column: Int) {
   spec m = code.field.modulus
 
-  require tableau.is_for(code), 0 <= column < tableau.width
+  require tableau.is_for(code), 0 <= column < tableau.column_count
 
   claim is_codeword(m, code.rows, tableau.unit(column))
 
   word = tableau.unit(column)
   prove every row in 0..tableau.rows.size {
-    word[tableau.shards[tableau.width + row]] == tableau.sum(m, row, word)
+    word[tableau.shards[tableau.column_count + row]] == tableau.sum(m, row, word)
   } by {
     dots.one_term_is_all(
       m,
       tableau.rows[row],
       values_at(word, tableau.shards),
       column,
-      tableau.width,
+      tableau.column_count,
     )
     ring.times_one(m, tableau.rows[row][column])
   }
@@ -265,7 +266,7 @@ proof fn later_column_is_unseen(
     tableau.is_settled(ranks, survivors.size),
     are_ranks(ranks, survivors)
   require 0 <= end <= survivors.size,
-    0 <= column < tableau.width,
+    0 <= column < tableau.column_count,
     ranks[tableau.shards[column]] >= end
   require 0 <= shard < ranks.size, tableau.unit(column)[shard] != 0
   claim not code.determines(survivors[..end], shard)
@@ -288,11 +289,11 @@ proof fn given_is_determined(
 
   require tableau.is_for(code), are_ranks(ranks, survivors), 0 <= end <= survivors.size
   require 0 <= shard < tableau.places.size,
-    tableau.uses_only(tableau.places[shard] - tableau.width, ranks, end)
+    tableau.uses_only(tableau.places[shard] - tableau.column_count, ranks, end)
 
   claim code.determines(survivors[..end], shard)
 
-  (row, given) = (tableau.places[shard] - tableau.width, survivors[..end])
+  (row, given) = (tableau.places[shard] - tableau.column_count, survivors[..end])
   prove every word: List<u64> {
     if is_codeword(m, code.rows, word) and every survivor in given { word.get(survivor) == 0 } {
       word.get(shard) == 0
@@ -300,7 +301,7 @@ proof fn given_is_determined(
   } by {
     codeword_meets_row(code, tableau, word, row)
     values = values_at(word, tableau.shards)
-    dots.dot_is_zero(m, tableau.rows[row], values, tableau.width)
+    dots.dot_is_zero(m, tableau.rows[row], values, tableau.column_count)
   }
 }
 
@@ -317,15 +318,15 @@ internal proof fn gives_what_is_determined(
     are_ranks(ranks, survivors)
   require 0 <= end <= survivors.size, 0 <= shard < ranks.size, ranks[shard] >= end
   claim code.determines(survivors[..end], shard)
-    == tableau.uses_only(tableau.places[shard] - tableau.width, ranks, end)
+    == tableau.uses_only(tableau.places[shard] - tableau.column_count, ranks, end)
 
-  (place, row) = (tableau.places[shard], tableau.places[shard] - tableau.width)
+  (place, row) = (tableau.places[shard], tableau.places[shard] - tableau.column_count)
   if row < 0 {
     later_column_is_unseen(code, tableau, survivors, ranks, end, place, shard)
   } else if tableau.uses_only(row, ranks, end) {
     given_is_determined(code, tableau, survivors, ranks, end, shard)
   } else {
-    prove every column in 0..tableau.width {
+    prove every column in 0..tableau.column_count {
       if tableau.rows[row][column] != 0 and ranks[tableau.shards[column]] >= end {
         not code.determines(survivors[..end], shard)
       }
