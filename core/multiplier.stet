@@ -6,13 +6,13 @@ import ./field { Field }
 import ./fractions { Reciprocal }
 import ./hankel
 import ./horner
-import ./laws/stripes { partial_byte }
+import ./laws/stripes { are_elements, partial_byte, shapes_agree }
 import ./logs { Logs }
 import ./method { BufferMethods, Method }
 import ./modulus { Modulus }
 import ./sharing
 import ./split
-import ./symbols { BufferError, Mode, has_products }
+import ./symbols { BufferError, Mode, has_products, piece_size }
 import ./tower { Tower }
 
 // A Multiplier never changes once it's made.
@@ -179,24 +179,21 @@ pub fn Multiplier.scale(self, constant: u64, edit buffer: [u8]) fails BufferErro
   @check(constant, buffer, buffer.size)
 
   // A source can't be its own target, so each piece is first copied aside.
-  var aside = [u8(0); scale_piece_size]
-  for start in 0..buffer.size by scale_piece_size {
+  var aside = [u8(0); piece_size]
+  for start in 0..buffer.size by piece_size {
     // No piece is scaled twice, or read after it has been written.
     invariant every at in 0..buffer.size {
       buffer[at]
         == if at < start { @field.product_byte(constant, old buffer, at) } else { (old buffer)[at] }
     }
 
-    size = min(scale_piece_size, buffer.size - start)
+    size = min(piece_size, buffer.size - start)
     aside[..size].copy_from(buffer[start..start + size])
     proof symbols.piece_holds_elements(@field.width(), old buffer, start, aside[..size])
     proof symbols.piece_has_products(@field.modulus, constant, old buffer, start, aside[..size])
     @run(:overwrite, constant, aside[..size], edit buffer[start..start + size])
   }
 }
-
-// A whole number of symbols of any size, and small enough to stay in the fastest cache.
-const scale_piece_size = 4096
 
 // Sets each target to a sum of multiples of the sources, with the constants in its row of the
 // matrix. That's all of a repair code's work on a stripe.
@@ -271,25 +268,20 @@ pub spec fn Multiplier.is_stripe(
     0
   }
 
-  matrix.size == targets.size
-    and (every row in matrix { row.size == sources.size and @has_all(row) })
-    and length % @field.symbol_size() == 0
-    and (every target in targets { target.size == length })
-    and every source in sources { source.size == length and @field.accepts(source) }
-}
-
-spec fn Multiplier.has_all(self, constants: [u64]) -> Bool {
-  every constant in constants { @field.has(constant) }
+  shapes_agree(@field.modulus, matrix, sources, targets, length)
+    and every source in sources { @field.accepts(source) }
 }
 
 inline fn Multiplier.check_stripe(self, matrix: [List<u64>], sources: [[u8]], targets: [List<u8>])
     fails BufferError {
   claim succeeds == @is_stripe(matrix, sources, targets)
-  claim (fails :constant_outside_field) == not every row in matrix { @has_all(row) }
+  claim (fails :constant_outside_field)
+    == not every row in matrix { are_elements(@field.modulus, row) }
 
   var merged: u64 = 0
   for done, row in matrix {
-    invariant @field.has(merged) == every index in 0..done { @has_all(matrix[index]) }
+    invariant @field.has(merged)
+      == every index in 0..done { are_elements(@field.modulus, matrix[index]) }
 
     spec before = merged
     for column, constant in row {
@@ -328,7 +320,7 @@ inline fn Multiplier.check_stripe(self, matrix: [List<u64>], sources: [[u8]], ta
 // Fills one target as the README's pair calls do, by adding to it one source at a time.
 fn Multiplier.combine_by_pairs(self, constants: [u64], sources: [[u8]], edit target: [u8]) {
   require constants.size == sources.size
-  proved require @has_all(constants)
+  proved require are_elements(@field.modulus, constants)
   proved require every source in sources { source.size == target.size and @field.accepts(source) }
   claim every at in 0..target.size { target[at] == @field.combined_byte(constants, sources, at) }
 

@@ -42,7 +42,7 @@ test "any buffer gets the plain bytes" (width: Width, symbol_count: u8, seed: u6
 test "scaling carries on past the end of a piece" {
   var rng = random.new(1)
   field = Field.of_width(each(8, 64))
-  symbol_count = scale_piece_size / field.symbol_size() + each(0, 1, 300)
+  symbol_count = piece_size / field.symbol_size() + each(0, 1, 300)
   expect_plain_bytes(
     Multiplier.new(field, plenty),
     random_element(field, edit rng),

@@ -11,10 +11,7 @@ import ./model {
 }
 import ./modulus { Modulus }
 import ./multiplier { Multiplier }
-import ./symbols { BufferError }
-
-// A whole number of symbols of any size, and small enough to stay in the fastest cache.
-internal const piece_size = 4096
+import ./symbols { BufferError, piece_size }
 
 // Says for each parity shard whether it differs from its row's sum of the data.
 internal fn differences(

@@ -11,6 +11,10 @@ import ./modulus { Modulus, Width }
 
 pub type SymbolSize = Int where it == 1 or it == 2 or it == 4 or it == 8
 
+// The bytes that a call takes at a time, where it needs working space. That's a whole number of
+// symbols of any size, and small enough to stay in the fastest cache.
+internal const piece_size = 4096
+
 // Whether an answer replaces what's in the target, or is added to it.
 internal type Mode = overwrite | accumulate
 
