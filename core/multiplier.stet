@@ -241,11 +241,11 @@ fn Multiplier.combine_group(self, matrix: [List<u64>], sources: [[u8]], edit tar
   claim @keeps_to_allowance()
   claim @has_combined(matrix, sources, old targets, targets, targets.size)
 
-  if @for_stripes is some(reciprocal) and sharing.pays(@field.modulus, matrix, targets[0].size) {
-    if targets[0].size <= hankel.block_size(@field.symbol_size()) {
-      comb.combine(@field.modulus, matrix, sources, edit targets)
-    } else {
-      hankel.combine(@field.modulus, reciprocal, matrix, sources, edit targets)
+  if @for_stripes is some(reciprocal)
+      and sharing.choose(@field.modulus, matrix, targets[0].size) is some(shared) {
+    match shared {
+      :comb => comb.combine(@field.modulus, matrix, sources, edit targets)
+      :hankel => hankel.combine(@field.modulus, reciprocal, matrix, sources, edit targets)
     }
   } else {
     for index, row in matrix { @combine_by_pairs(row, sources, edit targets[index]) }

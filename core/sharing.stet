@@ -1,4 +1,4 @@
-// Decides whether a group of targets should share tables, or be made a pair of shards at a time.
+// Decides whether a group of targets should share tables, and which, or be made by pair calls.
 //
 // Shared tables take as long for a constant of 0 or 1 as for any other, while a pair of shards
 // takes far less. So this estimates both ways' times for the group's own rows. The times are in
@@ -11,33 +11,45 @@ import ./modulus { Modulus }
 import ./vectors { lanes }
 import ./symbols
 
-// The matrix has a row for each target in the group, and `length` is the bytes in a shard.
-internal inline fn pays(modulus: Modulus, matrix: [List<u64>], length: Size) -> Bool {
-  require matrix.size <= hankel.max_targets
-  claim if result { matrix.size >= 2 and matrix[0].size > 0 }
+// The ways to share tables, in comb.stet for short shards and hankel.stet for long ones.
+internal type SharedMethod = comb | hankel
 
-  // A very small stripe wouldn't even repay the estimate.
-  if matrix.size < 2 or matrix.size * matrix[0].size < 8 { return false }
+// The method that should beat pair calls, if one does. The matrix has a row for each target in the
+// group, and `length` is the bytes in a shard.
+internal inline fn choose(modulus: Modulus, matrix: [List<u64>], length: Size) -> SharedMethod? {
+  require matrix.size <= hankel.max_targets
+  claim if result is not none { matrix.size >= 2 and matrix[0].size > 0 }
+  claim if result is some(:hankel) { length >= hankel.block_size(symbols.size_for(modulus.width)) }
+
+  if matrix.size < 2 or matrix.size * matrix[0].size < min_pair_count { return none }
 
   // With its size known, most of an estimate is worked out as the program is built.
   match symbols.size_for(modulus.width) {
-    1 => pays_sized<1>(modulus, matrix, length)
-    2 => pays_sized<2>(modulus, matrix, length)
-    4 => pays_sized<4>(modulus, matrix, length)
-    else => pays_sized<8>(modulus, matrix, length)
+    1 => choose_sized<1>(modulus, matrix, length)
+    2 => choose_sized<2>(modulus, matrix, length)
+    4 => choose_sized<4>(modulus, matrix, length)
+    else => choose_sized<8>(modulus, matrix, length)
   }
 }
 
-inline fn pays_sized<size>(modulus: Modulus, matrix: [List<u64>], length: Size) -> Bool {
+// A group with fewer pairs of a target and a source wouldn't even repay the estimate.
+const min_pair_count = 8
+
+inline fn choose_sized<size>(modulus: Modulus, matrix: [List<u64>], length: Size) -> SharedMethod? {
   require not matrix.is_empty()
+  claim if result is some(:hankel) { length >= hankel.block_size(size) }
 
   group = Group<size> { target_count: matrix.size, source_count: matrix[0].size, length }
   if length <= hankel.block_size(size) {
-    group.is_slower_by_pairs(matrix, group.comb_ns(), nearest_read_ns)
+    if group.is_slower_by_pairs(matrix, group.comb_ns(), nearest_read_ns) { return :comb }
   } else {
     read_ns = group.read_ns()
-    group.is_slower_by_pairs(matrix, group.hankel_ns(modulus, read_ns), read_ns)
+    if group.is_slower_by_pairs(matrix, group.hankel_ns(modulus, read_ns), read_ns) {
+      return :hankel
+    }
   }
+
+  none
 }
 
 // Whether working a pair of shards at a time would reach the limit.
