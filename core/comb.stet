@@ -14,9 +14,9 @@ import ./model {
   byte_in, combination, combined_byte, is_element, product, symbol_at, symbol_bytes, word_at,
 }
 import ./modulus { Modulus }
+import ./symbols { SymbolSize }
 import ./vectors { Vector, lanes }
 import ./word { Word }
-import ./symbols { SymbolSize }
 
 // The targets that share each table.
 internal const max_targets = 4

@@ -11,9 +11,9 @@ import ./laws/digits { digit, eight_digits, is_reciprocal, upper_terms }
 import ./laws/words
 import ./model { byte_in, is_element, raised, symbol_at, symbol_bytes }
 import ./modulus { Modulus }
+import ./symbols
 import ./vectors { Vector, lanes }
 import ./word { Word }
-import ./symbols
 
 // The digits after the point of x^width / modulus, as far as any product needs. Each word has its
 // first digit in the top bit.

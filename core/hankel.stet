@@ -19,8 +19,8 @@ import ./model {
   symbol_bytes,
 }
 import ./modulus { Modulus }
-import ./vectors { Vector, lanes }
 import ./symbols { Mode, SymbolSize }
+import ./vectors { Vector, lanes }
 import ./word { Word }
 
 // The most that one pass takes. Any more sources, and the tables would leave the fastest cache.

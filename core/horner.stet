@@ -15,8 +15,8 @@ import ./model {
   byte_in, is_element, low_bits, product, product_byte, raised, symbol_at, symbol_bytes,
 }
 import ./modulus { Modulus }
-import ./vectors { Vector, lanes }
 import ./symbols { Mode, SymbolSize, has_products }
+import ./vectors { Vector, lanes }
 import ./word { Word }
 
 // For each nibble of a symbol, a word for each symbol of a vector.

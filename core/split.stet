@@ -11,8 +11,8 @@ import ./laws/ring
 import ./laws/words
 import ./model { holds_elements, is_element, picked, product_byte, raised, symbol_at, symbol_bytes }
 import ./modulus { Modulus }
-import ./vectors { Vector, lanes }
 import ./symbols { Mode, SymbolSize, has_products }
+import ./vectors { Vector, lanes }
 
 // Hands out a map's columns, which are the images of the symbols that have one bit set, from the
 // lowest bit up.
