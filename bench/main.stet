@@ -4,6 +4,7 @@
 import galois { Field, Method, Multiplier }
 import random
 import extra/timing
+import ../support/inputs { random_element, uniform_buffer }
 
 const allowance = 1 << 20
 const symbol_counts = [1, 4, 16, 32, 64, 128, 1024, 16_384]
@@ -30,13 +31,10 @@ fn print_times(name: Str, multiplier: Multiplier) {
 
 fn best_time(multiplier: Multiplier, symbol_count: Size) -> F64 {
   field = multiplier.field
-  var rng = random.new(1), source = List<u8>()
-  for _ in 0..symbol_count {
-    source.extend((rng.next() >> (64 - field.width())).le_bytes()[..field.symbol_size()])
-  }
-
+  var rng = random.new(1)
+  source = uniform_buffer(field, symbol_count, edit rng)
   var target = copy source
-  constants = timing.inputs(List.filled_by(64, _ => (rng.next() >> (64 - field.width())) | 2))
+  constants = timing.inputs(List.filled_by(64, _ => random_element(field, edit rng) | 2))
   report = timing.run(timing.Options { time_per_case: 50ms, rounds: 25 }, (edit bench) => {
     bench.time("multiply_add", constants, constant => {
       multiplier.multiply_add(constant, source, edit target)

@@ -5,8 +5,9 @@ import ./sample_codes {
   ascii, borrowed, local_code, local_stripe, plain_parity, random_code, random_multiplier,
   random_stripe, repeated, small_code, small_stripe,
 }
-import ./samples { converted_shards, random_buffer, random_element, random_field }
+import ./samples { converted_shards, random_buffer }
 import ./symbols { piece_size }
+import ../support/inputs { random_element, random_field }
 
 test "standard codes of 4 + 2 and 2 + 2 have their known rows" {
   small = Code.standard(Field.new(0x11d), 4, 2)

@@ -1,5 +1,6 @@
 import random
-import ./samples { expect_plain_stripe, random_field }
+import ./samples { expect_plain_stripe }
+import ../support/inputs { random_field }
 
 // A multiplier only comes here where that's quickest, so this goes straight to each version.
 test "each number of targets gets the plain bytes at every width" {

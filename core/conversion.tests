@@ -1,7 +1,8 @@
 import random
 import ./modulus { Width }
 import ./plain
-import ./samples { awkward_element, converted_bytes, random_buffer, random_element, random_field }
+import ./samples { awkward_element, converted_bytes, random_buffer }
+import ../support/inputs { random_element, random_field }
 
 test "every sum and product of bytes is preserved" {
   conversion = Conversion.new(Field.new(0x11d), Field.new(0x11b))

@@ -1,6 +1,6 @@
 import random
 import ./plain
-import ./samples { random_field }
+import ../support/inputs { random_field }
 
 // The value of the inner polynomial at an element of the outer field, by Horner's rule.
 fn value_at(inner: i128, outer: i128, element: u64) -> u64 {

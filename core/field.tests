@@ -1,7 +1,7 @@
 import random
 import ./known
 import ./plain
-import ./samples { random_element, random_field }
+import ../support/inputs { random_element, random_field }
 
 // Counts the steps that an element's powers take to come back to 1.
 fn order_of(polynomial: i128, element: u64) -> u64 {

@@ -1,6 +1,7 @@
 import random
 import ./plain
-import ./samples { random_buffer, random_element, random_field }
+import ./samples { random_buffer }
+import ../support/inputs { random_element, random_field }
 
 test "a buffer may end anywhere in a vector" {
   width = each(1, 3, 8, 9, 16, 27, 32, 33, 64)

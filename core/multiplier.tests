@@ -1,9 +1,8 @@
 import random { Rng }
 import ./modulus { Width }
 import ./plain
-import ./samples {
-  awkward_element, expect_plain_stripe, random_buffer, random_element, random_field,
-}
+import ./samples { awkward_element, expect_plain_stripe, random_buffer }
+import ../support/inputs { random_element, random_field }
 
 const plenty = 1 << 20
 

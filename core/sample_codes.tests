@@ -7,7 +7,8 @@ import ./modulus { Width }
 import ./multiplier { Multiplier }
 import ./plain
 import ./repair { RepairPlan }
-import ./samples { awkward_element, random_buffer, random_field }
+import ./samples { awkward_element, random_buffer }
+import ../support/inputs { random_field }
 
 // The code and the stripe of the README's first example.
 pub fn small_code() -> Code { Code.standard(Field.new(0x11d), 4, 2) }

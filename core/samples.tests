@@ -1,19 +1,10 @@
-// Makes fields, elements and buffers for the tests, and converts and combines those buffers.
+// Makes awkward elements and buffers for the tests, and converts and combines those buffers.
 
 import random { Rng }
 import ./conversion { Conversion }
 import ./field { Field }
-import ./modulus { Width }
 import ./plain
-
-// A field whose polynomial is drawn at random, and so is seldom sparse or primitive by design.
-pub fn random_field(width: Width, edit rng: Rng) -> Field {
-  loop {
-    return Field.new((i128(1) << width) | i128(rng.next() >> (64 - width))) catch _ { continue }
-  }
-}
-
-pub fn random_element(field: Field, edit rng: Rng) -> u64 { rng.next() >> (64 - field.width()) }
+import ../support/inputs { buffer_of, random_element }
 
 // Favors 0, 1 and the largest element, which tables treat specially or keep at their ends.
 pub fn awkward_element(field: Field, edit rng: Rng) -> u64 {
@@ -26,12 +17,7 @@ pub fn awkward_element(field: Field, edit rng: Rng) -> u64 {
 }
 
 pub fn random_buffer(field: Field, symbol_count: Size, edit rng: Rng) -> List<u8> {
-  var buffer = List<u8>()
-  for _ in 0..symbol_count {
-    buffer.extend(awkward_element(field, edit rng).le_bytes()[..field.symbol_size()])
-  }
-
-  buffer
+  buffer_of(field, symbol_count, _ => awkward_element(field, edit rng))
 }
 
 // The target doesn't start as zeros, which would hide a conversion that added to it.

@@ -1,9 +1,10 @@
 // Holds the package to the speeds that the README promises. Each is a ratio of two times that are
 // taken in turn, and the program fails if any ratio is over its limit.
 
-import galois { Code, Field, Multiplier, RepairPlan, Width }
+import galois { Code, Field, Multiplier, RepairPlan }
 import random { Rng }
 import extra/timing
+import ../support/inputs { random_element, random_field, random_field_with_tail, uniform_buffer }
 
 const allowance = 64 << 10
 
@@ -29,7 +30,7 @@ fn main() -> u8 {
   judge.time_planning(Field.new(0x1_ad93_d235_94c9_3659))
   for width in 12..=64 {
     for tail_width in [width, rng.between(12, width)] {
-      judge.time_planning(random_field(width, tail_width, edit rng))
+      judge.time_planning(random_field_with_tail(width, tail_width, edit rng))
     }
   }
 
@@ -89,12 +90,7 @@ fn Judge.time_four_parity_shards(edit self, edit rng: Rng) {
 // Draws a field, a shape, a length, and each row's shares of zeros and ones.
 fn Judge.time_random_code(edit self, edit rng: Rng) {
   width = [8, 12, 16, 24, 32, 64][rng.below(6)]
-  field = if rng.below(2) == 0 {
-    Field.of_width(width)
-  } else {
-    random_field(width, width, edit rng)
-  }
-
+  field = if rng.below(2) == 0 { Field.of_width(width) } else { random_field(width, edit rng) }
   (data_count, parity_count) = (1 + rng.below(4 << rng.below(6)), 1 + rng.below(8))
   var rows = List<List<u64>>(), zeros_in_eight = 0, ones_in_two = 0
   for index in 0..parity_count {
@@ -225,23 +221,6 @@ fn repeated(symbol: [u8], length: Size) -> Shard {
 }
 
 fn random_data(code: Code, length: Size, edit rng: Rng) -> List<Shard> {
-  size = code.field.symbol_size()
-  List.filled_by(code.data_count, _ => {
-    var shard = Shard()
-    for _ in 0..length / size {
-      shard.extend(random_element(code.field, edit rng).le_bytes()[..size])
-    }
-
-    shard
-  })
-}
-
-fn random_element(field: Field, edit rng: Rng) -> u64 { rng.next() >> (64 - field.width()) }
-
-// Below its leading term, the polynomial has about half of the first `tail_width` terms.
-fn random_field(width: Width, tail_width: Width, edit rng: Rng) -> Field {
-  loop {
-    tail = rng.next() >> (64 - tail_width)
-    return Field.new((i128(1) << width) | i128(tail)) catch _ { continue }
-  }
+  symbol_count = length / code.field.symbol_size()
+  List.filled_by(code.data_count, _ => uniform_buffer(code.field, symbol_count, edit rng))
 }

@@ -1,8 +1,9 @@
 // Compares the package, as a user would call it, with plain shift-and-XOR. It panics at a
 // difference.
 
-import galois { Code, Conversion, Field, Method, Multiplier, RepairPlan, Width }
+import galois { Code, Conversion, Field, Method, Multiplier, RepairPlan }
 import random { Rng }
+import ../support/inputs { buffer_of, random_element, random_field, uniform_buffer }
 
 const allowance = 1 << 20
 const large_size = 16 << 20
@@ -77,7 +78,7 @@ fn check_elements(field: Field, edit rng: Rng) {
 fn check_products(multiplier: Multiplier, count: Size, edit rng: Rng) {
   field = multiplier.field
   constant = random_element(field, edit rng)
-  source = buffer_of(field, count, _ => random_element(field, edit rng))
+  source = uniform_buffer(field, count, edit rng)
   product =
     buffer_of(field, count, at => plain_product(field, constant, symbol_at(field, source, at)))
   before = rng.bytes(source.size)
@@ -110,10 +111,7 @@ fn check_stripe(
     List.filled_by(source_count, _ => random_element(field, edit rng))
   })
 
-  sources = List.filled_by(source_count, _ => {
-    buffer_of(field, count, _ => random_element(field, edit rng))
-  })
-
+  sources = List.filled_by(source_count, _ => uniform_buffer(field, count, edit rng))
   var targets = List.filled_by(target_count, _ => rng.bytes(count * field.symbol_size()))
   multiplier.combine(matrix, sources.map(source => source[..]), edit targets)
   for index, row in matrix {
@@ -138,13 +136,12 @@ fn check_code(code: Code, count: Size, edit rng: Rng) {
   (field, data_count) = (code.field, code.data_count)
   multiplier = Multiplier.new(field, allowance)
   length = count * field.symbol_size()
-  var data =
-    List.filled_by(data_count, _ => buffer_of(field, count, _ => random_element(field, edit rng)))
+  var data = List.filled_by(data_count, _ => uniform_buffer(field, count, edit rng))
   var parity = List.filled_by(code.parity_count(), _ => rng.bytes(length))
   code.encode(multiplier, data.map(shard => shard[..]), edit parity)
 
   (changed, first) = (rng.below(data_count), rng.below(count + 1))
-  new_bytes = buffer_of(field, rng.below(count - first + 1), _ => random_element(field, edit rng))
+  new_bytes = uniform_buffer(field, rng.below(count - first + 1), edit rng)
   (start, end) = (first * field.symbol_size(), first * field.symbol_size() + new_bytes.size)
   code.update(multiplier, changed, start, data[changed][start..end], new_bytes, edit parity)
   data[changed][start..end].copy_from(new_bytes)
@@ -176,7 +173,7 @@ fn check_code(code: Code, count: Size, edit rng: Rng) {
 fn check_parity_alone(code: Code, edit rng: Rng) {
   (field, count) = (code.field, code.data_count)
   multiplier = Multiplier.new(field, allowance)
-  data = List.filled_by(count, _ => buffer_of(field, 9, _ => random_element(field, edit rng)))
+  data = List.filled_by(count, _ => uniform_buffer(field, 9, edit rng))
   var parity = List.filled(count, data[0]), rebuilt = copy parity
   code.encode(multiplier, data.map(shard => shard[..]), edit parity)
 
@@ -190,7 +187,7 @@ fn check_parity_alone(code: Code, edit rng: Rng) {
 
 fn check_conversion(conversion: Conversion, count: Size, edit rng: Rng) {
   field = conversion.from
-  source = buffer_of(field, count, _ => random_element(field, edit rng))
+  source = uniform_buffer(field, count, edit rng)
   var target = List.filled(source.size, u8(0))
   conversion.convert_buffer(source, edit target, allowance)
   if target != buffer_of(field, count, at => conversion.convert(symbol_at(field, source, at))) {
@@ -221,20 +218,6 @@ fn plain_product(field: Field, a: u64, b: u64) -> u64 {
   u64(product)
 }
 
-fn buffer_of(field: Field, count: Size, symbol: fn(Size) -> u64) -> List<u8> {
-  var buffer = List<u8>()
-  for at in 0..count { buffer.extend(symbol(at).le_bytes()[..field.symbol_size()]) }
-  buffer
-}
-
 fn symbol_at(field: Field, buffer: [u8], at: Size) -> u64 {
   buffer[at * field.symbol_size()..(at + 1) * field.symbol_size()].load_le64_padded()
-}
-
-fn random_element(field: Field, edit rng: Rng) -> u64 { rng.next() >> (64 - field.width()) }
-
-fn random_field(width: Width, edit rng: Rng) -> Field {
-  loop {
-    return Field.new((i128(1) << width) | i128(rng.next() >> (64 - width))) catch _ { continue }
-  }
 }
