@@ -19,7 +19,6 @@
 - Every element to the power of 0 is 1, even 0.
 - Both x and x + 1 define GF(2), whose generator is 1.
 - `Conversion.new` matches up the two fields' smallest roots of the polynomial of `Field.of_width`. So A to A changes nothing, and A to B to C is the same as A to C.
-- To move data to a coder whose generator is refused because sums wouldn't be preserved, convert it by `Conversion.new`, and encode it again with that coder's rows.
 
 ### Memory
 - The allowance covers only lookup tables: those that a multiplier keeps, and those that one call builds. Calls that run at the same time each build their own. It leaves out:
